@@ -1,0 +1,77 @@
+// The shape of a cylinder head, and the places in it that hold a valve.
+import json { Json }
+
+pub const max_cylinders = 12
+pub const max_per_side = 3
+pub const max_valves = 72
+
+pub type Cylinder = Int where 1 <= it <= max_cylinders
+pub type PerSide = Int where 1 <= it <= max_per_side
+pub type Side = intake | exhaust
+
+// `number` tells a cylinder's valves on the same side apart, from the front of the engine.
+pub data Place { cylinder: Cylinder, side: Side, number: PerSide }
+pub Place is Json
+
+// A V or a flat engine has two banks, and the first has the lower half of the numbers.
+pub data Layout {
+  cylinders: Cylinder = 4,
+  intakes: PerSide = 1,
+  exhausts: PerSide = 1,
+  has_two_banks: Bool = false,
+}
+
+pub Layout is Json
+
+pub fn Layout.per_cylinder(self, side: Side) -> PerSide {
+  match side {
+    :intake => @intakes
+    :exhaust => @exhausts
+  }
+}
+
+pub fn Layout.has(self, place: Place) -> Bool {
+  place.cylinder <= @cylinders and place.number <= @per_cylinder(place.side)
+}
+
+// The places of the largest head are numbered from 0, cylinder by cylinder.
+fn place_at(rank: Int) -> Place {
+  require 0 <= rank < max_valves
+
+  side: Side = if rank % 6 < 3 { :intake } else { :exhaust }
+  Place { cylinder: rank / 6 + 1, side, number: rank % 3 + 1 }
+}
+
+spec fn rank_of(place: Place) -> Int {
+  (place.cylinder - 1) * 6 + (if place.side == :intake { 0 } else { 3 }) + place.number - 1
+}
+
+// Lists each valve of the head once, cylinder by cylinder.
+pub fn Layout.places(self) -> List<Place> {
+  claim result.size <= max_valves
+  claim every place: Place { result.has(place) == @has(place) }
+  claim every j in 0..result.size {
+    every i in 0..j { result[i] != result[j] }
+  }
+
+  var places = List<Place>()
+  for rank in 0..max_valves {
+    invariant places.size <= rank
+    invariant every place: Place { places.has(place) == (@has(place) and rank_of(place) < rank) }
+    invariant every j in 0..places.size {
+      every i in 0..j { places[i] != places[j] }
+    }
+
+    place = place_at(rank)
+    if @has(place) { places.push(place) }
+  }
+
+  places
+}
+
+// Lists each bank's cylinders.
+pub fn Layout.banks(self) -> List<List<Cylinder>> {
+  cylinders = List.filled_by(@cylinders, index => Cylinder(index + 1))
+  per_bank = if @has_two_banks { @cylinders.ceil_div(2) } else { @cylinders }
+  cylinders.chunks(per_bank).list().map(bank => bank.list())
+}
