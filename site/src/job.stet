@@ -1,0 +1,115 @@
+// What the planner is given, and which answers it may give.
+import ./head { Place, max_valves }
+import ./lengths { Gap, Range, Thickness }
+
+pub data Shim { thickness: Thickness, is_worn: Bool = false }
+
+// `gap` was measured with `shim` in place.
+pub data Valve { place: Place, gap: Gap, shim: Shim, range: Range }
+
+// A thicker shim takes up just that much more of the gap.
+pub fn Valve.gap_with(self, thickness: Thickness) -> Int { @gap + @shim.thickness - thickness }
+
+pub fn Valve.accepts(self, thickness: Thickness) -> Bool { @range.has(@gap_with(thickness)) }
+
+// Returns the thinnest and the thickest shim that would do.
+pub fn Valve.window(self) -> (Int, Int) {
+  claim every thickness: Thickness { @accepts(thickness) == (result.0 <= thickness <= result.1) }
+
+  space = @gap + @shim.thickness
+  (space - @range.max, space - @range.min)
+}
+
+// `sizes` are the thicknesses that can be bought, as many of each as are needed.
+pub data Job { valves: List<Valve>, spares: List<Shim>, sizes: List<Thickness> }
+  where valves.size <= max_valves
+
+// Each physical shim has a number. Valve 0 has shim 0 and so on, and the spares come after those.
+pub fn Job.shim_count(self) -> Int { @valves.size + @spares.size }
+
+pub fn Job.shim(self, number: Size) -> Shim {
+  if number < @valves.size { @valves[number].shim } else { @spares[number - @valves.size] }
+}
+
+// What a valve ends up with. One that reuses its own shim is left alone. One that gets no size
+// either keeps its wrong shim for now, or is left empty.
+pub type Choice = reuse(shim: Size) | buy(Thickness) | no_size(keeps_shim: Bool)
+
+// Returns the number of the shim on hand that a valve holds in the end.
+pub fn held_shim(valve: Size, choice: Choice) -> Size? {
+  match choice {
+    :reuse(number) => number
+    :no_size(true) => valve
+    :buy(_) | :no_size(false) => none
+  }
+}
+
+pub fn Job.allows(self, valve: Size, choice: Choice) -> Bool {
+  match choice {
+    :reuse(number) => number < @shim_count()
+      and not @shim(number).is_worn
+      and @valves[valve].accepts(@shim(number).thickness)
+    :buy(size) => @sizes.has(size) and @valves[valve].accepts(size)
+    :no_size(keeps_shim) => not (keeps_shim and @valves[valve].shim.is_worn)
+  }
+}
+
+// Lists all that one valve could get, if no other valve wanted anything.
+pub fn Job.options(self, valve: Size) -> List<Choice> {
+  require valve < @valves.size
+  claim every choice: Choice { result.has(choice) == @allows(valve, choice) }
+
+  on_hand = List.filled_by(@shim_count(), number => Choice.reuse(number))
+  on_sale = @sizes.map(size => Choice.buy(size))
+  prove every number: Size {
+    if number < @shim_count() { on_hand[number] == :reuse(number) }
+  }
+
+  prove every size in @sizes { on_sale.has(:buy(size)) }
+  all = on_hand + on_sale + [Choice.no_size(true), :no_size(false)]
+  prove every choice: Choice {
+    if @allows(valve, choice) { all.has(choice) }
+  }
+
+  all.filter(choice => @allows(valve, choice))
+}
+
+// Whether there's an allowed choice for each valve, and no two of them take the same shim.
+pub fn Job.is_workable(self, choices: [Choice]) -> Bool {
+  claim result == is_workable(self, choices)
+
+  if choices.size != @valves.size { return false }
+  for valve, choice in choices {
+    if not @allows(valve, choice) { return false }
+    shim = held_shim(valve, choice) else continue
+    for earlier in 0..valve {
+      if held_shim(earlier, choices[earlier]) == shim { return false }
+    }
+  }
+
+  true
+}
+
+pub spec fn is_workable(job: Job, choices: [Choice]) -> Bool {
+  choices.size == job.valves.size
+    and (every valve in 0..choices.size { job.allows(valve, choices[valve]) })
+    and shares_no_shim(choices)
+}
+
+pub spec fn shares_no_shim(choices: [Choice]) -> Bool {
+  every later in 0..choices.size {
+    every earlier in 0..later {
+      if held_shim(later, choices[later]) is some(shim) {
+        held_shim(earlier, choices[earlier]) != shim
+      }
+    }
+  }
+}
+
+pub fn Job.thickness_of(self, choice: Choice) -> Thickness? {
+  match choice {
+    :reuse(number) => @shim(number).thickness
+    :buy(size) => size
+    :no_size(_) => none
+  }
+}
