@@ -1,6 +1,6 @@
 // Jobs for the tests of the rules.
 import ./head { Layout }
-import ./job { Job, Shim, Valve }
+import ./jobs { Job, Shim, Valve }
 import ./lengths { Gap, Range, Thickness }
 
 const usual_range = Range { min: 150, max: 200 }
@@ -20,4 +20,19 @@ pub fn job_of(valves: [(Gap, Shim)], spares: List<Shim> = [], sizes: List<Thickn
     spares,
     sizes,
   }
+}
+
+// Generated jobs use a few sizes, 30 µm apart, so that their valves compete for the same shims.
+pub type Notch = Int where 0 <= it <= 6
+pub data SmallShim { size: Notch, wear: Notch }
+pub data SmallJob { valves: List<(Notch, SmallShim)>, spares: List<SmallShim>, sizes: List<Notch> }
+
+fn SmallShim.shim(self) -> Shim { Shim { thickness: 2400 + 30 * @size, is_worn: @wear == 6 } }
+
+pub fn SmallJob.job(self, most_valves: Size) -> Job {
+  job_of(
+    @valves.first_items(most_valves).map(((gap, shim)) => (Gap(90 + 30 * gap), shim.shim())),
+    spares: @spares.first_items(3).map(spare => spare.shim()),
+    sizes: @sizes.first_items(2).map(size => Thickness(2400 + 30 * size)),
+  )
 }
