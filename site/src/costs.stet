@@ -1,5 +1,5 @@
 // What makes one plan better than another.
-import ./jobs { Choice, Job }
+import ./jobs { Choice, Job, is_workable }
 import ./lengths { max_gap }
 
 // Plans are ranked by these counts, in this order. A move is a shim that's put into a valve.
@@ -18,14 +18,32 @@ pub fn is_move(valve: Int, choice: Choice) -> Bool {
 }
 
 pub fn tally(choices: [Choice]) -> Tally {
-  var counts = Tally { unsolved: 0, purchases: 0, moves: 0 }
+  claim result.unsolved == choices.count(choice => choice is :no_size(_))
+  claim result.purchases == choices.count(choice => choice is :buy(_))
+  claim result.moves == moves_in(choices, choices.size)
+
+  var moves = 0
   for valve, choice in choices {
-    if choice is :no_size(_) { counts.unsolved += 1 }
-    if choice is :buy(_) { counts.purchases += 1 }
-    if is_move(valve, choice) { counts.moves += 1 }
+    invariant moves == moves_in(choices, valve)
+
+    if is_move(valve, choice) { moves += 1 }
   }
 
-  counts
+  Tally {
+    unsolved: choices.count(choice => choice is :no_size(_)),
+    purchases: choices.count(choice => choice is :buy(_)),
+    moves,
+  }
+}
+
+// The moves into the first `count` valves.
+spec fn moves_in(choices: [Choice], count: Int) -> Int {
+  require 0 <= count <= choices.size
+  decreases count
+  claim 0 <= result <= count
+
+  if count == 0 { return 0 }
+  moves_in(choices, count - 1) + if is_move(count - 1, choices[count - 1]) { 1 } else { 0 }
 }
 
 // The ranking as one number, for the search. Each cost is more than all the lesser ones can add up
@@ -48,4 +66,34 @@ fn tie_break(job: Job, valve: Size, choice: Choice) -> Int {
   thickness = job.thickness_of(choice) else return 0
   range = job.valves[valve].range
   (2 * job.valves[valve].gap_with(thickness) - range.min - range.max).abs()
+}
+
+// The cost of the first `count` valves' choices.
+pub spec fn total_cost(job: Job, choices: [Choice], count: Int) -> Int {
+  require 0 <= count <= choices.size
+  decreases count
+
+  if count == 0 { return 0 }
+  total_cost(job, choices, count - 1) + cost(job, count - 1, choices[count - 1])
+}
+
+// A total is its three counts, each times its cost, and a little for the tie breaks.
+proof fn total_follows_counts(job: Job, choices: [Choice], count: Int) {
+  require is_workable(job, choices) and 0 <= count <= choices.size
+
+  spec counted = unsolved_cost * choices[..count].count(choice => choice is :no_size(_))
+    + purchase_cost * choices[..count].count(choice => choice is :buy(_))
+    + move_cost * moves_in(choices, count)
+  claim counted <= total_cost(job, choices, count) <= counted + count * max_gap
+
+  if count > 0 { total_follows_counts(job, choices, count - 1) }
+}
+
+pub proof fn cheaper_is_no_worse(job: Job, ours: [Choice], other: [Choice]) {
+  require is_workable(job, ours) and is_workable(job, other)
+  require total_cost(job, ours, ours.size) <= total_cost(job, other, other.size)
+  claim tally(ours).is_no_worse_than(tally(other))
+
+  total_follows_counts(job, ours, ours.size)
+  total_follows_counts(job, other, other.size)
 }

@@ -44,6 +44,15 @@ pub fn held_shim(valve: Size, choice: Choice) -> Size? {
   }
 }
 
+// Returns the valve that holds a shim in the end, or none if it's left over.
+pub fn holder_of(choices: [Choice], shim: Size) -> Size? {
+  for valve, choice in choices {
+    if held_shim(valve, choice) == shim { return valve }
+  }
+
+  none
+}
+
 pub fn Job.allows(self, valve: Size, choice: Choice) -> Bool {
   match choice {
     :reuse(number) => number < @shim_count()
