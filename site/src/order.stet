@@ -1,0 +1,112 @@
+// Puts a plan's work in an order that a person can follow at the engine.
+import ./costs { is_move }
+import ./jobs { Choice, held_shim, shares_no_shim }
+
+// A swap takes a valve's shim out and puts its new one in at once. The other two are its halves,
+// for a valve that has to stand empty.
+pub type Work = swap | take_out | put_in
+pub data Step { valve: Size, work: Work }
+
+pub fn Step.takes_out(self) -> Bool { @work != :put_in }
+
+pub fn Step.puts_in(self) -> Bool { @work != :take_out }
+
+fn is_opened(done: [Step], valve: Int) -> Bool {
+  done.any(step => step.valve == valve and step.takes_out())
+}
+
+fn is_filled(done: [Step], valve: Int) -> Bool {
+  done.any(step => step.valve == valve and step.puts_in())
+}
+
+// Returns the other valve whose shim this one gets, if there is one.
+pub fn donor_of(choices: [Choice], valve: Size) -> Size? {
+  :reuse(shim) = choices[valve] else return none
+  if shim < choices.size and shim != valve { shim } else { none }
+}
+
+// A shim comes out only once, and only if the plan wants it out. One goes in only once, into an
+// empty valve, and not while it's still in another.
+fn can_do(choices: [Choice], done: [Step], step: Step) -> Bool {
+  valve = step.valve
+  choice = choices.get(valve) else return false
+  can_take_out = held_shim(valve, choice) != valve and not is_opened(done, valve)
+  is_in_hand = donor_of(choices, valve) is not some(donor) or is_opened(done, donor)
+  can_put_in = is_move(valve, choice) and is_in_hand and not is_filled(done, valve)
+  match step.work {
+    :swap => can_take_out and can_put_in
+    :take_out => can_take_out
+    :put_in => can_put_in and is_opened(done, valve)
+  }
+}
+
+pub fn swap_order(choices: [Choice]) -> List<Step> {
+  proved require shares_no_shim(choices)
+  claim every at in 0..result.size { can_do(choices, result[..at], result[at]) }
+
+  // Nothing is left undone.
+  claim every valve in 0..choices.size {
+    (held_shim(valve, choices[valve]) == valve or is_opened(result, valve))
+      and (not is_move(valve, choices[valve]) or is_filled(result, valve))
+  }
+
+  var steps = List<Step>()
+  loop {
+    invariant every at in 0..steps.size { can_do(choices, steps[..at], steps[at]) }
+
+    possible = possible_steps(choices, steps)
+    next = possible.min_by(step => Int(reason_for(choices, step))) else break
+    steps.push(next)
+  }
+
+  // No step is possible any more, so every shim that's wanted is out, and so every one is in too.
+  prove every valve in 0..choices.size {
+    not can_do(choices, steps, Step { valve, work: :take_out })
+  }
+
+  prove every valve in 0..choices.size { not can_do(choices, steps, Step { valve, work: :put_in }) }
+  steps
+}
+
+fn possible_steps(choices: [Choice], done: [Step]) -> List<Step> {
+  claim every step: Step { result.has(step) == can_do(choices, done, step) }
+
+  var steps = List<Step>()
+  for valve in 0..choices.size {
+    invariant every step: Step {
+      steps.has(step) == (step.valve < valve and can_do(choices, done, step))
+    }
+
+    for work in [Work.swap, :take_out, :put_in] {
+      if can_do(choices, done, Step { valve, work }) { steps.push(Step { valve, work }) }
+    }
+  }
+
+  steps
+}
+
+// Why a step would be next, with the best reason first. A shim that has just come out goes straight
+// to its new valve, and the work that needs no shopping comes before the work that does.
+pub type Reason = passes_on | from_spares | opens_ring | from_shop | leaves_empty | too_early
+
+pub fn reason_for(choices: [Choice], step: Step) -> Reason {
+  choice = choices[step.valve]
+  if step.puts_in() {
+    if choice is :buy(_) { return :from_shop }
+    return if donor_of(choices, step.valve) is none { :from_spares } else { :passes_on }
+  }
+
+  if choice is :no_size(_) { return :leaves_empty }
+  if is_in_ring(choices, step.valve) { :opens_ring } else { :too_early }
+}
+
+// In a ring each valve waits for the next one's shim, so one of them has to be emptied first.
+fn is_in_ring(choices: [Choice], valve: Size) -> Bool {
+  var at = valve
+  for _ in 0..choices.size {
+    at = donor_of(choices, at) else return false
+    if at == valve { return true }
+  }
+
+  false
+}

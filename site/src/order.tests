@@ -1,0 +1,60 @@
+import ./helpers { SmallJob }
+import ./plans { Plan }
+
+fn described(choices: [Choice]) -> List<Text> {
+  swap_order(choices).map(step => "{step.work.name} {step.valve}")
+}
+
+test "valves that keep their shims aren't touched" {
+  expect described([:reuse(0), :no_size(true)]).is_empty()
+}
+
+test "a chain starts where the spare goes in, and follows each shim that comes out" {
+  expect described([:reuse(2), :reuse(3), :reuse(1)]) == ["swap 1", "swap 2", "swap 0"]
+}
+
+test "a ring is opened by emptying one valve, which is filled last" {
+  expect described([:reuse(1), :reuse(2), :reuse(0)])
+    == ["take_out 0", "swap 2", "swap 1", "put_in 0"]
+}
+
+test "spares come first, then rings, then purchases, and valves that stay empty last" {
+  choices: List<Choice> = [:no_size(false), :reuse(0), :buy(2500), :reuse(4), :reuse(3), :reuse(6)]
+  expect described(choices)
+    == ["swap 5", "take_out 3", "swap 4", "put_in 3", "swap 2", "take_out 0", "swap 1"]
+}
+
+test "following the steps with real shims leaves every valve as planned" (small: SmallJob) {
+  plan = Plan(small.job(16))
+  count = plan.choices.size
+  bought = -1
+  var in_valves: List<Int?> = List.filled_by(count, valve => some(valve))
+  var on_bench: List<Int> = List.filled_by(plan.job.spares.size, spare => count + spare)
+  for step in swap_order(plan.choices) {
+    if step.takes_out() {
+      on_bench.push(in_valves[step.valve].take() else panic("it's empty"))
+    }
+
+    if step.puts_in() {
+      expect in_valves[step.valve] is none
+      in_valves[step.valve] = match plan.choices[step.valve] {
+        :reuse(shim) => on_bench.remove(on_bench.find(shim) else panic("it's not on the bench"))
+        else => bought
+      }
+    }
+
+    // Apart from the valves that get no size, only one ever stands empty.
+    waiting =
+      List.filled_by(count, at => in_valves[at] is none and plan.choices[at] is not :no_size(_))
+    expect waiting.count(it => it) <= 1
+  }
+
+  for valve, choice in plan.choices {
+    expect in_valves[valve] == match choice {
+      :reuse(shim) => some(Int(shim))
+      :buy(_) => some(bought)
+      :no_size(true) => some(Int(valve))
+      :no_size(false) => none
+    }
+  }
+}
