@@ -1,8 +1,10 @@
 // What the planner is given, and which answers it may give.
+import json { Json }
 import ./head { Place, max_valves }
 import ./lengths { Gap, Range, Thickness }
 
 pub data Shim { thickness: Thickness, is_worn: Bool = false }
+pub Shim is Json
 
 // `gap` was measured with `shim` in place.
 pub data Valve { place: Place, gap: Gap, shim: Shim, range: Range }

@@ -1,0 +1,77 @@
+// The worksheet as it was typed. Lengths are kept as text, so that a slip stays on the page to be
+// mended, and an earlier number is never used in its place.
+import json { Json }
+import ./head { Layout, Place, Side }
+import ./jobs { Job, Shim, Valve }
+import ./lengths { Range, read_gap, read_thickness }
+import ./suppliers { Supplier }
+
+pub data Reading { gap: Text = "", shim: Text = "", is_worn: Bool = false }
+pub data Limits { min: Text = "", max: Text = "" }
+
+// `readings` keeps those of valves that the layout no longer has, in case it's changed back.
+pub data Sheet {
+  engine: Text,
+  layout: Layout,
+  intake: Limits = Limits {},
+  exhaust: Limits = Limits {},
+  readings: Map<Place, Reading> = Map(),
+  spares: List<Shim> = [],
+  supplier: Supplier = Supplier {},
+}
+
+pub Sheet is Json
+
+pub fn Sheet.blank() -> Sheet { Sheet { engine: "", layout: Layout {} } }
+
+pub fn Limits.range(self) -> Range? {
+  (min, max) = (try read_gap(@min), try read_gap(@max))
+  if min <= max { Range { min, max } } else { none }
+}
+
+pub fn Sheet.limits(self, side: Side) -> edit Limits {
+  match side {
+    :intake => @intake
+    :exhaust => @exhaust
+  }
+}
+
+pub fn Sheet.reading(self, place: Place) -> Reading { @readings.get(place) else Reading {} }
+
+// Returns none until the valve's gap, its shim and its range can all be read.
+pub fn Sheet.valve(self, place: Place) -> Valve? {
+  reading = @reading(place)
+  Valve {
+    place,
+    gap: try read_gap(reading.gap),
+    shim: Shim { thickness: try read_thickness(reading.shim), is_worn: reading.is_worn },
+    range: try @limits(place.side).range(),
+  }
+}
+
+// The job has each valve that's filled in, once, so no shim in the engine is counted twice.
+pub fn Sheet.job(self) -> Job {
+  claim every valve in result.valves { @layout.has(valve.place) and @valve(valve.place) == valve }
+  claim every j in 0..result.valves.size {
+    every i in 0..j { result.valves[i].place != result.valves[j].place }
+  }
+
+  claim result.spares == @spares
+
+  places = @layout.places()
+  var valves = List<Valve>()
+  for at, place in places {
+    invariant valves.size <= at
+    invariant every valve in valves {
+      places[..at].has(valve.place) and @valve(valve.place) == valve
+    }
+
+    invariant every j in 0..valves.size {
+      every i in 0..j { valves[i].place != valves[j].place }
+    }
+
+    if @valve(place) is some(valve) { valves.push(valve) }
+  }
+
+  Job { valves, spares: @spares, sizes: @supplier.in_stock() }
+}

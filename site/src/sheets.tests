@@ -1,0 +1,48 @@
+const intake = Place { cylinder: 2, side: :intake, number: 1 }
+const exhaust = Place { cylinder: 2, side: :exhaust, number: 1 }
+
+fn measured() -> Sheet {
+  var sheet = Sheet.blank()
+  sheet.intake = Limits { min: "0,15", max: "0,2" }
+  sheet.exhaust = Limits { min: "0,25", max: "0,3" }
+  sheet.readings[exhaust] = Reading { gap: "0,22", shim: "2,6", is_worn: true }
+  sheet.readings[intake] = Reading { gap: "0,1", shim: "2,525" }
+  sheet
+}
+
+test "each valve gets its own readings and its own side's range" {
+  expect measured().job().valves == [
+    Valve {
+      place: intake,
+      gap: 100,
+      shim: Shim { thickness: 2525 },
+      range: Range { min: 150, max: 200 },
+    },
+    Valve {
+      place: exhaust,
+      gap: 220,
+      shim: Shim { thickness: 2600, is_worn: true },
+      range: Range { min: 250, max: 300 },
+    },
+  ]
+}
+
+test "a valve that's half filled in or mistyped is left out, and so is its shim" {
+  var sheet = measured()
+  sheet.readings[intake] =
+    each(Reading { gap: "0,1" }, Reading { shim: "2,5" }, Reading { gap: "15", shim: "2,5" })
+  expect sheet.job().valves.map(valve => valve.place) == [exhaust]
+  expect sheet.job().shim_count() == 1
+}
+
+test "a range that's backward leaves out that side" {
+  var sheet = measured()
+  sheet.exhaust = Limits { min: "0,3", max: "0,25" }
+  expect sheet.job().valves.map(valve => valve.place) == [intake]
+}
+
+test "valves that the layout doesn't have are left out" {
+  var sheet = measured()
+  sheet.layout.cylinders = 1
+  expect sheet.job().valves.is_empty()
+}
