@@ -1,0 +1,100 @@
+// What a plan means for each valve and for the shopping list, in the restorer's terms.
+import ./head { Place }
+import ./jobs { Valve }
+import ./lengths { Thickness }
+import ./plans { Plan }
+
+pub type Source = valve(Place) | spares | shop
+
+// A shim to put in, and the gap that it will give.
+pub data Fitting { thickness: Thickness, source: Source, gap: Int }
+
+// `is_contested` says that a shim on hand would fit, but another valve needs it.
+pub data Shortage { valve: Valve, is_contested: Bool, is_left_empty: Bool }
+
+pub type Outcome = keeps | gets(Fitting) | no_size(Shortage)
+
+pub fn outcome(plan: Plan, index: Size) -> Outcome {
+  require index < plan.choices.size
+  spec measured = plan.job.valves[index]
+  claim if result is :keeps {
+    not measured.shim.is_worn and measured.range.has(measured.gap)
+  }
+
+  claim if result is :gets(fitting) {
+    plan.job.thickness_of(plan.choices[index]) == fitting.thickness
+      and fitting.gap + fitting.thickness == measured.gap + measured.shim.thickness
+      and measured.range.min <= fitting.gap <= measured.range.max
+  }
+
+  claim (result is :no_size(_)) == (plan.choices[index] is :no_size(_))
+  claim if result is :no_size(shortage) { shortage.valve == measured }
+
+  job = plan.job
+  valve = job.valves[index]
+  match plan.choices[index] {
+    :reuse(shim) if shim == index => :keeps
+    :reuse(shim) => {
+      source: Source = if job.valves.get(shim) is some(donor) {
+        :valve(donor.place)
+      } else {
+        :spares
+      }
+
+      :gets(fitting_for(valve, job.shim(shim).thickness, source))
+    }
+    :buy(size) => :gets(fitting_for(valve, size, :shop))
+    :no_size(keeps_shim) => {
+      is_contested = job.options(index).any(option => option is :reuse(_))
+      :no_size(Shortage { valve, is_contested, is_left_empty: not keeps_shim })
+    }
+  }
+}
+
+fn fitting_for(valve: Valve, thickness: Thickness, source: Source) -> Fitting {
+  Fitting { thickness, source, gap: valve.gap_with(thickness) }
+}
+
+// Returns none for a valve that isn't in the plan.
+pub fn outcome_at(plan: Plan, place: Place) -> Outcome? {
+  outcome(plan, try plan.job.valves.find_where(valve => valve.place == place))
+}
+
+// Names every valve that gets no size.
+pub fn shortages(plan: Plan) -> List<Shortage> {
+  claim result.size == plan.choices.count(choice => choice is :no_size(_))
+  claim every index in 0..plan.choices.size {
+    if plan.choices[index] is :no_size(_) { result.any(it => it.valve == plan.job.valves[index]) }
+  }
+
+  var found = List<Shortage>()
+  for index in 0..plan.choices.size {
+    invariant found.size == plan.choices[..index].count(choice => choice is :no_size(_))
+    invariant every seen in 0..index {
+      if plan.choices[seen] is :no_size(_) { found.any(it => it.valve == plan.job.valves[seen]) }
+    }
+
+    if outcome(plan, index) is :no_size(shortage) { found.push(shortage) }
+  }
+
+  found
+}
+
+// One shim of this size is to be bought for each of the places.
+pub data Purchase { size: Thickness, places: List<Place> }
+
+pub fn shopping_list(plan: Plan) -> List<Purchase> {
+  var wanted = Map<Thickness, List<Place>>()
+  for index, choice in plan.choices {
+    if choice is :buy(size) {
+      wanted.get_or_insert(size, []).push(plan.job.valves[index].place)
+    }
+  }
+
+  wanted.map((size, places) => Purchase { size, places }).sorted_by(purchase => purchase.size)
+}
+
+// The valves that are out of range or have a worn shim, before any work is done.
+pub fn count_faulty(plan: Plan) -> Int {
+  plan.job.valves.count(valve => valve.shim.is_worn or not valve.range.has(valve.gap))
+}

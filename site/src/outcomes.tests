@@ -1,0 +1,42 @@
+import ./helpers { SmallJob, job_of, sound, worn }
+
+test "each valve is told where its shim comes from, and what gap that gives" {
+  job = job_of(
+    [(160, sound(2200)), (270, sound(2500)), (80, sound(2600)), (190, worn(2900))],
+    spares: [sound(2400), sound(2510)],
+    sizes: [2925],
+  )
+  plan = Plan(job)
+  expect outcome(plan, 0) == :keeps
+  expect outcome(plan, 1)
+    == :gets(Fitting { thickness: 2600, source: :valve(job.valves[2].place), gap: 170 })
+  expect outcome(plan, 2) == :gets(Fitting { thickness: 2510, source: :spares, gap: 170 })
+  expect outcome(plan, 3) == :gets(Fitting { thickness: 2925, source: :shop, gap: 165 })
+  expect count_faulty(plan) == 3
+}
+
+test "a shortage says whether another valve has the only shim that fits" {
+  job = job_of([(170, sound(2600)), (270, sound(2500)), (170, worn(3000))])
+  expect shortages(Plan(job)) == [
+    Shortage { valve: job.valves[1], is_contested: true, is_left_empty: false },
+    Shortage { valve: job.valves[2], is_contested: false, is_left_empty: true },
+  ]
+}
+
+test "the shopping list has a line for each size, thinnest first" {
+  job = job_of([(170, worn(2600)), (170, worn(2500)), (170, worn(2600))], sizes: [2600, 2500])
+  places = job.valves.map(valve => valve.place)
+  expect shopping_list(Plan(job)) == [
+    Purchase { size: 2500, places: [places[1]] },
+    Purchase { size: 2600, places: [places[0], places[2]] },
+  ]
+}
+
+test "the shopping list has just what the plan buys" (small: SmallJob) {
+  plan = Plan(small.job(16))
+  list = shopping_list(plan)
+  expect list.sum(purchase => purchase.places.size) == plan.tally().purchases
+  for purchase in list {
+    expect purchase.places.size == plan.choices.count(it => it == :buy(purchase.size))
+  }
+}
