@@ -75,3 +75,18 @@ pub fn Layout.banks(self) -> List<List<Cylinder>> {
   per_bank = if @has_two_banks { @cylinders.ceil_div(2) } else { @cylinders }
   cylinders.chunks(per_bank).list().map(bank => bank.list())
 }
+
+// Returns the side that's drawn on top and the one below it. Two banks have their intakes between.
+pub fn sides_of_bank(bank: Int) -> (Side, Side) {
+  if bank == 0 { (:exhaust, :intake) } else { (:intake, :exhaust) }
+}
+
+// Gaps are measured along one camshaft and then the other, so that's the order to type them in.
+pub fn Layout.along_camshafts(self) -> List<Place> {
+  @places().sorted_by(place => place.side == :intake)
+}
+
+pub fn Layout.next_along_camshaft(self, place: Place) -> Place {
+  places = @along_camshafts()
+  places[((places.find(place) else -1) + 1) % places.size]
+}

@@ -1,0 +1,18 @@
+import browser
+import ./words { tidied }
+
+// A field for millimeters. It reports its text when the person leaves it or presses Enter, so the
+// plan doesn't jump about while a number is half typed. Its text is selected on arrival, to be
+// typed over.
+pub view LengthField(typed: Str, is_readable: Bool, on.entry: Text, ...input) {
+  <input
+    class="length"
+    inputmode="decimal"
+    autocomplete="off"
+    aria-invalid={not is_readable and not typed.is_blank()}
+    value={tidied(typed)}
+    on.focus={browser.event_of(event.handle)?.target?.as<HTMLInputElement>()?.select()}
+    on.change={on.entry(value.trim())}
+    ...
+  />
+}

@@ -1,0 +1,48 @@
+/* A tile's height never changes, so that nothing moves under the pointer when the plan does. */
+.valve {
+  display: grid;
+  flex: 1 1 0;
+  grid-template-columns: minmax(0, 1fr);
+  gap: 0.15rem;
+  min-width: 0;
+  max-width: 11rem;
+  padding: 0.45rem 0.5rem;
+  border-radius: 0.7rem;
+  background: var(--card);
+  box-shadow: 0 0 0 1px var(--casting-edge), 0 2px 4px #0002;
+  font-size: 0.8rem;
+}
+
+.valve > * { margin: 0 }
+h4 { font-size: 0.95rem; white-space: nowrap }
+
+label { display: flex; align-items: center; gap: 0.25rem }
+label span { flex: 0 0 2.3rem; color: var(--muted-foreground); font-size: 0.8rem; font-weight: 400 }
+label :global(input.length) { height: 1.9rem; min-height: 0; padding: 0 0.4rem; font-size: 1rem }
+
+.wear { flex-direction: row-reverse; min-height: 1.5rem }
+.wear input { margin: 0 }
+.wear span { flex: none }
+.wear:has(:checked) span { color: var(--destructive); font-weight: 600 }
+
+.finding { display: flex; align-items: center; justify-content: space-between; gap: 0.3rem; height: 1.4rem }
+.verdict { margin: 0; color: var(--verdict); font-weight: 600; white-space: nowrap }
+
+.gauge { flex: 0 1 5rem; min-width: 0 }
+.track { stroke: var(--casting); stroke-width: 3; stroke-linecap: round }
+.band { fill: var(--success-mark); opacity: 0.3 }
+.measured { fill: var(--verdict) }
+.planned { fill: var(--card); stroke: var(--success); stroke-width: 2 }
+
+.advice {
+  display: grid;
+  place-content: center;
+  height: 2.4rem;
+  border-radius: 0.4rem;
+  background: var(--tint, var(--muted));
+  color: var(--tone, var(--muted-foreground));
+  line-height: 1.15;
+  text-align: center;
+}
+
+.advice b { font-size: 1rem }

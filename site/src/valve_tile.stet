@@ -1,0 +1,151 @@
+// One valve of the grid: its two entries, what they say, and what the plan does about it.
+import ./head { Place }
+import ./length_field { LengthField }
+import ./lengths { Range, read_gap, read_thickness }
+import ./outcomes { Outcome, Source, outcome_at }
+import ./sheets { Reading }
+import ./state
+import ./verdicts { Verdict, verdict_on }
+import ./words { Say, mm, mm_span, say, valve_name }
+
+type Entry = gap | shim
+
+fn field_id(entry: Entry, place: Place) -> HtmlName {
+  "field-{entry.name}-{place.cylinder}-{place.side.name}-{place.number}"
+}
+
+fn focus_next(entry: Entry, place: Place) {
+  Window.focus(field_id(entry, state.sheet.layout.next_along_camshaft(place)))
+}
+
+pub view ValveTile(place: Place) {
+  live name = valve_name(state.sheet.layout, place)
+  live reading = state.sheet.reading(place)
+  live range = state.sheet.limits(place.side).range()
+  live verdict = verdict_on(@reading.gap, @range)
+  live outcome = outcome_at(state.plan, place)
+
+  <div class="valve" role="group" aria-label={@name} data-verdict={@verdict}>
+    <h4>{@name}</h4>
+    <label>
+      <span>{say(:gap)}</span>
+      <LengthField
+        id={field_id(:gap, place)}
+        aria-label={say(:gap_of(@name))}
+        typed={@reading.gap}
+        is_readable={@verdict != :unreadable}
+        on.entry={state.change_reading(place, it => it.gap = copy value)}
+        on.keydown.enter={focus_next(:gap, place)}
+      />
+    </label>
+    <div class="finding">
+      <Gauge range={@range} gap={read_gap(@reading.gap)} outcome={@outcome}/>
+      <p class="verdict">{verdict_text(@verdict)}</p>
+    </div>
+    <label>
+      <span>{say(:shim)}</span>
+      <LengthField
+        id={field_id(:shim, place)}
+        aria-label={say(:shim_of(@name))}
+        typed={@reading.shim}
+        is_readable={read_thickness(@reading.shim) is not none}
+        on.entry={state.change_reading(place, it => it.shim = copy value)}
+        on.keydown.enter={focus_next(:shim, place)}
+      />
+    </label>
+    <label class="wear">
+      <input
+        type="checkbox"
+        aria-label={say(:worn_of(@name))}
+        checked={@reading.is_worn}
+        on.change={state.change_reading(place, it => it.is_worn = checked)}
+      />
+      <span>{say(:worn)}</span>
+    </label>
+    if @outcome is some(outcome) {
+      <Advice outcome={outcome}/>
+    } else {
+      <p class="advice">
+        if whats_missing(@verdict, @reading) is some(hint) { {say(hint)} }
+      </p>
+    }
+  </div>
+}
+
+pub fn verdict_text(verdict: Verdict) -> Text {
+  match verdict {
+    :blank => ""
+    :unreadable => say(:unreadable)
+    :no_range => say(:no_range)
+    :closed => say(:closed)
+    :too_tight => say(:too_tight)
+    :in_range => say(:in_range)
+    :too_loose => say(:too_loose)
+  }
+}
+
+// Says what keeps a valve out of the plan. One that's in range needn't have its shim pulled.
+fn whats_missing(verdict: Verdict, reading: Reading) -> Say? {
+  if verdict == :unreadable { return :gap_example }
+  if not reading.shim.is_blank() and read_thickness(reading.shim) is none { return :shim_example }
+  match verdict {
+    :blank => if reading.shim.is_blank() { none } else { :needs_gap }
+    :no_range => none
+    :in_range if not reading.is_worn => :stays
+    else => :needs_shim
+  }
+}
+
+view Advice(outcome: Outcome) {
+  match outcome {
+    :keeps => <p class="advice">{say(:stays)}</p>
+    :gets(fitting) => {
+      <p class="advice" data-source={source_kind(fitting.source)}>
+        <b>{mm(fitting.thickness)}</b> " " <span>{source_text(fitting.source)}</span>
+      </p>
+    }
+    :no_size(shortage) => {
+      (thinnest, thickest) = shortage.valve.window()
+      <p class="advice" data-source="none">
+        <b>{say(:no_size)}</b> " " <span>{mm_span(thinnest, thickest)}</span>
+      </p>
+    }
+  }
+}
+
+// The style sheet gives each source its color.
+pub fn source_kind(source: Source) -> Literal {
+  match source {
+    :valve(_) => "valve"
+    :spares => "spares"
+    :shop => "shop"
+  }
+}
+
+pub fn source_text(source: Source) -> Text {
+  match source {
+    :valve(place) => say(:from_valve(valve_name(state.sheet.layout, place)))
+    :spares => say(:from_spares)
+    :shop => say(:from_shop)
+  }
+}
+
+// The range is the band in the middle. A dot shows the measured gap, and a ring the planned one.
+view Gauge(range: Range?, gap: Int?, outcome: Outcome?) {
+  <svg class="gauge" viewBox="0 0 100 20" aria-hidden="true">
+    <path class="track" d="M2 10H98"/>
+    <rect class="band" x="35" y="2" width="30" height="16" rx="3"/>
+    if range is some(wanted) {
+      if outcome is some(:gets(fitting)) {
+        <circle class="planned" cx={gauge_x(wanted, fitting.gap)} cy="10" r="5"/>
+      }
+      if gap is some(measured) {
+        <circle class="measured" cx={gauge_x(wanted, measured)} cy="10" r="6"/>
+      }
+    }
+  </svg>
+}
+
+fn gauge_x(range: Range, gap: Int) -> Int {
+  (35 + 30 * (gap - range.min) / max(range.max - range.min, 1)).clamp(6, 94)
+}

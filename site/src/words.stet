@@ -1,0 +1,63 @@
+// All that the page says.
+import locale
+import messages
+import ./head { Layout, Place, Side }
+import ./lengths { Range, read_length, write_length }
+
+pub table Say             | text: Literal? {
+  title                   | `Valve Shim Swap Sheet`
+  intake                  | `Intake`
+  exhaust                 | `Exhaust`
+  measure                 | `Measure`
+  measure_hint            | `Type each gap and the shim it was measured with, in millimeters. Enter goes along the camshaft.`
+  cylinder(number: Int)   | `Cylinder {number}`
+  front                   | `Front`
+  gap                     | `Gap`
+  shim                    | `Shim`
+  worn                    | `worn`
+  gap_of(valve: Text)     | `Gap of {valve}`
+  shim_of(valve: Text)    | `Shim of {valve}`
+  worn_of(valve: Text)    | `Shim of {valve} is worn`
+  gap_example             | `Try 0.15`
+  shim_example            | `Try 2.55`
+  unreadable              | `Can’t read it`
+  no_range                | `No range yet`
+  closed                  | `No gap`
+  too_tight               | `Too tight`
+  in_range                | `In range`
+  too_loose               | `Too loose`
+  needs_gap               | `Gap missing`
+  needs_shim              | `Shim missing`
+  stays                   | `stays`
+  no_size                 | `No size`
+  from_valve(valve: Text) | `from {valve}`
+  from_spares             | `from spares`
+  from_shop               | `to buy`
+}
+
+pub Say is translated
+
+// Writes a length in millimeters, with the reader's decimal mark.
+pub fn mm(length: Int) -> Text { write_length(length, decimal_mark: locale.decimal_mark()) }
+
+pub fn mm_span(low: Int, high: Int) -> Text {
+  if low == high { mm(low) } else { "{mm(low)}–{mm(high)}" }
+}
+
+// Shows an entry as the page understood it, or as it was typed if it can't be read.
+pub fn tidied(typed: Str) -> Text {
+  if read_length(typed) is some(length) { mm(length) } else { typed }
+}
+
+pub fn side_name(side: Side) -> Text {
+  match side {
+    :intake => say(:intake)
+    :exhaust => say(:exhaust)
+  }
+}
+
+// A valve is "Intake 3", or "Intake 3a" and "Intake 3b" where a cylinder has several.
+pub fn valve_name(layout: Layout, place: Place) -> Text {
+  letter = if layout.per_cylinder(place.side) == 1 { "" } else { ["a", "b", "c"][place.number - 1] }
+  "{side_name(place.side)} {place.cylinder}{letter}"
+}
