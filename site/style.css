@@ -29,3 +29,12 @@ body { font-variant-numeric: tabular-nums }
 
 h2, h3, h4 { font-family: var(--font-heading) }
 input.length { width: 100%; min-width: 0; text-align: end }
+
+.panel {
+  padding: 0.8rem 1rem;
+  border: 1px solid var(--border);
+  border-radius: 0.8rem;
+  background: var(--card);
+}
+
+.problem { color: var(--destructive) }

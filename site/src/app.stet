@@ -1,6 +1,7 @@
 // A worksheet that turns measured valve gaps into shim sizes, and shuffles the shims on hand so
 // that few have to be bought.
 import site
+import ./engine_form { EngineForm }
 import ./head_grid { HeadGrid }
 import ./words { say }
 
@@ -11,6 +12,7 @@ view Page() {
     <h1><img src="./shim.svg" alt=""/>{say(:title)}</h1>
   </header>
   <main>
+    <Part title={say(:engine)} hint={say(:engine_hint)}><EngineForm/></Part>
     <Part title={say(:measure)} hint={say(:measure_hint)}><HeadGrid/></Part>
   </main>
 }

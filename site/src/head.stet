@@ -30,6 +30,13 @@ pub fn Layout.per_cylinder(self, side: Side) -> PerSide {
   }
 }
 
+pub fn Layout.set_per_cylinder(edit self, side: Side, count: PerSide) {
+  match side {
+    :intake => @intakes = count
+    :exhaust => @exhausts = count
+  }
+}
+
 pub fn Layout.has(self, place: Place) -> Bool {
   place.cylinder <= @cylinders and place.number <= @per_cylinder(place.side)
 }
