@@ -38,3 +38,6 @@ input.length { width: 100%; min-width: 0; text-align: end }
 }
 
 .problem { color: var(--destructive) }
+
+.pair { display: grid; grid-template-columns: repeat(auto-fit, minmax(min(24rem, 100%), 1fr)); gap: 1.5rem }
+.pair .panel { flex: 1; align-content: start }

@@ -1,8 +1,10 @@
 // A worksheet that turns measured valve gaps into shim sizes, and shuffles the shims on hand so
 // that few have to be bought.
 import site
+import ./drawer { Drawer }
 import ./engine_form { EngineForm }
 import ./head_grid { HeadGrid }
+import ./supplier_form { SupplierForm }
 import ./words { say }
 
 const config = site.Config { base: "./" }
@@ -14,6 +16,10 @@ view Page() {
   <main>
     <Part title={say(:engine)} hint={say(:engine_hint)}><EngineForm/></Part>
     <Part title={say(:measure)} hint={say(:measure_hint)}><HeadGrid/></Part>
+    <div class="pair">
+      <Part title={say(:spares)} hint={say(:spares_hint)}><Drawer/></Part>
+      <Part title={say(:supplier)} hint={say(:supplier_hint)}><SupplierForm/></Part>
+    </div>
   </main>
 }
 

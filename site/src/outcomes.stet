@@ -1,6 +1,6 @@
 // What a plan means for each valve and for the shopping list, in the restorer's terms.
 import ./head { Place }
-import ./jobs { Valve }
+import ./jobs { Valve, holder_of }
 import ./lengths { Thickness }
 import ./plans { Plan }
 
@@ -97,4 +97,12 @@ pub fn shopping_list(plan: Plan) -> List<Purchase> {
 // The valves that are out of range or have a worn shim, before any work is done.
 pub fn count_faulty(plan: Plan) -> Int {
   plan.job.valves.count(valve => valve.shim.is_worn or not valve.range.has(valve.gap))
+}
+
+pub type Destination = valve(Place) | spares | scrap
+
+// Says where a shim that's on hand ends up.
+pub fn destination_of(plan: Plan, shim: Size) -> Destination {
+  if holder_of(plan.choices, shim) is some(holder) { return :valve(plan.job.valves[holder].place) }
+  if plan.job.shim(shim).is_worn { :scrap } else { :spares }
 }

@@ -75,3 +75,9 @@ pub fn Sheet.job(self) -> Job {
 
   Job { valves, spares: @spares, sizes: @supplier.in_stock() }
 }
+
+// The drawer is kept in order of thickness.
+pub fn Sheet.add_spares(edit self, shims: [Shim]) {
+  @spares.extend(shims)
+  @spares.sort_by(shim => shim.thickness)
+}

@@ -4,47 +4,63 @@ import messages
 import ./head { Layout, Place, Side }
 import ./lengths { Range, read_length, write_length }
 
-pub table Say              | text: Literal? {
-  title                    | `Valve Shim Swap Sheet`
-  intake                   | `Intake`
-  exhaust                  | `Exhaust`
-  measure                  | `Measure`
-  measure_hint             | `Type each gap and the shim it was measured with, in millimeters. Enter goes along the camshaft.`
-  cylinder(number: Int)    | `Cylinder {number}`
-  front                    | `Front`
-  gap                      | `Gap`
-  shim                     | `Shim`
-  worn                     | `worn`
-  gap_of(valve: Text)      | `Gap of {valve}`
-  shim_of(valve: Text)     | `Shim of {valve}`
-  worn_of(valve: Text)     | `Shim of {valve} is worn`
-  gap_example              | `Try 0.15`
-  shim_example             | `Try 2.55`
-  unreadable               | `Can’t read it`
-  no_range                 | `No range yet`
-  closed                   | `No gap`
-  too_tight                | `Too tight`
-  in_range                 | `In range`
-  too_loose                | `Too loose`
-  needs_gap                | `Gap missing`
-  needs_shim               | `Shim missing`
-  stays                    | `stays`
-  no_size                  | `No size`
-  from_valve(valve: Text)  | `from {valve}`
-  from_spares              | `from spares`
-  from_shop                | `to buy`
-  engine                   | `Engine`
-  engine_hint              | `Take the ranges from the workshop manual.`
-  engine_name              | `Name`
-  cylinders                | `Cylinders`
-  two_banks                | `Two banks`
-  valves_of(side: Text)    | `{side} valves`
-  range_of(side: Text)     | `{side} gap, mm`
-  least_gap(side: Text)    | `{side}: smallest gap`
-  most_gap(side: Text)     | `{side}: largest gap`
-  range_missing            | `Enter both ends, such as 0.15 and 0.20.`
-  range_backward           | `Put the smaller gap first.`
-  per_cylinder(count: Int) | `{count} per cylinder`
+pub table Say                                 | text: Literal? {
+  title                                       | `Valve Shim Swap Sheet`
+  intake                                      | `Intake`
+  exhaust                                     | `Exhaust`
+  measure                                     | `Measure`
+  measure_hint                                | `Type each gap and the shim it was measured with, in millimeters. Enter goes along the camshaft.`
+  cylinder(number: Int)                       | `Cylinder {number}`
+  front                                       | `Front`
+  gap                                         | `Gap`
+  shim                                        | `Shim`
+  worn                                        | `worn`
+  gap_of(valve: Text)                         | `Gap of {valve}`
+  shim_of(valve: Text)                        | `Shim of {valve}`
+  worn_of(valve: Text)                        | `Shim of {valve} is worn`
+  gap_example                                 | `Try 0.15`
+  shim_example                                | `Try 2.55`
+  unreadable                                  | `Can’t read it`
+  no_range                                    | `No range yet`
+  closed                                      | `No gap`
+  too_tight                                   | `Too tight`
+  in_range                                    | `In range`
+  too_loose                                   | `Too loose`
+  needs_gap                                   | `Gap missing`
+  needs_shim                                  | `Shim missing`
+  stays                                       | `stays`
+  no_size                                     | `No size`
+  from_valve(valve: Text)                     | `from {valve}`
+  from_spares                                 | `from spares`
+  from_shop                                   | `to buy`
+  engine                                      | `Engine`
+  engine_hint                                 | `Take the ranges from the workshop manual.`
+  engine_name                                 | `Name`
+  cylinders                                   | `Cylinders`
+  two_banks                                   | `Two banks`
+  valves_of(side: Text)                       | `{side} valves`
+  range_of(side: Text)                        | `{side} gap, mm`
+  least_gap(side: Text)                       | `{side}: smallest gap`
+  most_gap(side: Text)                        | `{side}: largest gap`
+  range_missing                               | `Enter both ends, such as 0.15 and 0.20.`
+  range_backward                              | `Put the smaller gap first.`
+  per_cylinder(count: Int)                    | `{count} per cylinder`
+  spares                                      | `Spares`
+  spares_hint                                 | `The shims in your drawer.`
+  spares_entry                                | `Thicknesses to add`
+  spares_example                              | `2.55 2.60 3x2.70`
+  add                                         | `Add`
+  unreadable_spare(word: Text)                | `“{word}” isn’t a thickness in millimeters, so nothing was added.`
+  no_spares                                   | `No spares yet. The plan uses only the shims in the engine.`
+  spare_is_worn(thickness: Text, number: Int) | `Spare {number}, {thickness}, is worn`
+  remove_spare(thickness: Text, number: Int)  | `Remove spare {number}, {thickness}`
+  supplier                                    | `For sale`
+  supplier_hint                               | `Click a size that you can’t get.`
+  thinnest                                    | `Thinnest`
+  thickest                                    | `Thickest`
+  size_step                                   | `In steps of`
+  no_series(most: Int)                        | `These don’t make a series of 1 to {most} sizes, so the plan buys nothing.`
+  sold_out(thickness: Text)                   | `{thickness} is sold out`
 }
 
 pub Say is translated

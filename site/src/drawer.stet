@@ -1,0 +1,82 @@
+// The spare shims, and which of them the plan uses.
+import icons { Icon }
+import ./jobs { Shim }
+import ./outcomes { destination_of }
+import ./spares { read_spares }
+import ./state
+import ./words { mm, say, valve_name }
+
+pub view Drawer() {
+  <div class="panel stack">
+    <AddSpares/>
+    if state.sheet.spares.is_empty() { <p class="muted">{say(:no_spares)}</p> }
+    <ul class="spares" tabindex="-1">
+      for index, shim in state.sheet.spares key index { <Spare index={index} shim={shim}/> }
+    </ul>
+  </div>
+}
+
+view AddSpares() {
+  var typed = ""
+  var problem: Text? = none
+
+  fn add() {
+    shims = read_spares(@typed) catch slip {
+      @problem = say(:unreadable_spare(slip.word))
+      return
+    }
+
+    state.change(sheet => sheet.add_spares(shims))
+    @typed = ""
+  }
+
+  <form on.submit={add()}>
+    <label>
+      {say(:spares_entry)}
+      <input
+        autocomplete="off"
+        placeholder={say(:spares_example)}
+        value={edit @typed}
+        on.input={@problem = none}
+      />
+    </label>
+    <button>{say(:add)}</button>
+    if @problem is some(message) { <small class="problem" role="alert">{message}</small> }
+  </form>
+}
+
+view Spare(index: Size, shim: Shim) {
+  live destination = destination_of(state.plan, state.plan.job.valves.size + index)
+  live thickness = mm(shim.thickness)
+
+  <li
+    class="spare"
+    class.worn={shim.is_worn}
+    data-source={if @destination is :valve(_) { "spares" } else { "" }}
+  >
+    <b class="disc">{@thickness}</b>
+    if @destination is :valve(place) {
+      <span class="use">"→ {valve_name(state.sheet.layout, place)}"</span>
+    }
+    <label>
+      <input
+        type="checkbox"
+        aria-label={say(:spare_is_worn(@thickness, index + 1))}
+        checked={shim.is_worn}
+        on.change={state.change(sheet => if edit sheet.spares.get(index) is some(spare) {
+          spare.is_worn = checked
+        })}
+      />
+      {say(:worn)}
+    </label>
+    <button
+      class="ghost icon small"
+      aria-label={say(:remove_spare(@thickness, index + 1))}
+      on.click={state.change(sheet => if index < sheet.spares.size {
+        _ = sheet.spares.remove(index)
+      })}
+    >
+      <Icon name={icons.x}/>
+    </button>
+  </li>
+}

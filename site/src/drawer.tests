@@ -1,0 +1,33 @@
+import test_tabs { css, open_tab }
+import ./page_helpers { advice, enter }
+
+with test_tabs
+
+test "spares are sorted in, and the plan uses them at once" {
+  tab = open_tab("/")
+  enter(tab, "Thicknesses to add", "2x2,70 2,25")
+  expect tab.value("Thicknesses to add") == ""
+  expect tab.texts(css(".spare .disc"))
+    == ["2.25", "2.30", "2.40", "2.65", "2.70", "2.70", "2.85", "2.90"]
+  expect tab.texts(css(".spare .use")) == ["→ Exhaust 6", "→ Intake 3", "→ Intake 4"]
+  expect advice(tab, "Exhaust 6") == "2.25 from spares"
+}
+
+test "a list with a slip adds nothing, and stays to be mended" {
+  tab = open_tab("/")
+  enter(tab, "Thicknesses to add", "2,25 270")
+  expect tab.is_visible("“270” isn’t a thickness in millimeters, so nothing was added.")
+  expect tab.count(css(".spare")) == 5 and tab.value("Thicknesses to add") == "2,25 270"
+  enter(tab, "Thicknesses to add", "2,25 2,70")
+  expect tab.count(css(".spare")) == 7 and tab.count(css("form .problem")) == 0
+}
+
+test "a spare is used only while it's there and isn't worn" {
+  tab = open_tab("/")
+  expect advice(tab, "Exhaust 5") == "2.65 to buy"
+  tab.click("Spare 3, 2.65, is worn")
+  expect advice(tab, "Exhaust 5") == "2.65 from spares"
+  tab.click("Remove spare 3, 2.65")
+  expect advice(tab, "Exhaust 5") == "2.65 to buy"
+  expect tab.texts(css(".spare .disc")) == ["2.30", "2.40", "2.85", "2.90"]
+}
