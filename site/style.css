@@ -41,3 +41,16 @@ input.length { width: 100%; min-width: 0; text-align: end }
 
 .pair { display: grid; grid-template-columns: repeat(auto-fit, minmax(min(24rem, 100%), 1fr)); gap: 1.5rem }
 .pair .panel { flex: 1; align-content: start }
+
+.note {
+  margin: 0;
+  padding: 0.6rem 0.9rem;
+  border-inline-start: 4px solid var(--tone);
+  border-radius: 0.4rem;
+  background: var(--tint);
+}
+
+.note b { color: var(--tone) }
+
+.panel > header { display: flex; align-items: center; justify-content: space-between; min-height: 2rem }
+.panel h3 { margin: 0; font-size: 1.1rem }

@@ -1,9 +1,12 @@
 // A worksheet that turns measured valve gaps into shim sizes, and shuffles the shims on hand so
 // that few have to be bought.
 import site
+import widgets/toasts
 import ./drawer { Drawer }
 import ./engine_form { EngineForm }
 import ./head_grid { HeadGrid }
+import ./shopping { ShoppingList }
+import ./summary { Totals, Warnings }
 import ./supplier_form { SupplierForm }
 import ./words { say }
 
@@ -12,6 +15,7 @@ const config = site.Config { base: "./" }
 view Page() {
   <header class="bar">
     <h1><img src="./shim.svg" alt=""/>{say(:title)}</h1>
+    <Totals/>
   </header>
   <main>
     <Part title={say(:engine)} hint={say(:engine_hint)}><EngineForm/></Part>
@@ -20,7 +24,12 @@ view Page() {
       <Part title={say(:spares)} hint={say(:spares_hint)}><Drawer/></Part>
       <Part title={say(:supplier)} hint={say(:supplier_hint)}><SupplierForm/></Part>
     </div>
+    <Part id="plan" title={say(:plan)} hint={say(:plan_hint)}>
+      <Warnings/>
+      <ShoppingList/>
+    </Part>
   </main>
+  <toasts.ToastList/>
 }
 
 view Part(title: Str, hint: Str, children: view(), ...section) {

@@ -4,7 +4,7 @@ import ./jobs { Shim }
 import ./outcomes { destination_of }
 import ./spares { read_spares }
 import ./state
-import ./words { mm, say, valve_name }
+import ./words { mm, say }
 
 pub view Drawer() {
   <div class="panel stack">
@@ -56,7 +56,7 @@ view Spare(index: Size, shim: Shim) {
   >
     <b class="disc">{@thickness}</b>
     if @destination is :valve(place) {
-      <span class="use">"→ {valve_name(state.sheet.layout, place)}"</span>
+      <span class="use">"→ {state.name_of(place)}"</span>
     }
     <label>
       <input

@@ -80,18 +80,22 @@ pub fn shortages(plan: Plan) -> List<Shortage> {
   found
 }
 
-// One shim of this size is to be bought for each of the places.
-pub data Purchase { size: Thickness, places: List<Place> }
+// One shim of this size is to be bought for each of the valves.
+pub data Purchase { size: Thickness, valves: List<Valve> }
+
+// Returns the thinnest and the thickest shim that would do for all of these valves.
+pub fn Purchase.window(self) -> (Int, Int) {
+  windows = @valves.map(valve => valve.window())
+  (windows.map(it => it.0).max() else @size, windows.map(it => it.1).min() else @size)
+}
 
 pub fn shopping_list(plan: Plan) -> List<Purchase> {
-  var wanted = Map<Thickness, List<Place>>()
+  var wanted = Map<Thickness, List<Valve>>()
   for index, choice in plan.choices {
-    if choice is :buy(size) {
-      wanted.get_or_insert(size, []).push(plan.job.valves[index].place)
-    }
+    if choice is :buy(size) { wanted.get_or_insert(size, []).push(plan.job.valves[index]) }
   }
 
-  wanted.map((size, places) => Purchase { size, places }).sorted_by(purchase => purchase.size)
+  wanted.map((size, valves) => Purchase { size, valves }).sorted_by(purchase => purchase.size)
 }
 
 // The valves that are out of range or have a worn shim, before any work is done.

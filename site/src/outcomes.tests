@@ -25,18 +25,17 @@ test "a shortage says whether another valve has the only shim that fits" {
 
 test "the shopping list has a line for each size, thinnest first" {
   job = job_of([(170, worn(2600)), (170, worn(2500)), (170, worn(2600))], sizes: [2600, 2500])
-  places = job.valves.map(valve => valve.place)
   expect shopping_list(Plan(job)) == [
-    Purchase { size: 2500, places: [places[1]] },
-    Purchase { size: 2600, places: [places[0], places[2]] },
+    Purchase { size: 2500, valves: [job.valves[1]] },
+    Purchase { size: 2600, valves: [job.valves[0], job.valves[2]] },
   ]
 }
 
 test "the shopping list has just what the plan buys" (small: SmallJob) {
   plan = Plan(small.job(16))
   list = shopping_list(plan)
-  expect list.sum(purchase => purchase.places.size) == plan.tally().purchases
+  expect list.sum(purchase => purchase.valves.size) == plan.tally().purchases
   for purchase in list {
-    expect purchase.places.size == plan.choices.count(it => it == :buy(purchase.size))
+    expect purchase.valves.size == plan.choices.count(it => it == :buy(purchase.size))
   }
 }

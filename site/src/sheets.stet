@@ -5,6 +5,7 @@ import ./head { Layout, Place, Side }
 import ./jobs { Job, Shim, Valve }
 import ./lengths { Range, read_gap, read_thickness }
 import ./suppliers { Supplier }
+import ./verdicts { Verdict, verdict_on }
 
 pub data Reading { gap: Text = "", shim: Text = "", is_worn: Bool = false }
 pub data Limits { min: Text = "", max: Text = "" }
@@ -80,4 +81,19 @@ pub fn Sheet.job(self) -> Job {
 pub fn Sheet.add_spares(edit self, shims: [Shim]) {
   @spares.extend(shims)
   @spares.sort_by(shim => shim.thickness)
+}
+
+pub fn Sheet.verdict(self, place: Place) -> Verdict {
+  verdict_on(@reading(place).gap, @limits(place.side).range())
+}
+
+// A valve that's in range needn't have its shim pulled to be measured. It stays as it is.
+pub fn Sheet.is_fine_unopened(self, place: Place) -> Bool {
+  reading = @reading(place)
+  @verdict(place) == :in_range and reading.shim.is_blank() and not reading.is_worn
+}
+
+// The valves that may need work, but that the plan knows too little about.
+pub fn Sheet.left_out(self) -> List<Place> {
+  @layout.places().filter(place => @valve(place) is none and not @is_fine_unopened(place))
 }

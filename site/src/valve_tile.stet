@@ -5,8 +5,8 @@ import ./lengths { Range, read_gap, read_thickness }
 import ./outcomes { Outcome, Source, outcome_at }
 import ./sheets { Reading }
 import ./state
-import ./verdicts { Verdict, verdict_on }
-import ./words { Say, mm, mm_span, say, valve_name }
+import ./verdicts { Verdict }
+import ./words { Say, mm, mm_span, say }
 
 type Entry = gap | shim
 
@@ -19,10 +19,10 @@ fn focus_next(entry: Entry, place: Place) {
 }
 
 pub view ValveTile(place: Place) {
-  live name = valve_name(state.sheet.layout, place)
+  live name = state.name_of(place)
   live reading = state.sheet.reading(place)
   live range = state.sheet.limits(place.side).range()
-  live verdict = verdict_on(@reading.gap, @range)
+  live verdict = state.sheet.verdict(place)
   live outcome = outcome_at(state.plan, place)
 
   <div class="valve" role="group" aria-label={@name} data-verdict={@verdict}>
@@ -124,7 +124,7 @@ pub fn source_kind(source: Source) -> Literal {
 
 pub fn source_text(source: Source) -> Text {
   match source {
-    :valve(place) => say(:from_valve(valve_name(state.sheet.layout, place)))
+    :valve(place) => say(:from_valve(state.name_of(place)))
     :spares => say(:from_spares)
     :shop => say(:from_shop)
   }

@@ -61,6 +61,32 @@ pub table Say                                 | text: Literal? {
   size_step                                   | `In steps of`
   no_series(most: Int)                        | `These don’t make a series of 1 to {most} sizes, so the plan buys nothing.`
   sold_out(thickness: Text)                   | `{thickness} is sold out`
+  plan                                        | `Plan`
+  plan_hint                                   | `The fewest purchases, and then the fewest moves.`
+  faulty(count: Int)                          | `{count} to fix`
+  purchases(count: Int)                       | `{count} to buy`
+  moves(count: Int)                           | `{count, plural, one {# move} other {# moves}}`
+  unsolved(count: Int)                        | `{count} with no size`
+  left_out_count(count: Int)                  | `{count} not planned`
+  nothing_measured                            | `The plan appears here once a valve has its range, its gap and its shim.`
+  all_in_range                                | `Every valve is in range. There’s nothing to swap.`
+  shortage(valve: Text, span: Text)           | `No size for {valve}, which needs {span} mm.`
+  none_fits                                   | `Nothing on hand or for sale fits. If you find one, add it to the spares.`
+  contested                                   | `Every shim on hand that fits is needed elsewhere, and none is for sale.`
+  left_empty                                  | `The valve is left without a shim.`
+  left_wrong                                  | `It keeps its old shim, and is still out of range.`
+  left_out(valves: Text)                      | `Not planned, because an entry is missing or can’t be read: {valves}.`
+  closed_warning(valves: Text)                | `No gap at {valves}. A valve that’s held open may need a thinner shim than this plan says, so try a thin one and measure again before you buy.`
+  unknown_shims(valves: Text)                 | `Type the shims of {valves} too, and the plan can shuffle them. That may save buying one.`
+  shopping_list                               | `Shopping list`
+  nothing_to_buy                              | `Nothing to buy.`
+  quantity                                    | `Qty`
+  size                                        | `Size, mm`
+  for_valves                                  | `For`
+  fits                                        | `Fits`
+  copy_list                                   | `Copy`
+  copied                                      | `The shopping list is copied.`
+  not_copied                                  | `This browser wouldn’t copy it.`
 }
 
 pub Say is translated

@@ -1,0 +1,10 @@
+.totals { display: flex; flex-wrap: wrap; gap: 0.3rem; text-decoration: none }
+
+.totals span {
+  padding: 0.15rem 0.6rem;
+  border-radius: 1rem;
+  background: var(--tint);
+  color: var(--tone);
+  font-weight: 600;
+  white-space: nowrap;
+}

@@ -1,0 +1,54 @@
+// The plan in a few numbers, and what it can't put right.
+import ./outcomes { Shortage, count_faulty, shortages }
+import ./state
+import ./words { mm_span, say }
+
+pub view Totals() {
+  live tally = state.plan.tally()
+  live left_out = state.sheet.left_out().size
+
+  <a class="totals" href="#plan">
+    <span data-source="">{say(:faulty(count_faulty(state.plan)))}</span>
+    <span data-source="shop">{say(:purchases(@tally.purchases))}</span>
+    <span data-source="valve">{say(:moves(@tally.moves))}</span>
+    if @tally.unsolved > 0 {
+      <span data-source="none">{say(:unsolved(@tally.unsolved))}</span>
+    }
+    if @left_out > 0 {
+      <span data-source="">{say(:left_out_count(@left_out))}</span>
+    }
+  </a>
+}
+
+pub view Warnings() {
+  live places = state.sheet.layout.places()
+  live left_out = state.sheet.left_out()
+  live closed = @places.filter(place => state.sheet.verdict(place) == :closed)
+  live unopened = @places.filter(place => state.sheet.is_fine_unopened(place))
+  live tally = state.plan.tally()
+
+  for shortage in shortages(state.plan) key shortage.valve.place { <NoSize shortage={shortage}/> }
+  if not @closed.is_empty() {
+    <p class="note" data-source="shop">{say(:closed_warning(state.names_of(@closed)))}</p>
+  }
+  if @left_out.size == @places.size {
+    <p class="note" data-source="">{say(:nothing_measured)}</p>
+  } else if not @left_out.is_empty() {
+    <p class="note" data-source="shop">{say(:left_out(state.names_of(@left_out)))}</p>
+  } else if count_faulty(state.plan) == 0 {
+    <p class="note" data-source="spares">{say(:all_in_range)}</p>
+  }
+  if not @unopened.is_empty() and @tally.purchases + @tally.unsolved > 0 {
+    <p class="note" data-source="valve">{say(:unknown_shims(state.names_of(@unopened)))}</p>
+  }
+}
+
+view NoSize(shortage: Shortage) {
+  (thinnest, thickest) = shortage.valve.window()
+
+  <p class="note" data-source="none">
+    <b>{say(:shortage(state.name_of(shortage.valve.place), mm_span(thinnest, thickest)))}</b>
+    " {say(if shortage.is_contested { :contested } else { :none_fits })}"
+    " {say(if shortage.is_left_empty { :left_empty } else { :left_wrong })}"
+  </p>
+}
