@@ -41,3 +41,9 @@ main {
   text-align: center;
   vertical-align: 0.1em;
 }
+
+.plan { display: grid; grid-template-columns: minmax(0, 2fr) minmax(0, 3fr); align-items: start; gap: 0.75rem }
+
+@media screen and (width < 60rem) {
+  .plan { grid-template-columns: minmax(0, 1fr) }
+}

@@ -8,6 +8,7 @@ import ./head_grid { HeadGrid }
 import ./shopping { ShoppingList }
 import ./summary { Totals, Warnings }
 import ./supplier_form { SupplierForm }
+import ./swap_list { SwapOrder }
 import ./words { say }
 
 const config = site.Config { base: "./" }
@@ -26,7 +27,10 @@ view Page() {
     </div>
     <Part id="plan" title={say(:plan)} hint={say(:plan_hint)}>
       <Warnings/>
-      <ShoppingList/>
+      <div class="plan">
+        <ShoppingList/>
+        <SwapOrder/>
+      </div>
     </Part>
   </main>
   <toasts.ToastList/>

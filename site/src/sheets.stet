@@ -2,6 +2,7 @@
 // mended, and an earlier number is never used in its place.
 import json { Json }
 import ./head { Layout, Place, Side }
+import ./instructions { Change }
 import ./jobs { Job, Shim, Valve }
 import ./lengths { Range, read_gap, read_thickness }
 import ./suppliers { Supplier }
@@ -19,6 +20,7 @@ pub data Sheet {
   readings: Map<Place, Reading> = Map(),
   spares: List<Shim> = [],
   supplier: Supplier = Supplier {},
+  ticked: List<Change> = [],
 }
 
 pub Sheet is Json
@@ -96,4 +98,9 @@ pub fn Sheet.is_fine_unopened(self, place: Place) -> Bool {
 // The valves that may need work, but that the plan knows too little about.
 pub fn Sheet.left_out(self) -> List<Place> {
   @layout.places().filter(place => @valve(place) is none and not @is_fine_unopened(place))
+}
+
+pub fn Sheet.set_ticked(edit self, change: Change, is_ticked: Bool) {
+  @ticked.retain(other => other != change)
+  if is_ticked { @ticked.push(change) }
 }

@@ -3,6 +3,7 @@ import locale
 import storage
 import ./example { example_sheet }
 import ./head { Place }
+import ./instructions { runs_of }
 import ./plans { Plan }
 import ./sheets { Reading, Sheet }
 import ./words { valve_name }
@@ -12,6 +13,8 @@ live saved = storage.slot("sheet", example_sheet())
 pub live sheet = @saved.value
 live job = @sheet.job()
 pub live plan = Plan(@job)
+pub live runs = runs_of(@plan)
+pub live instructions = @runs.flat_map(run => run.instructions)
 
 pub fn change(make_change: pure fn(edit Sheet)) { @saved.change(make_change) }
 

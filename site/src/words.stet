@@ -87,6 +87,24 @@ pub table Say                                 | text: Literal? {
   copy_list                                   | `Copy`
   copied                                      | `The shopping list is copied.`
   not_copied                                  | `This browser wouldn’t copy it.`
+  swap_order                                  | `Swap order`
+  progress(done: Int, steps: Int)             | `{done} of {steps} done`
+  nothing_to_swap                             | `Nothing to swap.`
+  run_from_spares                             | `Starting with a spare`
+  run_ring                                    | `Trading in a ring. Don’t turn the camshaft while a valve is empty.`
+  run_from_shop                               | `Once the new shim has come`
+  run_leaves_empty                            | `This valve stays empty. Don’t turn the camshaft until it has a shim.`
+  step_done(number: Int)                      | `Step {number} is done`
+  take_out                                    | `Out`
+  put_in                                      | `In`
+  to_valve(valve: Text)                       | `for {valve}`
+  to_spares                                   | `to spares`
+  to_scrap                                    | `worn, discard`
+  newly_bought                                | `new`
+  leave_empty                                 | `Leave it empty`
+  already_empty                               | `Already empty`
+  stale_ticks(valves: Text)                   | `The plan has changed since you ticked off {valves}. It starts from the shims that are typed in the grid, so undo the change, or type in what’s in the engine and the drawer now.`
+  forget_ticks                                | `Forget those ticks`
 }
 
 pub Say is translated
