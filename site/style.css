@@ -31,6 +31,7 @@ h2, h3, h4 { font-family: var(--font-heading) }
 input.length { width: 100%; min-width: 0; text-align: end }
 
 .panel {
+  --background: var(--card);
   padding: 0.8rem 1rem;
   border: 1px solid var(--border);
   border-radius: 0.8rem;

@@ -42,8 +42,18 @@ main {
   vertical-align: 0.1em;
 }
 
-.plan { display: grid; grid-template-columns: minmax(0, 2fr) minmax(0, 3fr); align-items: start; gap: 0.75rem }
+/* The swap order has a column to itself, unless the map needs the whole width. */
+.plan {
+  display: grid;
+  grid-template: "map order" auto "shopping order" 1fr / minmax(0, 2fr) minmax(0, 3fr);
+  gap: 0.75rem;
+}
+
+.plan:has(:global(.long-head)) { grid-template-areas: "map map" "shopping order" }
+.plan :global(.map) { grid-area: map }
+.plan :global(.shopping) { grid-area: shopping }
+.plan :global(.order) { grid-area: order }
 
 @media screen and (width < 60rem) {
-  .plan { grid-template-columns: minmax(0, 1fr) }
+  .plan { display: flex; flex-direction: column }
 }

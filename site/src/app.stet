@@ -9,6 +9,7 @@ import ./shopping { ShoppingList }
 import ./summary { Totals, Warnings }
 import ./supplier_form { SupplierForm }
 import ./swap_list { SwapOrder }
+import ./swap_map { SwapMap }
 import ./words { say }
 
 const config = site.Config { base: "./" }
@@ -29,6 +30,7 @@ view Page() {
       <Warnings/>
       <div class="plan">
         <ShoppingList/>
+        <SwapMap/>
         <SwapOrder/>
       </div>
     </Part>

@@ -76,11 +76,14 @@ pub fn Layout.places(self) -> List<Place> {
   places
 }
 
+pub fn Layout.per_bank(self) -> Int {
+  if @has_two_banks { @cylinders.ceil_div(2) } else { @cylinders }
+}
+
 // Lists each bank's cylinders.
 pub fn Layout.banks(self) -> List<List<Cylinder>> {
   cylinders = List.filled_by(@cylinders, index => Cylinder(index + 1))
-  per_bank = if @has_two_banks { @cylinders.ceil_div(2) } else { @cylinders }
-  cylinders.chunks(per_bank).list().map(bank => bank.list())
+  cylinders.chunks(@per_bank()).list().map(bank => bank.list())
 }
 
 // Returns the side that's drawn on top and the one below it. Two banks have their intakes between.

@@ -105,6 +105,9 @@ pub table Say                                 | text: Literal? {
   already_empty                               | `Already empty`
   stale_ticks(valves: Text)                   | `The plan has changed since you ticked off {valves}. It starts from the shims that are typed in the grid, so undo the change, or type in what’s in the engine and the drawer now.`
   forget_ticks                                | `Forget those ticks`
+  swap_map                                    | `Where the shims end up`
+  key_valve                                   | `from another valve`
+  key_none                                    | `no size`
 }
 
 pub Say is translated

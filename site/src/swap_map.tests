@@ -1,0 +1,19 @@
+import test_tabs { css, open_tab }
+
+with test_tabs
+
+test "each disc shows the shim that its valve ends up with" {
+  tab = open_tab("/")
+  expect tab.texts(css(".map .thickness")).join(" ")
+    == "2.50 2.55 2.60 2.65 2.40 2.45 2.70 2.35 2.60 2.65 2.75 ?"
+  expect tab.texts(css(".map [data-source=shop] .name")) == ["Intake 4", "Exhaust 5"]
+  expect tab.texts(css(".map [data-source=spares] .name")) == ["Intake 3"]
+}
+
+test "an arrow points from the valve that gives a shim to the one that gets it" {
+  tab = open_tab("/")
+  expect tab.count(css(".move")) == 4
+
+  // The first goes up from Intake 3, at (194, 170), to Exhaust 3, at (194, 50).
+  expect tab.attribute(css(".move:first-of-type"), "d") == "M187 150Q172 110 185 74"
+}
