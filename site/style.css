@@ -55,3 +55,4 @@ input.length { width: 100%; min-width: 0; text-align: end }
 
 .panel > header { display: flex; align-items: center; justify-content: space-between; min-height: 2rem }
 .panel h3 { margin: 0; font-size: 1.1rem }
+td.strong { font-weight: 700 }

@@ -5,6 +5,7 @@ import widgets/toasts
 import ./drawer { Drawer }
 import ./engine_form { EngineForm }
 import ./head_grid { HeadGrid }
+import ./recheck_table { RecheckTable }
 import ./shopping { ShoppingList }
 import ./summary { Totals, Warnings }
 import ./supplier_form { SupplierForm }
@@ -34,6 +35,7 @@ view Page() {
         <SwapOrder/>
       </div>
     </Part>
+    <Part title={say(:measure_again)} hint={say(:measure_again_hint)}><RecheckTable/></Part>
   </main>
   <toasts.ToastList/>
 }

@@ -1,4 +1,6 @@
 import browser
+import ./head { Place }
+import ./state
 import ./words { tidied }
 
 // A field for millimeters. It reports its text when the person leaves it or presses Enter, so the
@@ -15,4 +17,15 @@ pub view LengthField(typed: Str, is_readable: Bool, on.entry: Text, ...input) {
     on.change={on.entry(value.trim())}
     ...
   />
+}
+
+// The fields that each valve has.
+pub type Entry = gap | shim | afterward
+
+pub fn field_id(entry: Entry, place: Place) -> HtmlName {
+  "field-{entry.name}-{place.cylinder}-{place.side.name}-{place.number}"
+}
+
+pub fn focus_next(entry: Entry, place: Place) {
+  Window.focus(field_id(entry, state.sheet.layout.next_along_camshaft(place)))
 }

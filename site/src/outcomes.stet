@@ -60,6 +60,11 @@ pub fn outcome_at(plan: Plan, place: Place) -> Outcome? {
   outcome(plan, try plan.job.valves.find_where(valve => valve.place == place))
 }
 
+// Returns none for a valve that gets no other shim.
+pub fn new_shim_at(plan: Plan, place: Place) -> Thickness? {
+  if outcome_at(plan, place) is some(:gets(fitting)) { fitting.thickness } else { none }
+}
+
 // Names every valve that gets no size.
 pub fn shortages(plan: Plan) -> List<Shortage> {
   claim result.size == plan.choices.count(choice => choice is :no_size(_))

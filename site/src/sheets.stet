@@ -4,12 +4,15 @@ import json { Json }
 import ./head { Layout, Place, Side }
 import ./instructions { Change }
 import ./jobs { Job, Shim, Valve }
-import ./lengths { Range, read_gap, read_thickness }
+import ./lengths { Range, Thickness, read_gap, read_thickness }
 import ./suppliers { Supplier }
 import ./verdicts { Verdict, verdict_on }
 
 pub data Reading { gap: Text = "", shim: Text = "", is_worn: Bool = false }
 pub data Limits { min: Text = "", max: Text = "" }
+
+// A gap that was measured after the work. `new_shim` is none if the valve kept its old one.
+pub data Recheck { new_shim: Thickness?, gap: Text }
 
 // `readings` keeps those of valves that the layout no longer has, in case it's changed back.
 pub data Sheet {
@@ -21,6 +24,7 @@ pub data Sheet {
   spares: List<Shim> = [],
   supplier: Supplier = Supplier {},
   ticked: List<Change> = [],
+  rechecks: Map<Place, Recheck> = Map(),
 }
 
 pub Sheet is Json
@@ -103,4 +107,13 @@ pub fn Sheet.left_out(self) -> List<Place> {
 pub fn Sheet.set_ticked(edit self, change: Change, is_ticked: Bool) {
   @ticked.retain(other => other != change)
   if is_ticked { @ticked.push(change) }
+}
+
+// A gap that was measured with one shim says nothing of another, so it counts only for that one.
+pub fn Sheet.gap_afterward(self, place: Place, new_shim: Thickness?) -> Text {
+  if @rechecks.get(place) is some(recheck) and recheck.new_shim == new_shim {
+    recheck.gap
+  } else {
+    ""
+  }
 }

@@ -1,22 +1,12 @@
 // One valve of the grid: its two entries, what they say, and what the plan does about it.
 import ./head { Place }
-import ./length_field { LengthField }
+import ./length_field { LengthField, field_id, focus_next }
 import ./lengths { Range, read_gap, read_thickness }
 import ./outcomes { Outcome, Source, outcome_at }
 import ./sheets { Reading }
 import ./state
 import ./verdicts { Verdict }
-import ./words { Say, mm, mm_span, say }
-
-type Entry = gap | shim
-
-fn field_id(entry: Entry, place: Place) -> HtmlName {
-  "field-{entry.name}-{place.cylinder}-{place.side.name}-{place.number}"
-}
-
-fn focus_next(entry: Entry, place: Place) {
-  Window.focus(field_id(entry, state.sheet.layout.next_along_camshaft(place)))
-}
+import ./words { Say, mm, mm_span, say, verdict_text }
 
 pub view ValveTile(place: Place) {
   live name = state.name_of(place)
@@ -70,18 +60,6 @@ pub view ValveTile(place: Place) {
       </p>
     }
   </div>
-}
-
-pub fn verdict_text(verdict: Verdict) -> Text {
-  match verdict {
-    :blank => ""
-    :unreadable => say(:unreadable)
-    :no_range => say(:no_range)
-    :closed => say(:closed)
-    :too_tight => say(:too_tight)
-    :in_range => say(:in_range)
-    :too_loose => say(:too_loose)
-  }
 }
 
 // Says what keeps a valve out of the plan. One that's in range needn't have its shim pulled.

@@ -2,7 +2,8 @@
 import locale
 import messages
 import ./head { Layout, Place, Side }
-import ./lengths { Range, read_length, write_length }
+import ./lengths { read_length, write_length }
+import ./verdicts { Verdict }
 
 pub table Say                                 | text: Literal? {
   title                                       | `Valve Shim Swap Sheet`
@@ -108,6 +109,17 @@ pub table Say                                 | text: Literal? {
   swap_map                                    | `Where the shims end up`
   key_valve                                   | `from another valve`
   key_none                                    | `no size`
+  measure_again                               | `Measure again`
+  measure_again_hint                          | `Turn the engine over a few times first, to seat the shims.`
+  valve                                       | `Valve`
+  range                                       | `Range`
+  old_gap                                     | `Old gap`
+  old_shim                                    | `Old shim`
+  new_shim                                    | `New shim`
+  expected_gap                                | `Expected gap`
+  measured_gap                                | `Measured`
+  verdict                                     | `Result`
+  gap_afterward(valve: Text)                  | `Gap of {valve} afterward`
 }
 
 pub Say is translated
@@ -135,4 +147,16 @@ pub fn side_name(side: Side) -> Text {
 pub fn valve_name(layout: Layout, place: Place) -> Text {
   letter = if layout.per_cylinder(place.side) == 1 { "" } else { ["a", "b", "c"][place.number - 1] }
   "{side_name(place.side)} {place.cylinder}{letter}"
+}
+
+pub fn verdict_text(verdict: Verdict) -> Text {
+  match verdict {
+    :blank => ""
+    :unreadable => say(:unreadable)
+    :no_range => say(:no_range)
+    :closed => say(:closed)
+    :too_tight => say(:too_tight)
+    :in_range => say(:in_range)
+    :too_loose => say(:too_loose)
+  }
 }

@@ -1,0 +1,3 @@
+.recheck { padding-block: 0.4rem }
+.recheck :global(input.length) { width: 5.5rem; height: 1.9rem; min-height: 0; font-size: 1rem }
+.verdict { display: inline-block; min-width: 6rem; color: var(--verdict) }

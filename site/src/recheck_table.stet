@@ -1,0 +1,101 @@
+// Every valve before and after, with a cell for the gap that's measured once the work is done.
+import fields
+import extra/data_table
+import ./head { Place, max_valves }
+import ./length_field { LengthField, field_id, focus_next }
+import ./outcomes { new_shim_at, outcome_at }
+import ./sheets { Recheck }
+import ./state
+import ./verdicts { Verdict, verdict_on }
+import ./words { mm, mm_span, say, tidied, verdict_text }
+
+data Row {
+  place: Place,
+  valve: Text,
+  range: Text,
+  old_gap: Text,
+  old_shim: Text,
+  fits: Text,
+  new_shim: Text,
+  expected: Text,
+}
+
+Row is fields.Fields
+
+fn row_for(place: Place) -> Row {
+  reading = state.sheet.reading(place)
+  (new_shim, expected) = match outcome_at(state.plan, place) {
+    some(:gets(fitting)) => (mm(fitting.thickness), mm(fitting.gap))
+    some(:no_size(_)) => (say(:no_size), "")
+    none if not state.sheet.is_fine_unopened(place) => ("", "")
+    else => (say(:stays), tidied(reading.gap))
+  }
+
+  window = state.sheet.valve(place)?.window()
+  Row {
+    place,
+    valve: state.name_of(place),
+    range: state.sheet.limits(place.side).range().map(it => mm_span(it.min, it.max)) else "",
+    old_gap: tidied(reading.gap),
+    old_shim: tidied(reading.shim) + if reading.is_worn { " {say(:worn)}" } else { "" },
+    fits: window.map(it => mm_span(it.0, it.1)) else "",
+    new_shim,
+    expected,
+  }
+}
+
+pub view RecheckTable() {
+  live rows = state.sheet.layout.along_camshafts().map(place => row_for(place))
+  live columns = [
+    data_table.column("valve", say(:valve), sortable: false),
+    data_table.column("range", say(:range), sortable: false, cell_class: "wide-only"),
+    data_table.column("old_gap", say(:old_gap), sortable: false, cell_class: "wide-only"),
+    data_table.column("old_shim", say(:old_shim), sortable: false, cell_class: "wide-only"),
+    data_table.column("fits", say(:fits), sortable: false),
+    data_table.column("new_shim", say(:new_shim), sortable: false, cell_class: "strong"),
+    data_table.column("expected", say(:expected_gap), sortable: false),
+    data_table.column("measured", say(:measured_gap), has_data: false),
+    data_table.column("verdict", say(:verdict), has_data: false),
+  ]
+  live table =
+    data_table.table(@rows, row => row.valve, @columns, data_table.Query { page_size: max_valves })
+
+  <div class="panel recheck">
+    <data_table.Table table={@table} label={say(:measure_again)}>
+      view cell(row, field) {
+        match field {
+          "measured" => <GapAfterward place={row.place}/>
+          "verdict" => {
+            verdict = verdict_afterward(row.place)
+            <b class="verdict" data-verdict={verdict}>{verdict_text(verdict)}</b>
+          }
+          else => "{@table.cell_text(row, field)}"
+        }
+      }
+    </data_table.Table>
+  </div>
+}
+
+fn gap_afterward(place: Place) -> Text {
+  state.sheet.gap_afterward(place, new_shim_at(state.plan, place))
+}
+
+fn verdict_afterward(place: Place) -> Verdict {
+  verdict_on(gap_afterward(place), state.sheet.limits(place.side).range())
+}
+
+fn set_gap_afterward(place: Place, gap: Str) {
+  recheck = Recheck { new_shim: new_shim_at(state.plan, place), gap }
+  state.change(sheet => sheet.rechecks[place] = recheck)
+}
+
+view GapAfterward(place: Place) {
+  <LengthField
+    id={field_id(:afterward, place)}
+    aria-label={say(:gap_afterward(state.name_of(place)))}
+    typed={gap_afterward(place)}
+    is_readable={verdict_afterward(place) != :unreadable}
+    on.entry={set_gap_afterward(place, value)}
+    on.keydown.enter={focus_next(:afterward, place)}
+  />
+}
