@@ -53,6 +53,6 @@ input.length { width: 100%; min-width: 0; text-align: end }
 
 .note b { color: var(--tone) }
 
-.panel > header { display: flex; align-items: center; justify-content: space-between; min-height: 2rem }
-.panel h3 { margin: 0; font-size: 1.1rem }
+.panel > header { display: flex; align-items: center; gap: 0.5rem; min-height: 2rem }
+.panel h3 { flex: 1; margin: 0; font-size: 1.1rem }
 td.strong { font-weight: 700 }

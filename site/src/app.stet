@@ -6,6 +6,7 @@ import ./drawer { Drawer }
 import ./engine_form { EngineForm }
 import ./head_grid { HeadGrid }
 import ./recheck_table { RecheckTable }
+import ./record_work { RecordWork }
 import ./shopping { ShoppingList }
 import ./summary { Totals, Warnings }
 import ./supplier_form { SupplierForm }
@@ -35,7 +36,10 @@ view Page() {
         <SwapOrder/>
       </div>
     </Part>
-    <Part title={say(:measure_again)} hint={say(:measure_again_hint)}><RecheckTable/></Part>
+    <Part title={say(:measure_again)} hint={say(:measure_again_hint)}>
+      <RecheckTable/>
+      <RecordWork/>
+    </Part>
   </main>
   <toasts.ToastList/>
 }

@@ -23,6 +23,13 @@ pub view SwapOrder() {
       <h3>{say(:swap_order)}</h3>
       if not @changes.is_empty() {
         <span class="progress muted">{say(:progress(@done, @changes.size))}</span>
+        <button
+          class="ghost small"
+          disabled={@done == @changes.size}
+          on.click={set_ticked(@changes, true)}
+        >
+          {say(:tick_all)}
+        </button>
       }
     </header>
     if not @stale_ticks.is_empty() { <StaleTicks/> }

@@ -120,6 +120,14 @@ pub table Say                                 | text: Literal? {
   measured_gap                                | `Measured`
   verdict                                     | `Result`
   gap_afterward(valve: Text)                  | `Gap of {valve} afterward`
+  tick_all                                    | `Tick all`
+  record_work                                 | `Record the work`
+  record_hint                                 | `This takes the ticked steps and the new gaps into the grid and the spares, for another round or the next service.`
+  recorded                                    | `The grid now shows the engine as it is.`
+  obstacle_stale                              | `Some ticks are from an earlier plan. See the note in the swap order.`
+  obstacle_order(step: Int)                   | `Step {step} is ticked, but a step that it needs isn’t.`
+  obstacle_empty(valve: Text)                 | `The ticked steps leave {valve} without a shim.`
+  obstacle_not_ticked(step: Int)              | `Step {step} isn’t ticked, but its valve has been measured again.`
 }
 
 pub Say is translated

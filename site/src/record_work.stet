@@ -1,0 +1,42 @@
+import icons { Icon }
+import widgets/toasts
+import ./rounds { Obstacle, next_round }
+import ./sheets { Sheet }
+import ./state
+import ./words { say }
+
+pub view RecordWork() {
+  // A refusal is about the sheet as it was, so it's shown only until that changes.
+  var refusal: (Sheet, Obstacle)? = none
+  live has_work =
+    not state.sheet.ticked.is_empty() or state.sheet.rechecks.any((_, it) => not it.gap.is_blank())
+
+  fn record() {
+    next = next_round(state.sheet) catch obstacle {
+      @refusal = (state.sheet, obstacle)
+      return
+    }
+
+    state.change(sheet => sheet = copy next)
+    toasts.show(say(:recorded), kind: :success)
+  }
+
+  <div class="row">
+    <button disabled={not @has_work} on.click={record()}>
+      <Icon name={icons.check_check}/>{say(:record_work)}
+    </button>
+    <span class="muted">{say(:record_hint)}</span>
+  </div>
+  if @refusal is some((sheet, obstacle)) and sheet == state.sheet {
+    <p class="note obstacle" data-source="none" role="alert">{explain(obstacle)}</p>
+  }
+}
+
+fn explain(obstacle: Obstacle) -> Text {
+  match obstacle {
+    :stale_ticks => say(:obstacle_stale)
+    :out_of_order(step) => say(:obstacle_order(step))
+    :still_empty(place) => say(:obstacle_empty(state.name_of(place)))
+    :measured_but_not_ticked(step) => say(:obstacle_not_ticked(step))
+  }
+}

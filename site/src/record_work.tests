@@ -1,0 +1,41 @@
+import test_tabs { css, open_tab }
+import ./page_helpers { advice, enter }
+
+with test_tabs
+
+test "finished work becomes the start of the next round" {
+  tab = open_tab("/")
+  expect tab.is_disabled("Record the work")
+  tab.click("Tick all")
+  enter(tab, "Gap of Exhaust 1 afterward", "0,26")
+  enter(tab, "Gap of Intake 2 afterward", "0,22")
+  enter(tab, "Gap of Intake 1 afterward", "0,16")
+  tab.click("Record the work")
+  expect (tab.value("Gap of Exhaust 1"), tab.value("Shim of Exhaust 1")) == ("0.26", "2.55")
+  expect (tab.value("Gap of Intake 1"), tab.value("Shim of Intake 1")) == ("0.16", "2.50")
+  expect advice(tab, "Exhaust 1") == "stays"
+  expect advice(tab, "Intake 2") == "2.65 to buy"
+  expect advice(tab, "Intake 4") == "Gap missing" and not tab.is_checked("Shim of Intake 4 is worn")
+  expect tab.texts(css(".spare .disc")) == ["2.30", "2.50", "2.65", "2.80", "2.85", "2.90"]
+  expect tab.value("Gap of Exhaust 1 afterward") == "" and tab.is_disabled("Record the work")
+}
+
+test "a valve that's measured again without its step ticked isn't guessed at" {
+  tab = open_tab("/")
+  enter(tab, "Gap of Intake 3 afterward", "0,17")
+  tab.click("Record the work")
+  expect tab.texts(css(".obstacle"))
+    == ["Step 1 isn’t ticked, but its valve has been measured again."]
+  expect tab.value("Gap of Intake 3") == "0.12"
+  tab.click("Step 1 is done")
+  expect tab.count(css(".obstacle")) == 0
+  tab.click("Record the work")
+  expect advice(tab, "Exhaust 3") == "2.45 from spares"
+}
+
+test "a ring that's half done isn't recorded" {
+  tab = open_tab("/")
+  tab.click("Step 3 is done")
+  tab.click("Record the work")
+  expect tab.texts(css(".obstacle")) == ["The ticked steps leave Exhaust 1 without a shim."]
+}
