@@ -1,6 +1,7 @@
 // A worksheet that turns measured valve gaps into shim sizes, and shuffles the shims on hand so
 // that few have to be bought.
 import site
+import widgets/dialog
 import widgets/toasts
 import ./drawer { Drawer }
 import ./engine_form { EngineForm }
@@ -12,16 +13,27 @@ import ./summary { Totals, Warnings }
 import ./supplier_form { SupplierForm }
 import ./swap_list { SwapOrder }
 import ./swap_map { SwapMap }
+import ./toolbar { Toolbar, Welcome, run_shortcut }
 import ./words { say }
 
 const config = site.Config { base: "./" }
 
 view Page() {
-  <header class="bar">
-    <h1><img src="./shim.svg" alt=""/>{say(:title)}</h1>
-    <Totals/>
-  </header>
+  <div on.keydown={run_shortcut(event)}>
+    <header class="bar">
+      <h1><img src="./shim.svg" alt=""/>{say(:title)}</h1>
+      <Totals/>
+      <Toolbar/>
+    </header>
+    <Worksheet/>
+    <toasts.ToastList/>
+    <dialog.ConfirmDialog/>
+  </div>
+}
+
+view Worksheet() {
   <main>
+    <Welcome/>
     <Part title={say(:engine)} hint={say(:engine_hint)}><EngineForm/></Part>
     <Part title={say(:measure)} hint={say(:measure_hint)}><HeadGrid/></Part>
     <div class="pair">
@@ -41,7 +53,6 @@ view Page() {
       <RecordWork/>
     </Part>
   </main>
-  <toasts.ToastList/>
 }
 
 view Part(title: Str, hint: Str, children: view(), ...section) {

@@ -17,7 +17,7 @@ pub view RecordWork() {
       return
     }
 
-    state.change(sheet => sheet = copy next)
+    state.replace_sheet(next)
     toasts.show(say(:recorded), kind: :success)
   }
 

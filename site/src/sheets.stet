@@ -117,3 +117,10 @@ pub fn Sheet.gap_afterward(self, place: Place, new_shim: Thickness?) -> Text {
     ""
   }
 }
+
+// At the next service the shims are still known, and the gaps have to be measured anew.
+pub fn Sheet.clear_gaps(edit self) {
+  for _, edit reading in @readings { reading.gap = "" }
+  @ticked = []
+  @rechecks = Map()
+}

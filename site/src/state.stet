@@ -1,6 +1,7 @@
 // The worksheet that's open, which is saved in the browser at every change, and its plan.
 import locale
 import storage
+import extra/undo
 import ./example { example_sheet }
 import ./head { Place }
 import ./instructions { runs_of }
@@ -8,7 +9,8 @@ import ./plans { Plan }
 import ./sheets { Reading, Sheet }
 import ./words { valve_name }
 
-live saved = storage.slot("sheet", example_sheet())
+live saved = storage.slot("sheet", example_sheet(), on.outside_change: @history.clear())
+var history = undo.History<Sheet>.new(max_steps: 200)
 
 pub live sheet = @saved.value
 live job = @sheet.job()
@@ -16,7 +18,28 @@ pub live plan = Plan(@job)
 pub live runs = runs_of(@plan)
 pub live instructions = @runs.flat_map(run => run.instructions)
 
-pub fn change(make_change: pure fn(edit Sheet)) { @saved.change(make_change) }
+pub live is_save_unreadable = @saved.is_unreadable
+pub live can_undo = @history.can_undo()
+pub live can_redo = @history.can_redo()
+
+// Every change goes through here, and is one step for Undo.
+pub fn change(make_change: pure fn(edit Sheet)) {
+  before = copy @sheet
+  @saved.change(make_change)
+  if @sheet != before { @history.record(before) }
+}
+
+pub fn replace_sheet(next: Sheet) { change(sheet => sheet = copy next) }
+
+pub fn go_back() {
+  var shown = copy @sheet
+  if @history.undo(edit shown) { @saved.set(shown) }
+}
+
+pub fn go_forward() {
+  var shown = copy @sheet
+  if @history.redo(edit shown) { @saved.set(shown) }
+}
 
 pub fn change_reading(place: Place, make_change: pure fn(edit Reading)) {
   change(sheet => make_change(edit sheet.readings.get_or_insert(place, Reading {})))

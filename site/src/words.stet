@@ -128,6 +128,24 @@ pub table Say                                 | text: Literal? {
   obstacle_order(step: Int)                   | `Step {step} is ticked, but a step that it needs isn’t.`
   obstacle_empty(valve: Text)                 | `The ticked steps leave {valve} without a shim.`
   obstacle_not_ticked(step: Int)              | `Step {step} isn’t ticked, but its valve has been measured again.`
+  undo                                        | `Undo`
+  redo                                        | `Redo`
+  sheet_menu                                  | `Sheet`
+  new_sheet                                   | `Start a new sheet`
+  clear_gaps                                  | `Clear the gaps, keep the shims`
+  show_example                                | `Show the example`
+  save_file                                   | `Save as a file`
+  open_file                                   | `Open a file`
+  replace_question                            | `Replace this sheet?`
+  replace_detail                              | `Undo can bring it back until you leave the page. To keep it for good, save it as a file first.`
+  replace                                     | `Replace`
+  cancel                                      | `Cancel`
+  not_a_sheet                                 | `That file isn’t a saved shim sheet, so nothing was changed.`
+  file_name                                   | `valve-shims`
+  welcome                                     | `Measure your valve gaps, and get the plan that buys the fewest shims.`
+  welcome_detail                              | `This engine is an example. Change any number to try it.`
+  start_own                                   | `Start with my engine`
+  unreadable_save                             | `The sheet that this browser had saved can’t be read, so the example is shown.`
 }
 
 pub Say is translated

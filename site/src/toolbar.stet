@@ -1,0 +1,115 @@
+// What can be done with the sheet as a whole: undo, start over, save and open.
+import browser
+import icons { Icon }
+import json
+import uploads
+import widgets/dialog
+import widgets/menus { Menu, MenuItem }
+import widgets/shortcuts
+import widgets/toasts
+import ./example { example_engine, example_sheet }
+import ./sheets { Sheet }
+import ./state
+import ./words { say }
+
+type Command = undo | redo
+
+var listener = shortcuts.Listener()
+
+pub fn run_shortcut(event: KeyEvent) {
+  commands = [
+    shortcuts.Command { id: Command.undo, label: say(:undo), keys: "mod+z" },
+    shortcuts.Command { id: Command.redo, label: say(:redo), keys: "mod+shift+z" },
+  ]
+  match @listener.press(event, commands) else return {
+    :undo => state.go_back()
+    :redo => state.go_forward()
+  }
+}
+
+// Asks first, unless there's nothing of the person's own to lose.
+fn may_replace() -> Bool {
+  if state.sheet == example_sheet() or state.sheet == Sheet.blank() { return true }
+  await dialog.confirm(
+    say(:replace_question),
+    detail: say(:replace_detail),
+    accept: say(:replace),
+    decline: say(:cancel),
+  )
+}
+
+action start_with(sheet: Sheet) {
+  skip if running
+
+  if await may_replace() {
+    state.replace_sheet(sheet)
+    Window.focus("engine-name")
+  }
+}
+
+fn save_file() {
+  name = if state.sheet.engine.is_blank() { say(:file_name) } else { state.sheet.engine }
+  Files.download(File([json.encode(state.sheet)], "{name}.json"))
+}
+
+action open_file(file: File) {
+  queue if running
+
+  if await Files.read_text(file) is some(text) and json.try_decode<Sheet>(text) is some(sheet) {
+    start_with(sheet)
+  } else {
+    toasts.show(say(:not_a_sheet), kind: :error)
+  }
+}
+
+pub view Toolbar() {
+  <div class="toolbar">
+    <button
+      class="ghost icon"
+      aria-label={say(:undo)}
+      title={say(:undo)}
+      disabled={not state.can_undo}
+      on.click={state.go_back()}
+    >
+      <Icon name={icons.undo_2}/>
+    </button>
+    <button
+      class="ghost icon"
+      aria-label={say(:redo)}
+      title={say(:redo)}
+      disabled={not state.can_redo}
+      on.click={state.go_forward()}
+    >
+      <Icon name={icons.redo_2}/>
+    </button>
+    <uploads.FileButton
+      class="ghost icon"
+      aria-label={say(:open_file)}
+      title={say(:open_file)}
+      accept=".json"
+      multiple={false}
+      on.files={for file in value { open_file(file) }}
+    >
+      <Icon name={icons.folder_open}/>
+    </uploads.FileButton>
+    <Menu class="ghost">
+      view label() { {say(:sheet_menu)}<Icon name={icons.chevron_down}/> }
+      <MenuItem on.click={save_file()}>{say(:save_file)}</MenuItem>
+      <MenuItem on.click={state.change(sheet => sheet.clear_gaps())}>{say(:clear_gaps)}</MenuItem>
+      <MenuItem on.click={start_with(Sheet.blank())}>{say(:new_sheet)}</MenuItem>
+      <MenuItem on.click={start_with(example_sheet())}>{say(:show_example)}</MenuItem>
+    </Menu>
+  </div>
+}
+
+pub view Welcome() {
+  if state.is_save_unreadable {
+    <p class="note" data-source="none" role="alert">{say(:unreadable_save)}</p>
+  }
+  if state.sheet.engine == example_engine {
+    <aside class="welcome">
+      <p><b>{say(:welcome)}</b>" {say(:welcome_detail)}"</p>
+      <button on.click={start_with(Sheet.blank())}>{say(:start_own)}</button>
+    </aside>
+  }
+}

@@ -1,0 +1,95 @@
+import test_tabs { BrowserTab, css, open_tab }
+import ./page_helpers { advice, enter }
+
+with test_tabs
+
+fn pick(tab: BrowserTab, item: Str) {
+  tab.click("Sheet")
+  tab.click(item)
+}
+
+fn open(tab: BrowserTab, bytes: [u8]) {
+  tab.add_file("engine.json", "application/json", bytes)
+  tab.type(css("input[type=file]"), "engine.json")
+}
+
+test "a new sheet is filled in from nothing" {
+  tab = open_tab("/")
+  tab.click("Start with my engine")
+  expect tab.is_focused("Name") and tab.count(css(".welcome, .spare, .step")) == 0
+  expect tab.is_visible("The plan appears here once a valve has its range, its gap and its shim.")
+  enter(tab, "Gap of Intake 2", "0,31")
+  enter(tab, "Shim of Intake 2", "3,2")
+  expect tab.is_visible("No range yet")
+  enter(tab, "Intake: smallest gap", "0,2")
+  enter(tab, "Intake: largest gap", "0,25")
+  expect advice(tab, "Intake 2") == "3.30 to buy"
+}
+
+test "each entry is one step to undo and redo" {
+  tab = open_tab("/")
+  expect tab.is_disabled("Undo")
+  enter(tab, "Gap of Intake 1", "0,19")
+  tab.click("Remove spare 2, 2.40")
+  tab.click("Undo")
+  expect tab.count(css(".spare")) == 5 and tab.value("Gap of Intake 1") == "0.19"
+  tab.press("control+z")
+  expect tab.value("Gap of Intake 1") == "0.17" and tab.is_disabled("Undo")
+  tab.click("Redo")
+  tab.reload()
+  expect tab.value("Gap of Intake 1") == "0.19"
+}
+
+test "a second tab follows the first, and Undo can't erase its work" {
+  (first, second) = (open_tab("/"), open_tab("/"))
+  enter(first, "Gap of Intake 1", "0,19")
+  enter(second, "Gap of Intake 5", "0,2")
+  expect second.value("Gap of Intake 1") == "0.19" and first.value("Gap of Intake 5") == "0.20"
+  expect first.is_disabled("Undo")
+}
+
+test "a sheet with the person's own work isn't replaced unasked" {
+  tab = open_tab("/")
+  enter(tab, "Name", "Giulia")
+  pick(tab, "Start a new sheet")
+  tab.click("Cancel")
+  expect tab.value("Name") == "Giulia"
+  pick(tab, "Show the example")
+  tab.click("Replace")
+  expect tab.value("Name") == "2800 DOHC, 1972"
+  tab.click("Undo")
+  expect tab.value("Name") == "Giulia"
+}
+
+test "clearing the gaps keeps the shims and the spares" {
+  tab = open_tab("/")
+  pick(tab, "Clear the gaps, keep the shims")
+  expect (tab.value("Gap of Intake 1"), tab.value("Shim of Intake 1")) == ("", "2.50")
+  expect tab.count(css(".spare")) == 5
+}
+
+test "a saved file opens in another browser, with its ticks" {
+  tab = open_tab("/")
+  enter(tab, "Name", "Giulia")
+  tab.click("Step 1 is done")
+  pick(tab, "Save as a file")
+  file = tab.downloads()[0]
+  expect file.name == "Giulia.json"
+  other = open_tab("/", browser: "workshop")
+  open(other, file.body)
+  expect other.value("Name") == "Giulia" and other.is_checked("Step 1 is done")
+}
+
+test "a file that isn't a sheet changes nothing" {
+  tab = open_tab("/")
+  open(tab, each("", `{}`, `{"engine":"x","layout":{"cylinders":99}}`))
+  expect tab.is_visible("That file isn’t a saved shim sheet, so nothing was changed.")
+  expect tab.is_disabled("Undo")
+}
+
+test "a damaged save is mentioned" {
+  tab = open_tab("/")
+  tab.store(:local, "sheet", "damaged")
+  tab.reload()
+  expect tab.has_text(css("main"), "The sheet that this browser had saved can’t be read")
+}
