@@ -31,7 +31,6 @@ h2, h3, h4 { font-family: var(--font-heading) }
 input.length { width: 100%; min-width: 0; text-align: end }
 
 .panel {
-  --background: var(--card);
   padding: 0.8rem 1rem;
   border: 1px solid var(--border);
   border-radius: 0.8rem;
@@ -56,3 +55,16 @@ input.length { width: 100%; min-width: 0; text-align: end }
 .panel > header { display: flex; align-items: center; gap: 0.5rem; min-height: 2rem }
 .panel h3 { flex: 1; margin: 0; font-size: 1.1rem }
 td.strong { font-weight: 700 }
+.panel tr { --row-background: var(--card) }
+.panel th { background: var(--card) }
+
+@page { margin: 11mm 12mm }
+
+@media print {
+  html { font-size: 13px }
+  :root { --paper: white; --font-size: 0.95rem }
+  .screen-only { display: none !important }
+  .panel { padding: 0; border: 0 }
+  .note { padding: 0.3rem 0.6rem; border: 1px solid var(--tone); break-inside: avoid }
+  .panel td, .panel th { height: auto; padding-block: 0.15rem }
+}

@@ -57,3 +57,17 @@ main {
 @media screen and (width < 60rem) {
   .plan { display: flex; flex-direction: column }
 }
+
+.letterhead { display: none }
+
+@media print {
+  .bar { position: static; justify-content: space-between; padding: 0 0 0.4rem; border-color: black }
+  main { display: block; padding: 0 }
+  .letterhead { display: flex; align-items: baseline; gap: 1.5rem; margin: 0.8rem 0 }
+  .letterhead b { flex: 1; font-size: 1.2rem }
+  .blank::after { content: ""; display: inline-block; width: 7rem; border-bottom: 1px solid }
+  .part { gap: 0.5rem; margin-top: 0.8rem }
+  .part > header { break-after: avoid }
+  .part h2::before, #plan > header { display: none }
+  .plan { grid-template-columns: minmax(0, 4fr) minmax(0, 7fr); gap: 0.4rem 1.2rem }
+}

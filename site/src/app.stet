@@ -9,6 +9,7 @@ import ./head_grid { HeadGrid }
 import ./recheck_table { RecheckTable }
 import ./record_work { RecordWork }
 import ./shopping { ShoppingList }
+import ./state
 import ./summary { Totals, Warnings }
 import ./supplier_form { SupplierForm }
 import ./swap_list { SwapOrder }
@@ -34,9 +35,10 @@ view Page() {
 view Worksheet() {
   <main>
     <Welcome/>
-    <Part title={say(:engine)} hint={say(:engine_hint)}><EngineForm/></Part>
-    <Part title={say(:measure)} hint={say(:measure_hint)}><HeadGrid/></Part>
-    <div class="pair">
+    <Letterhead/>
+    <Part class="screen-only" title={say(:engine)} hint={say(:engine_hint)}><EngineForm/></Part>
+    <Part class="screen-only" title={say(:measure)} hint={say(:measure_hint)}><HeadGrid/></Part>
+    <div class="pair screen-only">
       <Part title={say(:spares)} hint={say(:spares_hint)}><Drawer/></Part>
       <Part title={say(:supplier)} hint={say(:supplier_hint)}><SupplierForm/></Part>
     </div>
@@ -53,6 +55,16 @@ view Worksheet() {
       <RecordWork/>
     </Part>
   </main>
+}
+
+// On paper, this takes the place of the entries, with lines to fill in by hand.
+view Letterhead() {
+  <div class="letterhead">
+    <b>{state.sheet.engine}</b>
+    <span class="blank">{say(:date)}</span>
+    <span class="blank">{say(:odometer)}</span>
+    <span>{say(:in_millimeters)}</span>
+  </div>
 }
 
 view Part(title: Str, hint: Str, children: view(), ...section) {

@@ -21,14 +21,14 @@ pub view RecordWork() {
     toasts.show(say(:recorded), kind: :success)
   }
 
-  <div class="row">
+  <div class="row screen-only">
     <button disabled={not @has_work} on.click={record()}>
       <Icon name={icons.check_check}/>{say(:record_work)}
     </button>
     <span class="muted">{say(:record_hint)}</span>
   </div>
   if @refusal is some((sheet, obstacle)) and sheet == state.sheet {
-    <p class="note obstacle" data-source="none" role="alert">{explain(obstacle)}</p>
+    <p class="note obstacle screen-only" data-source="none" role="alert">{explain(obstacle)}</p>
   }
 }
 

@@ -48,7 +48,7 @@ pub view ShoppingList() {
   <div class="panel shopping">
     <header>
       <h3>{say(:shopping_list)}</h3>
-      <button class="ghost small" disabled={@lines.is_empty()} on.click={copy_list()}>
+      <button class="ghost small screen-only" disabled={@lines.is_empty()} on.click={copy_list()}>
         <Icon name={icons.clipboard}/>{say(:copy_list)}
       </button>
     </header>

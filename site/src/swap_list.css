@@ -26,3 +26,9 @@ ol, li { margin: 0; padding: 0; list-style: none }
   .step { grid-template-columns: auto 6.5rem 1fr; padding: 0.3rem 0 }
   .step > .half { grid-column: 3 }
 }
+
+@media print {
+  .run h4 { margin-top: 0.35rem }
+  .step { padding: 0.1rem 0 }
+  .half { padding: 0.1rem 0.4rem }
+}

@@ -22,9 +22,9 @@ pub view SwapOrder() {
     <header>
       <h3>{say(:swap_order)}</h3>
       if not @changes.is_empty() {
-        <span class="progress muted">{say(:progress(@done, @changes.size))}</span>
+        <span class="progress muted screen-only">{say(:progress(@done, @changes.size))}</span>
         <button
-          class="ghost small"
+          class="ghost small screen-only"
           disabled={@done == @changes.size}
           on.click={set_ticked(@changes, true)}
         >
@@ -52,7 +52,7 @@ view StaleTicks() {
 
   <p class="note stale" data-source="none" role="alert">
     "{say(:stale_ticks(state.names_of(@places)))} "
-    <button class="link" on.click={set_ticked(@stale_ticks, false)}>{say(:forget_ticks)}</button>
+    <button class="link screen-only" on.click={set_ticked(@stale_ticks, false)}>{say(:forget_ticks)}</button>
   </p>
 }
 

@@ -63,7 +63,7 @@ action open_file(file: File) {
 }
 
 pub view Toolbar() {
-  <div class="toolbar">
+  <div class="toolbar screen-only">
     <button
       class="ghost icon"
       aria-label={say(:undo)}
@@ -99,6 +99,7 @@ pub view Toolbar() {
       <MenuItem on.click={start_with(Sheet.blank())}>{say(:new_sheet)}</MenuItem>
       <MenuItem on.click={start_with(example_sheet())}>{say(:show_example)}</MenuItem>
     </Menu>
+    <button class="primary" on.click={Window.print()}><Icon name={icons.printer}/>{say(:print)}</button>
   </div>
 }
 
@@ -107,7 +108,7 @@ pub view Welcome() {
     <p class="note" data-source="none" role="alert">{say(:unreadable_save)}</p>
   }
   if state.sheet.engine == example_engine {
-    <aside class="welcome">
+    <aside class="welcome screen-only">
       <p><b>{say(:welcome)}</b>" {say(:welcome_detail)}"</p>
       <button on.click={start_with(Sheet.blank())}>{say(:start_own)}</button>
     </aside>

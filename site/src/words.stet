@@ -146,6 +146,10 @@ pub table Say                                 | text: Literal? {
   welcome_detail                              | `This engine is an example. Change any number to try it.`
   start_own                                   | `Start with my engine`
   unreadable_save                             | `The sheet that this browser had saved can’t be read, so the example is shown.`
+  print | `Print`
+  date | `Date`
+  odometer | `Odometer`
+  in_millimeters | `All lengths in mm`
 }
 
 pub Say is translated
