@@ -7,7 +7,7 @@ test "the example's totals, and its valve that has no size" {
   tab = open_tab("/")
   expect tab.texts(css(".totals span")) == ["8 to fix", "2 to buy", "7 moves", "1 with no size"]
   expect tab.texts(css("#plan .note")) == [
-    "No size for Exhaust 6, which needs 2.22–2.27 mm. Nothing on hand or for sale fits. If you find one, add it to the spares. It keeps its old shim, and is still out of range.",
+    "No size for Exhaust 6, which needs 2.22–2.27 mm. Nothing on hand or for sale fits. If you find a shim that does, add it to the spares. It keeps its old shim, and is still out of range.",
   ]
 }
 

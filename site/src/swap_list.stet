@@ -52,7 +52,9 @@ view StaleTicks() {
 
   <p class="note stale" data-source="none" role="alert">
     "{say(:stale_ticks(state.names_of(@places)))} "
-    <button class="link screen-only" on.click={set_ticked(@stale_ticks, false)}>{say(:forget_ticks)}</button>
+    <button class="link screen-only" on.click={set_ticked(@stale_ticks, false)}>
+      {say(:forget_ticks)}
+    </button>
   </p>
 }
 

@@ -99,7 +99,9 @@ pub view Toolbar() {
       <MenuItem on.click={start_with(Sheet.blank())}>{say(:new_sheet)}</MenuItem>
       <MenuItem on.click={start_with(example_sheet())}>{say(:show_example)}</MenuItem>
     </Menu>
-    <button class="primary" on.click={Window.print()}><Icon name={icons.printer}/>{say(:print)}</button>
+    <button class="primary" on.click={Window.print()}>
+      <Icon name={icons.printer}/>{say(:print)}
+    </button>
   </div>
 }
 

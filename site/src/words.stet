@@ -10,7 +10,7 @@ pub table Say                                 | text: Literal? {
   intake                                      | `Intake`
   exhaust                                     | `Exhaust`
   measure                                     | `Measure`
-  measure_hint                                | `Type each gap and the shim it was measured with, in millimeters. Enter goes along the camshaft.`
+  measure_hint                                | `Type each gap and the shim it was measured with, in millimeters. The Enter key moves on to the next valve.`
   cylinder(number: Int)                       | `Cylinder {number}`
   front                                       | `Front`
   gap                                         | `Gap`
@@ -19,8 +19,8 @@ pub table Say                                 | text: Literal? {
   gap_of(valve: Text)                         | `Gap of {valve}`
   shim_of(valve: Text)                        | `Shim of {valve}`
   worn_of(valve: Text)                        | `Shim of {valve} is worn`
-  gap_example                                 | `Try 0.15`
-  shim_example                                | `Try 2.55`
+  gap_example                                 | `Write it like 0.15`
+  shim_example                                | `Write it like 2.55`
   unreadable                                  | `Can’t read it`
   no_range                                    | `No range yet`
   closed                                      | `No gap`
@@ -56,7 +56,7 @@ pub table Say                                 | text: Literal? {
   spare_is_worn(thickness: Text, number: Int) | `Spare {number}, {thickness}, is worn`
   remove_spare(thickness: Text, number: Int)  | `Remove spare {number}, {thickness}`
   supplier                                    | `For sale`
-  supplier_hint                               | `Click a size that you can’t get.`
+  supplier_hint                               | `Click a size to strike it out if you can’t get it.`
   thinnest                                    | `Thinnest`
   thickest                                    | `Thickest`
   size_step                                   | `In steps of`
@@ -72,7 +72,7 @@ pub table Say                                 | text: Literal? {
   nothing_measured                            | `The plan appears here once a valve has its range, its gap and its shim.`
   all_in_range                                | `Every valve is in range. There’s nothing to swap.`
   shortage(valve: Text, span: Text)           | `No size for {valve}, which needs {span} mm.`
-  none_fits                                   | `Nothing on hand or for sale fits. If you find one, add it to the spares.`
+  none_fits                                   | `Nothing on hand or for sale fits. If you find a shim that does, add it to the spares.`
   contested                                   | `Every shim on hand that fits is needed elsewhere, and none is for sale.`
   left_empty                                  | `The valve is left without a shim.`
   left_wrong                                  | `It keeps its old shim, and is still out of range.`
@@ -104,13 +104,13 @@ pub table Say                                 | text: Literal? {
   newly_bought                                | `new`
   leave_empty                                 | `Leave it empty`
   already_empty                               | `Already empty`
-  stale_ticks(valves: Text)                   | `The plan has changed since you ticked off {valves}. It starts from the shims that are typed in the grid, so undo the change, or type in what’s in the engine and the drawer now.`
+  stale_ticks(valves: Text)                   | `The plan has changed since you ticked off {valves}. If that work is done, undo the change and press “Record the work” first, so that the plan knows where the shims are now.`
   forget_ticks                                | `Forget those ticks`
   swap_map                                    | `Where the shims end up`
   key_valve                                   | `from another valve`
   key_none                                    | `no size`
   measure_again                               | `Measure again`
-  measure_again_hint                          | `Turn the engine over a few times first, to seat the shims.`
+  measure_again_hint                          | `Once every valve has a shim, turn the engine over by hand to seat them.`
   valve                                       | `Valve`
   range                                       | `Range`
   old_gap                                     | `Old gap`
@@ -146,10 +146,10 @@ pub table Say                                 | text: Literal? {
   welcome_detail                              | `This engine is an example. Change any number to try it.`
   start_own                                   | `Start with my engine`
   unreadable_save                             | `The sheet that this browser had saved can’t be read, so the example is shown.`
-  print | `Print`
-  date | `Date`
-  odometer | `Odometer`
-  in_millimeters | `All lengths in mm`
+  print                                       | `Print`
+  date                                        | `Date`
+  odometer                                    | `Odometer`
+  in_millimeters                              | `All lengths in mm`
 }
 
 pub Say is translated
