@@ -1,4 +1,5 @@
 import test_tabs { css, open_tab }
+import ./page_helpers { advice, enter }
 
 with test_tabs
 
@@ -12,4 +13,15 @@ test "the printout has the plan and the cells to fill in, and none of the contro
   for control in ["Print", "Gap of Intake 6", "Add", "Copy", "Tick all", "Record the work"] {
     expect not tab.is_visible(control)
   }
+}
+
+test "the German page has the same sheet, with decimal commas" {
+  tab = open_tab("/")
+  enter(tab, "Gap of Intake 1", "0.19")
+  tab.click("Deutsch")
+  expect tab.value("Spiel an Einlass 1") == "0,19"
+  expect advice(tab, "Auslass 1") == "2,55 aus Einlass 2"
+  expect tab.has_text(css("#plan"), "Keine Stärke für Auslass 6: Nötig sind 2,22–2,27 mm.")
+  tab.click("English")
+  expect tab.value("Gap of Intake 1") == "0.19"
 }

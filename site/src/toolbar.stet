@@ -2,6 +2,7 @@
 import browser
 import icons { Icon }
 import json
+import locale
 import uploads
 import widgets/dialog
 import widgets/menus { Menu, MenuItem }
@@ -99,10 +100,21 @@ pub view Toolbar() {
       <MenuItem on.click={start_with(Sheet.blank())}>{say(:new_sheet)}</MenuItem>
       <MenuItem on.click={start_with(example_sheet())}>{say(:show_example)}</MenuItem>
     </Menu>
+    <OtherLanguage/>
     <button class="primary" on.click={Window.print()}>
       <Icon name={icons.printer}/>{say(:print)}
     </button>
   </div>
+}
+
+// Each language has its own document, and they share the saved sheet. A static host picks one by
+// its name, and `stet run` by the query.
+view OtherLanguage() {
+  if locale.language() == "de" {
+    <a class="button ghost" lang="en" href="./index.html?lang=en">"English"</a>
+  } else {
+    <a class="button ghost" lang="de" href="./index.de.html?lang=de">"Deutsch"</a>
+  }
 }
 
 pub view Welcome() {
