@@ -6,7 +6,7 @@
 :root {
   --radius: 8px;
   --font-heading: Bahnschrift, "DIN Alternate", var(--font-sans);
-  --paper: light-dark(#f5f2ea, #171a1b);
+  --paper: light-dark(#f5f2ea, #0e0d0b);
   --casting: light-dark(#d5d9da, #2f3538);
   --casting-edge: light-dark(#a9b0b3, #495155);
   --steel: linear-gradient(light-dark(#fdfdfd, #737c80), light-dark(#b6bdc0, #3f4649));
@@ -54,6 +54,7 @@ input.length { width: 100%; min-width: 0; text-align: end }
 
 .panel > header { display: flex; align-items: center; gap: 0.5rem; min-height: 2rem }
 .panel h3 { flex: 1; margin: 0; font-size: 1.1rem }
+.panel td.wrap { min-width: 0 }
 td.strong { font-weight: 700 }
 .panel tr { --row-background: var(--card) }
 .panel th { background: var(--card) }

@@ -55,6 +55,7 @@ main {
 .plan :global(.order) { grid-area: order }
 
 @media screen and (width < 60rem) {
+  .bar { position: static }
   .plan { display: flex; flex-direction: column }
 }
 

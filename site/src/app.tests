@@ -25,3 +25,17 @@ test "the German page has the same sheet, with decimal commas" {
   tab.click("English")
   expect tab.value("Gap of Intake 1") == "0.19"
 }
+
+test "nothing sticks out on a phone, even with the largest head" {
+  tab = open_tab("/")
+  tab.resize(360, 740)
+  expect not tab.overflows_horizontally(css("html"))
+  tab.type("Cylinders", "12")
+  tab.type("Intake valves", "3 per cylinder")
+  expect not tab.overflows_horizontally(css("html"))
+}
+
+test "no clicking or typing makes the page panic" {
+  set_time_limit(120s)
+  open_tab("/").run_random_steps(150)
+}

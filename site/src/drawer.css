@@ -4,7 +4,7 @@ form small { grid-column: 1 / -1 }
 
 .spares {
   display: grid;
-  grid-template-columns: repeat(auto-fill, minmax(6.2rem, 1fr));
+  grid-template-columns: repeat(auto-fill, minmax(6.4rem, 1fr));
   gap: 0.4rem;
   margin: 0;
   padding: 0;

@@ -7,3 +7,9 @@
 
 .range { display: grid; grid-template-columns: 1fr auto 1fr; align-items: center; gap: 0.375rem 0.3rem }
 .range span { grid-column: 1 / -1; font-weight: 500 }
+
+@media (width < 40rem) {
+  .name { flex-basis: 100%; margin-bottom: 0.6rem }
+  .side { flex: 1 0 100%; grid-template-columns: 1fr 1.3fr }
+  .banks + .side { margin-top: 0.8rem }
+}

@@ -17,15 +17,21 @@
   text-transform: uppercase;
 }
 
-.cylinders { display: flex; flex: 1; flex-wrap: wrap; row-gap: 1.5rem; min-width: 0 }
-.cylinder { flex: 1 1 calc(var(--across) * 8.25rem); min-width: 0 }
+/* A head that's too long for the window goes on in another row. */
+.cylinders {
+  display: grid;
+  flex: 1;
+  grid-template-columns: repeat(auto-fit, minmax(min(var(--across) * 5rem + 1.8rem, 100%), 1fr));
+  row-gap: 1.5rem;
+  min-width: 0;
+}
 
 /* The camshaft runs behind the valves. */
 .camshaft {
   display: flex;
   justify-content: center;
-  gap: 0.3rem;
-  padding: 0 0.5rem;
+  gap: 0.2rem;
+  padding: 0 min(0.6rem, 4% / var(--across));
   background: var(--steel) center / 100% 1.5rem no-repeat;
 }
 
@@ -46,4 +52,9 @@
   font-size: 1.15rem;
   line-height: 2.1rem;
   text-align: center;
+}
+
+@media (width < 40rem) {
+  .head { padding: 0.7rem 0.4rem; border-radius: 1.2rem }
+  .front { display: none }
 }

@@ -55,7 +55,7 @@ pub view RecheckTable() {
     data_table.column("new_shim", say(:new_shim), sortable: false, cell_class: "strong"),
     data_table.column("expected", say(:expected_gap), sortable: false),
     data_table.column("measured", say(:measured_gap), has_data: false),
-    data_table.column("verdict", say(:verdict), has_data: false),
+    data_table.column("verdict", say(:verdict), cell_class: "card-top", has_data: false),
   ]
   live table =
     data_table.table(@rows, row => row.valve, @columns, data_table.Query { page_size: max_valves })

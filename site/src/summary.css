@@ -8,3 +8,7 @@
   font-weight: 600;
   white-space: nowrap;
 }
+
+@media (width < 30rem) {
+  .totals span { padding-inline: 0.45rem; font-size: 0.78rem }
+}

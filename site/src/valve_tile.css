@@ -1,12 +1,13 @@
 /* A tile's height never changes, so that nothing moves under the pointer when the plan does. */
 .valve {
+  container-type: inline-size;
   display: grid;
   flex: 1 1 0;
   grid-template-columns: minmax(0, 1fr);
   gap: 0.15rem;
   min-width: 0;
   max-width: 11rem;
-  padding: 0.45rem 0.5rem;
+  padding: 0.45rem calc(0.6rem / var(--across));
   border-radius: 0.7rem;
   background: var(--card);
   box-shadow: 0 0 0 1px var(--casting-edge), 0 2px 4px #0002;
@@ -46,3 +47,14 @@ label :global(input.length) { height: 1.9rem; min-height: 0; padding: 0 0.4rem; 
 }
 
 .advice b { font-size: 1rem }
+
+/* With smaller print, a six with 24 valves still fits in one row. */
+@container (width < 6.8rem) {
+  h4 { font-size: 0.82rem }
+  label span { flex-basis: 1.7rem; font-size: 0.68rem }
+  label :global(input.length) { padding: 0 0.25rem; font-size: 0.9rem }
+  .verdict, .advice { font-size: 0.7rem }
+  .advice b { font-size: 0.8rem }
+  .gauge { display: none }
+  .finding { justify-content: end }
+}
