@@ -68,4 +68,5 @@ td.strong { font-weight: 700 }
   .panel { padding: 0; border: 0 }
   .note { padding: 0.3rem 0.6rem; border: 1px solid var(--tone); break-inside: avoid }
   .panel td, .panel th { height: auto; padding-block: 0.15rem }
+  .panel td:not(.wrap) { white-space: nowrap }
 }

@@ -113,8 +113,8 @@
   "site/src/words.Say.nothing_to_swap: Nothing to swap.": "Nichts zu tauschen.",
   "site/src/words.Say.run_from_spares: Starting with a spare": "Mit einem Shim aus dem Vorrat",
   "site/src/words.Say.run_ring: Trading in a ring. Don’t turn the camshaft while a valve is empty.": "Ringtausch. Die Nockenwelle nicht drehen, solange ein Stößel leer ist.",
-  "site/src/words.Say.run_from_shop: Once the new shim has come": "Sobald der neue Shim da ist",
-  "site/src/words.Say.run_leaves_empty: This valve stays empty. Don’t turn the camshaft until it has a shim.": "Dieser Stößel bleibt leer. Die Nockenwelle erst drehen, wenn er einen Shim hat.",
+  "site/src/words.Say.run_from_shop: Once the new shims have come": "Sobald die neuen Shims da sind",
+  "site/src/words.Say.run_leaves_empty: Leaving a valve empty. Don’t turn the camshaft until it has a shim.": "Ein Stößel bleibt leer. Die Nockenwelle erst drehen, wenn er einen Shim hat.",
   "site/src/words.Say.step_done: Step {number} is done": "Schritt {number} ist erledigt",
   "site/src/words.Say.take_out: Out": "Raus",
   "site/src/words.Say.put_in: In": "Rein",

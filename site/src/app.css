@@ -63,7 +63,7 @@ main {
 
 @media print {
   .bar { position: static; justify-content: space-between; padding: 0 0 0.4rem; border-color: black }
-  main { display: block; padding: 0 }
+  main { display: block; padding: 0; overflow-x: clip }
   .letterhead { display: flex; align-items: baseline; gap: 1.5rem; margin: 0.8rem 0 }
   .letterhead b { flex: 1; font-size: 1.2rem }
   .blank::after { content: ""; display: inline-block; width: 7rem; border-bottom: 1px solid }

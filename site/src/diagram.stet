@@ -9,8 +9,8 @@ const margin = 14.0
 
 pub data Point { x: F64, y: F64 }
 
-// An arrow is a curve that's pulled toward `bend`.
-pub data Arrow { start: Point, bend: Point, end: Point }
+// An arrow is a curve that sets off toward `start_pull`, and comes in from `end_pull`.
+pub data Arrow { start: Point, start_pull: Point, end_pull: Point, end: Point }
 
 fn cylinder_width(layout: Layout) -> F64 { F64(max(layout.intakes, layout.exhausts)) * valve_pitch }
 
@@ -33,30 +33,22 @@ pub fn center_of(layout: Layout, place: Place) -> Point {
   }
 }
 
-// Arrows bend so that they miss the other discs of a row, and so that two valves that trade shims
-// get two arrows that don't overlap.
+// Arrows run in the free lane between a bank's two rows, and meet their discs head on. They leave
+// on one side of a disc's middle and arrive on the other, so a trade shows as two arrows.
 pub fn arrow_between(layout: Layout, donor: Place, receiver: Place) -> Arrow {
   (from, to) = (center_of(layout, donor), center_of(layout, receiver))
-  middle = Point { x: (from.x + to.x) / 2.0, y: (from.y + to.y) / 2.0 }
-  length = distance(from, to)
-  bend = if from.y == to.y {
-    depth = min(length / 4.0, 60.0) + if from.x < to.x { 30.0 } else { 70.0 }
-    Point { ..middle, y: middle.y + if is_in_upper_row(layout, donor) { depth } else { -depth } }
-  } else {
-    Point {
-      x: middle.x + 22.0 * (to.y - from.y) / length,
-      y: middle.y - 22.0 * (to.x - from.x) / length,
-    }
+  (outward, inward) = (toward_lane(layout, donor), toward_lane(layout, receiver))
+  start = Point { x: from.x + 7.0 * outward, y: from.y + 20.0 * outward }
+  end = Point { x: to.x - 7.0 * inward, y: to.y + 24.0 * inward }
+  reach = min(20.0 + (end.x - start.x).abs() / 5.0, 70.0)
+  Arrow {
+    start,
+    start_pull: Point { ..start, y: start.y + reach * outward },
+    end_pull: Point { ..end, y: end.y + reach * inward },
+    end,
   }
-
-  Arrow { start: toward(from, bend, disc_radius), bend, end: toward(to, bend, disc_radius + 5.0) }
 }
 
-pub fn distance(a: Point, b: Point) -> F64 {
-  ((a.x - b.x) * (a.x - b.x) + (a.y - b.y) * (a.y - b.y)).sqrt()
-}
-
-fn toward(from: Point, to: Point, length: F64) -> Point {
-  part = length / distance(from, to)
-  Point { x: from.x + (to.x - from.x) * part, y: from.y + (to.y - from.y) * part }
+fn toward_lane(layout: Layout, place: Place) -> F64 {
+  if is_in_upper_row(layout, place) { 1.0 } else { -1.0 }
 }

@@ -3,6 +3,6 @@
 .verdict { display: inline-block; min-width: 6rem; color: var(--verdict) }
 
 @media print {
-  .recheck :global(input.length) { width: 6.5rem; height: 2.1rem; border: 1px solid black; border-radius: 2px }
-  .verdict { min-width: 4rem }
+  .recheck :global(input.length) { width: 5.5rem; height: 2.1rem; border: 1px solid black; border-radius: 2px }
+  .verdict { min-width: 0 }
 }

@@ -1,6 +1,6 @@
 .order { container-type: inline-size }
-.run { break-inside: avoid }
-.run h4 { margin: 0.7rem 0 0.15rem; color: var(--muted-foreground); font: 500 0.8rem var(--font-sans) }
+.run { margin-top: 0.6rem; break-inside: avoid }
+.run h4 { margin: 0 0 0.15rem; color: var(--muted-foreground); font: 500 0.8rem var(--font-sans) }
 ol, li { margin: 0; padding: 0; list-style: none }
 
 .step {
@@ -28,7 +28,7 @@ ol, li { margin: 0; padding: 0; list-style: none }
 }
 
 @media print {
-  .run h4 { margin-top: 0.35rem }
+  .run { margin-top: 0.35rem }
   .step { padding: 0.1rem 0 }
-  .half { padding: 0.1rem 0.4rem }
+  .half { padding: 0.1rem 0.4rem; font-size: 0.85rem }
 }

@@ -36,7 +36,9 @@ pub view SwapOrder() {
     if @changes.is_empty() { <p class="muted">{say(:nothing_to_swap)}</p> }
     for index, run in state.runs key index {
       <div class="run">
-        <h4>{say(heading_for(run.reason))}</h4>
+        if index == 0 or state.runs[index - 1].reason != run.reason {
+          <h4>{say(heading_for(run.reason))}</h4>
+        }
         <ol>
           for instruction in run.instructions key instruction.number {
             <StepRow step={instruction}/>

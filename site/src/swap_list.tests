@@ -13,9 +13,8 @@ test "the example's steps, in their runs" {
     "3. Exhaust 1 Out 2.60 for Intake 2 Leave it empty",
     "4. Intake 2 Out 2.55 for Exhaust 1 In 2.60 from Exhaust 1",
     "5. Exhaust 1 Already empty In 2.55 from Intake 2",
-    "Once the new shim has come",
+    "Once the new shims have come",
     "6. Intake 4 Out 2.70 worn, discard In 2.70 new",
-    "Once the new shim has come",
     "7. Exhaust 5 Out 2.75 for Intake 6 In 2.65 new",
     "8. Intake 6 Out 2.80 to spares In 2.75 from Exhaust 5",
   ]
@@ -25,7 +24,7 @@ test "a worn shim comes out last if nothing can replace it" {
   tab = open_tab("/")
   tab.click("Shim of Exhaust 6 is worn")
   expect tab.texts(css(".run h4, .step")).last_items(2) == [
-    "This valve stays empty. Don’t turn the camshaft until it has a shim.",
+    "Leaving a valve empty. Don’t turn the camshaft until it has a shim.",
     "9. Exhaust 6 Out 2.35 worn, discard Leave it empty",
   ]
 }

@@ -1,18 +1,24 @@
-.map { --arrow: light-dark(#175c92, #8cc4f2); break-inside: avoid }
+.map {
+  --arrow: light-dark(#175c92, #8cc4f2);
+  --floor: color-mix(in srgb, var(--casting) 45%, var(--card));
+  break-inside: avoid;
+}
+
 .picture { overflow-x: auto }
 
 svg { display: block; width: 100%; max-width: calc(var(--width) * 1.2); margin: auto }
-rect { fill: color-mix(in srgb, var(--casting) 45%, transparent); stroke: var(--casting-edge) }
+rect { fill: var(--floor); stroke: var(--casting-edge) }
 circle { fill: var(--tint); stroke: var(--tone); stroke-width: 2 }
 [data-source=""] circle { fill: var(--card); stroke: var(--casting-edge); stroke-width: 1 }
 [data-source="none"] circle { stroke-dasharray: 4 3 }
 
 text { text-anchor: middle }
-.name { fill: var(--muted-foreground); font-size: 12px }
+.name { fill: var(--muted-foreground); font-size: 12px; paint-order: stroke; stroke: var(--floor); stroke-width: 3 }
 .thickness { fill: var(--tone); font-size: 13.5px; font-weight: 700 }
 [data-source=""] .thickness { font-weight: 400 }
 
-.move { fill: none; stroke: var(--arrow); stroke-width: 2.2; stroke-linecap: round }
+.move { fill: none; stroke: var(--arrow); stroke-width: 1.8; transition: opacity 0.15s }
+.faded { opacity: 0.12 }
 marker path { fill: var(--arrow) }
 
 .key { display: flex; flex-wrap: wrap; justify-content: center; gap: 0 0.9rem; margin: 0.4rem 0 0; padding: 0 }

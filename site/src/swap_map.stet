@@ -8,7 +8,10 @@ import ./valve_tile { source_kind }
 import ./words { mm, say }
 
 // A wider picture than this would be too small to read beside the swap order.
-const long_head = 620.0
+const long_head = 500.0
+
+// Pointing at a disc picks out its arrows from the tangle.
+var pointed: Place? = none
 
 pub view SwapMap() {
   live layout = state.sheet.layout
@@ -28,8 +31,8 @@ pub view SwapMap() {
           viewBox="0 0 6 6"
           refX="4"
           refY="3"
-          markerWidth="4"
-          markerHeight="4"
+          markerWidth="5"
+          markerHeight="5"
           orient="auto"
         >
           <path d="M0 0L6 3L0 6z"/>
@@ -43,12 +46,12 @@ pub view SwapMap() {
             rx="16"
           />
         }
-        for place in @layout.places() key place { <Disc place={place}/> }
         for step in state.instructions key step.number {
           if step.fitting?.source is some(:valve(donor)) {
             <Move donor={donor} receiver={step.place}/>
           }
         }
+        for place in @layout.places() key place { <Disc place={place}/> }
       </svg>
     </div>
     <ul class="key">
@@ -66,7 +69,12 @@ view Disc(place: Place) {
 
   (source, label) = final_shim(place)
 
-  <g class="disc" data-source={source}>
+  <g
+    class="disc"
+    data-source={source}
+    on.pointerenter={@pointed = place}
+    on.pointerleave={@pointed = none}
+  >
     <circle cx={@center.x} cy={@center.y} r={disc_radius}/>
     <text class="name" x={@center.x} y={@center.y + @name_offset}>{state.name_of(place)}</text>
     <text class="thickness" x={@center.x} y={@center.y + 4.5}>{label}</text>
@@ -84,11 +92,12 @@ fn final_shim(place: Place) -> (Literal, Text) {
 
 view Move(donor: Place, receiver: Place) {
   arrow = arrow_between(state.sheet.layout, donor, receiver)
-  (start, bend, end) = (arrow.start, arrow.bend, arrow.end)
+  (a, b, c, d) = (arrow.start, arrow.start_pull, arrow.end_pull, arrow.end)
 
   <path
     class="move"
-    d="M{start.x.round()} {start.y.round()}Q{bend.x.round()} {bend.y.round()} {end.x.round()} {end.y.round()}"
+    class.faded={@pointed is some(place) and place != donor and place != receiver}
+    d="M{a.x} {a.y}C{b.x} {b.y.round()} {c.x} {c.y.round()} {d.x} {d.y}"
     marker-end="url(#arrowhead)"
   />
 }

@@ -15,5 +15,13 @@ test "an arrow points from the valve that gives a shim to the one that gets it" 
   expect tab.count(css(".move")) == 4
 
   // The first goes up from Intake 3, at (194, 170), to Exhaust 3, at (194, 50).
-  expect tab.attribute(css(".move:first-of-type"), "d") == "M187 150Q172 110 185 74"
+  expect tab.attribute(css(".move:first-of-type"), "d") == "M187 150C187 130 187 94 187 74"
+}
+
+test "pointing at a disc fades the arrows that aren't its own" {
+  tab = open_tab("/")
+  tab.hover(css(".map .disc", showing: "Intake 2"))
+  expect tab.count(css(".move.faded")) == 2
+  tab.hover(css(".map h3"))
+  expect tab.count(css(".move.faded")) == 0
 }

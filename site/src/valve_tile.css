@@ -24,7 +24,7 @@ label :global(input.length) { height: 1.9rem; min-height: 0; padding: 0 0.4rem; 
 .wear { flex-direction: row-reverse; min-height: 1.5rem }
 .wear input { margin: 0 }
 .wear span { flex: none }
-.wear:has(:checked) span { color: var(--destructive); font-weight: 600 }
+.wear:has(:checked) span { color: var(--destructive) }
 
 .finding { display: flex; align-items: center; justify-content: space-between; gap: 0.3rem; height: 1.4rem }
 .verdict { margin: 0; color: var(--verdict); font-weight: 600; white-space: nowrap }

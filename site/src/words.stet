@@ -93,8 +93,8 @@ pub table Say                                 | text: Literal? {
   nothing_to_swap                             | `Nothing to swap.`
   run_from_spares                             | `Starting with a spare`
   run_ring                                    | `Trading in a ring. Don’t turn the camshaft while a valve is empty.`
-  run_from_shop                               | `Once the new shim has come`
-  run_leaves_empty                            | `This valve stays empty. Don’t turn the camshaft until it has a shim.`
+  run_from_shop                               | `Once the new shims have come`
+  run_leaves_empty                            | `Leaving a valve empty. Don’t turn the camshaft until it has a shim.`
   step_done(number: Int)                      | `Step {number} is done`
   take_out                                    | `Out`
   put_in                                      | `In`
