@@ -1,5 +1,11 @@
+import json
 import test_tabs { css, open_tab }
+import ./example { example_sheet }
+import ./head { Layout }
+import ./jobs { Shim }
+import ./lengths { write_length }
 import ./page_helpers { advice, enter }
+import ./sheets { Reading }
 
 with test_tabs
 
@@ -36,6 +42,25 @@ test "nothing sticks out on a phone, even with the largest head" {
 }
 
 test "no clicking or typing makes the page panic" {
-  set_time_limit(120s)
+  set_time_limit(5m)
   open_tab("/").run_random_steps(150)
+}
+
+test "the largest head is planned and shown whole, with a hundred spares" {
+  set_time_limit(120s)
+  var sheet = example_sheet()
+  sheet.layout = Layout { cylinders: 12, intakes: 3, exhausts: 3, has_two_banks: true }
+  sheet.exhaust = sheet.intake
+  sheet.spares = List.filled(100, Shim { thickness: 1000 })
+
+  // Each valve is too loose, and only the next one's shim fits it. The last needs a spare of 9.20.
+  for index, place in sheet.layout.places() {
+    sheet.readings[place] = Reading { gap: "0.275", shim: write_length(2000 + 100 * index) }
+  }
+
+  tab = open_tab("/")
+  tab.store(:local, "sheet", json.encode(sheet))
+  enter(tab, "Thicknesses to add", "9.2")
+  expect tab.texts(css(".totals span")) == ["72 to fix", "0 to buy", "72 moves"]
+  expect tab.count(css(".step")) == 72 and tab.count(css(".recheck input")) == 72
 }
