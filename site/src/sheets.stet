@@ -63,12 +63,20 @@ pub fn Sheet.job(self) -> Job {
     every i in 0..j { result.valves[i].place != result.valves[j].place }
   }
 
-  claim result.spares == @spares
+  claim every place: Place {
+    if @layout.has(place) and @valve(place) is some(valve) { result.valves.has(valve) }
+  }
+
+  claim result.spares == @spares and result.sizes == @supplier.in_stock()
 
   places = @layout.places()
   var valves = List<Valve>()
   for at, place in places {
     invariant valves.size <= at
+    invariant every seen in 0..at {
+      if @valve(places[seen]) is some(valve) { valves.has(valve) }
+    }
+
     invariant every valve in valves {
       places[..at].has(valve.place) and @valve(valve.place) == valve
     }
