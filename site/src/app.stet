@@ -3,6 +3,7 @@
 import site
 import widgets/dialog
 import widgets/toasts
+import widgets/tooltips
 import ./drawer { Drawer }
 import ./engine_form { EngineForm }
 import ./head_grid { HeadGrid }
@@ -28,6 +29,7 @@ view Page() {
     </header>
     <Worksheet/>
     <toasts.ToastList/>
+    <tooltips.Tooltips/>
     <dialog.ConfirmDialog/>
   </div>
 }

@@ -68,7 +68,7 @@ pub view Toolbar() {
     <button
       class="ghost icon"
       aria-label={say(:undo)}
-      title={say(:undo)}
+      data-tip={say(:undo)}
       disabled={not state.can_undo}
       on.click={state.go_back()}
     >
@@ -77,7 +77,7 @@ pub view Toolbar() {
     <button
       class="ghost icon"
       aria-label={say(:redo)}
-      title={say(:redo)}
+      data-tip={say(:redo)}
       disabled={not state.can_redo}
       on.click={state.go_forward()}
     >
@@ -86,7 +86,7 @@ pub view Toolbar() {
     <uploads.FileButton
       class="ghost icon"
       aria-label={say(:open_file)}
-      title={say(:open_file)}
+      data-tip={say(:open_file)}
       accept=".json"
       multiple={false}
       on.files={for file in value { open_file(file) }}
