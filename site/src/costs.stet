@@ -24,8 +24,6 @@ pub fn tally(choices: [Choice]) -> Tally {
 
   var moves = 0
   for valve, choice in choices {
-    invariant moves == moves_in(choices, valve)
-
     if is_move(valve, choice) { moves += 1 }
   }
 

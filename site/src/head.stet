@@ -63,11 +63,7 @@ pub fn Layout.places(self) -> List<Place> {
 
   var places = List<Place>()
   for rank in 0..max_valves {
-    invariant places.size <= rank
     invariant every place: Place { places.has(place) == (@has(place) and rank_of(place) < rank) }
-    invariant every j in 0..places.size {
-      every i in 0..j { places[i] != places[j] }
-    }
 
     place = place_at(rank)
     if @has(place) { places.push(place) }

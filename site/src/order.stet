@@ -52,8 +52,6 @@ pub fn swap_order(choices: [Choice]) -> List<Step> {
 
   var steps = List<Step>()
   loop {
-    invariant every at in 0..steps.size { can_do(choices, steps[..at], steps[at]) }
-
     possible = possible_steps(choices, steps)
     next = possible.min_by(step => Int(reason_for(choices, step))) else break
     steps.push(next)

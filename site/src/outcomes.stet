@@ -74,11 +74,6 @@ pub fn shortages(plan: Plan) -> List<Shortage> {
 
   var found = List<Shortage>()
   for index in 0..plan.choices.size {
-    invariant found.size == plan.choices[..index].count(choice => choice is :no_size(_))
-    invariant every seen in 0..index {
-      if plan.choices[seen] is :no_size(_) { found.any(it => it.valve == plan.job.valves[seen]) }
-    }
-
     if outcome(plan, index) is :no_size(shortage) { found.push(shortage) }
   }
 

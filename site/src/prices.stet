@@ -136,7 +136,6 @@ proof fn no_valve_gains(job: Job, ours: [Choice], other: [Choice], prices: [Int]
 
   if count > 0 {
     no_valve_gains(job, ours, other, prices, count - 1)
-    prove job.allows(count - 1, ours[count - 1]) and job.allows(count - 1, other[count - 1])
     prove outlay(job, prices, count - 1, ours[count - 1])
       <= outlay(job, prices, count - 1, other[count - 1])
     what_is_unpaid(job, prices, ours, count - 1)

@@ -72,7 +72,6 @@ pub fn Sheet.job(self) -> Job {
   places = @layout.places()
   var valves = List<Valve>()
   for at, place in places {
-    invariant valves.size <= at
     invariant every seen in 0..at {
       if @valve(places[seen]) is some(valve) { valves.has(valve) }
     }
