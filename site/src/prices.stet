@@ -70,11 +70,25 @@ fn are_fair(job: Job, choices: [Choice], prices: [Int]) -> Bool {
   }
 
   for valve, chosen in choices {
-    options = job.options(valve)
-    if options.any(option => saving(job, prices, valve, chosen, option) > 0) { return false }
+    if would_switch(job, prices, valve, chosen) { return false }
   }
 
   true
+}
+
+fn would_switch(job: Job, prices: [Int], valve: Size, chosen: Choice) -> Bool {
+  claim if not result { is_content(job, prices, valve, chosen) }
+
+  options = job.options(valve)
+  for at, option in options {
+    invariant every seen in 0..at {
+      outlay(job, prices, valve, chosen) <= outlay(job, prices, valve, options[seen])
+    }
+
+    if saving(job, prices, valve, chosen, option) > 0 { return true }
+  }
+
+  false
 }
 
 spec fn is_fair(job: Job, choices: [Choice], prices: [Int]) -> Bool {
@@ -82,13 +96,15 @@ spec fn is_fair(job: Job, choices: [Choice], prices: [Int]) -> Bool {
     and (every shim in 0..prices.size {
       prices[shim] >= 0 and (prices[shim] == 0 or is_held(choices, choices.size, shim))
     })
-    and (every valve in 0..choices.size {
-      every option: Choice {
-        if job.allows(valve, option) {
-          outlay(job, prices, valve, choices[valve]) <= outlay(job, prices, valve, option)
-        }
-      }
-    })
+    and (every valve in 0..choices.size { is_content(job, prices, valve, choices[valve]) })
+}
+
+spec fn is_content(job: Job, prices: [Int], valve: Size, chosen: Choice) -> Bool {
+  every option: Choice {
+    if job.allows(valve, option) {
+      outlay(job, prices, valve, chosen) <= outlay(job, prices, valve, option)
+    }
+  }
 }
 
 spec fn outlay(job: Job, prices: [Int], valve: Size, choice: Choice) -> Int {
