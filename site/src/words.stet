@@ -1,4 +1,4 @@
-// All that the page says.
+// All that the page says. site/catalogs/de.json has it in German.
 import locale
 import messages
 import ./head { Layout, Place, Side }
@@ -9,6 +9,8 @@ pub table Say                                 | text: Literal? {
   title                                       | `Valve Shim Swap Sheet`
   intake                                      | `Intake`
   exhaust                                     | `Exhaust`
+
+  // The grid of valves.
   measure                                     | `Measure`
   measure_hint                                | `Type each gap and the shim it was measured with, in millimeters. The Enter key moves on to the next valve.`
   cylinder(number: Int)                       | `Cylinder {number}`
@@ -34,6 +36,8 @@ pub table Say                                 | text: Literal? {
   from_valve(valve: Text)                     | `from {valve}`
   from_spares                                 | `from spares`
   from_shop                                   | `to buy`
+
+  // The engine.
   engine                                      | `Engine`
   engine_hint                                 | `Take the ranges from the workshop manual.`
   engine_name                                 | `Name`
@@ -46,6 +50,8 @@ pub table Say                                 | text: Literal? {
   range_missing                               | `Enter both ends, such as 0.15 and 0.20.`
   range_backward                              | `Put the smaller gap first.`
   per_cylinder(count: Int)                    | `{count} per cylinder`
+
+  // The spares and the sizes for sale.
   spares                                      | `Spares`
   spares_hint                                 | `The shims in your drawer.`
   spares_entry                                | `Thicknesses to add`
@@ -62,6 +68,8 @@ pub table Say                                 | text: Literal? {
   size_step                                   | `In steps of`
   no_series(most: Int)                        | `These don’t make a series of 1 to {most} sizes, so the plan buys nothing.`
   sold_out(thickness: Text)                   | `{thickness} is sold out`
+
+  // The totals and warnings.
   plan                                        | `Plan`
   plan_hint                                   | `The fewest purchases, and then the fewest moves.`
   faulty(count: Int)                          | `{count} to fix`
@@ -79,6 +87,8 @@ pub table Say                                 | text: Literal? {
   left_out(valves: Text)                      | `Not planned, because an entry is missing or can’t be read: {valves}.`
   closed_warning(valves: Text)                | `No gap at {valves}. A valve that’s held open may need a thinner shim than this plan says, so try a thin one and measure again before you buy.`
   unknown_shims(valves: Text)                 | `Type the shims of {valves} too, and the plan can shuffle them. That may save buying one.`
+
+  // The shopping list.
   shopping_list                               | `Shopping list`
   nothing_to_buy                              | `Nothing to buy.`
   quantity                                    | `Qty`
@@ -88,6 +98,8 @@ pub table Say                                 | text: Literal? {
   copy_list                                   | `Copy`
   copied                                      | `The shopping list is copied.`
   not_copied                                  | `This browser wouldn’t copy it.`
+
+  // The swap order and its map.
   swap_order                                  | `Swap order`
   progress(done: Int, steps: Int)             | `{done} of {steps} done`
   nothing_to_swap                             | `Nothing to swap.`
@@ -109,6 +121,8 @@ pub table Say                                 | text: Literal? {
   swap_map                                    | `Where the shims end up`
   key_valve                                   | `from another valve`
   key_none                                    | `no size`
+
+  // Measuring again, and recording the work.
   measure_again                               | `Measure again`
   measure_again_hint                          | `Once every valve has a shim, turn the engine over by hand to seat them.`
   valve                                       | `Valve`
@@ -128,6 +142,8 @@ pub table Say                                 | text: Literal? {
   obstacle_order(step: Int)                   | `Step {step} is ticked, but a step that it needs isn’t.`
   obstacle_empty(valve: Text)                 | `The ticked steps leave {valve} without a shim.`
   obstacle_not_ticked(step: Int)              | `Step {step} isn’t ticked, but its valve has been measured again.`
+
+  // The sheet as a whole.
   undo                                        | `Undo`
   redo                                        | `Redo`
   sheet_menu                                  | `Sheet`
@@ -146,6 +162,8 @@ pub table Say                                 | text: Literal? {
   welcome_detail                              | `This engine is an example. Change any number to try it.`
   start_own                                   | `Start with my engine`
   unreadable_save                             | `The sheet that this browser had saved can’t be read, so the example is shown.`
+
+  // The printout.
   print                                       | `Print`
   date                                        | `Date`
   odometer                                    | `Odometer`
