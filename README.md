@@ -35,7 +35,7 @@ Where the brief is silent, it does this:
 
 ## What's checked, proved and tested
 
-**Checked on every call.** The search for a plan isn't proved. Its answer goes through two checks, and if one failed, the page would show an error and no plan. It's proved that a plan which passes them:
+**Checked on every call.** The search for a plan isn't proved. Its answer goes through two checks, and if one failed, the page would panic rather than show that plan. It's proved that a plan which passes them:
 
 - uses no shim twice, keeps no worn shim in the engine, buys only sizes on the job's list, and puts every proposed gap in range (`plans.stet`);
 - can't be beaten by any other that keeps those rules, on valves served, then purchases, then moves (`prices.stet`).

@@ -36,3 +36,10 @@ test "a range that's backward or half typed is explained, and its valves get no 
   enter(tab, "Intake: largest gap", "")
   expect tab.is_visible("Enter both ends, such as 0.15 and 0.20.")
 }
+
+test "the exhausts are counted apart from the intakes" {
+  tab = open_tab("/")
+  tab.type("Cylinders", "1")
+  tab.type("Exhaust valves", "3 per cylinder")
+  expect tab.texts(css(".valve h4")) == ["Exhaust 1a", "Exhaust 1b", "Exhaust 1c", "Intake 1"]
+}

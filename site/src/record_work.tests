@@ -39,3 +39,10 @@ test "a ring that's half done isn't recorded" {
   tab.click("Record the work")
   expect tab.texts(css(".obstacle")) == ["The ticked steps leave Exhaust 1 without a shim."]
 }
+
+test "a step that's ticked before the one that frees its shim isn't recorded" {
+  tab = open_tab("/")
+  tab.click("Step 2 is done")
+  tab.click("Record the work")
+  expect tab.texts(css(".obstacle")) == ["Step 2 is ticked, but a step that it needs isn’t."]
+}

@@ -45,4 +45,6 @@ test "a good valve's unknown shim is asked for, since it might save a purchase" 
   enter(tab, "Shim of Intake 1", "")
   expect tab.has_text(css("#plan"), "Type the shims of Intake 1 too")
   expect tab.texts(css(".totals span")) == ["8 to fix", "2 to buy", "7 moves", "1 with no size"]
+  enter(tab, "Thicknesses to add", "2,25 2,65 2,7")
+  expect not tab.has_text(css("#plan"), "Type the shims of Intake 1 too")
 }

@@ -25,3 +25,10 @@ test "a series that makes no sense is explained, and nothing is bought" {
   expect tab.is_visible("These don’t make a series of 1 to 400 sizes, so the plan buys nothing.")
   expect advice(tab, "Intake 4") == "No size 2.68–2.73"
 }
+
+test "the series runs between the two ends that are typed" {
+  tab = open_tab("/")
+  enter(tab, "Thinnest", "2,7")
+  enter(tab, "Thickest", "2,8")
+  expect tab.texts(css(".size")) == ["2.70", "2.75", "2.80"]
+}

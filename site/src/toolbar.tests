@@ -63,7 +63,10 @@ test "a sheet with the person's own work isn't replaced unasked" {
 
 test "clearing the gaps keeps the shims and the spares" {
   tab = open_tab("/")
+  tab.click("Step 1 is done")
+  enter(tab, "Gap of Intake 1 afterward", "0,17")
   pick(tab, "Clear the gaps, keep the shims")
+  expect tab.value("Gap of Intake 1 afterward") == "" and tab.count(css(".stale")) == 0
   expect (tab.value("Gap of Intake 1"), tab.value("Shim of Intake 1")) == ("", "2.50")
   expect tab.count(css(".spare")) == 5
 }
