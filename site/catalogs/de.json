@@ -95,7 +95,7 @@
   "site/src/words.Say.none_fits: Nothing on hand or for sale fits. If you find a shim that does, add it to the spares.": "Nichts Vorhandenes oder Lieferbares passt. Wenn Sie einen passenden Shim finden, tragen Sie ihn im Vorrat ein.",
   "site/src/words.Say.contested: Every shim on hand that fits is needed elsewhere, and none is for sale.": "Jeder passende Shim wird anderswo gebraucht, und lieferbar ist keiner.",
   "site/src/words.Say.left_empty: The valve is left without a shim.": "Das Ventil bleibt ohne Shim.",
-  "site/src/words.Say.left_wrong: It keeps its old shim, and is still out of range.": "Das Ventil behält seinen alten Shim und bleibt außerhalb des Solls.",
+  "site/src/words.Say.left_wrong: The valve keeps its old shim, and is still out of range.": "Das Ventil behält seinen alten Shim und bleibt außerhalb des Solls.",
   "site/src/words.Say.left_out: Not planned, because an entry is missing or can’t be read: {valves}.": "Nicht geplant, weil ein Eintrag fehlt oder ungültig ist: {valves}.",
   "site/src/words.Say.closed_warning: No gap at {valves}. A valve that’s held open may need a thinner shim than this plan says, so try a thin one and measure again before you buy.": "Kein Spiel an {valves}. Ein Ventil, das offen gehalten wird, braucht womöglich einen dünneren Shim als geplant. Legen Sie vor dem Kauf einen dünnen ein und messen Sie neu.",
   "site/src/words.Say.unknown_shims: Type the shims of {valves} too, and the plan can shuffle them. That may save buying one.": "Tragen Sie auch die Shims von {valves} ein, dann kann der Plan sie mittauschen. Das spart vielleicht einen Kauf.",

@@ -46,11 +46,9 @@ view Worksheet() {
     </div>
     <Part id="plan" title={say(:plan)} hint={say(:plan_hint)}>
       <Warnings/>
-      <div class="plan">
-        <ShoppingList/>
-        <SwapMap/>
-        <SwapOrder/>
-      </div>
+      if not state.plan.choices.is_empty() or not state.sheet.ticked.is_empty() {
+        <div class="plan"><ShoppingList/><SwapMap/><SwapOrder/></div>
+      }
     </Part>
     <Part title={say(:measure_again)} hint={say(:measure_again_hint)}>
       <RecheckTable/>

@@ -50,7 +50,7 @@ test "a slip stays in its field, and the earlier number is no longer used" {
   expect advice(tab, "Intake 2") == "Write it like 0.15"
   expect advice(tab, "Exhaust 1") == "No size 2.51–2.56"
   enter(tab, "Shim of Intake 3", "245")
-  expect advice(tab, "Intake 3") == "Write it like 2.55"
+  expect advice(tab, "Intake 3") == "Write it like 2.55" and tab.value("Shim of Intake 3") == "245"
 }
 
 test "a valve needs its shim typed only if it has to change" {

@@ -12,7 +12,7 @@ pub view LengthField(typed: Str, is_readable: Bool, on.entry: Text, ...input) {
     inputmode="decimal"
     autocomplete="off"
     aria-invalid={not is_readable and not typed.is_blank()}
-    value={tidied(typed)}
+    value={if is_readable { tidied(typed) } else { typed }}
     on.focus={browser.event_of(event.handle)?.target?.as<HTMLInputElement>()?.select()}
     on.change={on.entry(value.trim())}
     ...

@@ -98,11 +98,6 @@ pub fn shopping_list(plan: Plan) -> List<Purchase> {
   wanted.map((size, valves) => Purchase { size, valves }).sorted_by(purchase => purchase.size)
 }
 
-// The valves that are out of range or have a worn shim, before any work is done.
-pub fn count_faulty(plan: Plan) -> Int {
-  plan.job.valves.count(valve => valve.shim.is_worn or not valve.range.has(valve.gap))
-}
-
 pub type Destination = valve(Place) | spares | scrap
 
 // Says where a shim that's on hand ends up.

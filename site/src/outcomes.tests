@@ -12,7 +12,6 @@ test "each valve is told where its shim comes from, and what gap that gives" {
     == :gets(Fitting { thickness: 2600, source: :valve(job.valves[2].place), gap: 170 })
   expect outcome(plan, 2) == :gets(Fitting { thickness: 2510, source: :spares, gap: 170 })
   expect outcome(plan, 3) == :gets(Fitting { thickness: 2925, source: :shop, gap: 165 })
-  expect count_faulty(plan) == 3
 }
 
 test "a shortage says whether another valve has the only shim that fits" {

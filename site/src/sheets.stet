@@ -106,6 +106,12 @@ pub fn Sheet.is_fine_unopened(self, place: Place) -> Bool {
   @verdict(place) == :in_range and reading.shim.is_blank() and not reading.is_worn
 }
 
+// The valves that are out of range or have a worn shim, whether or not they're in the plan yet.
+pub fn Sheet.count_faulty(self) -> Int {
+  @layout.places()
+    .count(place => @reading(place).is_worn or @verdict(place) is :closed | :too_tight | :too_loose)
+}
+
 // The valves that may need work, but that the plan knows too little about.
 pub fn Sheet.left_out(self) -> List<Place> {
   @layout.places().filter(place => @valve(place) is none and not @is_fine_unopened(place))

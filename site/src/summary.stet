@@ -1,5 +1,5 @@
 // The plan in a few numbers, and what it can't put right.
-import ./outcomes { Shortage, count_faulty, shortages }
+import ./outcomes { Shortage, shortages }
 import ./state
 import ./words { mm_span, say }
 
@@ -8,7 +8,7 @@ pub view Totals() {
   live left_out = state.sheet.left_out().size
 
   <a class="totals" href="#plan">
-    <span data-source="">{say(:faulty(count_faulty(state.plan)))}</span>
+    <span data-source="">{say(:faulty(state.sheet.count_faulty()))}</span>
     <span data-source="shop">{say(:purchases(@tally.purchases))}</span>
     <span data-source="valve">{say(:moves(@tally.moves))}</span>
     if @tally.unsolved > 0 {
@@ -35,7 +35,7 @@ pub view Warnings() {
     <p class="note" data-source="">{say(:nothing_measured)}</p>
   } else if not @left_out.is_empty() {
     <p class="note" data-source="shop">{say(:left_out(state.names_of(@left_out)))}</p>
-  } else if count_faulty(state.plan) == 0 {
+  } else if state.sheet.count_faulty() == 0 {
     <p class="note" data-source="spares">{say(:all_in_range)}</p>
   }
   if not @unopened.is_empty() and @tally.purchases + @tally.unsolved > 0 {

@@ -7,7 +7,7 @@ test "the example's totals, and its valve that has no size" {
   tab = open_tab("/")
   expect tab.texts(css(".totals span")) == ["8 to fix", "2 to buy", "7 moves", "1 with no size"]
   expect tab.texts(css("#plan .note")) == [
-    "No size for Exhaust 6, which needs 2.22–2.27 mm. Nothing on hand or for sale fits. If you find a shim that does, add it to the spares. It keeps its old shim, and is still out of range.",
+    "No size for Exhaust 6, which needs 2.22–2.27 mm. Nothing on hand or for sale fits. If you find a shim that does, add it to the spares. The valve keeps its old shim, and is still out of range.",
   ]
 }
 
@@ -47,4 +47,11 @@ test "a good valve's unknown shim is asked for, since it might save a purchase" 
   expect tab.texts(css(".totals span")) == ["8 to fix", "2 to buy", "7 moves", "1 with no size"]
   enter(tab, "Thicknesses to add", "2,25 2,65 2,7")
   expect not tab.has_text(css("#plan"), "Type the shims of Intake 1 too")
+}
+
+test "a valve that's out of range counts as one to fix before its shim is typed" {
+  tab = open_tab("/")
+  tab.type("Cylinders", "1")
+  enter(tab, "Shim of Exhaust 1", "")
+  expect tab.texts(css(".totals span")) == ["1 to fix", "0 to buy", "0 moves", "1 not planned"]
 }

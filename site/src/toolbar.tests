@@ -16,7 +16,7 @@ fn open(tab: BrowserTab, bytes: [u8]) {
 test "a new sheet is filled in from nothing" {
   tab = open_tab("/")
   tab.click("Start with my engine")
-  expect tab.is_focused("Name") and tab.count(css(".welcome, .spare, .step")) == 0
+  expect tab.is_focused("Name") and tab.count(css(".welcome, .spare, .plan")) == 0
   expect tab.is_visible("The plan appears here once a valve has its range, its gap and its shim.")
   enter(tab, "Gap of Intake 2", "0,31")
   enter(tab, "Shim of Intake 2", "3,2")

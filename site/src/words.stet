@@ -83,7 +83,7 @@ pub table Say                                 | text: Literal? {
   none_fits                                   | `Nothing on hand or for sale fits. If you find a shim that does, add it to the spares.`
   contested                                   | `Every shim on hand that fits is needed elsewhere, and none is for sale.`
   left_empty                                  | `The valve is left without a shim.`
-  left_wrong                                  | `It keeps its old shim, and is still out of range.`
+  left_wrong                                  | `The valve keeps its old shim, and is still out of range.`
   left_out(valves: Text)                      | `Not planned, because an entry is missing or can’t be read: {valves}.`
   closed_warning(valves: Text)                | `No gap at {valves}. A valve that’s held open may need a thinner shim than this plan says, so try a thin one and measure again before you buy.`
   unknown_shims(valves: Text)                 | `Type the shims of {valves} too, and the plan can shuffle them. That may save buying one.`
