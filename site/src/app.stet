@@ -16,12 +16,13 @@ import ./supplier_form { SupplierForm }
 import ./swap_list { SwapOrder }
 import ./swap_map { SwapMap }
 import ./toolbar { Toolbar, Welcome, run_shortcut }
+import ./typing { finish_typing_in_time }
 import ./words { say }
 
 const config = site.Config { base: "./" }
 
 view Page() {
-  <div on.keydown={run_shortcut(event)}>
+  <div on.mount={finish_typing_in_time()} on.keydown={run_shortcut(event)}>
     <header class="bar">
       <h1><img src="./shim.svg" alt=""/>{say(:title)}</h1>
       <Totals/>

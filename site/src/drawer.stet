@@ -1,5 +1,6 @@
 // The spare shims, and which of them the plan uses.
 import icons { Icon }
+import storage
 import ./jobs { Shim }
 import ./outcomes { destination_of }
 import ./spares { read_spares }
@@ -17,17 +18,18 @@ pub view Drawer() {
 }
 
 view AddSpares() {
-  var typed = ""
+  // A list counts only once it's added. Until then this tab keeps it, in case of a reload.
+  live typed = storage.slot("typed-spares", Text(), area: :session)
   var problem: Text? = none
 
   fn add() {
-    shims = read_spares(@typed) catch slip {
+    shims = read_spares(@typed.value) catch slip {
       @problem = say(:unreadable_spare(slip.word))
       return
     }
 
     state.change(sheet => sheet.add_spares(shims))
-    @typed = ""
+    @typed.set("")
   }
 
   <form on.submit={add()}>
@@ -36,8 +38,11 @@ view AddSpares() {
       <input
         autocomplete="off"
         placeholder={say(:spares_example)}
-        value={edit @typed}
-        on.input={@problem = none}
+        value={@typed.value}
+        on.input={
+          @typed.set(value)
+          @problem = none
+        }
       />
     </label>
     <button>{say(:add)}</button>
