@@ -5,7 +5,7 @@ import ./head { Layout, Place, Side }
 import ./instructions { Change }
 import ./jobs { Job, Shim, Valve }
 import ./lengths { Range, Thickness, read_gap, read_thickness }
-import ./suppliers { Supplier }
+import ./suppliers { Supplier, is_for_sale }
 import ./verdicts { Verdict, verdict_on }
 
 pub data Reading { gap: Text = "", shim: Text = "", is_worn: Bool = false }
@@ -32,6 +32,10 @@ pub Sheet is Json
 pub fn Sheet.blank() -> Sheet { Sheet { engine: "", layout: Layout {} } }
 
 pub fn Limits.range(self) -> Range? {
+  claim every range: Range {
+    (result == range) == (read_gap(@min) == range.min and read_gap(@max) == range.max)
+  }
+
   (min, max) = (try read_gap(@min), try read_gap(@max))
   if min <= max { Range { min, max } } else { none }
 }
@@ -45,8 +49,23 @@ pub fn Sheet.limits(self, side: Side) -> edit Limits {
 
 pub fn Sheet.reading(self, place: Place) -> Reading { @readings.get(place) else Reading {} }
 
+// Whether this is what was typed at the valve's own place, with its own side's range.
+pub spec fn is_as_typed(sheet: Sheet, valve: Valve) -> Bool {
+  reading = sheet.readings.get(valve.place) else return false
+  limits = if valve.place.side == :intake { sheet.intake } else { sheet.exhaust }
+  read_gap(reading.gap) == valve.gap
+    and read_thickness(reading.shim) == valve.shim.thickness
+    and reading.is_worn == valve.shim.is_worn
+    and read_gap(limits.min) == valve.range.min
+    and read_gap(limits.max) == valve.range.max
+}
+
 // Returns none until the valve's gap, its shim and its range can all be read.
 pub fn Sheet.valve(self, place: Place) -> Valve? {
+  claim every valve: Valve {
+    (result == valve) == (valve.place == place and is_as_typed(self, valve))
+  }
+
   reading = @reading(place)
   Valve {
     place,
@@ -67,7 +86,12 @@ pub fn Sheet.job(self) -> Job {
     if @layout.has(place) and @valve(place) is some(valve) { result.valves.has(valve) }
   }
 
+  claim every valve: Valve {
+    result.valves.has(valve) == (@layout.has(valve.place) and is_as_typed(self, valve))
+  }
+
   claim result.spares == @spares and result.sizes == @supplier.in_stock()
+  claim every size: Thickness { result.sizes.has(size) == is_for_sale(@supplier, size) }
 
   places = @layout.places()
   var valves = List<Valve>()
@@ -112,8 +136,26 @@ pub fn Sheet.count_faulty(self) -> Int {
     .count(place => @reading(place).is_worn or @verdict(place) is :closed | :too_tight | :too_loose)
 }
 
+spec fn needs_no_work(sheet: Sheet, place: Place) -> Bool {
+  reading = sheet.readings.get(place) else return false
+  limits = if place.side == :intake { sheet.intake } else { sheet.exhaust }
+  gap = read_gap(reading.gap) else return false
+  least = read_gap(limits.min) else return false
+  most = read_gap(limits.max) else return false
+  least <= gap <= most and not reading.is_worn
+}
+
 // The valves that may need work, but that the plan knows too little about.
 pub fn Sheet.left_out(self) -> List<Place> {
+  claim every place in result { @layout.has(place) and @valve(place) is none }
+
+  // No valve is passed over in silence, unless its gap is in range and its shim isn't worn.
+  claim every place: Place {
+    if @layout.has(place) and @valve(place) is none and not result.has(place) {
+      needs_no_work(self, place)
+    }
+  }
+
   @layout.places().filter(place => @valve(place) is none and not @is_fine_unopened(place))
 }
 
