@@ -1,4 +1,5 @@
 // What makes one plan better than another.
+import ./head { max_valves }
 import ./jobs { Choice, Job, is_workable }
 import ./lengths { max_gap }
 
@@ -94,4 +95,23 @@ pub proof fn cheaper_is_no_worse(job: Job, ours: [Choice], other: [Choice]) {
 
   total_follows_counts(job, ours, ours.size)
   total_follows_counts(job, other, other.size)
+}
+
+// Another choice for one valve changes the moves by that valve's alone.
+pub proof fn moves_with(choices: [Choice], valve: Size, choice: Choice) {
+  require valve < choices.size <= max_valves
+  claim tally(choices.with_item_at(valve, choice)).moves - Int(is_move(valve, choice))
+    == tally(choices).moves - Int(is_move(valve, choices[valve]))
+
+  first_moves_with(choices, valve, choice, choices.size)
+}
+
+proof fn first_moves_with(choices: [Choice], valve: Size, choice: Choice, count: Int) {
+  require valve < choices.size and 0 <= count <= choices.size
+
+  spec added = Int(is_move(valve, choice)) - Int(is_move(valve, choices[valve]))
+  claim moves_in(choices.with_item_at(valve, choice), count)
+    == moves_in(choices, count) + if valve < count { added } else { 0 }
+
+  if count > 0 { first_moves_with(choices, valve, choice, count - 1) }
 }

@@ -1,13 +1,14 @@
 // A plan gives each valve of a job its shim. The rules of the worksheet are the claims on Plan, so
 // no code can make one that breaks them.
-import ./costs { Tally, tally }
+import ./costs { Tally, moves_with, tally }
 import ./jobs { Choice, Job, is_workable, shares_no_shim }
-import ./prices { confirm_best, is_best }
+import ./prices { confirm_best, empties_only_for_cause, is_best }
 import ./search { cheapest_choices }
 
 pub type Plan { pub readonly job: Job, pub readonly choices: List<Choice> }
   claim is_workable(@job, @choices)
   claim is_best(@job, @choices)
+  claim empties_only_for_cause(@job, @choices)
 
 // The search only proposes. Its answer is checked on every call.
 pub fn Plan.new(job: Job) -> Plan {
@@ -50,4 +51,57 @@ pub proof fn no_gap_is_out_of_range(plan: Plan, valve: Size) {
   claim if plan.choices[valve] is :buy(size) {
     plan.job.sizes.has(size) and measured.range.min <= space - size <= measured.range.max
   }
+}
+
+// A valve goes without only if no size for sale fits it, and each sound shim that does is put to
+// use in another. It's never a valve that was fine.
+pub proof fn no_valve_goes_without_needlessly(plan: Plan, valve: Size) {
+  require valve < plan.choices.size and plan.choices[valve] is :no_size(_)
+
+  spec measured = plan.job.valves[valve]
+  claim every size in plan.job.sizes { not measured.accepts(size) } by {
+    is_taken(plan, valve, :buy(size))
+  }
+
+  claim every shim in 0..plan.job.shim_count() {
+    if plan.job.allows(valve, :reuse(shim)) { plan.choices.has(:reuse(shim)) }
+  } by {
+    is_taken(plan, valve, :reuse(shim))
+  }
+
+  claim measured.shim.is_worn or not measured.range.has(measured.gap) by {
+    is_taken(plan, valve, :reuse(valve))
+    if plan.choices.find(:reuse(valve)) is some(taker) { was_not_fine(plan, valve, taker) }
+  }
+}
+
+// If a shim that fits were free, or only sat in a valve with no size, one more could be served.
+proof fn is_taken(plan: Plan, valve: Size, option: Choice) {
+  require valve < plan.choices.size and plan.choices[valve] is :no_size(_)
+  require option is not :no_size(_)
+  claim if plan.job.allows(valve, option) { option is :reuse(_) and plan.choices.has(option) }
+
+  spec freed = if option is :reuse(shim) and plan.choices.get(shim) == :no_size(true) {
+    plan.choices.with_item_at(shim, :no_size(false))
+  } else {
+    plan.choices[..]
+  }
+
+  spec better = freed.with_item_at(valve, option)
+  prove tally(better).unsolved < tally(plan.choices).unsolved
+  prove not is_workable(plan.job, better)
+}
+
+// If the valve could have kept its shim, the one that takes it could go without and save a move.
+proof fn was_not_fine(plan: Plan, valve: Size, taker: Size) {
+  require valve < plan.choices.size and plan.choices[valve] is :no_size(_)
+  require taker < plan.choices.size and plan.choices[taker] == :reuse(valve)
+  claim not plan.job.allows(valve, :reuse(valve))
+
+  spec freed = plan.choices.with_item_at(taker, :no_size(false))
+  spec better = freed.with_item_at(valve, :reuse(valve))
+  moves_with(plan.choices, taker, :no_size(false))
+  moves_with(freed, valve, :reuse(valve))
+  prove not tally(plan.choices).is_no_worse_than(tally(better))
+  prove not is_workable(plan.job, better)
 }

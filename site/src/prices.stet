@@ -13,9 +13,19 @@ pub spec fn is_best(job: Job, choices: [Choice]) -> Bool {
   }
 }
 
+// A valve is left empty only if its shim is worn, or another valve gets it.
+pub spec fn empties_only_for_cause(job: Job, choices: [Choice]) -> Bool {
+  every valve in 0..min(choices.size, job.valves.size) {
+    if choices[valve] == :no_size(false) {
+      job.valves[valve].shim.is_worn or choices.has(:reuse(valve))
+    }
+  }
+}
+
 pub fn confirm_best(job: Job, choices: [Choice]) -> Bool {
   proved require is_workable(job, choices)
   claim if result { is_best(job, choices) }
+  claim if result { empties_only_for_cause(job, choices) }
 
   prices = find_prices(job, choices)
   if not are_fair(job, choices, prices) { return false }
@@ -23,6 +33,12 @@ pub fn confirm_best(job: Job, choices: [Choice]) -> Bool {
     if is_workable(job, other) { tally(choices).is_no_worse_than(tally(other)) }
   } by {
     if is_workable(job, other) { nothing_is_better(job, choices, other, prices) }
+  }
+
+  prove every valve in 0..choices.size {
+    if job.allows(valve, :no_size(true)) {
+      outlay(job, prices, valve, choices[valve]) <= outlay(job, prices, valve, :no_size(true))
+    }
   }
 
   true
