@@ -23,8 +23,25 @@ pub fn Valve.window(self) -> (Int, Int) {
 }
 
 // `sizes` are the thicknesses that can be bought, as many of each as are needed.
-pub data Job { valves: List<Valve>, spares: List<Shim>, sizes: List<Thickness> }
-  where valves.size <= max_valves
+pub type Job {
+  pub readonly valves: List<Valve>,
+  pub readonly spares: List<Shim>,
+  pub readonly sizes: List<Thickness>,
+} where valves.size <= max_valves
+  claim are_in_different_places(@valves)
+
+// The page names a valve by its place, so no two may have the same.
+spec fn are_in_different_places(valves: [Valve]) -> Bool {
+  every j in 0..valves.size {
+    every i in 0..j { valves[i].place != valves[j].place }
+  }
+}
+
+pub fn Job.new(valves: [Valve], spares: [Shim], sizes: [Thickness]) -> Job {
+  proved require are_in_different_places(valves)
+
+  Job { valves, spares, sizes }
+}
 
 // Each physical shim has a number. Valve 0 has shim 0 and so on, and the spares come after those.
 pub fn Job.shim_count(self) -> Int { @valves.size + @spares.size }

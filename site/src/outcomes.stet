@@ -1,6 +1,6 @@
 // What a plan means for each valve and for the shopping list, in the restorer's terms.
 import ./head { Place }
-import ./jobs { Valve, holder_of }
+import ./jobs { Shim, Valve, holder_of }
 import ./lengths { Thickness }
 import ./plans { Plan }
 
@@ -14,6 +14,41 @@ pub data Shortage { valve: Valve, is_contested: Bool, is_left_empty: Bool }
 
 pub type Outcome = keeps | gets(Fitting) | no_size(Shortage)
 
+// Whether this is the shim that the plan gives the valve: a sound one, which is where the source
+// says and is that thick. The gap that it gives is in range.
+pub spec fn is_planned_fitting(plan: Plan, index: Int, fitting: Fitting) -> Bool {
+  (valves, spares) = (plan.job.valves, plan.job.spares)
+  valve = valves.get(index) else return false
+  choice = plan.choices[index]
+  shim = Shim { thickness: fitting.thickness, is_worn: false }
+  is_at_source = match fitting.source {
+    :valve(place) => choice is :reuse(number)
+      and number != index
+      and valves.get(number) is some(donor)
+      and donor.place == place
+      and donor.shim == shim
+    :spares => choice is :reuse(number) and spares.get(number - valves.size) == shim
+    :shop => choice == :buy(fitting.thickness) and plan.job.sizes.has(fitting.thickness)
+  }
+
+  is_at_source
+    and fitting.gap + fitting.thickness == valve.gap + valve.shim.thickness
+    and valve.range.min <= fitting.gap <= valve.range.max
+}
+
+// Whether this is just what the page may say of a valve that gets no size.
+spec fn is_true_shortage(plan: Plan, index: Int, shortage: Shortage) -> Bool {
+  valve = plan.job.valves.get(index) else return false
+  is_any_on_hand = any number in 0..plan.job.shim_count() {
+    not plan.job.shim(number).is_worn and valve.accepts(plan.job.shim(number).thickness)
+  }
+
+  shortage.valve == valve
+    and plan.choices[index] == :no_size(not shortage.is_left_empty)
+    and shortage.is_left_empty == (valve.shim.is_worn or plan.choices.has(:reuse(index)))
+    and shortage.is_contested == is_any_on_hand
+}
+
 pub fn outcome(plan: Plan, index: Size) -> Outcome {
   require index < plan.choices.size
   spec measured = plan.job.valves[index]
@@ -21,14 +56,10 @@ pub fn outcome(plan: Plan, index: Size) -> Outcome {
     not measured.shim.is_worn and measured.range.has(measured.gap)
   }
 
-  claim if result is :gets(fitting) {
-    plan.job.thickness_of(plan.choices[index]) == fitting.thickness
-      and fitting.gap + fitting.thickness == measured.gap + measured.shim.thickness
-      and measured.range.min <= fitting.gap <= measured.range.max
-  }
-
   claim (result is :no_size(_)) == (plan.choices[index] is :no_size(_))
-  claim if result is :no_size(shortage) { shortage.valve == measured }
+  claim (result is :keeps) == (plan.choices[index] == :reuse(index))
+  claim if result is :gets(fitting) { is_planned_fitting(plan, index, fitting) }
+  claim if result is :no_size(shortage) { is_true_shortage(plan, index, shortage) }
 
   job = plan.job
   valve = job.valves[index]
@@ -57,6 +88,11 @@ fn fitting_for(valve: Valve, thickness: Thickness, source: Source) -> Fitting {
 
 // Returns none for a valve that isn't in the plan.
 pub fn outcome_at(plan: Plan, place: Place) -> Outcome? {
+  claim (result is none) == not plan.job.valves.any(valve => valve.place == place)
+  claim every index, valve in plan.job.valves {
+    if valve.place == place { result == outcome(plan, index) }
+  }
+
   outcome(plan, try plan.job.valves.find_where(valve => valve.place == place))
 }
 
@@ -70,6 +106,10 @@ pub fn shortages(plan: Plan) -> List<Shortage> {
   claim result.size == plan.choices.count(choice => choice is :no_size(_))
   claim every index in 0..plan.choices.size {
     if plan.choices[index] is :no_size(_) { result.any(it => it.valve == plan.job.valves[index]) }
+  }
+
+  claim every shortage in result {
+    any index in 0..plan.choices.size { is_true_shortage(plan, index, shortage) }
   }
 
   var found = List<Shortage>()
@@ -100,8 +140,25 @@ pub fn shopping_list(plan: Plan) -> List<Purchase> {
 
 pub type Destination = valve(Place) | spares | scrap
 
+// Only a worn shim is scrapped, and only a sound one that no valve wants goes among the spares.
+pub spec fn is_planned_destination(plan: Plan, shim: Size, destination: Destination) -> Bool {
+  if shim >= plan.job.shim_count() { return false }
+  is_worn = plan.job.shim(shim).is_worn
+  stays_put = shim < plan.choices.size and plan.choices[shim] == :no_size(true)
+  match destination {
+    :valve(place) => not is_worn and any holder, valve in plan.job.valves {
+      valve.place == place
+        and (plan.choices[holder] == :reuse(shim) or (holder == shim and stays_put))
+    }
+    :spares => not is_worn and not stays_put and not plan.choices.has(:reuse(shim))
+    :scrap => is_worn
+  }
+}
+
 // Says where a shim that's on hand ends up.
 pub fn destination_of(plan: Plan, shim: Size) -> Destination {
+  claim is_planned_destination(plan, shim, result)
+
   if holder_of(plan.choices, shim) is some(holder) { return :valve(plan.job.valves[holder].place) }
   if plan.job.shim(shim).is_worn { :scrap } else { :spares }
 }

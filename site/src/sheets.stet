@@ -78,10 +78,6 @@ pub fn Sheet.valve(self, place: Place) -> Valve? {
 // The job has each valve that's filled in, once, so no shim in the engine is counted twice.
 pub fn Sheet.job(self) -> Job {
   claim every valve in result.valves { @layout.has(valve.place) and @valve(valve.place) == valve }
-  claim every j in 0..result.valves.size {
-    every i in 0..j { result.valves[i].place != result.valves[j].place }
-  }
-
   claim every place: Place {
     if @layout.has(place) and @valve(place) is some(valve) { result.valves.has(valve) }
   }
@@ -111,7 +107,7 @@ pub fn Sheet.job(self) -> Job {
     if @valve(place) is some(valve) { valves.push(valve) }
   }
 
-  Job { valves, spares: @spares, sizes: @supplier.in_stock() }
+  Job(valves, @spares, @supplier.in_stock())
 }
 
 // The drawer is kept in order of thickness.
