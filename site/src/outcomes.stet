@@ -125,13 +125,56 @@ pub data Purchase { size: Thickness, valves: List<Valve> }
 
 // Returns the thinnest and the thickest shim that would do for all of these valves.
 pub fn Purchase.window(self) -> (Int, Int) {
+  claim if not @valves.is_empty() {
+    every thickness: Thickness {
+      (result.0 <= thickness <= result.1) == every valve in @valves { valve.accepts(thickness) }
+    }
+  }
+
   windows = @valves.map(valve => valve.window())
   (windows.map(it => it.0).max() else @size, windows.map(it => it.1).min() else @size)
 }
 
+// The valves for which the plan buys this size, among the first `count`.
+spec fn buyers(plan: Plan, size: Thickness, count: Int) -> [Valve] {
+  require 0 <= count <= plan.choices.size
+  claim every valve in result { plan.job.sizes.has(size) and valve.accepts(size) }
+  claim every index in 0..count {
+    if plan.choices[index] == :buy(size) { result.has(plan.job.valves[index]) }
+  }
+
+  range_list(0, count)
+    .filter(index => plan.choices[index] == :buy(size))
+    .map(index => plan.job.valves[index])
+}
+
+// Has a line for each size that the plan buys, thinnest first, with just the valves that get it.
 pub fn shopping_list(plan: Plan) -> List<Purchase> {
+  claim every size: Thickness {
+    result.any(it => it.size == size) == plan.choices.has(:buy(size))
+  }
+
+  claim every j in 0..result.size {
+    every i in 0..j { result[i].size < result[j].size }
+  }
+
+  claim every purchase in result {
+    purchase.valves == buyers(plan, purchase.size, plan.choices.size)
+  }
+
+  // Nothing is bought that no valve needs, that isn't for sale, or that doesn't fit.
+  claim every purchase in result { not purchase.valves.is_empty() }
+  claim every purchase in result { plan.job.sizes.has(purchase.size) }
+  claim every purchase in result {
+    every valve in purchase.valves { valve.accepts(purchase.size) }
+  }
+
   var wanted = Map<Thickness, List<Valve>>()
   for index, choice in plan.choices {
+    invariant every size: Thickness { wanted.has(size) == plan.choices[..index].has(:buy(size)) }
+    invariant every size: Thickness { (wanted.get(size) else []) == buyers(plan, size, index) }
+    invariant every _, valves in wanted { not valves.is_empty() }
+
     if choice is :buy(size) { wanted.get_or_insert(size, []).push(plan.job.valves[index]) }
   }
 

@@ -36,5 +36,15 @@ test "the shopping list has just what the plan buys" (small: SmallJob) {
   expect list.sum(purchase => purchase.valves.size) == plan.tally().purchases
   for purchase in list {
     expect purchase.valves.size == plan.choices.count(it => it == :buy(purchase.size))
+    (thinnest, thickest) = purchase.window()
+    for thickness in [thinnest - 1, thinnest, purchase.size, thickest, thickest + 1] {
+      fits_all = purchase.valves.all(it => 150 <= it.gap + it.shim.thickness - thickness <= 200)
+      expect fits_all == (thinnest <= thickness <= thickest)
+    }
+
+    for valve in purchase.valves {
+      expect outcome_at(plan, valve.place) is some(:gets(fitting))
+        and (fitting.source, fitting.thickness) == (:shop, purchase.size)
+    }
   }
 }
