@@ -1,9 +1,13 @@
 // The swap order as a person reads it: numbered steps, in runs that each start with a free shim.
 import json { Json }
+import ./costs { is_move }
 import ./head { Place }
+import ./jobs { held_shim }
 import ./lengths { Thickness }
-import ./order { Reason, Step, reason_for, swap_order }
-import ./outcomes { Destination, Fitting, destination_of, outcome }
+import ./order { Reason, Step, can_do, donor_of, is_filled, is_opened, reason_for, swap_order }
+import ./outcomes {
+  Destination, Fitting, destination_of, is_planned_destination, is_planned_fitting, outcome,
+}
 import ./plans { Plan }
 
 pub data Removal { thickness: Thickness, destination: Destination }
@@ -19,11 +23,80 @@ pub fn Instruction.change(self) -> Change {
   Change { place: @place, taken_out: @removal?.thickness, put_in: @fitting?.thickness }
 }
 
+pub spec fn empties(steps: [Instruction], place: Place) -> Bool {
+  any step in steps { step.place == place and step.removal is not none }
+}
+
+pub spec fn fills(steps: [Instruction], place: Place) -> Bool {
+  any step in steps { step.place == place and step.fitting is not none }
+}
+
+// Whether the step is about this valve, and names its shim, where the plan wants that, and the shim
+// that the plan gives it instead.
+pub spec fn is_true_of(plan: Plan, index: Size, step: Instruction) -> Bool {
+  valve = plan.job.valves.get(index) else return false
+  step.place == valve.place
+    and (step.removal is not none or step.fitting is not none)
+    and plan.choices[index] != :reuse(index)
+    and plan.choices[index] != :no_size(true)
+    and (if step.removal is some(removal) {
+      removal.thickness == valve.shim.thickness
+        and is_planned_destination(plan, index, removal.destination)
+    })
+    and (if step.fitting is some(fitting) { is_planned_fitting(plan, index, fitting) })
+}
+
+// A shim comes out only once. One goes in only once, into an empty valve, and not while it's still
+// in another.
+pub spec fn can_follow(earlier: [Instruction], step: Instruction) -> Bool {
+  is_empty = empties(earlier, step.place)
+  (step.removal is none) == is_empty
+    and not fills(earlier, step.place)
+    and (if step.fitting?.source is some(:valve(donor)) { empties(earlier, donor) })
+}
+
+// Whether a person who follows these steps, from the top, carries out just the plan.
+pub spec fn is_swap_order(plan: Plan, steps: [Instruction]) -> Bool {
+  (every at, step in steps { step.number == at + 1 and can_follow(steps[..at], step) })
+    and (every step in steps {
+      any index in 0..plan.choices.size { is_true_of(plan, index, step) }
+    })
+    and (every index, choice in plan.choices {
+      (choice == :reuse(index)
+          or choice == :no_size(true)
+          or empties(steps, plan.job.valves[index].place))
+        and (choice == :reuse(index)
+          or choice is :no_size(_)
+          or fills(steps, plan.job.valves[index].place))
+    })
+}
+
 pub fn runs_of(plan: Plan) -> List<Run> {
+  claim is_swap_order(plan, result.flat_map(run => run.instructions))
+
+  // A shim that has to be bought is never asked for under another heading.
+  claim every run in result {
+    every step in run.instructions {
+      if step.fitting?.source == :shop { run.reason == :from_shop }
+    }
+  }
+
+  order = swap_order(plan.choices)
   var runs = List<Run>()
-  for index, step in swap_order(plan.choices) {
+  spec var steps: [Instruction] = []
+  for index, step in order {
+    invariant runs.flat_map(run => run.instructions) == steps
+    invariant steps.size == index
+    invariant every at in 0..index { spells_out(plan, order[at], at + 1, steps[at]) }
+    invariant every run in runs {
+      every it in run.instructions {
+        if it.fitting?.source == :shop { run.reason == :from_shop }
+      }
+    }
+
     reason = reason_for(plan.choices, step)
     instruction = instruction_for(plan, step, index + 1)
+    spec steps = steps + [instruction]
     if reason == :passes_on and edit runs.last() is some(run) {
       run.instructions.push(instruction)
     } else {
@@ -31,6 +104,7 @@ pub fn runs_of(plan: Plan) -> List<Run> {
     }
   }
 
+  proof spelled_out_is_swap_order(plan, order, steps)
   runs
 }
 
@@ -50,5 +124,46 @@ fn instruction_for(plan: Plan, step: Step, number: Int) -> Instruction {
     } else {
       none
     },
+  }
+}
+
+spec fn spells_out(plan: Plan, step: Step, number: Int, instruction: Instruction) -> Bool {
+  instruction.number == number
+    and is_true_of(plan, step.valve, instruction)
+    and (instruction.removal is not none) == step.takes_out()
+    and (instruction.fitting is not none) == step.puts_in()
+}
+
+// The first `count` instructions empty and fill the same valves as the steps that they spell out.
+proof fn does_the_same(plan: Plan, order: [Step], steps: [Instruction], count: Int, valve: Size) {
+  require 0 <= count <= order.size and order.size == steps.size and valve < plan.choices.size
+  require every at in 0..order.size { spells_out(plan, order[at], at + 1, steps[at]) }
+  claim empties(steps[..count], plan.job.valves[valve].place) == is_opened(order[..count], valve)
+  claim fills(steps[..count], plan.job.valves[valve].place) == is_filled(order[..count], valve)
+}
+
+proof fn spelled_out_is_swap_order(plan: Plan, order: [Step], steps: [Instruction]) {
+  require order.size == steps.size
+  require every at in 0..order.size { spells_out(plan, order[at], at + 1, steps[at]) }
+  require every at in 0..order.size { can_do(plan.choices, order[..at], order[at]) }
+  require every valve in 0..plan.choices.size {
+    (held_shim(valve, plan.choices[valve]) == valve or is_opened(order, valve))
+      and (not is_move(valve, plan.choices[valve]) or is_filled(order, valve))
+  }
+
+  claim is_swap_order(plan, steps)
+
+  prove every at in 0..steps.size { can_follow(steps[..at], steps[at]) } by {
+    does_the_same(plan, order, steps, at, order[at].valve)
+    if donor_of(plan.choices, order[at].valve) is some(donor) {
+      does_the_same(plan, order, steps, at, donor)
+    }
+  }
+
+  prove every valve in 0..plan.choices.size {
+    empties(steps, plan.job.valves[valve].place) == is_opened(order, valve)
+      and fills(steps, plan.job.valves[valve].place) == is_filled(order, valve)
+  } by {
+    does_the_same(plan, order, steps, steps.size, valve)
   }
 }

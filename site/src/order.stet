@@ -11,11 +11,11 @@ pub fn Step.takes_out(self) -> Bool { @work != :put_in }
 
 pub fn Step.puts_in(self) -> Bool { @work != :take_out }
 
-fn is_opened(done: [Step], valve: Int) -> Bool {
+pub fn is_opened(done: [Step], valve: Int) -> Bool {
   done.any(step => step.valve == valve and step.takes_out())
 }
 
-fn is_filled(done: [Step], valve: Int) -> Bool {
+pub fn is_filled(done: [Step], valve: Int) -> Bool {
   done.any(step => step.valve == valve and step.puts_in())
 }
 
@@ -27,7 +27,7 @@ pub fn donor_of(choices: [Choice], valve: Size) -> Size? {
 
 // A shim comes out only once, and only if the plan wants it out. One goes in only once, into an
 // empty valve, and not while it's still in another.
-fn can_do(choices: [Choice], done: [Step], step: Step) -> Bool {
+pub fn can_do(choices: [Choice], done: [Step], step: Step) -> Bool {
   valve = step.valve
   choice = choices.get(valve) else return false
   can_take_out = held_shim(valve, choice) != valve and not is_opened(done, valve)

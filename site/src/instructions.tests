@@ -1,0 +1,27 @@
+import ./helpers { SmallJob }
+
+test "each run is what its heading says, and leaves no valve empty without warning" (
+  small: SmallJob,
+) {
+  runs = runs_of(Plan(small.job(16)))
+  for run in runs {
+    first = run.instructions[0]
+    expect match run.reason {
+      :from_spares => first.fitting?.source == :spares
+      :from_shop => first.fitting?.source == :shop
+      :opens_ring | :leaves_empty => first.fitting is none
+      :passes_on | :too_early => false
+    }
+
+    // Each step takes the shim that the one before it set free.
+    for at in 1..run.instructions.size {
+      expect run.instructions[at].fitting?.source == :valve(run.instructions[at - 1].place)
+    }
+
+    emptied = run.instructions.count(step => step.removal is not none)
+    filled = run.instructions.count(step => step.fitting is not none)
+    expect emptied - filled == if run.reason == :leaves_empty { 1 } else { 0 }
+  }
+
+  expect runs.map(run => Int(run.reason)).is_sorted()
+}
