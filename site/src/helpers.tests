@@ -1,7 +1,9 @@
-// Jobs for the tests of the rules.
+// Jobs and sheets for the tests of the rules.
 import ./head { Layout }
 import ./jobs { Job, Shim, Valve }
-import ./lengths { Gap, Range, Thickness }
+import ./lengths { Gap, Range, Thickness, write_length }
+import ./sheets { Limits, Reading, Sheet }
+import ./suppliers { Supplier }
 
 const usual_range = Range { min: 150, max: 200 }
 
@@ -33,4 +35,25 @@ pub fn SmallJob.job(self, most_valves: Size) -> Job {
     spares: @spares.first_items(3).map(spare => spare.shim()),
     sizes: @sizes.first_items(2).map(size => Thickness(2400 + 30 * size)),
   )
+}
+
+// Up to two cylinders are filled in. The exhausts' gaps and their range are 0.1 mm wider.
+pub fn SmallJob.sheet(self) -> Sheet {
+  job = @job(12)
+  var sheet = Sheet {
+    engine: "Drawn",
+    layout: Layout { cylinders: 2, intakes: 3, exhausts: 3 },
+    intake: Limits { min: "0.15", max: "0.2" },
+    exhaust: Limits { min: "0.25", max: "0.3" },
+    spares: job.spares,
+    supplier: Supplier { thinnest: "2.4", thickest: "2.6", step: "0.1" },
+  }
+
+  for valve in job.valves {
+    gap = write_length(valve.gap + if valve.place.side == :exhaust { 100 } else { 0 })
+    shim = write_length(valve.shim.thickness)
+    sheet.readings[valve.place] = Reading { gap, shim, is_worn: valve.shim.is_worn }
+  }
+
+  sheet
 }

@@ -1,9 +1,7 @@
 import ./example { example_sheet }
-import ./head { Layout }
-import ./helpers { SmallJob }
+import ./helpers { Notch, SmallJob }
 import ./lengths { read_thickness }
-import ./sheets { Limits }
-import ./suppliers { Supplier }
+import ./sheets { Recheck }
 
 fn steps_of(sheet: Sheet) -> List<Instruction> {
   runs_of(Plan(sheet.job())).flat_map(run => run.instructions)
@@ -40,21 +38,7 @@ test "no sound shim is lost or made up, whichever steps are ticked" (
   small: SmallJob,
   skipped: List<u8>,
 ) {
-  job = small.job(12)
-  var sheet = Sheet {
-    engine: "",
-    layout: Layout { cylinders: 2, intakes: 3, exhausts: 3 },
-    intake: Limits { min: "0.15", max: "0.2" },
-    exhaust: Limits { min: "0.15", max: "0.2" },
-    spares: job.spares,
-    supplier: Supplier { thinnest: "2.4", thickest: "2.6", step: "0.1" },
-  }
-
-  for valve in job.valves {
-    (gap, shim) = (write_length(valve.gap), write_length(valve.shim.thickness))
-    sheet.readings[valve.place] = Reading { gap, shim, is_worn: valve.shim.is_worn }
-  }
-
+  var sheet = small.sheet()
   done = steps_of(sheet).filter(step => not skipped.any(number => number == step.number))
   sheet.ticked = done.map(step => step.change())
   next = next_round(sheet) catch obstacle {
@@ -68,3 +52,87 @@ test "no sound shim is lost or made up, whichever steps are ticked" (
     .map(it => Int(it.thickness))
   expect sound_shims(next).sorted() == (sound_shims(sheet) + bought).sorted()
 }
+
+// What became of a valve's cell for measuring again.
+type Cell = untouched | filled_in | emptied | for_another_shim
+
+// The engine and the drawer of a person who does the ticked steps. It shares no rule with
+// `next_round`. A shim that's taken out lies on the bench until a step calls for it.
+data Workshop { engine: Map<Place, Shim>, bench: Map<Place, Shim> = Map(), drawer: List<Shim> }
+
+// Returns false if the step can't be done.
+fn Workshop.follow(edit self, step: Instruction) -> Bool {
+  if step.removal is not none {
+    @bench[step.place] = @engine.swap_remove(step.place) else return false
+  }
+
+  fitting = step.fitting else return true
+  if @engine.has(step.place) { return false }
+  @engine[step.place] = match fitting.source {
+    :valve(donor) => @bench.swap_remove(donor) else return false
+    :spares => @drawer.remove(@drawer.find(Shim { thickness: fitting.thickness }) else return false)
+    :shop => Shim { thickness: fitting.thickness }
+  }
+
+  true
+}
+
+test "the next sheet is what a person would find who did the ticked steps" (
+  small: SmallJob,
+  skipped: List<Notch>,
+  cells: List<Cell>,
+) {
+  var sheet = small.sheet()
+  steps = steps_of(sheet)
+  done = steps.filter(step => not skipped.first_items(2).has(step.number % 7))
+  sheet.ticked = done.map(step => step.change()).reversed()
+
+  var measured = Map<Place, Text>()
+  for index, place in sheet.layout.places() {
+    new_shim = steps.filter(it => it.place == place).filter_map(it => it.fitting?.thickness).first()
+    gap = "0,{300 + index}"
+    match cells.get(index) else :untouched {
+      :untouched => {}
+      :filled_in => {
+        sheet.rechecks[place] = Recheck { new_shim, gap }
+        measured[place] = gap
+      }
+      :emptied => sheet.rechecks[place] = Recheck { new_shim, gap: "" }
+      :for_another_shim => {
+        sheet.rechecks[place] = Recheck { new_shim: if new_shim is none { 900 } else { none }, gap }
+      }
+    }
+  }
+
+  valves = sheet.job().valves
+  var workshop = Workshop {
+    engine: Map.of(valves, it => (it.place, it.shim)),
+    drawer: sheet.spares,
+  }
+
+  var is_possible = true
+  for step in done {
+    if not workshop.follow(step) { is_possible = false }
+  }
+
+  is_guesswork =
+    steps.any(it => it.fitting is not none and not done.has(it) and measured.has(it.place))
+  if not is_possible or workshop.engine.size < valves.size or is_guesswork {
+    expect next_round(sheet) fails _
+    return
+  }
+
+  var readings = copy sheet.readings
+  for step in done {
+    shim = workshop.engine[step.place]
+    readings[step.place] = Reading { shim: write_length(shim.thickness), is_worn: shim.is_worn }
+  }
+
+  for place, gap in measured { readings.get_or_insert(place, Reading {}).gap = gap }
+  spares = workshop.drawer + workshop.bench.values().filter(shim => not shim.is_worn)
+  next = next_round(sheet)
+  expect in_order(next.spares) == in_order(spares)
+  expect next == Sheet { ..sheet, readings, spares: next.spares, ticked: [], rechecks: Map() }
+}
+
+fn in_order(shims: [Shim]) -> List<Shim> { shims.sorted_by(it => (it.thickness, it.is_worn)) }
