@@ -7,6 +7,7 @@ import ./lengths { Thickness }
 import ./order { Reason, Step, can_do, donor_of, is_filled, is_opened, reason_for, swap_order }
 import ./outcomes {
   Destination, Fitting, destination_of, is_planned_destination, is_planned_fitting, outcome,
+  planned_shim,
 }
 import ./plans { Plan }
 
@@ -124,6 +125,16 @@ fn instruction_for(plan: Plan, step: Step, number: Int) -> Instruction {
     } else {
       none
     },
+  }
+}
+
+pub proof fn puts_in_the_new_shim(plan: Plan, steps: [Instruction], place: Place) {
+  require is_swap_order(plan, steps)
+  claim fills(steps, place) == (planned_shim(plan, place) is not none)
+  claim every step in steps {
+    if step.place == place and step.fitting is some(fitting) {
+      planned_shim(plan, place) == fitting.thickness
+    }
   }
 }
 

@@ -35,3 +35,7 @@ pub fn write_length(length: Int, decimal_mark: Str = ".") -> Text {
   decimals = if part % 10 == 0 { (part / 10).zero_pad(2) } else { part.zero_pad(3) }
   "{sign}{whole}{decimal_mark}{decimals}"
 }
+
+pub proof fn thickness_reads_back(thickness: Thickness) {
+  claim read_thickness(write_length(thickness)) == thickness
+}

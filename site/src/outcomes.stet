@@ -96,8 +96,19 @@ pub fn outcome_at(plan: Plan, place: Place) -> Outcome? {
   outcome(plan, try plan.job.valves.find_where(valve => valve.place == place))
 }
 
+pub spec fn planned_shim(plan: Plan, place: Place) -> Thickness? {
+  index = plan.job.valves.find_where(valve => valve.place == place) else return none
+  match plan.choices[index] {
+    :reuse(shim) if shim != index => plan.job.shim(shim).thickness
+    :buy(size) => size
+    else => none
+  }
+}
+
 // Returns none for a valve that gets no other shim.
 pub fn new_shim_at(plan: Plan, place: Place) -> Thickness? {
+  claim result == planned_shim(plan, place)
+
   if outcome_at(plan, place) is some(:gets(fitting)) { fitting.thickness } else { none }
 }
 

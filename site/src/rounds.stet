@@ -1,11 +1,13 @@
 // Takes finished work into the sheet, so that the next plan starts from the engine as it is now.
 import ./head { Place }
-import ./instructions { Instruction, runs_of }
+import ./instructions { Instruction, empties, fills, is_swap_order, puts_in_the_new_shim, runs_of }
 import ./jobs { Shim }
-import ./lengths { write_length }
-import ./outcomes { new_shim_at }
+import ./lengths { Thickness, read_thickness, thickness_reads_back, write_length }
+import ./outcomes { new_shim_at, planned_shim }
 import ./plans { Plan }
 import ./sheets { Reading, Sheet }
+
+part proofs/rounds
 
 // Why the ticks don't say which shim is in each valve.
 pub type Obstacle =
@@ -14,32 +16,200 @@ pub type Obstacle =
   | still_empty(Place)
   | measured_but_not_ticked(step: Int)
 
+// The gap that was measured again with this shim in the valve, if there's one.
+spec fn measured_again(sheet: Sheet, place: Place, new_shim: Thickness?) -> Text? {
+  recheck = sheet.rechecks.get(place) else return none
+  if recheck.new_shim == new_shim and not recheck.gap.is_blank() { recheck.gap } else { none }
+}
+
+// Whether all the ticks are of these steps, and they say which shim is in each valve.
+spec fn is_recordable(sheet: Sheet, steps: [Instruction], done: [Instruction]) -> Bool {
+  are_ticks_current(sheet, steps) and every step in steps { leaves_no_doubt(sheet, done, step) }
+}
+
+spec fn are_ticks_current(sheet: Sheet, steps: [Instruction]) -> Bool {
+  every tick in sheet.ticked {
+    any step in steps { step.change() == tick }
+  }
+}
+
+// A step that's ticked can have happened, and its valve has a shim again. One that isn't ticked
+// hasn't had its valve measured with the new shim.
+spec fn leaves_no_doubt(sheet: Sheet, done: [Instruction], step: Instruction) -> Bool {
+  if done.has(step) {
+    empties(done, step.place)
+      and fills(done, step.place)
+      and (if step.fitting?.source is some(:valve(donor)) { empties(done, donor) })
+  } else {
+    step.fitting is not some(fitting)
+      or measured_again(sheet, step.place, fitting.thickness) is none
+  }
+}
+
+// A valve that got a shim has that one, and no gap that was measured with any other.
+spec fn shows_the_new_shims(sheet: Sheet, next: Sheet) -> Bool {
+  every tick in sheet.ticked {
+    if tick.put_in is some(thickness) {
+      has_sound_shim(next.reading(tick.place), thickness)
+        and next.reading(tick.place).gap == (measured_again(sheet, tick.place, thickness) else "")
+    }
+  }
+}
+
+spec fn has_sound_shim(reading: Reading, thickness: Thickness) -> Bool {
+  read_thickness(reading.shim) == thickness and not reading.is_worn
+}
+
+// Any other valve keeps its shim and its mark. It keeps its gap too, unless no step is meant for it
+// and it has been measured again.
+spec fn keeps_the_other_shims(sheet: Sheet, steps: [Instruction], next: Sheet) -> Bool {
+  every place: Place {
+    if not sheet.ticked.any(tick => tick.place == place) {
+      before = sheet.reading(place)
+      stays = sheet.layout.has(place) and not fills(steps, place)
+      gap = if stays { measured_again(sheet, place, none) } else { none }
+      next.reading(place) == Reading { ..before, gap: gap else before.gap }
+    }
+  }
+}
+
+// Whether the step takes a shim like this one out of the engine, and it's sound.
+spec fn frees(step: Instruction, shim: Shim) -> Bool {
+  step.removal is some(removal)
+    and removal.destination != :scrap
+    and shim == Shim { thickness: removal.thickness }
+}
+
+// Whether the step puts a shim like this one into the engine, and it wasn't bought.
+spec fn uses_up(step: Instruction, shim: Shim) -> Bool {
+  step.fitting is some(fitting)
+    and fitting.source != :shop
+    and shim == Shim { thickness: fitting.thickness }
+}
+
+spec fn has_same_settings(one: Sheet, other: Sheet) -> Bool {
+  (one.engine, one.layout, one.intake, one.exhaust, one.supplier)
+    == (other.engine, other.layout, other.intake, other.exhaust, other.supplier)
+}
+
 // Only the ticked steps count, so a job can be recorded while some shims are still on order.
 pub fn next_round(sheet: Sheet) -> Sheet {
+  spec planned = runs_of(Plan(sheet.job())).flat_map(run => run.instructions)
+  spec ticked = planned.filter(step => sheet.ticked.has(step.change()))
+  claim succeeds == is_recordable(sheet, planned, ticked)
+  claim if succeeds { shows_the_new_shims(sheet, result) }
+  claim if succeeds { keeps_the_other_shims(sheet, planned, result) }
+
+  // No spare is lost or made up, and none changes its mark.
+  claim if succeeds {
+    every shim: Shim {
+      result.spares.count_of(shim) - sheet.spares.count_of(shim)
+        == ticked.count(step => frees(step, shim)) - ticked.count(step => uses_up(step, shim))
+    }
+  }
+
+  claim if succeeds {
+    result.ticked.is_empty() and result.rechecks.size == 0 and has_same_settings(result, sheet)
+  }
+
   plan = Plan(sheet.job())
   steps = runs_of(plan).flat_map(run => run.instructions)
   done = steps.filter(step => sheet.ticked.has(step.change()))
-  changes = done.map(step => step.change())
-  if sheet.ticked.any(change => not changes.has(change)) { fail Obstacle.stale_ticks }
+  check_ticks(sheet, steps, done)
 
   var next = Sheet { ..sheet, ticked: [], rechecks: Map() }
-  for step in steps {
+  carry_out_all(edit next, done)
+  spec swapped = next
+  take_new_gaps(edit next.readings, sheet, plan)
+  proof readings_follow_the_ticks(sheet, plan, steps, done, swapped, next)
+  prove ticked == done
+  next
+}
+
+fn check_ticks(sheet: Sheet, steps: [Instruction], done: [Instruction]) {
+  claim succeeds == is_recordable(sheet, steps, done)
+
+  if has_stale_ticks(sheet, steps) { fail Obstacle.stale_ticks }
+  for at, step in steps {
+    invariant every seen in 0..at { leaves_no_doubt(sheet, done, steps[seen]) }
+
     if done.has(step) {
       if skips_a_step(done, step) { fail Obstacle.out_of_order(step.number) }
       if is_left_empty(done, step.place) { fail Obstacle.still_empty(step.place) }
-      carry_out(edit next, step)
     } else if step.fitting is some(fitting) {
       is_measured = not sheet.gap_afterward(step.place, fitting.thickness).is_blank()
       if is_measured { fail Obstacle.measured_but_not_ticked(step.number) }
     }
   }
+}
 
-  for place in sheet.layout.places() {
-    gap = sheet.gap_afterward(place, new_shim_at(plan, place))
-    if not gap.is_blank() { next.readings.get_or_insert(place, Reading {}).gap = gap }
+fn has_stale_ticks(sheet: Sheet, steps: [Instruction]) -> Bool {
+  claim result == not are_ticks_current(sheet, steps)
+
+  changes = steps.map(step => step.change())
+  sheet.ticked.any(change => not changes.has(change))
+}
+
+spec fn reading_in(readings: Map<Place, Reading>, place: Place) -> Reading {
+  readings.get(place) else Reading {}
+}
+
+fn take_new_gaps(edit readings: Map<Place, Reading>, sheet: Sheet, plan: Plan) {
+  claim every place: Place {
+    reading_in(readings, place) == with_new_gap(sheet, plan, place, reading_in(old readings, place))
   }
 
-  next
+  places = sheet.layout.places()
+  for at, place in places {
+    invariant every other: Place {
+      reading_in(readings, other)
+        == if places[..at].has(other) {
+          with_new_gap(sheet, plan, other, reading_in(old readings, other))
+        } else {
+          reading_in(old readings, other)
+        }
+    }
+
+    gap = sheet.gap_afterward(place, new_shim_at(plan, place))
+    if not gap.is_blank() { readings.get_or_insert(place, Reading {}).gap = gap }
+  }
+}
+
+spec fn with_new_gap(sheet: Sheet, plan: Plan, place: Place, reading: Reading) -> Reading {
+  if not sheet.layout.has(place) { return reading }
+  Reading {
+    ..reading,
+    gap: measured_again(sheet, place, planned_shim(plan, place)) else reading.gap,
+  }
+}
+
+spec fn has_shims_put_in(sheet: Sheet, done: [Instruction], swapped: Sheet) -> Bool {
+  every place: Place {
+    if fills(done, place) {
+      swapped.reading(place).gap == "" and any step in done {
+        step.place == place
+          and step.fitting is some(fitting)
+          and has_sound_shim(swapped.reading(place), fitting.thickness)
+      }
+    } else {
+      swapped.reading(place) == sheet.reading(place)
+    }
+  }
+}
+
+fn carry_out_all(edit sheet: Sheet, done: [Instruction]) {
+  claim identical(sheet, Sheet { ..old sheet, readings: sheet.readings, spares: sheet.spares })
+  claim has_shims_put_in(old sheet, done, sheet)
+  claim every shim: Shim {
+    sheet.spares.count_of(shim) - (old sheet).spares.count_of(shim)
+      == done.count(step => frees(step, shim)) - done.count(step => uses_up(step, shim))
+  }
+
+  for at, step in done {
+    invariant has_shims_put_in(old sheet, done[..at], sheet)
+
+    carry_out(edit sheet, step)
+  }
 }
 
 fn is_opened(done: [Instruction], place: Place) -> Bool {
@@ -58,11 +228,27 @@ fn skips_a_step(done: [Instruction], step: Instruction) -> Bool {
 // A sound shim that comes out goes among the spares, even if the next step takes it from there.
 // A valve with another shim has no gap until it's measured, since the plan's is only a forecast.
 fn carry_out(edit sheet: Sheet, step: Instruction) {
+  claim if step.fitting is some(fitting) {
+    has_sound_shim(sheet.reading(step.place), fitting.thickness)
+      and sheet.reading(step.place).gap == ""
+  }
+
+  claim every place: Place {
+    (place == step.place and step.fitting is not none)
+      or sheet.reading(place) == (old sheet).reading(place)
+  }
+
+  claim every shim: Shim {
+    sheet.spares.count_of(shim) - (old sheet).spares.count_of(shim)
+      == Int(frees(step, shim)) - Int(uses_up(step, shim))
+  }
+
   if step.removal is some(removal) and removal.destination != :scrap {
     sheet.add_spares([Shim { thickness: removal.thickness }])
   }
 
   fitting = step.fitting else return
+  proof thickness_reads_back(fitting.thickness)
   sheet.readings[step.place] = Reading { shim: write_length(fitting.thickness) }
   if fitting.source == :shop { return }
   index = sheet.spares.find(Shim { thickness: fitting.thickness }) else panic("it's on hand by now")
