@@ -21,6 +21,8 @@ pub data Change { place: Place, taken_out: Thickness?, put_in: Thickness? }
 pub Change is Json
 
 pub fn Instruction.change(self) -> Change {
+  claim result.place == @place and result.put_in == @fitting?.thickness
+
   Change { place: @place, taken_out: @removal?.thickness, put_in: @fitting?.thickness }
 }
 
@@ -126,6 +128,14 @@ fn instruction_for(plan: Plan, step: Step, number: Int) -> Instruction {
       none
     },
   }
+}
+
+// A tick belongs to one step alone.
+pub proof fn ticks_tell_steps_apart(plan: Plan, steps: [Instruction], earlier: Size, later: Size) {
+  require is_swap_order(plan, steps) and earlier < later < steps.size
+  claim steps[earlier].change() != steps[later].change()
+
+  prove can_follow(steps[..later], steps[later]) and steps[..later][earlier] == steps[earlier]
 }
 
 pub proof fn puts_in_the_new_shim(plan: Plan, steps: [Instruction], place: Place) {

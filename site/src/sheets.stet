@@ -112,6 +112,8 @@ pub fn Sheet.job(self) -> Job {
 
 // The drawer is kept in order of thickness.
 pub fn Sheet.add_spares(edit self, shims: [Shim]) {
+  claim is_permutation(@spares, old @spares + shims)
+
   @spares.extend(shims)
   @spares.sort_by(shim => shim.thickness)
 }
@@ -156,6 +158,11 @@ pub fn Sheet.left_out(self) -> List<Place> {
 }
 
 pub fn Sheet.set_ticked(edit self, change: Change, is_ticked: Bool) {
+  claim identical(self, Sheet { ..old self, ticked: @ticked })
+  claim every other: Change {
+    @ticked.has(other) == if other == change { is_ticked } else { (old @ticked).has(other) }
+  }
+
   @ticked.retain(other => other != change)
   if is_ticked { @ticked.push(change) }
 }
@@ -171,6 +178,12 @@ pub fn Sheet.gap_afterward(self, place: Place, new_shim: Thickness?) -> Text {
 
 // At the next service the shims are still known, and the gaps have to be measured anew.
 pub fn Sheet.clear_gaps(edit self) {
+  claim identical(self, Sheet { ..old self, readings: @readings, ticked: [], rechecks: @rechecks })
+  claim @rechecks.size == 0
+  claim every place: Place {
+    @reading(place) == Reading { ..(old self).reading(place), gap: "" }
+  }
+
   for _, edit reading in @readings { reading.gap = "" }
   @ticked = []
   @rechecks = Map()
