@@ -39,3 +39,18 @@ test "every length reads back as it was written" {
     expect read_length(write_length(length, decimal_mark: ",")) == length
   }
 }
+
+test "every spelling of a length gives its micrometers, and a fourth decimal is never rounded" {
+  mark = each(".", ",")
+  for length in 0..=max_thickness {
+    (whole, part) = (length / 1000, length % 1000)
+    in_full = "{whole}{mark}{part.zero_pad(3)}"
+    expect read_length(in_full) == length
+    expect read_length("{in_full}{length % 10}") is none
+    if part % 10 == 0 {
+      expect read_length("{whole}{mark}{(part / 10).zero_pad(2)}") == length
+    }
+
+    if part % 100 == 0 { expect read_length("{whole}{mark}{part / 100}") == length }
+  }
+}

@@ -1,0 +1,113 @@
+// A person follows the page's own words, with real shims, on drawn engines. No claim reaches what's
+// drawn, so this is what ties the plan to the paper.
+import json
+import test_tabs { BrowserTab, css, open_blank_tab }
+import ./helpers { SmallJob }
+import ./jobs { Shim, Valve }
+import ./lengths { read_thickness, write_length }
+
+with test_tabs
+
+// Shims are kept by the name of the valve that they're in, or that they're meant for.
+data Workshop {
+  engine: Map<Text, Shim>,
+  drawer: List<Shim>,
+  bought: Map<Text, Shim> = Map(),
+  bench: Map<Text, (Text, Shim)> = Map(),
+}
+
+fn name_of(valve: Valve) -> Text {
+  side = if valve.place.side == :intake { "Intake" } else { "Exhaust" }
+  "{side} {valve.place.cylinder}{["a", "b", "c"][valve.place.number - 1]}"
+}
+
+fn shim_of(printed: Str) -> Shim {
+  Shim { thickness: read_thickness(printed) else panic("{printed} is no thickness") }
+}
+
+fn rows(tab: BrowserTab, part: Str, columns: Size) -> List<List<Text>> {
+  tab.texts(css("{part} td")).chunks(columns).list().map(cells => cells.list())
+}
+
+// Reads a line such as "2 × | 2.70 | Intake 1a, Intake 2b | 2.68–2.71".
+fn Workshop.buy(edit self, cells: [Text]) {
+  names = cells[2].split_text(", ").list()
+  expect cells[0] == "{names.size} ×"
+  for name in names { @bought[name] = shim_of(cells[1]) }
+}
+
+// Reads a half of a step such as "Out 2.45 for Exhaust 3a".
+fn Workshop.take_out(edit self, name: Str, half: Str) {
+  if half == "Already empty" { return }
+  (size, some(destination)) =
+    (half.strip_prefix("Out ") else panic("{half}")).cut(' ') else panic("{half}")
+  shim = @engine.swap_remove(name) else panic("{name} is empty")
+  expect shim == Shim { ..shim_of(size), is_worn: destination == "worn, discard" }
+  if destination == "to spares" { @drawer.push(shim) }
+  if destination.strip_prefix("for ") is some(receiver) { @bench[receiver] = (name, shim) }
+}
+
+// Reads a half such as "In 2.40 from spares".
+fn Workshop.put_in(edit self, name: Str, half: Str) {
+  if half == "Leave it empty" { return }
+  (size, some(source)) =
+    (half.strip_prefix("In ") else panic("{half}")).cut(' ') else panic("{half}")
+  shim = shim_of(size)
+  expect not @engine.has(name)
+  @engine[name] = shim
+  match source {
+    "new" => expect @bought.swap_remove(name) == shim
+    "from spares" => _ = @drawer.remove(@drawer.find(shim) else panic("no spare of {size}"))
+    else => expect @bench.swap_remove(name).map(it => ("from {it.0}", it.1)) == ("{source}", shim)
+  }
+}
+
+test "whoever follows the page ends up with every gap in range, or has been warned" (
+  small: SmallJob,
+) {
+  set_time_limit(3m)
+  sheet = small.sheet()
+  valves = sheet.job().valves
+  tab = open_blank_tab()
+  tab.store(:local, "sheet", json.encode(sheet))
+  tab.visit("/")
+
+  var workshop = Workshop {
+    engine: Map.of(valves, it => (name_of(it), it.shim)),
+    drawer: sheet.spares,
+  }
+
+  for cells in rows(tab, ".shopping", 4) { workshop.buy(cells) }
+  purchases = workshop.bought.size
+  halves = tab.texts(css(".step .half"))
+  for at, heading in tab.texts(css(".step .where")) {
+    name = heading.strip_prefix("{at + 1}. ") else panic("{heading}")
+    workshop.take_out(name, halves[2 * at])
+    workshop.put_in(name, halves[2 * at + 1])
+  }
+
+  expect workshop.bought.size == 0 and workshop.bench.size == 0
+  moves = halves.count(half => half.starts_with("In "))
+  expect tab.texts(css(".totals span"))[1..3]
+    == ["{purchases} to buy", moves.with_noun("move", "moves")]
+
+  notes = tab.texts(css("#plan .note"))
+  table = rows(tab, ".recheck", 9)
+  for valve in valves {
+    name = name_of(valve)
+    shim = workshop.engine.get(name)
+    row = table.first_where(cells => cells[0] == name) else panic("{name} has no row")
+    if notes.first_where(it => it.starts_with("No size for {name},")) is some(warning) {
+      expect warning.ends_with("The valve is left without a shim.") == (shim is none)
+      expect shim?.is_worn != true and row[5] == "No size"
+      continue
+    }
+
+    fitted = shim else panic("{name} is left empty without a warning")
+    gap = valve.gap + valve.shim.thickness - fitted.thickness
+    least = if valve.place.side == :intake { 150 } else { 250 }
+    expect least <= gap <= least + 50 and not fitted.is_worn
+    expect row[5] == write_length(fitted.thickness) or (row[5] == "stays" and fitted == valve.shim)
+    expect row[6] == write_length(gap)
+  }
+}
