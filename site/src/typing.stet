@@ -13,5 +13,5 @@ pub fn finish_typing_in_time() {
 fn finish_typing() {
   field = document.active_element?.as<HTMLInputElement>() else return
   field.blur()
-  field.focus()
+  field.focus(prevent_scroll: true)
 }

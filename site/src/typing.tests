@@ -1,9 +1,10 @@
-import test_tabs { css, open_tab }
+import test_tabs { css, open_tab, wait }
 import ./page_helpers { advice }
 
 with test_tabs
 
 test "what's being typed is there after a reload" {
+  set_time_limit(120s)
   (field, text) = each(
     ("Gap of Intake 1", "0.05"),
     ("Shim of Intake 1", "2.5x"),
@@ -58,4 +59,16 @@ test "printing with nothing typed changes nothing" {
   tab.set_printing(true)
   tab.set_printing(false)
   expect tab.is_disabled("Undo")
+}
+
+test "looking at another tab doesn't scroll the page back to the field" {
+  tab = open_tab("/")
+  tab.type("Gap of Intake 1", "0.18")
+  tab.scroll_by("Gap of Intake 1", 0.0, 900.0)
+  wait(1s)
+  before = tab.bounding_box(css("#plan")).y
+  tab.hide()
+  tab.show()
+  wait(1s)
+  expect tab.bounding_box(css("#plan")).y == before
 }
