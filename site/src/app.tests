@@ -32,6 +32,23 @@ test "the German page has the same sheet, with decimal commas" {
   expect tab.value("Gap of Intake 1") == "0.19"
 }
 
+test "the German swap order and shopping list say what the English ones do" {
+  tab = open_tab("/")
+  tab.click("Deutsch")
+  expect tab.texts(css(".step")) == [
+    "1. Einlass 3 Raus 2,45 für Auslass 3 Rein 2,40 aus dem Vorrat",
+    "2. Auslass 3 Raus 2,50 in den Vorrat Rein 2,45 aus Einlass 3",
+    "3. Auslass 1 Raus 2,60 für Einlass 2 Leer lassen",
+    "4. Einlass 2 Raus 2,55 für Auslass 1 Rein 2,60 aus Auslass 1",
+    "5. Auslass 1 Schon leer Rein 2,55 aus Einlass 2",
+    "6. Einlass 4 Raus 2,70 zum Schrott Rein 2,70 neu",
+    "7. Auslass 5 Raus 2,75 für Einlass 6 Rein 2,65 neu",
+    "8. Einlass 6 Raus 2,80 in den Vorrat Rein 2,75 aus Auslass 5",
+  ]
+  expect tab.texts(css(".shopping td")).join(" | ")
+    == "1 × | 2,65 | Auslass 5 | 2,62–2,67 | 1 × | 2,70 | Einlass 4 | 2,68–2,73"
+}
+
 test "nothing sticks out on a phone, even with the largest head" {
   tab = open_tab("/")
   tab.resize(360, 740)

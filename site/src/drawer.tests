@@ -31,3 +31,15 @@ test "a spare is used only while it's there and isn't worn" {
   expect advice(tab, "Exhaust 5") == "2.65 to buy"
   expect tab.texts(css(".spare .disc")) == ["2.30", "2.40", "2.85", "2.90"]
 }
+
+test "a spare that's marked as worn is no longer used" {
+  tab = open_tab("/")
+  tab.click("Spare 2, 2.40, is worn")
+  expect advice(tab, "Intake 3") == "No size 2.37–2.42" and tab.count(css(".spare .use")) == 0
+}
+
+test "the right spare is pointed out while some valves aren't in the plan" {
+  tab = open_tab("/")
+  enter(tab, "Shim of Intake 1", "")
+  expect tab.texts(css(".spare[data-source=spares] :is(.disc, .use)")) == ["2.40", "→ Intake 3"]
+}

@@ -69,6 +69,8 @@ test "a shim that's marked as worn isn't passed on" {
   tab = open_tab("/")
   tab.click("Shim of Intake 3 is worn")
   expect advice(tab, "Exhaust 3") == "2.45 to buy"
+  tab.click("Shim of Intake 3 is worn")
+  expect advice(tab, "Exhaust 3") == "2.45 from Intake 3"
 }
 
 test "Enter goes along the exhaust camshaft, and then the intake one" {

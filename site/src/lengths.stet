@@ -39,3 +39,7 @@ pub fn write_length(length: Int, decimal_mark: Str = ".") -> Text {
 pub proof fn thickness_reads_back(thickness: Thickness) {
   claim read_thickness(write_length(thickness)) == thickness
 }
+
+pub proof fn blank_is_no_length(typed: Str) {
+  claim if typed.is_blank() { read_length(typed) is none }
+}

@@ -46,3 +46,13 @@ test "a step that's ticked before the one that frees its shim isn't recorded" {
   tab.click("Record the work")
   expect tab.texts(css(".obstacle")) == ["Step 2 is ticked, but a step that it needs isn’t."]
 }
+
+test "ticks from an earlier plan aren't recorded" {
+  tab = open_tab("/")
+  tab.click("Step 1 is done")
+  enter(tab, "Gap of Intake 3", "0,17")
+  tab.click("Record the work")
+  expect tab.texts(css(".obstacle"))
+    == ["Some ticks are from an earlier plan. See the note in the swap order."]
+  expect tab.value("Shim of Intake 3") == "2.45"
+}

@@ -4,7 +4,7 @@ import json { Json }
 import ./head { Layout, Place, Side }
 import ./instructions { Change }
 import ./jobs { Job, Shim, Valve }
-import ./lengths { Range, Thickness, read_gap, read_thickness }
+import ./lengths { Range, Thickness, blank_is_no_length, read_gap, read_thickness }
 import ./suppliers { Supplier, is_for_sale }
 import ./verdicts { Verdict, verdict_on }
 
@@ -130,6 +130,21 @@ pub fn Sheet.is_fine_unopened(self, place: Place) -> Bool {
 
 // The valves that are out of range or have a worn shim, whether or not they're in the plan yet.
 pub fn Sheet.count_faulty(self) -> Int {
+  // With none of these and none left out, the page says that every valve is in range.
+  claim if result == 0 {
+    every place: Place {
+      if @layout.has(place) and @valve(place) is not none { needs_no_work(self, place) }
+    }
+  }
+
+  prove every place: Place {
+    if @valve(place) is not none {
+      @verdict(place) is :closed | :too_tight | :in_range | :too_loose
+    }
+  } by {
+    blank_is_no_length(@reading(place).gap)
+  }
+
   @layout.places()
     .count(place => @reading(place).is_worn or @verdict(place) is :closed | :too_tight | :too_loose)
 }

@@ -38,6 +38,7 @@ test "a gap of nothing gets a warning" {
   tab = open_tab("/")
   enter(tab, "Gap of Intake 5", "0")
   expect tab.has_text(css("#plan"), "No gap at Intake 5. A valve that’s held open")
+  expect tab.texts(css(".totals span"))[0] == "9 to fix"
 }
 
 test "a good valve's unknown shim is asked for, since it might save a purchase" {
@@ -54,4 +55,12 @@ test "a valve that's out of range counts as one to fix before its shim is typed"
   tab.type("Cylinders", "1")
   enter(tab, "Shim of Exhaust 1", "")
   expect tab.texts(css(".totals span")) == ["1 to fix", "0 to buy", "0 moves", "1 not planned"]
+}
+
+test "an unknown shim is asked for while a valve has no size, even with nothing to buy" {
+  tab = open_tab("/")
+  enter(tab, "Shim of Intake 1", "")
+  enter(tab, "Thicknesses to add", "2,65 2,7")
+  expect tab.texts(css(".totals span"))[1] == "0 to buy"
+  expect tab.has_text(css("#plan"), "Type the shims of Intake 1 too")
 }

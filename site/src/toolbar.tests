@@ -83,6 +83,15 @@ test "a saved file opens in another browser, with its ticks" {
   expect other.value("Name") == "Giulia" and other.is_checked("Step 1 is done")
 }
 
+test "opening a file asks before it replaces the person's own work" {
+  tab = open_tab("/")
+  enter(tab, "Name", "Giulia")
+  open(tab, json.encode(Sheet.blank()))
+  expect tab.is_visible("Replace this sheet?")
+  tab.click("Cancel")
+  expect tab.value("Name") == "Giulia"
+}
+
 test "a file that isn't a sheet changes nothing" {
   tab = open_tab("/")
   open(tab, each("", `{}`, `{"engine":"x","layout":{"cylinders":99}}`))

@@ -23,5 +23,6 @@ test "a gap is judged against both ends of its range" {
   range = Range { min: 150, max: 200 }
   verdicts = ["", "x", "0", "0,149", "0,15", "0,2", "0,201"].map(typed => verdict_on(typed, range))
   expect verdicts == [:blank, :unreadable, :closed, :too_tight, :in_range, :in_range, :too_loose]
+  expect verdict_on("0,001", range) == :too_tight
   expect verdict_on("0,15", none) == :no_range
 }
