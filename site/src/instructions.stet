@@ -4,7 +4,7 @@ import ./costs { is_move }
 import ./head { Place }
 import ./jobs { held_shim }
 import ./lengths { Thickness }
-import ./order { Reason, Step, can_do, donor_of, is_filled, is_opened, reason_for, swap_order }
+import ./order { Reason, Step, can_do, is_filled, is_opened, reason_for, swap_order }
 import ./outcomes {
   Destination, Fitting, destination_of, is_planned_destination, is_planned_fitting, outcome,
   planned_shim,
@@ -90,12 +90,9 @@ pub fn runs_of(plan: Plan) -> List<Run> {
   for index, step in order {
     invariant runs.flat_map(run => run.instructions) == steps
     invariant steps.size == index
+
+    // However they're split into runs, the instructions so far are the order's steps, one for one.
     invariant every at in 0..index { spells_out(plan, order[at], at + 1, steps[at]) }
-    invariant every run in runs {
-      every it in run.instructions {
-        if it.fitting?.source == :shop { run.reason == :from_shop }
-      }
-    }
 
     reason = reason_for(plan.choices, step)
     instruction = instruction_for(plan, step, index + 1)
@@ -134,10 +131,9 @@ fn instruction_for(plan: Plan, step: Step, number: Int) -> Instruction {
 pub proof fn ticks_tell_steps_apart(plan: Plan, steps: [Instruction], earlier: Size, later: Size) {
   require is_swap_order(plan, steps) and earlier < later < steps.size
   claim steps[earlier].change() != steps[later].change()
-
-  prove can_follow(steps[..later], steps[later]) and steps[..later][earlier] == steps[earlier]
 }
 
+// The steps put in just the shim that the table for measuring again shows as a valve's new one.
 pub proof fn puts_in_the_new_shim(plan: Plan, steps: [Instruction], place: Place) {
   require is_swap_order(plan, steps)
   claim fills(steps, place) == (planned_shim(plan, place) is not none)
@@ -155,14 +151,6 @@ spec fn spells_out(plan: Plan, step: Step, number: Int, instruction: Instruction
     and (instruction.fitting is not none) == step.puts_in()
 }
 
-// The first `count` instructions empty and fill the same valves as the steps that they spell out.
-proof fn does_the_same(plan: Plan, order: [Step], steps: [Instruction], count: Int, valve: Size) {
-  require 0 <= count <= order.size and order.size == steps.size and valve < plan.choices.size
-  require every at in 0..order.size { spells_out(plan, order[at], at + 1, steps[at]) }
-  claim empties(steps[..count], plan.job.valves[valve].place) == is_opened(order[..count], valve)
-  claim fills(steps[..count], plan.job.valves[valve].place) == is_filled(order[..count], valve)
-}
-
 proof fn spelled_out_is_swap_order(plan: Plan, order: [Step], steps: [Instruction]) {
   require order.size == steps.size
   require every at in 0..order.size { spells_out(plan, order[at], at + 1, steps[at]) }
@@ -173,18 +161,4 @@ proof fn spelled_out_is_swap_order(plan: Plan, order: [Step], steps: [Instructio
   }
 
   claim is_swap_order(plan, steps)
-
-  prove every at in 0..steps.size { can_follow(steps[..at], steps[at]) } by {
-    does_the_same(plan, order, steps, at, order[at].valve)
-    if donor_of(plan.choices, order[at].valve) is some(donor) {
-      does_the_same(plan, order, steps, at, donor)
-    }
-  }
-
-  prove every valve in 0..plan.choices.size {
-    empties(steps, plan.job.valves[valve].place) == is_opened(order, valve)
-      and fills(steps, plan.job.valves[valve].place) == is_filled(order, valve)
-  } by {
-    does_the_same(plan, order, steps, steps.size, valve)
-  }
 }

@@ -93,7 +93,6 @@ pub fn Job.options(self, valve: Size) -> List<Choice> {
     if number < @shim_count() { on_hand[number] == :reuse(number) }
   }
 
-  prove every size in @sizes { on_sale.has(:buy(size)) }
   all = on_hand + on_sale + [Choice.no_size(true), :no_size(false)]
   prove every choice: Choice {
     if @allows(valve, choice) { all.has(choice) }

@@ -65,12 +65,9 @@ pub proof fn no_valve_goes_without_needlessly(plan: Plan, valve: Size) {
 
   claim every shim in 0..plan.job.shim_count() {
     if plan.job.allows(valve, :reuse(shim)) { plan.choices.has(:reuse(shim)) }
-  } by {
-    is_taken(plan, valve, :reuse(shim))
   }
 
   claim measured.shim.is_worn or not measured.range.has(measured.gap) by {
-    is_taken(plan, valve, :reuse(valve))
     if plan.choices.find(:reuse(valve)) is some(taker) { was_not_fine(plan, valve, taker) }
   }
 }
@@ -89,7 +86,6 @@ proof fn is_taken(plan: Plan, valve: Size, option: Choice) {
 
   spec better = freed.with_item_at(valve, option)
   prove tally(better).unsolved < tally(plan.choices).unsolved
-  prove not is_workable(plan.job, better)
 }
 
 // If the valve could have kept its shim, the one that takes it could go without and save a move.
@@ -99,9 +95,9 @@ proof fn was_not_fine(plan: Plan, valve: Size, taker: Size) {
   claim not plan.job.allows(valve, :reuse(valve))
 
   spec freed = plan.choices.with_item_at(taker, :no_size(false))
-  spec better = freed.with_item_at(valve, :reuse(valve))
   moves_with(plan.choices, taker, :no_size(false))
   moves_with(freed, valve, :reuse(valve))
-  prove not tally(plan.choices).is_no_worse_than(tally(better))
-  prove not is_workable(plan.job, better)
+
+  // That would beat the plan, so it must break a rule.
+  prove not is_workable(plan.job, freed.with_item_at(valve, :reuse(valve)))
 }

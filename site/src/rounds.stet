@@ -1,6 +1,6 @@
 // Takes finished work into the sheet, so that the next plan starts from the engine as it is now.
 import ./head { Place }
-import ./instructions { Instruction, empties, fills, is_swap_order, puts_in_the_new_shim, runs_of }
+import ./instructions { Instruction, empties, fills, is_swap_order, runs_of }
 import ./jobs { Shim }
 import ./lengths { Thickness, read_thickness, thickness_reads_back, write_length }
 import ./outcomes { new_shim_at, planned_shim }
@@ -205,11 +205,7 @@ fn carry_out_all(edit sheet: Sheet, done: [Instruction]) {
       == done.count(step => frees(step, shim)) - done.count(step => uses_up(step, shim))
   }
 
-  for at, step in done {
-    invariant has_shims_put_in(old sheet, done[..at], sheet)
-
-    carry_out(edit sheet, step)
-  }
+  for step in done { carry_out(edit sheet, step) }
 }
 
 fn is_opened(done: [Instruction], place: Place) -> Bool {

@@ -100,10 +100,6 @@ pub fn Sheet.job(self) -> Job {
       places[..at].has(valve.place) and @valve(valve.place) == valve
     }
 
-    invariant every j in 0..valves.size {
-      every i in 0..j { valves[i].place != valves[j].place }
-    }
-
     if @valve(place) is some(valve) { valves.push(valve) }
   }
 
