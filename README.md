@@ -31,28 +31,43 @@ Where the brief is silent, it does this:
 - A valve whose gap, shim or range is missing or unreadable is left out of the plan, with its shim, and is listed. One that's in range needs no shim typed, and stays as it is.
 - A gap of zero is planned as typed, with a warning, since the valve may be held open.
 - All intakes share one range, and all exhausts another. Any number of a size that's for sale can be bought.
+- An entry counts once Enter is pressed or its field is left, and also when the page is printed, hidden, reloaded or closed. A list of spares counts only once it's added, and stays in its field after a reload.
+- Recording the work gives each ticked valve its new shim, and only a gap that was measured with that shim. Sound shims that came out and weren't put in again become spares. It's refused if a tick is from an earlier plan or can't have happened yet, if the ticks leave a valve empty, or if a valve was measured with a new shim whose step isn't ticked.
 - It takes up to 12 cylinders of 6 valves, gaps up to 2 mm, and shims from 0.1 to 30 mm.
 
 ## What's checked, proved and tested
 
 **Checked on every call.** The search for a plan isn't proved. Its answer goes through two checks, and if one failed, the page would panic rather than show that plan. It's proved that a plan which passes them:
 
-- uses no shim twice, keeps no worn shim in the engine, buys only sizes on the job's list, and puts every proposed gap in range (`plans.stet`);
-- can't be beaten by any other that keeps those rules, on valves served, then purchases, then moves (`prices.stet`).
+- uses no shim twice, keeps no worn shim in the engine, buys only sizes that are for sale, and puts every proposed gap in range (`plans.stet`);
+- can't be beaten by any other that keeps those rules, on valves served, then purchases, then moves (`prices.stet`);
+- leaves a valve with no size only if nothing for sale fits it and each sound shim that does goes to another valve, and never one that was fine (`plans.stet`);
+- leaves a valve empty only if its shim is worn or goes to another valve (`prices.stet`).
 
 **Proved.**
 
-- The planner is given each filled-in valve of the head exactly once, the sheet's spares, and no size that's struck out (`sheets.stet`).
+- The planner is given each filled-in valve of the head exactly once, with its own gap, shim and worn mark, and its own side's range. It's given the sheet's spares, and exactly the sizes of the series that aren't struck out (`sheets.stet`, `suppliers.stet`).
+- A valve that isn't planned is on the list of those left out, unless it's in range and not marked as worn. If none is left out and none counts as one to fix, every valve is in range (`sheets.stet`).
 - The span of thicknesses that's worked out for a valve is exactly those that fit it (`jobs.stet`).
-- A valve's advice has the planned thickness and the gap that it gives, and every valve that gets no size is on the list of shortages (`outcomes.stet`).
-- The swap order does all of the plan, and nothing twice. It never puts a shim into a full valve, or one that's still in another (`order.stet`).
+- A valve's advice has the planned thickness, the gap that it gives, and where that shim really is. The list of shortages has just the valves that get no size, and says rightly whether each is left empty, and whether a shim on hand would fit (`outcomes.stet`).
+- The shopping list has one line for each size that the plan buys, with just the valves that get it. A line's span of thicknesses is exactly those that fit all of its valves (`outcomes.stet`).
+- The numbered steps do all of the plan, and nothing twice. Each names the right valve, the shim that comes out and where it goes, and the shim that goes in and where it's from. None puts a shim into a full valve, or one that's still in another. A bought shim is asked for only in a run that waits for the shopping, and no two steps share a tick (`order.stet`, `instructions.stet`).
+- Recording the work is refused in just the cases above. Otherwise each ticked valve has its new shim, and the gap that was measured with it or none. Every other valve keeps its shim and its mark. It keeps its gap too, unless it was to keep its shim and was measured again. The spares gain just the sound shims that came out, and lose just those that went in without being bought (`rounds.stet`).
 
-These proofs are about calls that return, and don't rule out a panic.
+**Where the proofs stop.** They begin at the numbers that are read from the sheet's text, and end at the values that the views are given. Of reading, it's proved only that a thickness reads back as it was recorded, and that a blank is no number. They're about calls that return, and don't rule out a panic.
 
-**Only tested.** That the search always passes its checks, for which it's also compared with trying every assignment on small engines. The choice among equal plans. Reading and writing millimeters, and making a valve and a series of sizes from what was typed. The shopping list, the wording of the steps, and recording the work. Saving, undo, and all that the page draws and prints.
+**Only tested.**
+
+- That the search always passes its checks. It's also compared with trying every assignment on small engines.
+- The choice among equal plans, how the steps are split into runs and ordered, and which reason is given when recording is refused.
+- Reading and writing millimeters, on every length up to 30 mm, and reading a list of spares.
+- That each field and box changes its own part of the sheet, and all that the page draws and prints. `printout.tests` follows the English page's own words with real shims, on generated engines. The German steps are read back for the example.
+- Saving, undo and files, and printing or leaving the page in the middle of an entry.
+
+No test sees the Print button open the browser's dialog, or how the printout is split into sheets.
 
 ## The code
 
-It's in site/src. The rules have no vars or views, and read well in this order: `lengths`, `head`, `jobs`, `costs`, `search`, `prices`, `plans`, `order`, `outcomes`, `instructions`, `sheets` and `rounds`. `state` holds the open sheet, `words` has the page's text, and `app` puts the views together.
+It's in site/src. The rules have no vars or views, and read well in this order: `lengths`, `head`, `jobs`, `costs`, `search`, `prices`, `plans`, `order`, `outcomes`, `instructions`, `sheets` and `rounds`. `state` holds the open sheet, `typing` takes in a half-finished entry, `words` has the page's text, and `app` puts the views together.
 
 The page uses Stet's look, data table, dialog, menus, toasts, tooltips, shortcuts, file button, icons and undo. It leaves out two parts that might have fitted. The data table's `grid` is a list of rows, while the entries here have to be laid out like the head. And `zoomable` isn't needed for the map, which is readable as it is and has to print whole.
