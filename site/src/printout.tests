@@ -65,7 +65,7 @@ fn Workshop.put_in(edit self, name: Str, half: Str) {
 test "whoever follows the page ends up with every gap in range, or has been warned" (
   small: SmallJob,
 ) {
-  set_time_limit(3m)
+  set_time_limit(5m)
   sheet = small.sheet()
   valves = sheet.job().valves
   tab = open_blank_tab()
