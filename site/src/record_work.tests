@@ -56,3 +56,33 @@ test "ticks from an earlier plan aren't recorded" {
     == ["Some ticks are from an earlier plan. See the note in the swap order."]
   expect tab.value("Shim of Intake 3") == "2.45"
 }
+
+test "a shim that was bought isn't taken from the spares too" {
+  tab = open_tab("/")
+  tab.click("Step 6 is done")
+  enter(tab, "Thicknesses to add", "2,70")
+  tab.click("Record the work")
+  expect tab.texts(css(".spare .disc")) == ["2.30", "2.40", "2.65", "2.70", "2.85", "2.90"]
+  expect tab.has_text(css(".stale"), "The plan has changed since you ticked off Intake 4.")
+}
+
+test "a shim that's marked as worn after it was passed on isn't recorded as a new one" {
+  tab = open_tab("/")
+  tab.click("Step 1 is done")
+  tab.click("Step 2 is done")
+  tab.click("Shim of Intake 3 is worn")
+  tab.click("Record the work")
+  expect tab.value("Shim of Exhaust 3") == "2.50"
+  expect tab.has_text(css(".stale"), "Exhaust 3")
+}
+
+test "a worn shim that was discarded doesn't become a spare when its mark is taken off" {
+  tab = open_tab("/")
+  tab.click("Shim of Exhaust 3 is worn")
+  tab.click("Step 1 is done")
+  tab.click("Step 2 is done")
+  tab.click("Shim of Exhaust 3 is worn")
+  tab.click("Record the work")
+  expect not tab.texts(css(".spare .disc")).has("2.50")
+  expect tab.has_text(css(".stale"), "The plan has changed since you ticked off Exhaust 3.")
+}
