@@ -133,6 +133,16 @@ pub proof fn ticks_tell_steps_apart(plan: Plan, steps: [Instruction], earlier: S
   claim steps[earlier].change() != steps[later].change()
 }
 
+// However the plan changes, a tick never passes to a step that does anything else with a shim.
+pub proof fn a_tick_keeps_its_meaning(ticked: Instruction, step: Instruction) {
+  require step.change() == ticked.change()
+  claim step.place == ticked.place
+  claim step.removal?.thickness == ticked.removal?.thickness
+  claim (step.removal?.destination == :scrap) == (ticked.removal?.destination == :scrap)
+  claim step.fitting?.thickness == ticked.fitting?.thickness
+  claim step.fitting?.source == ticked.fitting?.source
+}
+
 // The steps put in just the shim that the table for measuring again shows as a valve's new one.
 pub proof fn puts_in_the_new_shim(plan: Plan, steps: [Instruction], place: Place) {
   require is_swap_order(plan, steps)
