@@ -6,7 +6,7 @@ import ./jobs { held_shim }
 import ./lengths { Thickness }
 import ./order { Reason, Step, can_do, is_filled, is_opened, reason_for, swap_order }
 import ./outcomes {
-  Destination, Fitting, destination_of, is_planned_destination, is_planned_fitting, outcome,
+  Destination, Fitting, Source, destination_of, is_planned_destination, is_planned_fitting, outcome,
   planned_shim,
 }
 import ./plans { Plan }
@@ -15,15 +15,22 @@ pub data Removal { thickness: Thickness, destination: Destination }
 pub data Instruction { number: Int, place: Place, removal: Removal?, fitting: Fitting? }
 pub data Run { reason: Reason, instructions: List<Instruction> }
 
-// What a step does to the engine. A tick is kept as this, and not as the step's number, so that it
-// never moves to another step when the plan changes.
-pub data Change { place: Place, taken_out: Thickness?, put_in: Thickness? }
+// What a step does to the engine and the drawer. A tick is kept as this, and not as the step's
+// number, so that it never moves to another step when the plan changes. Only a tick that an earlier
+// version saved has no `route`.
+pub data Change { place: Place, taken_out: Thickness?, put_in: Thickness?, route: Route? = none }
 pub Change is Json
+
+// Where the new shim comes from, and whether the old one is thrown away. A sound one lies on the
+// bench once it's out, whichever valve it's meant for.
+pub data Route { source: Source?, discards: Bool }
+pub Route is Json
 
 pub fn Instruction.change(self) -> Change {
   claim result.place == @place and result.put_in == @fitting?.thickness
 
-  Change { place: @place, taken_out: @removal?.thickness, put_in: @fitting?.thickness }
+  route = Route { source: @fitting?.source, discards: @removal?.destination == :scrap }
+  Change { place: @place, taken_out: @removal?.thickness, put_in: @fitting?.thickness, route }
 }
 
 pub spec fn empties(steps: [Instruction], place: Place) -> Bool {

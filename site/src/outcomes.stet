@@ -1,10 +1,12 @@
 // What a plan means for each valve and for the shopping list, in the restorer's terms.
+import json { Json }
 import ./head { Place }
 import ./jobs { Shim, Valve, holder_of }
 import ./lengths { Thickness }
 import ./plans { Plan }
 
 pub type Source = valve(Place) | spares | shop
+pub Source is Json
 
 // A shim to put in, and the gap that it will give.
 pub data Fitting { thickness: Thickness, source: Source, gap: Int }

@@ -9,6 +9,7 @@ import widgets/menus { Menu, MenuItem }
 import widgets/shortcuts
 import widgets/toasts
 import ./example { example_engine, example_sheet }
+import ./saves { read_sheet }
 import ./sheets { Sheet }
 import ./state
 import ./words { say }
@@ -56,7 +57,7 @@ fn save_file() {
 action open_file(file: File) {
   queue if running
 
-  if await Files.read_text(file) is some(text) and json.try_decode<Sheet>(text) is some(sheet) {
+  if await Files.read_text(file) is some(text) and read_sheet(text) is some(sheet) {
     start_with(sheet)
   } else {
     toasts.show(say(:not_a_sheet), kind: :error)
