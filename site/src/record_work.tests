@@ -86,3 +86,21 @@ test "a worn shim that was discarded doesn't become a spare when its mark is tak
   expect not tab.texts(css(".spare .disc")).has("2.50")
   expect tab.has_text(css(".stale"), "The plan has changed since you ticked off Exhaust 3.")
 }
+
+test "a gap that was measured under an earlier plan isn't thrown away by recording" {
+  tab = open_tab("/")
+  enter(tab, "Gap of Intake 4 afterward", "0,16")
+  enter(tab, "Thicknesses to add", "2,71")
+  tab.click("Record the work")
+  tab.click("Remove spare 4, 2.71")
+  expect tab.value("Gap of Intake 4 afterward") == "0.16"
+}
+
+test "a valve's new gap isn't thrown away when the plan comes to give it another shim" {
+  tab = open_tab("/")
+  enter(tab, "Gap of Intake 1 afterward", "0,19")
+  tab.click("Shim of Intake 1 is worn")
+  tab.click("Record the work")
+  tab.click("Shim of Intake 1 is worn")
+  expect tab.value("Gap of Intake 1 afterward") == "0.19"
+}
