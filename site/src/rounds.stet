@@ -100,6 +100,13 @@ pub fn next_round(sheet: Sheet) -> Sheet {
   claim if succeeds { shows_the_new_shims(sheet, result) }
   claim if succeeds { keeps_the_other_shims(sheet, planned, result) }
 
+  // No gap that was measured again is lost, whichever plan it was typed under.
+  claim if succeeds {
+    every place, recheck in sheet.rechecks {
+      recheck.gap.is_blank() or result.reading(place).gap == recheck.gap
+    }
+  }
+
   // No spare is lost or made up, and none changes its mark.
   claim if succeeds {
     every shim: Shim {
