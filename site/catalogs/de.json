@@ -140,11 +140,14 @@
   "site/src/words.Say.measured_gap: Measured": "Gemessen",
   "site/src/words.Say.verdict: Result": "Befund",
   "site/src/words.Say.gap_afterward: Gap of {valve} afterward": "Spiel an {valve} danach",
+  "site/src/words.Say.stale_gaps: The plan has changed since you measured {valves} again, so the table no longer shows what you found. To keep it, undo the change and press “Record the work” first.": "Der Plan hat sich geändert, seit Sie {valves} nachgemessen haben. Die Tabelle zeigt diese Werte deshalb nicht mehr. Um sie zu behalten, machen Sie die Änderung rückgängig und klicken Sie zuerst auf „Arbeit übernehmen“.",
+  "site/src/words.Say.forget_gaps: Forget those gaps": "Diese Werte verwerfen",
   "site/src/words.Say.tick_all: Tick all": "Alle abhaken",
   "site/src/words.Say.record_work: Record the work": "Arbeit übernehmen",
   "site/src/words.Say.record_hint: This takes the ticked steps and the new gaps into the grid and the spares, for another round or the next service.": "Überträgt die abgehakten Schritte und das neue Spiel in Messwerte und Vorrat, für eine zweite Runde oder die nächste Wartung.",
   "site/src/words.Say.recorded: The grid now shows the engine as it is.": "Die Messwerte zeigen jetzt den aktuellen Stand.",
   "site/src/words.Say.obstacle_stale: Some ticks are from an earlier plan. See the note in the swap order.": "Einige Haken stammen von einem früheren Plan. Siehe den Hinweis in der Tauschfolge.",
+  "site/src/words.Say.obstacle_stale_gaps: Some new gaps were measured under an earlier plan. See the note below the table.": "Einige Werte wurden nach einem früheren Plan nachgemessen. Siehe den Hinweis unter der Tabelle.",
   "site/src/words.Say.obstacle_order: Step {step} is ticked, but a step that it needs isn’t.": "Schritt {step} ist abgehakt, aber ein dafür nötiger Schritt nicht.",
   "site/src/words.Say.obstacle_empty: The ticked steps leave {valve} without a shim.": "Nach den abgehakten Schritten hat {valve} keinen Shim.",
   "site/src/words.Say.obstacle_not_ticked: Step {step} isn’t ticked, but its valve has been measured again.": "Schritt {step} ist nicht abgehakt, sein Ventil aber schon nachgemessen.",

@@ -1,6 +1,7 @@
 import icons { Icon }
 import widgets/toasts
-import ./rounds { Obstacle, next_round }
+import ./head { Place }
+import ./rounds { Obstacle, next_round, stale_gaps }
 import ./sheets { Sheet }
 import ./state
 import ./words { say }
@@ -10,6 +11,7 @@ pub view RecordWork() {
   var refusal: (Sheet, Obstacle)? = none
   live has_work =
     not state.sheet.ticked.is_empty() or state.sheet.rechecks.any((_, it) => not it.gap.is_blank())
+  live stale = stale_gaps(state.sheet, state.plan)
 
   fn record() {
     next = next_round(state.sheet) catch obstacle {
@@ -21,6 +23,7 @@ pub view RecordWork() {
     toasts.show(say(:recorded), kind: :success)
   }
 
+  if not @stale.is_empty() { <StaleGaps places={@stale}/> }
   <div class="row screen-only">
     <button disabled={not @has_work} on.click={record()}>
       <Icon name={icons.check_check}/>{say(:record_work)}
@@ -32,9 +35,22 @@ pub view RecordWork() {
   }
 }
 
+view StaleGaps(places: [Place]) {
+  <p class="note stale-gaps" data-source="none" role="alert">
+    "{say(:stale_gaps(state.names_of(places)))} "
+    <button
+      class="link screen-only"
+      on.click={state.change(sheet => sheet.rechecks.retain((place, _) => not places.has(place)))}
+    >
+      {say(:forget_gaps)}
+    </button>
+  </p>
+}
+
 fn explain(obstacle: Obstacle) -> Text {
   match obstacle {
     :stale_ticks => say(:obstacle_stale)
+    :stale_gaps => say(:obstacle_stale_gaps)
     :out_of_order(step) => say(:obstacle_order(step))
     :still_empty(place) => say(:obstacle_empty(state.name_of(place)))
     :measured_but_not_ticked(step) => say(:obstacle_not_ticked(step))

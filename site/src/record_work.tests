@@ -104,3 +104,18 @@ test "a valve's new gap isn't thrown away when the plan comes to give it another
   tab.click("Shim of Intake 1 is worn")
   expect tab.value("Gap of Intake 1 afterward") == "0.19"
 }
+
+test "gaps from an earlier plan are pointed out, and the rest is recorded once they're forgotten" {
+  tab = open_tab("/")
+  enter(tab, "Gap of Intake 1 afterward", "0,19")
+  enter(tab, "Gap of Exhaust 6 afterward", "0,18")
+  expect tab.count(css(".stale-gaps")) == 0
+  tab.type("Cylinders", "5")
+  expect tab.has_text(css(".stale-gaps"), "since you measured Exhaust 6 again")
+  tab.click("Record the work")
+  expect tab.texts(css(".obstacle"))
+    == ["Some new gaps were measured under an earlier plan. See the note below the table."]
+  tab.click("Forget those gaps")
+  tab.click("Record the work")
+  expect tab.count(css(".stale-gaps")) == 0 and tab.value("Gap of Intake 1") == "0.19"
+}

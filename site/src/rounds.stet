@@ -9,9 +9,10 @@ import ./sheets { Reading, Sheet }
 
 part proofs/rounds
 
-// Why the ticks don't say which shim is in each valve.
+// Why the ticks and the new gaps don't say which shim is in each valve.
 pub type Obstacle =
   | stale_ticks
+  | stale_gaps
   | out_of_order(step: Int)
   | still_empty(Place)
   | measured_but_not_ticked(step: Int)
@@ -30,6 +31,14 @@ spec fn is_recordable(sheet: Sheet, steps: [Instruction], done: [Instruction]) -
 spec fn are_ticks_current(sheet: Sheet, steps: [Instruction]) -> Bool {
   every tick in sheet.ticked {
     any step in steps { step.change() == tick }
+  }
+}
+
+// Whether each gap that was measured again is of a valve of the head, with the plan's shim in it.
+spec fn are_gaps_current(sheet: Sheet, plan: Plan) -> Bool {
+  every place, recheck in sheet.rechecks {
+    recheck.gap.is_blank()
+      or (sheet.layout.has(place) and recheck.new_shim == planned_shim(plan, place))
   }
 }
 
@@ -96,7 +105,8 @@ spec fn has_same_settings(one: Sheet, other: Sheet) -> Bool {
 pub fn next_round(sheet: Sheet) -> Sheet {
   spec planned = runs_of(Plan(sheet.job())).flat_map(run => run.instructions)
   spec ticked = planned.filter(step => sheet.ticked.has(step.change()))
-  claim succeeds == is_recordable(sheet, planned, ticked)
+  claim succeeds
+    == (is_recordable(sheet, planned, ticked) and are_gaps_current(sheet, Plan(sheet.job())))
   claim if succeeds { shows_the_new_shims(sheet, result) }
   claim if succeeds { keeps_the_other_shims(sheet, planned, result) }
 
@@ -123,6 +133,7 @@ pub fn next_round(sheet: Sheet) -> Sheet {
   steps = runs_of(plan).flat_map(run => run.instructions)
   done = steps.filter(step => sheet.ticked.has(step.change()))
   check_ticks(sheet, steps, done)
+  if not stale_gaps(sheet, plan).is_empty() { fail Obstacle.stale_gaps }
 
   var next = Sheet { ..sheet, ticked: [], rechecks: Map() }
   carry_out_all(edit next, done)
@@ -155,6 +166,19 @@ fn has_stale_ticks(sheet: Sheet, steps: [Instruction]) -> Bool {
 
   changes = steps.map(step => step.change())
   sheet.ticked.any(change => not changes.has(change))
+}
+
+// The valves that were measured again under an earlier plan, whose gaps the table no longer shows.
+pub fn stale_gaps(sheet: Sheet, plan: Plan) -> List<Place> {
+  claim result.is_empty() == are_gaps_current(sheet, plan)
+
+  var places = List<Place>()
+  for place, recheck in sheet.rechecks {
+    is_shown = sheet.layout.has(place) and recheck.new_shim == new_shim_at(plan, place)
+    if not is_shown and not recheck.gap.is_blank() { places.push(place) }
+  }
+
+  places
 }
 
 spec fn reading_in(readings: Map<Place, Reading>, place: Place) -> Reading {

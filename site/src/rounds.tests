@@ -87,7 +87,7 @@ test "the next sheet is what a person would find who did the ticked steps" (
   done = steps.filter(step => not skipped.first_items(2).has(step.number % 7))
   sheet.ticked = done.map(step => step.change()).reversed()
 
-  var measured = Map<Place, Text>()
+  var measured = Map<Place, Text>(), stale = List<Place>()
   for index, place in sheet.layout.places() {
     new_shim = steps.filter(it => it.place == place).filter_map(it => it.fitting?.thickness).first()
     gap = "0,{300 + index}"
@@ -100,9 +100,15 @@ test "the next sheet is what a person would find who did the ticked steps" (
       :emptied => sheet.rechecks[place] = Recheck { new_shim, gap: "" }
       :for_another_shim => {
         sheet.rechecks[place] = Recheck { new_shim: if new_shim is none { 900 } else { none }, gap }
+        stale.push(place)
       }
     }
   }
+
+  // Gaps that were measured with other shims have to be forgotten first.
+  expect stale_gaps(sheet, Plan(sheet.job())) == stale
+  if not stale.is_empty() { expect next_round(sheet) fails _ }
+  sheet.rechecks.retain((place, _) => not stale.has(place))
 
   valves = sheet.job().valves
   var workshop = Workshop {
