@@ -105,3 +105,20 @@ test "a damaged save is mentioned" {
   tab.reload()
   expect tab.has_text(css("main"), "The sheet that this browser had saved can’t be read")
 }
+
+test "at the next service, the grid has the shims that were put in at the last one" {
+  tab = open_tab("/")
+  tab.click("Tick all")
+  pick(tab, "Clear the gaps, keep the shims")
+  expect (tab.value("Gap of Exhaust 5"), tab.value("Shim of Exhaust 5")) == ("", "2.65")
+  expect tab.value("Gap of Intake 1") == "" and not tab.is_checked("Shim of Intake 4 is worn")
+  expect tab.texts(css(".spare .disc")) == ["2.30", "2.50", "2.65", "2.80", "2.85", "2.90"]
+}
+
+test "the gaps aren't cleared while it's in doubt which shim a valve has" {
+  tab = open_tab("/")
+  tab.click("Step 3 is done")
+  pick(tab, "Clear the gaps, keep the shims")
+  expect tab.value("Gap of Intake 1") == "0.17" and tab.is_checked("Step 3 is done")
+  expect tab.is_visible("No gaps were cleared. The ticked steps leave Exhaust 1 without a shim.")
+}
