@@ -189,6 +189,8 @@ pub fn Sheet.gap_afterward(self, place: Place, new_shim: Thickness?) -> Text {
 
 // At the next service the shims are still known, and the gaps have to be measured anew.
 pub fn Sheet.clear_gaps(edit self) {
+  // Until the work is recorded, only these say which shims are in the engine.
+  proved require @ticked.is_empty() and @rechecks.size == 0
   claim identical(self, Sheet { ..old self, readings: @readings, ticked: [], rechecks: @rechecks })
   claim @rechecks.size == 0
   claim every place: Place {
