@@ -156,6 +156,8 @@
   "site/src/words.Say.sheet_menu: Sheet": "Blatt",
   "site/src/words.Say.new_sheet: Start a new sheet": "Neues Blatt beginnen",
   "site/src/words.Say.clear_gaps: Clear the gaps, keep the shims": "Spiel löschen, Shims behalten",
+  "site/src/words.Say.recorded_first: The ticked steps were recorded first, so the grid has their shims.": "Die abgehakten Schritte wurden zuerst übernommen. Ihre Shims stehen jetzt bei den Messwerten.",
+  "site/src/words.Say.not_cleared: No gaps were cleared.": "Das Spiel wurde nicht gelöscht.",
   "site/src/words.Say.show_example: Show the example": "Beispiel zeigen",
   "site/src/words.Say.save_file: Save as a file": "Als Datei speichern",
   "site/src/words.Say.open_file: Open a file": "Datei öffnen",

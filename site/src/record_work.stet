@@ -47,7 +47,7 @@ view StaleGaps(places: [Place]) {
   </p>
 }
 
-fn explain(obstacle: Obstacle) -> Text {
+pub fn explain(obstacle: Obstacle) -> Text {
   match obstacle {
     :stale_ticks => say(:obstacle_stale)
     :stale_gaps => say(:obstacle_stale_gaps)

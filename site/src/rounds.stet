@@ -144,6 +144,23 @@ pub fn next_round(sheet: Sheet) -> Sheet {
   next
 }
 
+// The next service starts from the shims that the last one put in.
+pub fn next_service(sheet: Sheet) -> Sheet {
+  claim if succeeds {
+    every tick in sheet.ticked {
+      if tick.put_in is some(thickness) { has_sound_shim(result.reading(tick.place), thickness) }
+    }
+  }
+
+  claim if succeeds {
+    every place: Place { result.reading(place).gap == "" }
+  }
+
+  var next = next_round(sheet)
+  next.clear_gaps()
+  next
+}
+
 fn check_ticks(sheet: Sheet, steps: [Instruction], done: [Instruction]) {
   claim succeeds == is_recordable(sheet, steps, done)
 

@@ -191,13 +191,10 @@ pub fn Sheet.gap_afterward(self, place: Place, new_shim: Thickness?) -> Text {
 pub fn Sheet.clear_gaps(edit self) {
   // Until the work is recorded, only these say which shims are in the engine.
   proved require @ticked.is_empty() and @rechecks.size == 0
-  claim identical(self, Sheet { ..old self, readings: @readings, ticked: [], rechecks: @rechecks })
-  claim @rechecks.size == 0
+  claim identical(self, Sheet { ..old self, readings: @readings })
   claim every place: Place {
     @reading(place) == Reading { ..(old self).reading(place), gap: "" }
   }
 
   for _, edit reading in @readings { reading.gap = "" }
-  @ticked = []
-  @rechecks = Map()
 }

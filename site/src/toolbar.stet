@@ -9,6 +9,8 @@ import widgets/menus { Menu, MenuItem }
 import widgets/shortcuts
 import widgets/toasts
 import ./example { example_engine, example_sheet }
+import ./record_work { explain }
+import ./rounds { next_service }
 import ./saves { read_sheet }
 import ./sheets { Sheet }
 import ./state
@@ -47,6 +49,16 @@ action start_with(sheet: Sheet) {
     state.replace_sheet(sheet)
     Window.focus("engine-name")
   }
+}
+
+fn clear_gaps() {
+  next = next_service(state.sheet) catch obstacle {
+    toasts.show("{say(:not_cleared)} {explain(obstacle)}", kind: :error)
+    return
+  }
+
+  if not state.sheet.ticked.is_empty() { toasts.show(say(:recorded_first), kind: :success) }
+  state.replace_sheet(next)
 }
 
 fn save_file() {
@@ -97,7 +109,7 @@ pub view Toolbar() {
     <Menu class="ghost">
       view label() { {say(:sheet_menu)}<Icon name={icons.chevron_down}/> }
       <MenuItem on.click={save_file()}>{say(:save_file)}</MenuItem>
-      <MenuItem on.click={state.change(sheet => sheet.clear_gaps())}>{say(:clear_gaps)}</MenuItem>
+      <MenuItem on.click={clear_gaps()}>{say(:clear_gaps)}</MenuItem>
       <MenuItem on.click={start_with(Sheet.blank())}>{say(:new_sheet)}</MenuItem>
       <MenuItem on.click={start_with(example_sheet())}>{say(:show_example)}</MenuItem>
     </Menu>

@@ -113,6 +113,7 @@ test "at the next service, the grid has the shims that were put in at the last o
   expect (tab.value("Gap of Exhaust 5"), tab.value("Shim of Exhaust 5")) == ("", "2.65")
   expect tab.value("Gap of Intake 1") == "" and not tab.is_checked("Shim of Intake 4 is worn")
   expect tab.texts(css(".spare .disc")) == ["2.30", "2.50", "2.65", "2.80", "2.85", "2.90"]
+  expect tab.is_visible("The ticked steps were recorded first, so the grid has their shims.")
 }
 
 test "the gaps aren't cleared while it's in doubt which shim a valve has" {

@@ -152,6 +152,8 @@ pub table Say                                 | text: Literal? {
   sheet_menu                                  | `Sheet`
   new_sheet                                   | `Start a new sheet`
   clear_gaps                                  | `Clear the gaps, keep the shims`
+  recorded_first | `The ticked steps were recorded first, so the grid has their shims.`
+  not_cleared | `No gaps were cleared.`
   show_example                                | `Show the example`
   save_file                                   | `Save as a file`
   open_file                                   | `Open a file`
