@@ -14,3 +14,7 @@ test "one slip refuses the whole list" {
   word = each("255", "2,5,5", "2.55,2.60", "0x2,5", "100x2,5", "2,5x3", "abc")
   expect read_spares("2,4 {word}") fails UnreadableSpare { word: _ }
 }
+
+test "a unit doesn't split an entry so that it reads as other shims" {
+  expect read_spares(each("2.5mm,3mm", "2.5mm ,3mm", "4 mm x 3")) fails UnreadableSpare { word: _ }
+}
