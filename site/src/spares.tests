@@ -18,3 +18,34 @@ test "one slip refuses the whole list" {
 test "a unit doesn't split an entry so that it reads as other shims" {
   expect read_spares(each("2.5mm,3mm", "2.5mm ,3mm", "4 mm x 3")) fails UnreadableSpare { word: _ }
 }
+
+type Count = Int where 1 <= it <= 3
+type CountPlace = nowhere | before | after
+
+// Half of the sizes are whole millimeters, which look like counts and like decimals.
+type HalfMillimeters = Int where 2 <= it <= 9
+data Entry { count: Count, count_place: CountPlace, size: HalfMillimeters }
+
+test "a list with units is read as it was meant, or refused" (first: Entry, second: Entry) {
+  (mark, space) = (each(".", ","), each("", " "))
+  var written = List<Text>(), meant = List<Int>()
+  for entry in [first, second] {
+    size = "{entry.size / 2}{if entry.size % 2 == 0 { "" } else { "{mark}5" }}{space}mm"
+    written.push(match entry.count_place {
+      :nowhere => size
+      :before => "{entry.count}{space}x{space}{size}"
+      :after => "{size}{space}x{space}{entry.count}"
+    })
+
+    meant.grow_by(if entry.count_place == :nowhere { 1 } else { entry.count }, entry.size * 500)
+  }
+
+  for separator in [" ", ";", ", ", " , ", ",", " ,"] {
+    found = thicknesses(written.join(separator)) catch _ {
+      expect separator.ends_with(",") or first.count_place == :after or second.count_place == :after
+      continue
+    }
+
+    expect found == meant
+  }
+}
