@@ -10,7 +10,9 @@ import ./saves { read_sheet }
 import ./sheets { Reading, Sheet }
 import ./words { valve_name }
 
-live saved = storage.slot("sheet", example_sheet(), from_text: read_sheet, on.outside_change: @history.clear())
+live saved =
+  storage.slot("sheet", example_sheet(), from_text: read_sheet, on.outside_change: @history.clear())
+
 var history = undo.History<Sheet>.new(max_steps: 200)
 
 pub live sheet = @saved.value

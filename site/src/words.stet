@@ -134,14 +134,14 @@ pub table Say                                 | text: Literal? {
   measured_gap                                | `Measured`
   verdict                                     | `Result`
   gap_afterward(valve: Text)                  | `Gap of {valve} afterward`
-  stale_gaps(valves: Text) | `The plan has changed since you measured {valves} again, so the table no longer shows what you found. To keep it, undo the change and press “Record the work” first.`
-  forget_gaps | `Forget those gaps`
+  stale_gaps(valves: Text)                    | `The plan has changed since you measured {valves} again, so the table no longer shows what you found. To keep it, undo the change and press “Record the work” first.`
+  forget_gaps                                 | `Forget those gaps`
   tick_all                                    | `Tick all`
   record_work                                 | `Record the work`
   record_hint                                 | `This takes the ticked steps and the new gaps into the grid and the spares, for another round or the next service.`
   recorded                                    | `The grid now shows the engine as it is.`
   obstacle_stale                              | `Some ticks are from an earlier plan. See the note in the swap order.`
-  obstacle_stale_gaps | `Some new gaps were measured under an earlier plan. See the note below the table.`
+  obstacle_stale_gaps                         | `Some new gaps were measured under an earlier plan. See the note below the table.`
   obstacle_order(step: Int)                   | `Step {step} is ticked, but a step that it needs isn’t.`
   obstacle_empty(valve: Text)                 | `The ticked steps leave {valve} without a shim.`
   obstacle_not_ticked(step: Int)              | `Step {step} isn’t ticked, but its valve has been measured again.`
@@ -152,8 +152,8 @@ pub table Say                                 | text: Literal? {
   sheet_menu                                  | `Sheet`
   new_sheet                                   | `Start a new sheet`
   clear_gaps                                  | `Clear the gaps, keep the shims`
-  recorded_first | `The ticked steps were recorded first, so the grid has their shims.`
-  not_cleared | `No gaps were cleared.`
+  recorded_first                              | `The ticked steps were recorded first, so the grid has their shims.`
+  not_cleared                                 | `No gaps were cleared.`
   show_example                                | `Show the example`
   save_file                                   | `Save as a file`
   open_file                                   | `Open a file`
