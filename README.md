@@ -15,6 +15,13 @@ It's written in Stet, whose pages are experimental, and has been tried only in C
     stet prove          # proves the claims
     stet release        # writes site/dist, for any static host. index.de.html is the German page
 
+## Questions for the owner
+
+1. **May the plan leave a valve empty to save a purchase, or even one move?** Today it does. A valve that gets no size gives up its sound shim whenever that ranks better, and the engine can't then be turned or measured until a shim is found. The page warns of it, and puts those steps last. The alternative is to rank empty valves before moves, or before purchases too, which departs from the brief's order.
+2. **Should the sheet be able to hold an empty valve?** Today it can't, so a step that leaves one empty can't be recorded, and nor can the steps that use its shim. Untick those to record the rest. Once a shim is found, list it, forget the old tick and tick the new steps. The alternative is an "empty" mark on a valve, which the planner and the steps would have to know.
+3. **Which gap counts if a valve that stays is measured again, and its entries in the grid are changed afterward?** Today the one under "Measure again" stays on show and is recorded, even beside another shim, since the change may only have mended a slip. The alternative is to set it aside, as with a gap from an earlier plan.
+4. **Should a crashed browser keep the last minute's entries?** Today it may lose them. Keeping them means moving saved sheets to another area of the browser's storage.
+
 ## The rules that it keeps
 
 - Each physical shim goes to at most one valve.
@@ -29,10 +36,13 @@ Where the brief is silent, it does this:
 - Among equal plans, it prefers gaps near the middle of their range.
 - A valve that gets no size keeps its old shim, unless that's worn or another valve needs it. The page says when one is left empty.
 - A valve whose gap, shim or range is missing or unreadable is left out of the plan, with its shim, and is listed. One that's in range needs no shim typed, and stays as it is.
-- A gap of zero is planned as typed, with a warning, since the valve may be held open.
+- A gap of zero is planned as typed, with a warning unless the range starts at zero, since the valve may be held open.
 - All intakes share one range, and all exhausts another. Any number of a size that's for sale can be bought.
 - An entry counts once Enter is pressed or its field is left, and also when the page is printed, hidden, reloaded or closed. A list of spares counts only once it's added, and stays in its field after a reload.
-- Recording the work gives each ticked valve its new shim, and only a gap that was measured with that shim. Sound shims that came out and weren't put in again become spares. It's refused if a tick is from an earlier plan or can't have happened yet, if the ticks leave a valve empty, or if a valve was measured with a new shim whose step isn't ticked.
+- A tick is for one valve, the shims that come out and go in, where the new one is from, and whether the old one is discarded. If the plan changes any of these, the page points the tick out as one from an earlier plan. It does the same for a gap that was measured again, once its valve is to get another shim or is no longer in the head. Either can then be forgotten.
+- Recording the work gives each ticked valve its new shim, and only a gap that was measured with that shim. Sound shims that came out and weren't put in again become spares. It's refused if a tick or a new gap is from an earlier plan, if a tick can't have happened yet, if the ticks leave a valve empty, or if a valve was measured with a new shim whose step isn't ticked.
+- Clearing the gaps records the work first, and is refused whenever that is.
+- In a list of spares, a count goes before its thickness, and no thickness may begin with a comma.
 - It takes up to 12 cylinders of 6 valves, gaps up to 2 mm, and shims from 0.1 to 30 mm.
 
 ## What's checked, proved and tested
@@ -51,23 +61,24 @@ Where the brief is silent, it does this:
 - The span of thicknesses that's worked out for a valve is exactly those that fit it (`jobs.stet`).
 - A valve's advice has the planned thickness, the gap that it gives, and where that shim really is. The list of shortages has just the valves that get no size, and says rightly whether each is left empty, and whether a shim on hand would fit (`outcomes.stet`).
 - The shopping list has one line for each size that the plan buys, with just the valves that get it. A line's span of thicknesses is exactly those that fit all of its valves (`outcomes.stet`).
-- The numbered steps do all of the plan, and nothing twice. Each names the right valve, the shim that comes out and where it goes, and the shim that goes in and where it's from. None puts a shim into a full valve, or one that's still in another. A bought shim is asked for only in a run that waits for the shopping, and no two steps share a tick (`order.stet`, `instructions.stet`).
-- Recording the work is refused in just the cases above. Otherwise each ticked valve has its new shim, and the gap that was measured with it or none. Every other valve keeps its shim and its mark. It keeps its gap too, unless it was to keep its shim and was measured again. The spares gain just the sound shims that came out, and lose just those that went in without being bought (`rounds.stet`).
+- The numbered steps do all of the plan, and nothing twice. Each names the right valve, the shim that comes out and where it goes, and the shim that goes in and where it's from. None puts a shim into a full valve, or one that's still in another. A bought shim is asked for only in a run that waits for the shopping, and no two steps share a tick. Steps of different plans share one only if they're alike in all that a tick is for (`order.stet`, `instructions.stet`).
+- Recording the work is refused in just the cases above. Otherwise each ticked valve has its new shim, and the gap that was measured with it or none. Every other valve keeps its shim and its mark. It keeps its gap too, unless it was to keep its shim and was measured again. The spares gain just the sound shims that came out, and lose just those that went in without being bought. Every gap that was measured again ends up in the grid (`rounds.stet`).
+- Clearing the gaps leaves none, and each ticked valve has its new shim. No code can call it while a tick or a new gap is unrecorded (`rounds.stet`, `sheets.stet`).
 
 **Where the proofs stop.** They begin at the numbers that are read from the sheet's text, and end at the values that the views are given. Of reading, it's proved only that a thickness reads back as it was recorded, and that a blank is no number. They're about calls that return, and don't rule out a panic.
 
 **Only tested.**
 
-- That the search always passes its checks. It's also compared with trying every assignment on small engines.
-- The choice among equal plans, how the steps are split into runs and ordered, and which reason is given when recording is refused.
+- That the search always passes its checks, on heads of up to 72 valves. It's also compared with trying every assignment on small engines.
+- The choice among equal plans, how the steps are split into runs and ordered, which reason is given when recording is refused, and which valves its notes name.
 - Reading and writing millimeters, on every length up to 30 mm, and reading a list of spares.
 - That each field and box changes its own part of the sheet, and all that the page draws and prints. `printout.tests` follows the English page's own words with real shims, on generated engines. The German steps are read back for the example.
-- Saving, undo and files, and printing or leaving the page in the middle of an entry.
+- Saving, undo and files, reading ticks that an earlier version saved, and printing or leaving the page in the middle of an entry.
 
 No test sees the Print button open the browser's dialog, or how the printout is split into sheets.
 
 ## The code
 
-It's in site/src. The rules have no vars or views, and read well in this order: `lengths`, `head`, `jobs`, `costs`, `search`, `prices`, `plans`, `order`, `outcomes`, `instructions`, `sheets` and `rounds`. `state` holds the open sheet, `typing` takes in a half-finished entry, `words` has the page's text, and `app` puts the views together.
+It's in site/src. The rules have no vars or views, and read well in this order: `lengths`, `head`, `jobs`, `costs`, `search`, `prices`, `plans`, `order`, `outcomes`, `instructions`, `sheets` and `rounds`. `saves` reads a saved sheet, `state` holds the open one, `typing` takes in a half-finished entry, `words` has the page's text, and `app` puts the views together.
 
 The page uses Stet's look, data table, dialog, menus, toasts, tooltips, shortcuts, file button, icons and undo. It leaves out two parts that might have fitted. The data table's `grid` is a list of rows, while the entries here have to be laid out like the head. And `zoomable` isn't needed for the map, which is readable as it is and has to print whole.
