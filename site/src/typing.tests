@@ -72,3 +72,14 @@ test "looking at another tab doesn't scroll the page back to the field" {
   wait(1s)
   expect tab.bounding_box(css("#plan")).y == before
 }
+
+test "a click that leaves the example's new name isn't lost" {
+  tab = open_tab("/")
+  tab.resize(1280, 900)
+  tab.type("Name", "Giulia")
+  tab.hover("Shim of Exhaust 3 is worn")
+  tab.pointer_down()
+  wait(100ms)
+  tab.pointer_up()
+  expect tab.is_checked("Shim of Exhaust 3 is worn") and tab.count(css(".welcome")) == 0
+}
