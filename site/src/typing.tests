@@ -83,3 +83,26 @@ test "a click that leaves the example's new name isn't lost" {
   tab.pointer_up()
   expect tab.is_checked("Shim of Exhaust 3 is worn") and tab.count(css(".welcome")) == 0
 }
+
+// A field is left as the pointer's button goes down, so whatever moves then dodges the click.
+test "leaving a field doesn't move the entries, at any width and in either language" {
+  set_time_limit(3m)
+  tab = open_tab(each("/?lang=en", "/?lang=de"))
+  tab.resize(each(360, 600, 768, 1024, 1280), 6000)
+  entries = [
+    ("#field-gap-1-intake-1", ""),
+    ("#field-shim-2-exhaust-1", "x"),
+    ("#field-gap-6-exhaust-1", "0.27"),
+    (".side:last-child .range input:last-child", "0.1"),
+    (".side:last-child .range input:last-child", ""),
+    (".series label:first-child input", ""),
+    ("#engine-name", "Giulia"),
+    ("#engine-name", "2800 DOHC, 1972"),
+  ]
+  for (field, text) in entries {
+    tab.type(css(field), text)
+    before = tab.bounding_boxes(css(".engine, .valve, .spares")).map(box => box.y)
+    tab.press("tab")
+    expect tab.bounding_boxes(css(".engine, .valve, .spares")).map(box => box.y) == before
+  }
+}
