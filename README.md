@@ -73,6 +73,7 @@ Where the brief is silent, it does this:
 - The choice among equal plans, how the steps are split into runs and ordered, which reason is given when recording is refused, and which valves its notes name.
 - Reading and writing millimeters, on every length up to 30 mm, and reading a list of spares.
 - That each field and box changes its own part of the sheet, and all that the page draws and prints. `printout.tests` follows the English page's own words with real shims, on generated engines. The German steps are read back for the example.
+- That leaving a field doesn't move the engine's fields, the grid or the spares from under a click. The sizes for sale and the plan below them can still move.
 - Saving, undo and files, reading ticks that an earlier version saved, and printing or leaving the page in the middle of an entry.
 
 No test sees the Print button open the browser's dialog, or how the printout is split into sheets.

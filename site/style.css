@@ -23,7 +23,7 @@
 [data-verdict="in_range"] { --verdict: var(--success) }
 [data-verdict="no_range"] { --verdict: var(--muted-foreground) }
 
-html { scroll-padding-top: 5rem }
+html { scroll-padding-top: 6.5rem }
 html, body { background: var(--paper) }
 body { font-variant-numeric: tabular-nums }
 

@@ -3,7 +3,7 @@
 .banks { margin-top: 2.1rem; white-space: nowrap }
 
 .side { display: grid; grid-template-columns: auto 9.5rem; gap: 0 0.6rem }
-.side small { grid-column: 1 / -1; min-height: 1.4em }
+.side small { grid-column: 1 / -1; min-height: 1lh }
 
 .range { display: grid; grid-template-columns: 1fr auto 1fr; align-items: center; gap: 0.375rem 0.3rem }
 .range span { grid-column: 1 / -1; font-weight: 500 }

@@ -5,6 +5,11 @@ import ./lengths { read_gap }
 import ./state
 import ./words { say, side_name }
 
+// The welcome follows the name as it's typed. If it went once the field was left, the page would
+// jump under the click that left it.
+var typed_name: Text? = none
+pub live shown_name = @typed_name else state.sheet.engine
+
 pub view EngineForm() {
   live layout = state.sheet.layout
 
@@ -14,8 +19,13 @@ pub view EngineForm() {
       <input
         id="engine-name"
         autocomplete="off"
-        value={state.sheet.engine}
-        on.change={state.change(sheet => sheet.engine = value.trim())}
+        value={@shown_name}
+        on.input={@typed_name = value}
+        on.change={
+          state.change(sheet => sheet.engine = value.trim())
+          @typed_name = none
+        }
+        on.blur={@typed_name = none}
       />
     </label>
     <label>

@@ -9,6 +9,16 @@
   white-space: nowrap;
 }
 
+/* The bar's height doesn't depend on the totals, so that nothing moves under the pointer. */
+@media screen and (width < 78rem) {
+  .totals { flex-basis: 100%; order: 1 }
+}
+
+@media screen and (width < 44rem) {
+  .totals { align-content: start; min-height: calc(2lh + 0.9rem) }
+}
+
 @media (width < 30rem) {
-  .totals span { padding-inline: 0.45rem; font-size: 0.78rem }
+  .totals { font-size: 0.78rem }
+  .totals span { padding-inline: 0.45rem }
 }

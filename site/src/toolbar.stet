@@ -8,6 +8,7 @@ import widgets/dialog
 import widgets/menus { Menu, MenuItem }
 import widgets/shortcuts
 import widgets/toasts
+import ./engine_form
 import ./example { example_engine, example_sheet }
 import ./record_work { explain }
 import ./rounds { next_service }
@@ -134,7 +135,7 @@ pub view Welcome() {
   if state.is_save_unreadable {
     <p class="note" data-source="none" role="alert">{say(:unreadable_save)}</p>
   }
-  if state.sheet.engine == example_engine {
+  if engine_form.shown_name.trim() == example_engine {
     <aside class="welcome screen-only">
       <p><b>{say(:welcome)}</b>" {say(:welcome_detail)}"</p>
       <button on.click={start_with(Sheet.blank())}>{say(:start_own)}</button>
