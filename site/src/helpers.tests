@@ -57,3 +57,22 @@ pub fn SmallJob.sheet(self) -> Sheet {
 
   sheet
 }
+
+// Each valve is given as "gap/shim", a cylinder's intake and then its exhaust. There are no spares,
+// and 2.45 can't be bought.
+pub fn sheet_of(valves: [Str]) -> Sheet {
+  var sheet = Sheet {
+    engine: "Giulia",
+    layout: Layout { cylinders: valves.size / 2 },
+    intake: Limits { min: "0.15", max: "0.20" },
+    exhaust: Limits { min: "0.25", max: "0.30" },
+    supplier: Supplier { thinnest: "2.30", thickest: "3.30", sold_out: [2450] },
+  }
+
+  for index, place in sheet.layout.places() {
+    (gap, shim) = valves[index].cut('/')
+    sheet.readings[place] = Reading { gap, shim: shim else "" }
+  }
+
+  sheet
+}

@@ -1,5 +1,14 @@
 // Steps and questions that the page's tests share.
-import test_tabs { BrowserTab, css }
+import json
+import test_tabs { BrowserTab, css, open_blank_tab }
+import ./sheets { Sheet }
+
+pub fn open_sheet(sheet: Sheet) -> BrowserTab {
+  tab = open_blank_tab()
+  tab.store(:local, "sheet", json.encode(sheet))
+  tab.visit("/")
+  tab
+}
 
 pub fn enter(tab: BrowserTab, field: Str, text: Str) {
   tab.type(field, text)
