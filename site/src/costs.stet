@@ -3,11 +3,13 @@ import ./head { max_valves }
 import ./jobs { Choice, Job, is_workable }
 import ./lengths { max_gap }
 
-// Plans are ranked by these counts, in this order. A move is a shim that's put into a valve.
-pub data Tally { unsolved: Int, purchases: Int, moves: Int }
+// Plans are ranked by these counts, in this order. `left_empty` counts the valves that end up with
+// no shim, and a move is a shim that's put into a valve.
+pub data Tally { unsolved: Int, purchases: Int, left_empty: Int, moves: Int }
 
 pub fn Tally.is_no_worse_than(self, other: Tally) -> Bool {
-  (@unsolved, @purchases, @moves) <= (other.unsolved, other.purchases, other.moves)
+  (@unsolved, @purchases, @left_empty, @moves)
+    <= (other.unsolved, other.purchases, other.left_empty, other.moves)
 }
 
 pub fn is_move(valve: Int, choice: Choice) -> Bool {
@@ -21,6 +23,7 @@ pub fn is_move(valve: Int, choice: Choice) -> Bool {
 pub fn tally(choices: [Choice]) -> Tally {
   claim result.unsolved == choices.count(choice => choice is :no_size(_))
   claim result.purchases == choices.count(choice => choice is :buy(_))
+  claim result.left_empty == choices.count(choice => choice is :no_size(false))
   claim result.moves == moves_in(choices, choices.size)
 
   var moves = 0
@@ -31,6 +34,7 @@ pub fn tally(choices: [Choice]) -> Tally {
   Tally {
     unsolved: choices.count(choice => choice is :no_size(_)),
     purchases: choices.count(choice => choice is :buy(_)),
+    left_empty: choices.count(choice => choice is :no_size(false)),
     moves,
   }
 }

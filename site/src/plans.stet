@@ -53,6 +53,16 @@ pub proof fn no_gap_is_out_of_range(plan: Plan, valve: Size) {
   }
 }
 
+// Whatever leaves fewer valves without a shim serves fewer or buys more. Moves are never the reason.
+pub proof fn no_valve_is_emptied_to_save_moves(plan: Plan, other: List<Choice>) {
+  require is_workable(plan.job, other)
+  require other.count(it => it is :no_size(false)) < plan.choices.count(it => it is :no_size(false))
+  claim other.count(it => it is :no_size(_)) > plan.choices.count(it => it is :no_size(_))
+    or other.count(it => it is :buy(_)) > plan.choices.count(it => it is :buy(_))
+
+  prove tally(plan.choices).is_no_worse_than(tally(other))
+}
+
 // A valve goes without only if no size for sale fits it, and each sound shim that does is put to
 // use in another. It's never a valve that was fine.
 pub proof fn no_valve_goes_without_needlessly(plan: Plan, valve: Size) {

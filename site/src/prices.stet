@@ -6,7 +6,8 @@
 import ./costs { cheaper_is_no_worse, cost, tally, total_cost }
 import ./jobs { Choice, Job, held_shim, holder_of, is_workable }
 
-// No workable choices leave fewer valves unsolved, or then buy fewer shims, or then move fewer.
+// No workable choices leave fewer valves unsolved, or then buy fewer shims, or then leave fewer
+// valves empty, or then move fewer shims.
 pub spec fn is_best(job: Job, choices: [Choice]) -> Bool {
   every other: List<Choice> {
     if is_workable(job, other) { tally(choices).is_no_worse_than(tally(other)) }

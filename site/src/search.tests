@@ -39,20 +39,21 @@ test "a job with no valves has no choices" {
 }
 
 // Tries every way to serve the valves from `valve` on, and returns the least counts of unsolved
-// valves, purchases and moves. It shares no rule with the planner.
-fn best_by_trial(job: Job, valve: Size, taken: List<Int>) -> (Int, Int, Int) {
-  current = job.valves.get(valve) else return (0, 0, 0)
+// valves, purchases, empty valves and moves. It shares no rule with the planner.
+fn best_by_trial(job: Job, valve: Size, taken: List<Int>) -> (Int, Int, Int, Int) {
+  current = job.valves.get(valve) else return (0, 0, 0, 0)
   space = current.gap + current.shim.thickness
-  (unsolved, purchases, moves) = best_by_trial(job, valve + 1, taken)
-  var best = (unsolved + 1, purchases, moves)
+  (unsolved, purchases, left_empty, moves) = best_by_trial(job, valve + 1, taken)
+  var best = (unsolved + 1, purchases, left_empty + 1, moves)
   if job.sizes.any(size => 150 <= space - size <= 200) {
-    best = (unsolved, purchases + 1, moves + 1)
+    best = (unsolved, purchases + 1, left_empty, moves + 1)
   }
 
   for number, shim in job.valves.map(it => it.shim) + job.spares {
-    if shim.is_worn or taken.has(number) or not (150 <= space - shim.thickness <= 200) { continue }
+    fits = 150 <= space - shim.thickness <= 200
+    if shim.is_worn or taken.has(number) or not (fits or number == valve) { continue }
     rest = best_by_trial(job, valve + 1, taken + [number])
-    with_shim = (rest.0, rest.1, rest.2 + if number == valve { 0 } else { 1 })
+    with_shim = (rest.0 + Int(not fits), rest.1, rest.2, rest.3 + Int(number != valve))
     if with_shim < best { best = with_shim }
   }
 
@@ -62,9 +63,9 @@ fn best_by_trial(job: Job, valve: Size, taken: List<Int>) -> (Int, Int, Int) {
 test "the search does as well as trying everything" (small: SmallJob) {
   job = small.job(6)
   choices = cheapest_choices(job)
-  (unsolved, purchases, moves) = best_by_trial(job, 0, [])
+  (unsolved, purchases, left_empty, moves) = best_by_trial(job, 0, [])
   expect job.is_workable(choices)
-  expect tally(choices) == Tally { unsolved, purchases, moves }
+  expect tally(choices) == Tally { unsolved, purchases, left_empty, moves }
 }
 
 test "a valve that was fine is never left without a size" (small: SmallJob) {
@@ -80,5 +81,6 @@ test "one purchase is saved even if every valve of the largest head has to move"
   var valves: List<(Gap, Shim)> = List.filled_by(72, index => (200, sound(2000 + 50 * index)))
   valves[0].0 = 210
   job = job_of(valves, spares: [sound(2000 + 50 * 72)], sizes: [2030])
-  expect tally(cheapest_choices(job)) == Tally { unsolved: 0, purchases: 0, moves: 72 }
+  expect tally(cheapest_choices(job))
+    == Tally { unsolved: 0, purchases: 0, left_empty: 0, moves: 72 }
 }
