@@ -17,10 +17,9 @@ It's written in Stet, whose pages are experimental, and has been tried only in C
 
 ## Questions for the owner
 
-1. **May the plan leave a valve empty to save a purchase, or even one move?** Today it does. A valve that gets no size gives up its sound shim whenever that ranks better, and the engine can't then be turned or measured until a shim is found. The page warns of it, and puts those steps last. The alternative is to rank empty valves before moves, or before purchases too, which departs from the brief's order.
-2. **Should the sheet be able to hold an empty valve?** Today it can't, so a step that leaves one empty can't be recorded, and nor can the steps that use its shim. Untick those to record the rest. Once a shim is found, list it, forget the old tick and tick the new steps. The alternative is an "empty" mark on a valve, which the planner and the steps would have to know.
-3. **Which gap counts if a valve that stays is measured again, and its entries in the grid are changed afterward?** Today the one under "Measure again" stays on show and is recorded, even beside another shim, since the change may only have mended a slip. The alternative is to set it aside, as with a gap from an earlier plan.
-4. **Should a crashed browser keep the last minute's entries?** Today it may lose them. Keeping them means moving saved sheets to another area of the browser's storage.
+1. **Should the sheet be able to hold an empty valve?** Today it can't, so a step that leaves one empty can't be recorded, and nor can the steps that use its shim. Untick those to record the rest. Once a shim is found, list it, forget the old tick and tick the new steps. The alternative is an "empty" mark on a valve, which the planner and the steps would have to know.
+2. **Which gap counts if a valve that stays is measured again, and its entries in the grid are changed afterward?** Today the one under "Measure again" stays on show and is recorded, even beside another shim, since the change may only have mended a slip. The alternative is to set it aside, as with a gap from an earlier plan.
+3. **Should a crashed browser keep the last minute's entries?** Today it may lose them. Keeping them means moving saved sheets to another area of the browser's storage.
 
 ## The rules that it keeps
 
@@ -29,7 +28,7 @@ It's written in Stet, whose pages are experimental, and has been tried only in C
 - Lengths are whole micrometers. An entry with a fourth decimal is refused, and never rounded.
 - A worn shim is never reused, even in the valve that it's in.
 - A valve with no available size is named, with the thicknesses that would fit it.
-- The plan serves as many valves as can be served. Then it buys the fewest shims, and then it makes the fewest moves. A move is one shim put into a valve.
+- The plan serves as many valves as can be served. Then it buys the fewest shims, then it leaves the fewest valves without a shim, and then it makes the fewest moves. A move is one shim put into a valve. So a valve may be left empty to save a purchase, but never to save moves.
 
 Where the brief is silent, it does this:
 
@@ -50,7 +49,7 @@ Where the brief is silent, it does this:
 **Checked on every call.** The search for a plan isn't proved. Its answer goes through two checks, and if one failed, the page would panic rather than show that plan. It's proved that a plan which passes them:
 
 - uses no shim twice, keeps no worn shim in the engine, buys only sizes that are for sale, and puts every proposed gap in range (`plans.stet`);
-- can't be beaten by any other that keeps those rules, on valves served, then purchases, then moves (`prices.stet`);
+- can't be beaten by any other that keeps those rules, on valves served, then purchases, then valves left empty, then moves, so it empties no valve to save moves (`prices.stet`, `plans.stet`);
 - leaves a valve with no size only if nothing for sale fits it and each sound shim that does goes to another valve, and never one that was fine (`plans.stet`);
 - leaves a valve empty only if its shim is worn or goes to another valve (`prices.stet`).
 

@@ -83,7 +83,7 @@
   "site/src/words.Say.no_series: These don’t make a series of 1 to {most} sizes, so the plan buys nothing.": "Das ergibt keine Reihe von 1 bis {most} Stärken. Der Plan kauft deshalb nichts.",
   "site/src/words.Say.sold_out: {thickness} is sold out": "{thickness} ist vergriffen",
   "site/src/words.Say.plan: Plan": "Plan",
-  "site/src/words.Say.plan_hint: The fewest purchases, and then the fewest moves.": "Möglichst wenig kaufen, dann möglichst wenig wechseln.",
+  "site/src/words.Say.plan_hint: The fewest purchases, then the fewest empty valves, and then the fewest moves.": "Möglichst wenig kaufen, dann möglichst wenige Stößel leer lassen, dann möglichst wenig wechseln.",
   "site/src/words.Say.faulty: {count} to fix": "{count} zu richten",
   "site/src/words.Say.purchases: {count} to buy": "{count} zu kaufen",
   "site/src/words.Say.moves: {count, plural, one {# move} other {# moves}}": "{count, plural, one {# Wechsel} other {# Wechsel}}",

@@ -49,23 +49,30 @@ spec fn moves_in(choices: [Choice], count: Int) -> Int {
   moves_in(choices, count - 1) + if is_move(count - 1, choices[count - 1]) { 1 } else { 0 }
 }
 
-// The ranking as one number, for the search. Each cost is more than all the lesser ones can add up
-// to on the largest head, so no saving further down the ranking can outweigh it.
-const unsolved_cost = 810_000_000
-const purchase_cost = 11_000_000
+// The ranking as one number. Each cost is more than all the lesser ones can add up to on the
+// largest head, so no saving further down the ranking can outweigh it.
+const unsolved_cost = 60_000_000_000
+const purchase_cost = 810_000_000
+const empty_cost = 11_000_000
 const move_cost = 150_000
 
 pub fn cost(job: Job, valve: Size, choice: Choice) -> Int {
   (if choice is :no_size(_) { unsolved_cost } else { 0 })
     + (if choice is :buy(_) { purchase_cost } else { 0 })
+    + (if choice is :no_size(false) { empty_cost } else { 0 })
     + (if is_move(valve, choice) { move_cost } else { 0 })
     + tie_break(job, valve, choice)
 }
 
+// The search has only 32 bits. Serving one more valve sets off one chain of swaps, which ends in at
+// most one purchase, so it finds the same plans if an unsolved valve costs just two purchases.
+pub fn search_cost(job: Job, valve: Size, choice: Choice) -> u32 {
+  discount = if choice is :no_size(_) { unsolved_cost - 2 * purchase_cost } else { 0 }
+  u32(cost(job, valve, choice) - discount)
+}
+
 // Among equal plans, gaps near the middle of their range are best, since they can drift either way.
-// Emptying a valve that has no size counts as much as the worst gap.
 fn tie_break(job: Job, valve: Size, choice: Choice) -> Int {
-  if choice is :no_size(false) { return max_gap }
   thickness = job.thickness_of(choice) else return 0
   range = job.valves[valve].range
   (2 * job.valves[valve].gap_with(thickness) - range.min - range.max).abs()
@@ -80,12 +87,13 @@ pub spec fn total_cost(job: Job, choices: [Choice], count: Int) -> Int {
   total_cost(job, choices, count - 1) + cost(job, count - 1, choices[count - 1])
 }
 
-// A total is its three counts, each times its cost, and a little for the tie breaks.
+// A total is its four counts, each times its cost, and a little for the tie breaks.
 proof fn total_follows_counts(job: Job, choices: [Choice], count: Int) {
   require is_workable(job, choices) and 0 <= count <= choices.size
 
   spec counted = unsolved_cost * choices[..count].count(choice => choice is :no_size(_))
     + purchase_cost * choices[..count].count(choice => choice is :buy(_))
+    + empty_cost * choices[..count].count(choice => choice is :no_size(false))
     + move_cost * moves_in(choices, count)
   claim counted <= total_cost(job, choices, count) <= counted + count * max_gap
 

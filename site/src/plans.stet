@@ -53,7 +53,8 @@ pub proof fn no_gap_is_out_of_range(plan: Plan, valve: Size) {
   }
 }
 
-// Whatever leaves fewer valves without a shim serves fewer or buys more. Moves are never the reason.
+// Whatever leaves fewer valves without a shim serves fewer or buys more. Moves are never the
+// reason.
 pub proof fn no_valve_is_emptied_to_save_moves(plan: Plan, other: List<Choice>) {
   require is_workable(plan.job, other)
   require other.count(it => it is :no_size(false)) < plan.choices.count(it => it is :no_size(false))

@@ -1,7 +1,7 @@
 // Looks for the cheapest choices, as an assignment problem. Each valve is a row. Each shim on hand
 // is a column, and so is each valve's fallback, which is the best that it can do without one.
 import graph
-import ./costs { cost }
+import ./costs { search_cost }
 import ./jobs { Choice, Job, held_shim }
 
 // This is dearer than any fallback, so it's never picked.
@@ -15,7 +15,7 @@ pub fn cheapest_choices(job: Job) -> List<Choice> {
   for valve in 0..rows {
     for choice in job.options(valve) {
       cell = valve * columns + (held_shim(valve, choice) else job.shim_count() + valve)
-      choice_cost = u32(cost(job, valve, choice))
+      choice_cost = search_cost(job, valve, choice)
       if choice_cost < costs[cell] { (cells[cell], costs[cell]) = (choice, choice_cost) }
     }
   }

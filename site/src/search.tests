@@ -84,3 +84,23 @@ test "one purchase is saved even if every valve of the largest head has to move"
   expect tally(cheapest_choices(job))
     == Tally { unsolved: 0, purchases: 0, left_empty: 0, moves: 72 }
 }
+
+test "no valve is left empty, even if that takes a move for every other valve of the largest head" {
+  // The first valve needs the next one's shim, and so on up to the spare, or else that of the last
+  // valve, which has no size.
+  var valves: List<(Gap, Shim)> = List.filled_by(71, index => (200, sound(2000 + 50 * index)))
+  valves[0].0 = 210
+  valves.push((100, sound(2030)))
+  job = job_of(valves, spares: [sound(2000 + 50 * 71)])
+  expect tally(cheapest_choices(job))
+    == Tally { unsolved: 1, purchases: 0, left_empty: 0, moves: 71 }
+}
+
+test "one more valve is served, even if that takes a purchase and a move for every other" {
+  // Only the last valve can buy a size, and each of the others can take the next one's shim.
+  var valves: List<(Gap, Shim)> = List.filled_by(72, index => (200, sound(2000 + 50 * index)))
+  valves[0].0 = 210
+  job = job_of(valves, sizes: [2000 + 50 * 72])
+  expect tally(cheapest_choices(job))
+    == Tally { unsolved: 0, purchases: 1, left_empty: 0, moves: 72 }
+}

@@ -71,7 +71,7 @@ pub table Say                                 | text: Literal? {
 
   // The totals and warnings.
   plan                                        | `Plan`
-  plan_hint                                   | `The fewest purchases, and then the fewest moves.`
+  plan_hint                                   | `The fewest purchases, then the fewest empty valves, and then the fewest moves.`
   faulty(count: Int)                          | `{count} to fix`
   purchases(count: Int)                       | `{count} to buy`
   moves(count: Int)                           | `{count, plural, one {# move} other {# moves}}`
