@@ -11,12 +11,18 @@ pub fn sound(thickness: Thickness) -> Shim { Shim { thickness } }
 
 pub fn worn(thickness: Thickness) -> Shim { Shim { thickness, is_worn: true } }
 
-// Each valve is given as its gap and its shim, and has to end up from 150 to 200.
-pub fn job_of(valves: [(Gap, Shim)], spares: List<Shim> = [], sizes: List<Thickness> = []) -> Job {
+// Each valve is given as its gap and its shim, and has to end up from 150 to 200. `empty` has the
+// positions of those whose shim is out.
+pub fn job_of(
+  valves: [(Gap, Shim)],
+  spares: List<Shim> = [],
+  sizes: List<Thickness> = [],
+  empty: List<Int> = [],
+) -> Job {
   places = Layout { cylinders: 12, intakes: 3, exhausts: 3 }.places()
   placed = List.filled_by(valves.size, index => {
     (gap, shim) = valves[index]
-    Valve { place: places[index], gap, shim, range: usual_range }
+    Valve { place: places[index], gap, shim, range: usual_range, is_empty: empty.has(index) }
   })
 
   Job(placed, spares, sizes)
@@ -25,7 +31,13 @@ pub fn job_of(valves: [(Gap, Shim)], spares: List<Shim> = [], sizes: List<Thickn
 // Generated jobs use a few sizes, 30 µm apart, so that their valves compete for the same shims.
 pub type Notch = Int where 0 <= it <= 6
 pub data SmallShim { size: Notch, wear: Notch }
-pub data SmallJob { valves: List<(Notch, SmallShim)>, spares: List<SmallShim>, sizes: List<Notch> }
+
+pub data SmallJob {
+  valves: List<(Notch, SmallShim)>,
+  spares: List<SmallShim>,
+  sizes: List<Notch>,
+  empty: List<Notch>,
+}
 
 fn SmallShim.shim(self) -> Shim { Shim { thickness: 2400 + 30 * @size, is_worn: @wear == 6 } }
 
@@ -34,6 +46,7 @@ pub fn SmallJob.job(self, most_valves: Size) -> Job {
     @valves.first_items(most_valves).map(((gap, shim)) => (Gap(90 + 30 * gap), shim.shim())),
     spares: @spares.first_items(3).map(spare => spare.shim()),
     sizes: @sizes.first_items(2).map(size => Thickness(2400 + 30 * size)),
+    empty: @empty.first_items(2).map(index => Int(index)),
   )
 }
 

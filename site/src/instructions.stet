@@ -50,16 +50,21 @@ pub spec fn is_true_of(plan: Plan, index: Size, step: Instruction) -> Bool {
     and plan.choices[index] != :reuse(index)
     and plan.choices[index] != :no_size(true)
     and (if step.removal is some(removal) {
-      removal.thickness == valve.shim.thickness
+      not valve.is_empty
+        and removal.thickness == valve.shim.thickness
         and is_planned_destination(plan, index, removal.destination)
     })
     and (if step.fitting is some(fitting) { is_planned_fitting(plan, index, fitting) })
 }
 
+spec fn starts_empty(plan: Plan, place: Place) -> Bool {
+  any valve in plan.job.valves { valve.place == place and valve.is_empty }
+}
+
 // A shim comes out only once. One goes in only once, into an empty valve, and not while it's still
 // in another.
-pub spec fn can_follow(earlier: [Instruction], step: Instruction) -> Bool {
-  is_empty = empties(earlier, step.place)
+pub spec fn can_follow(plan: Plan, earlier: [Instruction], step: Instruction) -> Bool {
+  is_empty = starts_empty(plan, step.place) or empties(earlier, step.place)
   (step.removal is none) == is_empty
     and not fills(earlier, step.place)
     and (if step.fitting?.source is some(:valve(donor)) { empties(earlier, donor) })
@@ -67,13 +72,16 @@ pub spec fn can_follow(earlier: [Instruction], step: Instruction) -> Bool {
 
 // Whether a person who follows these steps, from the top, carries out just the plan.
 pub spec fn is_swap_order(plan: Plan, steps: [Instruction]) -> Bool {
-  (every at, step in steps { step.number == at + 1 and can_follow(steps[..at], step) })
+  (every at, step in steps {
+    step.number == at + 1 and can_follow(plan, steps[..at], step)
+  })
     and (every step in steps {
       any index in 0..plan.choices.size { is_true_of(plan, index, step) }
     })
     and (every index, choice in plan.choices {
       (choice == :reuse(index)
           or choice == :no_size(true)
+          or plan.job.valves[index].is_empty
           or empties(steps, plan.job.valves[index].place))
         and (choice == :reuse(index)
           or choice is :no_size(_)
@@ -91,7 +99,7 @@ pub fn runs_of(plan: Plan) -> List<Run> {
     }
   }
 
-  order = swap_order(plan.choices)
+  order = swap_order(plan.choices, plan.job.empty_valves())
   var runs = List<Run>()
   spec var steps: [Instruction] = []
   for index, step in order {
@@ -169,11 +177,13 @@ spec fn spells_out(plan: Plan, step: Step, number: Int, instruction: Instruction
 }
 
 proof fn spelled_out_is_swap_order(plan: Plan, order: [Step], steps: [Instruction]) {
+  spec empty = plan.job.empty_valves()
+
   require order.size == steps.size
   require every at in 0..order.size { spells_out(plan, order[at], at + 1, steps[at]) }
-  require every at in 0..order.size { can_do(plan.choices, order[..at], order[at]) }
+  require every at in 0..order.size { can_do(plan.choices, empty, order[..at], order[at]) }
   require every valve in 0..plan.choices.size {
-    (held_shim(valve, plan.choices[valve]) == valve or is_opened(order, valve))
+    (held_shim(valve, plan.choices[valve]) == valve or is_opened(empty, order, valve))
       and (not is_move(valve, plan.choices[valve]) or is_filled(order, valve))
   }
 

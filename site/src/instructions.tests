@@ -3,7 +3,9 @@ import ./helpers { SmallJob }
 test "each run is what its heading says, and leaves no valve empty without warning" (
   small: SmallJob,
 ) {
-  runs = runs_of(Plan(small.job(16)))
+  job = small.job(16)
+  empty = job.valves.filter(valve => valve.is_empty).map(valve => valve.place)
+  runs = runs_of(Plan(job))
   for run in runs {
     first = run.instructions[0]
     expect match run.reason {
@@ -18,7 +20,7 @@ test "each run is what its heading says, and leaves no valve empty without warni
       expect run.instructions[at].fitting?.source == :valve(run.instructions[at - 1].place)
     }
 
-    emptied = run.instructions.count(step => step.removal is not none)
+    emptied = run.instructions.count(step => step.removal is not none or empty.has(step.place))
     filled = run.instructions.count(step => step.fitting is not none)
     expect emptied - filled == if run.reason == :leaves_empty { 1 } else { 0 }
   }

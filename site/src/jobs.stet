@@ -6,8 +6,8 @@ import ./lengths { Gap, Range, Thickness }
 pub data Shim { thickness: Thickness, is_worn: Bool = false }
 pub Shim is Json
 
-// `gap` was measured with `shim` in place.
-pub data Valve { place: Place, gap: Gap, shim: Shim, range: Range }
+// `gap` was measured with `shim` in place. If the valve is empty, that shim has since come out.
+pub data Valve { place: Place, gap: Gap, shim: Shim, range: Range, is_empty: Bool = false }
 
 // A thicker shim takes up just that much more of the gap.
 pub fn Valve.gap_with(self, thickness: Thickness) -> Int { @gap + @shim.thickness - thickness }
@@ -50,6 +50,24 @@ pub fn Job.shim(self, number: Size) -> Shim {
   if number < @valves.size { @valves[number].shim } else { @spares[number - @valves.size] }
 }
 
+// The shim that's gone from an empty valve keeps its number, but no valve can have it.
+pub fn Job.is_usable(self, number: Size) -> Bool {
+  not @shim(number).is_worn and not (number < @valves.size and @valves[number].is_empty)
+}
+
+pub fn Job.empty_valves(self) -> List<Int> {
+  claim every valve: Int {
+    result.has(valve) == (0 <= valve < @valves.size and @valves[valve].is_empty)
+  }
+
+  var empty = List<Int>()
+  for index, valve in @valves {
+    if valve.is_empty { empty.push(index) }
+  }
+
+  empty
+}
+
 // What a valve ends up with. One that reuses its own shim is left alone. One that gets no size
 // either keeps its wrong shim for now, or is left empty.
 pub type Choice = reuse(shim: Size) | buy(Thickness) | no_size(keeps_shim: Bool)
@@ -75,10 +93,10 @@ pub fn holder_of(choices: [Choice], shim: Size) -> Size? {
 pub fn Job.allows(self, valve: Size, choice: Choice) -> Bool {
   match choice {
     :reuse(number) => number < @shim_count()
-      and not @shim(number).is_worn
+      and @is_usable(number)
       and @valves[valve].accepts(@shim(number).thickness)
     :buy(size) => @sizes.has(size) and @valves[valve].accepts(size)
-    :no_size(keeps_shim) => not (keeps_shim and @valves[valve].shim.is_worn)
+    :no_size(keeps_shim) => not keeps_shim or @is_usable(valve)
   }
 }
 

@@ -31,3 +31,9 @@ test "a valve that has no size can't both keep its shim and give it away" {
   expect job.is_workable([:no_size(false), :reuse(0)])
   expect not job.is_workable([:no_size(true), :reuse(0)])
 }
+
+test "the shim that's gone from an empty valve is no option, unless it's among the spares" {
+  job = job_of([(170, sound(2500)), (120, sound(2550))], spares: [sound(2500)], empty: [0])
+  expect job.options(0) == [:reuse(2), :no_size(false)]
+  expect job.options(1) == [:reuse(2), :no_size(true), :no_size(false)]
+}

@@ -1,4 +1,5 @@
-// Puts a plan's work in an order that a person can follow at the engine.
+// Puts a plan's work in an order that a person can follow at the engine. Throughout, `empty` lists
+// the valves that have no shim before the first step.
 import ./costs { is_move }
 import ./jobs { Choice, held_shim, shares_no_shim }
 
@@ -11,8 +12,8 @@ pub fn Step.takes_out(self) -> Bool { @work != :put_in }
 
 pub fn Step.puts_in(self) -> Bool { @work != :take_out }
 
-pub fn is_opened(done: [Step], valve: Int) -> Bool {
-  done.any(step => step.valve == valve and step.takes_out())
+pub fn is_opened(empty: [Int], done: [Step], valve: Int) -> Bool {
+  empty.has(valve) or done.any(step => step.valve == valve and step.takes_out())
 }
 
 pub fn is_filled(done: [Step], valve: Int) -> Bool {
@@ -27,56 +28,59 @@ pub fn donor_of(choices: [Choice], valve: Size) -> Size? {
 
 // A shim comes out only once, and only if the plan wants it out. One goes in only once, into an
 // empty valve, and not while it's still in another.
-pub fn can_do(choices: [Choice], done: [Step], step: Step) -> Bool {
+pub fn can_do(choices: [Choice], empty: [Int], done: [Step], step: Step) -> Bool {
   valve = step.valve
   choice = choices.get(valve) else return false
-  can_take_out = held_shim(valve, choice) != valve and not is_opened(done, valve)
-  is_in_hand = donor_of(choices, valve) is not some(donor) or is_opened(done, donor)
+  can_take_out = held_shim(valve, choice) != valve and not is_opened(empty, done, valve)
+  is_in_hand = donor_of(choices, valve) is not some(donor) or is_opened(empty, done, donor)
   can_put_in = is_move(valve, choice) and is_in_hand and not is_filled(done, valve)
   match step.work {
     :swap => can_take_out and can_put_in
     :take_out => can_take_out
-    :put_in => can_put_in and is_opened(done, valve)
+    :put_in => can_put_in and is_opened(empty, done, valve)
   }
 }
 
-pub fn swap_order(choices: [Choice]) -> List<Step> {
+pub fn swap_order(choices: [Choice], empty: [Int]) -> List<Step> {
   proved require shares_no_shim(choices)
-  claim every at in 0..result.size { can_do(choices, result[..at], result[at]) }
+  claim every at in 0..result.size { can_do(choices, empty, result[..at], result[at]) }
 
   // Nothing is left undone.
   claim every valve in 0..choices.size {
-    (held_shim(valve, choices[valve]) == valve or is_opened(result, valve))
+    (held_shim(valve, choices[valve]) == valve or is_opened(empty, result, valve))
       and (not is_move(valve, choices[valve]) or is_filled(result, valve))
   }
 
   var steps = List<Step>()
   loop {
-    possible = possible_steps(choices, steps)
+    possible = possible_steps(choices, empty, steps)
     next = possible.min_by(step => Int(reason_for(choices, step))) else break
     steps.push(next)
   }
 
   // No step is possible any more, so every shim that's wanted is out, and so every one is in too.
   prove every valve in 0..choices.size {
-    not can_do(choices, steps, Step { valve, work: :take_out })
+    not can_do(choices, empty, steps, Step { valve, work: :take_out })
   }
 
-  prove every valve in 0..choices.size { not can_do(choices, steps, Step { valve, work: :put_in }) }
+  prove every valve in 0..choices.size {
+    not can_do(choices, empty, steps, Step { valve, work: :put_in })
+  }
+
   steps
 }
 
-fn possible_steps(choices: [Choice], done: [Step]) -> List<Step> {
-  claim every step: Step { result.has(step) == can_do(choices, done, step) }
+fn possible_steps(choices: [Choice], empty: [Int], done: [Step]) -> List<Step> {
+  claim every step: Step { result.has(step) == can_do(choices, empty, done, step) }
 
   var steps = List<Step>()
   for valve in 0..choices.size {
     invariant every step: Step {
-      steps.has(step) == (step.valve < valve and can_do(choices, done, step))
+      steps.has(step) == (step.valve < valve and can_do(choices, empty, done, step))
     }
 
     for work in [Work.swap, :take_out, :put_in] {
-      if can_do(choices, done, Step { valve, work }) { steps.push(Step { valve, work }) }
+      if can_do(choices, empty, done, Step { valve, work }) { steps.push(Step { valve, work }) }
     }
   }
 

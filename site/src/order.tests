@@ -1,8 +1,8 @@
 import ./helpers { SmallJob }
 import ./plans { Plan }
 
-fn described(choices: [Choice]) -> List<Text> {
-  swap_order(choices).map(step => "{step.work.name} {step.valve}")
+fn described(choices: [Choice], empty: List<Int> = []) -> List<Text> {
+  swap_order(choices, empty).map(step => "{step.work.name} {step.valve}")
 }
 
 test "valves that keep their shims aren't touched" {
@@ -18,6 +18,10 @@ test "a ring is opened by emptying one valve, which is filled last" {
     == ["take_out 0", "swap 2", "swap 1", "put_in 0"]
 }
 
+test "nothing comes out of a valve that's empty" {
+  expect described([:reuse(1), :reuse(3), :no_size(false)], empty: [0, 2]) == ["swap 1", "put_in 0"]
+}
+
 test "spares come first, then rings, then purchases, and valves that stay empty last" {
   choices: List<Choice> = [:no_size(false), :reuse(0), :buy(2500), :reuse(4), :reuse(3), :reuse(6)]
   expect described(choices)
@@ -29,8 +33,10 @@ test "following the steps with real shims leaves every valve as planned" (small:
   count = plan.choices.size
   bought = -1
   var in_valves: List<Int?> = List.filled_by(count, valve => some(valve))
+  empty = plan.job.empty_valves()
+  for valve in empty { in_valves[valve] = none }
   var on_bench: List<Int> = List.filled_by(plan.job.spares.size, spare => count + spare)
-  for step in swap_order(plan.choices) {
+  for step in swap_order(plan.choices, empty) {
     if step.takes_out() {
       on_bench.push(in_valves[step.valve].take() else panic("it's empty"))
     }
@@ -43,9 +49,11 @@ test "following the steps with real shims leaves every valve as planned" (small:
       }
     }
 
-    // Apart from the valves that get no size, only one ever stands empty.
-    waiting =
-      List.filled_by(count, at => in_valves[at] is none and plan.choices[at] is not :no_size(_))
+    // Apart from the valves that get no size or were empty, only one ever stands empty.
+    waiting = List.filled_by(
+      count,
+      at => in_valves[at] is none and plan.choices[at] is not :no_size(_) and not empty.has(at),
+    )
     expect waiting.count(it => it) <= 1
   }
 

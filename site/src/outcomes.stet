@@ -29,6 +29,7 @@ pub spec fn is_planned_fitting(plan: Plan, index: Int, fitting: Fitting) -> Bool
       and valves.get(number) is some(donor)
       and donor.place == place
       and donor.shim == shim
+      and not donor.is_empty
     :spares => choice is :reuse(number) and spares.get(number - valves.size) == shim
     :shop => choice == :buy(fitting.thickness) and plan.job.sizes.has(fitting.thickness)
   }
@@ -42,12 +43,13 @@ pub spec fn is_planned_fitting(plan: Plan, index: Int, fitting: Fitting) -> Bool
 spec fn is_true_shortage(plan: Plan, index: Int, shortage: Shortage) -> Bool {
   valve = plan.job.valves.get(index) else return false
   is_any_on_hand = any number in 0..plan.job.shim_count() {
-    not plan.job.shim(number).is_worn and valve.accepts(plan.job.shim(number).thickness)
+    plan.job.is_usable(number) and valve.accepts(plan.job.shim(number).thickness)
   }
 
   shortage.valve == valve
     and plan.choices[index] == :no_size(not shortage.is_left_empty)
-    and shortage.is_left_empty == (valve.shim.is_worn or plan.choices.has(:reuse(index)))
+    and shortage.is_left_empty
+      == (valve.is_empty or valve.shim.is_worn or plan.choices.has(:reuse(index)))
     and shortage.is_contested == is_any_on_hand
 }
 
@@ -55,7 +57,7 @@ pub fn outcome(plan: Plan, index: Size) -> Outcome {
   require index < plan.choices.size
   spec measured = plan.job.valves[index]
   claim if result is :keeps {
-    not measured.shim.is_worn and measured.range.has(measured.gap)
+    not measured.is_empty and not measured.shim.is_worn and measured.range.has(measured.gap)
   }
 
   claim (result is :no_size(_)) == (plan.choices[index] is :no_size(_))

@@ -22,6 +22,14 @@ test "a shortage says whether another valve has the only shim that fits" {
   ]
 }
 
+test "a shim that's gone isn't said to be needed elsewhere" {
+  job = job_of([(170, sound(2600)), (270, sound(2500))], empty: [0])
+  expect shortages(Plan(job)) == [
+    Shortage { valve: job.valves[0], is_contested: false, is_left_empty: true },
+    Shortage { valve: job.valves[1], is_contested: false, is_left_empty: false },
+  ]
+}
+
 test "the shopping list has a line for each size, thinnest first" {
   job = job_of([(170, worn(2600)), (170, worn(2500)), (170, worn(2600))], sizes: [2600, 2500])
   expect shopping_list(Plan(job)) == [

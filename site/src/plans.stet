@@ -38,6 +38,11 @@ pub proof fn no_worn_shim_is_used(plan: Plan, valve: Size) {
   claim if plan.choices[valve] is :no_size(true) { not on_hand[valve].is_worn }
 }
 
+pub proof fn no_shim_that_is_gone_is_used(plan: Plan, valve: Size) {
+  require valve < plan.choices.size and plan.job.valves[valve].is_empty
+  claim not plan.choices.has(:reuse(valve)) and plan.choices[valve] != :no_size(true)
+}
+
 pub proof fn no_gap_is_out_of_range(plan: Plan, valve: Size) {
   require valve < plan.choices.size
 
@@ -78,7 +83,7 @@ pub proof fn no_valve_goes_without_needlessly(plan: Plan, valve: Size) {
     if plan.job.allows(valve, :reuse(shim)) { plan.choices.has(:reuse(shim)) }
   }
 
-  claim measured.shim.is_worn or not measured.range.has(measured.gap) by {
+  claim measured.is_empty or measured.shim.is_worn or not measured.range.has(measured.gap) by {
     if plan.choices.find(:reuse(valve)) is some(taker) { was_not_fine(plan, valve, taker) }
   }
 }

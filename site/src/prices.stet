@@ -14,11 +14,11 @@ pub spec fn is_best(job: Job, choices: [Choice]) -> Bool {
   }
 }
 
-// A valve is left empty only if its shim is worn, or another valve gets it.
+// A valve is left empty only if it was empty, its shim is worn, or another valve gets it.
 pub spec fn empties_only_for_cause(job: Job, choices: [Choice]) -> Bool {
   every valve in 0..min(choices.size, job.valves.size) {
     if choices[valve] == :no_size(false) {
-      job.valves[valve].shim.is_worn or choices.has(:reuse(valve))
+      job.valves[valve].is_empty or job.valves[valve].shim.is_worn or choices.has(:reuse(valve))
     }
   }
 }

@@ -34,6 +34,12 @@ test "a valve that has no size gives up its shim only if that helps" {
   expect cheapest_choices(job_of(valves, spares: [sound(2520)])) == [:no_size(true), :reuse(2)]
 }
 
+test "of two valves that need the same spare, the empty one gets it" {
+  empty = each(0, 1)
+  job = job_of([(270, sound(2500)), (270, sound(2500))], spares: [sound(2600)], empty: [empty])
+  expect cheapest_choices(job)[empty] == :reuse(2)
+}
+
 test "a job with no valves has no choices" {
   expect cheapest_choices(job_of([], spares: [sound(2500)])).is_empty()
 }
@@ -51,6 +57,7 @@ fn best_by_trial(job: Job, valve: Size, taken: List<Int>) -> (Int, Int, Int, Int
 
   for number, shim in job.valves.map(it => it.shim) + job.spares {
     fits = 150 <= space - shim.thickness <= 200
+    if job.valves.get(number)?.is_empty == true { continue }
     if shim.is_worn or taken.has(number) or not (fits or number == valve) { continue }
     rest = best_by_trial(job, valve + 1, taken + [number])
     with_shim = (rest.0 + Int(not fits), rest.1, rest.2, rest.3 + Int(number != valve))
@@ -72,7 +79,9 @@ test "a valve that was fine is never left without a size" (small: SmallJob) {
   job = small.job(12)
   for index, choice in cheapest_choices(job) {
     valve = job.valves[index]
-    if 150 <= valve.gap <= 200 and not valve.shim.is_worn { expect choice is not :no_size(_) }
+    if 150 <= valve.gap <= 200 and not valve.shim.is_worn and not valve.is_empty {
+      expect choice is not :no_size(_)
+    }
   }
 }
 

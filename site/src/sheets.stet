@@ -56,6 +56,7 @@ pub spec fn is_as_typed(sheet: Sheet, valve: Valve) -> Bool {
   read_gap(reading.gap) == valve.gap
     and read_thickness(reading.shim) == valve.shim.thickness
     and reading.is_worn == valve.shim.is_worn
+    and not valve.is_empty
     and read_gap(limits.min) == valve.range.min
     and read_gap(limits.max) == valve.range.max
 }
