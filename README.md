@@ -3,7 +3,7 @@
 A worksheet for setting an engine's valve gaps with shims. It works out which thicknesses each valve can take, and shuffles the shims you already have so that few need buying. It runs in the browser with no server, in English and German, and saves as you go.
 
 1. Set the engine's layout, and the intake and exhaust ranges from its manual.
-2. Type each valve's gap and shim in millimeters, with a comma or a point. Mark any shim that's worn.
+2. Type each valve's gap and shim in millimeters, with a comma or a point. Mark any shim that's worn, and any valve that's empty.
 3. List your spares, and strike out the sizes that you can't buy.
 4. Follow the shopping list and the swap order, on the screen or printed.
 5. Measure again. **Record the work** takes the ticked steps and the new gaps into the sheet, for another round or the next service.
@@ -27,6 +27,7 @@ It's written in Stet, whose pages are experimental, and has been tried only in C
 - Every proposed gap is within that valve's range, ends included.
 - Lengths are whole micrometers. An entry with a fourth decimal is refused, and never rounded.
 - A worn shim is never reused, even in the valve that it's in.
+- No plan uses the shim that's gone from an empty valve, unless it's among the spares.
 - A valve with no available size is named, with the thicknesses that would fit it.
 - The plan serves as many valves as can be served. Then it buys the fewest shims, then it leaves the fewest valves without a shim, and then it makes the fewest moves. A move is one shim put into a valve. So a valve may be left empty to save a purchase, but never to save moves.
 
@@ -34,7 +35,9 @@ Where the brief is silent, it does this:
 
 - Among equal plans, it prefers gaps near the middle of their range.
 - A valve that gets no size keeps its old shim, unless that's worn or another valve needs it. The page says when one is left empty.
-- A valve whose gap, shim or range is missing or unreadable is left out of the plan, with its shim, and is listed. One that's in range needs no shim typed, and stays as it is.
+- A valve that's marked **empty** keeps its gap and the thickness that it was measured with, and is planned like one with a worn shim, except that nothing comes out. If it gets no size, it's named as empty, and has no step. It has a field under "Measure again" only if the plan gives it a shim. That table, which is printed, marks each empty valve.
+- Setting or clearing that mark by hand changes no spares. A valve that's marked both worn and empty counts as empty.
+- A valve whose gap, shim or range is missing or unreadable is left out of the plan, with its shim, and is listed. One that's in range, and neither worn nor empty, needs no shim typed, and stays as it is.
 - A gap of zero is planned as typed, with a warning unless the range starts at zero, since the valve may be held open.
 - All intakes share one range, and all exhausts another. Any number of a size that's for sale can be bought.
 - An entry counts once Enter is pressed or its field is left, and also when the page is printed, hidden, reloaded or closed. A list of spares counts only once it's added, and stays in its field after a reload.
@@ -48,19 +51,19 @@ Where the brief is silent, it does this:
 
 **Checked on every call.** The search for a plan isn't proved. Its answer goes through two checks, and if one failed, the page would panic rather than show that plan. It's proved that a plan which passes them:
 
-- uses no shim twice, keeps no worn shim in the engine, buys only sizes that are for sale, and puts every proposed gap in range (`plans.stet`);
+- uses no shim twice, keeps no worn shim in the engine, uses none that's gone from an empty valve, buys only sizes that are for sale, and puts every proposed gap in range (`plans.stet`);
 - can't be beaten by any other that keeps those rules, on valves served, then purchases, then valves left empty, then moves, so it empties no valve to save moves (`prices.stet`, `plans.stet`);
 - leaves a valve with no size only if nothing for sale fits it and each sound shim that does goes to another valve, and never one that was fine (`plans.stet`);
-- leaves a valve empty only if its shim is worn or goes to another valve (`prices.stet`).
+- leaves a valve empty only if it was already, or its shim is worn or goes to another valve (`prices.stet`).
 
 **Proved.**
 
-- The planner is given each filled-in valve of the head exactly once, with its own gap, shim and worn mark, and its own side's range. It's given the sheet's spares, and exactly the sizes of the series that aren't struck out (`sheets.stet`, `suppliers.stet`).
-- A valve that isn't planned is on the list of those left out, unless it's in range and not marked as worn. If none is left out and none counts as one to fix, every valve is in range (`sheets.stet`).
+- The planner is given each filled-in valve of the head exactly once, with its own gap, shim and marks, and its own side's range. It's given the sheet's spares, and exactly the sizes of the series that aren't struck out (`sheets.stet`, `suppliers.stet`).
+- A valve that isn't planned is on the list of those left out, unless it's in range and not marked as worn or empty. If none is left out and none counts as one to fix, every valve is in range (`sheets.stet`).
 - The span of thicknesses that's worked out for a valve is exactly those that fit it (`jobs.stet`).
 - A valve's advice has the planned thickness, the gap that it gives, and where that shim really is. The list of shortages has just the valves that get no size, and says rightly whether each is left empty, and whether a shim on hand would fit (`outcomes.stet`).
 - The shopping list has one line for each size that the plan buys, with just the valves that get it. A line's span of thicknesses is exactly those that fit all of its valves (`outcomes.stet`).
-- The numbered steps do all of the plan, and nothing twice. Each names the right valve, the shim that comes out and where it goes, and the shim that goes in and where it's from. None puts a shim into a full valve, or one that's still in another. A bought shim is asked for only in a run that waits for the shopping, and no two steps share a tick. Steps of different plans share one only if they're alike in all that a tick is for (`order.stet`, `instructions.stet`).
+- The numbered steps do all of the plan, and nothing twice. Each names the right valve, the shim that comes out and where it goes, and the shim that goes in and where it's from. None takes a shim out of an empty valve, puts one into a full valve, or puts in one that's still in another. A bought shim is asked for only in a run that waits for the shopping, and no two steps share a tick. Steps of different plans share one only if they're alike in all that a tick is for (`order.stet`, `instructions.stet`).
 - Recording the work is refused in just the cases above. Otherwise each ticked valve has its new shim, and the gap that was measured with it or none. Every other valve keeps its shim and its mark. It keeps its gap too, unless it was to keep its shim and was measured again. The spares gain just the sound shims that came out, and lose just those that went in without being bought. Every gap that was measured again ends up in the grid (`rounds.stet`).
 - Clearing the gaps leaves none, and each ticked valve has its new shim. No code can call it while a tick or a new gap is unrecorded (`rounds.stet`, `sheets.stet`).
 

@@ -36,9 +36,11 @@
   "site/src/words.Say.gap: Gap": "Spiel",
   "site/src/words.Say.shim: Shim": "Shim",
   "site/src/words.Say.worn: worn": "verschlissen",
+  "site/src/words.Say.empty: empty": "leer",
   "site/src/words.Say.gap_of: Gap of {valve}": "Spiel an {valve}",
   "site/src/words.Say.shim_of: Shim of {valve}": "Shim in {valve}",
   "site/src/words.Say.worn_of: Shim of {valve} is worn": "Shim in {valve} ist verschlissen",
+  "site/src/words.Say.empty_of: {valve} is empty": "{valve} ist leer",
   "site/src/words.Say.gap_example: Write it like 0.15": "Format: 0,15",
   "site/src/words.Say.shim_example: Write it like 2.55": "Format: 2,55",
   "site/src/words.Say.unreadable: Can’t read it": "Ungültig",
@@ -95,6 +97,7 @@
   "site/src/words.Say.none_fits: Nothing on hand or for sale fits. If you find a shim that does, add it to the spares.": "Nichts Vorhandenes oder Lieferbares passt. Wenn Sie einen passenden Shim finden, tragen Sie ihn im Vorrat ein.",
   "site/src/words.Say.contested: Every shim on hand that fits is needed elsewhere, and none is for sale.": "Jeder passende Shim wird anderswo gebraucht, und lieferbar ist keiner.",
   "site/src/words.Say.left_empty: The valve is left without a shim.": "Das Ventil bleibt ohne Shim.",
+  "site/src/words.Say.stays_empty: The valve is empty. Don’t turn the camshaft until it has a shim.": "Der Stößel ist leer. Die Nockenwelle erst drehen, wenn er einen Shim hat.",
   "site/src/words.Say.left_wrong: The valve keeps its old shim, and is still out of range.": "Das Ventil behält seinen alten Shim und bleibt außerhalb des Solls.",
   "site/src/words.Say.left_out: Not planned, because an entry is missing or can’t be read: {valves}.": "Nicht geplant, weil ein Eintrag fehlt oder ungültig ist: {valves}.",
   "site/src/words.Say.closed_warning: No gap at {valves}. A valve that’s held open may need a thinner shim than this plan says, so try a thin one and measure again before you buy.": "Kein Spiel an {valves}. Ein Ventil, das offen gehalten wird, braucht womöglich einen dünneren Shim als geplant. Legen Sie vor dem Kauf einen dünnen ein und messen Sie neu.",

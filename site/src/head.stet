@@ -92,7 +92,9 @@ pub fn Layout.along_camshafts(self) -> List<Place> {
   @places().sorted_by(place => place.side == :intake)
 }
 
-pub fn Layout.next_along_camshaft(self, place: Place) -> Place {
+// Lists the valves in that order, starting after this one and going round until it's reached.
+pub fn Layout.onward_from(self, place: Place) -> List<Place> {
   places = @along_camshafts()
-  places[((places.find(place) else -1) + 1) % places.size]
+  start = (places.find(place) else -1) + 1
+  places[start..] + places[..start]
 }

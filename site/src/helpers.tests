@@ -65,7 +65,12 @@ pub fn SmallJob.sheet(self) -> Sheet {
   for valve in job.valves {
     gap = write_length(valve.gap + if valve.place.side == :exhaust { 100 } else { 0 })
     shim = write_length(valve.shim.thickness)
-    sheet.readings[valve.place] = Reading { gap, shim, is_worn: valve.shim.is_worn }
+    sheet.readings[valve.place] = Reading {
+      gap,
+      shim,
+      is_worn: valve.shim.is_worn,
+      is_empty: valve.is_empty,
+    }
   }
 
   sheet

@@ -1,5 +1,6 @@
 import browser
 import ./head { Place }
+import ./outcomes { new_shim_at }
 import ./state
 import ./words { tidied }
 
@@ -26,6 +27,14 @@ pub fn field_id(entry: Entry, place: Place) -> HtmlName {
   "field-{entry.name}-{place.cylinder}-{place.side.name}-{place.number}"
 }
 
+// An empty valve has no gap to measure again, unless the plan gives it a shim.
+pub fn has_field(entry: Entry, place: Place) -> Bool {
+  entry != :afterward
+    or not state.sheet.reading(place).is_empty
+    or new_shim_at(state.plan, place) is not none
+}
+
 pub fn focus_next(entry: Entry, place: Place) {
-  Window.focus(field_id(entry, state.sheet.layout.next_along_camshaft(place)))
+  next = state.sheet.layout.onward_from(place).first_where(it => has_field(entry, it)) else return
+  Window.focus(field_id(entry, next))
 }

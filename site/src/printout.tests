@@ -1,10 +1,10 @@
 // A person follows the page's own words, with real shims, on drawn engines. No claim reaches what's
 // drawn, so this is what ties the plan to the paper.
-import json
-import test_tabs { BrowserTab, css, open_blank_tab }
+import test_tabs { BrowserTab, css }
 import ./helpers { SmallJob }
 import ./jobs { Shim, Valve }
 import ./lengths { read_thickness, write_length }
+import ./page_helpers { open_sheet }
 
 with test_tabs
 
@@ -38,6 +38,7 @@ fn Workshop.buy(edit self, cells: [Text]) {
 
 // Reads a half of a step such as "Out 2.45 for Exhaust 3a".
 fn Workshop.take_out(edit self, name: Str, half: Str) {
+  expect @engine.has(name) == (half != "Already empty")
   if half == "Already empty" { return }
   (size, some(destination)) =
     (half.strip_prefix("Out ") else panic("{half}")).cut(' ') else panic("{half}")
@@ -68,12 +69,10 @@ test "whoever follows the page ends up with every gap in range, or has been warn
   set_time_limit(5m)
   sheet = small.sheet()
   valves = sheet.job().valves
-  tab = open_blank_tab()
-  tab.store(:local, "sheet", json.encode(sheet))
-  tab.visit("/")
+  tab = open_sheet(sheet)
 
   var workshop = Workshop {
-    engine: Map.of(valves, it => (name_of(it), it.shim)),
+    engine: Map.of(valves.filter(it => not it.is_empty), it => (name_of(it), it.shim)),
     drawer: sheet.spares,
   }
 
@@ -97,8 +96,12 @@ test "whoever follows the page ends up with every gap in range, or has been warn
     name = name_of(valve)
     shim = workshop.engine.get(name)
     row = table.first_where(cells => cells[0] == name) else panic("{name} has no row")
+    expect row[3].ends_with(" empty") == valve.is_empty
+    expect (row[7] == "empty") == (valve.is_empty and shim is none)
     if notes.first_where(it => it.starts_with("No size for {name},")) is some(warning) {
-      expect warning.ends_with("The valve is left without a shim.") == (shim is none)
+      expect warning.ends_with("The valve is left without a shim.")
+        == (shim is none and not valve.is_empty)
+      expect warning.contains("The valve is empty.") == valve.is_empty
       expect shim?.is_worn != true and row[5] == "No size"
       continue
     }

@@ -2,9 +2,9 @@
 import fields
 import extra/data_table
 import ./head { Place, max_valves }
-import ./length_field { LengthField, field_id, focus_next }
+import ./length_field { LengthField, field_id, focus_next, has_field }
 import ./outcomes { new_shim_at, outcome_at }
-import ./sheets { Recheck }
+import ./sheets { Reading, Recheck }
 import ./state
 import ./verdicts { Verdict, verdict_on }
 import ./words { mm, mm_span, say, tidied, verdict_text }
@@ -37,11 +37,16 @@ fn row_for(place: Place) -> Row {
     valve: state.name_of(place),
     range: state.sheet.limits(place.side).range().map(it => mm_span(it.min, it.max)) else "",
     old_gap: tidied(reading.gap),
-    old_shim: tidied(reading.shim) + if reading.is_worn { " {say(:worn)}" } else { "" },
+    old_shim: tidied(reading.shim) + mark_of(reading),
     fits: window.map(it => mm_span(it.0, it.1)) else "",
     new_shim,
     expected,
   }
+}
+
+fn mark_of(reading: Reading) -> Text {
+  if reading.is_empty { return " {say(:empty)}" }
+  if reading.is_worn { " {say(:worn)}" } else { "" }
 }
 
 pub view RecheckTable() {
@@ -64,7 +69,11 @@ pub view RecheckTable() {
     <data_table.Table table={@table} label={say(:measure_again)}>
       view cell(row, field) {
         match field {
-          "measured" => <GapAfterward place={row.place}/>
+          "measured" => if has_field(:afterward, row.place) {
+            <GapAfterward place={row.place}/>
+          } else {
+            {say(:empty)}
+          }
           "verdict" => {
             verdict = verdict_afterward(row.place)
             <b class="verdict" data-verdict={verdict}>{verdict_text(verdict)}</b>

@@ -46,7 +46,7 @@ spec fn are_gaps_current(sheet: Sheet, plan: Plan) -> Bool {
 // hasn't had its valve measured with the new shim.
 spec fn leaves_no_doubt(sheet: Sheet, done: [Instruction], step: Instruction) -> Bool {
   if done.has(step) {
-    empties(done, step.place)
+    (sheet.reading(step.place).is_empty or empties(done, step.place))
       and fills(done, step.place)
       and (if step.fitting?.source is some(:valve(donor)) { empties(done, donor) })
   } else {
@@ -66,11 +66,11 @@ spec fn shows_the_new_shims(sheet: Sheet, next: Sheet) -> Bool {
 }
 
 spec fn has_sound_shim(reading: Reading, thickness: Thickness) -> Bool {
-  read_thickness(reading.shim) == thickness and not reading.is_worn
+  read_thickness(reading.shim) == thickness and not reading.is_worn and not reading.is_empty
 }
 
-// Any other valve keeps its shim and its mark. It keeps its gap too, unless no step is meant for it
-// and it has been measured again.
+// Any other valve keeps its shim and its marks. It keeps its gap too, unless no step is meant for
+// it and it has been measured again.
 spec fn keeps_the_other_shims(sheet: Sheet, steps: [Instruction], next: Sheet) -> Bool {
   every place: Place {
     if not sheet.ticked.any(tick => tick.place == place) {
@@ -169,7 +169,7 @@ fn check_ticks(sheet: Sheet, steps: [Instruction], done: [Instruction]) {
     invariant every seen in 0..at { leaves_no_doubt(sheet, done, steps[seen]) }
 
     if done.has(step) {
-      if skips_a_step(done, step) { fail Obstacle.out_of_order(step.number) }
+      if skips_a_step(sheet, done, step) { fail Obstacle.out_of_order(step.number) }
       if is_left_empty(done, step.place) { fail Obstacle.still_empty(step.place) }
     } else if step.fitting is some(fitting) {
       is_measured = not sheet.gap_afterward(step.place, fitting.thickness).is_blank()
@@ -264,9 +264,9 @@ fn is_left_empty(done: [Instruction], place: Place) -> Bool {
   not done.any(step => step.place == place and step.fitting is not none)
 }
 
-fn skips_a_step(done: [Instruction], step: Instruction) -> Bool {
+fn skips_a_step(sheet: Sheet, done: [Instruction], step: Instruction) -> Bool {
   if step.fitting?.source is some(:valve(donor)) and not is_opened(done, donor) { return true }
-  not is_opened(done, step.place)
+  not sheet.reading(step.place).is_empty and not is_opened(done, step.place)
 }
 
 // A sound shim that comes out goes among the spares, even if the next step takes it from there.

@@ -29,8 +29,9 @@ test "ticks that can't have happened, or that leave a valve empty, aren't record
 
 fn sound_shims(sheet: Sheet) -> List<Int> {
   job = sheet.job()
-  in_engine =
-    sheet.readings.values().filter(it => not it.is_worn).filter_map(it => read_thickness(it.shim))
+  in_engine = sheet.readings.values()
+    .filter(it => not it.is_worn and not it.is_empty)
+    .filter_map(it => read_thickness(it.shim))
   (in_engine + job.spares.filter(it => not it.is_worn).map(it => it.thickness)).map(it => Int(it))
 }
 
@@ -112,7 +113,7 @@ test "the next sheet is what a person would find who did the ticked steps" (
 
   valves = sheet.job().valves
   var workshop = Workshop {
-    engine: Map.of(valves, it => (it.place, it.shim)),
+    engine: Map.of(valves.filter(it => not it.is_empty), it => (it.place, it.shim)),
     drawer: sheet.spares,
   }
 
@@ -123,7 +124,8 @@ test "the next sheet is what a person would find who did the ticked steps" (
 
   is_guesswork =
     steps.any(it => it.fitting is not none and not done.has(it) and measured.has(it.place))
-  if not is_possible or workshop.engine.size < valves.size or is_guesswork {
+  is_left_open = done.any(step => not workshop.engine.has(step.place))
+  if not is_possible or is_left_open or is_guesswork {
     expect next_round(sheet) fails _
     return
   }

@@ -19,7 +19,7 @@ test "ticks that were saved with no route stay on their steps" with test_tabs {
     tab.type(css("input[type=file]"), "Giulia.json")
   }
 
-  expect tab.is_checked("Step 1 is done")
+  expect tab.is_checked("Step 1 is done") and not tab.is_checked("Intake 1 is empty")
   expect tab.has_text(css(".stale"), "since you ticked off Exhaust 1.")
 
   // From then on the tick has its route, so it doesn't pass to a step that takes a spare.

@@ -8,7 +8,9 @@ import ./lengths { Range, Thickness, blank_is_no_length, read_gap, read_thicknes
 import ./suppliers { Supplier, is_for_sale }
 import ./verdicts { Verdict, verdict_on }
 
-pub data Reading { gap: Text = "", shim: Text = "", is_worn: Bool = false }
+// In an empty valve, the shim that the gap was measured with is out. Both numbers are kept, since
+// they give the size that it needs.
+pub data Reading { gap: Text = "", shim: Text = "", is_worn: Bool = false, is_empty: Bool = false }
 pub data Limits { min: Text = "", max: Text = "" }
 
 // A gap that was measured after the work. `new_shim` is none if the valve kept its old one.
@@ -28,6 +30,9 @@ pub data Sheet {
 }
 
 pub Sheet is Json
+
+// Whatever its gap, a valve needs a shim if its own is worn or out.
+pub fn Reading.lacks_sound_shim(self) -> Bool { @is_worn or @is_empty }
 
 pub fn Sheet.blank() -> Sheet { Sheet { engine: "", layout: Layout {} } }
 
@@ -56,7 +61,7 @@ pub spec fn is_as_typed(sheet: Sheet, valve: Valve) -> Bool {
   read_gap(reading.gap) == valve.gap
     and read_thickness(reading.shim) == valve.shim.thickness
     and reading.is_worn == valve.shim.is_worn
-    and not valve.is_empty
+    and reading.is_empty == valve.is_empty
     and read_gap(limits.min) == valve.range.min
     and read_gap(limits.max) == valve.range.max
 }
@@ -73,6 +78,7 @@ pub fn Sheet.valve(self, place: Place) -> Valve? {
     gap: try read_gap(reading.gap),
     shim: Shim { thickness: try read_thickness(reading.shim), is_worn: reading.is_worn },
     range: try @limits(place.side).range(),
+    is_empty: reading.is_empty,
   }
 }
 
@@ -122,10 +128,10 @@ pub fn Sheet.verdict(self, place: Place) -> Verdict {
 // A valve that's in range needn't have its shim pulled to be measured. It stays as it is.
 pub fn Sheet.is_fine_unopened(self, place: Place) -> Bool {
   reading = @reading(place)
-  @verdict(place) == :in_range and reading.shim.is_blank() and not reading.is_worn
+  @verdict(place) == :in_range and reading.shim.is_blank() and not reading.lacks_sound_shim()
 }
 
-// The valves that are out of range or have a worn shim, whether or not they're in the plan yet.
+// The valves that are out of range, worn or empty, whether or not they're in the plan yet.
 pub fn Sheet.count_faulty(self) -> Int {
   // With none of these and none left out, the page says that every valve is in range.
   claim if result == 0 {
@@ -142,8 +148,10 @@ pub fn Sheet.count_faulty(self) -> Int {
     blank_is_no_length(@reading(place).gap)
   }
 
-  @layout.places()
-    .count(place => @reading(place).is_worn or @verdict(place) is :closed | :too_tight | :too_loose)
+  @layout.places().count(
+    place => @reading(place).lacks_sound_shim()
+      or @verdict(place) is :closed | :too_tight | :too_loose
+  )
 }
 
 spec fn needs_no_work(sheet: Sheet, place: Place) -> Bool {
@@ -152,14 +160,14 @@ spec fn needs_no_work(sheet: Sheet, place: Place) -> Bool {
   gap = read_gap(reading.gap) else return false
   least = read_gap(limits.min) else return false
   most = read_gap(limits.max) else return false
-  least <= gap <= most and not reading.is_worn
+  least <= gap <= most and not reading.is_worn and not reading.is_empty
 }
 
 // The valves that may need work, but that the plan knows too little about.
 pub fn Sheet.left_out(self) -> List<Place> {
   claim every place in result { @layout.has(place) and @valve(place) is none }
 
-  // No valve is passed over in silence, unless its gap is in range and its shim isn't worn.
+  // No valve is passed over in silence, unless its gap is in range and it has a sound shim.
   claim every place: Place {
     if @layout.has(place) and @valve(place) is none and not result.has(place) {
       needs_no_work(self, place)

@@ -1,7 +1,7 @@
 // The plan in a few numbers, and what it can't put right.
 import ./outcomes { Shortage, shortages }
 import ./state
-import ./words { mm_span, say }
+import ./words { Say, mm_span, say }
 
 pub view Totals() {
   live tally = state.plan.tally()
@@ -49,6 +49,11 @@ view NoSize(shortage: Shortage) {
   <p class="note" data-source="none">
     <b>{say(:shortage(state.name_of(shortage.valve.place), mm_span(thinnest, thickest)))}</b>
     " {say(if shortage.is_contested { :contested } else { :none_fits })}"
-    " {say(if shortage.is_left_empty { :left_empty } else { :left_wrong })}"
+    " {say(fate_of(shortage))}"
   </p>
+}
+
+fn fate_of(shortage: Shortage) -> Say {
+  if shortage.valve.is_empty { return :stays_empty }
+  if shortage.is_left_empty { :left_empty } else { :left_wrong }
 }

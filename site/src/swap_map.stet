@@ -86,6 +86,7 @@ fn final_shim(place: Place) -> (Literal, Text) {
   match outcome_at(state.plan, place) {
     some(:gets(fitting)) => (source_kind(fitting.source), mm(fitting.thickness))
     some(:no_size(_)) => ("none", "?")
+    none if state.sheet.reading(place).is_empty => ("", say(:empty))
     else => ("", read_thickness(state.sheet.reading(place).shim).map(it => mm(it)) else "")
   }
 }

@@ -21,10 +21,10 @@ label { display: flex; align-items: center; gap: 0.25rem }
 label span { flex: 0 0 2.3rem; color: var(--muted-foreground); font-size: 0.8rem; font-weight: 400 }
 label :global(input.length) { height: 1.9rem; min-height: 0; padding: 0 0.4rem; font-size: 1rem }
 
-.wear { flex-direction: row-reverse; min-height: 1.5rem }
-.wear input { margin: 0 }
-.wear span { flex: none }
-.wear:has(:checked) span { color: var(--destructive) }
+.mark { flex-direction: row-reverse; min-height: 1.5rem }
+.mark input { margin: 0 }
+.mark span { flex: none }
+.mark:has(:checked) span { color: var(--destructive) }
 
 .finding { display: flex; align-items: center; justify-content: space-between; gap: 0.3rem; height: 1.4rem }
 .verdict { margin: 0; color: var(--verdict); font-weight: 600; white-space: nowrap }

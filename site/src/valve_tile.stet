@@ -43,7 +43,7 @@ pub view ValveTile(place: Place) {
         on.keydown.enter={focus_next(:shim, place)}
       />
     </label>
-    <label class="wear">
+    <label class="mark">
       <input
         type="checkbox"
         aria-label={say(:worn_of(@name))}
@@ -51,6 +51,15 @@ pub view ValveTile(place: Place) {
         on.change={state.change_reading(place, it => it.is_worn = checked)}
       />
       <span>{say(:worn)}</span>
+    </label>
+    <label class="mark">
+      <input
+        type="checkbox"
+        aria-label={say(:empty_of(@name))}
+        checked={@reading.is_empty}
+        on.change={state.change_reading(place, it => it.is_empty = checked)}
+      />
+      <span>{say(:empty)}</span>
     </label>
     if @outcome is some(outcome) {
       <Advice outcome={outcome}/>
@@ -69,7 +78,7 @@ fn whats_missing(verdict: Verdict, reading: Reading) -> Say? {
   match verdict {
     :blank => if reading.shim.is_blank() { none } else { :needs_gap }
     :no_range => none
-    :in_range if not reading.is_worn => :stays
+    :in_range if not reading.lacks_sound_shim() => :stays
     else => :needs_shim
   }
 }

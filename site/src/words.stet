@@ -18,9 +18,11 @@ pub table Say                                 | text: Literal? {
   gap                                         | `Gap`
   shim                                        | `Shim`
   worn                                        | `worn`
+  empty                                       | `empty`
   gap_of(valve: Text)                         | `Gap of {valve}`
   shim_of(valve: Text)                        | `Shim of {valve}`
   worn_of(valve: Text)                        | `Shim of {valve} is worn`
+  empty_of(valve: Text)                       | `{valve} is empty`
   gap_example                                 | `Write it like 0.15`
   shim_example                                | `Write it like 2.55`
   unreadable                                  | `Can’t read it`
@@ -83,6 +85,7 @@ pub table Say                                 | text: Literal? {
   none_fits                                   | `Nothing on hand or for sale fits. If you find a shim that does, add it to the spares.`
   contested                                   | `Every shim on hand that fits is needed elsewhere, and none is for sale.`
   left_empty                                  | `The valve is left without a shim.`
+  stays_empty                                 | `The valve is empty. Don’t turn the camshaft until it has a shim.`
   left_wrong                                  | `The valve keeps its old shim, and is still out of range.`
   left_out(valves: Text)                      | `Not planned, because an entry is missing or can’t be read: {valves}.`
   closed_warning(valves: Text)                | `No gap at {valves}. A valve that’s held open may need a thinner shim than this plan says, so try a thin one and measure again before you buy.`
