@@ -42,12 +42,11 @@ spec fn are_gaps_current(sheet: Sheet, plan: Plan) -> Bool {
   }
 }
 
-// A step that's ticked can have happened, and its valve has a shim again. One that isn't ticked
-// hasn't had its valve measured with the new shim.
+// A step that's ticked can have happened. One that isn't ticked hasn't had its valve measured with
+// the new shim.
 spec fn leaves_no_doubt(sheet: Sheet, done: [Instruction], step: Instruction) -> Bool {
   if done.has(step) {
     (sheet.reading(step.place).is_empty or empties(done, step.place))
-      and fills(done, step.place)
       and (if step.fitting?.source is some(:valve(donor)) { empties(done, donor) })
   } else {
     step.fitting is not some(fitting)
@@ -69,15 +68,22 @@ spec fn has_sound_shim(reading: Reading, thickness: Thickness) -> Bool {
   read_thickness(reading.shim) == thickness and not reading.is_worn and not reading.is_empty
 }
 
-// Any other valve keeps its shim and its marks. It keeps its gap too, unless no step is meant for
-// it and it has been measured again.
+// Any other valve keeps its thickness. It keeps its gap too, unless no shim is meant for it and it
+// has been measured again. If its shim came out it's empty and not worn, and otherwise it keeps its
+// marks.
 spec fn keeps_the_other_shims(sheet: Sheet, steps: [Instruction], next: Sheet) -> Bool {
   every place: Place {
-    if not sheet.ticked.any(tick => tick.place == place) {
+    if not sheet.ticked.any(tick => tick.place == place and tick.put_in is not none) {
       before = sheet.reading(place)
+      came_out = sheet.ticked.any(tick => tick.place == place)
       stays = sheet.layout.has(place) and not fills(steps, place)
       gap = if stays { measured_again(sheet, place, none) } else { none }
-      next.reading(place) == Reading { ..before, gap: gap else before.gap }
+      next.reading(place) == Reading {
+        gap: gap else before.gap,
+        shim: before.shim,
+        is_worn: before.is_worn and not came_out,
+        is_empty: before.is_empty or came_out,
+      }
     }
   }
 }

@@ -43,7 +43,7 @@ test "no sound shim is lost or made up, whichever steps are ticked" (
   done = steps_of(sheet).filter(step => not skipped.any(number => number == step.number))
   sheet.ticked = done.map(step => step.change())
   next = next_round(sheet) catch obstacle {
-    expect obstacle is :still_empty(_) or (obstacle is :out_of_order(_) and not skipped.is_empty())
+    expect obstacle is :out_of_order(_) and not skipped.is_empty()
     return
   }
 
@@ -124,16 +124,18 @@ test "the next sheet is what a person would find who did the ticked steps" (
 
   is_guesswork =
     steps.any(it => it.fitting is not none and not done.has(it) and measured.has(it.place))
-  is_left_open = done.any(step => not workshop.engine.has(step.place))
-  if not is_possible or is_left_open or is_guesswork {
+  if not is_possible or is_guesswork {
     expect next_round(sheet) fails _
     return
   }
 
   var readings = copy sheet.readings
   for step in done {
-    shim = workshop.engine[step.place]
-    readings[step.place] = Reading { shim: write_length(shim.thickness), is_worn: shim.is_worn }
+    before = sheet.reading(step.place)
+    readings[step.place] = match workshop.engine.get(step.place) {
+      some(shim) => Reading { shim: write_length(shim.thickness), is_worn: shim.is_worn }
+      none => Reading { gap: before.gap, shim: before.shim, is_empty: true }
+    }
   }
 
   for place, gap in measured { readings.get_or_insert(place, Reading {}).gap = gap }
