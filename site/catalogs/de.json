@@ -152,7 +152,7 @@
   "site/src/words.Say.obstacle_stale: Some ticks are from an earlier plan. See the note in the swap order.": "Einige Haken stammen von einem früheren Plan. Siehe den Hinweis in der Tauschfolge.",
   "site/src/words.Say.obstacle_stale_gaps: Some new gaps were measured under an earlier plan. See the note below the table.": "Einige Werte wurden nach einem früheren Plan nachgemessen. Siehe den Hinweis unter der Tabelle.",
   "site/src/words.Say.obstacle_order: Step {step} is ticked, but a step that it needs isn’t.": "Schritt {step} ist abgehakt, aber ein dafür nötiger Schritt nicht.",
-  "site/src/words.Say.obstacle_empty: The ticked steps leave {valve} without a shim.": "Nach den abgehakten Schritten hat {valve} keinen Shim.",
+  "site/src/words.Say.obstacle_empty: {valves} would be empty, and a gap can’t be measured again without a shim.": "In {valves} wäre kein Shim, und ohne ihn lässt sich das Spiel nicht neu messen.",
   "site/src/words.Say.obstacle_not_ticked: Step {step} isn’t ticked, but its valve has been measured again.": "Schritt {step} ist nicht abgehakt, sein Ventil aber schon nachgemessen.",
   "site/src/words.Say.undo: Undo": "Rückgängig",
   "site/src/words.Say.redo: Redo": "Wiederholen",

@@ -92,6 +92,27 @@ test "work that leaves a valve empty is recorded, and is the same after a reload
   }
 }
 
+test "the gaps can't be cleared until the empty valve has a shim" {
+  tab = record_an_empty_intake()
+  tab.click("Sheet")
+  tab.click("Clear the gaps, keep the shims")
+  expect tab.has_text(css("body"), "No gaps were cleared. Intake 1 would be empty")
+  expect entries(tab, "Intake 1") == "0.12/2.50 empty"
+  enter(tab, "Thicknesses to add", "2.45")
+  tab.click("Step 1 is done")
+  tab.click("Sheet")
+  tab.click("Clear the gaps, keep the shims")
+  expect entries(tab, "Intake 1") == "/2.45"
+}
+
+test "a gap that was measured again before the shim came out stays with that shim" {
+  tab = open_sheet(sheet_of(["0.12/2.50", "0.22/2.55"]))
+  enter(tab, "Gap of Intake 1 afterward", "0.11")
+  tab.click("Tick all")
+  tab.click("Record the work")
+  expect entries(tab, "Intake 1") == "0.11/2.50 empty"
+}
+
 test "a shim that's found later goes into the empty valve, and clears its mark" {
   tab = record_an_empty_intake()
   enter(tab, "Thicknesses to add", "2.45")

@@ -52,7 +52,7 @@ pub fn explain(obstacle: Obstacle) -> Text {
     :stale_ticks => say(:obstacle_stale)
     :stale_gaps => say(:obstacle_stale_gaps)
     :out_of_order(step) => say(:obstacle_order(step))
-    :still_empty(place) => say(:obstacle_empty(state.name_of(place)))
     :measured_but_not_ticked(step) => say(:obstacle_not_ticked(step))
+    :still_empty(places) => say(:obstacle_empty(state.names_of(places)))
   }
 }

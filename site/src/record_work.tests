@@ -33,11 +33,12 @@ test "a valve that's measured again without its step ticked isn't guessed at" {
   expect advice(tab, "Exhaust 3") == "2.45 from spares"
 }
 
-test "a ring that's half done isn't recorded" {
+test "a ring that's half done is recorded with its valve empty" {
   tab = open_tab("/")
   tab.click("Step 3 is done")
   tab.click("Record the work")
-  expect tab.texts(css(".obstacle")) == ["The ticked steps leave Exhaust 1 without a shim."]
+  expect tab.count(css(".obstacle")) == 0 and tab.is_checked("Exhaust 1 is empty")
+  expect tab.texts(css(".spare .disc")) == ["2.30", "2.40", "2.60", "2.65", "2.85", "2.90"]
 }
 
 test "a step that's ticked before the one that frees its shim isn't recorded" {

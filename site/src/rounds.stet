@@ -9,13 +9,13 @@ import ./sheets { Reading, Sheet }
 
 part proofs/rounds
 
-// Why the ticks and the new gaps don't say which shim is in each valve.
+// Why the ticks and the new gaps don't say which shim is in each valve, or the gaps have to stay.
 pub type Obstacle =
   | stale_ticks
   | stale_gaps
   | out_of_order(step: Int)
-  | still_empty(Place)
   | measured_but_not_ticked(step: Int)
+  | still_empty(List<Place>)
 
 // The gap that was measured again with this shim in the valve, if there's one.
 spec fn measured_again(sheet: Sheet, place: Place, new_shim: Thickness?) -> Text? {
@@ -152,6 +152,15 @@ pub fn next_round(sheet: Sheet) -> Sheet {
 
 // The next service starts from the shims that the last one put in.
 pub fn next_service(sheet: Sheet) -> Sheet {
+  spec planned = runs_of(Plan(sheet.job())).flat_map(run => run.instructions)
+  spec ticked = planned.filter(step => sheet.ticked.has(step.change()))
+  claim succeeds
+    == (is_recordable(sheet, planned, ticked)
+      and are_gaps_current(sheet, Plan(sheet.job()))
+      and every place: Place {
+        not (sheet.layout.has(place) and ends_up_empty(sheet, place))
+      })
+
   claim if succeeds {
     every tick in sheet.ticked {
       if tick.put_in is some(thickness) { has_sound_shim(result.reading(tick.place), thickness) }
@@ -163,8 +172,15 @@ pub fn next_service(sheet: Sheet) -> Sheet {
   }
 
   var next = next_round(sheet)
+  empty = next.layout.places().filter(place => next.reading(place).is_empty)
+  if not empty.is_empty() { fail Obstacle.still_empty(empty) }
   next.clear_gaps()
   next
+}
+
+spec fn ends_up_empty(sheet: Sheet, place: Place) -> Bool {
+  (sheet.reading(place).is_empty or sheet.ticked.any(tick => tick.place == place))
+    and not sheet.ticked.any(tick => tick.place == place and tick.put_in is not none)
 }
 
 fn check_ticks(sheet: Sheet, steps: [Instruction], done: [Instruction]) {
@@ -176,7 +192,6 @@ fn check_ticks(sheet: Sheet, steps: [Instruction], done: [Instruction]) {
 
     if done.has(step) {
       if skips_a_step(sheet, done, step) { fail Obstacle.out_of_order(step.number) }
-      if is_left_empty(done, step.place) { fail Obstacle.still_empty(step.place) }
     } else if step.fitting is some(fitting) {
       is_measured = not sheet.gap_afterward(step.place, fitting.thickness).is_blank()
       if is_measured { fail Obstacle.measured_but_not_ticked(step.number) }
@@ -237,37 +252,73 @@ spec fn with_new_gap(sheet: Sheet, plan: Plan, place: Place, reading: Reading) -
   }
 }
 
-spec fn has_shims_put_in(sheet: Sheet, done: [Instruction], swapped: Sheet) -> Bool {
+spec fn follows_the_steps(sheet: Sheet, done: [Instruction], swapped: Sheet) -> Bool {
   every place: Place {
     if fills(done, place) {
-      swapped.reading(place).gap == "" and any step in done {
-        step.place == place
-          and step.fitting is some(fitting)
-          and has_sound_shim(swapped.reading(place), fitting.thickness)
-      }
+      has_shim_put_in(done, swapped.reading(place), place)
+    } else if empties(done, place) {
+      swapped.reading(place) == emptied(sheet.reading(place))
     } else {
       swapped.reading(place) == sheet.reading(place)
     }
   }
 }
 
+spec fn has_shim_put_in(done: [Instruction], reading: Reading, place: Place) -> Bool {
+  reading.gap == "" and any step in done {
+    step.place == place
+      and step.fitting is some(fitting)
+      and has_sound_shim(reading, fitting.thickness)
+  }
+}
+
 fn carry_out_all(edit sheet: Sheet, done: [Instruction]) {
   claim identical(sheet, Sheet { ..old sheet, readings: sheet.readings, spares: sheet.spares })
-  claim has_shims_put_in(old sheet, done, sheet)
+  claim follows_the_steps(old sheet, done, sheet)
   claim every shim: Shim {
     sheet.spares.count_of(shim) - (old sheet).spares.count_of(shim)
       == done.count(step => frees(step, shim)) - done.count(step => uses_up(step, shim))
   }
 
-  for step in done { carry_out(edit sheet, step) }
+  for at, step in done {
+    invariant every place: Place {
+      sheet.reading(place)
+        == if empties(done[..at], place) {
+          emptied((old sheet).reading(place))
+        } else {
+          (old sheet).reading(place)
+        }
+    }
+
+    invariant every shim: Shim {
+      sheet.spares.count_of(shim) - (old sheet).spares.count_of(shim)
+        == done[..at].count(it => frees(it, shim))
+    }
+
+    take_out(edit sheet, step)
+  }
+
+  spec opened = sheet
+  for at, step in done {
+    invariant every place: Place {
+      if fills(done[..at], place) {
+        has_shim_put_in(done[..at], sheet.reading(place), place)
+      } else {
+        sheet.reading(place) == opened.reading(place)
+      }
+    }
+
+    invariant every shim: Shim {
+      opened.spares.count_of(shim) - sheet.spares.count_of(shim)
+        == done[..at].count(it => uses_up(it, shim))
+    }
+
+    put_in(edit sheet, step)
+  }
 }
 
 fn is_opened(done: [Instruction], place: Place) -> Bool {
   done.any(step => step.place == place and step.removal is not none)
-}
-
-fn is_left_empty(done: [Instruction], place: Place) -> Bool {
-  not done.any(step => step.place == place and step.fitting is not none)
 }
 
 fn skips_a_step(sheet: Sheet, done: [Instruction], step: Instruction) -> Bool {
@@ -275,9 +326,30 @@ fn skips_a_step(sheet: Sheet, done: [Instruction], step: Instruction) -> Bool {
   not sheet.reading(step.place).is_empty and not is_opened(done, step.place)
 }
 
-// A sound shim that comes out goes among the spares, even if the next step takes it from there.
+// A sound shim that comes out goes among the spares, even if another step takes it from there.
+fn take_out(edit sheet: Sheet, step: Instruction) {
+  claim every place: Place {
+    sheet.reading(place)
+      == if place == step.place and step.removal is not none {
+        emptied((old sheet).reading(place))
+      } else {
+        (old sheet).reading(place)
+      }
+  }
+
+  claim every shim: Shim {
+    sheet.spares.count_of(shim) - (old sheet).spares.count_of(shim) == Int(frees(step, shim))
+  }
+
+  removal = step.removal else return
+  sheet.readings[step.place] = emptied(sheet.reading(step.place))
+  if removal.destination != :scrap { sheet.add_spares([Shim { thickness: removal.thickness }]) }
+}
+
+fn emptied(reading: Reading) -> Reading { Reading { ..reading, is_worn: false, is_empty: true } }
+
 // A valve with another shim has no gap until it's measured, since the plan's is only a forecast.
-fn carry_out(edit sheet: Sheet, step: Instruction) {
+fn put_in(edit sheet: Sheet, step: Instruction) {
   claim if step.fitting is some(fitting) {
     has_sound_shim(sheet.reading(step.place), fitting.thickness)
       and sheet.reading(step.place).gap == ""
@@ -289,12 +361,7 @@ fn carry_out(edit sheet: Sheet, step: Instruction) {
   }
 
   claim every shim: Shim {
-    sheet.spares.count_of(shim) - (old sheet).spares.count_of(shim)
-      == Int(frees(step, shim)) - Int(uses_up(step, shim))
-  }
-
-  if step.removal is some(removal) and removal.destination != :scrap {
-    sheet.add_spares([Shim { thickness: removal.thickness }])
+    (old sheet).spares.count_of(shim) - sheet.spares.count_of(shim) == Int(uses_up(step, shim))
   }
 
   fitting = step.fitting else return

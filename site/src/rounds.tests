@@ -20,11 +20,26 @@ test "half a chain can be recorded, and the shim that came out is then a spare" 
   expect next.ticked.is_empty()
 }
 
-test "ticks that can't have happened, or that leave a valve empty, aren't recorded" {
+test "ticks that can't have happened aren't recorded" {
   expect next_round(example_after([2])) fails Obstacle.out_of_order(2)
   expect next_round(example_after([5])) fails Obstacle.out_of_order(5)
-  expect next_round(example_after([3, 4])) fails Obstacle.still_empty(_)
   expect next_round(Sheet { ..example_after([1]), spares: [] }) fails Obstacle.stale_ticks
+}
+
+test "a ring can be recorded with its last step still to do" {
+  next = next_round(example_after([3, 4]))
+  expect next.reading(Place { cylinder: 1, side: :exhaust, number: 1 })
+    == Reading { gap: "0.21", shim: "2.60", is_empty: true }
+  expect next.spares.map(shim => shim.thickness) == [2300, 2400, 2550, 2650, 2850, 2900]
+}
+
+test "only a valve of the head that would stay empty keeps the gaps from being cleared" {
+  place = Place { cylinder: 6, side: :exhaust, number: 1 }
+  var sheet = example_sheet()
+  sheet.readings[place].is_empty = true
+  expect next_service(sheet) fails Obstacle.still_empty([_])
+  sheet.layout.cylinders = 5
+  expect next_service(sheet).reading(place) == Reading { shim: "2.35", is_empty: true }
 }
 
 fn sound_shims(sheet: Sheet) -> List<Int> {

@@ -200,6 +200,9 @@ pub fn Sheet.gap_afterward(self, place: Place, new_shim: Thickness?) -> Text {
 pub fn Sheet.clear_gaps(edit self) {
   // Until the work is recorded, only these say which shims are in the engine.
   proved require @ticked.is_empty() and @rechecks.size == 0
+
+  // An empty valve's gap couldn't be measured again.
+  proved require every place: Place { not (@layout.has(place) and @reading(place).is_empty) }
   claim identical(self, Sheet { ..old self, readings: @readings })
   claim every place: Place {
     @reading(place) == Reading { ..(old self).reading(place), gap: "" }

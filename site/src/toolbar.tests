@@ -116,10 +116,20 @@ test "at the next service, the grid has the shims that were put in at the last o
   expect tab.is_visible("The ticked steps were recorded first, so the grid has their shims.")
 }
 
-test "the gaps aren't cleared while it's in doubt which shim a valve has" {
+test "the gaps aren't cleared if the ticked steps leave a valve empty" {
   tab = open_tab("/")
   tab.click("Step 3 is done")
   pick(tab, "Clear the gaps, keep the shims")
   expect tab.value("Gap of Intake 1") == "0.17" and tab.is_checked("Step 3 is done")
-  expect tab.is_visible("No gaps were cleared. The ticked steps leave Exhaust 1 without a shim.")
+  expect tab.is_visible(
+    "No gaps were cleared. Exhaust 1 would be empty, and a gap can’t be measured again without a shim."
+  )
+}
+
+test "the gaps aren't cleared while it's in doubt which shim a valve has" {
+  tab = open_tab("/")
+  tab.click("Step 2 is done")
+  pick(tab, "Clear the gaps, keep the shims")
+  expect tab.value("Gap of Intake 1") == "0.17" and tab.is_checked("Step 2 is done")
+  expect tab.is_visible("No gaps were cleared. Step 2 is ticked, but a step that it needs isn’t.")
 }

@@ -146,7 +146,7 @@ pub table Say                                 | text: Literal? {
   obstacle_stale                              | `Some ticks are from an earlier plan. See the note in the swap order.`
   obstacle_stale_gaps                         | `Some new gaps were measured under an earlier plan. See the note below the table.`
   obstacle_order(step: Int)                   | `Step {step} is ticked, but a step that it needs isn’t.`
-  obstacle_empty(valve: Text)                 | `The ticked steps leave {valve} without a shim.`
+  obstacle_empty(valves: Text)                | `{valves} would be empty, and a gap can’t be measured again without a shim.`
   obstacle_not_ticked(step: Int)              | `Step {step} isn’t ticked, but its valve has been measured again.`
 
   // The sheet as a whole.

@@ -15,7 +15,7 @@ proof fn readings_follow_the_ticks(
     done.has(step) == (steps.has(step) and sheet.ticked.has(step.change()))
   }
 
-  require has_shims_put_in(sheet, done, swapped)
+  require follows_the_steps(sheet, done, swapped)
   require every place: Place {
     next.reading(place) == with_new_gap(sheet, plan, place, swapped.reading(place))
   }
