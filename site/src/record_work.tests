@@ -1,5 +1,6 @@
 import test_tabs { css, open_tab }
-import ./page_helpers { advice, enter }
+import ./helpers { sheet_of }
+import ./page_helpers { advice, enter, open_sheet }
 
 with test_tabs
 
@@ -119,4 +120,35 @@ test "gaps from an earlier plan are pointed out, and the rest is recorded once t
   tab.click("Forget those gaps")
   tab.click("Record the work")
   expect tab.count(css(".stale-gaps")) == 0 and tab.value("Gap of Intake 1") == "0.19"
+}
+
+test "a new gap is set aside until the grid again has the entries that it was measured with" {
+  (field, changed, restored) = each(
+    ("Shim of Intake 1", "2.60", "2,5"),
+    ("Shim of Intake 1", "", "2.500 mm"),
+    ("Gap of Intake 1", "0.16", ",17"),
+  )
+  tab = open_sheet(sheet_of(["0.17/2.50", "0.27/2.55"]))
+  enter(tab, "Gap of Intake 1 afterward", "0.18")
+  enter(tab, field, changed)
+  tab.click("Record the work")
+  expect tab.value("Gap of Intake 1") != "0.18" and tab.count(css(".obstacle")) == 1
+  tab.reload()
+  expect tab.has_text(css(".stale-gaps"), "since you measured Intake 1 again")
+  expect tab.value("Gap of Intake 1 afterward") == ""
+  enter(tab, field, restored)
+  expect tab.count(css(".stale-gaps")) == 0 and tab.value("Gap of Intake 1 afterward") == "0.18"
+  tab.click("Record the work")
+  expect (tab.value("Gap of Intake 1"), tab.value("Shim of Intake 1")) == ("0.18", "2.50")
+}
+
+test "a new gap is set aside when its valve is marked empty, and can be forgotten" {
+  tab = open_tab("/")
+  enter(tab, "Gap of Exhaust 6 afterward", "0.18")
+  tab.click("Exhaust 6 is empty")
+  tab.click("Record the work")
+  expect tab.value("Gap of Exhaust 6") == "0.17" and tab.count(css(".obstacle")) == 1
+  expect tab.has_text(css(".stale-gaps"), "since you measured Exhaust 6 again")
+  tab.click("Forget those gaps")
+  expect tab.count(css(".stale-gaps")) == 0 and tab.is_disabled("Record the work")
 }
