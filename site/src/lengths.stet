@@ -28,6 +28,16 @@ pub fn read_gap(typed: Str) -> Gap? { Gap.of(try read_length(typed)) }
 
 pub fn read_thickness(typed: Str) -> Thickness? { Thickness.of(try read_length(typed)) }
 
+// "2,5" and "2.50" are the same. What can't be read is the same only as itself.
+pub fn is_same_length(one: Str, other: Str) -> Bool {
+  claim if result { read_length(one) == read_length(other) }
+  claim if one == other or (read_length(one) is some(length) and read_length(other) == length) {
+    result
+  }
+
+  if read_length(one) is some(length) { read_length(other) == length } else { one == other }
+}
+
 // Writes millimeters with two decimals, as shims are marked, or three if the length needs them.
 pub fn write_length(length: Int, decimal_mark: Str = ".") -> Text {
   sign = if length < 0 { "−" } else { "" }

@@ -54,3 +54,9 @@ test "every spelling of a length gives its micrometers, and a fourth decimal is 
     if part % 100 == 0 { expect read_length("{whole}{mark}{part / 100}") == length }
   }
 }
+
+test "a length is the same however it's written, and a slip only as itself" {
+  expect is_same_length("2.50", each("2,5", "2.500 mm", "02.5"))
+  expect not is_same_length("2.50", each("2.501", "", "2.5x"))
+  expect is_same_length("", "") and not is_same_length("2.5x", each("2.6x", "", "2.5"))
+}

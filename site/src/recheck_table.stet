@@ -4,7 +4,7 @@ import extra/data_table
 import ./head { Place, max_valves }
 import ./length_field { LengthField, field_id, focus_next, has_field }
 import ./outcomes { new_shim_at, outcome_at }
-import ./sheets { Reading, Recheck }
+import ./sheets { Reading }
 import ./state
 import ./verdicts { Verdict, verdict_on }
 import ./words { mm, mm_span, say, tidied, verdict_text }
@@ -94,8 +94,8 @@ fn verdict_afterward(place: Place) -> Verdict {
 }
 
 fn set_gap_afterward(place: Place, gap: Str) {
-  recheck = Recheck { new_shim: new_shim_at(state.plan, place), gap }
-  state.change(sheet => sheet.rechecks[place] = recheck)
+  new_shim = new_shim_at(state.plan, place)
+  state.change(sheet => sheet.set_gap_afterward(place, new_shim, gap))
 }
 
 view GapAfterward(place: Place) {

@@ -2,10 +2,10 @@
 import ./head { Place }
 import ./instructions { Instruction, empties, fills, is_swap_order, runs_of }
 import ./jobs { Shim }
-import ./lengths { Thickness, read_thickness, thickness_reads_back, write_length }
+import ./lengths { Thickness, is_same_length, read_thickness, thickness_reads_back, write_length }
 import ./outcomes { new_shim_at, planned_shim }
 import ./plans { Plan }
-import ./sheets { Reading, Sheet }
+import ./sheets { Reading, Recheck, Sheet }
 
 part proofs/rounds
 
@@ -17,10 +17,23 @@ pub type Obstacle =
   | measured_but_not_ticked(step: Int)
   | still_empty(List<Place>)
 
+// Whether it was measured with this new shim, or else with the one that the grid still shows.
+spec fn is_measured_with(recheck: Recheck, reading: Reading, new_shim: Thickness?) -> Bool {
+  recheck.new_shim == new_shim
+    and if new_shim is none {
+      recheck.beside is some(beside)
+        and is_same_length(beside.gap, reading.gap)
+        and is_same_length(beside.shim, reading.shim)
+        and not beside.is_empty
+        and not reading.is_empty
+    }
+}
+
 // The gap that was measured again with this shim in the valve, if there's one.
 spec fn measured_again(sheet: Sheet, place: Place, new_shim: Thickness?) -> Text? {
   recheck = sheet.rechecks.get(place) else return none
-  if recheck.new_shim == new_shim and not recheck.gap.is_blank() { recheck.gap } else { none }
+  if recheck.gap.is_blank() { return none }
+  if is_measured_with(recheck, sheet.reading(place), new_shim) { recheck.gap } else { none }
 }
 
 // Whether all the ticks are of these steps, and they say which shim is in each valve.
@@ -38,7 +51,8 @@ spec fn are_ticks_current(sheet: Sheet, steps: [Instruction]) -> Bool {
 spec fn are_gaps_current(sheet: Sheet, plan: Plan) -> Bool {
   every place, recheck in sheet.rechecks {
     recheck.gap.is_blank()
-      or (sheet.layout.has(place) and recheck.new_shim == planned_shim(plan, place))
+      or (sheet.layout.has(place)
+        and is_measured_with(recheck, sheet.reading(place), planned_shim(plan, place)))
   }
 }
 
@@ -102,6 +116,12 @@ spec fn uses_up(step: Instruction, shim: Shim) -> Bool {
     and shim == Shim { thickness: fitting.thickness }
 }
 
+// The thickness that the valve held when it was measured again, if that was known.
+spec fn shim_under(recheck: Recheck) -> Thickness? {
+  if recheck.new_shim is some(thickness) { return thickness }
+  read_thickness((try recheck.beside).shim)
+}
+
 spec fn has_same_settings(one: Sheet, other: Sheet) -> Bool {
   (one.engine, one.layout, one.intake, one.exhaust, one.supplier)
     == (other.engine, other.layout, other.intake, other.exhaust, other.supplier)
@@ -120,6 +140,13 @@ pub fn next_round(sheet: Sheet) -> Sheet {
   claim if succeeds {
     every place, recheck in sheet.rechecks {
       recheck.gap.is_blank() or result.reading(place).gap == recheck.gap
+    }
+  }
+
+  // Nor does one end up beside any shim but the one that it was measured with.
+  claim if succeeds {
+    every place, recheck in sheet.rechecks {
+      recheck.gap.is_blank() or read_thickness(result.reading(place).shim) == shim_under(recheck)
     }
   }
 

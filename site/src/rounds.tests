@@ -1,7 +1,6 @@
 import ./example { example_sheet }
 import ./helpers { Notch, SmallJob }
 import ./lengths { read_thickness }
-import ./sheets { Recheck }
 
 fn steps_of(sheet: Sheet) -> List<Instruction> {
   runs_of(Plan(sheet.job())).flat_map(run => run.instructions)
@@ -70,7 +69,7 @@ test "no sound shim is lost or made up, whichever steps are ticked" (
 }
 
 // What became of a valve's cell for measuring again.
-type Cell = untouched | filled_in | emptied | for_another_shim
+type Cell = untouched | filled_in | emptied | for_another_shim | beside_other_entries
 
 // The engine and the drawer of a person who does the ticked steps. It shares no rule with
 // `next_round`. A shim that's taken out lies on the bench until a step calls for it.
@@ -110,13 +109,24 @@ test "the next sheet is what a person would find who did the ticked steps" (
     match cells.get(index) else :untouched {
       :untouched => {}
       :filled_in => {
-        sheet.rechecks[place] = Recheck { new_shim, gap }
-        measured[place] = gap
+        sheet.set_gap_afterward(place, new_shim, gap)
+        is_shimless = sheet.reading(place).is_empty and new_shim is none
+        if is_shimless { stale.push(place) } else { measured[place] = gap }
       }
-      :emptied => sheet.rechecks[place] = Recheck { new_shim, gap: "" }
+      :emptied => sheet.set_gap_afterward(place, new_shim, "")
       :for_another_shim => {
-        sheet.rechecks[place] = Recheck { new_shim: if new_shim is none { 900 } else { none }, gap }
+        sheet.set_gap_afterward(place, if new_shim is none { 900 } else { none }, gap)
         stale.push(place)
+      }
+      :beside_other_entries => {
+        now = sheet.reading(place)
+        before = [
+          Reading { ..now, gap: "1.9" },
+          Reading { ..now, shim: "9" },
+          Reading { ..now, is_empty: not now.is_empty },
+        ]
+        sheet.rechecks[place] = Recheck { new_shim, gap, beside: before[index % 3] }
+        if new_shim is none { stale.push(place) } else { measured[place] = gap }
       }
     }
   }

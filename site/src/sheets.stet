@@ -13,8 +13,10 @@ import ./verdicts { Verdict, verdict_on }
 pub data Reading { gap: Text = "", shim: Text = "", is_worn: Bool = false, is_empty: Bool = false }
 pub data Limits { min: Text = "", max: Text = "" }
 
-// A gap that was measured after the work. `new_shim` is none if the valve kept its old one.
-pub data Recheck { new_shim: Thickness?, gap: Text }
+// A gap that was measured after the work. `new_shim` is none if the valve kept its old one, and
+// then only `beside`, what the grid said at the time, tells which shim that was. An earlier version
+// didn't save it.
+pub data Recheck { new_shim: Thickness?, gap: Text, beside: Reading? = none }
 
 // `readings` keeps those of valves that the layout no longer has, in case it's changed back.
 pub data Sheet {
@@ -185,6 +187,10 @@ pub fn Sheet.set_ticked(edit self, change: Change, is_ticked: Bool) {
 
   @ticked.retain(other => other != change)
   if is_ticked { @ticked.push(change) }
+}
+
+pub fn Sheet.set_gap_afterward(edit self, place: Place, new_shim: Thickness?, gap: Str) {
+  @rechecks[place] = Recheck { new_shim, gap, beside: @reading(place) }
 }
 
 // A gap that was measured with one shim says nothing of another, so it counts only for that one.
