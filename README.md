@@ -17,8 +17,7 @@ It's written in Stet, whose pages are experimental, and has been tried only in C
 
 ## Questions for the owner
 
-1. **Which gap counts if a valve that stays is measured again, and its entries in the grid are changed afterward?** Today the one under "Measure again" stays on show and is recorded, even beside another shim, since the change may only have mended a slip. The alternative is to set it aside, as with a gap from an earlier plan.
-2. **Should a crashed browser keep the last minute's entries?** Today it may lose them. Keeping them means moving saved sheets to another area of the browser's storage.
+1. **Should a crashed browser keep the last minute's entries?** Today it may lose them. Keeping them means moving saved sheets to another area of the browser's storage.
 
 ## The rules that it keeps
 
@@ -27,6 +26,7 @@ It's written in Stet, whose pages are experimental, and has been tried only in C
 - Lengths are whole micrometers. An entry with a fourth decimal is refused, and never rounded.
 - A worn shim is never reused, even in the valve that it's in.
 - No plan uses the shim that's gone from an empty valve, unless it's among the spares.
+- Recording neither loses nor invents a sound shim, and keeps each gap with the shim that it was measured with.
 - A valve with no available size is named, with the thicknesses that would fit it.
 - The plan serves as many valves as can be served. Then it buys the fewest shims, then it leaves the fewest valves without a shim, and then it makes the fewest moves. A move is one shim put into a valve. So a valve may be left empty to save a purchase, but never to save moves.
 
@@ -41,6 +41,7 @@ Where the brief is silent, it does this:
 - All intakes share one range, and all exhausts another. Any number of a size that's for sale can be bought.
 - An entry counts once Enter is pressed or its field is left, and also when the page is printed, hidden, reloaded or closed. A list of spares counts only once it's added, and stays in its field after a reload.
 - A tick is for one valve, the shims that come out and go in, where the new one is from, and whether the old one is discarded. If the plan changes any of these, the page points the tick out as one from an earlier plan. It does the same for a gap that was measured again, once its valve is to get another shim or is no longer in the head. Either can then be forgotten.
+- If a valve that's to get no other shim was measured again, and its gap, shim or empty mark in the grid then changes, the new gap is set aside like one from an earlier plan, until the entry is changed back or that gap is forgotten. The same length written another way is no change. In an older sheet, such a gap counts as measured with the entries as saved.
 - Recording the work gives each ticked valve its new shim, and only a gap that was measured with that shim. A valve that's left without one, even halfway through a ring, keeps its gap and thickness, and is marked empty and not worn. Putting a shim in clears the mark. Sound shims that came out and weren't put in again become spares. It's refused if a tick or a new gap is from an earlier plan, if a tick can't have happened yet, or if a valve was measured with a new shim whose step isn't ticked.
 - Clearing the gaps records the work first, and is refused whenever that is. It's also refused if a valve of the head would then be empty, and names those valves. A refusal changes nothing.
 - In a list of spares, a count goes before its thickness, and no thickness may begin with a comma.
@@ -63,7 +64,7 @@ Where the brief is silent, it does this:
 - A valve's advice has the planned thickness, the gap that it gives, and where that shim really is. The list of shortages has just the valves that get no size, and says rightly whether each is left empty, and whether a shim on hand would fit (`outcomes.stet`).
 - The shopping list has one line for each size that the plan buys, with just the valves that get it. A line's span of thicknesses is exactly those that fit all of its valves (`outcomes.stet`).
 - The numbered steps do all of the plan, and nothing twice. Each names the right valve, the shim that comes out and where it goes, and the shim that goes in and where it's from. None takes a shim out of an empty valve, puts one into a full valve, or puts in one that's still in another. A bought shim is asked for only in a run that waits for the shopping, and no two steps share a tick. Steps of different plans share one only if they're alike in all that a tick is for (`order.stet`, `instructions.stet`).
-- Recording the work is refused in just the cases above. Otherwise each valve that got a shim has that one, no mark, and the gap that was measured with it or none. Every other valve keeps its thickness. It's marked empty and not worn if its shim came out, and otherwise keeps its marks. It keeps its gap too, unless it was to get no other shim and was measured again. The spares gain just the sound shims that came out, and lose just those that went in without being bought. Every gap that was measured again ends up in the grid (`rounds.stet`).
+- Recording the work is refused in just the cases above. Otherwise each valve that got a shim has that one, no mark, and the gap that was measured with it or none. Every other valve keeps its thickness. It's marked empty and not worn if its shim came out, and otherwise keeps its marks. It keeps its gap too, unless it was to get no other shim and was measured again. The spares gain just the sound shims that came out, and lose just those that went in without being bought. Every gap that was measured again ends up in the grid, beside the thickness that it was measured with (`rounds.stet`).
 - Clearing the gaps is refused in just the cases above. Otherwise it leaves none, and each valve that got a shim has that one. No code can call it while a tick or a new gap is unrecorded, or a valve of the head is empty (`rounds.stet`, `sheets.stet`).
 
 **Where the proofs stop.** They begin at the numbers that are read from the sheet's text, and end at the values that the views are given. Of reading, it's proved only that a thickness reads back as it was recorded, and that a blank is no number. They're about calls that return, and don't rule out a panic.
@@ -75,7 +76,7 @@ Where the brief is silent, it does this:
 - Reading and writing millimeters, on every length up to 30 mm, and reading a list of spares.
 - That each field and box changes its own part of the sheet, and all that the page draws and prints. `printout.tests` follows the English page's own words with real shims, on generated engines. The German steps are read back for the example.
 - That leaving a field doesn't move the engine's fields, the grid or the spares from under a click. The sizes for sale and the plan below them can still move.
-- Saving, undo and files, reading ticks that an earlier version saved, and printing or leaving the page in the middle of an entry.
+- Saving, undo and files, reading ticks and new gaps that an earlier version saved, and printing or leaving the page in the middle of an entry.
 
 No test sees the Print button open the browser's dialog, or how the printout is split into sheets.
 

@@ -143,7 +143,7 @@
   "site/src/words.Say.measured_gap: Measured": "Gemessen",
   "site/src/words.Say.verdict: Result": "Befund",
   "site/src/words.Say.gap_afterward: Gap of {valve} afterward": "Spiel an {valve} danach",
-  "site/src/words.Say.stale_gaps: The plan has changed since you measured {valves} again, so the table no longer shows what you found. To keep it, undo the change and press “Record the work” first.": "Der Plan hat sich geändert, seit Sie {valves} nachgemessen haben. Die Tabelle zeigt diese Werte deshalb nicht mehr. Um sie zu behalten, machen Sie die Änderung rückgängig und klicken Sie zuerst auf „Arbeit übernehmen“.",
+  "site/src/words.Say.stale_gaps: The grid or the plan has changed since you measured {valves} again, so the table no longer shows what you found. To keep it, undo the change and press “Record the work” first.": "Die Messwerte oder der Plan haben sich geändert, seit Sie {valves} nachgemessen haben. Die Tabelle zeigt diese Werte deshalb nicht mehr. Um sie zu behalten, machen Sie die Änderung rückgängig und klicken Sie zuerst auf „Arbeit übernehmen“.",
   "site/src/words.Say.forget_gaps: Forget those gaps": "Diese Werte verwerfen",
   "site/src/words.Say.tick_all: Tick all": "Alle abhaken",
   "site/src/words.Say.record_work: Record the work": "Arbeit übernehmen",

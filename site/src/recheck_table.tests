@@ -52,3 +52,13 @@ test "a gap that was measured with one shim isn't shown for another" {
   tab.click("Remove spare 4, 2.71")
   expect tab.value("Gap of Intake 4 afterward") == "0.18"
 }
+
+test "a new gap stays if only a worn mark changes, or the entries of a valve that gets a shim" {
+  tab = open_tab("/")
+  enter(tab, "Gap of Exhaust 6 afterward", "0,16")
+  enter(tab, "Gap of Intake 4 afterward", "0,18")
+  tab.click("Shim of Exhaust 6 is worn")
+  enter(tab, "Gap of Intake 4", "0,19")
+  expect tab.value("Gap of Exhaust 6 afterward") == "0.16"
+  expect tab.value("Gap of Intake 4 afterward") == "0.18"
+}

@@ -233,13 +233,15 @@ fn has_stale_ticks(sheet: Sheet, steps: [Instruction]) -> Bool {
   sheet.ticked.any(change => not changes.has(change))
 }
 
-// The valves that were measured again under an earlier plan, whose gaps the table no longer shows.
+// The valves that were measured again under an earlier plan, or beside other entries in the grid,
+// whose gaps the table no longer shows.
 pub fn stale_gaps(sheet: Sheet, plan: Plan) -> List<Place> {
   claim result.is_empty() == are_gaps_current(sheet, plan)
 
   var places = List<Place>()
   for place, recheck in sheet.rechecks {
-    is_shown = sheet.layout.has(place) and recheck.new_shim == new_shim_at(plan, place)
+    shown = sheet.gap_afterward(place, new_shim_at(plan, place))
+    is_shown = sheet.layout.has(place) and not shown.is_blank()
     if not is_shown and not recheck.gap.is_blank() { places.push(place) }
   }
 

@@ -2,11 +2,17 @@
 import json
 import ./instructions { Change, runs_of }
 import ./plans { Plan }
-import ./sheets { Sheet }
+import ./sheets { Reading, Sheet }
 
-// A tick with no route was shown at the step that it otherwise matches, so it stays there.
 pub fn read_sheet(text: Str) -> Sheet? {
   var sheet = try json.try_decode<Sheet>(text)
+
+  // A new gap with no note of its entries counts as measured with those that were saved with it.
+  for place, edit recheck in sheet.rechecks {
+    if recheck.beside is none { recheck.beside = sheet.readings.get(place) else Reading {} }
+  }
+
+  // A tick with no route was shown at the step that it otherwise matches, so it stays there.
   if sheet.ticked.all(tick => tick.route is not none) { return sheet }
 
   changes = runs_of(Plan(sheet.job())).flat_map(run => run.instructions).map(step => step.change())

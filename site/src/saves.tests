@@ -1,4 +1,17 @@
-import test_tabs { css, open_tab }
+import test_tabs { BrowserTab, css, open_blank_tab }
+import ./page_helpers { enter }
+
+fn open_older(save: Str, is_file: Bool) -> BrowserTab {
+  tab = open_blank_tab()
+  if not is_file { tab.store(:local, "sheet", save) }
+  tab.visit("/")
+  if is_file {
+    tab.add_file("Giulia.json", "application/json", save)
+    tab.type(css("input[type=file]"), "Giulia.json")
+  }
+
+  tab
+}
 
 // The first version saved this. The intake's step is ticked, and so is one of an earlier plan.
 const early_save = """
@@ -10,15 +23,7 @@ const early_save = """
   """
 
 test "ticks that were saved with no route stay on their steps" with test_tabs {
-  tab = open_tab("/")
-  if each(true, false) {
-    tab.store(:local, "sheet", early_save)
-    tab.reload()
-  } else {
-    tab.add_file("Giulia.json", "application/json", early_save)
-    tab.type(css("input[type=file]"), "Giulia.json")
-  }
-
+  tab = open_older(early_save, each(true, false))
   expect tab.is_checked("Step 1 is done") and not tab.is_checked("Intake 1 is empty")
   expect tab.has_text(css(".stale"), "since you ticked off Exhaust 1.")
 
@@ -27,4 +32,27 @@ test "ticks that were saved with no route stay on their steps" with test_tabs {
   tab.click("Add")
   tab.reload()
   expect not tab.is_checked("Step 1 is done")
+}
+
+// The second version saved this. The exhaust's step is ticked, and the intake was measured again.
+const later_save = """
+  \{"engine":"Giulia","layout":\{"cylinders":1},
+  "intake":\{"min":"0.15","max":"0.2"},"exhaust":\{"min":"0.25","max":"0.3"},
+  "readings":[
+  [\{"cylinder":1,"side":"intake","number":1},\{"gap":"0.17","shim":"2.5","is_worn":false}],
+  [\{"cylinder":1,"side":"exhaust","number":1},\{"gap":"0.22","shim":"2.95","is_worn":false}]],
+  "ticked":[\{"place":\{"cylinder":1,"side":"exhaust","number":1},"taken_out":2950,"put_in":2900,
+  "route":\{"source":"shop","discards":false}}],
+  "rechecks":[[\{"cylinder":1,"side":"intake","number":1},\{"new_shim":null,"gap":"0.18"}]]}
+  """
+
+test "an older sheet's new gap counts as measured with the entries as saved" with test_tabs {
+  tab = open_older(later_save, each(true, false))
+  expect tab.value("Gap of Intake 1 afterward") == "0.18" and tab.is_checked("Step 1 is done")
+  enter(tab, "Shim of Intake 1", "2.6")
+  tab.reload()
+  expect tab.has_text(css(".stale-gaps"), "since you measured Intake 1 again")
+  enter(tab, "Shim of Intake 1", "2.50")
+  tab.click("Record the work")
+  expect (tab.value("Gap of Intake 1"), tab.value("Shim of Intake 1")) == ("0.18", "2.50")
 }

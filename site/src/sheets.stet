@@ -4,7 +4,7 @@ import json { Json }
 import ./head { Layout, Place, Side }
 import ./instructions { Change }
 import ./jobs { Job, Shim, Valve }
-import ./lengths { Range, Thickness, blank_is_no_length, read_gap, read_thickness }
+import ./lengths { Range, Thickness, blank_is_no_length, is_same_length, read_gap, read_thickness }
 import ./suppliers { Supplier, is_for_sale }
 import ./verdicts { Verdict, verdict_on }
 
@@ -195,11 +195,17 @@ pub fn Sheet.set_gap_afterward(edit self, place: Place, new_shim: Thickness?, ga
 
 // A gap that was measured with one shim says nothing of another, so it counts only for that one.
 pub fn Sheet.gap_afterward(self, place: Place, new_shim: Thickness?) -> Text {
-  if @rechecks.get(place) is some(recheck) and recheck.new_shim == new_shim {
-    recheck.gap
-  } else {
-    ""
-  }
+  recheck = @rechecks.get(place) else return ""
+  if recheck.new_shim != new_shim { return "" }
+  if new_shim is none and not recheck.still_matches(@reading(place)) { return "" }
+  recheck.gap
+}
+
+// A worn mark doesn't change which shim is in the valve, so it isn't compared.
+fn Recheck.still_matches(self, reading: Reading) -> Bool {
+  beside = @beside else return false
+  if beside.is_empty or reading.is_empty { return false }
+  is_same_length(beside.gap, reading.gap) and is_same_length(beside.shim, reading.shim)
 }
 
 // At the next service the shims are still known, and the gaps have to be measured anew.

@@ -137,7 +137,7 @@ pub table Say                                 | text: Literal? {
   measured_gap                                | `Measured`
   verdict                                     | `Result`
   gap_afterward(valve: Text)                  | `Gap of {valve} afterward`
-  stale_gaps(valves: Text)                    | `The plan has changed since you measured {valves} again, so the table no longer shows what you found. To keep it, undo the change and press “Record the work” first.`
+  stale_gaps(valves: Text)                    | `The grid or the plan has changed since you measured {valves} again, so the table no longer shows what you found. To keep it, undo the change and press “Record the work” first.`
   forget_gaps                                 | `Forget those gaps`
   tick_all                                    | `Tick all`
   record_work                                 | `Record the work`
