@@ -12,12 +12,9 @@ It's written in Stet, whose pages are experimental, and has been tried only in C
 
     stet run --watch    # serves it at http://127.0.0.1:8080
     stet test           # runs the tests, some of them in Chromium
+    stet test --scripts # also runs those in test/, which need node and Chromium
     stet prove          # proves the claims
     stet release        # writes site/dist, for any static host. index.de.html is the German page
-
-## Questions for the owner
-
-1. **Should a crashed browser keep the last minute's entries?** Today it may lose them. Keeping them means moving saved sheets to another area of the browser's storage.
 
 ## The rules that it keeps
 
@@ -40,6 +37,8 @@ Where the brief is silent, it does this:
 - A gap of zero is planned as typed, with a warning unless the range starts at zero, since the valve may be held open.
 - All intakes share one range, and all exhausts another. Any number of a size that's for sale can be bought.
 - An entry counts once Enter is pressed or its field is left, and also when the page is printed, hidden, reloaded or closed. A list of spares counts only once it's added, and stays in its field after a reload.
+- An entry that has counted for two seconds survives a crash of the browser. It comes back a moment after the page is opened again.
+- A sheet that an earlier version saved in the browser opens with its ticks, and no valve marked empty. Ticks for steps that today's ranking doesn't give are pointed out as from an earlier plan. The first change saves the sheet in a new place, which an earlier version doesn't read.
 - A tick is for one valve, the shims that come out and go in, where the new one is from, and whether the old one is discarded. If the plan changes any of these, the page points the tick out as one from an earlier plan. It does the same for a gap that was measured again, once its valve is to get another shim or is no longer in the head. Either can then be forgotten.
 - If a valve that's to get no other shim was measured again, and its gap, shim or empty mark in the grid then changes, the new gap is set aside like one from an earlier plan, until the entry is changed back or that gap is forgotten. The same length written another way is no change. In an older sheet, such a gap counts as measured with the entries as saved.
 - Recording the work gives each ticked valve its new shim, and only a gap that was measured with that shim. A valve that's left without one, even halfway through a ring, keeps its gap and thickness, and is marked empty and not worn. Putting a shim in clears the mark. Sound shims that came out and weren't put in again become spares. It's refused if a tick or a new gap is from an earlier plan, if a tick can't have happened yet, or if a valve was measured with a new shim whose step isn't ticked.
@@ -77,6 +76,7 @@ Where the brief is silent, it does this:
 - That each field and box changes its own part of the sheet, and all that the page draws and prints. `printout.tests` follows the English page's own words with real shims, on generated engines. The German steps are read back for the example.
 - That leaving a field doesn't move the engine's fields, the grid or the spares from under a click. The sizes for sale and the plan below them can still move.
 - Saving, undo and files, reading ticks and new gaps that an earlier version saved, and printing or leaving the page in the middle of an entry.
+- That entries survive a crash. `test/crash.mjs` kills a real Chromium, but doesn't cut the power.
 
 No test sees the Print button open the browser's dialog, or how the printout is split into sheets.
 

@@ -3,9 +3,9 @@
 import assert from "node:assert/strict"
 import { setTimeout as sleep } from "node:timers/promises"
 import { isDeepStrictEqual } from "node:util"
-import { openPage } from "./lib/chromium.mjs"
+import { forgetProfile, openPage } from "./lib/chromium.mjs"
 
-const gapFields = ["Exhaust", "Intake"].flatMap(side => [1, 2, 3, 4, 5, 6].map(n => `Gap of ${side} ${n}`))
+const gapFields = [1, 2, 3, 4, 5, 6].flatMap(n => [`Gap of Exhaust ${n}`, `Gap of Intake ${n}`])
 
 async function typeGaps(page, first) {
   const gaps = gapFields.map((_, index) => `0.${first + index}`)
@@ -17,7 +17,10 @@ async function typeGaps(page, first) {
 // What a crash took comes back a moment after the page opens.
 async function expectGaps(page, gaps) {
   const shown = () => Promise.all(gapFields.map(page.value))
-  for (let tries = 0; tries < 100 && !isDeepStrictEqual(await shown(), gaps); tries++) await sleep(100)
+  for (let tries = 0; tries < 100 && !isDeepStrictEqual(await shown(), gaps); tries++) {
+    await sleep(100)
+  }
+
   assert.deepEqual(await shown(), gaps)
 }
 
@@ -32,4 +35,27 @@ let page = await openPage()
 let gaps = await typeGaps(page, 31)
 page = await crash(page)
 await expectGaps(page, gaps)
+
+// A browser that's closed saves everything, so now it's those gaps that mustn't.
+await page.close()
+page = await openPage()
+gaps = await typeGaps(page, 51)
+page = await crash(page)
+await expectGaps(page, gaps)
+
+// What was put back survives another crash.
+page = await crash(page)
+await expectGaps(page, gaps)
+await page.close()
+
+// Nor does a sheet that an earlier version saved come back over the work that was done on it.
+forgetProfile()
+page = await openPage()
+await page.run(`localStorage.setItem("sheet", '{"engine":"Giulia","layout":{"cylinders":6}}')`)
+await page.close()
+page = await openPage()
+gaps = await typeGaps(page, 71)
+page = await crash(page)
+await expectGaps(page, gaps)
+assert.equal(await page.run(`document.getElementById("engine-name").value`), "Giulia")
 await page.close()

@@ -76,7 +76,7 @@ test "the largest head is planned and shown whole, with a hundred spares" {
   }
 
   tab = open_tab("/")
-  tab.store(:local, "sheet", json.encode(sheet))
+  tab.store(:unsent, "sheet", json.encode(sheet))
   enter(tab, "Thicknesses to add", "9.2")
   expect tab.texts(css(".totals span")) == ["72 to fix", "0 to buy", "72 moves"]
   expect tab.count(css(".step")) == 72 and tab.count(css(".recheck input")) == 72

@@ -3,6 +3,7 @@ import json
 import test_tabs { BrowserTab, css, open_blank_tab }
 import ./sheets { Sheet }
 
+// A test can fill only `:local` before the page loads, and the page starts from what's there.
 pub fn open_sheet(sheet: Sheet) -> BrowserTab {
   tab = open_blank_tab()
   tab.store(:local, "sheet", json.encode(sheet))

@@ -1,4 +1,7 @@
-import test_tabs { BrowserTab, css, open_blank_tab }
+import test_tabs { BrowserTab, css, open_blank_tab, open_tab }
+import ./head { Place }
+import ./helpers { sheet_of }
+import ./instructions { Route }
 import ./page_helpers { enter }
 
 fn open_older(save: Str, is_file: Bool) -> BrowserTab {
@@ -55,4 +58,41 @@ test "an older sheet's new gap counts as measured with the entries as saved" wit
   enter(tab, "Shim of Intake 1", "2.50")
   tab.click("Record the work")
   expect (tab.value("Gap of Intake 1"), tab.value("Shim of Intake 1")) == ("0.18", "2.50")
+}
+
+test "a sheet that an earlier version kept in the browser is carried on from, in every tab"
+    with test_tabs {
+  (first, second) = (open_older(later_save, false), open_tab("/"))
+  expect first.stored(:unsent, "sheet") is none
+  enter(first, "Name", "Giulietta")
+  enter(second, "Thicknesses to add", "3.5")
+  first.reload()
+  expect first.value("Name") == "Giulietta" and first.is_checked("Step 1 is done")
+  expect first.texts(css(".spare .disc")) == ["3.50"]
+}
+
+test "Undo goes back to the earlier version's sheet" with test_tabs {
+  tab = open_older(later_save, false)
+  tab.click("Step 1 is done")
+  tab.click("Undo")
+  tab.reload()
+  expect tab.value("Name") == "Giulia" and tab.is_checked("Step 1 is done")
+}
+
+test "a damaged save doesn't bring back the earlier version's sheet" with test_tabs {
+  tab = open_older(later_save, false)
+  tab.store(:unsent, "sheet", "damaged")
+  tab.reload()
+  expect tab.value("Name") == "2800 DOHC, 1972"
+  enter(tab, "Gap of Intake 1", "0.19")
+  expect tab.value("Name") == "2800 DOHC, 1972" and tab.value("Gap of Intake 1") == "0.19"
+}
+
+test "an older tick whose step the new ranking drops is pointed out, and not lost" with test_tabs {
+  place = Place { cylinder: 1, side: :intake, number: 1 }
+  route = Route { source: none, discards: false }
+  var sheet = sheet_of(["0.12/2.50", "0.22/2.55", "0.20/2.50", "0.27/2.80"])
+  sheet.ticked = [Change { place, taken_out: 2500, put_in: none, route }]
+  tab = open_older(json.encode(sheet), false)
+  expect tab.has_text(css(".stale"), "since you ticked off Intake 1.")
 }

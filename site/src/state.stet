@@ -10,24 +10,38 @@ import ./saves { read_sheet }
 import ./sheets { Reading, Sheet }
 import ./words { valve_name }
 
-live saved =
-  storage.slot("sheet", example_sheet(), from_text: read_sheet, on.outside_change: @history.clear())
+// Only the area `:unsent` outlasts a crash. Earlier versions saved in `:local`, and that sheet
+// stands in until the first change. Copying it as the page opens could overwrite newer work that a
+// crash took, which is put back only a moment later.
+live earlier = storage.slot("sheet", example_sheet(), from_text: read_sheet)
+
+live saved = storage.slot(
+  "sheet",
+  @earlier.value,
+  from_text: read_sheet,
+  area: :unsent,
+  on.outside_change: @history.clear(),
+)
 
 var history = undo.History<Sheet>.new(max_steps: 200)
 
-pub live sheet = @saved.value
+// A save that's damaged doesn't bring back the earlier version's sheet, with its old gaps.
+pub live sheet = if @saved.is_unreadable { example_sheet() } else { @saved.value }
 live job = @sheet.job()
 pub live plan = Plan(@job)
 pub live runs = runs_of(@plan)
 pub live instructions = @runs.flat_map(run => run.instructions)
 
-pub live is_save_unreadable = @saved.is_unreadable
+pub live is_save_unreadable =
+  @saved.is_unreadable or (@saved.found is none and @earlier.is_unreadable)
+
 pub live can_undo = @history.can_undo()
 pub live can_redo = @history.can_redo()
 
 // Every change goes through here, and is one step for Undo.
 pub fn change(make_change: pure fn(edit Sheet)) {
   before = copy @sheet
+  if @saved.is_unreadable { @saved.set(before) }
   @saved.change(make_change)
   if @sheet != before { @history.record(before) }
 }

@@ -101,9 +101,11 @@ test "a file that isn't a sheet changes nothing" {
 
 test "a damaged save is mentioned" {
   tab = open_tab("/")
-  tab.store(:local, "sheet", "damaged")
+  tab.store(each(:local, :unsent), "sheet", "damaged")
   tab.reload()
   expect tab.has_text(css("main"), "The sheet that this browser had saved can’t be read")
+  enter(tab, "Gap of Intake 1", "0,19")
+  expect not tab.has_text(css("main"), "The sheet that this browser had saved can’t be read")
 }
 
 test "at the next service, the grid has the shims that were put in at the last one" {

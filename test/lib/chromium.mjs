@@ -7,25 +7,30 @@ import { tmpdir } from "node:os"
 import { extname, join } from "node:path"
 import { setTimeout as sleep } from "node:timers/promises"
 
-const { SITE, PORT, CHROME, CHROME_PATH } = process.env
+const { SITE, CHROME, CHROME_PATH } = process.env
 const types = { ".html": "text/html", ".js": "text/javascript", ".svg": "image/svg+xml" }
 
-createServer((request, response) => {
+const server = createServer((request, response) => {
   const file = join(SITE, new URL(request.url, "http://site").pathname)
   if (!extname(file) || !existsSync(file)) return response.writeHead(404).end()
   response.writeHead(200, { "content-type": types[extname(file)] ?? "text/plain" })
   response.end(readFileSync(file))
-}).listen(PORT, "127.0.0.1").unref()
+}).listen(0, "127.0.0.1").unref()
+await once(server, "listening")
 
 // However the script ends, it leaves no browser running and no profile behind.
 const profile = mkdtempSync(join(tmpdir(), "shims-"))
 let running
 process.on("exit", () => {
   if (running) process.kill(-running.pid, "SIGKILL")
-  rmSync(profile, { recursive: true, maxRetries: 10 })
+  forgetProfile()
 })
 for (const signal of ["SIGINT", "SIGTERM"]) process.on(signal, () => process.exit(1))
 setTimeout(() => { throw new Error("the script took too long") }, 240_000).unref()
+
+export function forgetProfile() {
+  rmSync(profile, { recursive: true, force: true, maxRetries: 10 })
+}
 
 // Each of a script's browsers has the same profile, and so finds what the one before it saved.
 export async function openPage() {
@@ -62,7 +67,7 @@ export async function openPage() {
   const field = label => `document.querySelector('[aria-label="${label}"]')`
   const { targetId } = await send("Target.createTarget", { url: "about:blank" })
   sessionId = (await send("Target.attachToTarget", { targetId, flatten: true })).sessionId
-  await send("Page.navigate", { url: `http://127.0.0.1:${PORT}/index.html` })
+  await send("Page.navigate", { url: `http://127.0.0.1:${server.address().port}/index.html` })
   while (!await run("document.querySelector('.valve') !== null")) await sleep(50)
 
   return {
