@@ -10,11 +10,11 @@ A worksheet for setting an engine's valve gaps with shims. It works out which th
 
 It's written in Stet, whose pages are experimental, and has been tried only in Chromium.
 
-    stet run --watch    # serves it at http://127.0.0.1:8080
-    stet test           # runs the tests, some of them in Chromium
-    stet test --scripts # also runs those in test/, which need node and Chromium
-    stet prove          # proves the claims
-    stet release        # writes site/dist, for any static host. index.de.html is the German page
+    stet run --watch     # serves it at http://127.0.0.1:8080
+    stet test            # runs the tests, some of them in Chromium
+    stet test --scripts  # also runs those in test/, which need node and Chromium
+    stet prove           # proves the claims
+    stet release         # writes site/dist, for any static host. index.de.html is the German page
 
 ## The rules that it keeps
 
@@ -77,8 +77,9 @@ Where the brief is silent, it does this:
 - That leaving a field doesn't move the engine's fields, the grid or the spares from under a click. The sizes for sale and the plan below them can still move.
 - Saving, undo and files, reading ticks and new gaps that an earlier version saved, and printing or leaving the page in the middle of an entry.
 - That entries survive a crash. `test/crash.mjs` kills a real Chromium, but doesn't cut the power.
+- That the Print button asks the browser to print, once (`test/print.mjs`).
 
-No test sees the Print button open the browser's dialog, or how the printout is split into sheets.
+No test sees the browser's own print dialog, or how the printout is split into sheets.
 
 ## The code
 

@@ -81,6 +81,14 @@ export async function openPage() {
       await send("Input.dispatchKeyEvent", { type: "keyUp", key: "Enter" })
     },
 
+    async click(label) {
+      const { x, y, width, height } = await run(`[...document.querySelectorAll("button")]
+        .find(button => button.innerText.trim() === "${label}").getBoundingClientRect().toJSON()`)
+      const press = { x: x + width / 2, y: y + height / 2, button: "left", clickCount: 1 }
+      await send("Input.dispatchMouseEvent", { type: "mousePressed", ...press })
+      await send("Input.dispatchMouseEvent", { type: "mouseReleased", ...press })
+    },
+
     async close() {
       send("Browser.close")
       await ended
