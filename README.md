@@ -63,7 +63,7 @@ Where the brief is silent, it does this:
 - A valve's advice has the planned thickness, the gap that it gives, and where that shim really is. The list of shortages has just the valves that get no size, and says rightly whether each is left empty, and whether a shim on hand would fit (`outcomes.stet`).
 - The shopping list has one line for each size that the plan buys, with just the valves that get it. A line's span of thicknesses is exactly those that fit all of its valves (`outcomes.stet`).
 - The numbered steps do all of the plan, and nothing twice. Each names the right valve, the shim that comes out and where it goes, and the shim that goes in and where it's from. None takes a shim out of an empty valve, puts one into a full valve, or puts in one that's still in another. A bought shim is asked for only in a run that waits for the shopping, and no two steps share a tick. Steps of different plans share one only if they're alike in all that a tick is for (`order.stet`, `instructions.stet`).
-- Recording the work is refused in just the cases above. Otherwise each valve that got a shim has that one, no mark, and the gap that was measured with it or none. Every other valve keeps its thickness. It's marked empty and not worn if its shim came out, and otherwise keeps its marks. It keeps its gap too, unless it was to get no other shim and was measured again. The spares gain just the sound shims that came out, and lose just those that went in without being bought. Every gap that was measured again ends up in the grid, beside the thickness that it was measured with (`rounds.stet`).
+- Recording the work is refused in just the cases above. Otherwise each valve that got a shim has that one, no mark, and the gap that was measured with it or none. Every other valve keeps its thickness. It's marked empty and not worn if its shim came out, and otherwise keeps its marks. It keeps its gap too, unless it was to get no other shim and was measured again. The spares gain just the sound shims that came out, and lose just those that went in without being bought. Counting the head and the spares together, no sound shim is lost, and the only new ones are those that were bought. Every gap that was measured again ends up in the grid, beside the thickness that it was measured with (`rounds.stet`).
 - Clearing the gaps is refused in just the cases above. Otherwise it leaves none, and each valve that got a shim has that one. No code can call it while a tick or a new gap is unrecorded, or a valve of the head is empty (`rounds.stet`, `sheets.stet`).
 
 **Where the proofs stop.** They begin at the numbers that are read from the sheet's text, and end at the values that the views are given. Of reading, it's proved only that a thickness reads back as it was recorded, and that a blank is no number. They're about calls that return, and don't rule out a panic.

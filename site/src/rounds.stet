@@ -5,7 +5,7 @@ import ./jobs { Shim }
 import ./lengths { Thickness, is_same_length, read_thickness, thickness_reads_back, write_length }
 import ./outcomes { new_shim_at, planned_shim }
 import ./plans { Plan }
-import ./sheets { Reading, Recheck, Sheet }
+import ./sheets { Reading, Recheck, Sheet, is_as_typed }
 
 part proofs/rounds
 
@@ -116,6 +116,15 @@ spec fn uses_up(step: Instruction, shim: Shim) -> Bool {
     and shim == Shim { thickness: fitting.thickness }
 }
 
+spec fn buys(step: Instruction, thickness: Thickness) -> Bool {
+  step.fitting is some(fitting) and fitting.source == :shop and fitting.thickness == thickness
+}
+
+spec fn sound_shims(sheet: Sheet, places: [Place], thickness: Thickness) -> Int {
+  places.count(place => has_sound_shim(sheet.reading(place), thickness))
+    + sheet.spares.count_of(Shim { thickness })
+}
+
 // The thickness that the valve held when it was measured again, if that was known.
 spec fn shim_under(recheck: Recheck) -> Thickness? {
   if recheck.new_shim is some(thickness) { return thickness }
@@ -158,6 +167,16 @@ pub fn next_round(sheet: Sheet) -> Sheet {
     }
   }
 
+  // Counting the engine and the drawer together, the only new sound shims are those that were
+  // bought, and none is lost.
+  claim if succeeds {
+    every thickness: Thickness {
+      sound_shims(result, sheet.layout.places(), thickness)
+        == sound_shims(sheet, sheet.layout.places(), thickness)
+          + ticked.count(step => buys(step, thickness))
+    }
+  }
+
   claim if succeeds {
     result.ticked.is_empty() and result.rechecks.size == 0 and has_same_settings(result, sheet)
   }
@@ -174,6 +193,14 @@ pub fn next_round(sheet: Sheet) -> Sheet {
   take_new_gaps(edit next.readings, sheet, plan)
   proof readings_follow_the_ticks(sheet, plan, steps, done, swapped, next)
   prove ticked == done
+  spec places = sheet.layout.places()
+  prove every thickness: Thickness {
+    sound_shims(next, places, thickness)
+      == sound_shims(sheet, places, thickness) + done.count(step => buys(step, thickness))
+  } by {
+    engine_follows_the_ticks(sheet, plan, steps, done, places, swapped, next, thickness)
+  }
+
   next
 }
 
