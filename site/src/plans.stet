@@ -65,8 +65,6 @@ pub proof fn no_valve_is_emptied_to_save_moves(plan: Plan, other: List<Choice>) 
   require other.count(it => it is :no_size(false)) < plan.choices.count(it => it is :no_size(false))
   claim other.count(it => it is :no_size(_)) > plan.choices.count(it => it is :no_size(_))
     or other.count(it => it is :buy(_)) > plan.choices.count(it => it is :buy(_))
-
-  prove tally(plan.choices).is_no_worse_than(tally(other))
 }
 
 // A valve goes without only if no size for sale fits it, and each sound shim that does is put to

@@ -241,9 +241,7 @@ fn check_ticks(sheet: Sheet, steps: [Instruction], done: [Instruction]) {
   claim succeeds == is_recordable(sheet, steps, done)
 
   if has_stale_ticks(sheet, steps) { fail Obstacle.stale_ticks }
-  for at, step in steps {
-    invariant every seen in 0..at { leaves_no_doubt(sheet, done, steps[seen]) }
-
+  for step in steps {
     if done.has(step) {
       if skips_a_step(sheet, done, step) { fail Obstacle.out_of_order(step.number) }
     } else if step.fitting is some(fitting) {

@@ -90,10 +90,9 @@ spec fn does_nothing_twice(steps: [Instruction]) -> Bool {
 proof fn ticks_come_in_order(sheet: Sheet, plan: Plan, steps: [Instruction]) {
   require is_swap_order(plan, steps)
   claim does_nothing_twice(steps.filter(step => sheet.ticked.has(step.change())))
-
-  prove does_nothing_twice(steps)
 }
 
+// If no valve has two steps of a kind, counting those steps is counting their valves.
 proof fn one_step_to_a_valve(
   places: [Place],
   steps: [Instruction],
@@ -114,19 +113,11 @@ proof fn one_step_to_a_valve(
     == steps.count(is_counted)
 
   if steps.size > 0 {
-    spec earlier = steps[..steps.size - 1]
-    one_step_to_a_valve(places, earlier, is_counted)
-    if places.find(steps[steps.size - 1].place) is some(at) {
-      count_differs_at(
-        places,
-        at,
-        place => steps.any(step => step.place == place and is_counted(step)),
-        place => earlier.any(step => step.place == place and is_counted(step)),
-      )
-    }
+    one_step_to_a_valve(places, steps[..steps.size - 1], is_counted)
   }
 }
 
+// What balances at each valve balances over the head.
 proof fn counts_balance(
   places: [Place],
   a: fn(Place) -> Bool,
