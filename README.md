@@ -25,7 +25,7 @@ It's written in Stet, whose pages are experimental, and has been tried only in C
 - No plan uses the shim that's gone from an empty valve, unless it's among the spares.
 - Recording neither loses nor invents a sound shim, and keeps each gap with the shim that it was measured with.
 - A valve with no available size is named, with the thicknesses that would fit it.
-- The plan serves as many valves as can be served. Then it buys the fewest shims, then it leaves the fewest valves without a shim, and then it makes the fewest moves. A move is one shim put into a valve. So a valve may be left empty to save a purchase, but never to save moves.
+- The plan serves as many valves as can be served. Then it buys the fewest shims, then it leaves the fewest valves without a shim, and then it makes the fewest moves. A move is one shim put into a valve. So a valve may be left empty to serve another or to save a purchase, but never to save moves.
 
 Where the brief is silent, it does this:
 
@@ -41,8 +41,8 @@ Where the brief is silent, it does this:
 - A sheet that an earlier version saved in the browser opens with its ticks, and no valve marked empty. Ticks for steps that today's ranking doesn't give are pointed out as from an earlier plan. The first change saves the sheet in a new place, which an earlier version doesn't read.
 - A tick is for one valve, the shims that come out and go in, where the new one is from, and whether the old one is discarded. If the plan changes any of these, the page points the tick out as one from an earlier plan. It does the same for a gap that was measured again, once its valve is to get another shim or is no longer in the head. Either can then be forgotten.
 - If a valve that's to get no other shim was measured again, and its gap, shim or empty mark in the grid then changes, the new gap is set aside like one from an earlier plan, until the entry is changed back or that gap is forgotten. The same length written another way is no change. In an older sheet, such a gap counts as measured with the entries as saved.
-- Recording the work gives each ticked valve its new shim, and only a gap that was measured with that shim. A valve that's left without one, even halfway through a ring, keeps its gap and thickness, and is marked empty and not worn. Putting a shim in clears the mark. Sound shims that came out and weren't put in again become spares. It's refused if a tick or a new gap is from an earlier plan, if a tick can't have happened yet, or if a valve was measured with a new shim whose step isn't ticked.
-- Clearing the gaps records the work first, and is refused whenever that is. It's also refused if a valve of the head would then be empty, and names those valves. A refusal changes nothing.
+- Recording the work gives each ticked valve its new shim, and only a gap that was measured with that shim. A valve that's left without one, even halfway through a ring, keeps its gap and thickness, and is marked empty and not worn. If it was measured again beside its old shim, that's the gap that it keeps. Putting a shim in clears the mark. Sound shims that came out and weren't put in again become spares. It's refused if a tick or a new gap is from an earlier plan, if a tick can't have happened yet, or if a valve was measured with a new shim whose step isn't ticked.
+- Clearing the gaps records the work first, and is refused whenever that is. It's also refused if a valve of the head would then be empty, and names those valves. A refusal changes nothing. An empty valve that the layout no longer has doesn't stop it, and keeps its mark but not its gap.
 - In a list of spares, a count goes before its thickness, and no thickness may begin with a comma.
 - It takes up to 12 cylinders of 6 valves, gaps up to 2 mm, and shims from 0.1 to 30 mm.
 
@@ -72,6 +72,7 @@ Where the brief is silent, it does this:
 
 - That the search always passes its checks, on heads of up to 72 valves. It's also compared with trying every assignment on small engines.
 - The choice among equal plans, how the steps are split into runs and ordered, which reason is given when recording is refused, and which valves its notes name.
+- That a gap which is measured again notes the entries that the grid has at the time. What's proved of recording starts from that note.
 - Reading and writing millimeters, on every length up to 30 mm, and reading a list of spares.
 - That each field and box changes its own part of the sheet, and all that the page draws and prints. `printout.tests` follows the English page's own words with real shims, on generated engines. The German steps are read back for the example.
 - That leaving a field doesn't move the engine's fields, the grid or the spares from under a click. The sizes for sale and the plan below them can still move.

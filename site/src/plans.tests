@@ -41,5 +41,6 @@ test "the search passes its checks on the largest head, with scarce shims or man
 
   for _ in 0..4 * seed { spares.push(drawn_shim(edit rng, spread)) }
   for _ in 0..seed { sizes.push(drawn_shim(edit rng, spread).thickness) }
-  expect Plan(job_of(valves, spares: spares, sizes: sizes)).choices.size == 72
+  empty = List.filled_by(each(0, 12), _ => Int(rng.below(72)))
+  expect Plan(job_of(valves, spares: spares, sizes: sizes, empty: empty)).choices.size == 72
 }
