@@ -2,7 +2,7 @@
 
 A worksheet for setting an engine's valve gaps with shims. It works out which thicknesses each valve can take, and shuffles the shims you already have so that few need buying. It runs in the browser with no server, in English and German, and saves as you go.
 
-1. Set the engine's layout, and the intake and exhaust ranges from its manual.
+1. Set the engine's layout, and the intake and exhaust ranges from its manual. If an empty bucket would ruin a lobe, tick **Camshaft is turned between valves**.
 2. Type each valve's gap and shim in millimeters, with a comma or a point. Mark any shim that's worn, and any valve that's empty.
 3. List your spares, and strike out the sizes that you can't buy.
 4. Follow the shopping list and the swap order, on the screen or printed.
@@ -26,11 +26,13 @@ It's written in Stet, whose pages are experimental, and has been tried only in C
 - Recording neither loses nor invents a sound shim, and keeps each gap with the shim that it was measured with.
 - A valve with no available size is named, with the thicknesses that would fit it.
 - The plan serves as many valves as can be served. Then it buys the fewest shims, then it leaves the fewest valves without a shim, and then it makes the fewest moves. A move is one shim put into a valve. So a valve may be left empty to serve another or to save a purchase, but never to save moves.
+- If the camshaft is turned between valves, a valve with no size keeps its sound shim, whatever that costs the others, and the ranking is among such plans. No step then leaves a valve empty if a free shim would stand in.
+- No stand-in is worn, leaves a gap outside 0.05–1.00 mm, or is in two places at once.
 
 Where the brief is silent, it does this:
 
 - Among equal plans, it prefers gaps near the middle of their range.
-- A valve that gets no size keeps its old shim, unless that's worn or another valve needs it. The page says when one is left empty.
+- A valve that gets no size keeps its old shim, unless that's worn, or another valve needs it and the camshaft isn't turned between valves. The page says when one is left empty.
 - A valve that's marked **empty** keeps its gap and the thickness that it was measured with, and is planned like one with a worn shim, except that nothing comes out. If it gets no size, it's named as empty, and has no step. It has a field under "Measure again" only if the plan gives it a shim. That table, which is printed, marks each empty valve.
 - Setting or clearing that mark by hand changes no spares. A valve that's marked both worn and empty counts as empty.
 - A valve whose gap, shim or range is missing or unreadable is left out of the plan, with its shim, and is listed. One that's in range, and neither worn nor empty, needs no shim typed, and stays as it is.
@@ -45,6 +47,28 @@ Where the brief is silent, it does this:
 - Clearing the gaps records the work first, and is refused whenever that is. It's also refused if a valve of the head would then be empty, and names those valves. A refusal changes nothing. An empty valve that the layout no longer has doesn't stop it, and keeps its mark but not its gap.
 - In a list of spares, a count goes before its thickness, and no thickness may begin with a comma.
 - It takes up to 12 cylinders of 6 valves, gaps up to 2 mm, and shims from 0.1 to 30 mm.
+
+### Stand-ins
+
+The box **Camshaft is turned between valves** is saved with the sheet, and printed when it's on. It's off at first and in older sheets. With it on, a wrong shim stands in wherever a valve would be empty.
+
+- A stand-in is the thickest free shim that leaves a gap of 0.05 to 1.00 mm, ends included. A shim is free if it's a sound spare that the plan gives to no valve, or an earlier step sent it to the spares, and it isn't standing in elsewhere.
+- Valves that are already empty come first. Each gets its planned shim if that's a spare, and otherwise a stand-in.
+- A ring is opened at a valve that takes the stand-in, and its last step returns that to the spares. It waits for the new shims if only that work frees a stand-in.
+- A worn valve with no size comes last, and gets a stand-in. A valve with no size that ends with one is still named, with a warning not to run the engine.
+- Where there's no stand-in, the work is as with the box off. A note and the shopping list name the valve, and the thicknesses that would stand in.
+- Stand-ins are neither moves nor purchases, and their gaps are never shown as expected gaps. The spares show which are borrowed.
+- The work can be recorded after any step. A valve that then holds a stand-in keeps its gap and the thickness that it was measured with, and is neither worn nor empty. That shim is no longer a spare. Ticks that use a stand-in before it's free are refused.
+- With the box on or off, later plans treat a recorded stand-in as the valve's own shim. It stops being a stand-in when a recorded step takes it out. Recording a gap that was measured with it, or clearing the gaps, makes it the valve's ordinary shim. Removing it by hand makes it a spare, and marks the valve empty.
+
+Where the ticket is silent, it does this:
+
+- Ticking the box changes no plan in which every valve with no size already keeps its sound shim.
+- A ring is opened at the valve that takes the thickest stand-in, or at the first of those. Of several empty or worn valves, the one with the most room chooses first, so that as many as possible get one.
+- An empty valve that finds no stand-in at first gets one as soon as a step frees it, and gets its new shim before the other valves get theirs. It's still named as needing one, since it's empty while those earlier steps are done.
+- Ticks are taken in the order of their steps. So two rings that borrow the same shim can be recorded in either order, but not with the earlier one open and the later one begun.
+- The field under "Measure again" is for the shim that the valve ends with. So if a valve with no size is to get a stand-in, a gap there counts as measured with the stand-in, and is refused until that step is ticked.
+- While a valve holds a stand-in, it can't be marked worn or empty: remove the stand-in first. Its verdict in the grid is of the gap that the stand-in leaves, unless the gap was measured as zero. A recorded stand-in that happens to be in range stays, and has no expected gap.
 
 ## What's checked, proved and tested
 
