@@ -61,6 +61,7 @@
   "site/src/words.Say.engine_name: Name": "Bezeichnung",
   "site/src/words.Say.cylinders: Cylinders": "Zylinder",
   "site/src/words.Say.two_banks: Two banks": "Zwei Bänke",
+  "site/src/words.Say.turns_camshaft: Camshaft is turned between valves": "Nockenwelle wird zwischen den Ventilen gedreht",
   "site/src/words.Say.valves_of: {side} valves": "{side}ventile",
   "site/src/words.Say.range_of: {side} gap, mm": "Sollspiel {side}, mm",
   "site/src/words.Say.least_gap: {side}: smallest gap": "{side}: kleinstes Spiel",
@@ -96,6 +97,7 @@
   "site/src/words.Say.shortage: No size for {valve}, which needs {span} mm.": "Keine Stärke für {valve}: Nötig sind {span} mm.",
   "site/src/words.Say.none_fits: Nothing on hand or for sale fits. If you find a shim that does, add it to the spares.": "Nichts Vorhandenes oder Lieferbares passt. Wenn Sie einen passenden Shim finden, tragen Sie ihn im Vorrat ein.",
   "site/src/words.Say.contested: Every shim on hand that fits is needed elsewhere, and none is for sale.": "Jeder passende Shim wird anderswo gebraucht, und lieferbar ist keiner.",
+  "site/src/words.Say.held_back: A shim fits but stays where it is, since its own valve has no size either.": "Ein Shim passt, bleibt aber, wo er ist, weil es auch für sein Ventil keine Stärke gibt.",
   "site/src/words.Say.left_empty: The valve is left without a shim.": "Das Ventil bleibt ohne Shim.",
   "site/src/words.Say.stays_empty: The valve is empty. Don’t turn the camshaft until it has a shim.": "Der Stößel ist leer. Die Nockenwelle erst drehen, wenn er einen Shim hat.",
   "site/src/words.Say.left_wrong: The valve keeps its old shim, and is still out of range.": "Das Ventil behält seinen alten Shim und bleibt außerhalb des Solls.",

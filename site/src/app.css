@@ -64,8 +64,9 @@ main {
 @media print {
   .bar { position: static; justify-content: space-between; padding: 0 0 0.4rem; border-color: black }
   main { display: block; padding: 0; overflow-x: clip }
-  .letterhead { display: flex; align-items: baseline; gap: 1.5rem; margin: 0.8rem 0 }
+  .letterhead { display: flex; flex-wrap: wrap; align-items: baseline; gap: 0.2rem 1.5rem; margin: 0.8rem 0 }
   .letterhead b { flex: 1; font-size: 1.2rem }
+  .turning { flex-basis: 100% }
   .blank::after { content: ""; display: inline-block; width: 7rem; border-bottom: 1px solid }
   .part { gap: 0.5rem; margin-top: 0.8rem }
   .part > header { break-after: avoid }

@@ -65,6 +65,7 @@ view Letterhead() {
     <span class="blank">{say(:date)}</span>
     <span class="blank">{say(:odometer)}</span>
     <span>{say(:in_millimeters)}</span>
+    if state.sheet.turns_camshaft { <span class="turning">{say(:turns_camshaft)}</span> }
   </div>
 }
 

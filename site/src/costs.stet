@@ -67,8 +67,24 @@ pub fn cost(job: Job, valve: Size, choice: Choice) -> Int {
 // The search has only 32 bits. Serving one more valve sets off one chain of swaps, which ends in at
 // most one purchase, so it finds the same plans if an unsolved valve costs just two purchases.
 pub fn search_cost(job: Job, valve: Size, choice: Choice) -> u32 {
+  if job.turns_camshaft { return light_cost(job, valve, choice) }
   discount = if choice is :no_size(_) { unsolved_cost - 2 * purchase_cost } else { 0 }
   u32(cost(job, valve, choice) - discount)
+}
+
+// If the camshaft is turned, a valve may have no fallback, and then all the valves together have to
+// cost less than one forbidden choice. A chain of swaps also empties at most one valve, so each
+// rank need only outweigh one of the next, and the moves.
+fn light_cost(job: Job, valve: Size, choice: Choice) -> u32 {
+  weight = match choice {
+    :reuse(_) => 0
+    :buy(_) => 2
+    :no_size(true) => 3
+    :no_size(false) => 4
+  }
+
+  moves = Int(is_move(valve, choice))
+  u32(weight * empty_cost + moves * move_cost + tie_break(job, valve, choice))
 }
 
 // Among equal plans, gaps near the middle of their range are best, since they can drift either way.

@@ -1,6 +1,7 @@
 .engine { display: flex; flex-wrap: wrap; align-items: start; gap: 0.25rem 1rem; padding-bottom: 0.25rem }
 .name { flex: 1 1 10rem }
 .banks { margin-top: 2.1rem; white-space: nowrap }
+.turning { flex-basis: 100%; margin-bottom: 0.55rem }
 
 .side { display: grid; grid-template-columns: auto 9.5rem; gap: 0 0.6rem }
 .side small { grid-column: 1 / -1; min-height: 1lh }

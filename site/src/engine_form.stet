@@ -46,6 +46,14 @@ pub view EngineForm() {
       {say(:two_banks)}
     </label>
     for side in Side.all { <SideFields side={side}/> }
+    <label class="turning">
+      <input
+        type="checkbox"
+        checked={state.sheet.turns_camshaft}
+        on.change={state.change(sheet => sheet.turns_camshaft = checked)}
+      />
+      {say(:turns_camshaft)}
+    </label>
   </div>
 }
 

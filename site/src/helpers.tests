@@ -18,6 +18,7 @@ pub fn job_of(
   spares: List<Shim> = [],
   sizes: List<Thickness> = [],
   empty: List<Int> = [],
+  turns_camshaft: Bool = false,
 ) -> Job {
   places = Layout { cylinders: 12, intakes: 3, exhausts: 3 }.places()
   placed = List.filled_by(valves.size, index => {
@@ -25,7 +26,7 @@ pub fn job_of(
     Valve { place: places[index], gap, shim, range: usual_range, is_empty: empty.has(index) }
   })
 
-  Job(placed, spares, sizes)
+  Job(placed, spares, sizes, turns_camshaft)
 }
 
 // Generated jobs use a few sizes, 30 µm apart, so that their valves compete for the same shims.
@@ -41,12 +42,13 @@ pub data SmallJob {
 
 fn SmallShim.shim(self) -> Shim { Shim { thickness: 2400 + 30 * @size, is_worn: @wear == 6 } }
 
-pub fn SmallJob.job(self, most_valves: Size) -> Job {
+pub fn SmallJob.job(self, most_valves: Size, turns_camshaft: Bool = false) -> Job {
   job_of(
     @valves.first_items(most_valves).map(((gap, shim)) => (Gap(90 + 30 * gap), shim.shim())),
     spares: @spares.first_items(3).map(spare => spare.shim()),
     sizes: @sizes.first_items(2).map(size => Thickness(2400 + 30 * size)),
     empty: @empty.first_items(2).map(index => Int(index)),
+    turns_camshaft: turns_camshaft,
   )
 }
 

@@ -22,11 +22,13 @@ pub fn Valve.window(self) -> (Int, Int) {
   (space - @range.max, space - @range.min)
 }
 
-// `sizes` are the thicknesses that can be bought, as many of each as are needed.
+// `sizes` are the thicknesses that can be bought, as many of each as are needed. If the camshaft is
+// turned between valves, an empty one ruins its lobe.
 pub type Job {
   pub readonly valves: List<Valve>,
   pub readonly spares: List<Shim>,
   pub readonly sizes: List<Thickness>,
+  pub readonly turns_camshaft: Bool,
 } where valves.size <= max_valves
   claim are_in_different_places(@valves)
 
@@ -37,11 +39,13 @@ spec fn are_in_different_places(valves: [Valve]) -> Bool {
   }
 }
 
-pub fn Job.new(valves: [Valve], spares: [Shim], sizes: [Thickness]) -> Job {
+pub fn Job.new(valves: [Valve], spares: [Shim], sizes: [Thickness], turns_camshaft: Bool) -> Job {
   proved require are_in_different_places(valves)
 
-  Job { valves, spares, sizes }
+  Job { valves, spares, sizes, turns_camshaft }
 }
+
+pub fn Job.without_turning(self) -> Job { Job { ..self, turns_camshaft: false } }
 
 // Each physical shim has a number. Valve 0 has shim 0 and so on, and the spares come after those.
 pub fn Job.shim_count(self) -> Int { @valves.size + @spares.size }
@@ -96,7 +100,8 @@ pub fn Job.allows(self, valve: Size, choice: Choice) -> Bool {
       and @is_usable(number)
       and @valves[valve].accepts(@shim(number).thickness)
     :buy(size) => @sizes.has(size) and @valves[valve].accepts(size)
-    :no_size(keeps_shim) => not keeps_shim or @is_usable(valve)
+    :no_size(true) => @is_usable(valve)
+    :no_size(false) => not (@turns_camshaft and @is_usable(valve))
   }
 }
 

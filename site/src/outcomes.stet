@@ -11,8 +11,14 @@ pub Source is Json
 // A shim to put in, and the gap that it will give.
 pub data Fitting { thickness: Thickness, source: Source, gap: Int }
 
-// `is_contested` says that a shim on hand would fit, but another valve needs it.
-pub data Shortage { valve: Valve, is_contested: Bool, is_left_empty: Bool }
+// `is_contested` says that a shim on hand would fit, but another valve needs it. `is_held_back`
+// says that such a shim stays in a valve which has no size itself.
+pub data Shortage {
+  valve: Valve,
+  is_contested: Bool,
+  is_left_empty: Bool,
+  is_held_back: Bool = false,
+}
 
 pub type Outcome = keeps | gets(Fitting) | no_size(Shortage)
 
@@ -46,11 +52,16 @@ spec fn is_true_shortage(plan: Plan, index: Int, shortage: Shortage) -> Bool {
     plan.job.is_usable(number) and valve.accepts(plan.job.shim(number).thickness)
   }
 
+  is_any_held_back = any number, other in plan.job.valves {
+    plan.choices[number] == :no_size(true) and valve.accepts(other.shim.thickness)
+  }
+
   shortage.valve == valve
     and plan.choices[index] == :no_size(not shortage.is_left_empty)
     and shortage.is_left_empty
       == (valve.is_empty or valve.shim.is_worn or plan.choices.has(:reuse(index)))
     and shortage.is_contested == is_any_on_hand
+    and shortage.is_held_back == is_any_held_back
 }
 
 pub fn outcome(plan: Plan, index: Size) -> Outcome {
@@ -80,8 +91,11 @@ pub fn outcome(plan: Plan, index: Size) -> Outcome {
     }
     :buy(size) => :gets(fitting_for(valve, size, :shop))
     :no_size(keeps_shim) => {
-      is_contested = job.options(index).any(option => option is :reuse(_))
-      :no_size(Shortage { valve, is_contested, is_left_empty: not keeps_shim })
+      options = job.options(index)
+      is_contested = options.any(option => option is :reuse(_))
+      is_held_back =
+        options.any(option => option is :reuse(shim) and plan.choices.get(shim) == :no_size(true))
+      :no_size(Shortage { valve, is_contested, is_left_empty: not keeps_shim, is_held_back })
     }
   }
 }

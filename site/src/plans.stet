@@ -58,6 +58,13 @@ pub proof fn no_gap_is_out_of_range(plan: Plan, valve: Size) {
   }
 }
 
+pub proof fn no_sound_shim_is_given_up_under_the_cam(plan: Plan, valve: Size) {
+  require plan.job.turns_camshaft
+  require valve < plan.choices.size and plan.choices[valve] is :no_size(_)
+  require not plan.job.valves[valve].is_empty and not plan.job.valves[valve].shim.is_worn
+  claim plan.choices[valve] == :no_size(true) and not plan.choices.has(:reuse(valve))
+}
+
 // Whatever leaves fewer valves without a shim serves fewer or buys more. Moves are never the
 // reason.
 pub proof fn no_valve_is_emptied_to_save_moves(plan: Plan, other: List<Choice>) {
@@ -68,7 +75,7 @@ pub proof fn no_valve_is_emptied_to_save_moves(plan: Plan, other: List<Choice>) 
 }
 
 // A valve goes without only if no size for sale fits it, and each sound shim that does is put to
-// use in another. It's never a valve that was fine.
+// use in another, or has to stay where it is. It's never a valve that was fine.
 pub proof fn no_valve_goes_without_needlessly(plan: Plan, valve: Size) {
   require valve < plan.choices.size and plan.choices[valve] is :no_size(_)
 
@@ -78,7 +85,9 @@ pub proof fn no_valve_goes_without_needlessly(plan: Plan, valve: Size) {
   }
 
   claim every shim in 0..plan.job.shim_count() {
-    if plan.job.allows(valve, :reuse(shim)) { plan.choices.has(:reuse(shim)) }
+    if plan.job.allows(valve, :reuse(shim)) {
+      plan.choices.has(:reuse(shim)) or has_to_stay(plan, shim)
+    }
   }
 
   claim measured.is_empty or measured.shim.is_worn or not measured.range.has(measured.gap) by {
@@ -86,11 +95,17 @@ pub proof fn no_valve_goes_without_needlessly(plan: Plan, valve: Size) {
   }
 }
 
+spec fn has_to_stay(plan: Plan, shim: Int) -> Bool {
+  plan.job.turns_camshaft and plan.choices.get(shim) == :no_size(true)
+}
+
 // If a shim that fits were free, or only sat in a valve with no size, one more could be served.
 proof fn is_taken(plan: Plan, valve: Size, option: Choice) {
   require valve < plan.choices.size and plan.choices[valve] is :no_size(_)
   require option is not :no_size(_)
-  claim if plan.job.allows(valve, option) { option is :reuse(_) and plan.choices.has(option) }
+  claim if plan.job.allows(valve, option) {
+    option is :reuse(shim) and (plan.choices.has(option) or has_to_stay(plan, shim))
+  }
 
   spec freed = if option is :reuse(shim) and plan.choices.get(shim) == :no_size(true) {
     plan.choices.with_item_at(shim, :no_size(false))

@@ -7,7 +7,7 @@ import ./jobs { Shim }
 import ./lengths { Gap, Thickness }
 
 test "the search's answer always passes its checks" (small: SmallJob) {
-  job = small.job(72)
+  job = small.job(72, turns_camshaft: each(false, true))
   expect Plan(job).choices.size == job.valves.size
 }
 
@@ -42,5 +42,12 @@ test "the search passes its checks on the largest head, with scarce shims or man
   for _ in 0..4 * seed { spares.push(drawn_shim(edit rng, spread)) }
   for _ in 0..seed { sizes.push(drawn_shim(edit rng, spread).thickness) }
   empty = List.filled_by(each(0, 12), _ => Int(rng.below(72)))
-  expect Plan(job_of(valves, spares: spares, sizes: sizes, empty: empty)).choices.size == 72
+  job = job_of(
+    valves,
+    spares: spares,
+    sizes: sizes,
+    empty: empty,
+    turns_camshaft: each(false, true),
+  )
+  expect Plan(job).choices.size == 72
 }

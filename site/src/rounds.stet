@@ -132,8 +132,15 @@ spec fn shim_under(recheck: Recheck) -> Thickness? {
 }
 
 spec fn has_same_settings(one: Sheet, other: Sheet) -> Bool {
-  (one.engine, one.layout, one.intake, one.exhaust, one.supplier)
-    == (other.engine, other.layout, other.intake, other.exhaust, other.supplier)
+  (one.engine, one.layout, one.turns_camshaft, one.intake, one.exhaust, one.supplier)
+    == (
+      other.engine,
+      other.layout,
+      other.turns_camshaft,
+      other.intake,
+      other.exhaust,
+      other.supplier,
+    )
 }
 
 // Only the ticked steps count, so a job can be recorded while some shims are still on order.

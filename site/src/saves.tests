@@ -52,6 +52,7 @@ const later_save = """
 test "an older sheet's new gap counts as measured with the entries as saved" with test_tabs {
   tab = open_older(later_save, each(true, false))
   expect tab.value("Gap of Intake 1 afterward") == "0.18" and tab.is_checked("Step 1 is done")
+  expect not tab.is_checked("Camshaft is turned between valves")
   enter(tab, "Shim of Intake 1", "2.6")
   tab.reload()
   expect tab.has_text(css(".stale-gaps"), "since you measured Intake 1 again")

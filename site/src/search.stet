@@ -4,10 +4,18 @@ import graph
 import ./costs { search_cost }
 import ./jobs { Choice, Job, held_shim }
 
-// This is dearer than any fallback, so it's never picked.
+// This is dearer than any way round it, so it's never picked.
 const forbidden_cost = u32.max_value()
 
 pub fn cheapest_choices(job: Job) -> List<Choice> {
+  if not job.turns_camshaft { return assign(job) }
+
+  // Turning the camshaft only rules plans out, so it needn't change one that's still allowed.
+  usual = assign(job.without_turning())
+  if job.is_workable(usual) { usual } else { assign(job) }
+}
+
+fn assign(job: Job) -> List<Choice> {
   rows = job.valves.size
   columns = job.shim_count() + rows
   var cells = List<Choice?>.filled(rows * columns, none)
@@ -23,6 +31,6 @@ pub fn cheapest_choices(job: Job) -> List<Choice> {
   picked = graph.min_cost_assignment(rows, columns, costs)
   List.filled_by(rows, valve => {
     column = picked[valve] else panic("there are more columns than rows")
-    cells[valve * columns + column] else panic("every valve has a fallback")
+    cells[valve * columns + column] else panic("every valve has a fallback or its own shim")
   })
 }

@@ -44,6 +44,8 @@ test "a job with no valves has no choices" {
   expect cheapest_choices(job_of([], spares: [sound(2500)])).is_empty()
 }
 
+const ruled_out = 1000
+
 // Tries every way to serve the valves from `valve` on, and returns the least counts of unsolved
 // valves, purchases, empty valves and moves. It shares no rule with the planner.
 fn best_by_trial(job: Job, valve: Size, taken: List<Int>) -> (Int, Int, Int, Int) {
@@ -51,6 +53,10 @@ fn best_by_trial(job: Job, valve: Size, taken: List<Int>) -> (Int, Int, Int, Int
   space = current.gap + current.shim.thickness
   (unsolved, purchases, left_empty, moves) = best_by_trial(job, valve + 1, taken)
   var best = (unsolved + 1, purchases, left_empty + 1, moves)
+  if job.turns_camshaft and not current.is_empty and not current.shim.is_worn {
+    best.0 += ruled_out
+  }
+
   if job.sizes.any(size => 150 <= space - size <= 200) {
     best = (unsolved, purchases + 1, left_empty, moves + 1)
   }
@@ -68,7 +74,7 @@ fn best_by_trial(job: Job, valve: Size, taken: List<Int>) -> (Int, Int, Int, Int
 }
 
 test "the search does as well as trying everything" (small: SmallJob) {
-  job = small.job(6)
+  job = small.job(6, turns_camshaft: each(false, true))
   choices = cheapest_choices(job)
   (unsolved, purchases, left_empty, moves) = best_by_trial(job, 0, [])
   expect job.is_workable(choices)
@@ -76,7 +82,7 @@ test "the search does as well as trying everything" (small: SmallJob) {
 }
 
 test "a valve that was fine is never left without a size" (small: SmallJob) {
-  job = small.job(12)
+  job = small.job(12, turns_camshaft: each(false, true))
   for index, choice in cheapest_choices(job) {
     valve = job.valves[index]
     if 150 <= valve.gap <= 200 and not valve.shim.is_worn and not valve.is_empty {
@@ -112,4 +118,18 @@ test "one more valve is served, even if that takes a purchase and a move for eve
   job = job_of(valves, sizes: [2000 + 50 * 72])
   expect tally(cheapest_choices(job))
     == Tally { unsolved: 0, purchases: 1, left_empty: 0, moves: 72 }
+}
+
+test "under a turning camshaft, no valve gives up its only shim, even to serve all the others" {
+  // Each valve needs the next one's shim, and nothing fits the last.
+  valves: List<(Gap, Shim)> = List.filled_by(72, index => (210, sound(2000 + 50 * index)))
+  expect tally(cheapest_choices(job_of(valves)))
+    == Tally { unsolved: 1, purchases: 0, left_empty: 1, moves: 71 }
+  expect cheapest_choices(job_of(valves, turns_camshaft: true)).all(it => it == :no_size(true))
+}
+
+test "turning the camshaft changes no plan that takes no valve's only shim" (small: SmallJob) {
+  (still, turning) = (small.job(16), small.job(16, turns_camshaft: true))
+  usual = cheapest_choices(still)
+  expect (cheapest_choices(turning) == usual) == turning.is_workable(usual)
 }

@@ -22,6 +22,7 @@ pub data Recheck { new_shim: Thickness?, gap: Text, beside: Reading? = none }
 pub data Sheet {
   engine: Text,
   layout: Layout,
+  turns_camshaft: Bool = false,
   intake: Limits = Limits {},
   exhaust: Limits = Limits {},
   readings: Map<Place, Reading> = Map(),
@@ -95,6 +96,7 @@ pub fn Sheet.job(self) -> Job {
     result.valves.has(valve) == (@layout.has(valve.place) and is_as_typed(self, valve))
   }
 
+  claim result.turns_camshaft == @turns_camshaft
   claim result.spares == @spares and result.sizes == @supplier.in_stock()
   claim every size: Thickness { result.sizes.has(size) == is_for_sale(@supplier, size) }
 
@@ -112,7 +114,7 @@ pub fn Sheet.job(self) -> Job {
     if @valve(place) is some(valve) { valves.push(valve) }
   }
 
-  Job(valves, @spares, @supplier.in_stock())
+  Job(valves, @spares, @supplier.in_stock(), @turns_camshaft)
 }
 
 // The drawer is kept in order of thickness.

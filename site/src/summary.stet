@@ -48,9 +48,14 @@ view NoSize(shortage: Shortage) {
 
   <p class="note" data-source="none">
     <b>{say(:shortage(state.name_of(shortage.valve.place), mm_span(thinnest, thickest)))}</b>
-    " {say(if shortage.is_contested { :contested } else { :none_fits })}"
+    " {say(cause_of(shortage))}"
     " {say(fate_of(shortage))}"
   </p>
+}
+
+fn cause_of(shortage: Shortage) -> Say {
+  if shortage.is_held_back { return :held_back }
+  if shortage.is_contested { :contested } else { :none_fits }
 }
 
 fn fate_of(shortage: Shortage) -> Say {

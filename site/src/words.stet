@@ -45,6 +45,7 @@ pub table Say                                 | text: Literal? {
   engine_name                                 | `Name`
   cylinders                                   | `Cylinders`
   two_banks                                   | `Two banks`
+  turns_camshaft                              | `Camshaft is turned between valves`
   valves_of(side: Text)                       | `{side} valves`
   range_of(side: Text)                        | `{side} gap, mm`
   least_gap(side: Text)                       | `{side}: smallest gap`
@@ -84,6 +85,7 @@ pub table Say                                 | text: Literal? {
   shortage(valve: Text, span: Text)           | `No size for {valve}, which needs {span} mm.`
   none_fits                                   | `Nothing on hand or for sale fits. If you find a shim that does, add it to the spares.`
   contested                                   | `Every shim on hand that fits is needed elsewhere, and none is for sale.`
+  held_back                                   | `A shim fits but stays where it is, since its own valve has no size either.`
   left_empty                                  | `The valve is left without a shim.`
   stays_empty                                 | `The valve is empty. Don’t turn the camshaft until it has a shim.`
   left_wrong                                  | `The valve keeps its old shim, and is still out of range.`
