@@ -17,6 +17,7 @@
 [data-source="valve"] { --tone: light-dark(#175c92, #8cc4f2); --tint: light-dark(#e0eefa, #1b3448) }
 [data-source="spares"] { --tone: light-dark(#1d6b3e, #86d6a4); --tint: light-dark(#dff3e5, #1b3927) }
 [data-source="shop"] { --tone: light-dark(#855400, #f2c26b); --tint: light-dark(#fcedc9, #40310f) }
+[data-source="stand-in"] { --tone: light-dark(#6b3fa0, #c9aef0); --tint: light-dark(#eee5fa, #33264a) }
 [data-source="none"] { --tone: var(--destructive); --tint: var(--destructive-soft) }
 
 [data-verdict] { --verdict: var(--destructive) }

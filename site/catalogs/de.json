@@ -37,10 +37,12 @@
   "site/src/words.Say.shim: Shim": "Shim",
   "site/src/words.Say.worn: worn": "verschlissen",
   "site/src/words.Say.empty: empty": "leer",
+  "site/src/words.Say.stand_in: stand-in": "Platzhalter",
   "site/src/words.Say.gap_of: Gap of {valve}": "Spiel an {valve}",
   "site/src/words.Say.shim_of: Shim of {valve}": "Shim in {valve}",
   "site/src/words.Say.worn_of: Shim of {valve} is worn": "Shim in {valve} ist verschlissen",
   "site/src/words.Say.empty_of: {valve} is empty": "{valve} ist leer",
+  "site/src/words.Say.remove_stand_in: Remove the stand-in of {valve}": "Platzhalter aus {valve} nehmen",
   "site/src/words.Say.gap_example: Write it like 0.15": "Format: 0,15",
   "site/src/words.Say.shim_example: Write it like 2.55": "Format: 2,55",
   "site/src/words.Say.unreadable: Can’t read it": "Ungültig",
@@ -101,6 +103,7 @@
   "site/src/words.Say.left_empty: The valve is left without a shim.": "Das Ventil bleibt ohne Shim.",
   "site/src/words.Say.stays_empty: The valve is empty. Don’t turn the camshaft until it has a shim.": "Der Stößel ist leer. Die Nockenwelle erst drehen, wenn er einen Shim hat.",
   "site/src/words.Say.left_wrong: The valve keeps its old shim, and is still out of range.": "Das Ventil behält seinen alten Shim und bleibt außerhalb des Solls.",
+  "site/src/words.Say.left_stand_in: The valve is left with a stand-in. Don’t run the engine.": "Im Ventil bleibt ein Platzhalter. Den Motor nicht laufen lassen.",
   "site/src/words.Say.left_out: Not planned, because an entry is missing or can’t be read: {valves}.": "Nicht geplant, weil ein Eintrag fehlt oder ungültig ist: {valves}.",
   "site/src/words.Say.closed_warning: No gap at {valves}. A valve that’s held open may need a thinner shim than this plan says, so try a thin one and measure again before you buy.": "Kein Spiel an {valves}. Ein Ventil, das offen gehalten wird, braucht womöglich einen dünneren Shim als geplant. Legen Sie vor dem Kauf einen dünnen ein und messen Sie neu.",
   "site/src/words.Say.unknown_shims: Type the shims of {valves} too, and the plan can shuffle them. That may save buying one.": "Tragen Sie auch die Shims von {valves} ein, dann kann der Plan sie mittauschen. Das spart vielleicht einen Kauf.",

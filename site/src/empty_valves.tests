@@ -1,15 +1,9 @@
 // The page, with valves whose shim is out.
 import test_tabs { BrowserTab, css, open_tab }
 import ./helpers { sheet_of }
-import ./page_helpers { advice, enter, open_sheet }
+import ./page_helpers { advice, enter, entries, open_sheet }
 
 with test_tabs
-
-fn entries(tab: BrowserTab, valve: Str) -> Text {
-  worn = if tab.is_checked("Shim of {valve} is worn") { " worn" } else { "" }
-  empty = if tab.is_checked("{valve} is empty") { " empty" } else { "" }
-  "{tab.value("Gap of {valve}")}/{tab.value("Shim of {valve}")}{worn}{empty}"
-}
 
 // Exhaust 1 has been given the shim of Intake 1, which has no size.
 fn record_an_empty_intake() -> BrowserTab {

@@ -1,7 +1,7 @@
 // Jobs and sheets for the tests of the rules.
 import ./head { Layout }
 import ./jobs { Job, Shim, Valve }
-import ./lengths { Gap, Range, Thickness, write_length }
+import ./lengths { Gap, Range, Thickness, read_thickness, write_length }
 import ./sheets { Limits, Reading, Sheet }
 import ./suppliers { Supplier }
 
@@ -78,8 +78,8 @@ pub fn SmallJob.sheet(self) -> Sheet {
   sheet
 }
 
-// Each valve is given as "gap/shim", a cylinder's intake and then its exhaust. There are no spares,
-// and 2.45 can't be bought.
+// Each valve is given as "gap/shim" or "gap/shim/stand-in", a cylinder's intake and then its
+// exhaust. There are no spares, and 2.45 can't be bought.
 pub fn sheet_of(valves: [Str]) -> Sheet {
   var sheet = Sheet {
     engine: "Giulia",
@@ -90,8 +90,9 @@ pub fn sheet_of(valves: [Str]) -> Sheet {
   }
 
   for index, place in sheet.layout.places() {
-    (gap, shim) = valves[index].cut('/')
-    sheet.readings[place] = Reading { gap, shim: shim else "" }
+    (gap, shims) = valves[index].cut('/')
+    (shim, stand_in) = (shims else "").cut('/')
+    sheet.readings[place] = Reading { gap, shim, stand_in: read_thickness(stand_in else "") }
   }
 
   sheet

@@ -11,7 +11,7 @@ import ./outcomes {
 }
 import ./plans { Plan }
 
-pub data Removal { thickness: Thickness, destination: Destination }
+pub data Removal { thickness: Thickness, destination: Destination, is_stand_in: Bool }
 pub data Instruction { number: Int, place: Place, removal: Removal?, fitting: Fitting? }
 pub data Run { reason: Reason, instructions: List<Instruction> }
 
@@ -52,6 +52,7 @@ pub spec fn is_true_of(plan: Plan, index: Size, step: Instruction) -> Bool {
     and (if step.removal is some(removal) {
       not valve.is_empty
         and removal.thickness == valve.shim.thickness
+        and removal.is_stand_in == valve.has_stand_in
         and is_planned_destination(plan, index, removal.destination)
     })
     and (if step.fitting is some(fitting) { is_planned_fitting(plan, index, fitting) })
@@ -128,6 +129,7 @@ fn instruction_for(plan: Plan, step: Step, number: Int) -> Instruction {
   removal = Removal {
     thickness: valve.shim.thickness,
     destination: destination_of(plan, step.valve),
+    is_stand_in: valve.has_stand_in,
   }
 
   Instruction {

@@ -1,13 +1,24 @@
 // What the planner is given, and which answers it may give.
 import json { Json }
 import ./head { Place, max_valves }
-import ./lengths { Gap, Range, Thickness }
+import ./lengths { Range, Thickness, max_gap, max_thickness }
 
 pub data Shim { thickness: Thickness, is_worn: Bool = false }
 pub Shim is Json
 
-// `gap` was measured with `shim` in place. If the valve is empty, that shim has since come out.
-pub data Valve { place: Place, gap: Gap, shim: Shim, range: Range, is_empty: Bool = false }
+// A gap that's worked out for another shim can be beyond any that's measured, or below zero.
+pub type Clearance = Int where -max_thickness <= it <= max_gap + max_thickness
+
+// `gap` is the one with `shim` in place. If the valve is empty, that shim has since come out. If
+// the shim is a stand-in, the gap is worked out from one that was measured with another.
+pub data Valve {
+  place: Place,
+  gap: Clearance,
+  shim: Shim,
+  range: Range,
+  is_empty: Bool = false,
+  has_stand_in: Bool = false,
+}
 
 // A thicker shim takes up just that much more of the gap.
 pub fn Valve.gap_with(self, thickness: Thickness) -> Int { @gap + @shim.thickness - thickness }

@@ -19,3 +19,10 @@ pub fn enter(tab: BrowserTab, field: Str, text: Str) {
 pub fn tile(valve: Str, part: Str) -> Text { css(".valve[aria-label='{valve}'] {part}") }
 
 pub fn advice(tab: BrowserTab, valve: Str) -> Text { tab.texts(tile(valve, ".advice")).join("|") }
+
+pub fn entries(tab: BrowserTab, valve: Str) -> Text {
+  worn = if tab.is_checked("Shim of {valve} is worn") { " worn" } else { "" }
+  empty = if tab.is_checked("{valve} is empty") { " empty" } else { "" }
+  stand_in = tab.texts(tile(valve, ".stand-in b")).map(text => " {text}").join("")
+  "{tab.value("Gap of {valve}")}/{tab.value("Shim of {valve}")}{worn}{empty}{stand_in}"
+}

@@ -7,7 +7,7 @@ import ./outcomes { new_shim_at, outcome_at }
 import ./sheets { Reading }
 import ./state
 import ./verdicts { Verdict, verdict_on }
-import ./words { mm, mm_span, say, tidied, verdict_text }
+import ./words { mm, mm_span, say, stand_in_text, tidied, verdict_text }
 
 data Row {
   place: Place,
@@ -28,7 +28,7 @@ fn row_for(place: Place) -> Row {
     some(:gets(fitting)) => (mm(fitting.thickness), mm(fitting.gap))
     some(:no_size(_)) => (say(:no_size), "")
     none if not state.sheet.is_fine_unopened(place) => ("", "")
-    else => (say(:stays), tidied(reading.gap))
+    else => (say(:stays), if reading.stand_in is none { tidied(reading.gap) } else { "" })
   }
 
   window = state.sheet.valve(place)?.window()
@@ -45,6 +45,7 @@ fn row_for(place: Place) -> Row {
 }
 
 fn mark_of(reading: Reading) -> Text {
+  if reading.stand_in is some(thickness) { return ", {stand_in_text(thickness)}" }
   if reading.is_empty { return " {say(:empty)}" }
   if reading.is_worn { " {say(:worn)}" } else { "" }
 }

@@ -24,6 +24,7 @@ spec fn is_measured_with(recheck: Recheck, reading: Reading, new_shim: Thickness
       recheck.beside is some(beside)
         and is_same_length(beside.gap, reading.gap)
         and is_same_length(beside.shim, reading.shim)
+        and beside.stand_in == reading.stand_in
         and not beside.is_empty
         and not reading.is_empty
     }
@@ -79,12 +80,19 @@ spec fn shows_the_new_shims(sheet: Sheet, next: Sheet) -> Bool {
 }
 
 spec fn has_sound_shim(reading: Reading, thickness: Thickness) -> Bool {
-  read_thickness(reading.shim) == thickness and not reading.is_worn and not reading.is_empty
+  read_thickness(reading.shim) == thickness
+    and reading.stand_in is none
+    and not reading.is_worn
+    and not reading.is_empty
+}
+
+spec fn holds(reading: Reading, thickness: Thickness) -> Bool {
+  has_sound_shim(reading, thickness) or reading.stand_in == thickness
 }
 
 // Any other valve keeps its thickness. It keeps its gap too, unless no shim is meant for it and it
 // has been measured again. If its shim came out it's empty and not worn, and otherwise it keeps its
-// marks.
+// marks. A stand-in is gone once it came out, and is the valve's shim once it's been measured.
 spec fn keeps_the_other_shims(sheet: Sheet, steps: [Instruction], next: Sheet) -> Bool {
   every place: Place {
     if not sheet.ticked.any(tick => tick.place == place and tick.put_in is not none) {
@@ -92,11 +100,17 @@ spec fn keeps_the_other_shims(sheet: Sheet, steps: [Instruction], next: Sheet) -
       came_out = sheet.ticked.any(tick => tick.place == place)
       stays = sheet.layout.has(place) and not fills(steps, place)
       gap = if stays { measured_again(sheet, place, none) } else { none }
+      measured_stand_in = if gap is none { none } else { before.stand_in }
       next.reading(place) == Reading {
         gap: gap else before.gap,
-        shim: before.shim,
+        shim: if measured_stand_in is some(thickness) {
+          write_length(thickness)
+        } else {
+          before.shim
+        },
         is_worn: before.is_worn and not came_out,
         is_empty: before.is_empty or came_out,
+        stand_in: if came_out or gap is not none { none } else { before.stand_in },
       }
     }
   }
@@ -121,14 +135,15 @@ spec fn buys(step: Instruction, thickness: Thickness) -> Bool {
 }
 
 spec fn sound_shims(sheet: Sheet, places: [Place], thickness: Thickness) -> Int {
-  places.count(place => has_sound_shim(sheet.reading(place), thickness))
+  places.count(place => holds(sheet.reading(place), thickness))
     + sheet.spares.count_of(Shim { thickness })
 }
 
 // The thickness that the valve held when it was measured again, if that was known.
 spec fn shim_under(recheck: Recheck) -> Thickness? {
   if recheck.new_shim is some(thickness) { return thickness }
-  read_thickness((try recheck.beside).shim)
+  beside = try recheck.beside
+  if beside.stand_in is none { read_thickness(beside.shim) } else { beside.stand_in }
 }
 
 spec fn has_same_settings(one: Sheet, other: Sheet) -> Bool {
@@ -300,17 +315,29 @@ fn take_new_gaps(edit readings: Map<Place, Reading>, sheet: Sheet, plan: Plan) {
         }
     }
 
-    gap = sheet.gap_afterward(place, new_shim_at(plan, place))
-    if not gap.is_blank() { readings.get_or_insert(place, Reading {}).gap = gap }
+    new_shim = new_shim_at(plan, place)
+    gap = sheet.gap_afterward(place, new_shim)
+    if gap.is_blank() { continue }
+    edit reading = readings.get_or_insert(place, Reading {})
+    reading = measured(
+      reading,
+      gap,
+      if new_shim is none { sheet.reading(place).stand_in } else { new_shim },
+    )
   }
+}
+
+// `other_shim` is the one that the gap was measured with, unless that's the one in the entries.
+fn measured(reading: Reading, gap: Str, other_shim: Thickness?) -> Reading {
+  thickness = other_shim else return Reading { ..reading, gap }
+  Reading { ..reading, gap, shim: write_length(thickness), stand_in: none }
 }
 
 spec fn with_new_gap(sheet: Sheet, plan: Plan, place: Place, reading: Reading) -> Reading {
   if not sheet.layout.has(place) { return reading }
-  Reading {
-    ..reading,
-    gap: measured_again(sheet, place, planned_shim(plan, place)) else reading.gap,
-  }
+  new_shim = planned_shim(plan, place)
+  gap = measured_again(sheet, place, new_shim) else return reading
+  measured(reading, gap, if new_shim is none { sheet.reading(place).stand_in } else { new_shim })
 }
 
 spec fn follows_the_steps(sheet: Sheet, done: [Instruction], swapped: Sheet) -> Bool {
@@ -318,7 +345,7 @@ spec fn follows_the_steps(sheet: Sheet, done: [Instruction], swapped: Sheet) -> 
     if fills(done, place) {
       has_shim_put_in(done, swapped.reading(place), place)
     } else if empties(done, place) {
-      swapped.reading(place) == emptied(sheet.reading(place))
+      swapped.reading(place) == sheet.reading(place).emptied()
     } else {
       swapped.reading(place) == sheet.reading(place)
     }
@@ -345,7 +372,7 @@ fn carry_out_all(edit sheet: Sheet, done: [Instruction]) {
     invariant every place: Place {
       sheet.reading(place)
         == if empties(done[..at], place) {
-          emptied((old sheet).reading(place))
+          (old sheet).reading(place).emptied()
         } else {
           (old sheet).reading(place)
         }
@@ -392,7 +419,7 @@ fn take_out(edit sheet: Sheet, step: Instruction) {
   claim every place: Place {
     sheet.reading(place)
       == if place == step.place and step.removal is not none {
-        emptied((old sheet).reading(place))
+        (old sheet).reading(place).emptied()
       } else {
         (old sheet).reading(place)
       }
@@ -403,11 +430,9 @@ fn take_out(edit sheet: Sheet, step: Instruction) {
   }
 
   removal = step.removal else return
-  sheet.readings[step.place] = emptied(sheet.reading(step.place))
+  sheet.readings[step.place] = sheet.reading(step.place).emptied()
   if removal.destination != :scrap { sheet.add_spares([Shim { thickness: removal.thickness }]) }
 }
-
-fn emptied(reading: Reading) -> Reading { Reading { ..reading, is_worn: false, is_empty: true } }
 
 // A valve with another shim has no gap until it's measured, since the plan's is only a forecast.
 fn put_in(edit sheet: Sheet, step: Instruction) {

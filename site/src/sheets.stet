@@ -4,13 +4,22 @@ import json { Json }
 import ./head { Layout, Place, Side }
 import ./instructions { Change }
 import ./jobs { Job, Shim, Valve }
-import ./lengths { Range, Thickness, blank_is_no_length, is_same_length, read_gap, read_thickness }
+import ./lengths {
+  Range, Thickness, blank_is_no_length, is_same_length, read_gap, read_thickness, write_length,
+}
 import ./suppliers { Supplier, is_for_sale }
 import ./verdicts { Verdict, verdict_on }
 
 // In an empty valve, the shim that the gap was measured with is out. Both numbers are kept, since
-// they give the size that it needs.
-pub data Reading { gap: Text = "", shim: Text = "", is_worn: Bool = false, is_empty: Bool = false }
+// they give the size that it needs. So they are if a stand-in has taken that shim's place.
+pub data Reading {
+  gap: Text = "",
+  shim: Text = "",
+  is_worn: Bool = false,
+  is_empty: Bool = false,
+  stand_in: Thickness? = none,
+} where stand_in is none or not (is_worn or is_empty)
+
 pub data Limits { min: Text = "", max: Text = "" }
 
 // A gap that was measured after the work. `new_shim` is none if the valve kept its old one, and
@@ -37,6 +46,16 @@ pub Sheet is Json
 // Whatever its gap, a valve needs a shim if its own is worn or out.
 pub fn Reading.lacks_sound_shim(self) -> Bool { @is_worn or @is_empty }
 
+// Whether the valve still holds the shim that its gap was measured with, and that's sound.
+pub fn Reading.is_as_measured(self) -> Bool { not @lacks_sound_shim() and @stand_in is none }
+
+// Returns the thickness that's in the valve, or that was last.
+pub fn Reading.held(self) -> Thickness? {
+  if @stand_in is none { read_thickness(@shim) } else { @stand_in }
+}
+
+pub fn Reading.emptied(self) -> Reading { Reading { ..self, is_worn: false, is_empty: true, stand_in: none } }
+
 pub fn Sheet.blank() -> Sheet { Sheet { engine: "", layout: Layout {} } }
 
 pub fn Limits.range(self) -> Range? {
@@ -57,12 +76,16 @@ pub fn Sheet.limits(self, side: Side) -> edit Limits {
 
 pub fn Sheet.reading(self, place: Place) -> Reading { @readings.get(place) else Reading {} }
 
-// Whether this is what was typed at the valve's own place, with its own side's range.
+// Whether this is what was typed at the valve's own place, with its own side's range. A stand-in
+// is the valve's own shim, and takes up as much more of the gap as it's thicker.
 pub spec fn is_as_typed(sheet: Sheet, valve: Valve) -> Bool {
   reading = sheet.readings.get(valve.place) else return false
   limits = if valve.place.side == :intake { sheet.intake } else { sheet.exhaust }
-  read_gap(reading.gap) == valve.gap
-    and read_thickness(reading.shim) == valve.shim.thickness
+  gap = read_gap(reading.gap) else return false
+  measured_with = read_thickness(reading.shim) else return false
+  valve.shim.thickness == (reading.stand_in else measured_with)
+    and valve.gap + valve.shim.thickness == gap + measured_with
+    and valve.has_stand_in == (reading.stand_in is not none)
     and reading.is_worn == valve.shim.is_worn
     and reading.is_empty == valve.is_empty
     and read_gap(limits.min) == valve.range.min
@@ -76,12 +99,15 @@ pub fn Sheet.valve(self, place: Place) -> Valve? {
   }
 
   reading = @reading(place)
+  (gap, measured_with) = (try read_gap(reading.gap), try read_thickness(reading.shim))
+  thickness = reading.stand_in else measured_with
   Valve {
     place,
-    gap: try read_gap(reading.gap),
-    shim: Shim { thickness: try read_thickness(reading.shim), is_worn: reading.is_worn },
+    gap: gap + measured_with - thickness,
+    shim: Shim { thickness, is_worn: reading.is_worn },
     range: try @limits(place.side).range(),
     is_empty: reading.is_empty,
+    has_stand_in: reading.stand_in is not none,
   }
 }
 
@@ -125,14 +151,40 @@ pub fn Sheet.add_spares(edit self, shims: [Shim]) {
   @spares.sort_by(shim => shim.thickness)
 }
 
+pub fn Sheet.remove_stand_in(edit self, place: Place) {
+  spec before = (old self).reading(place)
+  claim identical(self, Sheet { ..old self, readings: @readings, spares: @spares })
+  claim every other: Place {
+    other == place or @reading(other) == (old self).reading(other)
+  }
+
+  claim if before.stand_in is some(thickness) {
+    @reading(place) == Reading { gap: before.gap, shim: before.shim, is_empty: true }
+      and is_permutation(@spares, old @spares + [Shim { thickness }])
+  } else {
+    identical(self, old self)
+  }
+
+  reading = @reading(place)
+  thickness = reading.stand_in else return
+  @readings[place] = reading.emptied()
+  @add_spares([Shim { thickness }])
+}
+
+// A stand-in is judged by the gap that it leaves. That's unknown if the valve was held open.
 pub fn Sheet.verdict(self, place: Place) -> Verdict {
-  verdict_on(@reading(place).gap, @limits(place.side).range())
+  reading = @reading(place)
+  typed = verdict_on(reading.gap, @limits(place.side).range())
+  if reading.stand_in is none or typed == :closed { return typed }
+  valve = @valve(place) else return typed
+  if valve.range.has(valve.gap) { return :in_range }
+  if valve.gap > valve.range.max { :too_loose } else { :too_tight }
 }
 
 // A valve that's in range needn't have its shim pulled to be measured. It stays as it is.
 pub fn Sheet.is_fine_unopened(self, place: Place) -> Bool {
   reading = @reading(place)
-  @verdict(place) == :in_range and reading.shim.is_blank() and not reading.lacks_sound_shim()
+  @verdict(place) == :in_range and reading.shim.is_blank() and reading.is_as_measured()
 }
 
 // The valves that are out of range, worn or empty, whether or not they're in the plan yet.
@@ -164,7 +216,10 @@ spec fn needs_no_work(sheet: Sheet, place: Place) -> Bool {
   gap = read_gap(reading.gap) else return false
   least = read_gap(limits.min) else return false
   most = read_gap(limits.max) else return false
-  least <= gap <= most and not reading.is_worn and not reading.is_empty
+  stand_in = reading.stand_in
+    else return least <= gap <= most and not reading.is_worn and not reading.is_empty
+  measured_with = read_thickness(reading.shim) else return false
+  least <= gap + measured_with - stand_in <= most
 }
 
 // The valves that may need work, but that the plan knows too little about.
@@ -206,11 +261,12 @@ pub fn Sheet.gap_afterward(self, place: Place, new_shim: Thickness?) -> Text {
 // A worn mark doesn't change which shim is in the valve, so it isn't compared.
 fn Recheck.still_matches(self, reading: Reading) -> Bool {
   beside = @beside else return false
-  if beside.is_empty or reading.is_empty { return false }
+  if beside.is_empty or reading.is_empty or beside.stand_in != reading.stand_in { return false }
   is_same_length(beside.gap, reading.gap) and is_same_length(beside.shim, reading.shim)
 }
 
-// At the next service the shims are still known, and the gaps have to be measured anew.
+// At the next service the shims are still known, and the gaps have to be measured anew. A
+// stand-in is then the valve's ordinary shim.
 pub fn Sheet.clear_gaps(edit self) {
   // Until the work is recorded, only these say which shims are in the engine.
   proved require @ticked.is_empty() and @rechecks.size == 0
@@ -219,8 +275,17 @@ pub fn Sheet.clear_gaps(edit self) {
   proved require every place: Place { not (@layout.has(place) and @reading(place).is_empty) }
   claim identical(self, Sheet { ..old self, readings: @readings })
   claim every place: Place {
-    @reading(place) == Reading { ..(old self).reading(place), gap: "" }
+    before = (old self).reading(place)
+    @reading(place)
+      == if before.stand_in is some(thickness) {
+        Reading { shim: write_length(thickness) }
+      } else {
+        Reading { ..before, gap: "" }
+      }
   }
 
-  for _, edit reading in @readings { reading.gap = "" }
+  for _, edit reading in @readings {
+    reading.gap = ""
+    if reading.stand_in is some(thickness) { reading = Reading { shim: write_length(thickness) } }
+  }
 }

@@ -60,5 +60,6 @@ fn cause_of(shortage: Shortage) -> Say {
 
 fn fate_of(shortage: Shortage) -> Say {
   if shortage.valve.is_empty { return :stays_empty }
-  if shortage.is_left_empty { :left_empty } else { :left_wrong }
+  if shortage.is_left_empty { return :left_empty }
+  if shortage.valve.has_stand_in { :left_stand_in } else { :left_wrong }
 }

@@ -83,6 +83,7 @@ view StepRow(step: Instruction) {
       if step.removal is some(removal) {
         <span class="half" data-source="">
           <i>{say(:take_out)}</i>" "
+          if removal.is_stand_in { "{say(:stand_in)} " }
           <b>{mm(removal.thickness)}</b>
           " {destination_text(removal.destination)}"
         </span>

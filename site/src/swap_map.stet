@@ -1,7 +1,6 @@
 // A picture of the head once the work is done, with an arrow for each shim that changes valves.
 import ./diagram { arrow_between, bank_height, center_of, disc_radius, is_in_upper_row, width_of }
 import ./head { Place }
-import ./lengths { read_thickness }
 import ./outcomes { outcome_at }
 import ./state
 import ./valve_tile { source_kind }
@@ -87,7 +86,7 @@ fn final_shim(place: Place) -> (Literal, Text) {
     some(:gets(fitting)) => (source_kind(fitting.source), mm(fitting.thickness))
     some(:no_size(_)) => ("none", "?")
     none if state.sheet.reading(place).is_empty => ("", say(:empty))
-    else => ("", read_thickness(state.sheet.reading(place).shim).map(it => mm(it)) else "")
+    else => ("", state.sheet.reading(place).held().map(it => mm(it)) else "")
   }
 }
 

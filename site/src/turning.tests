@@ -1,7 +1,7 @@
 // The page, for an engine whose camshaft is turned between valves.
 import test_tabs { BrowserTab, css, open_tab }
 import ./helpers { sheet_of }
-import ./page_helpers { advice, open_sheet }
+import ./page_helpers { advice, enter, entries, open_sheet, tile }
 
 with test_tabs
 
@@ -18,6 +18,20 @@ fn totals(tab: BrowserTab) -> Text { tab.texts(css(".totals span"))[1..].join(",
 fn steps(tab: BrowserTab) -> List<Text> { tab.texts(css(".step")) }
 
 fn notes(tab: BrowserTab) -> List<Text> { tab.texts(css("#plan .note")) }
+
+fn spares(tab: BrowserTab) -> Text { tab.texts(css(".spare .disc")).join(" ") }
+
+fn expected_gaps(tab: BrowserTab) -> List<Text> { tab.texts(css(".recheck td:nth-child(7)")) }
+
+fn record_all(tab: BrowserTab) {
+  tab.click("Tick all")
+  tab.click("Record the work")
+}
+
+fn clear_gaps(tab: BrowserTab) {
+  tab.click("Sheet")
+  tab.click("Clear the gaps, keep the shims")
+}
 
 test "the box is off at first, and is saved and printed in both languages" {
   tab = open_tab("/")
@@ -49,4 +63,83 @@ test "a valve that then gets no size is told that a shim fits but stays" {
   expect notes(tab)[0].contains("Nothing on hand or for sale fits.")
   expect notes(tab)[1]
     == "No size for Exhaust 1, which needs 2.47–2.52 mm. A shim fits but stays where it is, since its own valve has no size either. The valve keeps its old shim, and is still out of range."
+}
+
+test "a recorded stand-in is the valve's own shim, with its gap worked out" {
+  tab = open_sheet(sheet_of(["0.17/2.50/2.30", "0.27/2.30/2.50"]))
+  expect tab.texts(css(".valve .verdict")) == ["Too tight", "Too loose"]
+  expect tab.texts(css(".totals span")) == ["2 to fix", "0 to buy", "2 moves"]
+  expect steps(tab) == [
+    "1. Intake 1 Out stand-in 2.30 for Exhaust 1 Leave it empty",
+    "2. Exhaust 1 Out stand-in 2.50 for Intake 1 In 2.30 from Intake 1",
+    "3. Intake 1 Already empty In 2.50 from Exhaust 1",
+  ]
+  tab.click("Step 1 is done")
+  tab.click("Record the work")
+  expect entries(tab, "Intake 1") == "0.17/2.50 empty" and spares(tab) == "2.30"
+}
+
+test "a stand-in that happens to be in range stays, and has no expected gap" {
+  tab = open_sheet(sheet_of(["0.17/2.60", "0.22/2.55/2.50"]))
+  expect advice(tab, "Exhaust 1") == "stays" and expected_gaps(tab) == ["", "0.17"]
+  expect tab.texts(css(".totals span"))[0] == "0 to fix"
+  expect tab.texts(css(".map .thickness")) == ["2.60", "2.50"]
+}
+
+test "a valve with a stand-in isn't taken for a good one while its shim is missing" {
+  tab = open_sheet(sheet_of(["0.17//2.30", "0.27/2.55"]))
+  expect notes(tab) == ["Not planned, because an entry is missing or can’t be read: Intake 1."]
+  expect advice(tab, "Intake 1") == "Shim missing"
+}
+
+test "entries that leave a stand-in no gap at all are still planned" {
+  tab = open_sheet(sheet_of([each("0.17/2.50/30", "0.17/2.50/0.1"), "0.27/2.55"]))
+  expect advice(tab, "Intake 1") == "2.50 to buy"
+}
+
+test "a stand-in can't be marked worn or empty, but can be removed by hand" {
+  tab = open_sheet(sheet_of(["0.12/2.50/2.55", "0.27/2.80"]))
+  expect tab.is_disabled("Shim of Intake 1 is worn") and tab.is_disabled("Intake 1 is empty")
+  enter(tab, "Gap of Intake 1 afterward", "0.08")
+  tab.click("Remove the stand-in of Intake 1")
+  expect entries(tab, "Intake 1") == "0.12/2.50 empty" and spares(tab) == "2.55"
+
+  // The gap was measured with the stand-in, so it says nothing of the shim in the entries.
+  tab.click("Intake 1 is empty")
+  expect tab.has_text(css(".stale-gaps"), "since you measured Intake 1 again")
+}
+
+test "a gap that was measured with a stand-in stays with it when it then comes out" {
+  tab = open_sheet(sheet_of(["0.12/2.50/2.55", "0.22/2.60"]))
+  enter(tab, "Gap of Intake 1 afterward", "0.08")
+  record_all(tab)
+  expect (entries(tab, "Intake 1"), entries(tab, "Exhaust 1")) == ("0.08/2.55 empty", "/2.55")
+}
+
+test "a stand-in is shown on paper, in both languages" {
+  tab = open_sheet(sheet_of(["0.12/2.50/2.55", "0.27/2.80"]))
+  tab.resize(700, 1000)
+  tab.set_printing(true)
+  old_shims = css(".recheck td:nth-child(4)")
+  expect tab.texts(old_shims) == ["2.80", "2.50, stand-in 2.55"]
+  expect notes(tab)[0].ends_with("The valve is left with a stand-in. Don’t run the engine.")
+  tab.visit("/?lang=de")
+  expect tab.texts(old_shims) == ["2,80", "2,50, Platzhalter 2,55"]
+  expect notes(tab)[0].ends_with("Den Motor nicht laufen lassen.")
+}
+
+test "a stand-in ends with a step, a new gap or the next service" {
+  tab = open_turning(["0.12/2.50/2.55", "/2.50"])
+  enter(tab, "Thicknesses to add", "2.45")
+  expect steps(tab) == ["1. Intake 1 Out stand-in 2.55 to spares In 2.45 from spares"]
+  record_all(tab)
+  expect entries(tab, "Intake 1") == "/2.45" and spares(tab) == "2.55"
+  for _ in 0..3 { tab.click("Undo") }
+  enter(tab, "Gap of Intake 1 afterward", "0.08")
+  tab.click("Record the work")
+  expect entries(tab, "Intake 1") == "0.08/2.55" and spares(tab) == ""
+  for _ in 0..2 { tab.click("Undo") }
+  expect entries(tab, "Intake 1") == "0.12/2.50 stand-in 2.55"
+  clear_gaps(tab)
+  expect entries(tab, "Intake 1") == "/2.55" and spares(tab) == ""
 }

@@ -26,6 +26,11 @@ label :global(input.length) { height: 1.9rem; min-height: 0; padding: 0 0.4rem; 
 .mark span { flex: none }
 .mark:has(:checked) span { color: var(--destructive) }
 
+.stand-in { display: flex; align-items: center; height: 2.1rem; border-radius: 0.4rem; line-height: 1.15 }
+.stand-in:has(b) { background: var(--tint); color: var(--tone) }
+.stand-in b { flex: 1; min-width: 0; text-align: center }
+.stand-in button { flex: none; width: 1.5rem; height: 1.5rem; min-height: 0; padding: 0 }
+
 .finding { display: flex; align-items: center; justify-content: space-between; gap: 0.3rem; height: 1.4rem }
 .verdict { margin: 0; color: var(--verdict); font-weight: 600; white-space: nowrap }
 
@@ -54,6 +59,7 @@ label :global(input.length) { height: 1.9rem; min-height: 0; padding: 0 0.4rem; 
   label span { flex-basis: 1.7rem; font-size: 0.68rem }
   label :global(input.length) { padding: 0 0.25rem; font-size: 0.9rem }
   .verdict, .advice { font-size: 0.7rem }
+  .stand-in { font-size: 0.6rem }
   .advice b { font-size: 0.8rem }
   .gauge { display: none }
   .finding { justify-content: end }

@@ -1,18 +1,24 @@
 // One valve of the grid: its two entries, what they say, and what the plan does about it.
+import icons { Icon }
 import ./head { Place }
 import ./length_field { LengthField, field_id, focus_next }
-import ./lengths { Range, read_gap, read_thickness }
+import ./lengths { Range, Thickness, read_gap, read_thickness }
 import ./outcomes { Outcome, Source, outcome_at }
 import ./sheets { Reading }
 import ./state
 import ./verdicts { Verdict }
-import ./words { Say, mm, mm_span, say, verdict_text }
+import ./words { Say, mm, mm_span, say, stand_in_text, verdict_text }
+
+// Every tile then has a line for one, so that they stay level.
+live has_stand_ins =
+  state.sheet.layout.places().any(place => state.sheet.reading(place).stand_in is not none)
 
 pub view ValveTile(place: Place) {
   live name = state.name_of(place)
   live reading = state.sheet.reading(place)
   live range = state.sheet.limits(place.side).range()
   live verdict = state.sheet.verdict(place)
+  live gap: Int? = state.sheet.valve(place)?.gap else read_gap(@reading.gap)
   live outcome = outcome_at(state.plan, place)
 
   <div class="valve" role="group" aria-label={@name} data-verdict={@verdict}>
@@ -29,7 +35,7 @@ pub view ValveTile(place: Place) {
       />
     </label>
     <div class="finding">
-      <Gauge range={@range} gap={read_gap(@reading.gap)} outcome={@outcome}/>
+      <Gauge range={@range} gap={@gap} outcome={@outcome}/>
       <p class="verdict">{verdict_text(@verdict)}</p>
     </div>
     <label>
@@ -48,6 +54,7 @@ pub view ValveTile(place: Place) {
         type="checkbox"
         aria-label={say(:worn_of(@name))}
         checked={@reading.is_worn}
+        disabled={@reading.stand_in is not none}
         on.change={state.change_reading(place, it => it.is_worn = checked)}
       />
       <span>{say(:worn)}</span>
@@ -57,16 +64,36 @@ pub view ValveTile(place: Place) {
         type="checkbox"
         aria-label={say(:empty_of(@name))}
         checked={@reading.is_empty}
+        disabled={@reading.stand_in is not none}
         on.change={state.change_reading(place, it => it.is_empty = checked)}
       />
       <span>{say(:empty)}</span>
     </label>
+    if @has_stand_ins { <StandIn place={place} stand_in={@reading.stand_in}/> }
     if @outcome is some(outcome) {
       <Advice outcome={outcome}/>
     } else {
       <p class="advice">
         if whats_missing(@verdict, @reading) is some(hint) { {say(hint)} }
       </p>
+    }
+  </div>
+}
+
+view StandIn(place: Place, stand_in: Thickness?) {
+  live label = say(:remove_stand_in(state.name_of(place)))
+
+  <div class="stand-in" data-source="stand-in">
+    if stand_in is some(thickness) {
+      <b>{stand_in_text(thickness)}</b>
+      <button
+        class="ghost icon small"
+        aria-label={@label}
+        data-tip={@label}
+        on.click={state.change(sheet => sheet.remove_stand_in(place))}
+      >
+        <Icon name={icons.x}/>
+      </button>
     }
   </div>
 }
@@ -78,7 +105,7 @@ fn whats_missing(verdict: Verdict, reading: Reading) -> Say? {
   match verdict {
     :blank => if reading.shim.is_blank() { none } else { :needs_gap }
     :no_range => none
-    :in_range if not reading.lacks_sound_shim() => :stays
+    :in_range if reading.is_as_measured() => :stays
     else => :needs_shim
   }
 }
@@ -117,7 +144,7 @@ pub fn source_text(source: Source) -> Text {
   }
 }
 
-// The range is the band in the middle. A dot shows the measured gap, and a ring the planned one.
+// The range is the band in the middle. A dot shows the present gap, and a ring the planned one.
 view Gauge(range: Range?, gap: Int?, outcome: Outcome?) {
   <svg class="gauge" viewBox="0 0 100 20" aria-hidden="true">
     <path class="track" d="M2 10H98"/>

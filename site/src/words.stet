@@ -19,10 +19,12 @@ pub table Say                                 | text: Literal? {
   shim                                        | `Shim`
   worn                                        | `worn`
   empty                                       | `empty`
+  stand_in                                    | `stand-in`
   gap_of(valve: Text)                         | `Gap of {valve}`
   shim_of(valve: Text)                        | `Shim of {valve}`
   worn_of(valve: Text)                        | `Shim of {valve} is worn`
   empty_of(valve: Text)                       | `{valve} is empty`
+  remove_stand_in(valve: Text)                | `Remove the stand-in of {valve}`
   gap_example                                 | `Write it like 0.15`
   shim_example                                | `Write it like 2.55`
   unreadable                                  | `Can’t read it`
@@ -89,6 +91,7 @@ pub table Say                                 | text: Literal? {
   left_empty                                  | `The valve is left without a shim.`
   stays_empty                                 | `The valve is empty. Don’t turn the camshaft until it has a shim.`
   left_wrong                                  | `The valve keeps its old shim, and is still out of range.`
+  left_stand_in                               | `The valve is left with a stand-in. Don’t run the engine.`
   left_out(valves: Text)                      | `Not planned, because an entry is missing or can’t be read: {valves}.`
   closed_warning(valves: Text)                | `No gap at {valves}. A valve that’s held open may need a thinner shim than this plan says, so try a thin one and measure again before you buy.`
   unknown_shims(valves: Text)                 | `Type the shims of {valves} too, and the plan can shuffle them. That may save buying one.`
@@ -188,6 +191,8 @@ pub fn mm(length: Int) -> Text { write_length(length, decimal_mark: locale.decim
 pub fn mm_span(low: Int, high: Int) -> Text {
   if low == high { mm(low) } else { "{mm(low)}–{mm(high)}" }
 }
+
+pub fn stand_in_text(thickness: Int) -> Text { "{say(:stand_in)} {mm(thickness)}" }
 
 // Shows an entry as the page understood it, or as it was typed if it can't be read.
 pub fn tidied(typed: Str) -> Text {

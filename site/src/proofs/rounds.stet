@@ -52,17 +52,16 @@ proof fn engine_follows_the_ticks(
   }
 
   spec shim = Shim { thickness }
-  claim places.count(place => has_sound_shim(next.reading(place), thickness))
+  claim places.count(place => holds(next.reading(place), thickness))
       + done.count(step => frees(step, shim))
-    == places.count(place => has_sound_shim(sheet.reading(place), thickness))
+    == places.count(place => holds(sheet.reading(place), thickness))
       + done.count(step => uses_up(step, shim))
       + done.count(step => buys(step, thickness))
 
   ticks_come_in_order(sheet, plan, steps)
   prove every step in done {
     places.has(step.place)
-      and (step.removal is none
-        or frees(step, shim) == has_sound_shim(sheet.reading(step.place), thickness))
+      and (step.removal is none or frees(step, shim) == holds(sheet.reading(step.place), thickness))
   }
 
   one_step_to_a_valve(places, done, step => frees(step, shim))
@@ -70,9 +69,9 @@ proof fn engine_follows_the_ticks(
   one_step_to_a_valve(places, done, step => buys(step, thickness))
   counts_balance(
     places,
-    place => has_sound_shim(next.reading(place), thickness),
+    place => holds(next.reading(place), thickness),
     place => done.any(step => step.place == place and frees(step, shim)),
-    place => has_sound_shim(sheet.reading(place), thickness),
+    place => holds(sheet.reading(place), thickness),
     place => done.any(step => step.place == place and uses_up(step, shim)),
     place => done.any(step => step.place == place and buys(step, thickness)),
   )
