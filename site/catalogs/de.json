@@ -123,6 +123,9 @@
   "site/src/words.Say.run_ring: Trading in a ring. Don’t turn the camshaft while a valve is empty.": "Ringtausch. Die Nockenwelle nicht drehen, solange ein Stößel leer ist.",
   "site/src/words.Say.run_from_shop: Once the new shims have come": "Sobald die neuen Shims da sind",
   "site/src/words.Say.run_leaves_empty: Leaving a valve empty. Don’t turn the camshaft until it has a shim.": "Ein Stößel bleibt leer. Die Nockenwelle erst drehen, wenn er einen Shim hat.",
+  "site/src/words.Say.run_lends_to_empty: A stand-in for a valve that’s empty": "Ein Platzhalter für einen leeren Stößel",
+  "site/src/words.Say.run_lends_to_ring: Trading in a ring, with a stand-in": "Ringtausch mit einem Platzhalter",
+  "site/src/words.Say.run_lends_to_worn: Leaving a stand-in. Don’t run the engine until the valve has its size.": "Ein Platzhalter bleibt drin. Den Motor erst mit der richtigen Stärke laufen lassen.",
   "site/src/words.Say.step_done: Step {number} is done": "Schritt {number} ist erledigt",
   "site/src/words.Say.take_out: Out": "Raus",
   "site/src/words.Say.put_in: In": "Rein",

@@ -1,24 +1,45 @@
 // The swap order as a person reads it: numbered steps, in runs that each start with a free shim.
 import json { Json }
-import ./costs { is_move }
 import ./head { Place }
-import ./jobs { held_shim }
+import ./jobs { Valve }
 import ./lengths { Thickness }
-import ./order { Reason, Step, can_do, is_filled, is_opened, reason_for, swap_order }
+import ./order { Reason, Step, next_step, reason_for }
 import ./outcomes {
   Destination, Fitting, Source, destination_of, is_planned_destination, is_planned_fitting, outcome,
   planned_shim,
 }
 import ./plans { Plan }
+import ./stand_ins { FreeShims, awaits_stand_in, stand_in_for, turn_of, uses_stand_ins_rightly }
 
 pub data Removal { thickness: Thickness, destination: Destination, is_stand_in: Bool }
-pub data Instruction { number: Int, place: Place, removal: Removal?, fitting: Fitting? }
+
+// `removal` and `fitting` are the plan's own work. Where that leaves the valve empty, a step may
+// borrow a stand-in from the spares, and the one that fills the valve returns it.
+pub data Instruction {
+  number: Int,
+  place: Place,
+  removal: Removal?,
+  fitting: Fitting?,
+  borrows: Thickness?,
+  returns: Thickness?,
+}
+
+pub fn Instruction.only_borrows(self) -> Bool { @removal is none and @fitting is none }
+
 pub data Run { reason: Reason, instructions: List<Instruction> }
 
 // What a step does to the engine and the drawer. A tick is kept as this, and not as the step's
 // number, so that it never moves to another step when the plan changes. Only a tick that an earlier
 // version saved has no `route`.
-pub data Change { place: Place, taken_out: Thickness?, put_in: Thickness?, route: Route? = none }
+pub data Change {
+  place: Place,
+  taken_out: Thickness?,
+  put_in: Thickness?,
+  route: Route? = none,
+  borrows: Thickness? = none,
+  returns: Thickness? = none,
+}
+
 pub Change is Json
 
 // Where the new shim comes from, and whether the old one is thrown away. A sound one lies on the
@@ -28,9 +49,17 @@ pub Route is Json
 
 pub fn Instruction.change(self) -> Change {
   claim result.place == @place and result.put_in == @fitting?.thickness
+  claim result.borrows == @borrows
 
   route = Route { source: @fitting?.source, discards: @removal?.destination == :scrap }
-  Change { place: @place, taken_out: @removal?.thickness, put_in: @fitting?.thickness, route }
+  Change {
+    place: @place,
+    taken_out: @removal?.thickness,
+    put_in: @fitting?.thickness,
+    route,
+    borrows: @borrows,
+    returns: @returns,
+  }
 }
 
 pub spec fn empties(steps: [Instruction], place: Place) -> Bool {
@@ -46,7 +75,7 @@ pub spec fn fills(steps: [Instruction], place: Place) -> Bool {
 pub spec fn is_true_of(plan: Plan, index: Size, step: Instruction) -> Bool {
   valve = plan.job.valves.get(index) else return false
   step.place == valve.place
-    and (step.removal is not none or step.fitting is not none)
+    and (step.removal is not none or step.fitting is not none or step.borrows is not none)
     and plan.choices[index] != :reuse(index)
     and plan.choices[index] != :no_size(true)
     and (if step.removal is some(removal) {
@@ -63,11 +92,14 @@ spec fn starts_empty(plan: Plan, place: Place) -> Bool {
 }
 
 // A shim comes out only once. One goes in only once, into an empty valve, and not while it's still
-// in another.
+// in another. A stand-in goes only into a valve that would be empty, and is out before its shim
+// goes in.
 pub spec fn can_follow(plan: Plan, earlier: [Instruction], step: Instruction) -> Bool {
   is_empty = starts_empty(plan, step.place) or empties(earlier, step.place)
   (step.removal is none) == is_empty
     and not fills(earlier, step.place)
+    and step.returns == stand_in_for(earlier, step.place)
+    and (step.borrows is none or (step.fitting is none and step.returns is none))
     and (if step.fitting?.source is some(:valve(donor)) { empties(earlier, donor) })
 }
 
@@ -90,41 +122,119 @@ pub spec fn is_swap_order(plan: Plan, steps: [Instruction]) -> Bool {
     })
 }
 
-pub fn runs_of(plan: Plan) -> List<Run> {
-  claim is_swap_order(plan, result.flat_map(run => run.instructions))
-
-  // A shim that has to be bought is never asked for under another heading.
-  claim every run in result {
+// A shim that has to be bought is never asked for under another heading.
+spec fn buys_only_under_its_heading(runs: [Run]) -> Bool {
+  every run in runs {
     every step in run.instructions {
       if step.fitting?.source == :shop { run.reason == :from_shop }
     }
   }
+}
 
-  order = swap_order(plan.choices, plan.job.empty_valves())
-  var runs = List<Run>()
-  spec var steps: [Instruction] = []
-  for index, step in order {
-    invariant runs.flat_map(run => run.instructions) == steps
-    invariant steps.size == index
+pub fn runs_of(plan: Plan) -> List<Run> {
+  claim is_swap_order(plan, result.flat_map(run => run.instructions))
+  claim uses_stand_ins_rightly(plan, result.flat_map(run => run.instructions))
+  claim buys_only_under_its_heading(result)
 
-    // However they're split into runs, the instructions so far are the order's steps, one for one.
-    invariant every at in 0..index { spells_out(plan, order[at], at + 1, steps[at]) }
+  // A ring that would wait for a stand-in in vain is done in its usual place.
+  runs = runs_with(plan, [])
+  in_vain = runs.filter(run => run.reason == :ring_waits).map(run => run.instructions[0].place)
+  if in_vain.is_empty() { runs } else { runs_with(plan, in_vain) }
+}
 
-    reason = reason_for(plan.choices, step)
-    instruction = instruction_for(plan, step, index + 1)
-    spec steps = steps + [instruction]
-    if reason == :passes_on and edit runs.last() is some(run) {
-      run.instructions.push(instruction)
+// `in_vain` has the valves that open a ring with no stand-in, and don't wait for one.
+fn runs_with(plan: Plan, in_vain: [Place]) -> List<Run> {
+  claim is_swap_order(plan, result.flat_map(run => run.instructions))
+  claim uses_stand_ins_rightly(plan, result.flat_map(run => run.instructions))
+  claim buys_only_under_its_heading(result)
+
+  empty = plan.job.empty_valves()
+  var order = List<Step>(), done = List<Instruction>(), runs = List<Run>()
+  var free = FreeShims(plan)
+  loop {
+    var reason = Reason.lends_to_empty
+    instruction = if loan_to_empty(plan, done, free) is some(loan) {
+      loan
     } else {
-      runs.push(Run { reason, instructions: [instruction] })
+      step = next_step(plan.choices, empty, order, it => {
+        (why, turn) = rank_of(plan, done, free, in_vain, it)
+        (Int(why), turn)
+      }) else break
+
+      reason = rank_of(plan, done, free, in_vain, step).0
+      order.push(step)
+      instruction_for(plan, done, free, step)
     }
+
+    free.follow(instruction)
+    done.push(instruction)
+    add_to_runs(edit runs, reason, instruction)
   }
 
-  proof spelled_out_is_swap_order(plan, order, steps)
   runs
 }
 
-fn instruction_for(plan: Plan, step: Step, number: Int) -> Instruction {
+fn add_to_runs(edit runs: List<Run>, reason: Reason, instruction: Instruction) {
+  if reason == :passes_on and edit runs.last() is some(run) {
+    run.instructions.push(instruction)
+    return
+  }
+
+  // These would have come earlier, had their stand-in been free before the new shims came.
+  has_waited = reason is :lends_to_empty | :lends_to_ring and runs.last()?.reason == :from_shop
+  runs.push(Run {
+    reason: if has_waited { :from_shop } else { reason },
+    instructions: [instruction],
+  })
+}
+
+// Returns why the step would be next, and its turn among those with the same reason.
+fn rank_of(
+  plan: Plan,
+  done: [Instruction],
+  free: FreeShims,
+  in_vain: [Place],
+  step: Step,
+) -> (Reason, Int) {
+  reason = reason_for(plan.choices, step)
+  if not plan.job.turns_camshaft { return (reason, 0) }
+  valve = plan.job.valves[step.valve]
+  match reason {
+    :from_spares | :from_shop => {
+      is_empty = valve.is_empty and stand_in_for(done, valve.place) is none
+      (reason, if is_empty { 0 } else { 1 })
+    }
+    :opens_ring => match free.best_for(valve) {
+      some(thickness) => (:lends_to_ring, -thickness)
+      none => (if in_vain.has(valve.place) { :opens_ring } else { :ring_waits }, 0)
+    }
+    :leaves_empty if free.best_for(valve) is not none => (:lends_to_worn, turn_of(valve))
+    else => (reason, 0)
+  }
+}
+
+// Returns a step that gives a stand-in to a valve that's already empty, if one can have it now.
+fn loan_to_empty(plan: Plan, done: [Instruction], free: FreeShims) -> Instruction? {
+  if not plan.job.turns_camshaft { return none }
+  var waiting = List<Valve>()
+  for index, valve in plan.job.valves {
+    if awaits_stand_in(plan, done, index) and free.best_for(valve) is not none {
+      waiting.push(valve)
+    }
+  }
+
+  valve = try waiting.min_by(turn_of)
+  Instruction {
+    number: done.size + 1,
+    place: valve.place,
+    removal: none,
+    fitting: none,
+    borrows: free.best_for(valve),
+    returns: none,
+  }
+}
+
+fn instruction_for(plan: Plan, done: [Instruction], free: FreeShims, step: Step) -> Instruction {
   valve = plan.job.valves[step.valve]
   removal = Removal {
     thickness: valve.shim.thickness,
@@ -133,7 +243,7 @@ fn instruction_for(plan: Plan, step: Step, number: Int) -> Instruction {
   }
 
   Instruction {
-    number,
+    number: done.size + 1,
     place: valve.place,
     removal: if step.takes_out() { removal } else { none },
     fitting: if step.puts_in() and outcome(plan, step.valve) is :gets(fitting) {
@@ -141,6 +251,12 @@ fn instruction_for(plan: Plan, step: Step, number: Int) -> Instruction {
     } else {
       none
     },
+    borrows: if plan.job.turns_camshaft and not step.puts_in() {
+      free.best_for(valve)
+    } else {
+      none
+    },
+    returns: stand_in_for(done, valve.place),
   }
 }
 
@@ -158,6 +274,7 @@ pub proof fn a_tick_keeps_its_meaning(ticked: Instruction, step: Instruction) {
   claim (step.removal?.destination == :scrap) == (ticked.removal?.destination == :scrap)
   claim step.fitting?.thickness == ticked.fitting?.thickness
   claim step.fitting?.source == ticked.fitting?.source
+  claim step.borrows == ticked.borrows and step.returns == ticked.returns
 }
 
 // The steps put in just the shim that the table for measuring again shows as a valve's new one.
@@ -169,25 +286,4 @@ pub proof fn puts_in_the_new_shim(plan: Plan, steps: [Instruction], place: Place
       planned_shim(plan, place) == fitting.thickness
     }
   }
-}
-
-spec fn spells_out(plan: Plan, step: Step, number: Int, instruction: Instruction) -> Bool {
-  instruction.number == number
-    and is_true_of(plan, step.valve, instruction)
-    and (instruction.removal is not none) == step.takes_out()
-    and (instruction.fitting is not none) == step.puts_in()
-}
-
-proof fn spelled_out_is_swap_order(plan: Plan, order: [Step], steps: [Instruction]) {
-  spec empty = plan.job.empty_valves()
-
-  require order.size == steps.size
-  require every at in 0..order.size { spells_out(plan, order[at], at + 1, steps[at]) }
-  require every at in 0..order.size { can_do(plan.choices, empty, order[..at], order[at]) }
-  require every valve in 0..plan.choices.size {
-    (held_shim(valve, plan.choices[valve]) == valve or is_opened(empty, order, valve))
-      and (not is_move(valve, plan.choices[valve]) or is_filled(order, valve))
-  }
-
-  claim is_swap_order(plan, steps)
 }

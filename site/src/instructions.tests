@@ -12,7 +12,7 @@ test "each run is what its heading says, and leaves no valve empty without warni
       :from_spares => first.fitting?.source == :spares
       :from_shop => first.fitting?.source == :shop
       :opens_ring | :leaves_empty => first.fitting is none
-      :passes_on | :too_early => false
+      else => false
     }
 
     // Each step takes the shim that the one before it set free.

@@ -41,33 +41,34 @@ pub fn can_do(choices: [Choice], empty: [Int], done: [Step], step: Step) -> Bool
   }
 }
 
-pub fn swap_order(choices: [Choice], empty: [Int]) -> List<Step> {
+// Returns the step of least rank that can be done now, or none once nothing is left undone.
+pub fn next_step(
+  choices: [Choice],
+  empty: [Int],
+  done: [Step],
+  rank: fn(Step) -> (Int, Int),
+) -> Step? {
   proved require shares_no_shim(choices)
-  claim every at in 0..result.size { can_do(choices, empty, result[..at], result[at]) }
-
-  // Nothing is left undone.
-  claim every valve in 0..choices.size {
-    (held_shim(valve, choices[valve]) == valve or is_opened(empty, result, valve))
-      and (not is_move(valve, choices[valve]) or is_filled(result, valve))
+  claim if result is some(step) { can_do(choices, empty, done, step) }
+  claim if result is none {
+    every valve in 0..choices.size {
+      (held_shim(valve, choices[valve]) == valve or is_opened(empty, done, valve))
+        and (not is_move(valve, choices[valve]) or is_filled(done, valve))
+    }
   }
 
-  var steps = List<Step>()
-  loop {
-    possible = possible_steps(choices, empty, steps)
-    next = possible.min_by(step => Int(reason_for(choices, step))) else break
-    steps.push(next)
-  }
+  if possible_steps(choices, empty, done).min_by(rank) is some(step) { return step }
 
   // No step is possible any more, so every shim that's wanted is out, and so every one is in too.
   prove every valve in 0..choices.size {
-    not can_do(choices, empty, steps, Step { valve, work: :take_out })
+    not can_do(choices, empty, done, Step { valve, work: :take_out })
   }
 
   prove every valve in 0..choices.size {
-    not can_do(choices, empty, steps, Step { valve, work: :put_in })
+    not can_do(choices, empty, done, Step { valve, work: :put_in })
   }
 
-  steps
+  none
 }
 
 fn possible_steps(choices: [Choice], empty: [Int], done: [Step]) -> List<Step> {
@@ -88,9 +89,21 @@ fn possible_steps(choices: [Choice], empty: [Int], done: [Step]) -> List<Step> {
 }
 
 // Why a step would be next, with the best reason first. A shim that has just come out goes straight
-// to its new valve, and the work that needs no shopping comes before the work that does.
-pub type Reason = passes_on | from_spares | opens_ring | from_shop | leaves_empty | too_early
+// to its new valve, and the work that needs no shopping comes before the work that does. A ring
+// with no stand-in waits to see whether that work frees one.
+pub type Reason =
+  | passes_on
+  | lends_to_empty
+  | from_spares
+  | lends_to_ring
+  | opens_ring
+  | from_shop
+  | ring_waits
+  | lends_to_worn
+  | leaves_empty
+  | too_early
 
+// This is the reason if there are no stand-ins.
 pub fn reason_for(choices: [Choice], step: Step) -> Reason {
   choice = choices[step.valve]
   if step.puts_in() {

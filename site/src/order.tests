@@ -1,6 +1,17 @@
 import ./helpers { SmallJob }
 import ./plans { Plan }
 
+// The order if there are no stand-ins.
+fn swap_order(choices: [Choice], empty: [Int]) -> List<Step> {
+  var steps = List<Step>()
+  while next_step(choices, empty, steps, step => (Int(reason_for(choices, step)), 0))
+      is some(next) {
+    steps.push(next)
+  }
+
+  steps
+}
+
 fn described(choices: [Choice], empty: List<Int> = []) -> List<Text> {
   swap_order(choices, empty).map(step => "{step.work.name} {step.valve}")
 }

@@ -54,7 +54,9 @@ pub fn Reading.held(self) -> Thickness? {
   if @stand_in is none { read_thickness(@shim) } else { @stand_in }
 }
 
-pub fn Reading.emptied(self) -> Reading { Reading { ..self, is_worn: false, is_empty: true, stand_in: none } }
+pub fn Reading.emptied(self) -> Reading {
+  Reading { ..self, is_worn: false, is_empty: true, stand_in: none }
+}
 
 pub fn Sheet.blank() -> Sheet { Sheet { engine: "", layout: Layout {} } }
 

@@ -1,5 +1,6 @@
 // The plan in a few numbers, and what it can't put right.
 import ./outcomes { Shortage, shortages }
+import ./stand_ins { stand_in_for }
 import ./state
 import ./words { Say, mm_span, say }
 
@@ -59,6 +60,7 @@ fn cause_of(shortage: Shortage) -> Say {
 }
 
 fn fate_of(shortage: Shortage) -> Say {
+  if stand_in_for(state.instructions, shortage.valve.place) is not none { return :left_stand_in }
   if shortage.valve.is_empty { return :stays_empty }
   if shortage.is_left_empty { return :left_empty }
   if shortage.valve.has_stand_in { :left_stand_in } else { :left_wrong }

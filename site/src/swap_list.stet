@@ -1,5 +1,6 @@
 // The steps to follow at the engine, each with a box to tick.
 import ./instructions { Change, Instruction }
+import ./lengths { Thickness }
 import ./order { Reason }
 import ./outcomes { Destination }
 import ./state
@@ -65,7 +66,10 @@ fn heading_for(reason: Reason) -> Say {
     :from_spares => :run_from_spares
     :from_shop => :run_from_shop
     :leaves_empty => :run_leaves_empty
-    :opens_ring | :passes_on | :too_early => :run_ring
+    :lends_to_empty => :run_lends_to_empty
+    :lends_to_ring => :run_lends_to_ring
+    :lends_to_worn => :run_lends_to_worn
+    :opens_ring | :ring_waits | :passes_on | :too_early => :run_ring
   }
 }
 
@@ -87,6 +91,8 @@ view StepRow(step: Instruction) {
           <b>{mm(removal.thickness)}</b>
           " {destination_text(removal.destination)}"
         </span>
+      } else if step.returns is some(thickness) {
+        <StandInHalf verb={:take_out} thickness={thickness} route={:to_spares}/>
       } else {
         <span class="half muted">{say(:already_empty)}</span>
       }
@@ -96,11 +102,19 @@ view StepRow(step: Instruction) {
           <i>{say(:put_in)}</i>" "<b>{mm(fitting.thickness)}</b>" "
           if fitting.source == :shop { {say(:newly_bought)} } else { {source_text(fitting.source)} }
         </span>
+      } else if step.borrows is some(thickness) {
+        <StandInHalf verb={:put_in} thickness={thickness} route={:from_spares}/>
       } else {
         <span class="half muted">{say(:leave_empty)}</span>
       }
     </label>
   </li>
+}
+
+view StandInHalf(verb: Say, thickness: Thickness, route: Say) {
+  <span class="half" data-source="stand-in">
+    <i>{say(verb)}</i>" {say(:stand_in)} "<b>{mm(thickness)}</b>" {say(route)}"
+  </span>
 }
 
 fn destination_text(destination: Destination) -> Text {

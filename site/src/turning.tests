@@ -1,17 +1,43 @@
 // The page, for an engine whose camshaft is turned between valves.
 import test_tabs { BrowserTab, css, open_tab }
-import ./helpers { sheet_of }
+import ./helpers { sheet_of, sound, worn }
+import ./jobs { Shim }
 import ./page_helpers { advice, enter, entries, open_sheet, tile }
 
 with test_tabs
 
 const box = "Camshaft is turned between valves"
 
-fn open_turning(valves: [Str]) -> BrowserTab {
-  tab = open_sheet(sheet_of(valves))
+fn open_turning(valves: [Str], drawer: List<Shim> = []) -> BrowserTab {
+  var sheet = sheet_of(valves)
+  sheet.spares = drawer
+  tab = open_sheet(sheet)
   tab.click(box)
   tab
 }
+
+// Each valve needs the other's shim.
+const ring: List<Str> = ["0.22/2.50", "0.22/2.55"]
+
+fn open_ring() -> BrowserTab {
+  open_turning(ring, drawer: [sound(2300), sound(2700), worn(2720), sound(2750)])
+}
+
+fn open_waiting_ring() -> BrowserTab { open_turning(ring + ["0.27/2.30", "0.27/2.80"]) }
+
+fn open_worn_intake() -> BrowserTab {
+  tab = open_turning(["0.12/2.50", "0.22/2.55"])
+  tab.click("Shim of Intake 1 is worn")
+  tab
+}
+
+fn open_empty_pair() -> BrowserTab {
+  tab = open_turning(["0.17/2.50", "0.27/2.80"], drawer: [sound(2300)])
+  for valve in ["Intake 1", "Exhaust 1"] { tab.click("{valve} is empty") }
+  tab
+}
+
+fn headings(tab: BrowserTab) -> List<Text> { tab.texts(css(".run h4")) }
 
 fn totals(tab: BrowserTab) -> Text { tab.texts(css(".totals span"))[1..].join(", ") }
 
@@ -142,4 +168,82 @@ test "a stand-in ends with a step, a new gap or the next service" {
   expect entries(tab, "Intake 1") == "0.12/2.50 stand-in 2.55"
   clear_gaps(tab)
   expect entries(tab, "Intake 1") == "/2.55" and spares(tab) == ""
+}
+
+const ring_left_empty: List<Text> = [
+  "1. Intake 1 Out 2.50 for Exhaust 1 Leave it empty",
+  "2. Exhaust 1 Out 2.55 for Intake 1 In 2.50 from Intake 1",
+  "3. Intake 1 Already empty In 2.55 from Exhaust 1",
+]
+
+test "a ring is opened with the thickest sound spare that will do" {
+  tab = open_ring()
+  expect totals(tab) == "0 to buy, 2 moves" and expected_gaps(tab) == ["0.27", "0.17"]
+  expect headings(tab) == ["Trading in a ring, with a stand-in"]
+  expect steps(tab) == [
+    "1. Exhaust 1 Out 2.55 for Intake 1 In stand-in 2.70 from spares",
+    "2. Intake 1 Out 2.50 for Exhaust 1 In 2.55 from Exhaust 1",
+    "3. Exhaust 1 Out stand-in 2.70 to spares In 2.50 from Intake 1",
+  ]
+  tab.click("Spare 3, 2.72, is worn")
+  expect steps(tab)[0] == "1. Exhaust 1 Out 2.55 for Intake 1 In stand-in 2.72 from spares"
+  tab.click(box)
+  expect steps(tab) == ring_left_empty
+}
+
+test "the German steps name the stand-in too" {
+  tab = open_ring()
+  tab.click("Deutsch")
+  expect headings(tab) == ["Ringtausch mit einem Platzhalter"]
+  expect steps(tab) == [
+    "1. Auslass 1 Raus 2,55 für Einlass 1 Rein Platzhalter 2,70 aus dem Vorrat",
+    "2. Einlass 1 Raus 2,50 für Auslass 1 Rein 2,55 aus Auslass 1",
+    "3. Auslass 1 Raus Platzhalter 2,70 in den Vorrat Rein 2,50 aus Einlass 1",
+  ]
+}
+
+test "a tick doesn't pass to a step with another stand-in, or with none" {
+  tab = open_ring()
+  tab.click(each("Step 1 is done", "Step 3 is done"))
+  tab.click(each("Spare 3, 2.72, is worn", box))
+  expect tab.has_text(css(".stale"), "since you ticked off Exhaust 1.")
+}
+
+test "a ring waits for the new shims if only that work frees a stand-in" {
+  tab = open_waiting_ring()
+  expect totals(tab) == "1 to buy, 3 moves" and headings(tab) == ["Once the new shims have come"]
+  expect steps(tab) == [
+    "1. Intake 2 Out 2.30 to spares In 2.40 new",
+    "2. Intake 1 Out 2.50 for Exhaust 1 In stand-in 2.30 from spares",
+    "3. Exhaust 1 Out 2.55 for Intake 1 In 2.50 from Intake 1",
+    "4. Intake 1 Out stand-in 2.30 to spares In 2.55 from Exhaust 1",
+  ]
+}
+
+test "a ring doesn't wait if that work frees none that will do" {
+  tab = open_turning(ring + ["0.27/3.00", "0.27/2.80"])
+  expect steps(tab) == ring_left_empty + ["4. Intake 2 Out 3.00 to spares In 3.10 new"]
+}
+
+test "a worn valve with no size comes last, and is left with a stand-in and a warning" {
+  tab = open_worn_intake()
+  expect totals(tab) == "1 to buy, 1 move, 1 with no size" and expected_gaps(tab) == ["0.27", ""]
+  expect steps(tab) == [
+    "1. Exhaust 1 Out 2.55 to spares In 2.50 new",
+    "2. Intake 1 Out 2.50 worn, discard In stand-in 2.55 from spares",
+  ]
+  expect notes(tab) == [
+    "No size for Intake 1, which needs 2.42–2.47 mm. Nothing on hand or for sale fits. If you find a shim that does, add it to the spares. The valve is left with a stand-in. Don’t run the engine.",
+  ]
+}
+
+test "of two empty valves, one gets the only stand-in, and the other the first new shim" {
+  tab = open_empty_pair()
+  expect totals(tab) == "2 to buy, 2 moves"
+  expect headings(tab) == ["A stand-in for a valve that’s empty", "Once the new shims have come"]
+  expect steps(tab) == [
+    "1. Exhaust 1 Already empty In stand-in 2.30 from spares",
+    "2. Intake 1 Already empty In 2.50 new",
+    "3. Exhaust 1 Out stand-in 2.30 to spares In 2.80 new",
+  ]
 }

@@ -115,6 +115,9 @@ pub table Say                                 | text: Literal? {
   run_ring                                    | `Trading in a ring. Don’t turn the camshaft while a valve is empty.`
   run_from_shop                               | `Once the new shims have come`
   run_leaves_empty                            | `Leaving a valve empty. Don’t turn the camshaft until it has a shim.`
+  run_lends_to_empty                          | `A stand-in for a valve that’s empty`
+  run_lends_to_ring                           | `Trading in a ring, with a stand-in`
+  run_lends_to_worn                           | `Leaving a stand-in. Don’t run the engine until the valve has its size.`
   step_done(number: Int)                      | `Step {number} is done`
   take_out                                    | `Out`
   put_in                                      | `In`

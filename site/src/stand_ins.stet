@@ -1,0 +1,146 @@
+// A stand-in is a wrong shim that keeps a valve from being empty while the camshaft is turned.
+import ./head { Place }
+import ./instructions { Instruction }
+import ./jobs { Shim, Valve }
+import ./lengths { Thickness }
+import ./plans { Plan }
+
+const least_gap = 50
+const most_gap = 1000
+
+pub fn can_stand_in(valve: Valve, thickness: Thickness) -> Bool {
+  claim result == (50 <= valve.gap + valve.shim.thickness - thickness <= 1000)
+
+  least_gap <= valve.gap_with(thickness) <= most_gap
+}
+
+// Whether the plan gives this spare to a valve.
+fn is_given(plan: Plan, spare: Int) -> Bool {
+  plan.choices.any(choice => choice is :reuse(shim) and shim - plan.choices.size == spare)
+}
+
+// How many shims of this thickness are free after these steps: the sound spares that the plan gives
+// to no valve, and those that were sent to the spares, less those that are standing in.
+pub spec fn free_count(plan: Plan, done: [Instruction], thickness: Thickness) -> Int {
+  spare_count(plan, thickness, plan.job.spares.size) + done.sum(step => gain(step, thickness))
+}
+
+spec fn spare_count(plan: Plan, thickness: Thickness, count: Int) -> Int {
+  require 0 <= count <= plan.job.spares.size
+
+  range_list(0, count)
+    .count(at => plan.job.spares[at] == Shim { thickness } and not is_given(plan, at))
+}
+
+spec fn gain(step: Instruction, thickness: Thickness) -> Int {
+  is_sent = step.removal is some(it) and it.destination == :spares and it.thickness == thickness
+  Int(is_sent) + Int(step.returns == thickness) - Int(step.borrows == thickness)
+}
+
+// Counts the free shims of each thickness, as the steps are followed.
+pub type FreeShims { counts: Map<Thickness, Int> = Map() }
+
+pub fn FreeShims.new(plan: Plan) -> FreeShims {
+  claim every thickness: Thickness { result.count(thickness) == free_count(plan, [], thickness) }
+
+  var free = FreeShims {}
+  for at, shim in plan.job.spares {
+    invariant every thickness: Thickness {
+      free.count(thickness) == spare_count(plan, thickness, at)
+    }
+
+    if not shim.is_worn and not is_given(plan, at) { free.add(shim.thickness, 1) }
+  }
+
+  free
+}
+
+pub fn FreeShims.count(self, thickness: Thickness) -> Int { @counts.get(thickness) else 0 }
+
+fn FreeShims.add(edit self, thickness: Thickness, count: Int) {
+  @counts[thickness] = @count(thickness) + count
+}
+
+pub fn FreeShims.follow(edit self, step: Instruction) {
+  claim every thickness: Thickness {
+    @count(thickness) == (old self).count(thickness) + gain(step, thickness)
+  }
+
+  if step.removal is some(removal) and removal.destination == :spares { @add(removal.thickness, 1) }
+  if step.returns is some(thickness) { @add(thickness, 1) }
+  if step.borrows is some(thickness) { @add(thickness, -1) }
+}
+
+// Returns the thickest that would stand in.
+pub fn FreeShims.best_for(self, valve: Valve) -> Thickness? {
+  claim if result is some(best) { @count(best) > 0 and can_stand_in(valve, best) }
+  claim every thickness: Thickness {
+    if @count(thickness) > 0 and can_stand_in(valve, thickness) {
+      result is some(best) and thickness <= best
+    }
+  }
+
+  @counts.keys().filter(thickness => @count(thickness) > 0 and can_stand_in(valve, thickness)).max()
+}
+
+// Returns the stand-in that one of these steps puts into the valve.
+pub fn stand_in_for(steps: [Instruction], place: Place) -> Thickness? {
+  claim (result is none) == not steps.any(step => step.place == place and step.borrows is not none)
+  claim result is none or steps.any(step => step.place == place and step.borrows == result)
+
+  steps.first_where(step => step.place == place and step.borrows is not none)?.borrows
+}
+
+// Whether the valve was empty from the start and still is, and isn't simply to get a spare.
+pub fn awaits_stand_in(plan: Plan, done: [Instruction], index: Size) -> Bool {
+  valve = plan.job.valves[index]
+  gets_spare = plan.choices[index] is :reuse(shim) and shim >= plan.choices.size
+  valve.is_empty and not gets_spare and not done.any(step => step.place == valve.place)
+}
+
+// Valves choose in this order, the one with the most room first. A shim that's too thin for it may
+// still do for the next, so as many as possible get one.
+pub fn turn_of(valve: Valve) -> Int { -(valve.gap + valve.shim.thickness) }
+
+// Whether the step puts in a stand-in just if it would leave the valve empty and a free shim will
+// do, and then the thickest of those.
+pub spec fn borrows_rightly(
+  plan: Plan,
+  earlier: [Instruction],
+  valve: Valve,
+  step: Instruction,
+) -> Bool {
+  is_needed = plan.job.turns_camshaft and step.fitting is none
+  (if step.borrows is some(borrowed) {
+    is_needed and free_count(plan, earlier, borrowed) > 0 and can_stand_in(valve, borrowed)
+  })
+    and every thickness: Thickness {
+      if is_needed and free_count(plan, earlier, thickness) > 0 and can_stand_in(valve, thickness) {
+        step.borrows is some(borrowed) and thickness <= borrowed
+      }
+    }
+}
+
+// Whether no free shim would stand in for any valve that's still empty from the start.
+pub spec fn leaves_none_waiting(plan: Plan, done: [Instruction]) -> Bool {
+  every index, valve in plan.job.valves {
+    if plan.job.turns_camshaft and awaits_stand_in(plan, done, index) {
+      every thickness: Thickness {
+        not (free_count(plan, done, thickness) > 0 and can_stand_in(valve, thickness))
+      }
+    }
+  }
+}
+
+// Each step borrows rightly, and none of the plan's own work is done, nor do the steps end, while
+// an empty valve could have a stand-in.
+pub spec fn uses_stand_ins_rightly(plan: Plan, steps: [Instruction]) -> Bool {
+  (every at in 0..steps.size { is_right_next(plan, steps[..at], steps[at]) })
+    and leaves_none_waiting(plan, steps)
+}
+
+pub spec fn is_right_next(plan: Plan, earlier: [Instruction], step: Instruction) -> Bool {
+  (every valve in plan.job.valves {
+    if valve.place == step.place { borrows_rightly(plan, earlier, valve, step) }
+  }) and (step.only_borrows() or leaves_none_waiting(plan, earlier))
+}
