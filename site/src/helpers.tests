@@ -38,6 +38,7 @@ pub data SmallJob {
   spares: List<SmallShim>,
   sizes: List<Notch>,
   empty: List<Notch>,
+  stand_ins: List<(Notch, Notch)>,
 }
 
 fn SmallShim.shim(self) -> Shim { Shim { thickness: 2400 + 30 * @size, is_worn: @wear == 6 } }
@@ -53,11 +54,12 @@ pub fn SmallJob.job(self, most_valves: Size, turns_camshaft: Bool = false) -> Jo
 }
 
 // Up to two cylinders are filled in. The exhausts' gaps and their range are 0.1 mm wider.
-pub fn SmallJob.sheet(self) -> Sheet {
+pub fn SmallJob.sheet(self, turns_camshaft: Bool = false) -> Sheet {
   job = @job(12)
   var sheet = Sheet {
     engine: "Drawn",
     layout: Layout { cylinders: 2, intakes: 3, exhausts: 3 },
+    turns_camshaft,
     intake: Limits { min: "0.15", max: "0.2" },
     exhaust: Limits { min: "0.25", max: "0.3" },
     spares: job.spares,
@@ -73,6 +75,12 @@ pub fn SmallJob.sheet(self) -> Sheet {
       is_worn: valve.shim.is_worn,
       is_empty: valve.is_empty,
     }
+  }
+
+  for (index, size) in @stand_ins.first_items(2) {
+    valve = job.valves.get(index) else continue
+    if valve.is_empty or valve.shim.is_worn { continue }
+    sheet.readings[valve.place].stand_in = Thickness(2400 + 30 * size)
   }
 
   sheet

@@ -24,6 +24,10 @@ pub data Instruction {
   returns: Thickness?,
 }
 
+pub fn Instruction.goes_in(self) -> Thickness? {
+  if @fitting is some(fitting) { fitting.thickness } else { @borrows }
+}
+
 pub fn Instruction.only_borrows(self) -> Bool { @removal is none and @fitting is none }
 
 pub data Run { reason: Reason, instructions: List<Instruction> }

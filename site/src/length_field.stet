@@ -1,6 +1,5 @@
 import browser
 import ./head { Place }
-import ./outcomes { new_shim_at }
 import ./state
 import ./words { tidied }
 
@@ -27,11 +26,11 @@ pub fn field_id(entry: Entry, place: Place) -> HtmlName {
   "field-{entry.name}-{place.cylinder}-{place.side.name}-{place.number}"
 }
 
-// An empty valve has no gap to measure again, unless the plan gives it a shim.
+// An empty valve has no gap to measure again, unless the steps give it a shim or a stand-in.
 pub fn has_field(entry: Entry, place: Place) -> Bool {
   entry != :afterward
     or not state.sheet.reading(place).is_empty
-    or new_shim_at(state.plan, place) is not none
+    or state.shim_afterward(place) is not none
 }
 
 pub fn focus_next(entry: Entry, place: Place) {

@@ -67,7 +67,7 @@ test "whoever follows the page ends up with every gap in range, or has been warn
   small: SmallJob,
 ) {
   set_time_limit(5m)
-  sheet = small.sheet()
+  sheet = SmallJob { ..small, stand_ins: [] }.sheet()
   valves = sheet.job().valves
   tab = open_sheet(sheet)
 

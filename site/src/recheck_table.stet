@@ -3,7 +3,8 @@ import fields
 import extra/data_table
 import ./head { Place, max_valves }
 import ./length_field { LengthField, field_id, focus_next, has_field }
-import ./outcomes { new_shim_at, outcome_at }
+import ./lengths { Thickness }
+import ./outcomes { outcome_at }
 import ./sheets { Reading }
 import ./state
 import ./verdicts { Verdict, verdict_on }
@@ -26,7 +27,7 @@ fn row_for(place: Place) -> Row {
   reading = state.sheet.reading(place)
   (new_shim, expected) = match outcome_at(state.plan, place) {
     some(:gets(fitting)) => (mm(fitting.thickness), mm(fitting.gap))
-    some(:no_size(_)) => (say(:no_size), "")
+    some(:no_size(_)) => (say(:no_size) + stand_in_mark(state.shim_afterward(place)), "")
     none if not state.sheet.is_fine_unopened(place) => ("", "")
     else => (say(:stays), if reading.stand_in is none { tidied(reading.gap) } else { "" })
   }
@@ -45,9 +46,12 @@ fn row_for(place: Place) -> Row {
 }
 
 fn mark_of(reading: Reading) -> Text {
-  if reading.stand_in is some(thickness) { return ", {stand_in_text(thickness)}" }
   if reading.is_empty { return " {say(:empty)}" }
-  if reading.is_worn { " {say(:worn)}" } else { "" }
+  if reading.is_worn { " {say(:worn)}" } else { stand_in_mark(reading.stand_in) }
+}
+
+fn stand_in_mark(stand_in: Thickness?) -> Text {
+  stand_in.map(thickness => ", {stand_in_text(thickness)}") else ""
 }
 
 pub view RecheckTable() {
@@ -87,7 +91,7 @@ pub view RecheckTable() {
 }
 
 fn gap_afterward(place: Place) -> Text {
-  state.sheet.gap_afterward(place, new_shim_at(state.plan, place))
+  state.sheet.gap_afterward(place, state.shim_afterward(place))
 }
 
 fn verdict_afterward(place: Place) -> Verdict {
@@ -95,7 +99,7 @@ fn verdict_afterward(place: Place) -> Verdict {
 }
 
 fn set_gap_afterward(place: Place, gap: Str) {
-  new_shim = new_shim_at(state.plan, place)
+  new_shim = state.shim_afterward(place)
   state.change(sheet => sheet.set_gap_afterward(place, new_shim, gap))
 }
 

@@ -3,9 +3,9 @@ import ./head { Place }
 import ./instructions { Instruction, empties, fills, is_swap_order, runs_of }
 import ./jobs { Shim }
 import ./lengths { Thickness, is_same_length, read_thickness, thickness_reads_back, write_length }
-import ./outcomes { new_shim_at, planned_shim }
 import ./plans { Plan }
 import ./sheets { Reading, Recheck, Sheet, is_as_typed }
+import ./stand_ins { FreeShims, free_count, last_shim, last_shim_at, stand_in_for }
 
 part proofs/rounds
 
@@ -42,30 +42,38 @@ spec fn is_recordable(sheet: Sheet, steps: [Instruction], done: [Instruction]) -
   are_ticks_current(sheet, steps) and every step in steps { leaves_no_doubt(sheet, done, step) }
 }
 
+// Whether each stand-in is free after the ticked steps that come before its own.
+spec fn borrows_only_free_shims(plan: Plan, done: [Instruction]) -> Bool {
+  every at, step in done {
+    if step.borrows is some(thickness) { free_count(plan, done[..at], thickness) > 0 }
+  }
+}
+
 spec fn are_ticks_current(sheet: Sheet, steps: [Instruction]) -> Bool {
   every tick in sheet.ticked {
     any step in steps { step.change() == tick }
   }
 }
 
-// Whether each gap that was measured again is of a valve of the head, with the plan's shim in it.
-spec fn are_gaps_current(sheet: Sheet, plan: Plan) -> Bool {
+// Whether each gap that was measured again is of a valve of the head, with the last shim that
+// the steps put into it.
+spec fn are_gaps_current(sheet: Sheet, plan: Plan, steps: [Instruction]) -> Bool {
   every place, recheck in sheet.rechecks {
     recheck.gap.is_blank()
       or (sheet.layout.has(place)
-        and is_measured_with(recheck, sheet.reading(place), planned_shim(plan, place)))
+        and is_measured_with(recheck, sheet.reading(place), last_shim(plan, steps, place)))
   }
 }
 
 // A step that's ticked can have happened. One that isn't ticked hasn't had its valve measured with
-// the new shim.
+// the new shim or the stand-in.
 spec fn leaves_no_doubt(sheet: Sheet, done: [Instruction], step: Instruction) -> Bool {
   if done.has(step) {
     (sheet.reading(step.place).is_empty or empties(done, step.place))
       and (if step.fitting?.source is some(:valve(donor)) { empties(done, donor) })
+      and (step.returns is none or stand_in_for(done, step.place) is not none)
   } else {
-    step.fitting is not some(fitting)
-      or measured_again(sheet, step.place, fitting.thickness) is none
+    step.goes_in() is none or measured_again(sheet, step.place, step.goes_in()) is none
   }
 }
 
@@ -90,12 +98,36 @@ spec fn holds(reading: Reading, thickness: Thickness) -> Bool {
   has_sound_shim(reading, thickness) or reading.stand_in == thickness
 }
 
+// A valve that got only a stand-in keeps its gap and its thickness, and has no mark. If it has been
+// measured again, the stand-in is its shim.
+spec fn shows_the_stand_ins(sheet: Sheet, next: Sheet) -> Bool {
+  every tick in sheet.ticked {
+    if tick.borrows is some(thickness) and not got_its_shim(sheet, tick.place) {
+      before = sheet.reading(tick.place)
+      next.reading(tick.place)
+        == if measured_again(sheet, tick.place, thickness) is some(gap) {
+          Reading { gap, shim: write_length(thickness) }
+        } else {
+          Reading { gap: before.gap, shim: before.shim, stand_in: thickness }
+        }
+    }
+  }
+}
+
+spec fn got_its_shim(sheet: Sheet, place: Place) -> Bool {
+  sheet.ticked.any(tick => tick.place == place and tick.put_in is not none)
+}
+
+spec fn got_a_stand_in(sheet: Sheet, place: Place) -> Bool {
+  sheet.ticked.any(tick => tick.place == place and tick.borrows is not none)
+}
+
 // Any other valve keeps its thickness. It keeps its gap too, unless no shim is meant for it and it
 // has been measured again. If its shim came out it's empty and not worn, and otherwise it keeps its
 // marks. A stand-in is gone once it came out, and is the valve's shim once it's been measured.
 spec fn keeps_the_other_shims(sheet: Sheet, steps: [Instruction], next: Sheet) -> Bool {
   every place: Place {
-    if not sheet.ticked.any(tick => tick.place == place and tick.put_in is not none) {
+    if not got_its_shim(sheet, place) and not got_a_stand_in(sheet, place) {
       before = sheet.reading(place)
       came_out = sheet.ticked.any(tick => tick.place == place)
       stays = sheet.layout.has(place) and not fills(steps, place)
@@ -128,6 +160,11 @@ spec fn uses_up(step: Instruction, shim: Shim) -> Bool {
   step.fitting is some(fitting)
     and fitting.source != :shop
     and shim == Shim { thickness: fitting.thickness }
+}
+
+// Whether the step borrows a shim like this one, and the work stops before it's returned.
+spec fn lends(done: [Instruction], step: Instruction, shim: Shim) -> Bool {
+  step.borrows is some(thickness) and not fills(done, step.place) and shim == Shim { thickness }
 }
 
 spec fn buys(step: Instruction, thickness: Thickness) -> Bool {
@@ -163,8 +200,12 @@ pub fn next_round(sheet: Sheet) -> Sheet {
   spec planned = runs_of(Plan(sheet.job())).flat_map(run => run.instructions)
   spec ticked = planned.filter(step => sheet.ticked.has(step.change()))
   claim succeeds
-    == (is_recordable(sheet, planned, ticked) and are_gaps_current(sheet, Plan(sheet.job())))
+    == (is_recordable(sheet, planned, ticked)
+      and borrows_only_free_shims(Plan(sheet.job()), ticked)
+      and are_gaps_current(sheet, Plan(sheet.job()), planned))
+
   claim if succeeds { shows_the_new_shims(sheet, result) }
+  claim if succeeds { shows_the_stand_ins(sheet, result) }
   claim if succeeds { keeps_the_other_shims(sheet, planned, result) }
 
   // No gap that was measured again is lost, whichever plan it was typed under.
@@ -185,7 +226,9 @@ pub fn next_round(sheet: Sheet) -> Sheet {
   claim if succeeds {
     every shim: Shim {
       result.spares.count_of(shim) - sheet.spares.count_of(shim)
-        == ticked.count(step => frees(step, shim)) - ticked.count(step => uses_up(step, shim))
+        == ticked.count(step => frees(step, shim))
+          - ticked.count(step => uses_up(step, shim))
+          - ticked.count(step => lends(ticked, step, shim))
     }
   }
 
@@ -207,12 +250,14 @@ pub fn next_round(sheet: Sheet) -> Sheet {
   steps = runs_of(plan).flat_map(run => run.instructions)
   done = steps.filter(step => sheet.ticked.has(step.change()))
   check_ticks(sheet, steps, done)
-  if not stale_gaps(sheet, plan).is_empty() { fail Obstacle.stale_gaps }
+  check_stand_ins(plan, done)
+  if not stale_gaps(sheet, plan, steps).is_empty() { fail Obstacle.stale_gaps }
 
   var next = Sheet { ..sheet, ticked: [], rechecks: Map() }
   carry_out_all(edit next, done)
   spec swapped = next
-  take_new_gaps(edit next.readings, sheet, plan)
+  leave_stand_ins(edit next, done)
+  take_new_gaps(edit next.readings, sheet, plan, steps)
   proof readings_follow_the_ticks(sheet, plan, steps, done, swapped, next)
   prove ticked == done
   spec places = sheet.layout.places()
@@ -232,7 +277,8 @@ pub fn next_service(sheet: Sheet) -> Sheet {
   spec ticked = planned.filter(step => sheet.ticked.has(step.change()))
   claim succeeds
     == (is_recordable(sheet, planned, ticked)
-      and are_gaps_current(sheet, Plan(sheet.job()))
+      and borrows_only_free_shims(Plan(sheet.job()), ticked)
+      and are_gaps_current(sheet, Plan(sheet.job()), planned)
       and every place: Place {
         not (sheet.layout.has(place) and ends_up_empty(sheet, place))
       })
@@ -244,7 +290,9 @@ pub fn next_service(sheet: Sheet) -> Sheet {
   }
 
   claim if succeeds {
-    every place: Place { result.reading(place).gap == "" }
+    every place: Place {
+      result.reading(place).gap == "" and result.reading(place).stand_in is none
+    }
   }
 
   var next = next_round(sheet)
@@ -256,7 +304,8 @@ pub fn next_service(sheet: Sheet) -> Sheet {
 
 spec fn ends_up_empty(sheet: Sheet, place: Place) -> Bool {
   (sheet.reading(place).is_empty or sheet.ticked.any(tick => tick.place == place))
-    and not sheet.ticked.any(tick => tick.place == place and tick.put_in is not none)
+    and not got_its_shim(sheet, place)
+    and not got_a_stand_in(sheet, place)
 }
 
 fn check_ticks(sheet: Sheet, steps: [Instruction], done: [Instruction]) {
@@ -266,10 +315,27 @@ fn check_ticks(sheet: Sheet, steps: [Instruction], done: [Instruction]) {
   for step in steps {
     if done.has(step) {
       if skips_a_step(sheet, done, step) { fail Obstacle.out_of_order(step.number) }
-    } else if step.fitting is some(fitting) {
-      is_measured = not sheet.gap_afterward(step.place, fitting.thickness).is_blank()
+    } else if step.goes_in() is some(thickness) {
+      is_measured = not sheet.gap_afterward(step.place, thickness).is_blank()
       if is_measured { fail Obstacle.measured_but_not_ticked(step.number) }
     }
+  }
+}
+
+fn check_stand_ins(plan: Plan, done: [Instruction]) {
+  claim succeeds == borrows_only_free_shims(plan, done)
+
+  var free = FreeShims(plan)
+  for at, step in done {
+    invariant every thickness: Thickness {
+      free.count(thickness) == free_count(plan, done[..at], thickness)
+    }
+
+    if step.borrows is some(thickness) and free.count(thickness) <= 0 {
+      fail Obstacle.out_of_order(step.number)
+    }
+
+    free.follow(step)
   }
 }
 
@@ -282,12 +348,12 @@ fn has_stale_ticks(sheet: Sheet, steps: [Instruction]) -> Bool {
 
 // The valves that were measured again under an earlier plan, or beside other entries in the grid,
 // whose gaps the table no longer shows.
-pub fn stale_gaps(sheet: Sheet, plan: Plan) -> List<Place> {
-  claim result.is_empty() == are_gaps_current(sheet, plan)
+pub fn stale_gaps(sheet: Sheet, plan: Plan, steps: [Instruction]) -> List<Place> {
+  claim result.is_empty() == are_gaps_current(sheet, plan, steps)
 
   var places = List<Place>()
   for place, recheck in sheet.rechecks {
-    shown = sheet.gap_afterward(place, new_shim_at(plan, place))
+    shown = sheet.gap_afterward(place, last_shim_at(plan, steps, place))
     is_shown = sheet.layout.has(place) and not shown.is_blank()
     if not is_shown and not recheck.gap.is_blank() { places.push(place) }
   }
@@ -299,9 +365,15 @@ spec fn reading_in(readings: Map<Place, Reading>, place: Place) -> Reading {
   readings.get(place) else Reading {}
 }
 
-fn take_new_gaps(edit readings: Map<Place, Reading>, sheet: Sheet, plan: Plan) {
+fn take_new_gaps(
+  edit readings: Map<Place, Reading>,
+  sheet: Sheet,
+  plan: Plan,
+  steps: [Instruction],
+) {
   claim every place: Place {
-    reading_in(readings, place) == with_new_gap(sheet, plan, place, reading_in(old readings, place))
+    reading_in(readings, place)
+      == with_new_gap(sheet, plan, steps, place, reading_in(old readings, place))
   }
 
   places = sheet.layout.places()
@@ -309,13 +381,13 @@ fn take_new_gaps(edit readings: Map<Place, Reading>, sheet: Sheet, plan: Plan) {
     invariant every other: Place {
       reading_in(readings, other)
         == if places[..at].has(other) {
-          with_new_gap(sheet, plan, other, reading_in(old readings, other))
+          with_new_gap(sheet, plan, steps, other, reading_in(old readings, other))
         } else {
           reading_in(old readings, other)
         }
     }
 
-    new_shim = new_shim_at(plan, place)
+    new_shim = last_shim_at(plan, steps, place)
     gap = sheet.gap_afterward(place, new_shim)
     if gap.is_blank() { continue }
     edit reading = readings.get_or_insert(place, Reading {})
@@ -333,9 +405,15 @@ fn measured(reading: Reading, gap: Str, other_shim: Thickness?) -> Reading {
   Reading { ..reading, gap, shim: write_length(thickness), stand_in: none }
 }
 
-spec fn with_new_gap(sheet: Sheet, plan: Plan, place: Place, reading: Reading) -> Reading {
+spec fn with_new_gap(
+  sheet: Sheet,
+  plan: Plan,
+  steps: [Instruction],
+  place: Place,
+  reading: Reading,
+) -> Reading {
   if not sheet.layout.has(place) { return reading }
-  new_shim = planned_shim(plan, place)
+  new_shim = last_shim(plan, steps, place)
   gap = measured_again(sheet, place, new_shim) else return reading
   measured(reading, gap, if new_shim is none { sheet.reading(place).stand_in } else { new_shim })
 }
@@ -405,12 +483,30 @@ fn carry_out_all(edit sheet: Sheet, done: [Instruction]) {
   }
 }
 
+// A stand-in that was borrowed and returned has changed nothing. Any other is still in its valve.
+fn leave_stand_ins(edit sheet: Sheet, done: [Instruction]) {
+  for step in done {
+    thickness = step.borrows else continue
+    if done.any(other => other.place == step.place and other.fitting is not none) { continue }
+    before = sheet.reading(step.place)
+    sheet.readings[step.place] = Reading {
+      ..before,
+      is_worn: false,
+      is_empty: false,
+      stand_in: thickness,
+    }
+
+    take_from_spares(edit sheet.spares, thickness)
+  }
+}
+
 fn is_opened(done: [Instruction], place: Place) -> Bool {
   done.any(step => step.place == place and step.removal is not none)
 }
 
 fn skips_a_step(sheet: Sheet, done: [Instruction], step: Instruction) -> Bool {
   if step.fitting?.source is some(:valve(donor)) and not is_opened(done, donor) { return true }
+  if step.returns is not none and stand_in_for(done, step.place) is none { return true }
   not sheet.reading(step.place).is_empty and not is_opened(done, step.place)
 }
 
@@ -453,7 +549,10 @@ fn put_in(edit sheet: Sheet, step: Instruction) {
   fitting = step.fitting else return
   proof thickness_reads_back(fitting.thickness)
   sheet.readings[step.place] = Reading { shim: write_length(fitting.thickness) }
-  if fitting.source == :shop { return }
-  index = sheet.spares.find(Shim { thickness: fitting.thickness }) else panic("it's on hand by now")
-  _ = sheet.spares.remove(index)
+  if fitting.source != :shop { take_from_spares(edit sheet.spares, fitting.thickness) }
+}
+
+fn take_from_spares(edit spares: List<Shim>, thickness: Thickness) {
+  index = spares.find(Shim { thickness }) else panic("it's on hand by now")
+  _ = spares.remove(index)
 }

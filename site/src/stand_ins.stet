@@ -3,6 +3,7 @@ import ./head { Place }
 import ./instructions { Instruction }
 import ./jobs { Shim, Valve }
 import ./lengths { Thickness }
+import ./outcomes { new_shim_at, planned_shim }
 import ./plans { Plan }
 
 const least_gap = 50
@@ -89,6 +90,21 @@ pub fn stand_in_for(steps: [Instruction], place: Place) -> Thickness? {
   claim result is none or steps.any(step => step.place == place and step.borrows == result)
 
   steps.first_where(step => step.place == place and step.borrows is not none)?.borrows
+}
+
+pub spec fn last_shim(plan: Plan, steps: [Instruction], place: Place) -> Thickness? {
+  if planned_shim(plan, place) is none {
+    stand_in_for(steps, place)
+  } else {
+    planned_shim(plan, place)
+  }
+}
+
+// Returns the shim that the steps put in for good, which is a stand-in if the valve has no size.
+pub fn last_shim_at(plan: Plan, steps: [Instruction], place: Place) -> Thickness? {
+  claim result == last_shim(plan, steps, place)
+
+  new_shim_at(plan, place) else return stand_in_for(steps, place)
 }
 
 // Whether the valve was empty from the start and still is, and isn't simply to get a spare.

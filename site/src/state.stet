@@ -5,9 +5,11 @@ import extra/undo
 import ./example { example_sheet }
 import ./head { Place }
 import ./instructions { runs_of }
+import ./lengths { Thickness }
 import ./plans { Plan }
 import ./saves { read_sheet }
 import ./sheets { Reading, Sheet }
+import ./stand_ins { last_shim_at }
 import ./words { valve_name }
 
 // Only the area `:unsent` outlasts a crash. Earlier versions saved in `:local`, and that sheet
@@ -61,6 +63,9 @@ pub fn go_forward() {
 pub fn change_reading(place: Place, make_change: pure fn(edit Reading)) {
   change(sheet => make_change(edit sheet.readings.get_or_insert(place, Reading {})))
 }
+
+// A gap that's measured again is of this shim, or if there's none, of the one that's there already.
+pub fn shim_afterward(place: Place) -> Thickness? { last_shim_at(@plan, @instructions, place) }
 
 pub fn name_of(place: Place) -> Text { valve_name(@sheet.layout, place) }
 

@@ -155,7 +155,10 @@ test "a stand-in is shown on paper, in both languages" {
 }
 
 test "a stand-in ends with a step, a new gap or the next service" {
-  tab = open_turning(["0.12/2.50/2.55", "/2.50"])
+  tab = open_worn_intake()
+  record_all(tab)
+  expect entries(tab, "Intake 1") == "0.12/2.50 stand-in 2.55" and spares(tab) == ""
+  expect steps(tab) == [] and notes(tab)[0].ends_with("Don’t run the engine.")
   enter(tab, "Thicknesses to add", "2.45")
   expect steps(tab) == ["1. Intake 1 Out stand-in 2.55 to spares In 2.45 from spares"]
   record_all(tab)
@@ -246,4 +249,87 @@ test "of two empty valves, one gets the only stand-in, and the other the first n
     "2. Intake 1 Already empty In 2.50 new",
     "3. Exhaust 1 Out stand-in 2.30 to spares In 2.80 new",
   ]
+}
+
+test "a stand-in that's returned is among the spares again" {
+  (tab, left) = match each(1, 2, 3) {
+    1 => (open_ring(), "2.30 2.70 2.72 2.75")
+    2 => (open_waiting_ring(), "2.30")
+    else => (open_empty_pair(), "2.30")
+  }
+
+  planned = tab.texts(css(".map .thickness"))
+  record_all(tab)
+  expect spares(tab) == left and tab.count(css(".valve .stand-in")) == 0
+  expect [entries(tab, "Intake 1"), entries(tab, "Exhaust 1")] == planned[..2].map(it => "/{it}")
+}
+
+fn stop_after_the_first_step() -> BrowserTab {
+  tab = open_ring()
+  tab.click("Step 1 is done")
+  tab.click("Record the work")
+  tab
+}
+
+test "half a ring is recorded with its stand-in, after a reload, in a file and with the box off" {
+  tab = stop_after_the_first_step()
+  tab.click("Sheet")
+  tab.click("Save as a file")
+  other = open_tab("/", browser: "workshop")
+  other.add_file("Giulia.json", "application/json", tab.downloads()[0].body)
+  other.type(css("input[type=file]"), "Giulia.json")
+  expect other.is_checked(box)
+  if each(false, true) { tab.reload() }
+  if each(false, true) { tab.click(box) }
+
+  for page in [tab, other] {
+    expect entries(page, "Exhaust 1") == "0.22/2.55 stand-in 2.70"
+    expect spares(page) == "2.30 2.55 2.72 2.75" and page.is_checked("Spare 3, 2.72, is worn")
+    expect expected_gaps(page) == ["0.27", "0.17"]
+      and steps(page) == [
+        "1. Intake 1 Out 2.50 for Exhaust 1 In 2.55 from spares",
+        "2. Exhaust 1 Out stand-in 2.70 to spares In 2.50 from Intake 1",
+      ]
+  }
+}
+
+test "a stand-in that's removed by hand is the first thing to go back in" {
+  tab = stop_after_the_first_step()
+  tab.click("Remove the stand-in of Exhaust 1")
+  expect entries(tab, "Exhaust 1") == "0.22/2.55 empty"
+  expect spares(tab) == "2.30 2.55 2.70 2.72 2.75"
+    and steps(tab) == [
+      "1. Exhaust 1 Already empty In stand-in 2.70 from spares",
+      "2. Intake 1 Out 2.50 for Exhaust 1 In 2.55 from spares",
+      "3. Exhaust 1 Out stand-in 2.70 to spares In 2.50 from Intake 1",
+    ]
+}
+
+test "a stand-in that isn't free yet, or never went in, isn't recorded" {
+  (tab, step) = if each(true, false) { (open_waiting_ring(), 2) } else { (open_empty_pair(), 3) }
+  tab.click("Step {step} is done")
+  before = tab.stored(:unsent, "sheet")
+  tab.click("Record the work")
+  expect tab.texts(css(".obstacle")) == ["Step {step} is ticked, but a step that it needs isn’t."]
+  expect before is not none and tab.stored(:unsent, "sheet") == before
+}
+
+test "a valve that ends with a stand-in is measured again with that, and not with its old shim" {
+  tab = open_worn_intake()
+  if each(false, true) { tab.click("Intake 1 is empty") }
+  expect tab.texts(css(".recheck td:nth-child(6)")) == ["2.50", "No size, stand-in 2.55"]
+  enter(tab, "Gap of Intake 1 afterward", "0.08")
+  tab.click("Step 1 is done")
+  tab.click("Record the work")
+  expect tab.texts(css(".obstacle"))
+    == ["Step 2 isn’t ticked, but its valve has been measured again."]
+  record_all(tab)
+  expect entries(tab, "Intake 1") == "0.08/2.55" and spares(tab) == ""
+}
+
+test "clearing the gaps halfway through a ring makes the stand-in the valve's shim" {
+  tab = open_ring()
+  tab.click("Step 1 is done")
+  clear_gaps(tab)
+  expect entries(tab, "Exhaust 1") == "/2.70" and spares(tab) == "2.30 2.55 2.72 2.75"
 }

@@ -17,7 +17,7 @@ proof fn readings_follow_the_ticks(
 
   require follows_the_steps(sheet, done, swapped)
   require every place: Place {
-    next.reading(place) == with_new_gap(sheet, plan, place, swapped.reading(place))
+    next.reading(place) == with_new_gap(sheet, plan, steps, place, swapped.reading(place))
   }
 
   claim shows_the_new_shims(sheet, next)
@@ -48,7 +48,7 @@ proof fn engine_follows_the_ticks(
   require done == steps.filter(step => sheet.ticked.has(step.change()))
   require follows_the_steps(sheet, done, swapped)
   require every place: Place {
-    next.reading(place) == with_new_gap(sheet, plan, place, swapped.reading(place))
+    next.reading(place) == with_new_gap(sheet, plan, steps, place, swapped.reading(place))
   }
 
   spec shim = Shim { thickness }
