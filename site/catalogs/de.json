@@ -78,6 +78,7 @@
   "site/src/words.Say.add: Add": "Hinzufügen",
   "site/src/words.Say.unreadable_spare: “{word}” isn’t a thickness in millimeters, so nothing was added.": "„{word}“ ist keine Stärke in Millimetern. Es wurde nichts hinzugefügt.",
   "site/src/words.Say.no_spares: No spares yet. The plan uses only the shims in the engine.": "Noch kein Vorrat. Der Plan tauscht nur die Shims im Motor.",
+  "site/src/words.Say.borrowed: borrowed": "geliehen",
   "site/src/words.Say.spare_is_worn: Spare {number}, {thickness}, is worn": "Vorrat {number}, {thickness}, ist verschlissen",
   "site/src/words.Say.remove_spare: Remove spare {number}, {thickness}": "Vorrat {number}, {thickness}, entfernen",
   "site/src/words.Say.supplier: For sale": "Lieferbar",
@@ -104,6 +105,8 @@
   "site/src/words.Say.stays_empty: The valve is empty. Don’t turn the camshaft until it has a shim.": "Der Stößel ist leer. Die Nockenwelle erst drehen, wenn er einen Shim hat.",
   "site/src/words.Say.left_wrong: The valve keeps its old shim, and is still out of range.": "Das Ventil behält seinen alten Shim und bleibt außerhalb des Solls.",
   "site/src/words.Say.left_stand_in: The valve is left with a stand-in. Don’t run the engine.": "Im Ventil bleibt ein Platzhalter. Den Motor nicht laufen lassen.",
+  "site/src/words.Say.needs_stand_in: {valve} needs a stand-in of {span} mm.": "{valve} braucht einen Platzhalter von {span} mm.",
+  "site/src/words.Say.none_free: None is free in time, so don’t turn the camshaft while the valve is empty. If you find one, add it to the spares.": "Keiner ist rechtzeitig frei. Die Nockenwelle nicht drehen, solange der Stößel leer ist. Wenn Sie einen finden, tragen Sie ihn im Vorrat ein.",
   "site/src/words.Say.left_out: Not planned, because an entry is missing or can’t be read: {valves}.": "Nicht geplant, weil ein Eintrag fehlt oder ungültig ist: {valves}.",
   "site/src/words.Say.closed_warning: No gap at {valves}. A valve that’s held open may need a thinner shim than this plan says, so try a thin one and measure again before you buy.": "Kein Spiel an {valves}. Ein Ventil, das offen gehalten wird, braucht womöglich einen dünneren Shim als geplant. Legen Sie vor dem Kauf einen dünnen ein und messen Sie neu.",
   "site/src/words.Say.unknown_shims: Type the shims of {valves} too, and the plan can shuffle them. That may save buying one.": "Tragen Sie auch die Shims von {valves} ein, dann kann der Plan sie mittauschen. Das spart vielleicht einen Kauf.",

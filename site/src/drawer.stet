@@ -1,11 +1,14 @@
-// The spare shims, and which of them the plan uses.
+// The spare shims, and which of them the plan uses or borrows.
 import icons { Icon }
 import storage
 import ./jobs { Shim }
 import ./outcomes { destination_of }
 import ./spares { read_spares }
+import ./stand_ins { borrowed_spares }
 import ./state
 import ./words { mm, say }
+
+live borrowed = borrowed_spares(state.plan, state.instructions)
 
 pub view Drawer() {
   <div class="panel stack">
@@ -53,15 +56,20 @@ view AddSpares() {
 view Spare(index: Size, shim: Shim) {
   live destination = destination_of(state.plan, state.plan.job.valves.size + index)
   live thickness = mm(shim.thickness)
+  live is_borrowed = @borrowed.has(index)
 
   <li
     class="spare"
     class.worn={shim.is_worn}
-    data-source={if @destination is :valve(_) { "spares" } else { "" }}
+    data-source={
+      if @destination is :valve(_) { "spares" } else if @is_borrowed { "stand-in" } else { "" }
+    }
   >
     <b class="disc">{@thickness}</b>
     if @destination is :valve(place) {
       <span class="use">"→ {state.name_of(place)}"</span>
+    } else if @is_borrowed {
+      <span class="use">{say(:borrowed)}</span>
     }
     <label>
       <input

@@ -4,14 +4,18 @@ import icons { Icon }
 import extra/data_table
 import widgets/toasts
 import ./head { max_valves }
+import ./jobs { Valve }
 import ./outcomes { Purchase, shopping_list }
+import ./stand_ins { stand_in_window }
 import ./state
 import ./words { mm, mm_span, say }
 
 data Line { quantity: Text, size: Text, valves: Text, fits: Text }
 Line is fields.Fields
 
-live lines = shopping_list(state.plan).map(purchase => line_for(purchase))
+live purchases = shopping_list(state.plan).map(purchase => line_for(purchase))
+live stand_ins = state.lacking.map(valve => line_for_stand_in(valve))
+live lines = @purchases + @stand_ins
 
 fn line_for(purchase: Purchase) -> Line {
   (thinnest, thickest) = purchase.window()
@@ -23,11 +27,23 @@ fn line_for(purchase: Purchase) -> Line {
   }
 }
 
+// It has no quantity, since it isn't a purchase, and one shim may do for several valves in turn.
+fn line_for_stand_in(valve: Valve) -> Line {
+  (thinnest, thickest) = stand_in_window(valve)
+  Line {
+    quantity: "",
+    size: say(:stand_in),
+    valves: state.name_of(valve.place),
+    fits: mm_span(thinnest, thickest),
+  }
+}
+
 action copy_list() {
   skip if running
 
-  text = @lines.map(line => "{line.quantity} {line.size} mm").join("\n")
-  if await Clipboard.write(text) {
+  to_buy = @purchases.map(line => "{line.quantity} {line.size} mm")
+  to_find = @stand_ins.map(line => say(:needs_stand_in(line.valves, line.fits)))
+  if await Clipboard.write((to_buy + to_find).join("\n")) {
     toasts.show(say(:copied), kind: :success)
   } else {
     toasts.show(say(:not_copied), kind: :error)
@@ -41,9 +57,12 @@ pub view ShoppingList() {
     data_table.column("valves", say(:for_valves), sortable: false, cell_class: "wrap"),
     data_table.column("fits", say(:fits), sortable: false),
   ]
-  live table = data_table.table(@lines, line => line.size, @columns, data_table.Query {
-    page_size: max_valves,
-  })
+  live table = data_table.table(
+    @lines,
+    line => "{line.size} {line.valves}",
+    @columns,
+    data_table.Query { page_size: 2 * max_valves },
+  )
 
   <div class="panel shopping">
     <header>

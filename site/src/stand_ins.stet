@@ -2,7 +2,7 @@
 import ./head { Place }
 import ./instructions { Instruction }
 import ./jobs { Shim, Valve }
-import ./lengths { Thickness }
+import ./lengths { Thickness, min_thickness }
 import ./outcomes { new_shim_at, planned_shim }
 import ./plans { Plan }
 
@@ -13,6 +13,19 @@ pub fn can_stand_in(valve: Valve, thickness: Thickness) -> Bool {
   claim result == (50 <= valve.gap + valve.shim.thickness - thickness <= 1000)
 
   least_gap <= valve.gap_with(thickness) <= most_gap
+}
+
+// Returns the thinnest and the thickest shim that would stand in.
+pub fn stand_in_window(valve: Valve) -> (Int, Int) {
+  claim every thickness: Thickness {
+    can_stand_in(valve, thickness) == (result.0 <= thickness <= result.1)
+  }
+
+  space = valve.gap + valve.shim.thickness
+  thickest = space - least_gap
+
+  // Beside a thin shim, the widest gap would call for one that's thinner than any there is.
+  (max(space - most_gap, min(min_thickness, thickest)), thickest)
 }
 
 // Whether the plan gives this spare to a valve.
@@ -159,4 +172,52 @@ pub spec fn is_right_next(plan: Plan, earlier: [Instruction], step: Instruction)
   (every valve in plan.job.valves {
     if valve.place == step.place { borrows_rightly(plan, earlier, valve, step) }
   }) and (step.only_borrows() or leaves_none_waiting(plan, earlier))
+}
+
+// Names each valve that stands empty while the camshaft is turned, for want of a stand-in. One that
+// was empty is named even if a later step frees one, since the work until then turns the camshaft.
+pub fn lacking_stand_ins(plan: Plan, steps: [Instruction]) -> List<Valve> {
+  claim every valve in result { plan.job.turns_camshaft and plan.job.valves.has(valve) }
+  claim every index, valve in plan.job.valves {
+    is_left_empty = any step in steps { step.place == valve.place and step.goes_in() is none }
+    is_kept_waiting = awaits_stand_in(plan, steps, index) or any at, step in steps {
+      not step.only_borrows() and awaits_stand_in(plan, steps[..at], index)
+    }
+
+    result.has(valve) == (plan.job.turns_camshaft and (is_left_empty or is_kept_waiting))
+  }
+
+  if not plan.job.turns_camshaft { return [] }
+  first_loans = steps[..(steps.find_where(step => not step.only_borrows()) else steps.size)]
+  var lacking = List<Valve>()
+  for index, valve in plan.job.valves {
+    is_left_empty = steps.any(step => step.place == valve.place and step.goes_in() is none)
+    if is_left_empty or awaits_stand_in(plan, first_loans, index) { lacking.push(valve) }
+  }
+
+  lacking
+}
+
+// Returns the positions of the spares that stand in at some step. Of several that are alike, only
+// as many are borrowed as are needed at once.
+pub fn borrowed_spares(plan: Plan, steps: [Instruction]) -> List<Int> {
+  var borrowed = List<Int>(), returned = List<Thickness>()
+  for step in steps {
+    if step.returns is some(back) { returned.push(back) }
+    thickness = step.borrows else continue
+    if returned.find(thickness) is some(at) {
+      _ = returned.remove(at)
+      continue
+    }
+
+    // If there's none, it's a shim that has come out of the engine.
+    for at, shim in plan.job.spares {
+      if shim == Shim { thickness } and not borrowed.has(at) and not is_given(plan, at) {
+        borrowed.push(at)
+        break
+      }
+    }
+  }
+
+  borrowed
 }

@@ -25,6 +25,29 @@ test "no valve takes the only stand-in of another while it has a choice" {
   expect borrowed(job) == [2600, 2000]
 }
 
+test "of spares that are alike, only those that stand in at once are borrowed" {
+  // The third valve gets a spare. The others trade in two rings, unless the first pair is empty.
+  valves: List<(Gap, Shim)> = [
+    (270, sound(2500)), (70, sound(2600)), (170, worn(2000)), (270, sound(2700)), (70, sound(2800)),
+  ]
+  (empty, count) = each((List<Int>(), 1), ([0, 1], 2))
+  job = job_of(
+    valves,
+    spares: List.filled(3, sound(2000)),
+    sizes: [2500, 2600],
+    empty: empty,
+    turns_camshaft: true,
+  )
+  plan = Plan(job)
+  found = borrowed_spares(plan, steps_of(job))
+  expect found.size == count
+  expect found.all(at => not plan.choices.has(:reuse(5 + at)))
+}
+
+test "no stand-in is asked for that's thinner than a shim can be" {
+  expect stand_in_window(job_of([(170, worn(500))]).valves[0]) == (100, 620)
+}
+
 // Follows the steps with real shims. It shares no rule with the code that orders them.
 test "the steps keep the rules for stand-ins" (small: SmallJob) {
   job = SmallJob { ..small, spares: small.spares.first_items(each(0, 1, 3)) }.job(

@@ -9,7 +9,7 @@ import ./lengths { Thickness }
 import ./plans { Plan }
 import ./saves { read_sheet }
 import ./sheets { Reading, Sheet }
-import ./stand_ins { last_shim_at }
+import ./stand_ins { lacking_stand_ins, last_shim_at }
 import ./words { valve_name }
 
 // Only the area `:unsent` outlasts a crash. Earlier versions saved in `:local`, and that sheet
@@ -33,6 +33,7 @@ live job = @sheet.job()
 pub live plan = Plan(@job)
 pub live runs = runs_of(@plan)
 pub live instructions = @runs.flat_map(run => run.instructions)
+pub live lacking = lacking_stand_ins(@plan, @instructions)
 
 pub live is_save_unreadable =
   @saved.is_unreadable or (@saved.found is none and @earlier.is_unreadable)

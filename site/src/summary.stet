@@ -1,6 +1,7 @@
 // The plan in a few numbers, and what it can't put right.
+import ./jobs { Valve }
 import ./outcomes { Shortage, shortages }
-import ./stand_ins { stand_in_for }
+import ./stand_ins { stand_in_for, stand_in_window }
 import ./state
 import ./words { Say, mm_span, say }
 
@@ -29,6 +30,7 @@ pub view Warnings() {
   live tally = state.plan.tally()
 
   for shortage in shortages(state.plan) key shortage.valve.place { <NoSize shortage={shortage}/> }
+  for valve in state.lacking key valve.place { <NoStandIn valve={valve}/> }
   if not @closed.is_empty() {
     <p class="note" data-source="shop">{say(:closed_warning(state.names_of(@closed)))}</p>
   }
@@ -51,6 +53,15 @@ view NoSize(shortage: Shortage) {
     <b>{say(:shortage(state.name_of(shortage.valve.place), mm_span(thinnest, thickest)))}</b>
     " {say(cause_of(shortage))}"
     " {say(fate_of(shortage))}"
+  </p>
+}
+
+view NoStandIn(valve: Valve) {
+  (thinnest, thickest) = stand_in_window(valve)
+
+  <p class="note" data-source="none">
+    <b>{say(:needs_stand_in(state.name_of(valve.place), mm_span(thinnest, thickest)))}</b>
+    " {say(:none_free)}"
   </p>
 }
 

@@ -333,3 +333,52 @@ test "clearing the gaps halfway through a ring makes the stand-in the valve's sh
   clear_gaps(tab)
   expect entries(tab, "Exhaust 1") == "/2.70" and spares(tab) == "2.30 2.55 2.72 2.75"
 }
+
+fn shopping(tab: BrowserTab) -> Text { tab.texts(css(".shopping td")).join("|") }
+
+test "a ring with no stand-in is as it was, and says what would stand in" {
+  tab = open_turning(ring)
+  for spare in ["1.71", "1.72"] {
+    expect steps(tab) == ring_left_empty and totals(tab) == "0 to buy, 2 moves"
+    expect headings(tab) == ["Trading in a ring. Don’t turn the camshaft while a valve is empty."]
+    expect notes(tab).size == 1
+      and notes(tab)[0].starts_with("Intake 1 needs a stand-in of 1.72–2.67 mm.")
+    expect shopping(tab) == "|stand-in|Intake 1|1.72–2.67"
+    tab.click("Copy")
+    expect tab.copied() == "Intake 1 needs a stand-in of 1.72–2.67 mm."
+    enter(tab, "Thicknesses to add", spare)
+  }
+
+  expect steps(tab)[0] == "1. Intake 1 Out 2.50 for Exhaust 1 In stand-in 1.72 from spares"
+  expect notes(tab) == [] and tab.is_visible("Nothing to buy.")
+}
+
+test "the empty valve that gets no stand-in is named after the purchases, in both languages" {
+  tab = open_empty_pair()
+  expect notes(tab).size == 1
+    and notes(tab)[0].starts_with("Intake 1 needs a stand-in of 1.67–2.62")
+  tab.click("Deutsch")
+  expect notes(tab)[0].starts_with("Einlass 1 braucht einen Platzhalter von 1,67–2,62 mm.")
+  expect shopping(tab).ends_with("|Platzhalter|Einlass 1|1,67–2,62")
+  tab.click("Kopieren")
+  expect tab.copied()
+    == "1 × 2,50 mm\n1 × 2,80 mm\nEinlass 1 braucht einen Platzhalter von 1,67–2,62 mm."
+}
+
+test "a valve that's empty until a step frees its stand-in is named too, but not with the box off" {
+  tab = open_worn_intake()
+  tab.click("Intake 1 is empty")
+  expect steps(tab)[1] == "2. Intake 1 Already empty In stand-in 2.55 from spares"
+  expect headings(tab) == ["Once the new shims have come"]
+  expect notes(tab)[1].starts_with("Intake 1 needs a stand-in of 1.62–2.57 mm.")
+  tab.click(box)
+  expect notes(tab).size == 1 and shopping(tab) == "1 ×|2.50|Exhaust 1|2.47–2.52"
+}
+
+test "the spares show which is borrowed" {
+  tab = open_ring()
+  expect tab.texts(css(".spare .use")) == ["borrowed"]
+  expect tab.texts(css(".spare[data-source=stand-in] .disc")) == ["2.70"]
+  tab.click(box)
+  expect tab.texts(css(".spare .use")) == []
+}

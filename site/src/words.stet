@@ -64,6 +64,7 @@ pub table Say                                 | text: Literal? {
   add                                         | `Add`
   unreadable_spare(word: Text)                | `“{word}” isn’t a thickness in millimeters, so nothing was added.`
   no_spares                                   | `No spares yet. The plan uses only the shims in the engine.`
+  borrowed                                    | `borrowed`
   spare_is_worn(thickness: Text, number: Int) | `Spare {number}, {thickness}, is worn`
   remove_spare(thickness: Text, number: Int)  | `Remove spare {number}, {thickness}`
   supplier                                    | `For sale`
@@ -92,6 +93,8 @@ pub table Say                                 | text: Literal? {
   stays_empty                                 | `The valve is empty. Don’t turn the camshaft until it has a shim.`
   left_wrong                                  | `The valve keeps its old shim, and is still out of range.`
   left_stand_in                               | `The valve is left with a stand-in. Don’t run the engine.`
+  needs_stand_in(valve: Text, span: Text)     | `{valve} needs a stand-in of {span} mm.`
+  none_free                                   | `None is free in time, so don’t turn the camshaft while the valve is empty. If you find one, add it to the spares.`
   left_out(valves: Text)                      | `Not planned, because an entry is missing or can’t be read: {valves}.`
   closed_warning(valves: Text)                | `No gap at {valves}. A valve that’s held open may need a thinner shim than this plan says, so try a thin one and measure again before you buy.`
   unknown_shims(valves: Text)                 | `Type the shims of {valves} too, and the plan can shuffle them. That may save buying one.`
