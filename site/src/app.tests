@@ -5,7 +5,7 @@ import ./head { Layout }
 import ./jobs { Shim }
 import ./lengths { write_length }
 import ./page_helpers { advice, enter }
-import ./sheets { Reading }
+import ./sheets { Limits, Reading }
 
 with test_tabs
 
@@ -80,4 +80,30 @@ test "the largest head is planned and shown whole, with a hundred spares" {
   enter(tab, "Thicknesses to add", "9.2")
   expect tab.texts(css(".totals span")) == ["72 to fix", "0 to buy", "72 moves"]
   expect tab.count(css(".step")) == 72 and tab.count(css(".recheck input")) == 72
+}
+
+test "the largest head is shown whole when its 36 rings share one stand-in, or have none" {
+  set_time_limit(120s)
+  var sheet = example_sheet()
+  sheet.layout = Layout { cylinders: 12, intakes: 3, exhausts: 3, has_two_banks: true }
+  sheet.turns_camshaft = true
+  sheet.exhaust = Limits { min: "0.175", max: "0.175" }
+  sheet.intake = sheet.exhaust
+  sheet.spares = List.filled(100, Shim { thickness: 1000 })
+
+  // Each valve needs the shim of the other one in its pair.
+  for index, place in sheet.layout.places() {
+    gap = if index % 2 == 0 { "0.185" } else { "0.165" }
+    sheet.readings[place] = Reading { gap, shim: write_length(3101 + 10 * index) }
+  }
+
+  tab = open_tab("/")
+  tab.store(:unsent, "sheet", json.encode(sheet))
+  expect tab.count(css(".step")) == 108 and tab.count(css(".shopping td")) == 36 * 4
+  enter(tab, "Thicknesses to add", "3.05")
+  expect tab.texts(css(".totals span")) == ["72 to fix", "0 to buy", "72 moves"]
+  expect tab.count(css(".half[data-source=stand-in]")) == 72 and tab.is_visible("Nothing to buy.")
+  tab.click("Tick all")
+  tab.click("Record the work")
+  expect tab.count(css(".spare")) == 101 and tab.count(css(".step")) == 0
 }

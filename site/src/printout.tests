@@ -14,6 +14,7 @@ data Workshop {
   drawer: List<Shim>,
   bought: Map<Text, Shim> = Map(),
   bench: Map<Text, (Text, Shim)> = Map(),
+  with_stand_in: List<Text>,
 }
 
 fn name_of(valve: Valve) -> Text {
@@ -40,8 +41,11 @@ fn Workshop.buy(edit self, cells: [Text]) {
 fn Workshop.take_out(edit self, name: Str, half: Str) {
   expect @engine.has(name) == (half != "Already empty")
   if half == "Already empty" { return }
+  expect half.starts_with("Out stand-in ") == @with_stand_in.has(name)
+  @with_stand_in.retain(other => other != name)
+  rest = half.replace("stand-in ", "")
   (size, some(destination)) =
-    (half.strip_prefix("Out ") else panic("{half}")).cut(' ') else panic("{half}")
+    (rest.strip_prefix("Out ") else panic("{half}")).cut(' ') else panic("{half}")
   shim = @engine.swap_remove(name) else panic("{name} is empty")
   expect shim == Shim { ..shim_of(size), is_worn: destination == "worn, discard" }
   if destination == "to spares" { @drawer.push(shim) }
@@ -51,8 +55,10 @@ fn Workshop.take_out(edit self, name: Str, half: Str) {
 // Reads a half such as "In 2.40 from spares".
 fn Workshop.put_in(edit self, name: Str, half: Str) {
   if half == "Leave it empty" { return }
+  if half.starts_with("In stand-in ") { @with_stand_in.push(name) }
+  rest = half.replace("stand-in ", "")
   (size, some(source)) =
-    (half.strip_prefix("In ") else panic("{half}")).cut(' ') else panic("{half}")
+    (rest.strip_prefix("In ") else panic("{half}")).cut(' ') else panic("{half}")
   shim = shim_of(size)
   expect not @engine.has(name)
   @engine[name] = shim
@@ -65,32 +71,48 @@ fn Workshop.put_in(edit self, name: Str, half: Str) {
 
 test "whoever follows the page ends up with every gap in range, or has been warned" (
   small: SmallJob,
+  turns_camshaft: Bool,
 ) {
   set_time_limit(5m)
-  sheet = SmallJob { ..small, stand_ins: [] }.sheet()
+  sheet = small.sheet(turns_camshaft: turns_camshaft)
   valves = sheet.job().valves
   tab = open_sheet(sheet)
 
   var workshop = Workshop {
     engine: Map.of(valves.filter(it => not it.is_empty), it => (name_of(it), it.shim)),
     drawer: sheet.spares,
+    with_stand_in: valves.filter(it => it.has_stand_in).map(name_of),
   }
 
-  for cells in rows(tab, ".shopping", 4) { workshop.buy(cells) }
+  notes = tab.texts(css("#plan .note"))
+  lines = rows(tab, ".shopping", 4)
+  for cells in lines.filter(it => it[1] != "stand-in") { workshop.buy(cells) }
+  lacking = lines.filter(it => it[1] == "stand-in").map(it => it[2])
+  expect lacking == notes.filter_map(it => if it.cut_text(" needs a stand-in") is (name, some(_)) {
+    "{name}"
+  } else {
+    none
+  })
+
   purchases = workshop.bought.size
   halves = tab.texts(css(".step .half"))
   for at, heading in tab.texts(css(".step .where")) {
     name = heading.strip_prefix("{at + 1}. ") else panic("{heading}")
+    was_empty = not workshop.engine.has(name)
     workshop.take_out(name, halves[2 * at])
     workshop.put_in(name, halves[2 * at + 1])
+
+    // Once the empty valves have been seen to, the camshaft turns on none that hasn't been named.
+    if turns_camshaft and not was_empty {
+      expect valves.map(name_of).all(it => workshop.engine.has(it) or lacking.has(it))
+    }
   }
 
   expect workshop.bought.size == 0 and workshop.bench.size == 0
-  moves = halves.count(half => half.starts_with("In "))
+  moves = halves.count(half => half.starts_with("In ") and not half.contains("stand-in"))
   expect tab.texts(css(".totals span"))[1..3]
     == ["{purchases} to buy", moves.with_noun("move", "moves")]
 
-  notes = tab.texts(css("#plan .note"))
   table = rows(tab, ".recheck", 9)
   for valve in valves {
     name = name_of(valve)
@@ -101,8 +123,17 @@ test "whoever follows the page ends up with every gap in range, or has been warn
     if notes.first_where(it => it.starts_with("No size for {name},")) is some(warning) {
       expect warning.ends_with("The valve is left without a shim.")
         == (shim is none and not valve.is_empty)
-      expect warning.contains("The valve is empty.") == valve.is_empty
-      expect shim?.is_worn != true and row[5] == "No size"
+      expect warning.contains("The valve is empty.") == (shim is none and valve.is_empty)
+      expect warning.ends_with("Don’t run the engine.") == workshop.with_stand_in.has(name)
+      is_lent = (valve.is_empty or valve.shim.is_worn) and shim is not none
+      expect shim?.is_worn != true and row[6] == ""
+      expect row[5]
+        == if is_lent {
+          "No size, stand-in {write_length(shim?.thickness else 0)}"
+        } else {
+          "No size"
+        }
+
       continue
     }
 
@@ -111,6 +142,6 @@ test "whoever follows the page ends up with every gap in range, or has been warn
     least = if valve.place.side == :intake { 150 } else { 250 }
     expect least <= gap <= least + 50 and not fitted.is_worn
     expect row[5] == write_length(fitted.thickness) or (row[5] == "stays" and fitted == valve.shim)
-    expect row[6] == write_length(gap)
+    expect row[6] == if workshop.with_stand_in.has(name) { "" } else { write_length(gap) }
   }
 }
