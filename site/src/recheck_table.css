@@ -5,4 +5,7 @@
 @media print {
   .recheck :global(input.length) { width: 5.5rem; height: 2.1rem; border: 1px solid black; border-radius: 2px }
   .verdict { min-width: 0 }
+
+  /* The old and the new shim may each name a stand-in, which mustn't push the table off the paper. */
+  .panel.recheck :global(td:is(:nth-child(4), :nth-child(6))) { white-space: normal }
 }
