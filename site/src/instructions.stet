@@ -3,13 +3,18 @@ import json { Json }
 import ./head { Place }
 import ./jobs { Valve }
 import ./lengths { Thickness }
-import ./order { Reason, Step, next_step, reason_for }
+import ./order { Reason, Step, can_do, next_step, reason_for }
 import ./outcomes {
   Destination, Fitting, Source, destination_of, is_planned_destination, is_planned_fitting, outcome,
   planned_shim,
 }
 import ./plans { Plan }
-import ./stand_ins { FreeShims, awaits_stand_in, stand_in_for, turn_of, uses_stand_ins_rightly }
+import ./stand_ins {
+  FreeShims, awaits_stand_in, borrows_rightly, counts_the_free, has_borrowed, is_right_next,
+  is_stand_in_for, leaves_none_waiting, stand_in_for, turn_of, uses_stand_ins_rightly,
+}
+
+part proofs/instructions
 
 pub data Removal { thickness: Thickness, destination: Destination, is_stand_in: Bool }
 
@@ -102,19 +107,24 @@ pub spec fn can_follow(plan: Plan, earlier: [Instruction], step: Instruction) ->
   is_empty = starts_empty(plan, step.place) or empties(earlier, step.place)
   (step.removal is none) == is_empty
     and not fills(earlier, step.place)
-    and step.returns == stand_in_for(earlier, step.place)
+    and is_stand_in_for(earlier, step.place, step.returns)
     and (step.borrows is none or (step.fitting is none and step.returns is none))
     and (if step.fitting?.source is some(:valve(donor)) { empties(earlier, donor) })
 }
 
-// Whether a person who follows these steps, from the top, carries out just the plan.
-pub spec fn is_swap_order(plan: Plan, steps: [Instruction]) -> Bool {
+// Whether these steps can be followed from the top, and do nothing but what the plan says.
+spec fn keeps_to(plan: Plan, steps: [Instruction]) -> Bool {
   (every at, step in steps {
     step.number == at + 1 and can_follow(plan, steps[..at], step)
   })
     and (every step in steps {
       any index in 0..plan.choices.size { is_true_of(plan, index, step) }
     })
+}
+
+// Whether a person who follows these steps, from the top, carries out just the plan.
+pub spec fn is_swap_order(plan: Plan, steps: [Instruction]) -> Bool {
+  keeps_to(plan, steps)
     and (every index, choice in plan.choices {
       (choice == :reuse(index)
           or choice == :no_size(true)
@@ -156,8 +166,13 @@ fn runs_with(plan: Plan, in_vain: [Place]) -> List<Run> {
   var order = List<Step>(), done = List<Instruction>(), runs = List<Run>()
   var free = FreeShims(plan)
   loop {
+    invariant runs.flat_map(run => run.instructions) == done and buys_only_under_its_heading(runs)
+    invariant is_right_so_far(plan, done) and is_same_work(plan, order, done)
+    invariant counts_the_free(free, plan, done)
+
     var reason = Reason.lends_to_empty
     instruction = if loan_to_empty(plan, done, free) is some(loan) {
+      proof loan_does_no_work(plan, order, done, loan)
       loan
     } else {
       step = next_step(plan.choices, empty, order, it => {
@@ -166,10 +181,13 @@ fn runs_with(plan: Plan, in_vain: [Place]) -> List<Run> {
       }) else break
 
       reason = rank_of(plan, done, free, in_vain, step).0
+      next = instruction_for(plan, done, free, step)
+      proof spelled_out_comes_next(plan, order, done, step, next)
       order.push(step)
-      instruction_for(plan, done, free, step)
+      next
     }
 
+    proof one_more_step(plan, done, instruction)
     free.follow(instruction)
     done.push(instruction)
     add_to_runs(edit runs, reason, instruction)
@@ -179,6 +197,12 @@ fn runs_with(plan: Plan, in_vain: [Place]) -> List<Run> {
 }
 
 fn add_to_runs(edit runs: List<Run>, reason: Reason, instruction: Instruction) {
+  proved require buys_only_under_its_heading(runs)
+  proved require instruction.fitting?.source != :shop or reason == :from_shop
+  claim buys_only_under_its_heading(runs)
+  claim runs.flat_map(run => run.instructions)
+    == (old runs).flat_map(run => run.instructions) + [instruction]
+
   if reason == :passes_on and edit runs.last() is some(run) {
     run.instructions.push(instruction)
     return
@@ -200,6 +224,8 @@ fn rank_of(
   in_vain: [Place],
   step: Step,
 ) -> (Reason, Int) {
+  claim if step.puts_in() and plan.choices[step.valve] is :buy(_) { result.0 == :from_shop }
+
   reason = reason_for(plan.choices, step)
   if not plan.job.turns_camshaft { return (reason, 0) }
   valve = plan.job.valves[step.valve]
@@ -219,9 +245,27 @@ fn rank_of(
 
 // Returns a step that gives a stand-in to a valve that's already empty, if one can have it now.
 fn loan_to_empty(plan: Plan, done: [Instruction], free: FreeShims) -> Instruction? {
+  proved require counts_the_free(free, plan, done)
+  claim if result is none { leaves_none_waiting(plan, done) }
+  claim if result is some(loan) {
+    comes_next(plan, done, loan) and loan.only_borrows() and starts_empty(plan, loan.place)
+  }
+
   if not plan.job.turns_camshaft { return none }
   var waiting = List<Valve>()
   for index, valve in plan.job.valves {
+    invariant every it in waiting {
+      free.best_for(it) is not none and any seen in 0..index {
+        plan.job.valves[seen] == it and awaits_stand_in(plan, done, seen)
+      }
+    }
+
+    invariant every seen in 0..index {
+      not waiting.is_empty()
+        or not awaits_stand_in(plan, done, seen)
+        or free.best_for(plan.job.valves[seen]) is none
+    }
+
     if awaits_stand_in(plan, done, index) and free.best_for(valve) is not none {
       waiting.push(valve)
     }
@@ -239,6 +283,9 @@ fn loan_to_empty(plan: Plan, done: [Instruction], free: FreeShims) -> Instructio
 }
 
 fn instruction_for(plan: Plan, done: [Instruction], free: FreeShims, step: Step) -> Instruction {
+  proved require counts_the_free(free, plan, done)
+  claim spells_out(plan, done, step, result)
+
   valve = plan.job.valves[step.valve]
   removal = Removal {
     thickness: valve.shim.thickness,

@@ -14,7 +14,12 @@ pub type Plan { pub readonly job: Job, pub readonly choices: List<Choice> }
 pub fn Plan.new(job: Job) -> Plan {
   claim result.job == job
 
-  choices = cheapest_choices(job)
+  checked_plan(job, cheapest_choices(job))
+}
+
+fn checked_plan(job: Job, choices: List<Choice>) -> Plan {
+  claim result.job == job
+
   if not job.is_workable(choices) { panic("the search broke a rule") }
   if not confirm_best(job, choices) { panic("the search missed a better plan") }
   Plan { job, choices }
@@ -86,7 +91,7 @@ pub proof fn no_valve_goes_without_needlessly(plan: Plan, valve: Size) {
 
   claim every shim in 0..plan.job.shim_count() {
     if plan.job.allows(valve, :reuse(shim)) {
-      plan.choices.has(:reuse(shim)) or has_to_stay(plan, shim)
+      plan.choices.has(:reuse(shim)) or (shim != valve and has_to_stay(plan, shim))
     }
   }
 
@@ -104,7 +109,8 @@ proof fn is_taken(plan: Plan, valve: Size, option: Choice) {
   require valve < plan.choices.size and plan.choices[valve] is :no_size(_)
   require option is not :no_size(_)
   claim if plan.job.allows(valve, option) {
-    option is :reuse(shim) and (plan.choices.has(option) or has_to_stay(plan, shim))
+    option is :reuse(shim)
+      and (plan.choices.has(option) or (shim != valve and has_to_stay(plan, shim)))
   }
 
   spec freed = if option is :reuse(shim) and plan.choices.get(shim) == :no_size(true) {

@@ -1,11 +1,13 @@
 // Takes finished work into the sheet, so that the next plan starts from the engine as it is now.
 import ./head { Place }
-import ./instructions { Instruction, empties, fills, is_swap_order, runs_of }
+import ./instructions { Instruction, empties, fills, is_swap_order, puts_in_the_new_shim, runs_of }
 import ./jobs { Shim }
 import ./lengths { Thickness, is_same_length, read_thickness, thickness_reads_back, write_length }
 import ./plans { Plan }
 import ./sheets { Reading, Recheck, Sheet, is_as_typed }
-import ./stand_ins { FreeShims, free_count, last_shim, last_shim_at, stand_in_for }
+import ./stand_ins {
+  FreeShims, free_count, has_borrowed, is_stand_in_for, last_shim, last_shim_at, stand_in_for,
+}
 
 part proofs/rounds
 
@@ -71,7 +73,7 @@ spec fn leaves_no_doubt(sheet: Sheet, done: [Instruction], step: Instruction) ->
   if done.has(step) {
     (sheet.reading(step.place).is_empty or empties(done, step.place))
       and (if step.fitting?.source is some(:valve(donor)) { empties(done, donor) })
-      and (step.returns is none or stand_in_for(done, step.place) is not none)
+      and (step.returns is none or has_borrowed(done, step.place))
   } else {
     step.goes_in() is none or measured_again(sheet, step.place, step.goes_in()) is none
   }
@@ -81,10 +83,14 @@ spec fn leaves_no_doubt(sheet: Sheet, done: [Instruction], step: Instruction) ->
 spec fn shows_the_new_shims(sheet: Sheet, next: Sheet) -> Bool {
   every tick in sheet.ticked {
     if tick.put_in is some(thickness) {
-      has_sound_shim(next.reading(tick.place), thickness)
-        and next.reading(tick.place).gap == (measured_again(sheet, tick.place, thickness) else "")
+      shows_new_shim(sheet, tick.place, thickness, next.reading(tick.place))
     }
   }
+}
+
+spec fn shows_new_shim(sheet: Sheet, place: Place, thickness: Thickness, after: Reading) -> Bool {
+  has_sound_shim(after, thickness)
+    and after.gap == (measured_again(sheet, place, thickness) else "")
 }
 
 spec fn has_sound_shim(reading: Reading, thickness: Thickness) -> Bool {
@@ -103,15 +109,16 @@ spec fn holds(reading: Reading, thickness: Thickness) -> Bool {
 spec fn shows_the_stand_ins(sheet: Sheet, next: Sheet) -> Bool {
   every tick in sheet.ticked {
     if tick.borrows is some(thickness) and not got_its_shim(sheet, tick.place) {
-      before = sheet.reading(tick.place)
-      next.reading(tick.place)
-        == if measured_again(sheet, tick.place, thickness) is some(gap) {
-          Reading { gap, shim: write_length(thickness) }
-        } else {
-          Reading { gap: before.gap, shim: before.shim, stand_in: thickness }
-        }
+      next.reading(tick.place) == with_stand_in(sheet, tick.place, thickness)
     }
   }
+}
+
+spec fn with_stand_in(sheet: Sheet, place: Place, thickness: Thickness) -> Reading {
+  before = sheet.reading(place)
+  gap = measured_again(sheet, place, thickness)
+    else return Reading { gap: before.gap, shim: before.shim, stand_in: thickness }
+  Reading { gap, shim: write_length(thickness) }
 }
 
 spec fn got_its_shim(sheet: Sheet, place: Place) -> Bool {
@@ -128,23 +135,28 @@ spec fn got_a_stand_in(sheet: Sheet, place: Place) -> Bool {
 spec fn keeps_the_other_shims(sheet: Sheet, steps: [Instruction], next: Sheet) -> Bool {
   every place: Place {
     if not got_its_shim(sheet, place) and not got_a_stand_in(sheet, place) {
-      before = sheet.reading(place)
       came_out = sheet.ticked.any(tick => tick.place == place)
-      stays = sheet.layout.has(place) and not fills(steps, place)
-      gap = if stays { measured_again(sheet, place, none) } else { none }
-      measured_stand_in = if gap is none { none } else { before.stand_in }
-      next.reading(place) == Reading {
-        gap: gap else before.gap,
-        shim: if measured_stand_in is some(thickness) {
-          write_length(thickness)
-        } else {
-          before.shim
-        },
-        is_worn: before.is_worn and not came_out,
-        is_empty: before.is_empty or came_out,
-        stand_in: if came_out or gap is not none { none } else { before.stand_in },
-      }
+      next.reading(place) == with_no_other_shim(sheet, steps, place, came_out)
     }
+  }
+}
+
+spec fn with_no_other_shim(
+  sheet: Sheet,
+  steps: [Instruction],
+  place: Place,
+  came_out: Bool,
+) -> Reading {
+  before = sheet.reading(place)
+  stays = sheet.layout.has(place) and not fills(steps, place)
+  gap = if stays { measured_again(sheet, place, none) } else { none }
+  measured_stand_in = if gap is none { none } else { before.stand_in }
+  Reading {
+    gap: gap else before.gap,
+    shim: if measured_stand_in is some(thickness) { write_length(thickness) } else { before.shim },
+    is_worn: before.is_worn and not came_out,
+    is_empty: before.is_empty or came_out,
+    stand_in: if came_out or gap is not none { none } else { before.stand_in },
   }
 }
 
@@ -165,6 +177,10 @@ spec fn uses_up(step: Instruction, shim: Shim) -> Bool {
 // Whether the step borrows a shim like this one, and the work stops before it's returned.
 spec fn lends(done: [Instruction], step: Instruction, shim: Shim) -> Bool {
   step.borrows is some(thickness) and not fills(done, step.place) and shim == Shim { thickness }
+}
+
+spec fn left_standing(done: [Instruction], shim: Shim) -> Int {
+  done.count(step => lends(done, step, shim))
 }
 
 spec fn buys(step: Instruction, thickness: Thickness) -> Bool {
@@ -208,6 +224,12 @@ pub fn next_round(sheet: Sheet) -> Sheet {
   claim if succeeds { shows_the_stand_ins(sheet, result) }
   claim if succeeds { keeps_the_other_shims(sheet, planned, result) }
 
+  claim if succeeds {
+    every place: Place {
+      result.reading(place).is_empty == ends_up_empty(sheet, place)
+    }
+  }
+
   // No gap that was measured again is lost, whichever plan it was typed under.
   claim if succeeds {
     every place, recheck in sheet.rechecks {
@@ -228,7 +250,7 @@ pub fn next_round(sheet: Sheet) -> Sheet {
       result.spares.count_of(shim) - sheet.spares.count_of(shim)
         == ticked.count(step => frees(step, shim))
           - ticked.count(step => uses_up(step, shim))
-          - ticked.count(step => lends(ticked, step, shim))
+          - left_standing(ticked, shim)
     }
   }
 
@@ -257,15 +279,18 @@ pub fn next_round(sheet: Sheet) -> Sheet {
   carry_out_all(edit next, done)
   spec swapped = next
   leave_stand_ins(edit next, done)
+  spec lent = next
   take_new_gaps(edit next.readings, sheet, plan, steps)
-  proof readings_follow_the_ticks(sheet, plan, steps, done, swapped, next)
+  proof readings_follow_the_ticks(sheet, plan, steps, done, swapped, lent, next)
   prove ticked == done
+  prove every shim: Shim { left_standing(ticked, shim) == left_standing(done, shim) }
   spec places = sheet.layout.places()
   prove every thickness: Thickness {
     sound_shims(next, places, thickness)
       == sound_shims(sheet, places, thickness) + done.count(step => buys(step, thickness))
   } by {
-    engine_follows_the_ticks(sheet, plan, steps, done, places, swapped, next, thickness)
+    engine_follows_the_ticks(sheet, plan, steps, done, places, swapped, thickness)
+    engine_gains_the_stand_ins(sheet, plan, steps, done, places, swapped, next, thickness)
   }
 
   next
@@ -297,6 +322,11 @@ pub fn next_service(sheet: Sheet) -> Sheet {
 
   var next = next_round(sheet)
   empty = next.layout.places().filter(place => next.reading(place).is_empty)
+  prove every place: Place {
+    empty.has(place) == (sheet.layout.has(place) and ends_up_empty(sheet, place))
+  }
+
+  prove empty.is_empty() or (sheet.layout.has(empty[0]) and ends_up_empty(sheet, empty[0]))
   if not empty.is_empty() { fail Obstacle.still_empty(empty) }
   next.clear_gaps()
   next
@@ -412,22 +442,29 @@ spec fn with_new_gap(
   place: Place,
   reading: Reading,
 ) -> Reading {
+  measured_with(sheet, place, last_shim(plan, steps, place), reading)
+}
+
+spec fn measured_with(
+  sheet: Sheet,
+  place: Place,
+  new_shim: Thickness?,
+  reading: Reading,
+) -> Reading {
   if not sheet.layout.has(place) { return reading }
-  new_shim = last_shim(plan, steps, place)
   gap = measured_again(sheet, place, new_shim) else return reading
   measured(reading, gap, if new_shim is none { sheet.reading(place).stand_in } else { new_shim })
 }
 
 spec fn follows_the_steps(sheet: Sheet, done: [Instruction], swapped: Sheet) -> Bool {
   every place: Place {
-    if fills(done, place) {
-      has_shim_put_in(done, swapped.reading(place), place)
-    } else if empties(done, place) {
-      swapped.reading(place) == sheet.reading(place).emptied()
-    } else {
-      swapped.reading(place) == sheet.reading(place)
-    }
+    is_swapped(done, place, sheet.reading(place), swapped.reading(place))
   }
+}
+
+spec fn is_swapped(done: [Instruction], place: Place, before: Reading, after: Reading) -> Bool {
+  if fills(done, place) { return has_shim_put_in(done, after, place) }
+  after == if empties(done, place) { before.emptied() } else { before }
 }
 
 spec fn has_shim_put_in(done: [Instruction], reading: Reading, place: Place) -> Bool {
@@ -483,9 +520,47 @@ fn carry_out_all(edit sheet: Sheet, done: [Instruction]) {
   }
 }
 
+spec fn has_stand_in_left(
+  done: [Instruction],
+  place: Place,
+  before: Reading,
+  after: Reading,
+) -> Bool {
+  is_stand_in_for(done, place, after.stand_in)
+    and after.stand_in is not none
+    and after == Reading { gap: before.gap, shim: before.shim, stand_in: after.stand_in }
+}
+
+spec fn is_lent(done: [Instruction], place: Place, before: Reading, after: Reading) -> Bool {
+  if fills(done, place) or not has_borrowed(done, place) { return after == before }
+  has_stand_in_left(done, place, before, after)
+}
+
 // A stand-in that was borrowed and returned has changed nothing. Any other is still in its valve.
 fn leave_stand_ins(edit sheet: Sheet, done: [Instruction]) {
-  for step in done {
+  claim identical(sheet, Sheet { ..old sheet, readings: sheet.readings, spares: sheet.spares })
+  claim every place: Place {
+    is_lent(done, place, (old sheet).reading(place), sheet.reading(place))
+  }
+
+  claim every shim: Shim {
+    (old sheet).spares.count_of(shim) - sheet.spares.count_of(shim) == left_standing(done, shim)
+  }
+
+  for at, step in done {
+    invariant every place: Place {
+      if fills(done, place) or not has_borrowed(done[..at], place) {
+        sheet.reading(place) == (old sheet).reading(place)
+      } else {
+        has_stand_in_left(done[..at], place, (old sheet).reading(place), sheet.reading(place))
+      }
+    }
+
+    invariant every shim: Shim {
+      (old sheet).spares.count_of(shim) - sheet.spares.count_of(shim)
+        == done[..at].count(it => lends(done, it, shim))
+    }
+
     thickness = step.borrows else continue
     if done.any(other => other.place == step.place and other.fitting is not none) { continue }
     before = sheet.reading(step.place)
@@ -553,6 +628,10 @@ fn put_in(edit sheet: Sheet, step: Instruction) {
 }
 
 fn take_from_spares(edit spares: List<Shim>, thickness: Thickness) {
+  claim every shim: Shim {
+    (old spares).count_of(shim) - spares.count_of(shim) == Int(shim == Shim { thickness })
+  }
+
   index = spares.find(Shim { thickness }) else panic("it's on hand by now")
   _ = spares.remove(index)
 }

@@ -54,8 +54,12 @@ spec fn gain(step: Instruction, thickness: Thickness) -> Int {
 // Counts the free shims of each thickness, as the steps are followed.
 pub type FreeShims { counts: Map<Thickness, Int> = Map() }
 
+pub spec fn counts_the_free(free: FreeShims, plan: Plan, done: [Instruction]) -> Bool {
+  every thickness: Thickness { free.count(thickness) == free_count(plan, done, thickness) }
+}
+
 pub fn FreeShims.new(plan: Plan) -> FreeShims {
-  claim every thickness: Thickness { result.count(thickness) == free_count(plan, [], thickness) }
+  claim counts_the_free(result, plan, [])
 
   var free = FreeShims {}
   for at, shim in plan.job.spares {
@@ -97,10 +101,18 @@ pub fn FreeShims.best_for(self, valve: Valve) -> Thickness? {
   @counts.keys().filter(thickness => @count(thickness) > 0 and can_stand_in(valve, thickness)).max()
 }
 
+pub spec fn has_borrowed(steps: [Instruction], place: Place) -> Bool {
+  any step in steps { step.place == place and step.borrows is not none }
+}
+
+pub spec fn is_stand_in_for(steps: [Instruction], place: Place, stand_in: Thickness?) -> Bool {
+  if stand_in is none { return not has_borrowed(steps, place) }
+  any step in steps { step.place == place and step.borrows == stand_in }
+}
+
 // Returns the stand-in that one of these steps puts into the valve.
 pub fn stand_in_for(steps: [Instruction], place: Place) -> Thickness? {
-  claim (result is none) == not steps.any(step => step.place == place and step.borrows is not none)
-  claim result is none or steps.any(step => step.place == place and step.borrows == result)
+  claim is_stand_in_for(steps, place, result)
 
   steps.first_where(step => step.place == place and step.borrows is not none)?.borrows
 }
@@ -121,7 +133,16 @@ pub fn last_shim_at(plan: Plan, steps: [Instruction], place: Place) -> Thickness
 }
 
 // Whether the valve was empty from the start and still is, and isn't simply to get a spare.
+spec fn is_waiting(plan: Plan, done: [Instruction], index: Int) -> Bool {
+  valve = plan.job.valves.get(index) else return false
+  valve.is_empty
+    and not (plan.choices[index] is :reuse(shim) and shim >= plan.job.valves.size)
+    and every step in done { step.place != valve.place }
+}
+
 pub fn awaits_stand_in(plan: Plan, done: [Instruction], index: Size) -> Bool {
+  claim result == is_waiting(plan, done, index)
+
   valve = plan.job.valves[index]
   gets_spare = plan.choices[index] is :reuse(shim) and shim >= plan.choices.size
   valve.is_empty and not gets_spare and not done.any(step => step.place == valve.place)
@@ -153,7 +174,7 @@ pub spec fn borrows_rightly(
 // Whether no free shim would stand in for any valve that's still empty from the start.
 pub spec fn leaves_none_waiting(plan: Plan, done: [Instruction]) -> Bool {
   every index, valve in plan.job.valves {
-    if plan.job.turns_camshaft and awaits_stand_in(plan, done, index) {
+    if plan.job.turns_camshaft and is_waiting(plan, done, index) {
       every thickness: Thickness {
         not (free_count(plan, done, thickness) > 0 and can_stand_in(valve, thickness))
       }
@@ -180,8 +201,8 @@ pub fn lacking_stand_ins(plan: Plan, steps: [Instruction]) -> List<Valve> {
   claim every valve in result { plan.job.turns_camshaft and plan.job.valves.has(valve) }
   claim every index, valve in plan.job.valves {
     is_left_empty = any step in steps { step.place == valve.place and step.goes_in() is none }
-    is_kept_waiting = awaits_stand_in(plan, steps, index) or any at, step in steps {
-      not step.only_borrows() and awaits_stand_in(plan, steps[..at], index)
+    is_kept_waiting = is_waiting(plan, steps, index) or any at, step in steps {
+      not step.only_borrows() and is_waiting(plan, steps[..at], index)
     }
 
     result.has(valve) == (plan.job.turns_camshaft and (is_left_empty or is_kept_waiting))

@@ -1,35 +1,247 @@
 part of rounds
 
-// The ticked steps and then the new gaps, taken together, give what `next_round` claims.
+// The ticked steps, their stand-ins and then the new gaps give what `next_round` claims.
 proof fn readings_follow_the_ticks(
   sheet: Sheet,
   plan: Plan,
   steps: [Instruction],
   done: [Instruction],
   swapped: Sheet,
+  lent: Sheet,
   next: Sheet,
 ) {
-  require every valve in plan.job.valves { sheet.layout.has(valve.place) }
   require is_swap_order(plan, steps) and is_recordable(sheet, steps, done)
+  require are_gaps_current(sheet, plan, steps)
   require every step: Instruction {
     done.has(step) == (steps.has(step) and sheet.ticked.has(step.change()))
   }
 
   require follows_the_steps(sheet, done, swapped)
   require every place: Place {
-    next.reading(place) == with_new_gap(sheet, plan, steps, place, swapped.reading(place))
+    is_lent(done, place, swapped.reading(place), lent.reading(place))
   }
 
-  claim shows_the_new_shims(sheet, next)
+  require every place: Place {
+    next.reading(place) == with_new_gap(sheet, plan, steps, place, lent.reading(place))
+  }
+
+  claim shows_the_new_shims(sheet, next) and shows_the_stand_ins(sheet, next)
   claim keeps_the_other_shims(sheet, steps, next)
+  claim every place: Place { next.reading(place).is_empty == ends_up_empty(sheet, place) }
+  claim every place: Place { keeps_its_new_gap(sheet, place, next.reading(place)) }
+  claim every place: Place {
+    gains_its_stand_in(done, place, swapped.reading(place), next.reading(place))
+  }
+
+  ticks_are_the_steps_done(sheet, plan, steps, done)
+  prove every place: Place {
+    is_recorded(sheet, steps, done, place, next.reading(place))
+      and keeps_its_new_gap(sheet, place, next.reading(place))
+      and gains_its_stand_in(done, place, swapped.reading(place), next.reading(place))
+  } by {
+    last_shim_is_in(sheet, plan, steps, done, place)
+    valve_follows_the_ticks(
+      sheet,
+      steps,
+      done,
+      place,
+      last_shim(plan, steps, place),
+      swapped.reading(place),
+      lent.reading(place),
+      next.reading(place),
+    )
+  }
+
+  ticks_tell_the_same(sheet, steps, done, next)
+}
+
+spec fn are_ticks_of(sheet: Sheet, done: [Instruction]) -> Bool {
+  (every tick in sheet.ticked {
+    any step in done {
+      step.place == tick.place
+        and step.fitting?.thickness == tick.put_in
+        and step.borrows == tick.borrows
+    }
+  })
+    and (every step in done {
+      any tick in sheet.ticked {
+        step.place == tick.place
+          and step.fitting?.thickness == tick.put_in
+          and step.borrows == tick.borrows
+      }
+    })
+    and every step in done { not step.only_borrows() or step.borrows is not none }
+}
+
+proof fn ticks_are_the_steps_done(
+  sheet: Sheet,
+  plan: Plan,
+  steps: [Instruction],
+  done: [Instruction],
+) {
+  require is_swap_order(plan, steps) and are_ticks_current(sheet, steps)
+  require every step: Instruction {
+    done.has(step) == (steps.has(step) and sheet.ticked.has(step.change()))
+  }
+
+  claim are_ticks_of(sheet, done)
 
   prove every step in done {
     sheet.ticked.has(step.change()) and step.change().place == step.place
   }
 }
 
-// The engine loses the sound shims that came out, and gains those that went in.
-proof fn engine_follows_the_ticks(
+// What `next_round` claims of one valve, in terms of the steps that were done.
+spec fn is_recorded(
+  sheet: Sheet,
+  steps: [Instruction],
+  done: [Instruction],
+  place: Place,
+  after: Reading,
+) -> Bool {
+  (every step in done {
+    if step.place == place and step.fitting is some(fitting) {
+      shows_new_shim(sheet, place, fitting.thickness, after)
+    }
+  })
+    and (every step in done {
+      if step.place == place and step.borrows is some(thickness) and not fills(done, place) {
+        after == with_stand_in(sheet, place, thickness)
+      }
+    })
+    and (fills(done, place)
+      or has_borrowed(done, place)
+      or after == with_no_other_shim(sheet, steps, place, empties(done, place)))
+}
+
+proof fn ticks_tell_the_same(sheet: Sheet, steps: [Instruction], done: [Instruction], next: Sheet) {
+  require are_ticks_of(sheet, done)
+  require every place: Place { is_recorded(sheet, steps, done, place, next.reading(place)) }
+  claim shows_the_new_shims(sheet, next) and shows_the_stand_ins(sheet, next)
+  claim keeps_the_other_shims(sheet, steps, next)
+  claim every place: Place { next.reading(place).is_empty == ends_up_empty(sheet, place) }
+
+  prove every place: Place { got_its_shim(sheet, place) == fills(done, place) }
+  prove every place: Place { got_a_stand_in(sheet, place) == has_borrowed(done, place) }
+  prove every place: Place {
+    fills(done, place)
+      or has_borrowed(done, place)
+      or sheet.ticked.any(tick => tick.place == place) == empties(done, place)
+  }
+}
+
+spec fn keeps_its_new_gap(sheet: Sheet, place: Place, after: Reading) -> Bool {
+  recheck = sheet.rechecks.get(place) else return true
+  recheck.gap.is_blank()
+    or (after.gap == recheck.gap and read_thickness(after.shim) == shim_under(recheck))
+}
+
+spec fn gains_its_stand_in(
+  done: [Instruction],
+  place: Place,
+  swapped: Reading,
+  after: Reading,
+) -> Bool {
+  every thickness: Thickness {
+    Int(holds(after, thickness))
+      == Int(holds(swapped, thickness))
+        + Int(done.any(step => step.place == place and lends(done, step, Shim { thickness })))
+  }
+}
+
+// `last` is the shim that the steps leave in the valve. A new gap is of that one, and it has gone
+// in.
+spec fn is_in_if_measured(
+  sheet: Sheet,
+  steps: [Instruction],
+  done: [Instruction],
+  place: Place,
+  last: Thickness?,
+) -> Bool {
+  is_measured = measured_again(sheet, place, last) is not none
+  (if sheet.rechecks.get(place) is some(recheck) and not recheck.gap.is_blank() {
+    is_measured and sheet.layout.has(place)
+  })
+    and (every step in done {
+      if step.place == place and step.fitting is some(fitting) { last == fitting.thickness }
+    })
+    and (if last is none { not fills(steps, place) and not has_borrowed(done, place) })
+    and (if is_measured and last is not none and not fills(done, place) {
+      is_stand_in_for(done, place, last)
+    })
+    and (if has_borrowed(done, place) { sheet.reading(place).is_empty or empties(done, place) })
+    and borrows_one_shim(done, place)
+}
+
+spec fn borrows_one_shim(steps: [Instruction], place: Place) -> Bool {
+  every one in steps {
+    every other in steps {
+      if one.place == place
+          and other.place == place
+          and one.borrows is not none
+          and other.borrows is not none {
+        one == other
+      }
+    }
+  }
+}
+
+proof fn last_shim_is_in(
+  sheet: Sheet,
+  plan: Plan,
+  steps: [Instruction],
+  done: [Instruction],
+  place: Place,
+) {
+  require is_swap_order(plan, steps) and is_recordable(sheet, steps, done)
+  require are_gaps_current(sheet, plan, steps)
+  require every step in done { steps.has(step) }
+  claim is_in_if_measured(sheet, steps, done, place, last_shim(plan, steps, place))
+
+  puts_in_the_new_shim(plan, steps, place)
+  borrows_once(plan, steps)
+  prove borrows_one_shim(steps, place)
+  spec last = last_shim(plan, steps, place)
+  prove last is none or any step in steps { step.place == place and step.goes_in() == last }
+}
+
+spec fn borrows_nothing_twice(steps: [Instruction]) -> Bool {
+  every j in 0..steps.size {
+    every i in 0..j {
+      steps[i].place != steps[j].place or steps[i].borrows is none or steps[j].borrows is none
+    }
+  }
+}
+
+proof fn borrows_once(plan: Plan, steps: [Instruction]) {
+  require is_swap_order(plan, steps)
+  claim borrows_nothing_twice(steps)
+}
+
+proof fn valve_follows_the_ticks(
+  sheet: Sheet,
+  steps: [Instruction],
+  done: [Instruction],
+  place: Place,
+  last: Thickness?,
+  swapped: Reading,
+  lent: Reading,
+  after: Reading,
+) {
+  require is_in_if_measured(sheet, steps, done, place, last)
+  require is_swapped(done, place, sheet.reading(place), swapped)
+    and is_lent(done, place, swapped, lent)
+  require after == measured_with(sheet, place, last, lent)
+  claim is_recorded(sheet, steps, done, place, after)
+  claim keeps_its_new_gap(sheet, place, after)
+  claim gains_its_stand_in(done, place, swapped, after)
+
+  if last is some(thickness) { thickness_reads_back(thickness) }
+  if sheet.reading(place).stand_in is some(thickness) { thickness_reads_back(thickness) }
+}
+
+// The engine gains the stand-ins that are left in it, whether or not they've been measured.
+proof fn engine_gains_the_stand_ins(
   sheet: Sheet,
   plan: Plan,
   steps: [Instruction],
@@ -43,16 +255,53 @@ proof fn engine_follows_the_ticks(
     every i in 0..j { places[i] != places[j] }
   }
 
-  require every valve in plan.job.valves { places.has(valve.place) and is_as_typed(sheet, valve) }
-  require is_swap_order(plan, steps) and is_recordable(sheet, steps, done)
+  require every valve in plan.job.valves { places.has(valve.place) }
+  require is_swap_order(plan, steps)
   require done == steps.filter(step => sheet.ticked.has(step.change()))
-  require follows_the_steps(sheet, done, swapped)
   require every place: Place {
-    next.reading(place) == with_new_gap(sheet, plan, steps, place, swapped.reading(place))
+    gains_its_stand_in(done, place, swapped.reading(place), next.reading(place))
   }
 
   spec shim = Shim { thickness }
   claim places.count(place => holds(next.reading(place), thickness))
+    == places.count(place => holds(swapped.reading(place), thickness))
+      + done.count(step => lends(done, step, shim))
+
+  borrows_once(plan, steps)
+  prove borrows_nothing_twice(done)
+  prove every step in done { places.has(step.place) }
+  one_step_to_a_valve(places, done, step => lends(done, step, shim))
+  counts_balance(
+    places,
+    place => holds(next.reading(place), thickness),
+    _ => false,
+    place => holds(swapped.reading(place), thickness),
+    place => done.any(step => step.place == place and lends(done, step, shim)),
+    _ => false,
+  )
+}
+
+// The engine loses the sound shims that came out, and gains those that went in.
+proof fn engine_follows_the_ticks(
+  sheet: Sheet,
+  plan: Plan,
+  steps: [Instruction],
+  done: [Instruction],
+  places: [Place],
+  swapped: Sheet,
+  thickness: Thickness,
+) {
+  require every j in 0..places.size {
+    every i in 0..j { places[i] != places[j] }
+  }
+
+  require every valve in plan.job.valves { places.has(valve.place) and is_as_typed(sheet, valve) }
+  require is_swap_order(plan, steps) and is_recordable(sheet, steps, done)
+  require done == steps.filter(step => sheet.ticked.has(step.change()))
+  require follows_the_steps(sheet, done, swapped)
+
+  spec shim = Shim { thickness }
+  claim places.count(place => holds(swapped.reading(place), thickness))
       + done.count(step => frees(step, shim))
     == places.count(place => holds(sheet.reading(place), thickness))
       + done.count(step => uses_up(step, shim))
@@ -69,7 +318,7 @@ proof fn engine_follows_the_ticks(
   one_step_to_a_valve(places, done, step => buys(step, thickness))
   counts_balance(
     places,
-    place => holds(next.reading(place), thickness),
+    place => holds(swapped.reading(place), thickness),
     place => done.any(step => step.place == place and frees(step, shim)),
     place => holds(sheet.reading(place), thickness),
     place => done.any(step => step.place == place and uses_up(step, shim)),
