@@ -167,12 +167,13 @@ fn runs_with(plan: Plan, in_vain: [Place]) -> List<Run> {
   var free = FreeShims(plan)
   loop {
     invariant runs.flat_map(run => run.instructions) == done and buys_only_under_its_heading(runs)
+
+    // Each instruction so far was right in its turn, and `order` and `free` have kept up with them.
     invariant is_right_so_far(plan, done) and is_same_work(plan, order, done)
     invariant counts_the_free(free, plan, done)
 
     var reason = Reason.lends_to_empty
     instruction = if loan_to_empty(plan, done, free) is some(loan) {
-      proof loan_does_no_work(plan, order, done, loan)
       loan
     } else {
       step = next_step(plan.choices, empty, order, it => {

@@ -14,8 +14,6 @@ spec fn comes_next(plan: Plan, done: [Instruction], step: Instruction) -> Bool {
 proof fn one_more_step(plan: Plan, done: [Instruction], step: Instruction) {
   require is_right_so_far(plan, done) and comes_next(plan, done, step)
   claim is_right_so_far(plan, done + [step])
-
-  prove every at in 0..=done.size { (done + [step])[..at] == done[..at] }
 }
 
 // Whether the order's steps and the instructions have opened and filled the same valves. Only one
@@ -27,11 +25,6 @@ spec fn is_same_work(plan: Plan, order: [Step], done: [Instruction]) -> Bool {
       and order.any(step => step.valve == index and step.puts_in()) == fills(done, valve.place)
       and (is_open or not (has_borrowed(done, valve.place) or fills(done, valve.place)))
   }
-}
-
-proof fn loan_does_no_work(plan: Plan, order: [Step], done: [Instruction], loan: Instruction) {
-  require is_same_work(plan, order, done) and loan.only_borrows() and starts_empty(plan, loan.place)
-  claim is_same_work(plan, order, done + [loan])
 }
 
 // Whether the instruction says what the step does, as far as the plan has such work for its valve.
@@ -69,7 +62,4 @@ proof fn spelled_out_comes_next(
   require spells_out(plan, done, step, instruction)
   claim comes_next(plan, done, instruction)
   claim is_same_work(plan, order + [step], done + [instruction])
-
-  prove is_true_of(plan, step.valve, instruction)
-  prove can_follow(plan, done, instruction)
 }

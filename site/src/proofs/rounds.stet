@@ -85,10 +85,6 @@ proof fn ticks_are_the_steps_done(
   }
 
   claim are_ticks_of(sheet, done)
-
-  prove every step in done {
-    sheet.ticked.has(step.change()) and step.change().place == step.place
-  }
 }
 
 // What `next_round` claims of one valve, in terms of the steps that were done.
@@ -120,14 +116,6 @@ proof fn ticks_tell_the_same(sheet: Sheet, steps: [Instruction], done: [Instruct
   claim shows_the_new_shims(sheet, next) and shows_the_stand_ins(sheet, next)
   claim keeps_the_other_shims(sheet, steps, next)
   claim every place: Place { next.reading(place).is_empty == ends_up_empty(sheet, place) }
-
-  prove every place: Place { got_its_shim(sheet, place) == fills(done, place) }
-  prove every place: Place { got_a_stand_in(sheet, place) == has_borrowed(done, place) }
-  prove every place: Place {
-    fills(done, place)
-      or has_borrowed(done, place)
-      or sheet.ticked.any(tick => tick.place == place) == empties(done, place)
-  }
 }
 
 spec fn keeps_its_new_gap(sheet: Sheet, place: Place, after: Reading) -> Bool {
@@ -197,25 +185,6 @@ proof fn last_shim_is_in(
   require are_gaps_current(sheet, plan, steps)
   require every step in done { steps.has(step) }
   claim is_in_if_measured(sheet, steps, done, place, last_shim(plan, steps, place))
-
-  puts_in_the_new_shim(plan, steps, place)
-  borrows_once(plan, steps)
-  prove borrows_one_shim(steps, place)
-  spec last = last_shim(plan, steps, place)
-  prove last is none or any step in steps { step.place == place and step.goes_in() == last }
-}
-
-spec fn borrows_nothing_twice(steps: [Instruction]) -> Bool {
-  every j in 0..steps.size {
-    every i in 0..j {
-      steps[i].place != steps[j].place or steps[i].borrows is none or steps[j].borrows is none
-    }
-  }
-}
-
-proof fn borrows_once(plan: Plan, steps: [Instruction]) {
-  require is_swap_order(plan, steps)
-  claim borrows_nothing_twice(steps)
 }
 
 proof fn valve_follows_the_ticks(
@@ -267,9 +236,6 @@ proof fn engine_gains_the_stand_ins(
     == places.count(place => holds(swapped.reading(place), thickness))
       + done.count(step => lends(done, step, shim))
 
-  borrows_once(plan, steps)
-  prove borrows_nothing_twice(done)
-  prove every step in done { places.has(step.place) }
   one_step_to_a_valve(places, done, step => lends(done, step, shim))
   counts_balance(
     places,
