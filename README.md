@@ -27,23 +27,23 @@ It's written in Stet, whose pages are experimental, and has been tried only in C
 - A valve with no available size is named, with the thicknesses that would fit it.
 - The plan serves as many valves as can be served. Then it buys the fewest shims, then it leaves the fewest valves without a shim, and then it makes the fewest moves. A move is one shim put into a valve. So a valve may be left empty to serve another or to save a purchase, but never to save moves.
 - If the camshaft is turned between valves, a valve with no size keeps its sound shim, whatever that costs the others, and the ranking is among such plans. No step then leaves a valve empty if a free shim would stand in.
-- No stand-in is worn, leaves a gap outside 0.05–1.00 mm, or is in two places at once.
+- No stand-in is worn, is put in where it would leave a gap outside 0.05–1.00 mm, or is in two places at once.
 
 Where the brief is silent, it does this:
 
 - Among equal plans, it prefers gaps near the middle of their range.
 - A valve that gets no size keeps its old shim, unless that's worn, or another valve needs it and the camshaft isn't turned between valves. The page says when one is left empty.
-- A valve that's marked **empty** keeps its gap and the thickness that it was measured with, and is planned like one with a worn shim, except that nothing comes out. If it gets no size, it's named as empty, and has no step. It has a field under "Measure again" only if the plan gives it a shim. That table, which is printed, marks each empty valve.
+- A valve that's marked **empty** keeps its gap and the thickness that it was measured with, and is planned like one with a worn shim, except that nothing comes out. If it gets neither a size nor a stand-in, it's named as empty, and has no step. It has a field under "Measure again" only if the steps give it a shim or a stand-in. That table, which is printed, marks each empty valve.
 - Setting or clearing that mark by hand changes no spares. A valve that's marked both worn and empty counts as empty.
-- A valve whose gap, shim or range is missing or unreadable is left out of the plan, with its shim, and is listed. One that's in range, and neither worn nor empty, needs no shim typed, and stays as it is.
+- A valve whose gap, shim or range is missing or unreadable is left out of the plan, with its shim, and is listed. One that's in range, neither worn nor empty, and has no stand-in needs no shim typed, and stays as it is.
 - A gap of zero is planned as typed, with a warning unless the range starts at zero, since the valve may be held open.
 - All intakes share one range, and all exhausts another. Any number of a size that's for sale can be bought.
 - An entry counts once Enter is pressed or its field is left, and also when the page is printed, hidden, reloaded or closed. A list of spares counts only once it's added, and stays in its field after a reload.
 - An entry that has counted for two seconds survives a crash of the browser. It comes back a moment after the page is opened again.
 - A sheet that an earlier version saved in the browser opens with its ticks, and no valve marked empty. Ticks for steps that today's ranking doesn't give are pointed out as from an earlier plan. The first change saves the sheet in a new place, which an earlier version doesn't read.
-- A tick is for one valve, the shims that come out and go in, where the new one is from, and whether the old one is discarded. If the plan changes any of these, the page points the tick out as one from an earlier plan. It does the same for a gap that was measured again, once its valve is to get another shim or is no longer in the head. Either can then be forgotten.
-- If a valve that's to get no other shim was measured again, and its gap, shim or empty mark in the grid then changes, the new gap is set aside like one from an earlier plan, until the entry is changed back or that gap is forgotten. The same length written another way is no change. In an older sheet, such a gap counts as measured with the entries as saved.
-- Recording the work gives each ticked valve its new shim, and only a gap that was measured with that shim. A valve that's left without one, even halfway through a ring, keeps its gap and thickness, and is marked empty and not worn. If it was measured again beside its old shim, that's the gap that it keeps. Putting a shim in clears the mark. Sound shims that came out and weren't put in again become spares. It's refused if a tick or a new gap is from an earlier plan, if a tick can't have happened yet, or if a valve was measured with a new shim whose step isn't ticked.
+- A tick is for one valve, the shims that come out and go in, where the new one is from, whether the old one is discarded, and any stand-in that the step borrows or returns. If the plan changes any of these, the page points the tick out as one from an earlier plan. It does the same for a gap that was measured again, once its valve is to get another shim or is no longer in the head. Either can then be forgotten.
+- If a valve that's to get no other shim was measured again, and its gap, shim, stand-in or empty mark in the grid then changes, the new gap is set aside like one from an earlier plan, until the entry is changed back or that gap is forgotten. The same length written another way is no change. In an older sheet, such a gap counts as measured with the entries as saved.
+- Recording the work gives each ticked valve its new shim, and only a gap that was measured with that shim. A valve that's left with no shim and no stand-in, even halfway through a ring, keeps its gap and thickness, and is marked empty and not worn. If it was measured again beside its old shim, that's the gap that it keeps. Putting a shim in clears the mark. Sound shims that came out and weren't put in again become spares. It's refused if a tick or a new gap is from an earlier plan, if a tick can't have happened yet, or if a valve was measured with a new shim whose step isn't ticked.
 - Clearing the gaps records the work first, and is refused whenever that is. It's also refused if a valve of the head would then be empty, and names those valves. A refusal changes nothing. An empty valve that the layout no longer has doesn't stop it, and keeps its mark but not its gap.
 - In a list of spares, a count goes before its thickness, and no thickness may begin with a comma.
 - It takes up to 12 cylinders of 6 valves, gaps up to 2 mm, and shims from 0.1 to 30 mm.
@@ -69,26 +69,32 @@ Where the ticket is silent, it does this:
 - Ticks are taken in the order of their steps. So two rings that borrow the same shim can be recorded in either order, but not with the earlier one open and the later one begun.
 - The field under "Measure again" is for the shim that the valve ends with. So if a valve with no size is to get a stand-in, a gap there counts as measured with the stand-in, and is refused until that step is ticked.
 - While a valve holds a stand-in, it can't be marked worn or empty: remove the stand-in first. Its verdict in the grid is of the gap that the stand-in leaves, unless the gap was measured as zero. A recorded stand-in that happens to be in range stays, and has no expected gap.
+- Changing a valve's entries doesn't end its stand-in, whatever gap that then works out to. The plan goes by that gap.
+- A version from before stand-ins knows nothing of them, so don't open a sheet that has one there.
 
 ## What's checked, proved and tested
 
 **Checked on every call.** The search for a plan isn't proved. Its answer goes through two checks, and if one failed, the page would panic rather than show that plan. It's proved that a plan which passes them:
 
 - uses no shim twice, keeps no worn shim in the engine, uses none that's gone from an empty valve, buys only sizes that are for sale, and puts every proposed gap in range (`plans.stet`);
+- leaves each valve with no size its sound shim, if the camshaft is turned between valves (`plans.stet`);
 - can't be beaten by any other that keeps those rules, on valves served, then purchases, then valves left empty, then moves, so it empties no valve to save moves (`prices.stet`, `plans.stet`);
-- leaves a valve with no size only if nothing for sale fits it and each sound shim that does goes to another valve, and never one that was fine (`plans.stet`);
+- leaves a valve with no size only if nothing for sale fits it and each sound shim that does goes to another valve or has to stay in one with no size, and never one that was fine (`plans.stet`);
 - leaves a valve empty only if it was already, or its shim is worn or goes to another valve (`prices.stet`).
 
 **Proved.**
 
-- The planner is given each filled-in valve of the head exactly once, with its own gap, shim and marks, and its own side's range. It's given the sheet's spares, and exactly the sizes of the series that aren't struck out (`sheets.stet`, `suppliers.stet`).
-- A valve that isn't planned is on the list of those left out, unless it's in range and not marked as worn or empty. If none is left out and none counts as one to fix, every valve is in range (`sheets.stet`).
+- The planner is given each filled-in valve of the head exactly once, with its own gap, shim and marks, and its own side's range. A recorded stand-in is given as its shim, with the gap worked out. It's given the box, the sheet's spares, and exactly the sizes of the series that aren't struck out (`sheets.stet`, `suppliers.stet`).
+- A valve that isn't planned is on the list of those left out, unless it's in range and not marked as worn or empty. A stand-in is in range only by the gap that it leaves. If none is left out and none counts as one to fix, every valve is in range (`sheets.stet`).
 - The span of thicknesses that's worked out for a valve is exactly those that fit it (`jobs.stet`).
-- A valve's advice has the planned thickness, the gap that it gives, and where that shim really is. The list of shortages has just the valves that get no size, and says rightly whether each is left empty, and whether a shim on hand would fit (`outcomes.stet`).
+- A valve's advice has the planned thickness, the gap that it gives, and where that shim really is. The list of shortages has just the valves that get no size, and says rightly whether the plan leaves each without its own shim, whether a shim on hand would fit, and whether one that fits stays in a valve with no size (`outcomes.stet`).
 - The shopping list has one line for each size that the plan buys, with just the valves that get it. A line's span of thicknesses is exactly those that fit all of its valves (`outcomes.stet`).
 - The numbered steps do all of the plan, and nothing twice. Each names the right valve, the shim that comes out and where it goes, and the shim that goes in and where it's from. None takes a shim out of an empty valve, puts one into a full valve, or puts in one that's still in another. A bought shim is asked for only in a run that waits for the shopping, and no two steps share a tick. Steps of different plans share one only if they're alike in all that a tick is for (`order.stet`, `instructions.stet`).
-- Recording the work is refused in just the cases above. Otherwise each valve that got a shim has that one, no mark, and the gap that was measured with it or none. Every other valve keeps its thickness. It's marked empty and not worn if its shim came out, and otherwise keeps its marks. It keeps its gap too, unless it was to get no other shim and was measured again. The spares gain just the sound shims that came out, and lose just those that went in without being bought. Counting the head and the spares together, no sound shim is lost, and the only new ones are those that were bought. Every gap that was measured again ends up in the grid, beside the thickness that it was measured with (`rounds.stet`).
-- Clearing the gaps is refused in just the cases above. Otherwise it leaves none, and each valve that got a shim has that one. No code can call it while a tick or a new gap is unrecorded, or a valve of the head is empty (`rounds.stet`, `sheets.stet`).
+- With the box on, a step that would leave its valve empty puts in a stand-in just if a free shim leaves 0.05–1.00 mm, and then the thickest of those. With it off, none does. A free shim is sound, isn't one that the plan gives to a valve, and isn't standing in elsewhere. A valve holds one stand-in at most, and the step that fills it takes that one out. While a valve that was already empty could have a stand-in, and isn't to get a spare, no other work is done and the steps don't end (`stand_ins.stet`, `instructions.stet`).
+- The valves that are listed as needing a stand-in are just those that, with the box on, a step leaves empty, or that were empty, aren't to get a spare, and have no stand-in before the other work begins. The span that's worked out for each is exactly the thicknesses that would stand in (`stand_ins.stet`).
+- Recording the work is refused in just the cases above. Otherwise each valve that got a shim has that one, no mark, and the gap that was measured with it or none. One that got only a stand-in holds it, with its old entries and no mark, or has it as its shim if it was measured with it. Every other valve keeps its thickness, unless it was measured again with an earlier stand-in, which is then its shim. It's marked empty and not worn if its shim came out, and otherwise keeps its marks. It keeps its gap too, unless it was to get no other shim and was measured again. The spares gain just the sound shims that came out, and lose just those that went in without being bought, and the stand-ins that are still in. Counting the head, its stand-ins and the spares together, no sound shim is lost, and the only new ones are those that were bought. Every gap that was measured again ends up in the grid, beside the thickness that it was measured with (`rounds.stet`).
+- Clearing the gaps is refused in just the cases above. Otherwise it leaves no gap and no stand-in, each valve that got a shim has that one, and each that held a stand-in has that. No code can call it while a tick or a new gap is unrecorded, or a valve of the head is empty (`rounds.stet`, `sheets.stet`).
+- Removing a stand-in by hand adds just that shim to the spares, and marks just that valve empty. No valve with a stand-in can also be marked worn or empty, which is checked whenever its entries are changed or read from a save (`sheets.stet`).
 
 **Where the proofs stop.** They begin at the numbers that are read from the sheet's text, and end at the values that the views are given. Of reading, it's proved only that a thickness reads back as it was recorded, and that a blank is no number. They're about calls that return, and don't rule out a panic.
 
@@ -96,6 +102,8 @@ Where the ticket is silent, it does this:
 
 - That the search always passes its checks, on heads of up to 72 valves. It's also compared with trying every assignment on small engines.
 - The choice among equal plans, how the steps are split into runs and ordered, which reason is given when recording is refused, and which valves its notes name.
+- That an empty valve's planned spare goes in first, where a ring is opened and whether it waits, that worn valves come last, and which spares are shown as borrowed.
+- That the work can be recorded after any step, with the box on.
 - That a gap which is measured again notes the entries that the grid has at the time. What's proved of recording starts from that note.
 - Reading and writing millimeters, on every length up to 30 mm, and reading a list of spares.
 - That each field and box changes its own part of the sheet, and all that the page draws and prints. `printout.tests` follows the English page's own words with real shims, on generated engines. The German steps are read back for the example.
@@ -108,6 +116,6 @@ No test sees the browser's own print dialog, or how the printout is split into s
 
 ## The code
 
-It's in site/src. The rules have no vars or views, and read well in this order: `lengths`, `head`, `jobs`, `costs`, `search`, `prices`, `plans`, `order`, `outcomes`, `instructions`, `sheets` and `rounds`. `saves` reads a saved sheet, `state` holds the open one, `typing` takes in a half-finished entry, `words` has the page's text, and `app` puts the views together.
+It's in site/src. The rules have no vars or views, and read well in this order: `lengths`, `head`, `jobs`, `costs`, `search`, `prices`, `plans`, `order`, `outcomes`, `instructions`, `stand_ins`, `sheets` and `rounds`. `saves` reads a saved sheet, `state` holds the open one, `typing` takes in a half-finished entry, `words` has the page's text, and `app` puts the views together.
 
 The page uses Stet's look, data table, dialog, menus, toasts, tooltips, shortcuts, file button, icons and undo. It leaves out two parts that might have fitted. The data table's `grid` is a list of rows, while the entries here have to be laid out like the head. And `zoomable` isn't needed for the map, which is readable as it is and has to print whole.
