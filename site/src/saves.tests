@@ -97,3 +97,10 @@ test "an older tick whose step the new ranking drops is pointed out, and not los
   tab = open_older(json.encode(sheet), false)
   expect tab.has_text(css(".stale"), "since you ticked off Intake 1.")
 }
+
+test "a save in which a valve with a stand-in is worn or empty is refused" {
+  save = json.encode(sheet_of(["0.12/2.50/2.55", "0.27/2.80"]))
+  mark = each("is_worn", "is_empty")
+  expect read_sheet(save) is not none
+  expect read_sheet(save.replace("\"{mark}\":false", "\"{mark}\":true")) is none
+}

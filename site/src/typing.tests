@@ -93,8 +93,8 @@ test "leaving a field doesn't move the entries, at any width and in either langu
     ("#field-gap-1-intake-1", ""),
     ("#field-shim-2-exhaust-1", "x"),
     ("#field-gap-6-exhaust-1", "0.27"),
-    (".side:last-child .range input:last-child", "0.1"),
-    (".side:last-child .range input:last-child", ""),
+    (".side + .side .range input:last-child", "0.1"),
+    (".side + .side .range input:last-child", ""),
     (".series label:first-child input", ""),
     ("#engine-name", "Giulia"),
     ("#engine-name", "2800 DOHC, 1972"),
