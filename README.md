@@ -3,7 +3,7 @@
 A worksheet for setting an engine's valve gaps with shims. It works out which thicknesses each valve can take, and shuffles the shims you already have so that few need buying. It runs in the browser with no server, in English and German, and saves as you go.
 
 1. Set the engine's layout, and the intake and exhaust ranges from its manual. If an empty bucket would ruin a lobe, tick **Camshaft is turned between valves**.
-2. Type each valve's gap and shim in millimeters, with a comma or a point. Mark any shim that's worn, and any valve that's empty.
+2. Type each valve's gap and shim in millimeters, with a comma or a point. Mark any shim that's worn, any valve that's empty, and any that you want left alone.
 3. List your spares, and strike out the sizes that you can't buy.
 4. Follow the shopping list and the swap order, on the screen or printed.
 5. Measure again. **Record the work** takes the ticked steps and the new gaps into the sheet, for another round or the next service.
@@ -28,6 +28,7 @@ It's written in Stet, whose pages are experimental, and has been tried only in C
 - The plan serves as many valves as can be served. Then it buys the fewest shims, then it leaves the fewest valves without a shim, and then it makes the fewest moves. A move is one shim put into a valve. So a valve may be left empty to serve another or to save a purchase, but never to save moves.
 - If the camshaft is turned between valves, a valve with no size keeps its sound shim, whatever that costs the others, and the ranking is among such plans. No step then leaves a valve empty if a free shim would stand in.
 - No stand-in is worn, is put in where it would leave a gap outside 0.05–1.00 mm, or is in two places at once.
+- A valve that's marked **leave alone** keeps its shim and gets no step. No other valve gets that shim, even as a stand-in. The ranking above is of the other valves, and of the shims that are left.
 
 Where the brief is silent, it does this:
 
@@ -35,7 +36,7 @@ Where the brief is silent, it does this:
 - A valve that gets no size keeps its old shim, unless that's worn, or another valve needs it and the camshaft isn't turned between valves. The page says when one is left empty.
 - A valve that's marked **empty** keeps its gap and the thickness that it was measured with, and is planned like one with a worn shim, except that nothing comes out. If it gets neither a size nor a stand-in, it's named as empty, and has no step. It has a field under "Measure again" only if the steps give it a shim or a stand-in. That table, which is printed, marks each empty valve.
 - Setting or clearing that mark by hand changes no spares. A valve that's marked both worn and empty counts as empty.
-- A valve whose gap, shim or range is missing or unreadable is left out of the plan, with its shim, and is listed. One that's in range, neither worn nor empty, and has no stand-in needs no shim typed, and stays as it is.
+- A valve whose gap, shim or range is missing or unreadable is left out of the plan, with its shim, and is listed. One that's in range, neither worn nor empty, and has no stand-in needs no shim typed, and stays as it is. Nor does one that's left alone need a shim typed.
 - A gap of zero is planned as typed, with a warning unless the range starts at zero, since the valve may be held open.
 - All intakes share one range, and all exhausts another. Any number of a size that's for sale can be bought.
 - An entry counts once Enter is pressed or its field is left, and also when the page is printed, hidden, reloaded or closed. A list of spares counts only once it's added, and stays in its field after a reload.
@@ -71,6 +72,28 @@ Where the ticket is silent, it does this:
 - While a valve holds a stand-in, it can't be marked worn or empty: remove the stand-in first. Its verdict in the grid is of the gap that the stand-in leaves, unless the gap was measured as zero. A recorded stand-in that happens to be in range stays, and has no expected gap.
 - Changing a valve's entries doesn't end its stand-in, whatever gap that then works out to. The plan goes by that gap.
 - A version from before stand-ins knows nothing of them, so don't open a sheet that has one there.
+
+### Valves that are left alone
+
+Each valve has a mark, **leave alone**, which is saved with the sheet and can be undone. It's off at first and in older sheets.
+
+- The other valves are planned without a marked valve's shim, even if one then needs a purchase or gets no size. If that shim would fit a valve with no size, its note says so.
+- No note asks for a marked valve's shim. Without a readable gap and range, the valve is listed as not planned.
+- If its gap is out of range, it counts as one to fix, but not as one with no size. One note, which is printed, names all such valves.
+- Its tile and its row under "Measure again" say "left alone". The row has an expected gap only if the gap is in range, and the valve can be measured again like any that stays.
+- A valve that's empty or holds a stand-in can't be marked, and marking a valve empty takes the mark off.
+- Recording keeps the mark. Clearing the gaps takes it off every valve, even one that the layout no longer has.
+- If marking a valve changes steps that are ticked, those ticks are from an earlier plan.
+
+**A valve with a worn shim can't be left alone,** and marking its shim worn takes the mark off. The ticket doesn't name this case, and would keep that shim in the engine, but a worn shim is never reused. To run on such a shim anyway, take off its worn mark.
+
+Where the ticket is silent, it does this:
+
+- The note says that a shim fits but stays in a valve that's left alone whenever such a valve's typed shim would fit, even if its gap is missing, and in place of any other cause. It doesn't say so if that shim would only have freed another that fits.
+- A marked valve whose shim can't be read is treated like one with none typed, though the field still shows the slip.
+- A marked valve with a gap of zero still gets the warning that it may be held open.
+- Setting or clearing the mark doesn't set aside a gap that was measured again with the valve's own shim.
+- A version from before this mark ignores it, and plans those valves like any other.
 
 ## What's checked, proved and tested
 
