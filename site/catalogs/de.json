@@ -37,11 +37,13 @@
   "site/src/words.Say.shim: Shim": "Shim",
   "site/src/words.Say.worn: worn": "verschlissen",
   "site/src/words.Say.empty: empty": "leer",
+  "site/src/words.Say.leave_alone: leave alone": "belassen",
   "site/src/words.Say.stand_in: stand-in": "Platzhalter",
   "site/src/words.Say.gap_of: Gap of {valve}": "Spiel an {valve}",
   "site/src/words.Say.shim_of: Shim of {valve}": "Shim in {valve}",
   "site/src/words.Say.worn_of: Shim of {valve} is worn": "Shim in {valve} ist verschlissen",
   "site/src/words.Say.empty_of: {valve} is empty": "{valve} ist leer",
+  "site/src/words.Say.leave_alone_of: {valve}: leave alone": "{valve} belassen",
   "site/src/words.Say.remove_stand_in: Remove the stand-in of {valve}": "Platzhalter aus {valve} nehmen",
   "site/src/words.Say.gap_example: Write it like 0.15": "Format: 0,15",
   "site/src/words.Say.shim_example: Write it like 2.55": "Format: 2,55",
@@ -54,6 +56,7 @@
   "site/src/words.Say.needs_gap: Gap missing": "Spiel fehlt",
   "site/src/words.Say.needs_shim: Shim missing": "Shim fehlt",
   "site/src/words.Say.stays: stays": "bleibt",
+  "site/src/words.Say.left_alone: left alone": "wird belassen",
   "site/src/words.Say.no_size: No size": "Keine Stärke",
   "site/src/words.Say.from_valve: from {valve}": "aus {valve}",
   "site/src/words.Say.from_spares: from spares": "aus dem Vorrat",

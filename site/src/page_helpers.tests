@@ -23,6 +23,25 @@ pub fn advice(tab: BrowserTab, valve: Str) -> Text { tab.texts(tile(valve, ".adv
 pub fn entries(tab: BrowserTab, valve: Str) -> Text {
   worn = if tab.is_checked("Shim of {valve} is worn") { " worn" } else { "" }
   empty = if tab.is_checked("{valve} is empty") { " empty" } else { "" }
+  alone = if tab.is_checked("{valve}: leave alone") { " alone" } else { "" }
   stand_in = tab.texts(tile(valve, ".stand-in b")).map(text => " {text}").join("")
-  "{tab.value("Gap of {valve}")}/{tab.value("Shim of {valve}")}{worn}{empty}{stand_in}"
+  "{tab.value("Gap of {valve}")}/{tab.value("Shim of {valve}")}{worn}{empty}{alone}{stand_in}"
+}
+
+pub fn steps(tab: BrowserTab) -> List<Text> { tab.texts(css(".step")) }
+
+pub fn notes(tab: BrowserTab) -> List<Text> { tab.texts(css("#plan .note")) }
+
+pub fn spares(tab: BrowserTab) -> Text { tab.texts(css(".spare .disc")).join(" ") }
+
+pub fn expected_gaps(tab: BrowserTab) -> List<Text> { tab.texts(css(".recheck td:nth-child(7)")) }
+
+pub fn record_all(tab: BrowserTab) {
+  tab.click("Tick all")
+  tab.click("Record the work")
+}
+
+pub fn clear_gaps(tab: BrowserTab) {
+  tab.click("Sheet")
+  tab.click("Clear the gaps, keep the shims")
 }

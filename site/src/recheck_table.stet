@@ -28,6 +28,12 @@ fn row_for(place: Place) -> Row {
   (new_shim, expected) = match outcome_at(state.plan, place) {
     some(:gets(fitting)) => (mm(fitting.thickness), mm(fitting.gap))
     some(:no_size(_)) => (say(:no_size) + stand_in_mark(state.shim_afterward(place)), "")
+    none if reading.is_left_alone => {
+      (
+        say(:left_alone),
+        if state.sheet.verdict(place) == :in_range { tidied(reading.gap) } else { "" },
+      )
+    }
     none if not state.sheet.is_fine_unopened(place) => ("", "")
     else => (say(:stays), if reading.stand_in is none { tidied(reading.gap) } else { "" })
   }

@@ -53,6 +53,8 @@ test "an older sheet's new gap counts as measured with the entries as saved" wit
   tab = open_older(later_save, each(true, false))
   expect tab.value("Gap of Intake 1 afterward") == "0.18" and tab.is_checked("Step 1 is done")
   expect not tab.is_checked("Camshaft is turned between valves")
+  expect not tab.is_checked("Intake 1: leave alone")
+    and not tab.is_checked("Exhaust 1: leave alone")
   enter(tab, "Shim of Intake 1", "2.6")
   tab.reload()
   expect tab.has_text(css(".stale-gaps"), "since you measured Intake 1 again")
@@ -103,4 +105,13 @@ test "a save in which a valve with a stand-in is worn or empty is refused" {
   mark = each("is_worn", "is_empty")
   expect read_sheet(save) is not none
   expect read_sheet(save.replace("\"{mark}\":false", "\"{mark}\":true")) is none
+}
+
+test "a save in which a valve that's left alone is worn, empty or has a stand-in is refused" {
+  var sheet = sheet_of(["0.12/2.50", "0.27/2.80"])
+  other = each(Reading { is_worn: true }, Reading { is_empty: true }, Reading { stand_in: 2550 })
+  sheet.readings[Place { cylinder: 1, side: :intake, number: 1 }] = other
+  save = json.encode(sheet)
+  expect read_sheet(save) == sheet
+  expect read_sheet(save.replace("\"is_left_alone\":false", "\"is_left_alone\":true")) is none
 }

@@ -12,13 +12,17 @@ import ./verdicts { Verdict, verdict_on }
 
 // In an empty valve, the shim that the gap was measured with is out. Both numbers are kept, since
 // they give the size that it needs. So they are if a stand-in has taken that shim's place.
+// Only a valve that holds its own sound shim can be left alone, since a worn one is never reused.
 pub data Reading {
   gap: Text = "",
   shim: Text = "",
   is_worn: Bool = false,
   is_empty: Bool = false,
   stand_in: Thickness? = none,
-} where stand_in is none or not (is_worn or is_empty)
+  is_left_alone: Bool = false,
+}
+  where (stand_in is none or not (is_worn or is_empty))
+    and not (is_left_alone and (is_worn or is_empty or stand_in is not none))
 
 pub data Limits { min: Text = "", max: Text = "" }
 
@@ -55,7 +59,15 @@ pub fn Reading.held(self) -> Thickness? {
 }
 
 pub fn Reading.emptied(self) -> Reading {
-  Reading { ..self, is_worn: false, is_empty: true, stand_in: none }
+  Reading { ..self, is_worn: false, is_empty: true, stand_in: none, is_left_alone: false }
+}
+
+pub fn Reading.set_worn(edit self, is_worn: Bool) {
+  self = Reading { ..self, is_worn, is_left_alone: @is_left_alone and not is_worn }
+}
+
+pub fn Reading.set_empty(edit self, is_empty: Bool) {
+  self = Reading { ..self, is_empty, is_left_alone: @is_left_alone and not is_empty }
 }
 
 pub fn Sheet.blank() -> Sheet { Sheet { engine: "", layout: Layout {} } }
@@ -113,15 +125,21 @@ pub fn Sheet.valve(self, place: Place) -> Valve? {
   }
 }
 
-// The job has each valve that's filled in, once, so no shim in the engine is counted twice.
+// The job has each valve that's filled in, once, so no shim in the engine is counted twice. It
+// doesn't have those that are left alone, so no plan can open one or use its shim.
 pub fn Sheet.job(self) -> Job {
   claim every valve in result.valves { @layout.has(valve.place) and @valve(valve.place) == valve }
   claim every place: Place {
-    if @layout.has(place) and @valve(place) is some(valve) { result.valves.has(valve) }
+    if @layout.has(place) and @valve(place) is some(valve) {
+      result.valves.has(valve) == not @reading(place).is_left_alone
+    }
   }
 
   claim every valve: Valve {
-    result.valves.has(valve) == (@layout.has(valve.place) and is_as_typed(self, valve))
+    result.valves.has(valve)
+      == (@layout.has(valve.place)
+        and is_as_typed(self, valve)
+        and not @reading(valve.place).is_left_alone)
   }
 
   claim result.turns_camshaft == @turns_camshaft
@@ -132,13 +150,18 @@ pub fn Sheet.job(self) -> Job {
   var valves = List<Valve>()
   for at, place in places {
     invariant every seen in 0..at {
-      if @valve(places[seen]) is some(valve) { valves.has(valve) }
+      if @valve(places[seen]) is some(valve) {
+        valves.has(valve) or @reading(places[seen]).is_left_alone
+      }
     }
 
     invariant every valve in valves {
-      places[..at].has(valve.place) and @valve(valve.place) == valve
+      places[..at].has(valve.place)
+        and @valve(valve.place) == valve
+        and not @reading(valve.place).is_left_alone
     }
 
+    if @reading(place).is_left_alone { continue }
     if @valve(place) is some(valve) { valves.push(valve) }
   }
 

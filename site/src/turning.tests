@@ -2,7 +2,10 @@
 import test_tabs { BrowserTab, css, open_tab }
 import ./helpers { sheet_of, sound, worn }
 import ./jobs { Shim }
-import ./page_helpers { advice, enter, entries, open_sheet, tile }
+import ./page_helpers {
+  advice, clear_gaps, enter, entries, expected_gaps, notes, open_sheet, record_all, spares, steps,
+  tile,
+}
 
 with test_tabs
 
@@ -40,24 +43,6 @@ fn open_empty_pair() -> BrowserTab {
 fn headings(tab: BrowserTab) -> List<Text> { tab.texts(css(".run h4")) }
 
 fn totals(tab: BrowserTab) -> Text { tab.texts(css(".totals span"))[1..].join(", ") }
-
-fn steps(tab: BrowserTab) -> List<Text> { tab.texts(css(".step")) }
-
-fn notes(tab: BrowserTab) -> List<Text> { tab.texts(css("#plan .note")) }
-
-fn spares(tab: BrowserTab) -> Text { tab.texts(css(".spare .disc")).join(" ") }
-
-fn expected_gaps(tab: BrowserTab) -> List<Text> { tab.texts(css(".recheck td:nth-child(7)")) }
-
-fn record_all(tab: BrowserTab) {
-  tab.click("Tick all")
-  tab.click("Record the work")
-}
-
-fn clear_gaps(tab: BrowserTab) {
-  tab.click("Sheet")
-  tab.click("Clear the gaps, keep the shims")
-}
 
 test "the box is off at first, and is saved and printed in both languages" {
   tab = open_tab("/")

@@ -25,6 +25,7 @@ label :global(input.length) { height: 1.9rem; min-height: 0; padding: 0 0.4rem; 
 .mark input { margin: 0 }
 .mark span { flex: none }
 .mark:has(:checked) span { color: var(--destructive) }
+.mark.alone:has(:checked) span { color: var(--foreground) }
 
 .stand-in { display: flex; align-items: center; height: 2.1rem; border-radius: 0.4rem; line-height: 1.15 }
 .stand-in:has(b) { background: var(--tint); color: var(--tone) }

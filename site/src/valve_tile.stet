@@ -55,7 +55,7 @@ pub view ValveTile(place: Place) {
         aria-label={say(:worn_of(@name))}
         checked={@reading.is_worn}
         disabled={@reading.stand_in is not none}
-        on.change={state.change_reading(place, it => it.is_worn = checked)}
+        on.change={state.change_reading(place, it => it.set_worn(checked))}
       />
       <span>{say(:worn)}</span>
     </label>
@@ -65,13 +65,25 @@ pub view ValveTile(place: Place) {
         aria-label={say(:empty_of(@name))}
         checked={@reading.is_empty}
         disabled={@reading.stand_in is not none}
-        on.change={state.change_reading(place, it => it.is_empty = checked)}
+        on.change={state.change_reading(place, it => it.set_empty(checked))}
       />
       <span>{say(:empty)}</span>
+    </label>
+    <label class="mark alone">
+      <input
+        type="checkbox"
+        aria-label={say(:leave_alone_of(@name))}
+        checked={@reading.is_left_alone}
+        disabled={not @reading.is_as_measured()}
+        on.change={state.change_reading(place, it => it.is_left_alone = checked)}
+      />
+      <span>{say(:leave_alone)}</span>
     </label>
     if @has_stand_ins { <StandIn place={place} stand_in={@reading.stand_in}/> }
     if @outcome is some(outcome) {
       <Advice outcome={outcome}/>
+    } else if @reading.is_left_alone {
+      <p class="advice">{say(:left_alone)}</p>
     } else {
       <p class="advice">
         if whats_missing(@verdict, @reading) is some(hint) { {say(hint)} }

@@ -19,11 +19,13 @@ pub table Say                                 | text: Literal? {
   shim                                        | `Shim`
   worn                                        | `worn`
   empty                                       | `empty`
+  leave_alone                                 | `leave alone`
   stand_in                                    | `stand-in`
   gap_of(valve: Text)                         | `Gap of {valve}`
   shim_of(valve: Text)                        | `Shim of {valve}`
   worn_of(valve: Text)                        | `Shim of {valve} is worn`
   empty_of(valve: Text)                       | `{valve} is empty`
+  leave_alone_of(valve: Text)                 | `{valve}: leave alone`
   remove_stand_in(valve: Text)                | `Remove the stand-in of {valve}`
   gap_example                                 | `Write it like 0.15`
   shim_example                                | `Write it like 2.55`
@@ -36,6 +38,7 @@ pub table Say                                 | text: Literal? {
   needs_gap                                   | `Gap missing`
   needs_shim                                  | `Shim missing`
   stays                                       | `stays`
+  left_alone                                  | `left alone`
   no_size                                     | `No size`
   from_valve(valve: Text)                     | `from {valve}`
   from_spares                                 | `from spares`

@@ -1,0 +1,115 @@
+// The page, with valves that are marked to be left alone.
+import test_tabs { BrowserTab, css, open_tab }
+import ./helpers { sheet_of, sound }
+import ./page_helpers { advice, enter, entries, expected_gaps, notes, open_sheet, steps }
+import ./sheets { Sheet }
+
+with test_tabs
+
+const box = "Camshaft is turned between valves"
+const intake_mark = "Intake 1: leave alone"
+const exhaust_mark = "Exhaust 1: leave alone"
+
+// Intake 1 is in range, but can take the spare and pass its own shim on to Exhaust 1.
+fn open_chain() -> BrowserTab {
+  open_sheet(Sheet { ..sheet_of(["0.15/2.50", "0.22/2.55"]), spares: [sound(2450)] })
+}
+
+fn totals(tab: BrowserTab) -> Text { tab.texts(css(".totals span")).join(", ") }
+
+fn new_shims(tab: BrowserTab) -> List<Text> { tab.texts(css(".recheck td:nth-child(6)")) }
+
+fn expect_a_purchase_instead(tab: BrowserTab) {
+  expect totals(tab) == "1 to fix, 1 to buy, 1 move" and notes(tab) == []
+  expect steps(tab) == ["1. Exhaust 1 Out 2.55 to spares In 2.50 new"]
+  expect tab.texts(css(".spare .use")) == []
+  expect tab.is_checked(intake_mark) and advice(tab, "Intake 1") == "left alone"
+  expect new_shims(tab) == ["2.50", "left alone"] and expected_gaps(tab) == ["0.27", "0.15"]
+}
+
+test "a marked valve keeps its shim, even if another then needs a purchase" {
+  tab = open_chain()
+  if each(false, true) { tab.click(box) }
+  expect totals(tab) == "1 to fix, 0 to buy, 2 moves" and not tab.is_checked(intake_mark)
+  expect advice(tab, "Intake 1") == "2.45 from spares"
+  expect advice(tab, "Exhaust 1") == "2.50 from Intake 1"
+  tab.click(intake_mark)
+  expect_a_purchase_instead(tab)
+  expect tab.texts(css(".map .thickness")) == ["2.50", "2.50"]
+  tab.click("Undo")
+  expect totals(tab) == "1 to fix, 0 to buy, 2 moves" and not tab.is_checked(intake_mark)
+}
+
+test "the mark is the same after a reload, and in a file" {
+  tab = open_chain()
+  tab.click(intake_mark)
+  tab.reload()
+  expect_a_purchase_instead(tab)
+  tab.click("Sheet")
+  tab.click("Save as a file")
+  other = open_tab("/", browser: "workshop")
+  other.add_file("Giulia.json", "application/json", tab.downloads()[0].body)
+  other.type(css("input[type=file]"), "Giulia.json")
+  expect_a_purchase_instead(other)
+}
+
+test "the German page has the mark too" {
+  tab = open_chain()
+  tab.click("Deutsch")
+  tab.click("Einlass 1 belassen")
+  expect advice(tab, "Einlass 1") == "wird belassen" and new_shims(tab) == ["2,50", "wird belassen"]
+}
+
+test "marking a valve empty takes the mark off, and Undo puts it back" {
+  tab = open_chain()
+  tab.click(intake_mark)
+  tab.click("Intake 1 is empty")
+  expect entries(tab, "Intake 1") == "0.15/2.50 empty" and tab.is_disabled(intake_mark)
+  expect totals(tab) == "2 to fix, 1 to buy, 2 moves"
+  expect advice(tab, "Intake 1") == "2.45 from spares" and advice(tab, "Exhaust 1") == "2.50 to buy"
+  tab.click("Undo")
+  expect_a_purchase_instead(tab)
+}
+
+test "a worn shim is never left alone" {
+  tab = open_chain()
+  tab.click(intake_mark)
+  tab.click("Shim of Intake 1 is worn")
+  expect entries(tab, "Intake 1") == "0.15/2.50 worn" and tab.is_disabled(intake_mark)
+  expect steps(tab)[0] == "1. Intake 1 Out 2.50 worn, discard In 2.45 from spares"
+  tab.click("Shim of Intake 1 is worn")
+  expect entries(tab, "Intake 1") == "0.15/2.50" and not tab.is_disabled(intake_mark)
+}
+
+test "a valve with a stand-in can't be marked" {
+  tab = open_sheet(sheet_of(["0.12/2.50/2.55", "0.27/2.80"]))
+  expect tab.is_disabled(intake_mark) and not tab.is_disabled(exhaust_mark)
+}
+
+test "a marked valve's shim doesn't stand in" {
+  // The work on Intake 2 would free the only shim that can open the ring.
+  tab = open_sheet(sheet_of(["0.22/2.50", "0.22/2.55", "0.27/2.30", "0.27/2.80"]))
+  tab.click(box)
+  expect steps(tab)[1] == "2. Intake 1 Out 2.50 for Exhaust 1 In stand-in 2.30 from spares"
+  tab.click("Intake 2: leave alone")
+  expect steps(tab) == [
+    "1. Intake 1 Out 2.50 for Exhaust 1 Leave it empty",
+    "2. Exhaust 1 Out 2.55 for Intake 1 In 2.50 from Intake 1",
+    "3. Intake 1 Already empty In 2.55 from Exhaust 1",
+  ]
+  expect notes(tab)[0].starts_with("Intake 1 needs a stand-in of 1.72–2.67 mm.")
+}
+
+test "a tick for a step that the mark changes is from an earlier plan" {
+  tab = open_chain()
+  tab.click("Step 1 is done")
+  tab.click(intake_mark)
+  expect tab.has_text(css(".stale"), "since you ticked off Intake 1.")
+  expect not tab.is_checked("Step 1 is done")
+  before = tab.stored(:unsent, "sheet")
+  tab.click("Record the work")
+  expect tab.has_text(css(".obstacle"), "Some ticks are from an earlier plan.")
+  expect before is not none and tab.stored(:unsent, "sheet") == before
+  tab.click(intake_mark)
+  expect tab.is_checked("Step 1 is done") and tab.count(css(".stale")) == 0
+}
