@@ -104,12 +104,14 @@
   "site/src/words.Say.none_fits: Nothing on hand or for sale fits. If you find a shim that does, add it to the spares.": "Nichts Vorhandenes oder Lieferbares passt. Wenn Sie einen passenden Shim finden, tragen Sie ihn im Vorrat ein.",
   "site/src/words.Say.contested: Every shim on hand that fits is needed elsewhere, and none is for sale.": "Jeder passende Shim wird anderswo gebraucht, und lieferbar ist keiner.",
   "site/src/words.Say.held_back: A shim fits but stays where it is, since its own valve has no size either.": "Ein Shim passt, bleibt aber, wo er ist, weil es auch für sein Ventil keine Stärke gibt.",
+  "site/src/words.Say.held_alone: A shim fits but stays in a valve that’s left alone.": "Ein Shim passt, bleibt aber in einem Ventil, das belassen wird.",
   "site/src/words.Say.left_empty: The valve is left without a shim.": "Das Ventil bleibt ohne Shim.",
   "site/src/words.Say.stays_empty: The valve is empty. Don’t turn the camshaft until it has a shim.": "Der Stößel ist leer. Die Nockenwelle erst drehen, wenn er einen Shim hat.",
   "site/src/words.Say.left_wrong: The valve keeps its old shim, and is still out of range.": "Das Ventil behält seinen alten Shim und bleibt außerhalb des Solls.",
   "site/src/words.Say.left_stand_in: The valve is left with a stand-in. Don’t run the engine.": "Im Ventil bleibt ein Platzhalter. Den Motor nicht laufen lassen.",
   "site/src/words.Say.needs_stand_in: {valve} needs a stand-in of {span} mm.": "{valve} braucht einen Platzhalter von {span} mm.",
   "site/src/words.Say.none_free: None is free in time, so don’t turn the camshaft while the valve is empty. If you find one, add it to the spares.": "Keiner ist rechtzeitig frei. Die Nockenwelle nicht drehen, solange der Stößel leer ist. Wenn Sie einen finden, tragen Sie ihn im Vorrat ein.",
+  "site/src/words.Say.alone_out_of_range: Left alone, though out of range: {valves}.": "Belassen, obwohl außerhalb des Solls: {valves}.",
   "site/src/words.Say.left_out: Not planned, because an entry is missing or can’t be read: {valves}.": "Nicht geplant, weil ein Eintrag fehlt oder ungültig ist: {valves}.",
   "site/src/words.Say.closed_warning: No gap at {valves}. A valve that’s held open may need a thinner shim than this plan says, so try a thin one and measure again before you buy.": "Kein Spiel an {valves}. Ein Ventil, das offen gehalten wird, braucht womöglich einen dünneren Shim als geplant. Legen Sie vor dem Kauf einen dünnen ein und messen Sie neu.",
   "site/src/words.Say.unknown_shims: Type the shims of {valves} too, and the plan can shuffle them. That may save buying one.": "Tragen Sie auch die Shims von {valves} ein, dann kann der Plan sie mittauschen. Das spart vielleicht einen Kauf.",

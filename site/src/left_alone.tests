@@ -113,3 +113,91 @@ test "a tick for a step that the mark changes is from an earlier plan" {
   tab.click(intake_mark)
   expect tab.is_checked("Step 1 is done") and tab.count(css(".stale")) == 0
 }
+
+test "a marked valve needs no shim typed, and no note asks for one" {
+  tab = open_chain()
+  tab.click(intake_mark)
+  enter(tab, "Shim of Intake 1", each("", "25x"))
+  expect_a_purchase_instead(tab)
+}
+
+fn open_scarce_chain() -> BrowserTab {
+  tab = open_chain()
+  tab.click(intake_mark)
+  tab.click("2.50 is sold out")
+  tab
+}
+
+test "a valve that then gets no size is told that a shim fits but is left alone" {
+  tab = open_scarce_chain()
+  if each(false, true) { tab.click(box) }
+  expect totals(tab) == "1 to fix, 0 to buy, 0 moves, 1 with no size" and steps(tab) == []
+  expect notes(tab) == [
+    "No size for Exhaust 1, which needs 2.47–2.52 mm. A shim fits but stays in a valve that’s left alone. The valve keeps its old shim, and is still out of range.",
+  ]
+  tab.click("Deutsch")
+  expect notes(tab)[0].contains("Ein Shim passt, bleibt aber in einem Ventil, das belassen wird.")
+  tab.click("Einlass 1 belassen")
+  expect totals(tab) == "1 zu richten, 0 zu kaufen, 2 Wechsel"
+}
+
+test "that's said only of a shim that's typed and would fit, whatever its own gap" {
+  tab = open_scarce_chain()
+  if each(false, true) { enter(tab, "Gap of Intake 1", "") }
+  for (shim, fits) in [
+    ("2.469", false), ("2.47", true), ("2.52", true), ("2.521", false), ("", false),
+  ] {
+    enter(tab, "Shim of Intake 1", shim)
+    expect notes(tab)[0]
+      .contains(if fits { "left alone" } else { "Nothing on hand or for sale fits" })
+  }
+}
+
+const loose_note = "Left alone, though out of range: Exhaust 1."
+
+// Exhaust 1 is a hundredth too loose.
+fn open_loose_exhaust() -> BrowserTab {
+  tab = open_sheet(sheet_of(["0.17/2.50", "0.31/2.80"]))
+  expect advice(tab, "Exhaust 1") == "2.85 to buy"
+  tab.click(exhaust_mark)
+  tab
+}
+
+test "a marked valve that's out of range is one to fix, and is named while its gap is known" {
+  tab = open_loose_exhaust()
+  for shim in ["2.80", ""] {
+    enter(tab, "Shim of Exhaust 1", shim)
+    expect totals(tab) == "1 to fix, 0 to buy, 0 moves" and notes(tab) == [loose_note]
+    expect new_shims(tab) == ["left alone", "stays"] and expected_gaps(tab) == ["", "0.17"]
+    expect advice(tab, "Exhaust 1") == "left alone"
+  }
+
+  (field, typed) =
+    each(("Gap of Exhaust 1", ""), ("Gap of Exhaust 1", "31"), ("Exhaust: largest gap", ""))
+  enter(tab, field, typed)
+  expect totals(tab) == "0 to fix, 0 to buy, 0 moves, 1 not planned"
+  expect notes(tab) == ["Not planned, because an entry is missing or can’t be read: Exhaust 1."]
+  expect new_shims(tab) == ["left alone", "stays"] and expected_gaps(tab) == ["", "0.17"]
+}
+
+test "that note and the valve's row are printed, in both languages" {
+  tab = open_loose_exhaust()
+  tab.resize(700, 1000)
+  tab.set_printing(true)
+  expect tab.is_visible(loose_note) and new_shims(tab) == ["left alone", "stays"]
+  tab.visit("/?lang=de")
+  expect tab.is_visible("Belassen, obwohl außerhalb des Solls: Auslass 1.")
+}
+
+test "one note names all such valves of the head, and one with no gap keeps its warning" {
+  tab = open_sheet(sheet_of(["0.14/2.50", "0.27/2.80", "0/2.50", "0.31/2.80"]))
+  for valve in ["Intake 1", "Exhaust 1", "Intake 2", "Exhaust 2"] {
+    tab.click("{valve}: leave alone")
+  }
+
+  expect totals(tab) == "3 to fix, 0 to buy, 0 moves" and notes(tab).size == 2
+  expect notes(tab)[0] == "Left alone, though out of range: Intake 1, Intake 2, and Exhaust 2."
+  expect notes(tab)[1].starts_with("No gap at Intake 2.")
+  tab.type("Cylinders", "1")
+  expect notes(tab) == ["Left alone, though out of range: Intake 1."]
+}

@@ -26,11 +26,15 @@ pub view Warnings() {
   live places = state.sheet.layout.places()
   live left_out = state.sheet.left_out()
   live closed = @places.filter(place => state.sheet.verdict(place) == :closed)
+  live lived_with = state.sheet.left_alone_out_of_range()
   live unopened = @places.filter(place => state.sheet.is_fine_unopened(place))
   live tally = state.plan.tally()
 
   for shortage in shortages(state.plan) key shortage.valve.place { <NoSize shortage={shortage}/> }
   for valve in state.lacking key valve.place { <NoStandIn valve={valve}/> }
+  if not @lived_with.is_empty() {
+    <p class="note" data-source="shop">{say(:alone_out_of_range(state.names_of(@lived_with)))}</p>
+  }
   if not @closed.is_empty() {
     <p class="note" data-source="shop">{say(:closed_warning(state.names_of(@closed)))}</p>
   }
@@ -66,6 +70,7 @@ view NoStandIn(valve: Valve) {
 }
 
 fn cause_of(shortage: Shortage) -> Say {
+  if state.sheet.withholds_a_shim_from(shortage.valve) { return :held_alone }
   if shortage.is_held_back { return :held_back }
   if shortage.is_contested { :contested } else { :none_fits }
 }

@@ -4,6 +4,8 @@ import ./lengths { Range, read_gap }
 // A gap of nothing is `closed`. The valve may be held open by any amount, which no gauge shows.
 pub type Verdict = blank | unreadable | no_range | closed | too_tight | in_range | too_loose
 
+pub fn Verdict.is_out_of_range(self) -> Bool { self is :closed | :too_tight | :too_loose }
+
 pub fn verdict_on(typed: Str, range: Range?) -> Verdict {
   claim (result == :in_range)
     == (not typed.is_blank()

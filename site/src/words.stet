@@ -92,12 +92,14 @@ pub table Say                                 | text: Literal? {
   none_fits                                   | `Nothing on hand or for sale fits. If you find a shim that does, add it to the spares.`
   contested                                   | `Every shim on hand that fits is needed elsewhere, and none is for sale.`
   held_back                                   | `A shim fits but stays where it is, since its own valve has no size either.`
+  held_alone                                  | `A shim fits but stays in a valve that’s left alone.`
   left_empty                                  | `The valve is left without a shim.`
   stays_empty                                 | `The valve is empty. Don’t turn the camshaft until it has a shim.`
   left_wrong                                  | `The valve keeps its old shim, and is still out of range.`
   left_stand_in                               | `The valve is left with a stand-in. Don’t run the engine.`
   needs_stand_in(valve: Text, span: Text)     | `{valve} needs a stand-in of {span} mm.`
   none_free                                   | `None is free in time, so don’t turn the camshaft while the valve is empty. If you find one, add it to the spares.`
+  alone_out_of_range(valves: Text)            | `Left alone, though out of range: {valves}.`
   left_out(valves: Text)                      | `Not planned, because an entry is missing or can’t be read: {valves}.`
   closed_warning(valves: Text)                | `No gap at {valves}. A valve that’s held open may need a thinner shim than this plan says, so try a thin one and measure again before you buy.`
   unknown_shims(valves: Text)                 | `Type the shims of {valves} too, and the plan can shuffle them. That may save buying one.`
