@@ -1,7 +1,9 @@
 // The page, with valves that are marked to be left alone.
 import test_tabs { BrowserTab, css, open_tab }
 import ./helpers { sheet_of, sound }
-import ./page_helpers { advice, enter, entries, expected_gaps, notes, open_sheet, steps }
+import ./page_helpers {
+  advice, clear_gaps, enter, entries, expected_gaps, notes, open_sheet, record_all, spares, steps,
+}
 import ./sheets { Sheet }
 
 with test_tabs
@@ -200,4 +202,44 @@ test "one note names all such valves of the head, and one with no gap keeps its 
   expect notes(tab)[1].starts_with("No gap at Intake 2.")
   tab.type("Cylinders", "1")
   expect notes(tab) == ["Left alone, though out of range: Intake 1."]
+}
+
+test "recording a new gap keeps the mark, and clearing the gaps takes it off" {
+  tab = open_loose_exhaust()
+  shim = each("2.80", "")
+  enter(tab, "Shim of Exhaust 1", shim)
+  enter(tab, "Gap of Exhaust 1 afterward", "0.29")
+  tab.click("Record the work")
+  expect entries(tab, "Exhaust 1") == "0.29/{shim} alone"
+  expect notes(tab) == ["Every valve is in range. There’s nothing to swap."]
+  clear_gaps(tab)
+  expect entries(tab, "Exhaust 1") == "/{shim}"
+  tab.click("Undo")
+  expect entries(tab, "Exhaust 1") == "0.29/{shim} alone"
+}
+
+test "the mark sets aside a gap that was measured with a new shim, but not with the valve's own" {
+  tab = open_sheet(sheet_of(["0.17/2.50", "0.31/2.80"]))
+  enter(tab, "Gap of Intake 1 afterward", "0.18")
+  enter(tab, "Gap of Exhaust 1 afterward", "0.26")
+  for mark in [intake_mark, exhaust_mark] { tab.click(mark) }
+  expect tab.has_text(css(".stale-gaps"), "since you measured Exhaust 1 again")
+  tab.click("Forget those gaps")
+  tab.click("Record the work")
+  expect entries(tab, "Intake 1") == "0.18/2.50 alone"
+  expect entries(tab, "Exhaust 1") == "0.31/2.80 alone"
+}
+
+test "a ring that the mark breaks is recorded, and is finished once the mark is off" {
+  tab = open_sheet(Sheet { ..sheet_of(["0.22/2.50", "0.22/2.55"]), spares: [sound(2700)] })
+  tab.click(box)
+  expect steps(tab).size == 3
+  tab.click(intake_mark)
+  expect totals(tab) == "2 to fix, 1 to buy, 1 move"
+  expect steps(tab) == ["1. Exhaust 1 Out 2.55 to spares In 2.50 new"]
+  record_all(tab)
+  expect spares(tab) == "2.55 2.70" and entries(tab, "Intake 1") == "0.22/2.50 alone"
+  expect notes(tab)[0] == "Left alone, though out of range: Intake 1." and steps(tab) == []
+  tab.click(intake_mark)
+  expect steps(tab) == ["1. Intake 1 Out 2.50 to spares In 2.55 from spares"]
 }

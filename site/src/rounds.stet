@@ -157,6 +157,7 @@ spec fn with_no_other_shim(
     is_worn: before.is_worn and not came_out,
     is_empty: before.is_empty or came_out,
     stand_in: if came_out or gap is not none { none } else { before.stand_in },
+    is_left_alone: before.is_left_alone and not came_out,
   }
 }
 
@@ -316,7 +317,9 @@ pub fn next_service(sheet: Sheet) -> Sheet {
 
   claim if succeeds {
     every place: Place {
-      result.reading(place).gap == "" and result.reading(place).stand_in is none
+      result.reading(place).gap == ""
+        and result.reading(place).stand_in is none
+        and not result.reading(place).is_left_alone
     }
   }
 

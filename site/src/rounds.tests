@@ -41,6 +41,15 @@ test "only a valve of the head that would stay empty keeps the gaps from being c
   expect next_service(sheet).reading(place) == Reading { shim: "2.35", is_empty: true }
 }
 
+test "clearing the gaps takes the mark off a valve that the layout no longer has" {
+  place = Place { cylinder: 6, side: :exhaust, number: 1 }
+  var sheet = example_sheet()
+  sheet.readings[place].is_left_alone = true
+  sheet.layout.cylinders = 5
+  expect next_round(sheet).reading(place).is_left_alone
+  expect next_service(sheet).reading(place) == Reading { shim: "2.35" }
+}
+
 fn sound_shims(sheet: Sheet) -> List<Int> {
   job = sheet.job()
   in_engine = sheet.readings.values()

@@ -328,7 +328,7 @@ fn Recheck.still_matches(self, reading: Reading) -> Bool {
 }
 
 // At the next service the shims are still known, and the gaps have to be measured anew. A
-// stand-in is then the valve's ordinary shim.
+// stand-in is then the valve's ordinary shim, and no valve is left alone.
 pub fn Sheet.clear_gaps(edit self) {
   // Until the work is recorded, only these say which shims are in the engine.
   proved require @ticked.is_empty() and @rechecks.size == 0
@@ -342,12 +342,13 @@ pub fn Sheet.clear_gaps(edit self) {
       == if before.stand_in is some(thickness) {
         Reading { shim: write_length(thickness) }
       } else {
-        Reading { ..before, gap: "" }
+        Reading { ..before, gap: "", is_left_alone: false }
       }
   }
 
   for _, edit reading in @readings {
     reading.gap = ""
+    reading.is_left_alone = false
     if reading.stand_in is some(thickness) { reading = Reading { shim: write_length(thickness) } }
   }
 }
