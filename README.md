@@ -130,7 +130,7 @@ Where the ticket is silent, it does this:
 - That a gap which is measured again notes the entries that the grid has at the time. What's proved of recording starts from that note.
 - Reading and writing millimeters, on every length up to 30 mm, and reading a list of spares.
 - That each field and box changes its own part of the sheet, and all that the page draws and prints. `printout.tests` follows the English page's own words with real shims, on generated engines. The German steps are read back for the example.
-- That leaving a field doesn't move the engine's fields, the grid or the spares from under a click. The sizes for sale and the plan below them can still move.
+- That leaving a field doesn't move the engine's fields, the grid or the spares from under a click. The sizes for sale and the plan below them can still move. The page then scrolls to keep what was pressed under the pointer, as far as it can scroll.
 - Saving, undo and files, reading ticks and new gaps that an earlier version saved, and printing or leaving the page in the middle of an entry.
 - That entries survive a crash. `test/crash.mjs` kills a real Chromium, but doesn't cut the power.
 - That the Print button asks the browser to print, once (`test/print.mjs`).
@@ -139,6 +139,6 @@ No test sees the browser's own print dialog, or how the printout is split into s
 
 ## The code
 
-It's in site/src. The rules have no vars or views, and read well in this order: `lengths`, `head`, `jobs`, `costs`, `search`, `prices`, `plans`, `order`, `outcomes`, `instructions`, `stand_ins`, `sheets` and `rounds`. `saves` reads a saved sheet, `state` holds the open one, `typing` takes in a half-finished entry, `words` has the page's text, and `app` puts the views together.
+It's in site/src. The rules have no vars or views, and read well in this order: `lengths`, `head`, `jobs`, `costs`, `search`, `prices`, `plans`, `order`, `outcomes`, `instructions`, `stand_ins`, `sheets` and `rounds`. `saves` reads a saved sheet, `state` holds the open one, `typing` takes in a half-finished entry without losing the click that ends it, `words` has the page's text, and `app` puts the views together.
 
 The page uses Stet's look, data table, dialog, menus, toasts, tooltips, shortcuts, file button, icons and undo. It leaves out two parts that might have fitted. The data table's `grid` is a list of rows, while the entries here have to be laid out like the head. And `zoomable` isn't needed for the map, which is readable as it is and has to print whole.

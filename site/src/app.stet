@@ -16,13 +16,19 @@ import ./supplier_form { SupplierForm }
 import ./swap_list { SwapOrder }
 import ./swap_map { SwapMap }
 import ./toolbar { Toolbar, Welcome, run_shortcut }
-import ./typing { finish_typing_in_time }
+import ./typing { finish_typing_in_time, keep_clicks_on_target }
 import ./words { say }
 
 const config = site.Config { base: "./" }
 
 view Page() {
-  <div on.mount={finish_typing_in_time()} on.keydown={run_shortcut(event)}>
+  <div
+    on.mount={
+      finish_typing_in_time()
+      keep_clicks_on_target()
+    }
+    on.keydown={run_shortcut(event)}
+  >
     <header class="bar">
       <h1><img src="./shim.svg" alt=""/>{say(:title)}</h1>
       <Totals/>

@@ -84,6 +84,25 @@ test "a click that leaves the example's new name isn't lost" {
   expect tab.is_checked("Shim of Exhaust 3 is worn") and tab.count(css(".welcome")) == 0
 }
 
+test "a click on the plan isn't lost when the field that it leaves adds or removes a note" {
+  set_time_limit(120s)
+  tab = open_tab("/")
+  tab.click(css(".spares"))
+  tab.press("space")
+  tab.click("Exhaust 3: leave alone")
+  (field, text) = each(
+    ("Exhaust: smallest gap", "ann@example.com"),
+    ("Gap of Exhaust 3", "0.27"),
+    ("Gap of Exhaust 6", "0.27"),
+    ("Gap of Intake 1", ""),
+  )
+  tab.type(field, text)
+  tab.hover("Tick all")
+  before = tab.bounding_box("Tick all").y
+  tab.click("Tick all")
+  expect tab.is_checked("Step 1 is done") and (tab.bounding_box("Tick all").y - before).abs() < 1.0
+}
+
 // A field is left as the pointer's button goes down, so whatever moves then dodges the click.
 test "leaving a field doesn't move the entries, at any width and in either language" {
   set_time_limit(3m)
