@@ -107,3 +107,25 @@ test "the largest head is shown whole when its 36 rings share one stand-in, or h
   tab.click("Record the work")
   expect tab.count(css(".spare")) == 101 and tab.count(css(".step")) == 0
 }
+
+test "the largest head is shown whole with every other valve left alone" {
+  set_time_limit(120s)
+  var sheet = example_sheet()
+  sheet.layout = Layout { cylinders: 12, intakes: 3, exhausts: 3, has_two_banks: true }
+  sheet.exhaust = sheet.intake
+  sheet.spares = List.filled(100, Shim { thickness: 1000 })
+
+  // Each valve is too loose, and only the next one's shim fits it.
+  for index, place in sheet.layout.places() {
+    shim = write_length(4000 + 100 * index)
+    sheet.readings[place] = Reading { gap: "0.275", shim, is_left_alone: index % 2 == 1 }
+  }
+
+  tab = open_tab("/")
+  tab.store(:unsent, "sheet", json.encode(sheet))
+  expect tab.texts(css(".totals span")) == ["72 to fix", "0 to buy", "0 moves", "36 with no size"]
+  notes = tab.texts(css("#plan .note"))
+  expect notes.count(note => note.contains("stays in a valve that’s left alone")) == 36
+  expect notes.size == 37 and notes[36].split_text(", ").list().size == 37
+  expect tab.count(css(".step")) == 0 and tab.count(css(".recheck input")) == 72
+}

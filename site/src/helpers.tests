@@ -39,6 +39,7 @@ pub data SmallJob {
   sizes: List<Notch>,
   empty: List<Notch>,
   stand_ins: List<(Notch, Notch)>,
+  left_alone: List<Notch>,
 }
 
 fn SmallShim.shim(self) -> Shim { Shim { thickness: 2400 + 30 * @size, is_worn: @wear == 6 } }
@@ -81,6 +82,12 @@ pub fn SmallJob.sheet(self, turns_camshaft: Bool = false) -> Sheet {
     valve = job.valves.get(index) else continue
     if valve.is_empty or valve.shim.is_worn { continue }
     sheet.readings[valve.place].stand_in = Thickness(2400 + 30 * size)
+  }
+
+  for index in @left_alone.first_items(2) {
+    valve = job.valves.get(index) else continue
+    edit reading = sheet.readings[valve.place]
+    if reading.is_as_measured() { reading.is_left_alone = true }
   }
 
   sheet

@@ -75,7 +75,8 @@ test "whoever follows the page ends up with every gap in range, or has been warn
 ) {
   set_time_limit(5m)
   sheet = small.sheet(turns_camshaft: turns_camshaft)
-  valves = sheet.job().valves
+  valves = sheet.layout.places().filter_map(place => sheet.valve(place))
+  left_alone = valves.filter(it => sheet.reading(it.place).is_left_alone)
   tab = open_sheet(sheet)
 
   var workshop = Workshop {
@@ -98,6 +99,7 @@ test "whoever follows the page ends up with every gap in range, or has been warn
   halves = tab.texts(css(".step .half"))
   for at, heading in tab.texts(css(".step .where")) {
     name = heading.strip_prefix("{at + 1}. ") else panic("{heading}")
+    expect not left_alone.map(name_of).has(name)
     was_empty = not workshop.engine.has(name)
     workshop.take_out(name, halves[2 * at])
     workshop.put_in(name, halves[2 * at + 1])
@@ -114,13 +116,28 @@ test "whoever follows the page ends up with every gap in range, or has been warn
     == ["{purchases} to buy", moves.with_noun("move", "moves")]
 
   table = rows(tab, ".recheck", 9)
+  lived_with = notes.filter(it => it.starts_with("Left alone, though out of range:"))
+  expect lived_with.size <= 1
   for valve in valves {
     name = name_of(valve)
     shim = workshop.engine.get(name)
     row = table.first_where(cells => cells[0] == name) else panic("{name} has no row")
     expect row[3].ends_with(" empty") == valve.is_empty
     expect (row[7] == "empty") == (valve.is_empty and shim is none)
+    least = if valve.place.side == :intake { 150 } else { 250 }
+    is_fine = least <= valve.gap <= least + 50
+    expect lived_with.any(it => it.contains(name)) == (left_alone.has(valve) and not is_fine)
+    if left_alone.has(valve) {
+      expect shim == valve.shim and not valve.shim.is_worn and row[5] == "left alone"
+      expect row[6] == if is_fine { write_length(valve.gap) } else { "" }
+      expect not notes.any(it => it.starts_with("No size for {name},"))
+      continue
+    }
+
     if notes.first_where(it => it.starts_with("No size for {name},")) is some(warning) {
+      space = valve.gap + valve.shim.thickness
+      expect warning.contains("stays in a valve that’s left alone")
+        == left_alone.any(it => least <= space - it.shim.thickness <= least + 50)
       expect warning.ends_with("The valve is left without a shim.")
         == (shim is none and not valve.is_empty)
       expect warning.contains("The valve is empty.") == (shim is none and valve.is_empty)
@@ -139,7 +156,6 @@ test "whoever follows the page ends up with every gap in range, or has been warn
 
     fitted = shim else panic("{name} is left empty without a warning")
     gap = valve.gap + valve.shim.thickness - fitted.thickness
-    least = if valve.place.side == :intake { 150 } else { 250 }
     expect least <= gap <= least + 50 and not fitted.is_worn
     expect row[5] == write_length(fitted.thickness) or (row[5] == "stays" and fitted == valve.shim)
     expect row[6] == if workshop.with_stand_in.has(name) { "" } else { write_length(gap) }

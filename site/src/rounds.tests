@@ -186,7 +186,7 @@ test "the next sheet is what a person would find who did the ticked steps" (
         before = [
           Reading { ..now, gap: "1.9" },
           Reading { ..now, shim: "9" },
-          Reading { ..now, is_empty: not now.is_empty, stand_in: none },
+          Reading { ..now, is_empty: not now.is_empty, stand_in: none, is_left_alone: false },
           Reading { gap: now.gap, shim: now.shim, stand_in: 900 },
         ]
         sheet.rechecks[place] = Recheck { new_shim, gap, beside: before[index % 4] }

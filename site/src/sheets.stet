@@ -210,7 +210,10 @@ pub fn Sheet.verdict(self, place: Place) -> Verdict {
 // plan could use that shim if it were typed. That's not so of one that's left alone.
 pub fn Sheet.is_fine_unopened(self, place: Place) -> Bool {
   reading = @reading(place)
-  @verdict(place) == :in_range and reading.shim.is_blank() and reading.is_as_measured() and not reading.is_left_alone
+  @verdict(place) == :in_range
+    and reading.shim.is_blank()
+    and reading.is_as_measured()
+    and not reading.is_left_alone
 }
 
 // The valves that are out of range, worn or empty, whether or not they're in the plan yet.
@@ -218,7 +221,11 @@ pub fn Sheet.count_faulty(self) -> Int {
   // With none of these and none left out, the page says that every valve is in range.
   claim if result == 0 {
     every place: Place {
-      if @layout.has(place) and (@valve(place) is not none or (@reading(place).is_left_alone and has_gap_and_range(self, place))) { needs_no_work(self, place) }
+      if @layout.has(place)
+          and (@valve(place) is not none
+            or (@reading(place).is_left_alone and has_gap_and_range(self, place))) {
+        needs_no_work(self, place)
+      }
     }
   }
 
@@ -230,7 +237,8 @@ pub fn Sheet.count_faulty(self) -> Int {
     blank_is_no_length(@reading(place).gap)
   }
 
-  @layout.places().count(place => @reading(place).lacks_sound_shim() or @verdict(place).is_out_of_range())
+  @layout.places()
+    .count(place => @reading(place).lacks_sound_shim() or @verdict(place).is_out_of_range())
 }
 
 spec fn has_gap_and_range(sheet: Sheet, place: Place) -> Bool {
@@ -280,7 +288,8 @@ pub fn Sheet.left_alone_out_of_range(self) -> List<Place> {
         and not needs_no_work(self, place))
   }
 
-  @layout.places().filter(place => @reading(place).is_left_alone and @verdict(place).is_out_of_range())
+  @layout.places()
+    .filter(place => @reading(place).is_left_alone and @verdict(place).is_out_of_range())
 }
 
 // Whether a shim that would fit this valve stays in one that's left alone.

@@ -1,3 +1,5 @@
+import ./helpers { SmallJob }
+
 const intake = Place { cylinder: 2, side: :intake, number: 1 }
 const exhaust = Place { cylinder: 2, side: :exhaust, number: 1 }
 
@@ -45,4 +47,14 @@ test "valves that the layout doesn't have are left out" {
   var sheet = measured()
   sheet.layout.cylinders = 1
   expect sheet.job().valves.is_empty()
+}
+
+test "the others are planned as if a valve that's left alone had never been typed" (
+  small: SmallJob,
+  turns_camshaft: Bool,
+) {
+  sheet = small.sheet(turns_camshaft: turns_camshaft)
+  var without = copy sheet
+  without.readings.retain((_, reading) => not reading.is_left_alone)
+  expect sheet.job() == without.job() and sheet.job().valves.size == without.readings.size
 }
