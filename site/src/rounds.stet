@@ -90,6 +90,7 @@ spec fn shows_the_new_shims(sheet: Sheet, next: Sheet) -> Bool {
 
 spec fn shows_new_shim(sheet: Sheet, place: Place, thickness: Thickness, after: Reading) -> Bool {
   has_sound_shim(after, thickness)
+    and not after.is_left_alone
     and after.gap == (measured_again(sheet, place, thickness) else "")
 }
 
@@ -212,6 +213,14 @@ spec fn has_same_settings(one: Sheet, other: Sheet) -> Bool {
     )
 }
 
+spec fn respects_the_mark(before: Reading, after: Reading) -> Bool {
+  if before.is_left_alone {
+    after == Reading { ..before, gap: after.gap }
+  } else {
+    not after.is_left_alone
+  }
+}
+
 // Only the ticked steps count, so a job can be recorded while some shims are still on order.
 pub fn next_round(sheet: Sheet) -> Sheet {
   spec planned = runs_of(Plan(sheet.job())).flat_map(run => run.instructions)
@@ -228,6 +237,13 @@ pub fn next_round(sheet: Sheet) -> Sheet {
   claim if succeeds {
     every place: Place {
       result.reading(place).is_empty == ends_up_empty(sheet, place)
+    }
+  }
+
+  // Recording keeps each mark, and a valve that's left alone keeps its shim.
+  claim if succeeds {
+    every place: Place {
+      respects_the_mark(sheet.reading(place), result.reading(place))
     }
   }
 
@@ -283,6 +299,7 @@ pub fn next_round(sheet: Sheet) -> Sheet {
   spec lent = next
   take_new_gaps(edit next.readings, sheet, plan, steps)
   proof readings_follow_the_ticks(sheet, plan, steps, done, swapped, lent, next)
+  proof marks_are_respected(sheet, plan, steps, next)
   prove ticked == done
   prove every shim: Shim { left_standing(ticked, shim) == left_standing(done, shim) }
   spec places = sheet.layout.places()
@@ -471,7 +488,7 @@ spec fn is_swapped(done: [Instruction], place: Place, before: Reading, after: Re
 }
 
 spec fn has_shim_put_in(done: [Instruction], reading: Reading, place: Place) -> Bool {
-  reading.gap == "" and any step in done {
+  reading.gap == "" and not reading.is_left_alone and any step in done {
     step.place == place
       and step.fitting is some(fitting)
       and has_sound_shim(reading, fitting.thickness)
@@ -613,6 +630,7 @@ fn put_in(edit sheet: Sheet, step: Instruction) {
   claim if step.fitting is some(fitting) {
     has_sound_shim(sheet.reading(step.place), fitting.thickness)
       and sheet.reading(step.place).gap == ""
+      and not sheet.reading(step.place).is_left_alone
   }
 
   claim every place: Place {

@@ -2,11 +2,12 @@
 // mended, and an earlier number is never used in its place.
 import json { Json }
 import ./head { Layout, Place, Side }
-import ./instructions { Change }
+import ./instructions { Change, Instruction, is_swap_order }
 import ./jobs { Job, Shim, Valve }
 import ./lengths {
   Range, Thickness, blank_is_no_length, is_same_length, read_gap, read_thickness, write_length,
 }
+import ./plans { Plan }
 import ./suppliers { Supplier, is_for_sale }
 import ./verdicts { Verdict, verdict_on }
 
@@ -168,6 +169,22 @@ pub fn Sheet.job(self) -> Job {
   Job(valves, @spares, @supplier.in_stock(), @turns_camshaft)
 }
 
+// No step opens a valve that's left alone, takes a shim from it, or sends one to it.
+pub proof fn no_step_touches_a_valve_left_alone(
+  sheet: Sheet,
+  plan: Plan,
+  steps: [Instruction],
+  place: Place,
+) {
+  require plan.job == sheet.job() and is_swap_order(plan, steps)
+  require sheet.reading(place).is_left_alone
+  claim every step in steps {
+    step.place != place
+      and step.fitting?.source != :valve(place)
+      and step.removal?.destination != :valve(place)
+  }
+}
+
 // The drawer is kept in order of thickness.
 pub fn Sheet.add_spares(edit self, shims: [Shim]) {
   claim is_permutation(@spares, old @spares + shims)
@@ -198,7 +215,10 @@ pub fn Sheet.remove_stand_in(edit self, place: Place) {
 
 // A stand-in is judged by the gap that it leaves. That's unknown if the valve was held open.
 pub fn Sheet.verdict(self, place: Place) -> Verdict {
+  claim (result is :blank | :unreadable | :no_range) == not has_gap_and_range(self, place)
+
   reading = @reading(place)
+  proof blank_is_no_length(reading.gap)
   typed = verdict_on(reading.gap, @limits(place.side).range())
   if reading.stand_in is none or typed == :closed { return typed }
   valve = @valve(place) else return typed

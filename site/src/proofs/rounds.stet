@@ -55,6 +55,17 @@ proof fn readings_follow_the_ticks(
   ticks_tell_the_same(sheet, steps, done, next)
 }
 
+// A valve that's left alone has no step, so it has no tick either.
+proof fn marks_are_respected(sheet: Sheet, plan: Plan, steps: [Instruction], next: Sheet) {
+  require every valve in plan.job.valves { not sheet.reading(valve.place).is_left_alone }
+  require is_swap_order(plan, steps) and are_ticks_current(sheet, steps)
+  require shows_the_new_shims(sheet, next) and shows_the_stand_ins(sheet, next)
+  require keeps_the_other_shims(sheet, steps, next)
+  claim every place: Place { respects_the_mark(sheet.reading(place), next.reading(place)) }
+
+  prove every tick in sheet.ticked { not sheet.reading(tick.place).is_left_alone }
+}
+
 spec fn are_ticks_of(sheet: Sheet, done: [Instruction]) -> Bool {
   (every tick in sheet.ticked {
     any step in done {
