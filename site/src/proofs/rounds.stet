@@ -62,8 +62,6 @@ proof fn marks_are_respected(sheet: Sheet, plan: Plan, steps: [Instruction], nex
   require shows_the_new_shims(sheet, next) and shows_the_stand_ins(sheet, next)
   require keeps_the_other_shims(sheet, steps, next)
   claim every place: Place { respects_the_mark(sheet.reading(place), next.reading(place)) }
-
-  prove every tick in sheet.ticked { not sheet.reading(tick.place).is_left_alone }
 }
 
 spec fn are_ticks_of(sheet: Sheet, done: [Instruction]) -> Bool {
