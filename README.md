@@ -97,41 +97,95 @@ Where the ticket is silent, it does this:
 
 ## What's checked, proved and tested
 
-**Checked on every call.** The search for a plan isn't proved. Its answer goes through two checks, and if one failed, the page would panic rather than show that plan. The planner knows nothing of valves that are left alone, or of their shims. Of the rest, it's proved that a plan which passes those checks:
+Three limits hold for all of this:
 
-- uses no shim twice, keeps no worn shim in the engine, uses none that's gone from an empty valve, buys only sizes that are for sale, and puts every proposed gap in range (`plans.stet`);
-- leaves each valve with no size its sound shim, if the camshaft is turned between valves (`plans.stet`);
-- can't be beaten by any other that keeps those rules, on valves served, then purchases, then valves left empty, then moves, so it empties no valve to save moves (`prices.stet`, `plans.stet`);
-- leaves a valve with no size only if nothing for sale fits it and each sound shim that does goes to another valve or has to stay in one with no size, and never one that was fine (`plans.stet`);
-- leaves a valve empty only if it was already, or its shim is worn or goes to another valve (`prices.stet`).
+- **The plan covers only the planned valves:** those whose gap, shim and range can be read, and that aren't left alone. What's said below of plans, steps and stand-ins is of those valves, their shims and the spares. So an empty valve with a missing entry gets no stand-in, and no warning about the camshaft.
+- **The proofs run from the numbers that were read to the values that the page is given.** Typing, clicking, drawing and printing are only tested.
+- **They don't rule out a panic,** which stops the page's work with an error.
 
-**Proved.**
+"The box" is **Camshaft is turned between valves**.
 
-- The planner is given no valve that's left alone, and each other filled-in valve of the head exactly once, with its own gap, shim and marks, and its own side's range. A recorded stand-in is given as its shim, with the gap worked out. It's given the box, the sheet's spares, and exactly the sizes of the series that aren't struck out (`sheets.stet`, `suppliers.stet`).
-- No step opens a valve that's left alone, takes a shim from it or sends one to it. So its shim never stands in either, since a stand-in is a spare or has come out in a step. No such valve is also worn or empty, or holds a stand-in, which is checked whenever its entries are changed or read from a save. Those that are listed as left alone though out of range are just the marked valves of the head whose gap is outside their range. A shim counts as fitting but left alone just if a marked valve of the head has one typed that would fit (`sheets.stet`).
-- A valve that isn't planned is on the list of those left out, unless it's in range and not marked as worn or empty. One that's left alone is on that list just if its gap or range can't be read. A stand-in is in range only by the gap that it leaves. If none is left out and none counts as one to fix, every valve is in range (`sheets.stet`).
-- The span of thicknesses that's worked out for a valve is exactly those that fit it (`jobs.stet`).
-- A valve's advice has the planned thickness, the gap that it gives, and where that shim really is. The list of shortages has just the valves that get no size, and says rightly whether the plan leaves each without its own shim, whether a shim on hand would fit, and whether one that fits stays in a valve with no size (`outcomes.stet`).
-- The shopping list has one line for each size that the plan buys, with just the valves that get it. A line's span of thicknesses is exactly those that fit all of its valves (`outcomes.stet`).
-- The numbered steps do all of the plan, and nothing twice. Each names the right valve, the shim that comes out and where it goes, and the shim that goes in and where it's from. None takes a shim out of an empty valve, puts one into a full valve, or puts in one that's still in another. A bought shim is asked for only in a run that waits for the shopping, and no two steps share a tick. Steps of different plans share one only if they're alike in all that a tick is for (`order.stet`, `instructions.stet`).
-- With the box on, a step that would leave its valve empty puts in a stand-in just if a free shim leaves 0.05–1.00 mm, and then the thickest of those. With it off, none does. A free shim is sound, isn't one that the plan gives to a valve, and isn't standing in elsewhere. A valve holds one stand-in at most, and the step that fills it takes that one out. While a valve that was already empty could have a stand-in, and isn't to get a spare, no other work is done and the steps don't end (`stand_ins.stet`, `instructions.stet`).
-- The valves that are listed as needing a stand-in are just those that, with the box on, a step leaves empty, or that were empty, aren't to get a spare, and have no stand-in before the other work begins. The span that's worked out for each is exactly the thicknesses that would stand in (`stand_ins.stet`).
-- Recording the work is refused in just the cases above. Otherwise each valve that got a shim has that one, no mark, and the gap that was measured with it or none. One that got only a stand-in holds it, with its old entries and no mark, or has it as its shim if it was measured with it. Every other valve keeps its thickness, unless it was measured again with an earlier stand-in, which is then its shim. It's marked empty and not worn if its shim came out, and otherwise keeps its marks. It keeps its gap too, unless it was to get no other shim and was measured again. The spares gain just the sound shims that came out, and lose just those that went in without being bought, and the stand-ins that are still in. Counting the head, its stand-ins and the spares together, no sound shim is lost, and the only new ones are those that were bought. Every gap that was measured again ends up in the grid, beside the thickness that it was measured with. A valve that's left alone keeps that mark and all but its gap, and no other gains the mark (`rounds.stet`).
-- Clearing the gaps is refused in just the cases above. Otherwise it leaves no gap, no stand-in and no valve marked to be left alone, each valve that got a shim has that one, and each that held a stand-in has that. No code can call it while a tick or a new gap is unrecorded, or a valve of the head is empty (`rounds.stet`, `sheets.stet`).
-- Removing a stand-in by hand adds just that shim to the spares, and marks just that valve empty. No valve with a stand-in can also be marked worn or empty, which is checked whenever its entries are changed or read from a save (`sheets.stet`).
+### Checked on every call
 
-**Where the proofs stop.** They begin at the numbers that are read from the sheet's text, and end at the values that the views are given. Of reading, it's proved only that a thickness reads back as it was recorded, and that a blank is no number. They're about calls that return, and don't rule out a panic.
+The search for a plan isn't proved. Its answer goes through two checks, and if one failed, the page would panic rather than show that plan. It's proved that a plan which passes them (`plans.stet`, `prices.stet`):
 
-**Only tested.**
+- uses no shim twice, keeps no worn shim in a valve, and uses none that's gone from an empty valve;
+- buys only sizes that are for sale, and puts every proposed gap in range;
+- with the box on, lets each valve with no size keep its sound shim;
+- is the best that keeps those rules, by valves served, then purchases, then valves left empty, then moves;
+- leaves a valve with no size only if nothing for sale fits it, and each sound shim that fits goes to another valve or has to stay in one with no size;
+- never leaves a valve with no size if it was in range with a sound shim;
+- leaves a valve empty only if it was already, or its shim is worn or goes to another valve.
+
+A valve's marks are checked whenever its entries are changed or read from a save. One that's left alone is never worn or empty and holds no stand-in, and one with a stand-in is never worn or empty.
+
+### Proved
+
+**What goes into the plan** (`sheets.stet`, `suppliers.stet`)
+
+- Each planned valve goes in once, with its own gap, shim, marks and range. A recorded stand-in counts as its shim, with the gap worked out.
+- So do the box, the spares, and exactly the sizes for sale that aren't struck out.
+- No valve is passed over in silence. One with a missing entry is listed as not planned, unless it's in range and neither worn nor empty. One that's left alone is listed just if its gap or range can't be read.
+- If no valve is listed as not planned and none counts as one to fix, every valve is in range. Here a stand-in counts by the gap that it leaves. The verdict on its tile isn't proved, and can be wrong (REVIEWS.md, bug 2).
+
+**Valves that are left alone** (`sheets.stet`)
+
+- No step opens one, takes a shim from it or sends one to it. So its shim never stands in either.
+- Those that are named as out of range are just the marked valves whose gap is outside their range.
+- The page works out rightly whether a marked valve's typed shim would fit a valve with no size.
+
+**The advice and the shopping list** (`jobs.stet`, `outcomes.stet`)
+
+- The span of thicknesses for a valve is exactly those that fit it.
+- A valve's advice has the planned thickness, the gap that it gives, and where that shim is.
+- Just the valves that get no size are named as such. For each, the page works out rightly whether it loses its shim, whether a spare or a planned valve's shim would fit, and whether such a shim stays in a valve with no size.
+- The shopping list has one line for each size that the plan buys, with just the valves that get it, and exactly the span that fits them all.
+
+**The steps** (`order.stet`, `instructions.stet`)
+
+- They do all of the plan, and nothing twice.
+- Each names the right valve, the shim that comes out and where it goes, and the shim that goes in and where it's from.
+- None takes a shim out of an empty valve, puts one into a full valve, or puts in one that's still in another.
+- A bought shim is asked for only under "Once the new shims have come".
+- A tick, once made, belongs to one step. If the plan changes, it passes only to a step with the same valve, shims, source and stand-in, which discards the old shim just if the ticked one did. That a click ticks the step you saw isn't proved, and fails in the middle of an entry (REVIEWS.md, bug 1).
+
+**Stand-ins** (`stand_ins.stet`, `instructions.stet`, `sheets.stet`)
+
+- With the box on, a step that would leave its valve empty puts in the thickest free shim that leaves 0.05–1.00 mm, if there's one. With it off, no step puts in a stand-in.
+- A free shim is sound, isn't one that the plan gives to a valve, and isn't standing in elsewhere.
+- A valve holds one stand-in at most, and the step that gives it its shim takes that one out.
+- With the box on, a valve that's already empty gets a stand-in as soon as one is free, ahead of other work, unless it's to get a spare.
+- With the box on, a valve is named as needing a stand-in just if a step leaves it empty, or if it's already empty, isn't to get a spare, and has no stand-in when the other work begins. The span that's given is exactly the thicknesses that would stand in.
+- Removing a stand-in by hand adds just that shim to the spares, and marks just that valve empty.
+
+**Recording the work** (`rounds.stet`)
+
+- It's refused in just the cases that the rules above give.
+- A valve that got a shim has that one, no mark, and the gap that was measured with it, or none.
+- A valve that got only a stand-in holds it, with its old gap and thickness and no mark.
+- Every other valve keeps its thickness and its marks, but is marked empty and not worn if its shim came out. It keeps its gap too, unless it was to get no other shim and was measured again.
+- In either of those last two cases, a stand-in becomes the valve's shim if a gap was measured again with it.
+- Every gap that was measured again ends up in the grid, beside the thickness that it was measured with.
+- The spares gain just the sound shims that came out. They lose just those that went in without being bought, and the stand-ins that are still in.
+- Counting the head and the spares together, no sound shim is lost, and the only new ones are those that were bought.
+- A valve that's left alone keeps its mark and its shim, and no other gains the mark.
+
+**Clearing the gaps** (`rounds.stet`, `sheets.stet`)
+
+- It's refused in just the cases that the rules above give, so it never drops a tick or the gap of an empty valve in the head.
+- It leaves no gap, no stand-in and no mark to leave a valve alone, and each valve that got a shim has that one.
+- The clearing itself makes each stand-in its valve's shim, and changes no other shim or spare. That nothing else changes between recording and clearing is only tested.
+
+### Only tested
 
 - That the search always passes its checks, on heads of up to 72 valves. It's also compared with trying every assignment on small engines.
-- The choice among equal plans, how the steps are split into runs and ordered, which reason is given when recording is refused, and which valves its notes name.
+- The choice among equal plans, how the steps are grouped and ordered, which reason is given when recording is refused, and which valves its notes name.
 - That an empty valve's planned spare goes in first, where a ring is opened and whether it waits, that worn valves come last, and which spares are shown as borrowed.
 - That the work can be recorded after any step, with the box on.
 - That marking a valve worn or empty takes off "leave alone", that no note asks for a marked valve's shim, how many count as ones to fix, and which cause a note gives for having no size.
-- That a gap which is measured again notes the entries that the grid has at the time. What's proved of recording starts from that note.
-- Reading and writing millimeters, on every length up to 30 mm, and reading a list of spares.
-- That each field and box changes its own part of the sheet, and all that the page draws and prints. `printout.tests` follows the English page's own words with real shims, on generated engines. The German steps are read back for the example.
+- That a gap which is measured again is saved with the right shim and entries. What's proved of recording relies on that.
+- Reading and writing millimeters, on every length up to 30 mm, and reading a list of spares. It's proved only that a recorded thickness reads back the same, and that a blank is no number.
+- That each field and checkbox changes its own part of the sheet, and all that the page draws and prints. `printout.tests` follows the English page's own words with real shims, on generated engines. The German steps are read back for the example.
 - That leaving a field doesn't move the engine's fields, the grid or the spares from under a click. The sizes for sale and the plan below them can still move. The page then scrolls to keep what was pressed under the pointer, as far as it can scroll.
 - Saving, undo and files, reading ticks and new gaps that an earlier version saved, and printing or leaving the page in the middle of an entry.
 - That entries survive a crash. `test/crash.mjs` kills a real Chromium, but doesn't cut the power.
