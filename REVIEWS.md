@@ -41,3 +41,45 @@ All of it was on the release build, in Chromium.
 - Recording twice, Undo and Ctrl+Z, replacing a sheet and getting it back, and files that were cut short, empty, of another kind or opened twice.
 - Two tabs in two languages, the Back button, and killing the browser with two tabs open and after an Undo.
 - The largest head with 400 sizes and up to 2,000 spares, where an entry took 0.1 to 0.2 s. Nothing was cut off on the four sheets that were looked at, of its six in German on A4.
+
+## 2027-01-09, second review, at cc97a64
+
+Two more bugs, and again none in the plans. The code hasn't changed since the review above, so its findings still stand, and the numbers go on from there. The cases have its settings, unless they name the example.
+
+### Bugs
+
+**3. A replaced sheet can be lost for good, though the page said that Undo would bring it back.**
+
+- Input: type Intake 1 0.17/2.50 and Exhaust 1 0.22/2.55, and open the page in a second tab too. In the first, choose **Start a new sheet**. It says "Undo can bring it back until you leave the page." Press **Replace**. In the second tab, type one gap. Then try Undo in both.
+- Right: the old sheet can be brought back, since neither page was left, or else the question doesn't promise that. README.md gives no limit on Undo.
+- Seen: Undo is disabled in the first tab, with no note. In the second it goes back only to the blank sheet. The old gaps and shims are gone.
+- It also happens in one tab: after 199 more entries Undo still reaches the old sheet, and after 200 it doesn't. Typing in, ticking and measuring again a head of 48 valves takes about that many.
+
+**4. On A5 paper, the shopping list is printed over the swap order, and "Measure again" is cut off.** This one is minor, since it wasn't seen on A4.
+
+- Input: the example on the German page, printed upright on A5, with the default margins and scale.
+- Right: each step can be read and ticked, and the cells for measuring again are whole. SPEC.md asks for both on paper, and README.md names no paper size.
+- Seen: the list hides the boxes of steps 4 and 5. The cells under "Gemessen" lose their right end, and the column "Befund" is missing. Now turn the box on, mark Auslass 6 empty, and make its shim 2,00. The list gains a stand-in, and hides those steps' numbers and the start of their valves' names too, so they read "nlass 2" and "slass 1".
+
+### For the owner to decide
+
+These follow README.md, or it's silent on them, but they could hurt. The worst come first.
+
+8. **Recording takes a gap that can't be read, and drops the good one.** Intake 1 is 0.17/2.50. Under "Measure again", type "18" for 0.18. The row says "Can't read it", but **Record the work** isn't refused, and the grid then has "18" in place of 0.17. If the valve has no size and holds the stand-in 2.00, typing "67" makes it 67/2.00. That loses both numbers that gave its size, and the warning not to run the engine. The valve is listed as not planned, and Undo is the only way back.
+9. **Counts in a pasted list become shims.** Paste two columns of a spreadsheet, with the rows "2,55 | 3" and "2,60 | 2". The spares become 2.00, 2.55, 2.60 and 3.00, with no note. Exhaust 1, at 0.32/2.95, then gets the 3.00 that doesn't exist, with nothing to buy.
+10. **A double click on a spare's × removes the next spare too.** The spares are 2.40 and 2.50, with Intake 1 0.17/2.50 and Exhaust 1 0.22/2.55. Double-click the × of the 2.40. Both go, and the plan buys a 2.50.
+11. **The printout doesn't say that the sizes for sale can't be read.** With those two valves and no spares, mistype the step as "0,05,". The plan says of Exhaust 1 that "none is for sale". The note that gives the reason is only on the screen, beside the sizes.
+12. **A click on a size is lost if it ends an entry that moves the sizes.** With those valves, type 2.00 as the thinnest, without Enter, and click 2.50. Nothing is struck out, and the plan still buys a 2.50.
+13. **A tick for a valve that the layout no longer has is named after another valve.** With two intakes, tick a step for Intake 1b, and then choose one intake per cylinder. The note says "since you ticked off Intake 1", which is now the name of 1a.
+
+### What was tried
+
+All of it was on the release build, in Chromium.
+
+- 1,611 drawn engines that were recorded just before "Once the new shims have come". None was refused, and no shopping list changed, so shims that are on order stay the right ones.
+- 1,094 drawn engines at the limits, with shims of 0.1 to 30 mm, ranges from a single value to 2 mm wide, many ties, and up to 72 valves, 300 spares and 400 sizes. None panicked, every expected gap was in range, and each could be recorded and then had no steps left. The slowest opened in 0.5 s.
+- 151 runs of 18 random clicks, entries and keys, with Ctrl+Z, Ctrl+Y and Escape in the middle of entries. After each, the page showed the same sheet and plan as after a reload.
+- Five sheets, one with a ring of 48 valves, printed to PDF on A4 both ways up, on Letter and on A5, from a phone-sized window in dark mode. The text of every step was in each PDF, and a few were looked at. Also printing in the middle of an entry, and with the menu open.
+- Storage that's full or blocked, where the page says that it can't save. A frozen tab, and the Back button with and without the browser's page cache, after the sheet had changed elsewhere.
+- Seven layouts at nine widths, in both languages. No mark's label sets another mark. At 320 px the page is up to 43 px too wide.
+- Four browser locales, hosting in a subfolder, saving under odd names, a file with a byte order mark, and double clicks on recording and on forgetting ticks. Saving a sheet with a name of 300 letters gave no file.
