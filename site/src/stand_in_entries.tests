@@ -1,0 +1,65 @@
+// The grid's entries for a valve that holds a stand-in.
+import test_tabs { BrowserTab, css }
+import ./helpers { sheet_of, sound }
+import ./page_helpers { enter, entries, open_sheet, spares, steps }
+
+with test_tabs
+
+const box = "Camshaft is turned between valves"
+
+// Types over a field key by key, whether or not it takes them.
+fn try_to_enter(tab: BrowserTab, field: Str, text: Str) {
+  tab.press_in(field, "control+a")
+  tab.press("backspace")
+  for key in text.chars { tab.press("{key}") }
+  tab.press("enter")
+}
+
+fn shopping(tab: BrowserTab) -> Text { tab.texts(css(".shopping td")).join("|") }
+
+fn record_a_stand_in() -> BrowserTab {
+  var sheet = sheet_of(["0.17/2.50", "0.27/2.80"])
+  sheet.spares = [sound(2000)]
+  tab = open_sheet(sheet)
+  for control in [box, "Intake 1 is empty", "Step 1 is done", "Record the work"] {
+    tab.click(control)
+  }
+
+  tab
+}
+
+test "a gap that's measured with a stand-in can't be typed into the grid" {
+  tab = record_a_stand_in()
+  if each(false, true) { tab.reload() }
+  if each(false, true) { tab.click(box) }
+  try_to_enter(tab, "Gap of Intake 1", "0.67")
+  expect shopping(tab) == "1 ×|2.50|Intake 1|2.47–2.52"
+  try_to_enter(tab, "Shim of Intake 1", "")
+  expect entries(tab, "Intake 1") == "0.17/2.50 stand-in 2.00"
+  try_to_enter(tab, "Gap of Exhaust 1", "0.28")
+  try_to_enter(tab, "Shim of Exhaust 1", "2.85")
+  expect entries(tab, "Exhaust 1") == "0.28/2.85"
+}
+
+test "once the stand-in is removed, its gap can be typed with its thickness" {
+  tab = record_a_stand_in()
+  tab.click("Remove the stand-in of Intake 1")
+  enter(tab, "Gap of Intake 1", "0.67")
+  enter(tab, "Shim of Intake 1", "2.00")
+  expect entries(tab, "Intake 1") == "0.67/2.00 empty"
+  expect steps(tab) == [
+    "1. Intake 1 Already empty In stand-in 2.00 from spares",
+    "2. Intake 1 Out stand-in 2.00 to spares In 2.50 new",
+  ]
+}
+
+test "once the valve has its shim, both entries can be changed again" {
+  tab = record_a_stand_in()
+  tab.click("Step 1 is done")
+  enter(tab, "Gap of Intake 1 afterward", "0.18")
+  tab.click("Record the work")
+  expect entries(tab, "Intake 1") == "0.18/2.50" and spares(tab) == "2.00"
+  enter(tab, "Gap of Intake 1", "0.19")
+  enter(tab, "Shim of Intake 1", "2.55")
+  expect entries(tab, "Intake 1") == "0.19/2.55"
+}
