@@ -91,6 +91,18 @@ pub fn Sheet.limits(self, side: Side) -> edit Limits {
 
 pub fn Sheet.reading(self, place: Place) -> Reading { @readings.get(place) else Reading {} }
 
+// Every entry and mark in the grid is changed through here.
+pub fn Sheet.change_reading(edit self, place: Place, make_change: pure fn(edit Reading)) {
+  // A valve with a stand-in keeps the two numbers that give its size, since nothing would tell
+  // which shim a new gap was measured with.
+  claim every valve: Place {
+    before = (old self).reading(valve)
+    if before.stand_in is not none { @reading(valve) == before }
+  }
+
+  make_change(edit @readings.get_or_insert(place, Reading {}))
+}
+
 // Whether this is what was typed at the valve's own place, with its own side's range. A stand-in
 // is the valve's own shim, and takes up as much more of the gap as it's thicker.
 pub spec fn is_as_typed(sheet: Sheet, valve: Valve) -> Bool {

@@ -1,6 +1,6 @@
 // The grid's entries for a valve that holds a stand-in.
 import test_tabs { BrowserTab, css }
-import ./helpers { sheet_of, sound }
+import ./helpers { SmallJob, sheet_of, sound }
 import ./page_helpers { enter, entries, open_sheet, spares, steps }
 
 with test_tabs
@@ -62,4 +62,23 @@ test "once the valve has its shim, both entries can be changed again" {
   enter(tab, "Gap of Intake 1", "0.19")
   enter(tab, "Shim of Intake 1", "2.55")
   expect entries(tab, "Intake 1") == "0.19/2.55"
+}
+
+test "an entry in the grid counts just if its valve holds no stand-in" (
+  small: SmallJob,
+  turns_camshaft: Bool,
+  is_gap: Bool,
+  is_blanked: Bool,
+) {
+  set_time_limit(5m)
+  sheet = small.sheet(turns_camshaft: turns_camshaft)
+  tab = open_sheet(sheet)
+  entry = if is_gap { "gap" } else { "shim" }
+  text = if is_blanked { "" } else { "0.67" }
+  for place, reading in sheet.readings {
+    field = css("#field-{entry}-{place.cylinder}-{place.side.name}-{place.number}")
+    before = tab.value(field)
+    try_to_enter(tab, field, text)
+    expect tab.value(field) == if reading.stand_in is none { text } else { before }
+  }
 }

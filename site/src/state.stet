@@ -62,7 +62,7 @@ pub fn go_forward() {
 }
 
 pub fn change_reading(place: Place, make_change: pure fn(edit Reading)) {
-  change(sheet => make_change(edit sheet.readings.get_or_insert(place, Reading {})))
+  change(sheet => sheet.change_reading(place, make_change))
 }
 
 // A gap that's measured again is of this shim, or if there's none, of the one that's there already.
