@@ -61,6 +61,7 @@ The box **Camshaft is turned between valves** is saved with the sheet, and print
 - Stand-ins are neither moves nor purchases, and their gaps are never shown as expected gaps. The spares show which are borrowed.
 - The work can be recorded after any step. A valve that then holds a stand-in keeps its gap and the thickness that it was measured with, and is neither worn nor empty. That shim is no longer a spare. Ticks that use a stand-in before it's free are refused.
 - With the box on or off, later plans treat a recorded stand-in as the valve's own shim. It stops being a stand-in when a recorded step takes it out. Recording a gap that was measured with it, or clearing the gaps, makes it the valve's ordinary shim. Removing it by hand makes it a spare, and marks the valve empty.
+- **While a valve holds a stand-in, its gap and shim can't be changed in the grid,** with the box on or off, and in older sheets too. Both are from before the stand-in, and the page couldn't know which shim a new gap was measured with. To change them, remove the stand-in, and type a gap with the shim that it was measured with. The valve's tile says so.
 
 Where the ticket is silent, it does this:
 
@@ -70,7 +71,8 @@ Where the ticket is silent, it does this:
 - Ticks are taken in the order of their steps. So two rings that borrow the same shim can be recorded in either order, but not with the earlier one open and the later one begun.
 - The field under "Measure again" is for the shim that the valve ends with. So if a valve with no size is to get a stand-in, a gap there counts as measured with the stand-in, and is refused until that step is ticked.
 - While a valve holds a stand-in, it can't be marked worn or empty: remove the stand-in first. Its verdict in the grid is of the gap that the stand-in leaves, unless the gap was measured as zero. A recorded stand-in that happens to be in range stays, and has no expected gap.
-- Changing a valve's entries doesn't end its stand-in, whatever gap that then works out to. The plan goes by that gap.
+- Enter still stops at the fields of a valve with a stand-in, so that a row of gaps doesn't slip by one valve.
+- An earlier version let a valve's entries be changed beside its stand-in. Such a sheet is planned by the entries as saved, whatever gap they work out to.
 - A version from before stand-ins knows nothing of them, so don't open a sheet that has one there.
 
 ### Valves that are left alone
@@ -126,7 +128,7 @@ A valve's marks are checked whenever its entries are changed or read from a save
 - Each planned valve goes in once, with its own gap, shim, marks and range. A recorded stand-in counts as its shim, with the gap worked out.
 - So do the box, the spares, and exactly the sizes for sale that aren't struck out.
 - No valve is passed over in silence. One with a missing entry is listed as not planned, unless it's in range and neither worn nor empty. One that's left alone is listed just if its gap or range can't be read.
-- If no valve is listed as not planned and none counts as one to fix, every valve is in range. Here a stand-in counts by the gap that it leaves. The verdict on its tile isn't proved, and can be wrong (REVIEWS.md, bug 2).
+- If no valve is listed as not planned and none counts as one to fix, every valve is in range. Here a stand-in counts by the gap that it leaves. The verdict on its tile isn't proved, and can be wrong in an older sheet that was saved with that valve's shim blank or unreadable (REVIEWS.md, bug 2).
 
 **Valves that are left alone** (`sheets.stet`)
 
@@ -156,6 +158,7 @@ A valve's marks are checked whenever its entries are changed or read from a save
 - A valve holds one stand-in at most, and the step that gives it its shim takes that one out.
 - With the box on, a valve that's already empty gets a stand-in as soon as one is free, ahead of other work, unless it's to get a spare.
 - With the box on, a valve is named as needing a stand-in just if a step leaves it empty, or if it's already empty, isn't to get a spare, and has no stand-in when the other work begins. The span that's given is exactly the thicknesses that would stand in.
+- No entry or mark in the grid changes a valve that holds a stand-in. That the other valves still take theirs is only tested.
 - Removing a stand-in by hand adds just that shim to the spares, and marks just that valve empty.
 
 **Recording the work** (`rounds.stet`)

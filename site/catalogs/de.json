@@ -45,6 +45,7 @@
   "site/src/words.Say.empty_of: {valve} is empty": "{valve} ist leer",
   "site/src/words.Say.leave_alone_of: {valve}: leave alone": "{valve} belassen",
   "site/src/words.Say.remove_stand_in: Remove the stand-in of {valve}": "Platzhalter aus {valve} nehmen",
+  "site/src/words.Say.before_stand_in: Gap and shim are from before the stand-in. To change them, remove it, and type a gap with the shim that it was measured with.": "Spiel und Shim stammen von vor dem Platzhalter. Zum Ändern nehmen Sie ihn heraus und tragen ein Spiel mit dem Shim ein, mit dem es gemessen wurde.",
   "site/src/words.Say.gap_example: Write it like 0.15": "Format: 0,15",
   "site/src/words.Say.shim_example: Write it like 2.55": "Format: 2,55",
   "site/src/words.Say.unreadable: Can’t read it": "Ungültig",

@@ -26,6 +26,9 @@
   min-width: 0;
 }
 
+/* A tile with a stand-in is taller, and the cylinders beside it stay level. */
+.cylinder { display: grid; grid-row: span 3; grid-template: subgrid / minmax(0, 1fr); row-gap: 0 }
+
 /* The camshaft runs behind the valves. */
 .camshaft {
   display: flex;

@@ -100,6 +100,7 @@ pub fn Sheet.change_reading(edit self, place: Place, make_change: pure fn(edit R
     if before.stand_in is not none { @reading(valve) == before }
   }
 
+  if @reading(place).stand_in is not none { return }
   make_change(edit @readings.get_or_insert(place, Reading {}))
 }
 

@@ -4,6 +4,7 @@
   display: grid;
   flex: 1 1 0;
   grid-template-columns: minmax(0, 1fr);
+  align-content: start;
   gap: 0.15rem;
   min-width: 0;
   max-width: 11rem;
@@ -20,6 +21,7 @@ h4 { font-size: 0.95rem; white-space: nowrap }
 label { display: flex; align-items: center; gap: 0.25rem }
 label span { flex: 0 0 2.3rem; color: var(--muted-foreground); font-size: 0.8rem; font-weight: 400 }
 label :global(input.length) { height: 1.9rem; min-height: 0; padding: 0 0.4rem; font-size: 1rem }
+label :global(input.length:read-only) { background: var(--muted); color: var(--muted-foreground) }
 
 .mark { flex-direction: row-reverse; min-height: 1.5rem }
 .mark input { margin: 0 }
@@ -31,6 +33,7 @@ label :global(input.length) { height: 1.9rem; min-height: 0; padding: 0 0.4rem; 
 .stand-in:has(b) { background: var(--tint); color: var(--tone) }
 .stand-in b { flex: 1; min-width: 0; text-align: center }
 .stand-in button { flex: none; width: 1.5rem; height: 1.5rem; min-height: 0; padding: 0 }
+.locked { color: var(--muted-foreground); font-size: 0.72rem; line-height: 1.25; overflow-wrap: anywhere }
 
 .finding { display: flex; align-items: center; justify-content: space-between; gap: 0.3rem; height: 1.4rem }
 .verdict { margin: 0; color: var(--verdict); font-weight: 600; white-space: nowrap }
@@ -60,7 +63,7 @@ label :global(input.length) { height: 1.9rem; min-height: 0; padding: 0 0.4rem; 
   label span { flex-basis: 1.7rem; font-size: 0.68rem }
   label :global(input.length) { padding: 0 0.25rem; font-size: 0.9rem }
   .verdict, .advice { font-size: 0.7rem }
-  .stand-in { font-size: 0.6rem }
+  .stand-in, .locked { font-size: 0.6rem }
   .advice b { font-size: 0.8rem }
   .gauge { display: none }
   .finding { justify-content: end }

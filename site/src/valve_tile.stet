@@ -16,6 +16,7 @@ live has_stand_ins =
 pub view ValveTile(place: Place) {
   live name = state.name_of(place)
   live reading = state.sheet.reading(place)
+  live has_stand_in = @reading.stand_in is not none
   live range = state.sheet.limits(place.side).range()
   live verdict = state.sheet.verdict(place)
   live gap: Int? = state.sheet.valve(place)?.gap else read_gap(@reading.gap)
@@ -30,6 +31,7 @@ pub view ValveTile(place: Place) {
         aria-label={say(:gap_of(@name))}
         typed={@reading.gap}
         is_readable={@verdict != :unreadable}
+        readonly={@has_stand_in}
         on.entry={state.change_reading(place, it => it.gap = copy value)}
         on.keydown.enter={focus_next(:gap, place)}
       />
@@ -45,6 +47,7 @@ pub view ValveTile(place: Place) {
         aria-label={say(:shim_of(@name))}
         typed={@reading.shim}
         is_readable={read_thickness(@reading.shim) is not none}
+        readonly={@has_stand_in}
         on.entry={state.change_reading(place, it => it.shim = copy value)}
         on.keydown.enter={focus_next(:shim, place)}
       />
@@ -54,7 +57,7 @@ pub view ValveTile(place: Place) {
         type="checkbox"
         aria-label={say(:worn_of(@name))}
         checked={@reading.is_worn}
-        disabled={@reading.stand_in is not none}
+        disabled={@has_stand_in}
         on.change={state.change_reading(place, it => it.set_worn(checked))}
       />
       <span>{say(:worn)}</span>
@@ -64,7 +67,7 @@ pub view ValveTile(place: Place) {
         type="checkbox"
         aria-label={say(:empty_of(@name))}
         checked={@reading.is_empty}
-        disabled={@reading.stand_in is not none}
+        disabled={@has_stand_in}
         on.change={state.change_reading(place, it => it.set_empty(checked))}
       />
       <span>{say(:empty)}</span>
@@ -89,6 +92,7 @@ pub view ValveTile(place: Place) {
         if whats_missing(@verdict, @reading) is some(hint) { {say(hint)} }
       </p>
     }
+    if @has_stand_in { <p class="locked">{say(:before_stand_in)}</p> }
   </div>
 }
 

@@ -27,6 +27,7 @@ pub table Say                                 | text: Literal? {
   empty_of(valve: Text)                       | `{valve} is empty`
   leave_alone_of(valve: Text)                 | `{valve}: leave alone`
   remove_stand_in(valve: Text)                | `Remove the stand-in of {valve}`
+  before_stand_in                             | `Gap and shim are from before the stand-in. To change them, remove it, and type a gap with the shim that it was measured with.`
   gap_example                                 | `Write it like 0.15`
   shim_example                                | `Write it like 2.55`
   unreadable                                  | `Can’t read it`
