@@ -1,6 +1,6 @@
 // The warning for a valve that's empty, but that the plan knows too little about.
 import test_tabs { BrowserTab, css }
-import ./helpers { sheet_of, sound }
+import ./helpers { SmallJob, sheet_of, sound }
 import ./page_helpers { enter, notes, open_sheet, steps }
 
 with test_tabs
@@ -26,4 +26,43 @@ test "an empty valve with no gap gets a warning about the camshaft" {
   expect steps(tab) == ["1. Exhaust 1 Out 2.55 to spares In 2.50 from spares"]
   expect notes(tab).has("Not planned, because an entry is missing or can’t be read: Intake 1.")
   expect warnings(tab).size == 1 and warnings(tab)[0].contains("Intake 1")
+}
+
+type Slip = no_gap | bad_gap | no_shim | bad_shim | no_range | not_in_the_head
+
+test "the camshaft is never turned on an empty valve unwarned, whatever entries are missing" (
+  small: SmallJob,
+  slips: List<(Slip, u8)>,
+) {
+  set_time_limit(5m)
+  var sheet = small.sheet(turns_camshaft: true)
+  places = sheet.layout.places()
+  for (slip, at) in slips.first_items(3) {
+    place = places[Int(at) % places.size]
+    var reading = sheet.reading(place).emptied()
+    match slip {
+      :no_gap => reading.gap = ""
+      :bad_gap => reading.gap = "17"
+      :no_shim => reading.shim = ""
+      :bad_shim => reading.shim = "2.5o"
+      :no_range => sheet.limits(place.side).max = ""
+      :not_in_the_head => sheet.layout.cylinders = 1
+    }
+
+    sheet.readings[place] = reading
+  }
+
+  tab = open_sheet(sheet)
+  all_steps = steps(tab)
+  turned_at = all_steps.find_where(step => not step.contains("Already empty")) else all_steps.size
+  warned = warnings(tab).join(" ")
+  for place in places {
+    side = if place.side == :intake { "Intake" } else { "Exhaust" }
+    name = "{side} {place.cylinder}{["a", "b", "c"][place.number - 1]}"
+    if sheet.layout.has(place) and sheet.reading(place).is_empty {
+      expect warned.contains(name) or all_steps[..turned_at].any(it => it.contains(". {name} "))
+    } else if sheet.valve(place) is none or not sheet.layout.has(place) {
+      expect not warned.contains(name)
+    }
+  }
 }
