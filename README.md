@@ -58,6 +58,7 @@ The box **Camshaft is turned between valves** is saved with the sheet, and print
 - A ring is opened at a valve that takes the stand-in, and its last step returns that to the spares. It waits for the new shims if only that work frees a stand-in.
 - A worn valve with no size comes last, and gets a stand-in. A valve with no size that ends with one is still named, with a warning not to run the engine.
 - Where there's no stand-in, the work is as with the box off. A note and the shopping list name the valve, and the thicknesses that would stand in.
+- An empty valve that isn't planned gets no stand-in. One note, which is printed, names every such valve of the head, and says not to turn the camshaft until it has a shim. It shows even when no valve is planned.
 - Stand-ins are neither moves nor purchases, and their gaps are never shown as expected gaps. The spares show which are borrowed.
 - The work can be recorded after any step. A valve that then holds a stand-in keeps its gap and the thickness that it was measured with, and is neither worn nor empty. That shim is no longer a spare. Ticks that use a stand-in before it's free are refused.
 - With the box on or off, later plans treat a recorded stand-in as the valve's own shim. It stops being a stand-in when a recorded step takes it out. Recording a gap that was measured with it, or clearing the gaps, makes it the valve's ordinary shim. Removing it by hand makes it a spare, and marks the valve empty.
@@ -101,7 +102,7 @@ Where the ticket is silent, it does this:
 
 Three limits hold for all of this:
 
-- **The plan covers only the planned valves:** those whose gap, shim and range can be read, and that aren't left alone. What's said below of plans, steps and stand-ins is of those valves, their shims and the spares. So an empty valve with a missing entry gets no stand-in, and no warning about the camshaft.
+- **The plan covers only the planned valves:** those whose gap, shim and range can be read, and that aren't left alone. What's said below of plans, steps and stand-ins is of those valves, their shims and the spares. So an empty valve with a missing entry gets no stand-in, but only a warning about the camshaft.
 - **The proofs run from the numbers that were read to the values that the page is given.** Typing, clicking, drawing and printing are only tested.
 - **They don't rule out a panic,** which stops the page's work with an error.
 
@@ -128,6 +129,7 @@ A valve's marks are checked whenever its entries are changed or read from a save
 - Each planned valve goes in once, with its own gap, shim, marks and range. A recorded stand-in counts as its shim, with the gap worked out.
 - So do the box, the spares, and exactly the sizes for sale that aren't struck out.
 - No valve is passed over in silence. One with a missing entry is listed as not planned, unless it's in range and neither worn nor empty. One that's left alone is listed just if its gap or range can't be read.
+- With the box on, the valves that are named as empty and not planned are just the head's empty valves that the plan doesn't have. With it off, none are.
 - If no valve is listed as not planned and none counts as one to fix, every valve is in range. Here a stand-in counts by the gap that it leaves. The verdict on its tile isn't proved, and can be wrong in an older sheet that was saved with that valve's shim blank or unreadable (REVIEWS.md, bug 2).
 
 **Valves that are left alone** (`sheets.stet`)

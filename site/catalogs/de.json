@@ -112,6 +112,8 @@
   "site/src/words.Say.left_stand_in: The valve is left with a stand-in. Don’t run the engine.": "Im Ventil bleibt ein Platzhalter. Den Motor nicht laufen lassen.",
   "site/src/words.Say.needs_stand_in: {valve} needs a stand-in of {span} mm.": "{valve} braucht einen Platzhalter von {span} mm.",
   "site/src/words.Say.none_free: None is free in time, so don’t turn the camshaft while the valve is empty. If you find one, add it to the spares.": "Keiner ist rechtzeitig frei. Die Nockenwelle nicht drehen, solange der Stößel leer ist. Wenn Sie einen finden, tragen Sie ihn im Vorrat ein.",
+  "site/src/words.Say.empty_and_unplanned: Empty and not planned: {valves}.": "Leer und nicht geplant: {valves}.",
+  "site/src/words.Say.fill_before_turning: Don’t turn the camshaft until {count, plural, one {it} other {each}} has a shim.": "Die Nockenwelle erst drehen, wenn {count, plural, one {der} other {jeder}} Stößel einen Shim hat.",
   "site/src/words.Say.alone_out_of_range: Left alone, though out of range: {valves}.": "Belassen, obwohl außerhalb des Solls: {valves}.",
   "site/src/words.Say.left_out: Not planned, because an entry is missing or can’t be read: {valves}.": "Nicht geplant, weil ein Eintrag fehlt oder ungültig ist: {valves}.",
   "site/src/words.Say.closed_warning: No gap at {valves}. A valve that’s held open may need a thinner shim than this plan says, so try a thin one and measure again before you buy.": "Kein Spiel an {valves}. Ein Ventil, das offen gehalten wird, braucht womöglich einen dünneren Shim als geplant. Legen Sie vor dem Kauf einen dünnen ein und messen Sie neu.",

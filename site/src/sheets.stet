@@ -312,6 +312,20 @@ fn Sheet.lacks_an_entry(self, place: Place) -> Bool {
   @valve(place) is none and not @is_fine_unopened(place)
 }
 
+// The empty valves that the camshaft would be turned on, since no step gives them a shim.
+pub fn Sheet.empty_and_unplanned(self) -> List<Place> {
+  claim every place: Place {
+    result.has(place)
+      == (@turns_camshaft
+        and @layout.has(place)
+        and @reading(place).is_empty
+        and not @job().valves.any(valve => valve.place == place))
+  }
+
+  if not @turns_camshaft { return [] }
+  @left_out().filter(place => @reading(place).is_empty)
+}
+
 pub fn Sheet.left_alone_out_of_range(self) -> List<Place> {
   claim every place: Place {
     result.has(place)

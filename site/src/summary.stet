@@ -25,11 +25,18 @@ pub view Totals() {
 pub view Warnings() {
   live places = state.sheet.layout.places()
   live left_out = state.sheet.left_out()
+  live empty = state.sheet.empty_and_unplanned()
   live closed = @places.filter(place => state.sheet.verdict(place) == :closed)
   live lived_with = state.sheet.left_alone_out_of_range()
   live unopened = @places.filter(place => state.sheet.is_fine_unopened(place))
   live tally = state.plan.tally()
 
+  if not @empty.is_empty() {
+    <p class="note" data-source="none">
+      <b>{say(:empty_and_unplanned(state.names_of(@empty)))}</b>
+      " {say(:fill_before_turning(@empty.size))}"
+    </p>
+  }
   for shortage in shortages(state.plan) key shortage.valve.place { <NoSize shortage={shortage}/> }
   for valve in state.lacking key valve.place { <NoStandIn valve={valve}/> }
   if not @lived_with.is_empty() {

@@ -7,6 +7,9 @@ with test_tabs
 
 const box = "Camshaft is turned between valves"
 
+const intake_warning =
+  "Empty and not planned: Intake 1. Don’t turn the camshaft until it has a shim."
+
 fn open_found_empty(more_valves: [Str] = []) -> BrowserTab {
   valves: List<Str> = ["/2.50", "0.22/2.55"]
   var sheet = sheet_of(valves + more_valves)
@@ -25,7 +28,36 @@ test "an empty valve with no gap gets a warning about the camshaft" {
   tab = open_found_empty()
   expect steps(tab) == ["1. Exhaust 1 Out 2.55 to spares In 2.50 from spares"]
   expect notes(tab).has("Not planned, because an entry is missing or can’t be read: Intake 1.")
-  expect warnings(tab).size == 1 and warnings(tab)[0].contains("Intake 1")
+  expect warnings(tab) == [intake_warning]
+  tab.set_printing(true)
+  expect tab.is_visible(intake_warning)
+}
+
+test "the warning needs the box but no plan, and goes once the valve is planned" {
+  tab = open_found_empty()
+  shopping = tab.texts(css(".shopping"))
+  tab.click(box)
+  expect warnings(tab) == [] and tab.texts(css(".shopping")) == shopping
+  tab.click(box)
+  enter(tab, "Gap of Exhaust 1", "")
+  expect warnings(tab) == [intake_warning] and steps(tab) == []
+  enter(tab, "Gap of Exhaust 1", "0.22")
+  enter(tab, "Gap of Intake 1", "0.17")
+  expect not tab.has_text(css("#plan"), "Empty and not planned")
+  expect tab.texts(css(".totals span"))[1..] == ["1 to buy", "2 moves"]
+}
+
+test "one note names all such valves of the head, in both languages" {
+  tab = open_found_empty(more_valves: ["0.17/2.5o", "0.27/2.80"])
+  tab.click("Intake 2 is empty")
+  expect warnings(tab) == [
+    "Empty and not planned: Intake 1 and Intake 2. Don’t turn the camshaft until each has a shim.",
+  ]
+  tab.type("Cylinders", "1")
+  expect warnings(tab) == [intake_warning]
+  tab.click("Deutsch")
+  expect notes(tab)[0]
+    == "Leer und nicht geplant: Einlass 1. Die Nockenwelle erst drehen, wenn der Stößel einen Shim hat."
 }
 
 type Slip = no_gap | bad_gap | no_shim | bad_shim | no_range | not_in_the_head

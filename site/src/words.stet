@@ -100,6 +100,8 @@ pub table Say                                 | text: Literal? {
   left_stand_in                               | `The valve is left with a stand-in. Don’t run the engine.`
   needs_stand_in(valve: Text, span: Text)     | `{valve} needs a stand-in of {span} mm.`
   none_free                                   | `None is free in time, so don’t turn the camshaft while the valve is empty. If you find one, add it to the spares.`
+  empty_and_unplanned(valves: Text)           | `Empty and not planned: {valves}.`
+  fill_before_turning(count: Int)             | `Don’t turn the camshaft until {count, plural, one {it} other {each}} has a shim.`
   alone_out_of_range(valves: Text)            | `Left alone, though out of range: {valves}.`
   left_out(valves: Text)                      | `Not planned, because an entry is missing or can’t be read: {valves}.`
   closed_warning(valves: Text)                | `No gap at {valves}. A valve that’s held open may need a thinner shim than this plan says, so try a thin one and measure again before you buy.`
