@@ -43,6 +43,7 @@ Where the brief is silent, it does this:
 - An entry that has counted for two seconds survives a crash of the browser. It comes back a moment after the page is opened again.
 - A sheet that an earlier version saved in the browser opens with its ticks, and no valve marked empty. Ticks for steps that today's ranking doesn't give are pointed out as from an earlier plan. The first change saves the sheet in a new place, which an earlier version doesn't read.
 - A tick is for one valve, the shims that come out and go in, where the new one is from, whether the old one is discarded, and any stand-in that the step borrows or returns. If the plan changes any of these, the page points the tick out as one from an earlier plan. It does the same for a gap that was measured again, once its valve is to get another shim or is no longer in the head. Either can then be forgotten.
+- A click or tap on a step can end an entry, which then counts. If that changes or removes the step, nothing is ticked. A step is the same if a tick would have stayed with it, so it may get another number, or send its old shim elsewhere. **Tick all** ticks nothing if the entry changes, adds or removes any step.
 - If a valve that's to get no other shim was measured again, and its gap, shim, stand-in or empty mark in the grid then changes, the new gap is set aside like one from an earlier plan, until the entry is changed back or that gap is forgotten. The same length written another way is no change. In an older sheet, such a gap counts as measured with the entries as saved.
 - Recording the work gives each ticked valve its new shim, and only a gap that was measured with that shim. A valve that's left with no shim and no stand-in, even halfway through a ring, keeps its gap and thickness, and is marked empty and not worn. If it was measured again beside its old shim, that's the gap that it keeps. Putting a shim in clears the mark. Sound shims that came out and weren't put in again become spares. It's refused if a tick or a new gap is from an earlier plan, if a tick can't have happened yet, or if a valve was measured with a new shim whose step isn't ticked.
 - Clearing the gaps records the work first, and is refused whenever that is. It's also refused if a valve of the head would then be empty, and names those valves. A refusal changes nothing. An empty valve that the layout no longer has doesn't stop it, and keeps its mark but not its gap.
@@ -151,7 +152,7 @@ A valve's marks are checked whenever its entries are changed or read from a save
 - Each names the right valve, the shim that comes out and where it goes, and the shim that goes in and where it's from.
 - None takes a shim out of an empty valve, puts one into a full valve, or puts in one that's still in another.
 - A bought shim is asked for only under "Once the new shims have come".
-- A tick, once made, belongs to one step. If the plan changes, it passes only to a step with the same valve, shims, source and stand-in, which discards the old shim just if the ticked one did. That a click ticks the step you saw isn't proved, and fails in the middle of an entry (REVIEWS.md, bug 1).
+- A tick, once made, belongs to one step. If the plan changes, it passes only to a step with the same valve, shims, source and stand-in, which discards the old shim just if the ticked one did.
 
 **Stand-ins** (`stand_ins.stet`, `instructions.stet`, `sheets.stet`)
 
@@ -192,6 +193,7 @@ A valve's marks are checked whenever its entries are changed or read from a save
 - Reading and writing millimeters, on every length up to 30 mm, and reading a list of spares. It's proved only that a recorded thickness reads back the same, and that a blank is no number.
 - That each field and checkbox changes its own part of the sheet, and all that the page draws and prints. `printout.tests` follows the English page's own words with real shims, on generated engines. The German steps are read back for the example.
 - That leaving a field doesn't move the engine's fields, the grid or the spares from under a click. The sizes for sale and the plan below them can still move. The page then scrolls to keep what was pressed under the pointer, as far as it can scroll.
+- That a click or tap ticks only the step that you saw, even in the middle of an entry. `ticking.tests` tries drawn entries and presses in Chromium.
 - Saving, undo and files, reading ticks and new gaps that an earlier version saved, and printing or leaving the page in the middle of an entry.
 - That entries survive a crash. `test/crash.mjs` kills a real Chromium, but doesn't cut the power.
 - That the Print button asks the browser to print, once (`test/print.mjs`).

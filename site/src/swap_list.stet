@@ -1,5 +1,5 @@
 // The steps to follow at the engine, each with a box to tick.
-import ./instructions { Change, Instruction }
+import ./instructions { Change, Instruction, Run }
 import ./lengths { Thickness }
 import ./order { Reason }
 import ./outcomes { Destination }
@@ -12,32 +12,60 @@ live changes = state.instructions.map(instruction => instruction.change())
 // These were done by an earlier plan, so the engine may no longer be as the grid says.
 live stale_ticks = state.sheet.ticked.filter(change => not @changes.has(change))
 
+// A press leaves the field that's being typed in, and that entry can change the plan before the
+// release. So the steps stay as they were seen until then, and the click lands on one of those.
+var seen_runs = List<Run>()
+var is_pressed = false
+live shown_runs = if @is_pressed { @seen_runs } else { state.runs }
+live shown = @shown_runs.flat_map(run => run.instructions).map(step => step.change())
+
+action hold_steps(click_count: Int) {
+  restart if running
+
+  // The second press of a double click was aimed at the same steps as the first.
+  if click_count <= 1 { @seen_runs = state.runs }
+  @is_pressed = true
+  await Window.wait_for(["mouseup", "dragstart", "contextmenu"])
+
+  // The click comes after the release.
+  _ = await Window.next_frame()
+  @is_pressed = false
+}
+
+fn tick_step(change: Change, is_ticked: Bool) {
+  if @changes.has(change) { set_ticked([change], is_ticked) }
+}
+
+fn tick_all() {
+  if Set.of(@shown) == Set.of(@changes) { set_ticked(@changes, true) }
+}
+
 fn set_ticked(changes: [Change], is_ticked: Bool) {
   state.change(sheet => for change in changes { sheet.set_ticked(change, is_ticked) })
 }
 
 pub view SwapOrder() {
-  live done = @changes.count(change => state.sheet.ticked.has(change))
+  live done = @shown.count(change => state.sheet.ticked.has(change))
 
-  <div class="panel order">
+  <div class="panel order" on.mousedown={hold_steps(event.click_count)}>
     <header>
       <h3>{say(:swap_order)}</h3>
-      if not @changes.is_empty() {
-        <span class="progress muted screen-only">{say(:progress(@done, @changes.size))}</span>
+      if not @shown.is_empty() {
+        <span class="progress muted screen-only">{say(:progress(@done, @shown.size))}</span>
         <button
           class="ghost small screen-only"
-          disabled={@done == @changes.size}
-          on.click={set_ticked(@changes, true)}
+          disabled={@done == @shown.size}
+          on.click={tick_all()}
         >
           {say(:tick_all)}
         </button>
       }
     </header>
     if not @stale_ticks.is_empty() { <StaleTicks/> }
-    if @changes.is_empty() { <p class="muted">{say(:nothing_to_swap)}</p> }
-    for index, run in state.runs key index {
+    if @shown.is_empty() { <p class="muted">{say(:nothing_to_swap)}</p> }
+    for index, run in @shown_runs key index {
       <div class="run">
-        if index == 0 or state.runs[index - 1].reason != run.reason {
+        if index == 0 or @shown_runs[index - 1].reason != run.reason {
           <h4>{say(heading_for(run.reason))}</h4>
         }
         <ol>
@@ -80,7 +108,7 @@ view StepRow(step: Instruction) {
         type="checkbox"
         aria-label={say(:step_done(step.number))}
         checked={state.sheet.ticked.has(step.change())}
-        on.change={set_ticked([step.change()], checked)}
+        on.change={tick_step(step.change(), checked)}
       />
       <b class="where">"{step.number}. {state.name_of(step.place)}"</b>
       " "

@@ -1,6 +1,7 @@
 // A press on the swap order that also ends an entry, which can change the steps.
-import test_tabs { BrowserTab, css, open_tab }
-import ./helpers { Notch, sheet_of, sound }
+import random
+import test_tabs { BrowserTab, css, open_tab, wait }
+import ./helpers { sheet_of, sound }
 import ./page_helpers { open_sheet, steps }
 
 with test_tabs
@@ -36,6 +37,39 @@ test "a press ticks its step if the entry that it ends leaves the steps as they 
   expect tab.value("Gap of Intake 1") == "0.18"
 }
 
+test "a double click doesn't tick the step that its first press brought" {
+  tab = open_one_step()
+  tab.type("Gap of Intake 1", "0.27")
+  tab.double_click(each("Step 1 is done", "Tick all"))
+  expect ticked(tab) == [] and tab.count(css(".stale")) == 0 and steps(tab).size == 2
+  tab.click("Step 1 is done")
+  expect ticked(tab) == ["1. Intake 1 Out 2.50 for Exhaust 1 In 2.60 from spares"]
+}
+
+test "a slow click ticks its step, though the entry puts another before it" {
+  var sheet = sheet_of(["0.17/2.70", "0.22/2.55"])
+  sheet.spares = [sound(2800)]
+  tab = open_sheet(sheet)
+  tab.type("Gap of Intake 1", "0.27")
+  tab.hover("Step 1 is done")
+  tab.pointer_down()
+  wait(2s)
+  tab.pointer_up()
+  expect ticked(tab) == ["2. Exhaust 1 Out 2.55 to spares In 2.50 new"]
+}
+
+test "the steps follow the entry after a press that makes no click" {
+  tab = open_one_step()
+  tab.type("Gap of Intake 1", "0.27")
+  if each(false, true) {
+    tab.right_click("Step 1 is done")
+  } else {
+    tab.drag("Step 1 is done", css(".shopping h3"))
+  }
+
+  expect ticked(tab) == [] and steps(tab).size == 2
+}
+
 // What a tick is for: the step's words, less its number and where a sound shim is to go.
 fn meaning(step: Str) -> Text {
   words = step.cut_text(". ").1 else panic("{step} has no number")
@@ -43,41 +77,51 @@ fn meaning(step: Str) -> Text {
   "{out.cut_text(" for ").0.replace(" to spares", "")}, in {put_in else panic("{step}")}"
 }
 
-type Cylinder = Int where 1 <= it <= 6
-data Entry { cylinder: Cylinder, is_intake: Bool, gap: Notch }
-data Press { ends: Entry, step: u8?, is_tap: Bool }
-
-test "a press ticks what was pressed and is still in the plan, and nothing else" (
-  turns_camshaft: Bool,
-  presses: (Press, Press),
-) {
-  set_time_limit(10m)
+// Each run needs Chromium, so a few long ones take the place of many short ones.
+test "a press ticks what was pressed and is still in the plan, and nothing else" {
+  set_time_limit(5m)
   tab = open_tab("/")
-  if turns_camshaft { tab.click("Camshaft is turned between valves") }
-  var ticks = List<Text>()
-  for Press { ends, step, is_tap } in [presses.0, presses.1] {
-    if tab.is_disabled("Tick all") { break }
+  if each(false, true) { tab.click("Camshaft is turned between valves") }
+  var rng = random.new(each(1, 2, 3))
+  for _ in 0..20 {
     seen = steps(tab).map(it => meaning(it))
-    at = step.map(it => Int(it) % seen.size)
-    side = if ends.is_intake { "Intake" } else { "Exhaust" }
-    tab.type("Gap of {side} {ends.cylinder}", "0.{12 + 5 * ends.gap}")
-    press(tab, at.map(it => "Step {it + 1} is done") else "Tick all", is_tap)
+    before = ticked(tab).map(it => meaning(it))
+    is_all = before.size < seen.size and rng.below(4) == 0
+    at = rng.below(seen.size)
+    field = "Gap of {["Intake", "Exhaust"][rng.below(2)]} {rng.below(6) + 1}"
+    gap = "0.{12 + 5 * rng.below(6)}"
+    tab.type(field, gap)
+    press(tab, if is_all { "Tick all" } else { "Step {at + 1} is done" }, rng.below(2) == 0)
 
     now = steps(tab).map(it => meaning(it))
-    if at is some(index) {
-      if now.has(seen[index]) {
-        if ticks.has(seen[index]) {
-          ticks.retain(it => it != seen[index])
-        } else {
-          ticks.push(seen[index])
-        }
-      }
-    } else if now.sorted() == seen.sorted() {
-      ticks.extend(seen)
+    is_stale = before.any(it => not now.has(it))
+    wanted = if is_all {
+      now.filter(it => before.has(it) or now.sorted() == seen.sorted())
+    } else {
+      now.filter(it => before.has(it) != (it == seen[at]))
     }
 
-    expect ticked(tab).map(it => meaning(it)) == now.filter(it => ticks.has(it))
-    expect tab.count(css(".stale")) == Int(ticks.any(it => not now.has(it)))
-    expect tab.value("Gap of {side} {ends.cylinder}") == "0.{12 + 5 * ends.gap}"
+    expect ticked(tab).map(it => meaning(it)) == wanted and tab.value(field) == gap
+    expect tab.count(css(".stale")) == Int(is_stale)
+    if is_stale { tab.click("Forget those ticks") }
   }
+}
+
+test "a press that the page can't scroll along with ticks no other step" {
+  set_time_limit(120s)
+  tab = open_tab("/")
+  tab.resize(1280, 4000)
+  tab.type(each("Gap of Intake 1", "Gap of Exhaust 6"), each("", "0.27"))
+  pressed = meaning(steps(tab)[5])
+  if each(false, true) {
+    tab.finger_down("Step 6 is done", 9.0, 9.0)
+    tab.finger_up()
+  } else {
+    tab.hover("Step 6 is done")
+    tab.pointer_down()
+    tab.pointer_up()
+  }
+
+  expect not tab.is_disabled("Undo")
+  expect ticked(tab).all(it => meaning(it) == pressed) and tab.count(css(".stale")) == 0
 }

@@ -90,17 +90,18 @@ test "a click on the plan isn't lost when the field that it leaves adds or remov
   tab.click(css(".spares"))
   tab.press("space")
   tab.click("Exhaust 3: leave alone")
-  (field, text) = each(
-    ("Exhaust: smallest gap", "ann@example.com"),
-    ("Gap of Exhaust 3", "0.27"),
-    ("Gap of Exhaust 6", "0.27"),
-    ("Gap of Intake 1", ""),
+  (field, text, keeps_the_steps) = each(
+    ("Exhaust: smallest gap", "ann@example.com", false),
+    ("Gap of Exhaust 3", "0.27", true),
+    ("Gap of Exhaust 6", "0.27", true),
+    ("Gap of Intake 1", "", true),
   )
   tab.type(field, text)
   tab.hover("Tick all")
   before = tab.bounding_box("Tick all").y
   tab.click("Tick all")
-  expect tab.is_checked("Step 1 is done") and (tab.bounding_box("Tick all").y - before).abs() < 1.0
+  expect tab.is_checked("Step 1 is done") == keeps_the_steps
+  expect (tab.bounding_box("Tick all").y - before).abs() < 1.0
 }
 
 // A field is left as the pointer's button goes down, so whatever moves then dodges the click.
