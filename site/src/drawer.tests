@@ -1,5 +1,6 @@
 import test_tabs { css, open_tab }
-import ./page_helpers { advice, enter }
+import ./helpers { sheet_of }
+import ./page_helpers { advice, enter, open_sheet, spares }
 
 with test_tabs
 
@@ -42,4 +43,22 @@ test "the right spare is pointed out while some valves aren't in the plan" {
   tab = open_tab("/")
   enter(tab, "Shim of Intake 1", "")
   expect tab.texts(css(".spare[data-source=spares] :is(.disc, .use)")) == ["2.40", "→ Intake 3"]
+}
+
+test "a count never becomes a shim, or the count of the next one" {
+  tab = open_sheet(sheet_of(["0.17/2.50", "0.32/2.95"]))
+  list = each("2,55 3 2,60 2", "2,55\t3\n2,60\t2", "2,55 2x; 2,60", "2x3", "3 mm")
+  tab.paste("Thicknesses to add", list)
+  pasted = tab.value("Thicknesses to add")
+  tab.click("Add")
+  expect spares(tab) == "" and advice(tab, "Exhaust 1") == "3.00 to buy"
+  expect tab.value("Thicknesses to add") == pasted and pasted.size == list.size
+}
+
+test "a list with decimals is added, and the grid still takes a whole number" {
+  tab = open_sheet(sheet_of(["0.17/2.50", "0.32/2.95"]))
+  enter(tab, "Thicknesses to add", "3x2,55; 2 x 2,60 3,0 2.7mm")
+  expect spares(tab) == "2.55 2.55 2.55 2.60 2.60 2.70 3.00" and tab.is_visible("Nothing to buy.")
+  enter(tab, "Shim of Intake 1", "3")
+  expect tab.value("Shim of Intake 1") == "3.00"
 }
