@@ -49,3 +49,49 @@ test "a list with units is read as it was meant, or refused" (first: Entry, seco
     expect found == meant
   }
 }
+
+type CountStyle =
+  | uncounted
+  | times_before
+  | times_after
+  | trailing_times
+  | column_before
+  | column_after
+
+data Row { count: Count, style: CountStyle, size: HalfMillimeters, has_decimals: Bool }
+
+fn Row.is_well_written(self) -> Bool {
+  @style is :uncounted | :times_before and (@has_decimals or @size % 2 == 1)
+}
+
+fn Row.written(self, mark: Str) -> Text {
+  decimals = if @size % 2 == 1 { "{mark}5" } else if @has_decimals { "{mark}00" } else { "" }
+  size = "{@size / 2}{decimals}"
+  match @style {
+    :uncounted => size
+    :times_before => "{@count}x{size}"
+    :times_after => "{size} x {@count}"
+    :trailing_times => "{size} {@count}x"
+    :column_before => "{@count}\t{size}"
+    :column_after => "{size}\t{@count}"
+  }
+}
+
+test "a list adds just the shims that are meant if it's well written, and otherwise none" (
+  rows: List<Row>,
+) {
+  (mark, separator) = (each(".", ","), each(";", "; ", ", ", " ", "\n"))
+  listed = rows.first_items(3)
+
+  // "2,5 3x 2,6" is also a well written list of other shims, as README.md warns.
+  if separator.is_blank() and listed.any(row => row.style == :trailing_times) { return }
+  found = thicknesses(listed.map(row => row.written(mark)).join(separator)) catch _ {
+    expect not listed.all(row => row.is_well_written())
+    return
+  }
+
+  expect listed.all(row => row.is_well_written())
+  expect found == listed.flat_map(
+    row => List.filled(if row.style == :uncounted { 1 } else { row.count }, row.size * 500)
+  )
+}
