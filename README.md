@@ -47,7 +47,11 @@ Where the brief is silent, it does this:
 - If a valve that's to get no other shim was measured again, and its gap, shim, stand-in or empty mark in the grid then changes, the new gap is set aside like one from an earlier plan, until the entry is changed back or that gap is forgotten. The same length written another way is no change. In an older sheet, such a gap counts as measured with the entries as saved.
 - Recording the work gives each ticked valve its new shim, and only a gap that was measured with that shim. A valve that's left with no shim and no stand-in, even halfway through a ring, keeps its gap and thickness, and is marked empty and not worn. If it was measured again beside its old shim, that's the gap that it keeps. Putting a shim in clears the mark. Sound shims that came out and weren't put in again become spares. It's refused if a tick or a new gap is from an earlier plan, if a tick can't have happened yet, or if a valve was measured with a new shim whose step isn't ticked.
 - Clearing the gaps records the work first, and is refused whenever that is. It's also refused if a valve of the head would then be empty, and names those valves. A refusal changes nothing. An empty valve that the layout no longer has doesn't stop it, and keeps its mark but not its gap.
-- In a list of spares, a count goes before its thickness, and no thickness may begin with a comma.
+- In a list of spares, every thickness needs a decimal mark and a digit after it, as in "3,00", and none may begin with a comma. A count goes before its thickness, as in "3x2,55", and never reaches across a semicolon. Otherwise nothing is added, the list stays in its field, and a note names the first slip. Other fields take a whole number as millimeters.
+- **A list can still be mistaken for another,** so look over the spares once you've added them:
+  - Any number with decimals is a thickness in millimeters, even if it's a count, a price or inches. "2,55 3,0" adds a 2.55 and a 3.00.
+  - A count with an x goes to the next thickness, if only spaces, tabs or a line break come between. "2,55 2x 2,60" adds one 2.55 and two 2.60s.
+  - A comma between two digits is a decimal mark. "2,3" adds one 2.30, and not a 2.00 and a 3.00.
 - It takes up to 12 cylinders of 6 valves, gaps up to 2 mm, and shims from 0.1 to 30 mm.
 
 ### Stand-ins

@@ -81,6 +81,9 @@
   "site/src/words.Say.spares_example: 2.55 2.60 3x2.70": "2,55 2,60 3x2,70",
   "site/src/words.Say.add: Add": "Hinzufügen",
   "site/src/words.Say.unreadable_spare: “{word}” isn’t a thickness in millimeters, so nothing was added.": "„{word}“ ist keine Stärke in Millimetern. Es wurde nichts hinzugefügt.",
+  "site/src/words.Say.spare_without_decimals: “{word}” has no decimals and could be a count, so nothing was added.": "„{word}“ hat keine Nachkommastelle und könnte eine Anzahl sein. Es wurde nichts hinzugefügt.",
+  "site/src/words.Say.count_without_spare: “{word}” is a count with no thickness after it, so nothing was added.": "„{word}“ ist eine Anzahl, auf die keine Stärke folgt. Es wurde nichts hinzugefügt.",
+  "site/src/words.Say.how_to_list: Write a count like 3x2.55, and a thickness like 3.00.": "Schreiben Sie eine Anzahl wie 3x2,55 und eine Stärke wie 3,00.",
   "site/src/words.Say.no_spares: No spares yet. The plan uses only the shims in the engine.": "Noch kein Vorrat. Der Plan tauscht nur die Shims im Motor.",
   "site/src/words.Say.borrowed: borrowed": "geliehen",
   "site/src/words.Say.spare_is_worn: Spare {number}, {thickness}, is worn": "Vorrat {number}, {thickness}, ist verschlissen",

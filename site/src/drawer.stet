@@ -3,10 +3,10 @@ import icons { Icon }
 import storage
 import ./jobs { Shim }
 import ./outcomes { destination_of }
-import ./spares { read_spares }
+import ./spares { UnreadableSpare, read_spares }
 import ./stand_ins { borrowed_spares }
 import ./state
-import ./words { mm, say }
+import ./words { Say, mm, say }
 
 live borrowed = borrowed_spares(state.plan, state.instructions)
 
@@ -27,7 +27,7 @@ view AddSpares() {
 
   fn add() {
     shims = read_spares(@typed.value) catch slip {
-      @problem = say(:unreadable_spare(slip.word))
+      @problem = "{say(whats_wrong(slip))} {say(:how_to_list)}"
       return
     }
 
@@ -51,6 +51,14 @@ view AddSpares() {
     <button>{say(:add)}</button>
     if @problem is some(message) { <small class="problem" role="alert">{message}</small> }
   </form>
+}
+
+fn whats_wrong(slip: UnreadableSpare) -> Say {
+  match slip.fault {
+    :no_thickness => :unreadable_spare(slip.word)
+    :no_decimals => :spare_without_decimals(slip.word)
+    :lone_count => :count_without_spare(slip.word)
+  }
 }
 
 view Spare(index: Size, shim: Shim) {

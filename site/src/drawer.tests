@@ -4,6 +4,8 @@ import ./page_helpers { advice, enter, open_sheet, spares }
 
 with test_tabs
 
+const how_to = "Write a count like 3x2.55, and a thickness like 3.00."
+
 test "spares are sorted in, and the plan uses them at once" {
   tab = open_tab("/")
   enter(tab, "Thicknesses to add", "2x2,70 2,25")
@@ -17,7 +19,7 @@ test "spares are sorted in, and the plan uses them at once" {
 test "a list with a slip adds nothing, and stays to be mended" {
   tab = open_tab("/")
   enter(tab, "Thicknesses to add", "2,25 270")
-  expect tab.is_visible("“270” isn’t a thickness in millimeters, so nothing was added.")
+  expect tab.is_visible("“270” isn’t a thickness in millimeters, so nothing was added. {how_to}")
   expect tab.count(css(".spare")) == 5 and tab.value("Thicknesses to add") == "2,25 270"
   enter(tab, "Thicknesses to add", "2,25 2,70")
   expect tab.count(css(".spare")) == 7 and tab.count(css("form .problem")) == 0
@@ -47,12 +49,27 @@ test "the right spare is pointed out while some valves aren't in the plan" {
 
 test "a count never becomes a shim, or the count of the next one" {
   tab = open_sheet(sheet_of(["0.17/2.50", "0.32/2.95"]))
-  list = each("2,55 3 2,60 2", "2,55\t3\n2,60\t2", "2,55 2x; 2,60", "2x3", "3 mm")
+  (list, fault) = each(
+    ("2,55 3 2,60 2", "“3” has no decimals and could be a count"),
+    ("2,55\t3\n2,60\t2", "“3” has no decimals and could be a count"),
+    ("2,55 2x; 2,60", "“2x” is a count with no thickness after it"),
+    ("2x3", "“2x3” has no decimals and could be a count"),
+    ("3 mm", "“3mm” has no decimals and could be a count"),
+  )
   tab.paste("Thicknesses to add", list)
   pasted = tab.value("Thicknesses to add")
   tab.click("Add")
   expect spares(tab) == "" and advice(tab, "Exhaust 1") == "3.00 to buy"
   expect tab.value("Thicknesses to add") == pasted and pasted.size == list.size
+  expect tab.texts(css("form .problem")) == ["{fault}, so nothing was added. {how_to}"]
+}
+
+test "the German page shows how to write a list with commas" {
+  tab = open_tab("/?lang=de")
+  enter(tab, "Weitere Stärken", "2,55 3")
+  expect tab.texts(css("form .problem")) == [
+    "„3“ hat keine Nachkommastelle und könnte eine Anzahl sein. Es wurde nichts hinzugefügt. Schreiben Sie eine Anzahl wie 3x2,55 und eine Stärke wie 3,00.",
+  ]
 }
 
 test "a list with decimals is added, and the grid still takes a whole number" {

@@ -12,11 +12,31 @@ test "a count goes before its thickness" {
 
 test "one slip refuses the whole list" {
   word = each("255", "2,5,5", "2.55,2.60", "0x2,5", "100x2,5", "2,5x3", "abc")
-  expect read_spares("2,4 {word}") fails UnreadableSpare { word: _ }
+  expect read_spares("2,4 {word}") fails UnreadableSpare { .. }
 }
 
 test "a unit doesn't split an entry so that it reads as other shims" {
-  expect read_spares(each("2.5mm,3mm", "2.5mm ,3mm", "4 mm x 3")) fails UnreadableSpare { word: _ }
+  expect read_spares(each("2.5mm,3mm", "2.5mm ,3mm", "4 mm x 3")) fails UnreadableSpare { .. }
+}
+
+test "a thickness needs a decimal mark, and a digit after it" {
+  word = each("3", "3,", "3.", "3,mm", "3.mm", "3mm", "2x3", "2x3.")
+  expect read_spares("2,4 {word} 2,6") fails UnreadableSpare { word: _, fault: :no_decimals }
+  expect thicknesses("3,0 3.0mm .5") == [3000, 3000, 500]
+}
+
+test "no count reaches across a semicolon, or takes a comma for a decimal mark" {
+  expect read_spares(each("2x;2,6", "2 × ; 2,6")) fails UnreadableSpare {
+    word: "2x",
+    fault: :lone_count,
+  }
+
+  expect read_spares(each("2;x2,6", "2,55 2x,3")) fails UnreadableSpare { .. }
+}
+
+test "the lists that README.md warns of are read as it says" {
+  expect thicknesses("2,55 2x 2,60") == [2550, 2600, 2600]
+  expect thicknesses("2,55 3,0") == [2550, 3000] and thicknesses("2,3") == [2300]
 }
 
 type Count = Int where 1 <= it <= 3
@@ -42,7 +62,8 @@ test "a list with units is read as it was meant, or refused" (first: Entry, seco
 
   for separator in [" ", ";", ", ", " , ", ",", " ,"] {
     found = thicknesses(written.join(separator)) catch _ {
-      expect separator.ends_with(",") or first.count_place == :after or second.count_place == :after
+      expect separator.ends_with(",")
+        or [first, second].any(entry => entry.count_place == :after or entry.size % 2 == 0)
       continue
     }
 

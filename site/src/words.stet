@@ -67,6 +67,9 @@ pub table Say                                 | text: Literal? {
   spares_example                              | `2.55 2.60 3x2.70`
   add                                         | `Add`
   unreadable_spare(word: Text)                | `“{word}” isn’t a thickness in millimeters, so nothing was added.`
+  spare_without_decimals(word: Text)          | `“{word}” has no decimals and could be a count, so nothing was added.`
+  count_without_spare(word: Text)             | `“{word}” is a count with no thickness after it, so nothing was added.`
+  how_to_list                                 | `Write a count like 3x2.55, and a thickness like 3.00.`
   no_spares                                   | `No spares yet. The plan uses only the shims in the engine.`
   borrowed                                    | `borrowed`
   spare_is_worn(thickness: Text, number: Int) | `Spare {number}, {thickness}, is worn`
