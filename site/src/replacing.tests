@@ -37,3 +37,53 @@ test "the question gives Undo's limits, and can save the old sheet as a file" {
   expect (entries(tab, "Intake 1"), entries(tab, "Exhaust 1")) == ("0.17/2.50", "0.22/2.55")
   expect spares(tab) == "2.60" and tab.is_checked("Step 1 is done")
 }
+
+type Event = entry | look_away | open_another_tab | entry_in_another_tab | reload
+
+fn does_undo_bring_it_back(tab: BrowserTab) -> Bool {
+  while not tab.is_disabled("Undo") and tab.value("Name") != "Giulia" { tab.click("Undo") }
+  tab.value("Name") == "Giulia" and tab.is_checked("Step 1 is done")
+}
+
+test "Undo brings a replaced sheet back, unless something happened that the question named" (
+  events: List<Event>,
+) {
+  set_time_limit(5m)
+  tab = open_own_sheet()
+  ask_for_a_new_sheet(tab)
+  promise = tab.texts(css("dialog p")).join(" ")
+  tab.click("Replace")
+  var is_promised = true
+  for at, event in events.first_items(3) {
+    match event {
+      :entry => enter(tab, "Name", "Mine {at}")
+      :look_away => {
+        tab.hide()
+        tab.show()
+      }
+      :open_another_tab => open_tab("/").close()
+      :entry_in_another_tab => {
+        enter(open_tab("/"), "Name", "Other {at}")
+        if promise.contains("another tab changes the sheet") { is_promised = false }
+      }
+      :reload => {
+        tab.reload()
+        if promise.contains("you leave the page") { is_promised = false }
+      }
+    }
+  }
+
+  expect does_undo_bring_it_back(tab) == is_promised
+}
+
+test "Undo reaches a replaced sheet until the number of changes that the question gives" {
+  set_time_limit(5m)
+  tab = open_own_sheet()
+  ask_for_a_new_sheet(tab)
+  words = tab.texts(css("dialog p")).join(" ").words().list()
+  limit = words.filter_map(word => word.to_int()).first()
+  tab.click("Replace")
+  changes = each(199, 200)
+  for _ in 0..changes { tab.click("Two banks") }
+  expect does_undo_bring_it_back(tab) == (changes < (limit else Int.max_value()))
+}
