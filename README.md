@@ -41,6 +41,7 @@ Where the brief is silent, it does this:
 - All intakes share one range, and all exhausts another. Any number of a size that's for sale can be bought.
 - An entry counts once Enter is pressed or its field is left, and also when the page is printed, hidden, reloaded or closed. A list of spares counts only once it's added, and stays in its field after a reload.
 - An entry that has counted for two seconds survives a crash of the browser. It comes back a moment after the page is opened again.
+- **Undo goes back 200 changes at most, and ends when another tab changes the sheet or you leave the page,** as you do by reloading it or switching its language. A sheet that was replaced is then gone. The question before a sheet is replaced gives these limits, and has a button that saves the old sheet as a file and leaves the question open.
 - A sheet that an earlier version saved in the browser opens with its ticks, and no valve marked empty. Ticks for steps that today's ranking doesn't give are pointed out as from an earlier plan. The first change saves the sheet in a new place, which an earlier version doesn't read.
 - A tick is for one valve, the shims that come out and go in, where the new one is from, whether the old one is discarded, and any stand-in that the step borrows or returns. If the plan changes any of these, the page points the tick out as one from an earlier plan. It does the same for a gap that was measured again, once its valve is to get another shim or is no longer in the head. Either can then be forgotten.
 - A click or tap on a step can end an entry, which then counts. If that changes or removes the step, nothing is ticked. A step is the same if a tick would have stayed with it, so it may get another number, or send its old shim elsewhere. **Tick all** ticks nothing if the entry changes, adds or removes any step.
@@ -198,7 +199,7 @@ A valve's marks are checked whenever its entries are changed or read from a save
 - That each field and checkbox changes its own part of the sheet, and all that the page draws and prints. `printout.tests` follows the English page's own words with real shims, on generated engines. The German steps are read back for the example.
 - That leaving a field doesn't move the engine's fields, the grid or the spares from under a click. The sizes for sale and the plan below them can still move. The page then scrolls to keep what was pressed under the pointer, as far as it can scroll.
 - That a click or tap ticks only the step that you saw, even in the middle of an entry. `ticking.tests` tries drawn entries and presses in Chromium.
-- Saving, undo and files, reading ticks and new gaps that an earlier version saved, and printing or leaving the page in the middle of an entry.
+- Saving, undo and files, that Undo keeps what the question before replacing a sheet promises, reading ticks and new gaps that an earlier version saved, and printing or leaving the page in the middle of an entry.
 - That entries survive a crash. `test/crash.mjs` kills a real Chromium, but doesn't cut the power.
 - That the Print button asks the browser to print, once (`test/print.mjs`).
 

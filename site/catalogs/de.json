@@ -187,7 +187,7 @@
   "site/src/words.Say.save_file: Save as a file": "Als Datei speichern",
   "site/src/words.Say.open_file: Open a file": "Datei öffnen",
   "site/src/words.Say.replace_question: Replace this sheet?": "Dieses Blatt ersetzen?",
-  "site/src/words.Say.replace_detail: Undo can bring it back until you leave the page. To keep it for good, save it as a file first.": "Bis Sie die Seite verlassen, lässt sich das rückgängig machen. Um es dauerhaft zu behalten, speichern Sie es vorher als Datei.",
+  "site/src/words.Say.replace_detail: Undo can bring it back, but not after {changes} changes, once another tab changes the sheet, or once you leave the page. To keep it for good, save it as a file first.": "Das lässt sich rückgängig machen, aber nicht mehr nach {changes} Änderungen, sobald ein anderer Tab das Blatt ändert oder sobald Sie die Seite verlassen. Um es dauerhaft zu behalten, speichern Sie es vorher als Datei.",
   "site/src/words.Say.replace: Replace": "Ersetzen",
   "site/src/words.Say.cancel: Cancel": "Abbrechen",
   "site/src/words.Say.not_a_sheet: That file isn’t a saved shim sheet, so nothing was changed.": "Diese Datei ist kein gespeicherter Tauschplan. Es wurde nichts geändert.",

@@ -1,7 +1,6 @@
 // A worksheet that turns measured valve gaps into shim sizes, and shuffles the shims on hand so
 // that few have to be bought.
 import site
-import widgets/dialog
 import widgets/toasts
 import widgets/tooltips
 import ./drawer { Drawer }
@@ -15,7 +14,7 @@ import ./summary { Totals, Warnings }
 import ./supplier_form { SupplierForm }
 import ./swap_list { SwapOrder }
 import ./swap_map { SwapMap }
-import ./toolbar { Toolbar, Welcome, run_shortcut }
+import ./toolbar { ReplaceQuestion, Toolbar, Welcome, run_shortcut }
 import ./typing { finish_typing_in_time, keep_clicks_on_target }
 import ./words { say }
 
@@ -37,7 +36,7 @@ view Page() {
     <Worksheet/>
     <toasts.ToastList/>
     <tooltips.Tooltips/>
-    <dialog.ConfirmDialog/>
+    <ReplaceQuestion/>
   </div>
 }
 

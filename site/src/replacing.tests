@@ -1,7 +1,9 @@
 // The question before a sheet is replaced, and what it promises.
+import json
 import test_tabs { BrowserTab, css, open_tab }
 import ./helpers { sheet_of, sound }
 import ./page_helpers { enter, entries, open_sheet, spares }
+import ./sheets { Sheet }
 
 with test_tabs
 
@@ -25,17 +27,44 @@ fn open_file(tab: BrowserTab, bytes: [u8]) {
 
 test "the question gives Undo's limits, and can save the old sheet as a file" {
   tab = open_own_sheet()
-  ask_for_a_new_sheet(tab)
+  match each("new", "example", "file") {
+    "new" => ask_for_a_new_sheet(tab)
+    "example" => {
+      tab.click("Sheet")
+      tab.click("Show the example")
+    }
+    else => open_file(tab, json.encode(Sheet.blank()))
+  }
+
+  expect tab.is_focused("Cancel")
   expect tab.texts(css("dialog p")) == [
     "Undo can bring it back, but not after 200 changes, once another tab changes the sheet, or once you leave the page. To keep it for good, save it as a file first.",
   ]
   tab.click(css("dialog button", text: "Save as a file"))
   expect tab.downloads().size == 1 and tab.is_visible("Replace this sheet?")
   tab.click("Replace")
-  expect entries(tab, "Intake 1") == "/" and tab.is_focused("Name")
+  expect tab.value("Name") != "Giulia" and tab.is_focused("Name")
   open_file(tab, tab.downloads()[0].body)
   expect (entries(tab, "Intake 1"), entries(tab, "Exhaust 1")) == ("0.17/2.50", "0.22/2.55")
   expect spares(tab) == "2.60" and tab.is_checked("Step 1 is done")
+}
+
+test "Escape and the browser's Back button cancel the question" {
+  tab = open_own_sheet()
+  tab.click(css(".totals"))
+  ask_for_a_new_sheet(tab)
+  if each(false, true) { tab.back() } else { tab.press("escape") }
+  expect tab.count(css("dialog")) == 0 and tab.value("Name") == "Giulia"
+}
+
+test "the German question gives the same limits, and has the button" {
+  tab = open_own_sheet()
+  for control in ["Deutsch", "Blatt", "Beispiel zeigen"] { tab.click(control) }
+  expect tab.has_text(
+    css("dialog p"),
+    "nicht mehr nach 200 Änderungen, sobald ein anderer Tab das Blatt ändert oder sobald Sie die Seite verlassen.",
+  )
+  expect tab.texts(css("dialog button")) == ["Als Datei speichern", "Abbrechen", "Ersetzen"]
 }
 
 type Event = entry | look_away | open_another_tab | entry_in_another_tab | reload
@@ -45,16 +74,14 @@ fn does_undo_bring_it_back(tab: BrowserTab) -> Bool {
   tab.value("Name") == "Giulia" and tab.is_checked("Step 1 is done")
 }
 
-test "Undo brings a replaced sheet back, unless something happened that the question named" (
-  events: List<Event>,
-) {
+test "Undo brings a replaced sheet back, unless something happened that the question named" {
   set_time_limit(5m)
   tab = open_own_sheet()
   ask_for_a_new_sheet(tab)
   promise = tab.texts(css("dialog p")).join(" ")
   tab.click("Replace")
   var is_promised = true
-  for at, event in events.first_items(3) {
+  for at, event in [each(Event.all), each(Event.all)] {
     match event {
       :entry => enter(tab, "Name", "Mine {at}")
       :look_away => {

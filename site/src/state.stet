@@ -25,7 +25,8 @@ live saved = storage.slot(
   on.outside_change: @history.clear(),
 )
 
-var history = undo.History<Sheet>.new(max_steps: 200)
+pub const max_undo_steps = 200
+var history = undo.History<Sheet>.new(max_steps: max_undo_steps)
 
 // A save that's damaged doesn't bring back the earlier version's sheet, with its old gaps.
 pub live sheet = if @saved.is_unreadable { example_sheet() } else { @saved.value }

@@ -1,5 +1,12 @@
 .toolbar { display: flex; align-items: center; gap: 0.15rem; margin-inline-start: auto }
 
+.confirm-buttons { flex-wrap: wrap }
+.save { margin-inline-end: auto }
+
+@media (width < 30rem) {
+  .save { flex-basis: 100% }
+}
+
 .welcome {
   display: flex;
   flex-wrap: wrap;

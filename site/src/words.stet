@@ -183,7 +183,7 @@ pub table Say                                 | text: Literal? {
   save_file                                   | `Save as a file`
   open_file                                   | `Open a file`
   replace_question                            | `Replace this sheet?`
-  replace_detail                              | `Undo can bring it back until you leave the page. To keep it for good, save it as a file first.`
+  replace_detail(changes: Int)                | `Undo can bring it back, but not after {changes} changes, once another tab changes the sheet, or once you leave the page. To keep it for good, save it as a file first.`
   replace                                     | `Replace`
   cancel                                      | `Cancel`
   not_a_sheet                                 | `That file isn’t a saved shim sheet, so nothing was changed.`
