@@ -32,6 +32,8 @@ pub fn steps(tab: BrowserTab) -> List<Text> { tab.texts(css(".step")) }
 
 pub fn notes(tab: BrowserTab) -> List<Text> { tab.texts(css("#plan .note")) }
 
+pub fn shopping(tab: BrowserTab) -> Text { tab.texts(css(".shopping td")).join("|") }
+
 pub fn spares(tab: BrowserTab) -> Text { tab.texts(css(".spare .disc")).join(" ") }
 
 pub fn expected_gaps(tab: BrowserTab) -> List<Text> { tab.texts(css(".recheck td:nth-child(7)")) }
@@ -41,7 +43,14 @@ pub fn record_all(tab: BrowserTab) {
   tab.click("Record the work")
 }
 
-pub fn clear_gaps(tab: BrowserTab) {
+pub fn pick(tab: BrowserTab, item: Str) {
   tab.click("Sheet")
-  tab.click("Clear the gaps, keep the shims")
+  tab.click(item)
 }
+
+pub fn open(tab: BrowserTab, bytes: [u8]) {
+  tab.add_file("engine.json", "application/json", bytes)
+  tab.type(css("input[type=file]"), "engine.json")
+}
+
+pub fn clear_gaps(tab: BrowserTab) { pick(tab, "Clear the gaps, keep the shims") }

@@ -2,7 +2,7 @@
 import json
 import test_tabs { BrowserTab, css, open_tab }
 import ./helpers { sheet_of, sound }
-import ./page_helpers { enter, entries, open_sheet, spares }
+import ./page_helpers { enter, entries, open, open_sheet, pick, spares }
 import ./sheets { Sheet }
 
 with test_tabs
@@ -15,27 +15,10 @@ fn open_own_sheet() -> BrowserTab {
   tab
 }
 
-fn ask_for_a_new_sheet(tab: BrowserTab) {
-  tab.click("Sheet")
-  tab.click("Start a new sheet")
-}
-
-fn open_file(tab: BrowserTab, bytes: [u8]) {
-  tab.add_file("engine.json", "application/json", bytes)
-  tab.type(css("input[type=file]"), "engine.json")
-}
-
 test "the question gives Undo's limits, and can save the old sheet as a file" {
   tab = open_own_sheet()
-  match each("new", "example", "file") {
-    "new" => ask_for_a_new_sheet(tab)
-    "example" => {
-      tab.click("Sheet")
-      tab.click("Show the example")
-    }
-    else => open_file(tab, json.encode(Sheet.blank()))
-  }
-
+  item = each("Start a new sheet", "Show the example", "Open a file")
+  if item == "Open a file" { open(tab, json.encode(Sheet.blank())) } else { pick(tab, item) }
   expect tab.is_focused("Cancel")
   expect tab.texts(css("dialog p")) == [
     "Undo can bring it back, but not after 200 changes, once another tab changes the sheet, or once you leave the page. To keep it for good, save it as a file first.",
@@ -44,7 +27,7 @@ test "the question gives Undo's limits, and can save the old sheet as a file" {
   expect tab.downloads().size == 1 and tab.is_visible("Replace this sheet?")
   tab.click("Replace")
   expect tab.value("Name") != "Giulia" and tab.is_focused("Name")
-  open_file(tab, tab.downloads()[0].body)
+  open(tab, tab.downloads()[0].body)
   expect (entries(tab, "Intake 1"), entries(tab, "Exhaust 1")) == ("0.17/2.50", "0.22/2.55")
   expect spares(tab) == "2.60" and tab.is_checked("Step 1 is done")
 }
@@ -52,7 +35,7 @@ test "the question gives Undo's limits, and can save the old sheet as a file" {
 test "Escape and the browser's Back button cancel the question" {
   tab = open_own_sheet()
   tab.click(css(".totals"))
-  ask_for_a_new_sheet(tab)
+  pick(tab, "Start a new sheet")
   if each(false, true) { tab.back() } else { tab.press("escape") }
   expect tab.count(css("dialog")) == 0 and tab.value("Name") == "Giulia"
 }
@@ -77,7 +60,7 @@ fn does_undo_bring_it_back(tab: BrowserTab) -> Bool {
 test "Undo brings a replaced sheet back, unless something happened that the question named" {
   set_time_limit(5m)
   tab = open_own_sheet()
-  ask_for_a_new_sheet(tab)
+  pick(tab, "Start a new sheet")
   promise = tab.texts(css("dialog p")).join(" ")
   tab.click("Replace")
   var is_promised = true
@@ -106,7 +89,7 @@ test "Undo brings a replaced sheet back, unless something happened that the ques
 test "Undo reaches a replaced sheet until the number of changes that the question gives" {
   set_time_limit(5m)
   tab = open_own_sheet()
-  ask_for_a_new_sheet(tab)
+  pick(tab, "Start a new sheet")
   words = tab.texts(css("dialog p")).join(" ").words().list()
   limit = words.filter_map(word => word.to_int()).first()
   tab.click("Replace")

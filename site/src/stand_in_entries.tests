@@ -1,7 +1,7 @@
 // The grid's entries for a valve that holds a stand-in.
 import test_tabs { BrowserTab, css, open_tab }
 import ./helpers { SmallJob, sheet_of, sound }
-import ./page_helpers { enter, entries, open_sheet, spares, steps, tile }
+import ./page_helpers { enter, entries, open_sheet, shopping, spares, steps, tile }
 
 with test_tabs
 
@@ -15,8 +15,6 @@ fn try_to_enter(tab: BrowserTab, field: Str, text: Str) {
   for key in text.chars { tab.press("{key}") }
   tab.press("enter")
 }
-
-fn shopping(tab: BrowserTab) -> Text { tab.texts(css(".shopping td")).join("|") }
 
 fn record_a_stand_in() -> BrowserTab {
   var sheet = sheet_of(["0.17/2.50", "0.27/2.80"])

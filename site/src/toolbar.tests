@@ -1,17 +1,7 @@
-import test_tabs { BrowserTab, css, open_tab }
-import ./page_helpers { advice, enter }
+import test_tabs { css, open_tab }
+import ./page_helpers { advice, enter, open, pick }
 
 with test_tabs
-
-fn pick(tab: BrowserTab, item: Str) {
-  tab.click("Sheet")
-  tab.click(item)
-}
-
-fn open(tab: BrowserTab, bytes: [u8]) {
-  tab.add_file("engine.json", "application/json", bytes)
-  tab.type(css("input[type=file]"), "engine.json")
-}
 
 test "a new sheet is filled in from nothing" {
   tab = open_tab("/")

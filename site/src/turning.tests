@@ -3,8 +3,8 @@ import test_tabs { BrowserTab, css, open_tab }
 import ./helpers { sheet_of, sound, worn }
 import ./jobs { Shim }
 import ./page_helpers {
-  advice, clear_gaps, enter, entries, expected_gaps, notes, open_sheet, record_all, spares, steps,
-  tile,
+  advice, clear_gaps, enter, entries, expected_gaps, notes, open_sheet, record_all, shopping,
+  spares, steps, tile,
 }
 
 with test_tabs
@@ -318,8 +318,6 @@ test "clearing the gaps halfway through a ring makes the stand-in the valve's sh
   clear_gaps(tab)
   expect entries(tab, "Exhaust 1") == "/2.70" and spares(tab) == "2.30 2.55 2.72 2.75"
 }
-
-fn shopping(tab: BrowserTab) -> Text { tab.texts(css(".shopping td")).join("|") }
 
 test "a ring with no stand-in is as it was, and says what would stand in" {
   tab = open_turning(ring)
