@@ -129,3 +129,31 @@ test "the largest head is shown whole with every other valve left alone" {
   expect notes.size == 37 and notes[36].split_text(", ").list().size == 37
   expect tab.count(css(".step")) == 0 and tab.count(css(".recheck input")) == 72
 }
+
+test "the largest head is shown whole with 36 stand-ins, and 36 empty valves that aren't planned" {
+  set_time_limit(120s)
+  var sheet = example_sheet()
+  sheet.layout = Layout { cylinders: 12, intakes: 3, exhausts: 3, has_two_banks: true }
+  sheet.turns_camshaft = true
+  sheet.spares = List.filled(100, Shim { thickness: 1000 })
+  for place in sheet.layout.places() {
+    sheet.readings[place] = match place.side {
+      :intake => Reading { gap: "0.17", shim: "2.70", stand_in: 2000 }
+      :exhaust => Reading { shim: "2.70", is_empty: true }
+    }
+  }
+
+  tab = open_tab("/")
+  tab.store(:unsent, "sheet", json.encode(sheet))
+  tab.resize(360, 740)
+  expect tab.count(css(".locked")) == 36 and not tab.overflows_horizontally(css("html"))
+  expect tab.texts(css("#plan .note"))[0].split_text("Exhaust").list().size == 37
+
+  // Each entry adds a step before the others, and changes none of those.
+  tab.type("Gap of Exhaust 1a", "0.27")
+  tab.click("Step 36 is done")
+  expect tab.texts(css(".step:has(:checked) .where")) == ["37. Intake 12c"]
+  tab.type("Gap of Exhaust 1b", "0.27")
+  tab.click("Tick all")
+  expect tab.is_visible("1 of 38 done")
+}
