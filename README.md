@@ -44,7 +44,7 @@ Where the brief is silent, it does this:
 - **Undo goes back 200 changes at most, and ends when another tab changes the sheet or you leave the page,** as you do by reloading it or switching its language. A sheet that was replaced is then gone. The question before a sheet is replaced gives these limits, and has a button that saves the old sheet as a file and leaves the question open.
 - A sheet that an earlier version saved in the browser opens with its ticks, and no valve marked empty. Ticks for steps that today's ranking doesn't give are pointed out as from an earlier plan. The first change saves the sheet in a new place, which an earlier version doesn't read.
 - A tick is for one valve, the shims that come out and go in, where the new one is from, whether the old one is discarded, and any stand-in that the step borrows or returns. If the plan changes any of these, the page points the tick out as one from an earlier plan. It does the same for a gap that was measured again, once its valve is to get another shim or is no longer in the head. Either can then be forgotten.
-- A click or tap on a step can end an entry, which then counts. If that changes or removes the step, nothing is ticked. A step is the same if a tick would have stayed with it, so it may get another number, or send its old shim elsewhere. **Tick all** ticks nothing if the entry changes, adds or removes any step.
+- A click or tap on a step can end an entry, which then counts. If that changes or removes the step, nothing is ticked. A step is the same if a tick would have stayed with it, so it may get another number, or send its old shim elsewhere. **Tick all** ticks nothing if the entry changes, adds or removes any step. **Forget those ticks** forgets only those that were pointed out before the entry, and still are.
 - If a valve that's to get no other shim was measured again, and its gap, shim, stand-in or empty mark in the grid then changes, the new gap is set aside like one from an earlier plan, until the entry is changed back or that gap is forgotten. The same length written another way is no change. In an older sheet, such a gap counts as measured with the entries as saved.
 - Recording the work gives each ticked valve its new shim, and only a gap that was measured with that shim. A valve that's left with no shim and no stand-in, even halfway through a ring, keeps its gap and thickness, and is marked empty and not worn. If it was measured again beside its old shim, that's the gap that it keeps. Putting a shim in clears the mark. Sound shims that came out and weren't put in again become spares. It's refused if a tick or a new gap is from an earlier plan, if a tick can't have happened yet, or if a valve was measured with a new shim whose step isn't ticked.
 - Clearing the gaps records the work first, and is refused whenever that is. It's also refused if a valve of the head would then be empty, and names those valves. A refusal changes nothing. An empty valve that the layout no longer has doesn't stop it, and keeps its mark but not its gap.

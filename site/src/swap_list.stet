@@ -9,15 +9,15 @@ import ./words { Say, mm, say }
 
 live changes = state.instructions.map(instruction => instruction.change())
 
-// These were done by an earlier plan, so the engine may no longer be as the grid says.
-live stale_ticks = state.sheet.ticked.filter(change => not @changes.has(change))
-
 // A press leaves the field that's being typed in, and that entry can change the plan before the
 // release. So the steps stay as they were seen until then, and the click lands on one of those.
 var seen_runs = List<Run>()
 var is_pressed = false
 live shown_runs = if @is_pressed { @seen_runs } else { state.runs }
 live shown = @shown_runs.flat_map(run => run.instructions).map(step => step.change())
+
+// These were done by an earlier plan, so the engine may no longer be as the grid says.
+live stale_ticks = state.sheet.ticked.filter(change => not @shown.has(change))
 
 action hold_steps(click_count: Int) {
   restart if running
@@ -38,6 +38,10 @@ fn tick_step(change: Change, is_ticked: Bool) {
 
 fn tick_all() {
   if Set.of(@shown) == Set.of(@changes) { set_ticked(@changes, true) }
+}
+
+fn forget_ticks() {
+  set_ticked(@stale_ticks.filter(change => not @changes.has(change)), false)
 }
 
 fn set_ticked(changes: [Change], is_ticked: Bool) {
@@ -83,9 +87,7 @@ view StaleTicks() {
 
   <p class="note stale" data-source="none" role="alert">
     "{say(:stale_ticks(state.names_of(@places)))} "
-    <button class="link screen-only" on.click={set_ticked(@stale_ticks, false)}>
-      {say(:forget_ticks)}
-    </button>
+    <button class="link screen-only" on.click={forget_ticks()}>{say(:forget_ticks)}</button>
   </p>
 }
 

@@ -2,7 +2,7 @@
 import random
 import test_tabs { BrowserTab, css, open_tab, wait }
 import ./helpers { sheet_of, sound }
-import ./page_helpers { open_sheet, steps }
+import ./page_helpers { enter, open_sheet, steps }
 
 with test_tabs
 
@@ -68,6 +68,15 @@ test "the steps follow the entry after a press that makes no click" {
   }
 
   expect ticked(tab) == [] and steps(tab).size == 2
+}
+
+test "a press forgets only the ticks that were pointed out before the entry that it ends" {
+  tab = open_tab("/")
+  for step in ["Step 1 is done", "Step 6 is done"] { tab.click(step) }
+  enter(tab, "Gap of Intake 3", "0.17")
+  tab.type("Gap of Intake 4", "0.28")
+  tab.click("Forget those ticks")
+  expect tab.has_text(css(".stale"), "since you ticked off Intake 4.")
 }
 
 // What a tick is for: the step's words, less its number and where a sound shim is to go.
