@@ -4,7 +4,7 @@ import ./example { example_sheet }
 import ./head { Layout }
 import ./jobs { Shim }
 import ./lengths { write_length }
-import ./page_helpers { advice, enter }
+import ./page_helpers { advice, enter, notes, record_all, shopping, steps, totals }
 import ./sheets { Limits, Reading }
 
 with test_tabs
@@ -35,7 +35,7 @@ test "the German page has the same sheet, with decimal commas" {
 test "the German swap order and shopping list say what the English ones do" {
   tab = open_tab("/")
   tab.click("Deutsch")
-  expect tab.texts(css(".step")) == [
+  expect steps(tab) == [
     "1. Einlass 3 Raus 2,45 für Auslass 3 Rein 2,40 aus dem Vorrat",
     "2. Auslass 3 Raus 2,50 in den Vorrat Rein 2,45 aus Einlass 3",
     "3. Auslass 1 Raus 2,60 für Einlass 2 Leer lassen",
@@ -45,8 +45,7 @@ test "the German swap order and shopping list say what the English ones do" {
     "7. Auslass 5 Raus 2,75 für Einlass 6 Rein 2,65 neu",
     "8. Einlass 6 Raus 2,80 in den Vorrat Rein 2,75 aus Auslass 5",
   ]
-  expect tab.texts(css(".shopping td")).join(" | ")
-    == "1 × | 2,65 | Auslass 5 | 2,62–2,67 | 1 × | 2,70 | Einlass 4 | 2,68–2,73"
+  expect shopping(tab) == ["1 ×|2,65|Auslass 5|2,62–2,67", "1 ×|2,70|Einlass 4|2,68–2,73"]
 }
 
 test "nothing sticks out on a phone, even with the largest head" {
@@ -78,8 +77,8 @@ test "the largest head is planned and shown whole, with a hundred spares" {
   tab = open_tab("/")
   tab.store(:unsent, "sheet", json.encode(sheet))
   enter(tab, "Thicknesses to add", "9.2")
-  expect tab.texts(css(".totals span")) == ["72 to fix", "0 to buy", "72 moves"]
-  expect tab.count(css(".step")) == 72 and tab.count(css(".recheck input")) == 72
+  expect totals(tab) == ["72 to fix", "0 to buy", "72 moves"]
+  expect steps(tab).size == 72 and tab.count(css(".recheck input")) == 72
 }
 
 test "the largest head is shown whole when its 36 rings share one stand-in, or have none" {
@@ -99,13 +98,12 @@ test "the largest head is shown whole when its 36 rings share one stand-in, or h
 
   tab = open_tab("/")
   tab.store(:unsent, "sheet", json.encode(sheet))
-  expect tab.count(css(".step")) == 108 and tab.count(css(".shopping td")) == 36 * 4
+  expect steps(tab).size == 108 and shopping(tab).size == 36
   enter(tab, "Thicknesses to add", "3.05")
-  expect tab.texts(css(".totals span")) == ["72 to fix", "0 to buy", "72 moves"]
+  expect totals(tab) == ["72 to fix", "0 to buy", "72 moves"]
   expect tab.count(css(".half[data-source=stand-in]")) == 72 and tab.is_visible("Nothing to buy.")
-  tab.click("Tick all")
-  tab.click("Record the work")
-  expect tab.count(css(".spare")) == 101 and tab.count(css(".step")) == 0
+  record_all(tab)
+  expect tab.count(css(".spare")) == 101 and steps(tab).size == 0
 }
 
 test "the largest head is shown whole with every other valve left alone" {
@@ -123,11 +121,11 @@ test "the largest head is shown whole with every other valve left alone" {
 
   tab = open_tab("/")
   tab.store(:unsent, "sheet", json.encode(sheet))
-  expect tab.texts(css(".totals span")) == ["72 to fix", "0 to buy", "0 moves", "36 with no size"]
-  notes = tab.texts(css("#plan .note"))
-  expect notes.count(note => note.contains("stays in a valve that’s left alone")) == 36
-  expect notes.size == 37 and notes[36].split_text(", ").list().size == 37
-  expect tab.count(css(".step")) == 0 and tab.count(css(".recheck input")) == 72
+  expect totals(tab) == ["72 to fix", "0 to buy", "0 moves", "36 with no size"]
+  shown = notes(tab)
+  expect shown.count(note => note.contains("stays in a valve that’s left alone")) == 36
+  expect shown.size == 37 and shown[36].split_text(", ").list().size == 37
+  expect steps(tab).size == 0 and tab.count(css(".recheck input")) == 72
 }
 
 test "the largest head is shown whole with 36 stand-ins, and 36 empty valves that aren't planned" {
@@ -147,7 +145,7 @@ test "the largest head is shown whole with 36 stand-ins, and 36 empty valves tha
   tab.store(:unsent, "sheet", json.encode(sheet))
   tab.resize(360, 740)
   expect tab.count(css(".locked")) == 36 and not tab.overflows_horizontally(css("html"))
-  expect tab.texts(css("#plan .note"))[0].split_text("Exhaust").list().size == 37
+  expect notes(tab)[0].split_text("Exhaust").list().size == 37
 
   // Each entry adds a step before the others, and changes none of those.
   tab.type("Gap of Exhaust 1a", "0.27")

@@ -10,8 +10,7 @@ test "spares are sorted in, and the plan uses them at once" {
   tab = open_tab("/")
   enter(tab, "Thicknesses to add", "2x2,70 2,25")
   expect tab.value("Thicknesses to add") == ""
-  expect tab.texts(css(".spare .disc"))
-    == ["2.25", "2.30", "2.40", "2.65", "2.70", "2.70", "2.85", "2.90"]
+  expect spares(tab) == "2.25 2.30 2.40 2.65 2.70 2.70 2.85 2.90"
   expect tab.texts(css(".spare .use")) == ["→ Exhaust 6", "→ Intake 3", "→ Intake 4"]
   expect advice(tab, "Exhaust 6") == "2.25 from spares"
 }
@@ -32,7 +31,7 @@ test "a spare is used only while it's there and isn't worn" {
   expect advice(tab, "Exhaust 5") == "2.65 from spares"
   tab.click("Remove spare 3, 2.65")
   expect advice(tab, "Exhaust 5") == "2.65 to buy"
-  expect tab.texts(css(".spare .disc")) == ["2.30", "2.40", "2.85", "2.90"]
+  expect spares(tab) == "2.30 2.40 2.85 2.90"
 }
 
 test "a spare that's marked as worn is no longer used" {

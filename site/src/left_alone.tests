@@ -2,13 +2,13 @@
 import test_tabs { BrowserTab, css, open_tab }
 import ./helpers { sheet_of, sound }
 import ./page_helpers {
-  advice, clear_gaps, enter, entries, expected_gaps, notes, open_sheet, record_all, spares, steps,
+  advice, box, clear_gaps, discs, enter, entries, notes, open_elsewhere, open_sheet, recheck_column,
+  record_all, spares, steps, totals,
 }
 import ./sheets { Sheet }
 
 with test_tabs
 
-const box = "Camshaft is turned between valves"
 const intake_mark = "Intake 1: leave alone"
 const exhaust_mark = "Exhaust 1: leave alone"
 
@@ -17,29 +17,26 @@ fn open_chain() -> BrowserTab {
   open_sheet(Sheet { ..sheet_of(["0.15/2.50", "0.22/2.55"]), spares: [sound(2450)] })
 }
 
-fn totals(tab: BrowserTab) -> Text { tab.texts(css(".totals span")).join(", ") }
-
-fn new_shims(tab: BrowserTab) -> List<Text> { tab.texts(css(".recheck td:nth-child(6)")) }
-
 fn expect_a_purchase_instead(tab: BrowserTab) {
-  expect totals(tab) == "1 to fix, 1 to buy, 1 move" and notes(tab) == []
+  expect totals(tab) == ["1 to fix", "1 to buy", "1 move"] and notes(tab) == []
   expect steps(tab) == ["1. Exhaust 1 Out 2.55 to spares In 2.50 new"]
   expect tab.texts(css(".spare .use")) == []
   expect tab.is_checked(intake_mark) and advice(tab, "Intake 1") == "left alone"
-  expect new_shims(tab) == ["2.50", "left alone"] and expected_gaps(tab) == ["0.27", "0.15"]
+  expect recheck_column(tab, :new_shim) == ["2.50", "left alone"]
+    and recheck_column(tab, :expected_gap) == ["0.27", "0.15"]
 }
 
 test "a marked valve keeps its shim, even if another then needs a purchase" {
   tab = open_chain()
   if each(false, true) { tab.click(box) }
-  expect totals(tab) == "1 to fix, 0 to buy, 2 moves" and not tab.is_checked(intake_mark)
+  expect totals(tab) == ["1 to fix", "0 to buy", "2 moves"] and not tab.is_checked(intake_mark)
   expect advice(tab, "Intake 1") == "2.45 from spares"
   expect advice(tab, "Exhaust 1") == "2.50 from Intake 1"
   tab.click(intake_mark)
   expect_a_purchase_instead(tab)
-  expect tab.texts(css(".map .thickness")) == ["2.50", "2.50"]
+  expect discs(tab) == ["2.50", "2.50"]
   tab.click("Undo")
-  expect totals(tab) == "1 to fix, 0 to buy, 2 moves" and not tab.is_checked(intake_mark)
+  expect totals(tab) == ["1 to fix", "0 to buy", "2 moves"] and not tab.is_checked(intake_mark)
 }
 
 test "the mark is the same after a reload, and in a file" {
@@ -47,11 +44,7 @@ test "the mark is the same after a reload, and in a file" {
   tab.click(intake_mark)
   tab.reload()
   expect_a_purchase_instead(tab)
-  tab.click("Sheet")
-  tab.click("Save as a file")
-  other = open_tab("/", browser: "workshop")
-  other.add_file("Giulia.json", "application/json", tab.downloads()[0].body)
-  other.type(css("input[type=file]"), "Giulia.json")
+  other = open_elsewhere(tab)
   expect_a_purchase_instead(other)
 }
 
@@ -59,7 +52,8 @@ test "the German page has the mark too" {
   tab = open_chain()
   tab.click("Deutsch")
   tab.click("Einlass 1 belassen")
-  expect advice(tab, "Einlass 1") == "wird belassen" and new_shims(tab) == ["2,50", "wird belassen"]
+  expect advice(tab, "Einlass 1") == "wird belassen"
+    and recheck_column(tab, :new_shim) == ["2,50", "wird belassen"]
 }
 
 test "marking a valve empty takes the mark off, and Undo puts it back" {
@@ -67,7 +61,7 @@ test "marking a valve empty takes the mark off, and Undo puts it back" {
   tab.click(intake_mark)
   tab.click("Intake 1 is empty")
   expect entries(tab, "Intake 1") == "0.15/2.50 empty" and tab.is_disabled(intake_mark)
-  expect totals(tab) == "2 to fix, 1 to buy, 2 moves"
+  expect totals(tab) == ["2 to fix", "1 to buy", "2 moves"]
   expect advice(tab, "Intake 1") == "2.45 from spares" and advice(tab, "Exhaust 1") == "2.50 to buy"
   tab.click("Undo")
   expect_a_purchase_instead(tab)
@@ -133,14 +127,14 @@ fn open_scarce_chain() -> BrowserTab {
 test "a valve that then gets no size is told that a shim fits but is left alone" {
   tab = open_scarce_chain()
   if each(false, true) { tab.click(box) }
-  expect totals(tab) == "1 to fix, 0 to buy, 0 moves, 1 with no size" and steps(tab) == []
+  expect totals(tab) == ["1 to fix", "0 to buy", "0 moves", "1 with no size"] and steps(tab) == []
   expect notes(tab) == [
     "No size for Exhaust 1, which needs 2.47–2.52 mm. A shim fits but stays in a valve that’s left alone. The valve keeps its old shim, and is still out of range.",
   ]
   tab.click("Deutsch")
   expect notes(tab)[0].contains("Ein Shim passt, bleibt aber in einem Ventil, das belassen wird.")
   tab.click("Einlass 1 belassen")
-  expect totals(tab) == "1 zu richten, 0 zu kaufen, 2 Wechsel"
+  expect totals(tab) == ["1 zu richten", "0 zu kaufen", "2 Wechsel"]
 }
 
 test "that's said only of a shim that's typed and would fit, whatever its own gap" {
@@ -169,24 +163,26 @@ test "a marked valve that's out of range is one to fix, and is named while its g
   tab = open_loose_exhaust()
   for shim in ["2.80", ""] {
     enter(tab, "Shim of Exhaust 1", shim)
-    expect totals(tab) == "1 to fix, 0 to buy, 0 moves" and notes(tab) == [loose_note]
-    expect new_shims(tab) == ["left alone", "stays"] and expected_gaps(tab) == ["", "0.17"]
+    expect totals(tab) == ["1 to fix", "0 to buy", "0 moves"] and notes(tab) == [loose_note]
+    expect recheck_column(tab, :new_shim) == ["left alone", "stays"]
+      and recheck_column(tab, :expected_gap) == ["", "0.17"]
     expect advice(tab, "Exhaust 1") == "left alone"
   }
 
   (field, typed) =
     each(("Gap of Exhaust 1", ""), ("Gap of Exhaust 1", "31"), ("Exhaust: largest gap", ""))
   enter(tab, field, typed)
-  expect totals(tab) == "0 to fix, 0 to buy, 0 moves, 1 not planned"
+  expect totals(tab) == ["0 to fix", "0 to buy", "0 moves", "1 not planned"]
   expect notes(tab) == ["Not planned, because an entry is missing or can’t be read: Exhaust 1."]
-  expect new_shims(tab) == ["left alone", "stays"] and expected_gaps(tab) == ["", "0.17"]
+  expect recheck_column(tab, :new_shim) == ["left alone", "stays"]
+    and recheck_column(tab, :expected_gap) == ["", "0.17"]
 }
 
 test "that note and the valve's row are printed, in both languages" {
   tab = open_loose_exhaust()
   tab.resize(700, 1000)
   tab.set_printing(true)
-  expect tab.is_visible(loose_note) and new_shims(tab) == ["left alone", "stays"]
+  expect tab.is_visible(loose_note) and recheck_column(tab, :new_shim) == ["left alone", "stays"]
   tab.visit("/?lang=de")
   expect tab.is_visible("Belassen, obwohl außerhalb des Solls: Auslass 1.")
 }
@@ -197,7 +193,7 @@ test "one note names all such valves of the head, and one with no gap keeps its 
     tab.click("{valve}: leave alone")
   }
 
-  expect totals(tab) == "3 to fix, 0 to buy, 0 moves" and notes(tab).size == 2
+  expect totals(tab) == ["3 to fix", "0 to buy", "0 moves"] and notes(tab).size == 2
   expect notes(tab)[0] == "Left alone, though out of range: Intake 1, Intake 2, and Exhaust 2."
   expect notes(tab)[1].starts_with("No gap at Intake 2.")
   tab.type("Cylinders", "1")
@@ -235,7 +231,7 @@ test "a ring that the mark breaks is recorded, and is finished once the mark is 
   tab.click(box)
   expect steps(tab).size == 3
   tab.click(intake_mark)
-  expect totals(tab) == "2 to fix, 1 to buy, 1 move"
+  expect totals(tab) == ["2 to fix", "1 to buy", "1 move"]
   expect steps(tab) == ["1. Exhaust 1 Out 2.55 to spares In 2.50 new"]
   record_all(tab)
   expect spares(tab) == "2.55 2.70" and entries(tab, "Intake 1") == "0.22/2.50 alone"

@@ -1,15 +1,11 @@
-import test_tabs { BrowserTab, css, open_tab }
-import ./page_helpers { enter }
+import test_tabs { css, open_tab }
+import ./page_helpers { enter, recheck_rows }
 
 with test_tabs
 
-fn rows(tab: BrowserTab) -> List<Text> {
-  tab.texts(css(".recheck td")).chunks(9).list().map(cells => cells.join("|"))
-}
-
 test "each valve has a row, with what fits it and the gap to expect" {
   tab = open_tab("/")
-  expect rows(tab) == [
+  expect recheck_rows(tab) == [
     "Exhaust 1|0.25–0.30|0.21|2.60|2.51–2.56|2.55|0.26||",
     "Exhaust 2|0.25–0.30|0.27|2.65|2.62–2.67|stays|0.27||",
     "Exhaust 3|0.25–0.30|0.23|2.50|2.43–2.48|2.45|0.28||",
@@ -29,7 +25,7 @@ test "a valve with no shim typed stays only if it's in range" {
   tab = open_tab("/")
   enter(tab, "Shim of Exhaust 1", "")
   enter(tab, "Shim of Exhaust 2", "")
-  expect rows(tab).first_items(2)
+  expect recheck_rows(tab).first_items(2)
     == ["Exhaust 1|0.25–0.30|0.21||||||", "Exhaust 2|0.25–0.30|0.27|||stays|0.27||"]
 }
 

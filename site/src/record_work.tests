@@ -1,6 +1,6 @@
 import test_tabs { css, open_tab }
 import ./helpers { sheet_of }
-import ./page_helpers { advice, enter, open_sheet }
+import ./page_helpers { advice, enter, open_sheet, refusal, spares }
 
 with test_tabs
 
@@ -17,7 +17,7 @@ test "finished work becomes the start of the next round" {
   expect advice(tab, "Exhaust 1") == "stays"
   expect advice(tab, "Intake 2") == "2.65 to buy"
   expect advice(tab, "Intake 4") == "Gap missing" and not tab.is_checked("Shim of Intake 4 is worn")
-  expect tab.texts(css(".spare .disc")) == ["2.30", "2.50", "2.65", "2.80", "2.85", "2.90"]
+  expect spares(tab) == "2.30 2.50 2.65 2.80 2.85 2.90"
   expect tab.value("Gap of Exhaust 1 afterward") == "" and tab.is_disabled("Record the work")
 }
 
@@ -25,8 +25,7 @@ test "a valve that's measured again without its step ticked isn't guessed at" {
   tab = open_tab("/")
   enter(tab, "Gap of Intake 3 afterward", "0,17")
   tab.click("Record the work")
-  expect tab.texts(css(".obstacle"))
-    == ["Step 1 isn’t ticked, but its valve has been measured again."]
+  expect refusal(tab) == ["Step 1 isn’t ticked, but its valve has been measured again."]
   expect tab.value("Gap of Intake 3") == "0.12"
   tab.click("Step 1 is done")
   expect tab.count(css(".obstacle")) == 0
@@ -39,14 +38,14 @@ test "a ring that's half done is recorded with its valve empty" {
   tab.click("Step 3 is done")
   tab.click("Record the work")
   expect tab.count(css(".obstacle")) == 0 and tab.is_checked("Exhaust 1 is empty")
-  expect tab.texts(css(".spare .disc")) == ["2.30", "2.40", "2.60", "2.65", "2.85", "2.90"]
+  expect spares(tab) == "2.30 2.40 2.60 2.65 2.85 2.90"
 }
 
 test "a step that's ticked before the one that frees its shim isn't recorded" {
   tab = open_tab("/")
   tab.click("Step 2 is done")
   tab.click("Record the work")
-  expect tab.texts(css(".obstacle")) == ["Step 2 is ticked, but a step that it needs isn’t."]
+  expect refusal(tab) == ["Step 2 is ticked, but a step that it needs isn’t."]
 }
 
 test "ticks from an earlier plan aren't recorded" {
@@ -54,8 +53,7 @@ test "ticks from an earlier plan aren't recorded" {
   tab.click("Step 1 is done")
   enter(tab, "Gap of Intake 3", "0,17")
   tab.click("Record the work")
-  expect tab.texts(css(".obstacle"))
-    == ["Some ticks are from an earlier plan. See the note in the swap order."]
+  expect refusal(tab) == ["Some ticks are from an earlier plan. See the note in the swap order."]
   expect tab.value("Shim of Intake 3") == "2.45"
 }
 
@@ -64,7 +62,7 @@ test "a shim that was bought isn't taken from the spares too" {
   tab.click("Step 6 is done")
   enter(tab, "Thicknesses to add", "2,70")
   tab.click("Record the work")
-  expect tab.texts(css(".spare .disc")) == ["2.30", "2.40", "2.65", "2.70", "2.85", "2.90"]
+  expect spares(tab) == "2.30 2.40 2.65 2.70 2.85 2.90"
   expect tab.has_text(css(".stale"), "The plan has changed since you ticked off Intake 4.")
 }
 
@@ -85,7 +83,7 @@ test "a worn shim that was discarded doesn't become a spare when its mark is tak
   tab.click("Step 2 is done")
   tab.click("Shim of Exhaust 3 is worn")
   tab.click("Record the work")
-  expect not tab.texts(css(".spare .disc")).has("2.50")
+  expect not spares(tab).contains("2.50")
   expect tab.has_text(css(".stale"), "The plan has changed since you ticked off Exhaust 3.")
 }
 
@@ -115,7 +113,7 @@ test "gaps from an earlier plan are pointed out, and the rest is recorded once t
   tab.type("Cylinders", "5")
   expect tab.has_text(css(".stale-gaps"), "since you measured Exhaust 6 again")
   tab.click("Record the work")
-  expect tab.texts(css(".obstacle"))
+  expect refusal(tab)
     == ["Some new gaps were measured under an earlier plan. See the note below the table."]
   tab.click("Forget those gaps")
   tab.click("Record the work")

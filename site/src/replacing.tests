@@ -2,7 +2,7 @@
 import json
 import test_tabs { BrowserTab, css, open_tab }
 import ./helpers { sheet_of, sound }
-import ./page_helpers { enter, entries, open, open_sheet, pick, spares }
+import ./page_helpers { choose_file, enter, entries, open_sheet, pick, spares }
 import ./sheets { Sheet }
 
 with test_tabs
@@ -18,7 +18,7 @@ fn open_own_sheet() -> BrowserTab {
 test "the question gives Undo's limits, and can save the old sheet as a file" {
   tab = open_own_sheet()
   item = each("Start a new sheet", "Show the example", "Open a file")
-  if item == "Open a file" { open(tab, json.encode(Sheet.blank())) } else { pick(tab, item) }
+  if item == "Open a file" { choose_file(tab, json.encode(Sheet.blank())) } else { pick(tab, item) }
   expect tab.is_focused("Cancel")
   expect tab.texts(css("dialog p")) == [
     "Undo can bring it back, but not after 200 changes, once another tab changes the sheet, or once you leave the page. To keep it for good, save it as a file first.",
@@ -27,7 +27,7 @@ test "the question gives Undo's limits, and can save the old sheet as a file" {
   expect tab.downloads().size == 1 and tab.is_visible("Replace this sheet?")
   tab.click("Replace")
   expect tab.value("Name") != "Giulia" and tab.is_focused("Name")
-  open(tab, tab.downloads()[0].body)
+  choose_file(tab, tab.downloads()[0].body)
   expect (entries(tab, "Intake 1"), entries(tab, "Exhaust 1")) == ("0.17/2.50", "0.22/2.55")
   expect spares(tab) == "2.60" and tab.is_checked("Step 1 is done")
 }

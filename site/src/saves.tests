@@ -2,17 +2,13 @@ import test_tabs { BrowserTab, css, open_blank_tab, open_tab }
 import ./head { Place }
 import ./helpers { sheet_of }
 import ./instructions { Route }
-import ./page_helpers { enter }
+import ./page_helpers { box, choose_file, enter, spares }
 
 fn open_older(save: Str, is_file: Bool) -> BrowserTab {
   tab = open_blank_tab()
   if not is_file { tab.store(:local, "sheet", save) }
   tab.visit("/")
-  if is_file {
-    tab.add_file("Giulia.json", "application/json", save)
-    tab.type(css("input[type=file]"), "Giulia.json")
-  }
-
+  if is_file { choose_file(tab, save) }
   tab
 }
 
@@ -52,7 +48,7 @@ const later_save = """
 test "an older sheet's new gap counts as measured with the entries as saved" with test_tabs {
   tab = open_older(later_save, each(true, false))
   expect tab.value("Gap of Intake 1 afterward") == "0.18" and tab.is_checked("Step 1 is done")
-  expect not tab.is_checked("Camshaft is turned between valves")
+  expect not tab.is_checked(box)
   expect not tab.is_checked("Intake 1: leave alone")
     and not tab.is_checked("Exhaust 1: leave alone")
   enter(tab, "Shim of Intake 1", "2.6")
@@ -71,7 +67,7 @@ test "a sheet that an earlier version kept in the browser is carried on from, in
   enter(second, "Thicknesses to add", "3.5")
   first.reload()
   expect first.value("Name") == "Giulietta" and first.is_checked("Step 1 is done")
-  expect first.texts(css(".spare .disc")) == ["3.50"]
+  expect spares(first) == "3.50"
 }
 
 test "Undo goes back to the earlier version's sheet" with test_tabs {

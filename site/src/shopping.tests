@@ -1,9 +1,9 @@
 import json
-import test_tabs { css, open_tab }
+import test_tabs { open_tab }
 import ./example { example_sheet }
 import ./head { Layout }
 import ./lengths { write_length }
-import ./page_helpers { enter }
+import ./page_helpers { enter, shopping }
 import ./sheets { Reading }
 import ./suppliers { Supplier }
 
@@ -12,8 +12,7 @@ with test_tabs
 test "valves that need the same size share a line, with what fits them both" {
   tab = open_tab("/")
   enter(tab, "Gap of Intake 1", "0,36")
-  expect tab.texts(css(".shopping td")).chunks(4).list().map(cells => cells.join(" | "))
-    == ["1 × | 2.65 | Exhaust 5 | 2.62–2.67", "2 × | 2.70 | Intake 1, Intake 4 | 2.68–2.71"]
+  expect shopping(tab) == ["1 ×|2.65|Exhaust 5|2.62–2.67", "2 ×|2.70|Intake 1, Intake 4|2.68–2.71"]
   tab.click("Copy")
   expect tab.copied() == "1 × 2.65 mm\n2 × 2.70 mm"
 }
@@ -21,8 +20,7 @@ test "valves that need the same size share a line, with what fits them both" {
 test "what fits a line ends at the thickest that its later valve can take" {
   tab = open_tab("/")
   enter(tab, "Gap of Intake 1", "0,39")
-  expect tab.texts(css(".shopping td")).last_items(4)
-    == ["2 ×", "2.70", "Intake 1, Intake 4", "2.69–2.73"]
+  expect shopping(tab).last() == "2 ×|2.70|Intake 1, Intake 4|2.69–2.73"
 }
 
 test "no line is cut off when every valve of the largest head needs its own size" {
@@ -39,9 +37,7 @@ test "no line is cut off when every valve of the largest head needs its own size
 
   tab = open_tab("/")
   tab.store(:local, "sheet", json.encode(sheet))
-  cells = tab.texts(css(".shopping td"))
-  expect cells.size == 72 * 4
-    and cells.last_items(4) == ["1 ×", "9.10", "Exhaust 12c", "9.075–9.125"]
+  expect shopping(tab).size == 72 and shopping(tab).last() == "1 ×|9.10|Exhaust 12c|9.075–9.125"
 }
 
 test "with the right spares there's nothing to buy" {

@@ -1,11 +1,10 @@
 // The grid's entries for a valve that holds a stand-in.
 import test_tabs { BrowserTab, css, open_tab }
 import ./helpers { SmallJob, sheet_of, sound }
-import ./page_helpers { enter, entries, open_sheet, shopping, spares, steps, tile }
+import ./page_helpers { box, enter, entries, open_sheet, shopping, spares, steps, tile }
 
 with test_tabs
 
-const box = "Camshaft is turned between valves"
 const why = "Gap and shim are from before the stand-in. To change them, remove it, and type a gap with the shim that it was measured with."
 
 // Types over a field key by key, whether or not it takes them.
@@ -32,7 +31,7 @@ test "a gap that's measured with a stand-in can't be typed into the grid" {
   if each(false, true) { tab.reload() }
   if each(false, true) { tab.click(box) }
   try_to_enter(tab, "Gap of Intake 1", "0.67")
-  expect shopping(tab) == "1 ×|2.50|Intake 1|2.47–2.52"
+  expect shopping(tab) == ["1 ×|2.50|Intake 1|2.47–2.52"]
   try_to_enter(tab, "Shim of Intake 1", "")
   expect entries(tab, "Intake 1") == "0.17/2.50 stand-in 2.00"
   expect tab.texts(css(".locked")) == [why] and tab.is_visible(tile("Intake 1", ".locked"))
@@ -72,7 +71,7 @@ test "an entry that's half typed when the stand-in comes back is refused too" {
   other.click("Undo")
   tab.press("enter")
   expect entries(tab, "Intake 1") == "0.17/2.50 stand-in 2.00"
-  expect shopping(tab) == "1 ×|2.50|Intake 1|2.47–2.52"
+  expect shopping(tab) == ["1 ×|2.50|Intake 1|2.47–2.52"]
 }
 
 // If it were skipped, a row of gaps that's typed blind would slip by one valve.

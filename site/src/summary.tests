@@ -1,12 +1,12 @@
 import test_tabs { css, open_tab }
-import ./page_helpers { enter }
+import ./page_helpers { enter, notes, totals }
 
 with test_tabs
 
 test "the example's totals, and its valve that has no size" {
   tab = open_tab("/")
-  expect tab.texts(css(".totals span")) == ["8 to fix", "2 to buy", "7 moves", "1 with no size"]
-  expect tab.texts(css("#plan .note")) == [
+  expect totals(tab) == ["8 to fix", "2 to buy", "7 moves", "1 with no size"]
+  expect notes(tab) == [
     "No size for Exhaust 6, which needs 2.22–2.27 mm. Nothing on hand or for sale fits. If you find a shim that does, add it to the spares. The valve keeps its old shim, and is still out of range.",
   ]
 }
@@ -18,7 +18,7 @@ test "a valve that loses the only shim that fits is told so, and that it's left 
   enter(tab, "Shim of Intake 1", "2,55")
   tab.click("Shim of Exhaust 1 is worn")
   tab.click("2.50 is sold out")
-  expect tab.texts(css("#plan .note")) == [
+  expect notes(tab) == [
     "No size for Exhaust 1, which needs 2.51–2.56 mm. Every shim on hand that fits is needed elsewhere, and none is for sale. The valve is left without a shim.",
   ]
 }
@@ -27,25 +27,24 @@ test "the page says that all is well only when every valve is measured and in ra
   tab = open_tab("/")
   tab.type("Cylinders", "1")
   enter(tab, "Gap of Exhaust 1", "")
-  expect tab.texts(css("#plan .note"))
-    == ["Not planned, because an entry is missing or can’t be read: Exhaust 1."]
-  expect tab.texts(css(".totals span")) == ["0 to fix", "0 to buy", "0 moves", "1 not planned"]
+  expect notes(tab) == ["Not planned, because an entry is missing or can’t be read: Exhaust 1."]
+  expect totals(tab) == ["0 to fix", "0 to buy", "0 moves", "1 not planned"]
   enter(tab, "Gap of Exhaust 1", "0,3")
-  expect tab.texts(css("#plan .note")) == ["Every valve is in range. There’s nothing to swap."]
+  expect notes(tab) == ["Every valve is in range. There’s nothing to swap."]
 }
 
 test "a gap of nothing gets a warning" {
   tab = open_tab("/")
   enter(tab, "Gap of Intake 5", "0")
   expect tab.has_text(css("#plan"), "No gap at Intake 5. A valve that’s held open")
-  expect tab.texts(css(".totals span"))[0] == "9 to fix"
+  expect totals(tab).has("9 to fix")
 }
 
 test "a good valve's unknown shim is asked for, since it might save a purchase" {
   tab = open_tab("/")
   enter(tab, "Shim of Intake 1", "")
   expect tab.has_text(css("#plan"), "Type the shims of Intake 1 too")
-  expect tab.texts(css(".totals span")) == ["8 to fix", "2 to buy", "7 moves", "1 with no size"]
+  expect totals(tab) == ["8 to fix", "2 to buy", "7 moves", "1 with no size"]
   enter(tab, "Thicknesses to add", "2,25 2,65 2,7")
   expect not tab.has_text(css("#plan"), "Type the shims of Intake 1 too")
 }
@@ -54,13 +53,13 @@ test "a valve that's out of range counts as one to fix before its shim is typed"
   tab = open_tab("/")
   tab.type("Cylinders", "1")
   enter(tab, "Shim of Exhaust 1", "")
-  expect tab.texts(css(".totals span")) == ["1 to fix", "0 to buy", "0 moves", "1 not planned"]
+  expect totals(tab) == ["1 to fix", "0 to buy", "0 moves", "1 not planned"]
 }
 
 test "an unknown shim is asked for while a valve has no size, even with nothing to buy" {
   tab = open_tab("/")
   enter(tab, "Shim of Intake 1", "")
   enter(tab, "Thicknesses to add", "2,65 2,7")
-  expect tab.texts(css(".totals span"))[1] == "0 to buy"
+  expect totals(tab).has("0 to buy")
   expect tab.has_text(css("#plan"), "Type the shims of Intake 1 too")
 }

@@ -1,6 +1,6 @@
 import test_tabs { css, open_tab }
 import ./helpers { sheet_of }
-import ./page_helpers { enter, open_sheet }
+import ./page_helpers { enter, open_sheet, recheck_column, steps, totals }
 
 with test_tabs
 
@@ -53,21 +53,21 @@ test "a change that drops a ticked step is pointed out" {
 
 test "two valves trade shims rather than leave a third empty to save a move" {
   tab = open_sheet(sheet_of(["0.12/2.50", "0.22/2.55", "0.20/2.50", "0.27/2.80"]))
-  expect tab.texts(css(".step")) == [
+  expect steps(tab) == [
     "1. Exhaust 1 Out 2.55 for Intake 2 Leave it empty",
     "2. Intake 2 Out 2.50 for Exhaust 1 In 2.55 from Exhaust 1",
     "3. Exhaust 1 Already empty In 2.50 from Intake 2",
   ]
-  expect tab.texts(css(".totals span"))[1..] == ["0 to buy", "2 moves", "1 with no size"]
-  expect tab.texts(css(".recheck td:nth-child(7)")) == ["0.27", "0.27", "", "0.15"]
+  expect totals(tab) == ["2 to fix", "0 to buy", "2 moves", "1 with no size"]
+  expect recheck_column(tab, :expected_gap) == ["0.27", "0.27", "", "0.15"]
   expect tab.has_text(css("#plan .note"), "The valve keeps its old shim")
 }
 
 test "a valve that has no size is still emptied to save a purchase" {
   tab = open_sheet(sheet_of(["0.12/2.50", "0.22/2.55"]))
-  expect tab.texts(css(".step")) == [
+  expect steps(tab) == [
     "1. Intake 1 Out 2.50 for Exhaust 1 Leave it empty",
     "2. Exhaust 1 Out 2.55 to spares In 2.50 from Intake 1",
   ]
-  expect tab.texts(css(".totals span"))[1..] == ["0 to buy", "1 move", "1 with no size"]
+  expect totals(tab) == ["2 to fix", "0 to buy", "1 move", "1 with no size"]
 }

@@ -1,11 +1,11 @@
 import test_tabs { css, open_tab }
+import ./page_helpers { discs }
 
 with test_tabs
 
 test "each disc shows the shim that its valve ends up with" {
   tab = open_tab("/")
-  expect tab.texts(css(".map .thickness")).join(" ")
-    == "2.50 2.55 2.60 2.65 2.40 2.45 2.70 2.35 2.60 2.65 2.75 ?"
+  expect discs(tab).join(" ") == "2.50 2.55 2.60 2.65 2.40 2.45 2.70 2.35 2.60 2.65 2.75 ?"
   expect tab.texts(css(".map [data-source=shop] .name")) == ["Intake 4", "Exhaust 5"]
   expect tab.texts(css(".map [data-source=spares] .name")) == ["Intake 3"]
 }

@@ -2,7 +2,7 @@
 import random
 import test_tabs { BrowserTab, css, open_tab, wait }
 import ./helpers { sheet_of, sound }
-import ./page_helpers { enter, open_sheet, steps }
+import ./page_helpers { box, enter, open_sheet, steps }
 
 with test_tabs
 
@@ -90,7 +90,7 @@ fn meaning(step: Str) -> Text {
 test "a press ticks what was pressed and is still in the plan, and nothing else" {
   set_time_limit(5m)
   tab = open_tab("/")
-  if each(false, true) { tab.click("Camshaft is turned between valves") }
+  if each(false, true) { tab.click(box) }
   var rng = random.new(each(1, 2, 3))
   for _ in 0..20 {
     seen = steps(tab).map(it => meaning(it))

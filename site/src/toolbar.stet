@@ -83,7 +83,7 @@ pub view ReplaceQuestion() {
   }
 }
 
-fn clear_gaps() {
+fn start_next_service() {
   next = next_service(state.sheet) catch obstacle {
     toasts.show("{say(:not_cleared)} {explain(obstacle)}", kind: :error)
     return
@@ -141,7 +141,7 @@ pub view Toolbar() {
     <Menu class="ghost">
       view label() { {say(:sheet_menu)}<Icon name={icons.chevron_down}/> }
       <MenuItem on.click={save_file()}>{say(:save_file)}</MenuItem>
-      <MenuItem on.click={clear_gaps()}>{say(:clear_gaps)}</MenuItem>
+      <MenuItem on.click={start_next_service()}>{say(:clear_gaps)}</MenuItem>
       <MenuItem on.click={start_with(Sheet.blank())}>{say(:new_sheet)}</MenuItem>
       <MenuItem on.click={start_with(example_sheet())}>{say(:show_example)}</MenuItem>
     </Menu>

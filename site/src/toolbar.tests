@@ -1,5 +1,5 @@
 import test_tabs { css, open_tab }
-import ./page_helpers { advice, enter, open, pick }
+import ./page_helpers { advice, choose_file, clear_gaps, enter, open_elsewhere, pick, spares }
 
 with test_tabs
 
@@ -55,7 +55,7 @@ test "clearing the gaps keeps the shims and the spares" {
   tab = open_tab("/")
   tab.click("Step 1 is done")
   enter(tab, "Gap of Intake 1 afterward", "0,17")
-  pick(tab, "Clear the gaps, keep the shims")
+  clear_gaps(tab)
   expect tab.value("Gap of Intake 1 afterward") == "" and tab.count(css(".stale")) == 0
   expect (tab.value("Gap of Intake 1"), tab.value("Shim of Intake 1")) == ("", "2.50")
   expect tab.count(css(".spare")) == 5
@@ -65,18 +65,15 @@ test "a saved file opens in another browser, with its ticks" {
   tab = open_tab("/")
   enter(tab, "Name", "Giulia")
   tab.click("Step 1 is done")
-  pick(tab, "Save as a file")
-  file = tab.downloads()[0]
-  expect file.name == "Giulia.json"
-  other = open_tab("/", browser: "workshop")
-  open(other, file.body)
+  other = open_elsewhere(tab)
+  expect tab.downloads()[0].name == "Giulia.json"
   expect other.value("Name") == "Giulia" and other.is_checked("Step 1 is done")
 }
 
 test "opening a file asks before it replaces the person's own work" {
   tab = open_tab("/")
   enter(tab, "Name", "Giulia")
-  open(tab, json.encode(Sheet.blank()))
+  choose_file(tab, json.encode(Sheet.blank()))
   expect tab.is_visible("Replace this sheet?")
   tab.click("Cancel")
   expect tab.value("Name") == "Giulia"
@@ -84,7 +81,7 @@ test "opening a file asks before it replaces the person's own work" {
 
 test "a file that isn't a sheet changes nothing" {
   tab = open_tab("/")
-  open(tab, each("", `{}`, `{"engine":"x","layout":{"cylinders":99}}`))
+  choose_file(tab, each("", `{}`, `{"engine":"x","layout":{"cylinders":99}}`))
   expect tab.is_visible("That file isn’t a saved shim sheet, so nothing was changed.")
   expect tab.is_disabled("Undo")
 }
@@ -101,17 +98,17 @@ test "a damaged save is mentioned" {
 test "at the next service, the grid has the shims that were put in at the last one" {
   tab = open_tab("/")
   tab.click("Tick all")
-  pick(tab, "Clear the gaps, keep the shims")
+  clear_gaps(tab)
   expect (tab.value("Gap of Exhaust 5"), tab.value("Shim of Exhaust 5")) == ("", "2.65")
   expect tab.value("Gap of Intake 1") == "" and not tab.is_checked("Shim of Intake 4 is worn")
-  expect tab.texts(css(".spare .disc")) == ["2.30", "2.50", "2.65", "2.80", "2.85", "2.90"]
+  expect spares(tab) == "2.30 2.50 2.65 2.80 2.85 2.90"
   expect tab.is_visible("The ticked steps were recorded first, so the grid has their shims.")
 }
 
 test "the gaps aren't cleared if the ticked steps leave a valve empty" {
   tab = open_tab("/")
   tab.click("Step 3 is done")
-  pick(tab, "Clear the gaps, keep the shims")
+  clear_gaps(tab)
   expect tab.value("Gap of Intake 1") == "0.17" and tab.is_checked("Step 3 is done")
   expect tab.is_visible(
     "No gaps were cleared. Exhaust 1 would be empty, and a gap can’t be measured again without a shim."
@@ -121,7 +118,7 @@ test "the gaps aren't cleared if the ticked steps leave a valve empty" {
 test "the gaps aren't cleared while it's in doubt which shim a valve has" {
   tab = open_tab("/")
   tab.click("Step 2 is done")
-  pick(tab, "Clear the gaps, keep the shims")
+  clear_gaps(tab)
   expect tab.value("Gap of Intake 1") == "0.17" and tab.is_checked("Step 2 is done")
   expect tab.is_visible("No gaps were cleared. Step 2 is ticked, but a step that it needs isn’t.")
 }

@@ -3,13 +3,11 @@ import test_tabs { BrowserTab, css, open_tab }
 import ./helpers { sheet_of, sound, worn }
 import ./jobs { Shim }
 import ./page_helpers {
-  advice, clear_gaps, enter, entries, expected_gaps, notes, open_sheet, record_all, shopping,
-  spares, steps, tile,
+  advice, box, clear_gaps, discs, enter, entries, notes, open_elsewhere, open_sheet, recheck_column,
+  record_all, refusal, shopping, spares, steps, totals,
 }
 
 with test_tabs
-
-const box = "Camshaft is turned between valves"
 
 fn open_turning(valves: [Str], drawer: List<Shim> = []) -> BrowserTab {
   var sheet = sheet_of(valves)
@@ -42,8 +40,6 @@ fn open_empty_pair() -> BrowserTab {
 
 fn headings(tab: BrowserTab) -> List<Text> { tab.texts(css(".run h4")) }
 
-fn totals(tab: BrowserTab) -> Text { tab.texts(css(".totals span"))[1..].join(", ") }
-
 test "the box is off at first, and is saved and printed in both languages" {
   tab = open_tab("/")
   expect not tab.is_checked(box) and tab.count(css(".letterhead .turning")) == 0
@@ -59,18 +55,18 @@ test "the box is off at first, and is saved and printed in both languages" {
 
 test "a valve with no size keeps its shim, even if another then needs a purchase" {
   tab = open_turning(["0.12/2.50", "0.22/2.55"])
-  expect totals(tab) == "1 to buy, 1 move, 1 with no size"
+  expect totals(tab) == ["2 to fix", "1 to buy", "1 move", "1 with no size"]
   expect steps(tab) == ["1. Exhaust 1 Out 2.55 to spares In 2.50 new"]
   expect notes(tab)[0].ends_with("The valve keeps its old shim, and is still out of range.")
   tab.click(box)
-  expect totals(tab) == "0 to buy, 1 move, 1 with no size"
+  expect totals(tab) == ["2 to fix", "0 to buy", "1 move", "1 with no size"]
   expect advice(tab, "Exhaust 1") == "2.50 from Intake 1"
 }
 
 test "a valve that then gets no size is told that a shim fits but stays" {
   tab = open_turning(["0.12/2.50", "0.22/2.55"])
   tab.click("2.50 is sold out")
-  expect totals(tab) == "0 to buy, 0 moves, 2 with no size" and steps(tab) == []
+  expect totals(tab) == ["2 to fix", "0 to buy", "0 moves", "2 with no size"] and steps(tab) == []
   expect notes(tab)[0].contains("Nothing on hand or for sale fits.")
   expect notes(tab)[1]
     == "No size for Exhaust 1, which needs 2.47–2.52 mm. A shim fits but stays where it is, since its own valve has no size either. The valve keeps its old shim, and is still out of range."
@@ -79,7 +75,7 @@ test "a valve that then gets no size is told that a shim fits but stays" {
 test "a recorded stand-in is the valve's own shim, with its gap worked out" {
   tab = open_sheet(sheet_of(["0.17/2.50/2.30", "0.27/2.30/2.50"]))
   expect tab.texts(css(".valve .verdict")) == ["Too tight", "Too loose"]
-  expect tab.texts(css(".totals span")) == ["2 to fix", "0 to buy", "2 moves"]
+  expect totals(tab) == ["2 to fix", "0 to buy", "2 moves"]
   expect steps(tab) == [
     "1. Intake 1 Out stand-in 2.30 for Exhaust 1 Leave it empty",
     "2. Exhaust 1 Out stand-in 2.50 for Intake 1 In 2.30 from Intake 1",
@@ -92,9 +88,9 @@ test "a recorded stand-in is the valve's own shim, with its gap worked out" {
 
 test "a stand-in that happens to be in range stays, and has no expected gap" {
   tab = open_sheet(sheet_of(["0.17/2.60", "0.22/2.55/2.50"]))
-  expect advice(tab, "Exhaust 1") == "stays" and expected_gaps(tab) == ["", "0.17"]
-  expect tab.texts(css(".totals span"))[0] == "0 to fix"
-  expect tab.texts(css(".map .thickness")) == ["2.60", "2.50"]
+  expect advice(tab, "Exhaust 1") == "stays" and recheck_column(tab, :expected_gap) == ["", "0.17"]
+  expect totals(tab).has("0 to fix")
+  expect discs(tab) == ["2.60", "2.50"]
 }
 
 test "a valve with a stand-in isn't taken for a good one while its shim is missing" {
@@ -131,11 +127,10 @@ test "a stand-in is shown on paper, in both languages" {
   tab = open_sheet(sheet_of(["0.12/2.50/2.55", "0.27/2.80"]))
   tab.resize(700, 1000)
   tab.set_printing(true)
-  old_shims = css(".recheck td:nth-child(4)")
-  expect tab.texts(old_shims) == ["2.80", "2.50, stand-in 2.55"]
+  expect recheck_column(tab, :old_shim) == ["2.80", "2.50, stand-in 2.55"]
   expect notes(tab)[0].ends_with("The valve is left with a stand-in. Don’t run the engine.")
   tab.visit("/?lang=de")
-  expect tab.texts(old_shims) == ["2,80", "2,50, Platzhalter 2,55"]
+  expect recheck_column(tab, :old_shim) == ["2,80", "2,50, Platzhalter 2,55"]
   expect notes(tab)[0].ends_with("Den Motor nicht laufen lassen.")
 }
 
@@ -166,7 +161,8 @@ const ring_left_empty: List<Text> = [
 
 test "a ring is opened with the thickest sound spare that will do" {
   tab = open_ring()
-  expect totals(tab) == "0 to buy, 2 moves" and expected_gaps(tab) == ["0.27", "0.17"]
+  expect totals(tab) == ["2 to fix", "0 to buy", "2 moves"]
+    and recheck_column(tab, :expected_gap) == ["0.27", "0.17"]
   expect headings(tab) == ["Trading in a ring, with a stand-in"]
   expect steps(tab) == [
     "1. Exhaust 1 Out 2.55 for Intake 1 In stand-in 2.70 from spares",
@@ -199,7 +195,8 @@ test "a tick doesn't pass to a step with another stand-in, or with none" {
 
 test "a ring waits for the new shims if only that work frees a stand-in" {
   tab = open_waiting_ring()
-  expect totals(tab) == "1 to buy, 3 moves" and headings(tab) == ["Once the new shims have come"]
+  expect totals(tab) == ["3 to fix", "1 to buy", "3 moves"]
+    and headings(tab) == ["Once the new shims have come"]
   expect steps(tab) == [
     "1. Intake 2 Out 2.30 to spares In 2.40 new",
     "2. Intake 1 Out 2.50 for Exhaust 1 In stand-in 2.30 from spares",
@@ -215,7 +212,8 @@ test "a ring doesn't wait if that work frees none that will do" {
 
 test "a worn valve with no size comes last, and is left with a stand-in and a warning" {
   tab = open_worn_intake()
-  expect totals(tab) == "1 to buy, 1 move, 1 with no size" and expected_gaps(tab) == ["0.27", ""]
+  expect totals(tab) == ["2 to fix", "1 to buy", "1 move", "1 with no size"]
+    and recheck_column(tab, :expected_gap) == ["0.27", ""]
   expect steps(tab) == [
     "1. Exhaust 1 Out 2.55 to spares In 2.50 new",
     "2. Intake 1 Out 2.50 worn, discard In stand-in 2.55 from spares",
@@ -227,7 +225,7 @@ test "a worn valve with no size comes last, and is left with a stand-in and a wa
 
 test "of two empty valves, one gets the only stand-in, and the other the first new shim" {
   tab = open_empty_pair()
-  expect totals(tab) == "2 to buy, 2 moves"
+  expect totals(tab) == ["2 to fix", "2 to buy", "2 moves"]
   expect headings(tab) == ["A stand-in for a valve that’s empty", "Once the new shims have come"]
   expect steps(tab) == [
     "1. Exhaust 1 Already empty In stand-in 2.30 from spares",
@@ -243,7 +241,7 @@ test "a stand-in that's returned is among the spares again" {
     else => (open_empty_pair(), "2.30")
   }
 
-  planned = tab.texts(css(".map .thickness"))
+  planned = discs(tab)
   record_all(tab)
   expect spares(tab) == left and tab.count(css(".valve .stand-in")) == 0
   expect [entries(tab, "Intake 1"), entries(tab, "Exhaust 1")] == planned[..2].map(it => "/{it}")
@@ -258,11 +256,7 @@ fn stop_after_the_first_step() -> BrowserTab {
 
 test "half a ring is recorded with its stand-in, after a reload, in a file and with the box off" {
   tab = stop_after_the_first_step()
-  tab.click("Sheet")
-  tab.click("Save as a file")
-  other = open_tab("/", browser: "workshop")
-  other.add_file("Giulia.json", "application/json", tab.downloads()[0].body)
-  other.type(css("input[type=file]"), "Giulia.json")
+  other = open_elsewhere(tab)
   expect other.is_checked(box)
   if each(false, true) { tab.reload() }
   if each(false, true) { tab.click(box) }
@@ -270,7 +264,7 @@ test "half a ring is recorded with its stand-in, after a reload, in a file and w
   for page in [tab, other] {
     expect entries(page, "Exhaust 1") == "0.22/2.55 stand-in 2.70"
     expect spares(page) == "2.30 2.55 2.72 2.75" and page.is_checked("Spare 3, 2.72, is worn")
-    expect expected_gaps(page) == ["0.27", "0.17"]
+    expect recheck_column(page, :expected_gap) == ["0.27", "0.17"]
       and steps(page) == [
         "1. Intake 1 Out 2.50 for Exhaust 1 In 2.55 from spares",
         "2. Exhaust 1 Out stand-in 2.70 to spares In 2.50 from Intake 1",
@@ -295,19 +289,18 @@ test "a stand-in that isn't free yet, or never went in, isn't recorded" {
   tab.click("Step {step} is done")
   before = tab.stored(:unsent, "sheet")
   tab.click("Record the work")
-  expect tab.texts(css(".obstacle")) == ["Step {step} is ticked, but a step that it needs isn’t."]
+  expect refusal(tab) == ["Step {step} is ticked, but a step that it needs isn’t."]
   expect before is not none and tab.stored(:unsent, "sheet") == before
 }
 
 test "a valve that ends with a stand-in is measured again with that, and not with its old shim" {
   tab = open_worn_intake()
   if each(false, true) { tab.click("Intake 1 is empty") }
-  expect tab.texts(css(".recheck td:nth-child(6)")) == ["2.50", "No size, stand-in 2.55"]
+  expect recheck_column(tab, :new_shim) == ["2.50", "No size, stand-in 2.55"]
   enter(tab, "Gap of Intake 1 afterward", "0.08")
   tab.click("Step 1 is done")
   tab.click("Record the work")
-  expect tab.texts(css(".obstacle"))
-    == ["Step 2 isn’t ticked, but its valve has been measured again."]
+  expect refusal(tab) == ["Step 2 isn’t ticked, but its valve has been measured again."]
   record_all(tab)
   expect entries(tab, "Intake 1") == "0.08/2.55" and spares(tab) == ""
 }
@@ -322,11 +315,11 @@ test "clearing the gaps halfway through a ring makes the stand-in the valve's sh
 test "a ring with no stand-in is as it was, and says what would stand in" {
   tab = open_turning(ring)
   for spare in ["1.71", "1.72"] {
-    expect steps(tab) == ring_left_empty and totals(tab) == "0 to buy, 2 moves"
+    expect steps(tab) == ring_left_empty and totals(tab) == ["2 to fix", "0 to buy", "2 moves"]
     expect headings(tab) == ["Trading in a ring. Don’t turn the camshaft while a valve is empty."]
     expect notes(tab).size == 1
       and notes(tab)[0].starts_with("Intake 1 needs a stand-in of 1.72–2.67 mm.")
-    expect shopping(tab) == "|stand-in|Intake 1|1.72–2.67"
+    expect shopping(tab) == ["|stand-in|Intake 1|1.72–2.67"]
     tab.click("Copy")
     expect tab.copied() == "Intake 1 needs a stand-in of 1.72–2.67 mm."
     enter(tab, "Thicknesses to add", spare)
@@ -342,7 +335,7 @@ test "the empty valve that gets no stand-in is named after the purchases, in bot
     and notes(tab)[0].starts_with("Intake 1 needs a stand-in of 1.67–2.62")
   tab.click("Deutsch")
   expect notes(tab)[0].starts_with("Einlass 1 braucht einen Platzhalter von 1,67–2,62 mm.")
-  expect shopping(tab).ends_with("|Platzhalter|Einlass 1|1,67–2,62")
+  expect shopping(tab).last() == "|Platzhalter|Einlass 1|1,67–2,62"
   tab.click("Kopieren")
   expect tab.copied()
     == "1 × 2,50 mm\n1 × 2,80 mm\nEinlass 1 braucht einen Platzhalter von 1,67–2,62 mm."
@@ -355,7 +348,7 @@ test "a valve that's empty until a step frees its stand-in is named too, but not
   expect headings(tab) == ["Once the new shims have come"]
   expect notes(tab)[1].starts_with("Intake 1 needs a stand-in of 1.62–2.57 mm.")
   tab.click(box)
-  expect notes(tab).size == 1 and shopping(tab) == "1 ×|2.50|Exhaust 1|2.47–2.52"
+  expect notes(tab).size == 1 and shopping(tab) == ["1 ×|2.50|Exhaust 1|2.47–2.52"]
 }
 
 test "the spares show which is borrowed" {

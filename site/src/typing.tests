@@ -1,5 +1,5 @@
 import test_tabs { css, open_tab, wait }
-import ./page_helpers { advice }
+import ./page_helpers { advice, steps }
 
 with test_tabs
 
@@ -41,7 +41,7 @@ test "the printed plan is for the gap that's being typed" {
   tab.type("Gap of Intake 1", "0.5")
   expect advice(tab, "Intake 1") == "stays"
   tab.set_printing(true)
-  expect tab.texts(css(".step"))[0] == "1. Intake 1 Out 2.50 to spares In 2.85 from spares"
+  expect steps(tab)[0] == "1. Intake 1 Out 2.50 to spares In 2.85 from spares"
 }
 
 test "a gap that's being measured again is printed with its own verdict, and can be typed on" {

@@ -1,11 +1,9 @@
 // The warning for a valve that's empty, but that the plan knows too little about.
 import test_tabs { BrowserTab, css }
 import ./helpers { SmallJob, sheet_of, sound }
-import ./page_helpers { enter, notes, open_sheet, steps }
+import ./page_helpers { box, enter, name_of, notes, open_sheet, steps, totals }
 
 with test_tabs
-
-const box = "Camshaft is turned between valves"
 
 const intake_warning =
   "Empty and not planned: Intake 1. Don’t turn the camshaft until it has a shim."
@@ -35,16 +33,16 @@ test "an empty valve with no gap gets a warning about the camshaft" {
 
 test "the warning needs the box but no plan, and goes once the valve is planned" {
   tab = open_found_empty()
-  shopping = tab.texts(css(".shopping"))
+  list = tab.texts(css(".shopping"))
   tab.click(box)
-  expect warnings(tab) == [] and tab.texts(css(".shopping")) == shopping
+  expect warnings(tab) == [] and tab.texts(css(".shopping")) == list
   tab.click(box)
   enter(tab, "Gap of Exhaust 1", "")
   expect warnings(tab) == [intake_warning] and steps(tab) == []
   enter(tab, "Gap of Exhaust 1", "0.22")
   enter(tab, "Gap of Intake 1", "0.17")
   expect not tab.has_text(css("#plan"), "Empty and not planned")
-  expect tab.texts(css(".totals span"))[1..] == ["1 to buy", "2 moves"]
+  expect totals(tab) == ["2 to fix", "1 to buy", "2 moves"]
 }
 
 test "one note names all such valves of the head, in both languages" {
@@ -89,8 +87,7 @@ test "the camshaft is never turned on an empty valve unwarned, whatever entries 
   turned_at = all_steps.find_where(step => not step.contains("Already empty")) else all_steps.size
   warned = warnings(tab).join(" ")
   for place in places {
-    side = if place.side == :intake { "Intake" } else { "Exhaust" }
-    name = "{side} {place.cylinder}{["a", "b", "c"][place.number - 1]}"
+    name = name_of(place)
     if sheet.layout.has(place) and sheet.reading(place).is_empty {
       expect warned.contains(name) or all_steps[..turned_at].any(it => it.contains(". {name} "))
     } else if sheet.valve(place) is none or not sheet.layout.has(place) {
