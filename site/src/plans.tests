@@ -1,7 +1,4 @@
 import random
-import random
-import ./jobs { Shim }
-import ./lengths { Gap, Thickness }
 import ./helpers { SmallJob, job_of, sound }
 import ./jobs { Shim }
 import ./lengths { Gap, Thickness }

@@ -87,11 +87,12 @@ test "a click that leaves the example's new name isn't lost" {
 test "a click on the plan isn't lost when the field that it leaves adds or removes a note" {
   set_time_limit(120s)
   tab = open_tab("/")
-  tab.click(css(".spares"))
-  tab.press("space")
   tab.click("Exhaust 3: leave alone")
+
+  // The first entry can't be read, so it takes the exhausts out of the plan. The next two each
+  // remove a note, and the last adds one.
   (field, text, keeps_the_steps) = each(
-    ("Exhaust: smallest gap", "ann@example.com", false),
+    ("Exhaust: smallest gap", "0.2o", false),
     ("Gap of Exhaust 3", "0.27", true),
     ("Gap of Exhaust 6", "0.27", true),
     ("Gap of Intake 1", "", true),
