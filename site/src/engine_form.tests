@@ -1,5 +1,5 @@
 import test_tabs { css, open_tab }
-import ./page_helpers { advice, enter }
+import ./page_helpers { advice, box, enter }
 
 with test_tabs
 
@@ -42,4 +42,17 @@ test "the exhausts are counted apart from the intakes" {
   tab.type("Cylinders", "1")
   tab.type("Exhaust valves", "3 per cylinder")
   expect tab.texts(css(".valve h4")) == ["Exhaust 1a", "Exhaust 1b", "Exhaust 1c", "Intake 1"]
+}
+
+test "the box is off at first, and is saved and printed in both languages" {
+  tab = open_tab("/")
+  expect not tab.is_checked(box) and tab.count(css(".letterhead .turning")) == 0
+  tab.click(box)
+  tab.reload()
+  expect tab.is_checked(box)
+  tab.set_printing(true)
+  expect tab.texts(css(".letterhead .turning")) == [box]
+  tab.visit("/?lang=de")
+  expect tab.texts(css(".letterhead .turning"))
+    == ["Nockenwelle wird zwischen den Ventilen gedreht"]
 }

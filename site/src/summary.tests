@@ -1,5 +1,6 @@
 import test_tabs { css, open_tab }
-import ./page_helpers { enter, notes, totals }
+import ./helpers { sheet_of }
+import ./page_helpers { advice, box, enter, notes, open_sheet, steps, totals }
 
 with test_tabs
 
@@ -62,4 +63,25 @@ test "an unknown shim is asked for while a valve has no size, even with nothing 
   enter(tab, "Thicknesses to add", "2,65 2,7")
   expect totals(tab).has("0 to buy")
   expect tab.has_text(css("#plan"), "Type the shims of Intake 1 too")
+}
+
+test "with the box on, a valve with no size keeps its shim, even if another then needs a purchase" {
+  tab = open_sheet(sheet_of(["0.12/2.50", "0.22/2.55"]))
+  tab.click(box)
+  expect totals(tab) == ["2 to fix", "1 to buy", "1 move", "1 with no size"]
+  expect steps(tab) == ["1. Exhaust 1 Out 2.55 to spares In 2.50 new"]
+  expect notes(tab)[0].ends_with("The valve keeps its old shim, and is still out of range.")
+  tab.click(box)
+  expect totals(tab) == ["2 to fix", "0 to buy", "1 move", "1 with no size"]
+  expect advice(tab, "Exhaust 1") == "2.50 from Intake 1"
+}
+
+test "with the box on, a valve that then gets no size is told that a shim fits but stays" {
+  tab = open_sheet(sheet_of(["0.12/2.50", "0.22/2.55"]))
+  tab.click(box)
+  tab.click("2.50 is sold out")
+  expect totals(tab) == ["2 to fix", "0 to buy", "0 moves", "2 with no size"] and steps(tab) == []
+  expect notes(tab)[0].contains("Nothing on hand or for sale fits.")
+  expect notes(tab)[1]
+    == "No size for Exhaust 1, which needs 2.47–2.52 mm. A shim fits but stays where it is, since its own valve has no size either. The valve keeps its old shim, and is still out of range."
 }

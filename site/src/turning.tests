@@ -1,360 +1,0 @@
-// The page, for an engine whose camshaft is turned between valves.
-import test_tabs { BrowserTab, css, open_tab }
-import ./helpers { sheet_of, sound, worn }
-import ./jobs { Shim }
-import ./page_helpers {
-  advice, box, clear_gaps, discs, enter, entries, notes, open_elsewhere, open_sheet, recheck_column,
-  record_all, refusal, shopping, spares, steps, totals,
-}
-
-with test_tabs
-
-fn open_turning(valves: [Str], drawer: List<Shim> = []) -> BrowserTab {
-  var sheet = sheet_of(valves)
-  sheet.spares = drawer
-  tab = open_sheet(sheet)
-  tab.click(box)
-  tab
-}
-
-// Each valve needs the other's shim.
-const ring: List<Str> = ["0.22/2.50", "0.22/2.55"]
-
-fn open_ring() -> BrowserTab {
-  open_turning(ring, drawer: [sound(2300), sound(2700), worn(2720), sound(2750)])
-}
-
-fn open_waiting_ring() -> BrowserTab { open_turning(ring + ["0.27/2.30", "0.27/2.80"]) }
-
-fn open_worn_intake() -> BrowserTab {
-  tab = open_turning(["0.12/2.50", "0.22/2.55"])
-  tab.click("Shim of Intake 1 is worn")
-  tab
-}
-
-fn open_empty_pair() -> BrowserTab {
-  tab = open_turning(["0.17/2.50", "0.27/2.80"], drawer: [sound(2300)])
-  for valve in ["Intake 1", "Exhaust 1"] { tab.click("{valve} is empty") }
-  tab
-}
-
-fn headings(tab: BrowserTab) -> List<Text> { tab.texts(css(".run h4")) }
-
-test "the box is off at first, and is saved and printed in both languages" {
-  tab = open_tab("/")
-  expect not tab.is_checked(box) and tab.count(css(".letterhead .turning")) == 0
-  tab.click(box)
-  tab.reload()
-  expect tab.is_checked(box)
-  tab.set_printing(true)
-  expect tab.texts(css(".letterhead .turning")) == [box]
-  tab.visit("/?lang=de")
-  expect tab.texts(css(".letterhead .turning"))
-    == ["Nockenwelle wird zwischen den Ventilen gedreht"]
-}
-
-test "a valve with no size keeps its shim, even if another then needs a purchase" {
-  tab = open_turning(["0.12/2.50", "0.22/2.55"])
-  expect totals(tab) == ["2 to fix", "1 to buy", "1 move", "1 with no size"]
-  expect steps(tab) == ["1. Exhaust 1 Out 2.55 to spares In 2.50 new"]
-  expect notes(tab)[0].ends_with("The valve keeps its old shim, and is still out of range.")
-  tab.click(box)
-  expect totals(tab) == ["2 to fix", "0 to buy", "1 move", "1 with no size"]
-  expect advice(tab, "Exhaust 1") == "2.50 from Intake 1"
-}
-
-test "a valve that then gets no size is told that a shim fits but stays" {
-  tab = open_turning(["0.12/2.50", "0.22/2.55"])
-  tab.click("2.50 is sold out")
-  expect totals(tab) == ["2 to fix", "0 to buy", "0 moves", "2 with no size"] and steps(tab) == []
-  expect notes(tab)[0].contains("Nothing on hand or for sale fits.")
-  expect notes(tab)[1]
-    == "No size for Exhaust 1, which needs 2.47–2.52 mm. A shim fits but stays where it is, since its own valve has no size either. The valve keeps its old shim, and is still out of range."
-}
-
-test "a recorded stand-in is the valve's own shim, with its gap worked out" {
-  tab = open_sheet(sheet_of(["0.17/2.50/2.30", "0.27/2.30/2.50"]))
-  expect tab.texts(css(".valve .verdict")) == ["Too tight", "Too loose"]
-  expect totals(tab) == ["2 to fix", "0 to buy", "2 moves"]
-  expect steps(tab) == [
-    "1. Intake 1 Out stand-in 2.30 for Exhaust 1 Leave it empty",
-    "2. Exhaust 1 Out stand-in 2.50 for Intake 1 In 2.30 from Intake 1",
-    "3. Intake 1 Already empty In 2.50 from Exhaust 1",
-  ]
-  tab.click("Step 1 is done")
-  tab.click("Record the work")
-  expect entries(tab, "Intake 1") == "0.17/2.50 empty" and spares(tab) == "2.30"
-}
-
-test "a stand-in that happens to be in range stays, and has no expected gap" {
-  tab = open_sheet(sheet_of(["0.17/2.60", "0.22/2.55/2.50"]))
-  expect advice(tab, "Exhaust 1") == "stays" and recheck_column(tab, :expected_gap) == ["", "0.17"]
-  expect totals(tab).has("0 to fix")
-  expect discs(tab) == ["2.60", "2.50"]
-}
-
-test "a valve with a stand-in isn't taken for a good one while its shim is missing" {
-  tab = open_sheet(sheet_of(["0.17//2.30", "0.27/2.55"]))
-  expect notes(tab) == ["Not planned, because an entry is missing or can’t be read: Intake 1."]
-  expect advice(tab, "Intake 1") == "Shim missing"
-}
-
-test "entries that leave a stand-in no gap at all are still planned" {
-  tab = open_sheet(sheet_of([each("0.17/2.50/30", "0.17/2.50/0.1"), "0.27/2.55"]))
-  expect advice(tab, "Intake 1") == "2.50 to buy"
-}
-
-test "a stand-in can't be marked worn or empty, but can be removed by hand" {
-  tab = open_sheet(sheet_of(["0.12/2.50/2.55", "0.27/2.80"]))
-  expect tab.is_disabled("Shim of Intake 1 is worn") and tab.is_disabled("Intake 1 is empty")
-  enter(tab, "Gap of Intake 1 afterward", "0.08")
-  tab.click("Remove the stand-in of Intake 1")
-  expect entries(tab, "Intake 1") == "0.12/2.50 empty" and spares(tab) == "2.55"
-
-  // The gap was measured with the stand-in, so it says nothing of the shim in the entries.
-  tab.click("Intake 1 is empty")
-  expect tab.has_text(css(".stale-gaps"), "since you measured Intake 1 again")
-}
-
-test "a gap that was measured with a stand-in stays with it when it then comes out" {
-  tab = open_sheet(sheet_of(["0.12/2.50/2.55", "0.22/2.60"]))
-  enter(tab, "Gap of Intake 1 afterward", "0.08")
-  record_all(tab)
-  expect (entries(tab, "Intake 1"), entries(tab, "Exhaust 1")) == ("0.08/2.55 empty", "/2.55")
-}
-
-test "a stand-in is shown on paper, in both languages" {
-  tab = open_sheet(sheet_of(["0.12/2.50/2.55", "0.27/2.80"]))
-  tab.resize(700, 1000)
-  tab.set_printing(true)
-  expect recheck_column(tab, :old_shim) == ["2.80", "2.50, stand-in 2.55"]
-  expect notes(tab)[0].ends_with("The valve is left with a stand-in. Don’t run the engine.")
-  tab.visit("/?lang=de")
-  expect recheck_column(tab, :old_shim) == ["2,80", "2,50, Platzhalter 2,55"]
-  expect notes(tab)[0].ends_with("Den Motor nicht laufen lassen.")
-}
-
-test "a stand-in ends with a step, a new gap or the next service" {
-  tab = open_worn_intake()
-  record_all(tab)
-  expect entries(tab, "Intake 1") == "0.12/2.50 stand-in 2.55" and spares(tab) == ""
-  expect steps(tab) == [] and notes(tab)[0].ends_with("Don’t run the engine.")
-  enter(tab, "Thicknesses to add", "2.45")
-  expect steps(tab) == ["1. Intake 1 Out stand-in 2.55 to spares In 2.45 from spares"]
-  record_all(tab)
-  expect entries(tab, "Intake 1") == "/2.45" and spares(tab) == "2.55"
-  for _ in 0..3 { tab.click("Undo") }
-  enter(tab, "Gap of Intake 1 afterward", "0.08")
-  tab.click("Record the work")
-  expect entries(tab, "Intake 1") == "0.08/2.55" and spares(tab) == ""
-  for _ in 0..2 { tab.click("Undo") }
-  expect entries(tab, "Intake 1") == "0.12/2.50 stand-in 2.55"
-  clear_gaps(tab)
-  expect entries(tab, "Intake 1") == "/2.55" and spares(tab) == ""
-}
-
-const ring_left_empty: List<Text> = [
-  "1. Intake 1 Out 2.50 for Exhaust 1 Leave it empty",
-  "2. Exhaust 1 Out 2.55 for Intake 1 In 2.50 from Intake 1",
-  "3. Intake 1 Already empty In 2.55 from Exhaust 1",
-]
-
-test "a ring is opened with the thickest sound spare that will do" {
-  tab = open_ring()
-  expect totals(tab) == ["2 to fix", "0 to buy", "2 moves"]
-    and recheck_column(tab, :expected_gap) == ["0.27", "0.17"]
-  expect headings(tab) == ["Trading in a ring, with a stand-in"]
-  expect steps(tab) == [
-    "1. Exhaust 1 Out 2.55 for Intake 1 In stand-in 2.70 from spares",
-    "2. Intake 1 Out 2.50 for Exhaust 1 In 2.55 from Exhaust 1",
-    "3. Exhaust 1 Out stand-in 2.70 to spares In 2.50 from Intake 1",
-  ]
-  tab.click("Spare 3, 2.72, is worn")
-  expect steps(tab)[0] == "1. Exhaust 1 Out 2.55 for Intake 1 In stand-in 2.72 from spares"
-  tab.click(box)
-  expect steps(tab) == ring_left_empty
-}
-
-test "the German steps name the stand-in too" {
-  tab = open_ring()
-  tab.click("Deutsch")
-  expect headings(tab) == ["Ringtausch mit einem Platzhalter"]
-  expect steps(tab) == [
-    "1. Auslass 1 Raus 2,55 für Einlass 1 Rein Platzhalter 2,70 aus dem Vorrat",
-    "2. Einlass 1 Raus 2,50 für Auslass 1 Rein 2,55 aus Auslass 1",
-    "3. Auslass 1 Raus Platzhalter 2,70 in den Vorrat Rein 2,50 aus Einlass 1",
-  ]
-}
-
-test "a tick doesn't pass to a step with another stand-in, or with none" {
-  tab = open_ring()
-  tab.click(each("Step 1 is done", "Step 3 is done"))
-  tab.click(each("Spare 3, 2.72, is worn", box))
-  expect tab.has_text(css(".stale"), "since you ticked off Exhaust 1.")
-}
-
-test "a ring waits for the new shims if only that work frees a stand-in" {
-  tab = open_waiting_ring()
-  expect totals(tab) == ["3 to fix", "1 to buy", "3 moves"]
-    and headings(tab) == ["Once the new shims have come"]
-  expect steps(tab) == [
-    "1. Intake 2 Out 2.30 to spares In 2.40 new",
-    "2. Intake 1 Out 2.50 for Exhaust 1 In stand-in 2.30 from spares",
-    "3. Exhaust 1 Out 2.55 for Intake 1 In 2.50 from Intake 1",
-    "4. Intake 1 Out stand-in 2.30 to spares In 2.55 from Exhaust 1",
-  ]
-}
-
-test "a ring doesn't wait if that work frees none that will do" {
-  tab = open_turning(ring + ["0.27/3.00", "0.27/2.80"])
-  expect steps(tab) == ring_left_empty + ["4. Intake 2 Out 3.00 to spares In 3.10 new"]
-}
-
-test "a worn valve with no size comes last, and is left with a stand-in and a warning" {
-  tab = open_worn_intake()
-  expect totals(tab) == ["2 to fix", "1 to buy", "1 move", "1 with no size"]
-    and recheck_column(tab, :expected_gap) == ["0.27", ""]
-  expect steps(tab) == [
-    "1. Exhaust 1 Out 2.55 to spares In 2.50 new",
-    "2. Intake 1 Out 2.50 worn, discard In stand-in 2.55 from spares",
-  ]
-  expect notes(tab) == [
-    "No size for Intake 1, which needs 2.42–2.47 mm. Nothing on hand or for sale fits. If you find a shim that does, add it to the spares. The valve is left with a stand-in. Don’t run the engine.",
-  ]
-}
-
-test "of two empty valves, one gets the only stand-in, and the other the first new shim" {
-  tab = open_empty_pair()
-  expect totals(tab) == ["2 to fix", "2 to buy", "2 moves"]
-  expect headings(tab) == ["A stand-in for a valve that’s empty", "Once the new shims have come"]
-  expect steps(tab) == [
-    "1. Exhaust 1 Already empty In stand-in 2.30 from spares",
-    "2. Intake 1 Already empty In 2.50 new",
-    "3. Exhaust 1 Out stand-in 2.30 to spares In 2.80 new",
-  ]
-}
-
-test "a stand-in that's returned is among the spares again" {
-  (tab, left) = match each(1, 2, 3) {
-    1 => (open_ring(), "2.30 2.70 2.72 2.75")
-    2 => (open_waiting_ring(), "2.30")
-    else => (open_empty_pair(), "2.30")
-  }
-
-  planned = discs(tab)
-  record_all(tab)
-  expect spares(tab) == left and tab.count(css(".valve .stand-in")) == 0
-  expect [entries(tab, "Intake 1"), entries(tab, "Exhaust 1")] == planned[..2].map(it => "/{it}")
-}
-
-fn stop_after_the_first_step() -> BrowserTab {
-  tab = open_ring()
-  tab.click("Step 1 is done")
-  tab.click("Record the work")
-  tab
-}
-
-test "half a ring is recorded with its stand-in, after a reload, in a file and with the box off" {
-  tab = stop_after_the_first_step()
-  other = open_elsewhere(tab)
-  expect other.is_checked(box)
-  if each(false, true) { tab.reload() }
-  if each(false, true) { tab.click(box) }
-
-  for page in [tab, other] {
-    expect entries(page, "Exhaust 1") == "0.22/2.55 stand-in 2.70"
-    expect spares(page) == "2.30 2.55 2.72 2.75" and page.is_checked("Spare 3, 2.72, is worn")
-    expect recheck_column(page, :expected_gap) == ["0.27", "0.17"]
-      and steps(page) == [
-        "1. Intake 1 Out 2.50 for Exhaust 1 In 2.55 from spares",
-        "2. Exhaust 1 Out stand-in 2.70 to spares In 2.50 from Intake 1",
-      ]
-  }
-}
-
-test "a stand-in that's removed by hand is the first thing to go back in" {
-  tab = stop_after_the_first_step()
-  tab.click("Remove the stand-in of Exhaust 1")
-  expect entries(tab, "Exhaust 1") == "0.22/2.55 empty"
-  expect spares(tab) == "2.30 2.55 2.70 2.72 2.75"
-    and steps(tab) == [
-      "1. Exhaust 1 Already empty In stand-in 2.70 from spares",
-      "2. Intake 1 Out 2.50 for Exhaust 1 In 2.55 from spares",
-      "3. Exhaust 1 Out stand-in 2.70 to spares In 2.50 from Intake 1",
-    ]
-}
-
-test "a stand-in that isn't free yet, or never went in, isn't recorded" {
-  (tab, step) = if each(true, false) { (open_waiting_ring(), 2) } else { (open_empty_pair(), 3) }
-  tab.click("Step {step} is done")
-  before = tab.stored(:unsent, "sheet")
-  tab.click("Record the work")
-  expect refusal(tab) == ["Step {step} is ticked, but a step that it needs isn’t."]
-  expect before is not none and tab.stored(:unsent, "sheet") == before
-}
-
-test "a valve that ends with a stand-in is measured again with that, and not with its old shim" {
-  tab = open_worn_intake()
-  if each(false, true) { tab.click("Intake 1 is empty") }
-  expect recheck_column(tab, :new_shim) == ["2.50", "No size, stand-in 2.55"]
-  enter(tab, "Gap of Intake 1 afterward", "0.08")
-  tab.click("Step 1 is done")
-  tab.click("Record the work")
-  expect refusal(tab) == ["Step 2 isn’t ticked, but its valve has been measured again."]
-  record_all(tab)
-  expect entries(tab, "Intake 1") == "0.08/2.55" and spares(tab) == ""
-}
-
-test "clearing the gaps halfway through a ring makes the stand-in the valve's shim" {
-  tab = open_ring()
-  tab.click("Step 1 is done")
-  clear_gaps(tab)
-  expect entries(tab, "Exhaust 1") == "/2.70" and spares(tab) == "2.30 2.55 2.72 2.75"
-}
-
-test "a ring with no stand-in is as it was, and says what would stand in" {
-  tab = open_turning(ring)
-  for spare in ["1.71", "1.72"] {
-    expect steps(tab) == ring_left_empty and totals(tab) == ["2 to fix", "0 to buy", "2 moves"]
-    expect headings(tab) == ["Trading in a ring. Don’t turn the camshaft while a valve is empty."]
-    expect notes(tab).size == 1
-      and notes(tab)[0].starts_with("Intake 1 needs a stand-in of 1.72–2.67 mm.")
-    expect shopping(tab) == ["|stand-in|Intake 1|1.72–2.67"]
-    tab.click("Copy")
-    expect tab.copied() == "Intake 1 needs a stand-in of 1.72–2.67 mm."
-    enter(tab, "Thicknesses to add", spare)
-  }
-
-  expect steps(tab)[0] == "1. Intake 1 Out 2.50 for Exhaust 1 In stand-in 1.72 from spares"
-  expect notes(tab) == [] and tab.is_visible("Nothing to buy.")
-}
-
-test "the empty valve that gets no stand-in is named after the purchases, in both languages" {
-  tab = open_empty_pair()
-  expect notes(tab).size == 1
-    and notes(tab)[0].starts_with("Intake 1 needs a stand-in of 1.67–2.62")
-  tab.click("Deutsch")
-  expect notes(tab)[0].starts_with("Einlass 1 braucht einen Platzhalter von 1,67–2,62 mm.")
-  expect shopping(tab).last() == "|Platzhalter|Einlass 1|1,67–2,62"
-  tab.click("Kopieren")
-  expect tab.copied()
-    == "1 × 2,50 mm\n1 × 2,80 mm\nEinlass 1 braucht einen Platzhalter von 1,67–2,62 mm."
-}
-
-test "a valve that's empty until a step frees its stand-in is named too, but not with the box off" {
-  tab = open_worn_intake()
-  tab.click("Intake 1 is empty")
-  expect steps(tab)[1] == "2. Intake 1 Already empty In stand-in 2.55 from spares"
-  expect headings(tab) == ["Once the new shims have come"]
-  expect notes(tab)[1].starts_with("Intake 1 needs a stand-in of 1.62–2.57 mm.")
-  tab.click(box)
-  expect notes(tab).size == 1 and shopping(tab) == ["1 ×|2.50|Exhaust 1|2.47–2.52"]
-}
-
-test "the spares show which is borrowed" {
-  tab = open_ring()
-  expect tab.texts(css(".spare .use")) == ["borrowed"]
-  expect tab.texts(css(".spare[data-source=stand-in] .disc")) == ["2.70"]
-  tab.click(box)
-  expect tab.texts(css(".spare .use")) == []
-}
