@@ -1,6 +1,6 @@
 import test_tabs { css, open_tab }
 import ./helpers { sheet_of }
-import ./page_helpers { advice, enter, open_sheet, spares }
+import ./page_helpers { advice, enter, open_sheet, spares, totals }
 
 with test_tabs
 
@@ -77,4 +77,13 @@ test "a list with decimals is added, and the grid still takes a whole number" {
   expect spares(tab) == "2.55 2.55 2.55 2.60 2.60 2.70 3.00" and tab.is_visible("Nothing to buy.")
   enter(tab, "Shim of Intake 1", "3")
   expect tab.value("Shim of Intake 1") == "3.00"
+}
+
+test "a count is 99 at most, and only one of many alike goes to the valve" {
+  tab = open_sheet(sheet_of(["0.17/2.50", "0.22/2.55"]))
+  enter(tab, "Thicknesses to add", "100x2,50")
+  expect spares(tab) == ""
+  enter(tab, "Thicknesses to add", "99x2,50")
+  expect tab.count(css(".spare")) == 99 and tab.texts(css(".spare .use")) == ["→ Exhaust 1"]
+  expect totals(tab) == ["1 to fix", "0 to buy", "1 move"]
 }

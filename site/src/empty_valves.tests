@@ -5,6 +5,7 @@ import ./page_helpers {
   advice, box, clear_gaps, discs, enter, entries, name_of, notes, open_elsewhere, open_sheet,
   recheck_column, record_all, refusal, shopping, spares, steps, totals,
 }
+import ./sheets { Sheet }
 
 with test_tabs
 
@@ -133,6 +134,15 @@ test "a valve whose worn shim was discarded is marked empty, and no longer worn"
 
 const intake_warning =
   "Empty and not planned: Intake 1. Don’t turn the camshaft until it has a shim."
+
+test "a valve that's marked both worn and empty counts as empty, and a shim clears both marks" {
+  tab = open_sheet(Sheet { ..sheet_of(["0.17/2.50", "0.27/2.80"]), spares: [sound(2500)] })
+  for mark in ["Shim of Intake 1 is worn", "Intake 1 is empty"] { tab.click(mark) }
+  expect steps(tab) == ["1. Intake 1 Already empty In 2.50 from spares"]
+  expect recheck_column(tab, :old_shim) == ["2.80", "2.50 empty"]
+  record_all(tab)
+  expect entries(tab, "Intake 1") == "/2.50" and spares(tab) == ""
+}
 
 // With the box on, Intake 1 is found empty, so it has no gap and can't be planned.
 fn open_found_empty(more_valves: [Str] = []) -> BrowserTab {

@@ -1,5 +1,6 @@
 import test_tabs { css, open_tab }
-import ./page_helpers { advice, enter, tile }
+import ./helpers { sheet_of }
+import ./page_helpers { advice, enter, notes, open_sheet, tile, verdict }
 
 with test_tabs
 
@@ -79,4 +80,17 @@ test "Enter goes along the exhaust camshaft, and then the intake one" {
   expect tab.is_focused("Gap of Exhaust 2") and tab.value("Gap of Exhaust 1") == "0.22"
   tab.press_in("Shim of Exhaust 6", "enter")
   expect tab.is_focused("Shim of Intake 1")
+}
+
+test "a gap of zero is in range if the range starts at zero, and otherwise gets a warning" {
+  tab = open_sheet(sheet_of(["0/2.50", "0.27/2.80"]))
+  enter(tab, "Intake: smallest gap", "0")
+  enter(tab, "Intake: largest gap", "0.05")
+  expect verdict(tab, "Intake 1") == "In range" and advice(tab, "Intake 1") == "stays"
+  expect notes(tab) == ["Every valve is in range. There’s nothing to swap."]
+  enter(tab, "Intake: smallest gap", "0.01")
+  expect verdict(tab, "Intake 1") == "No gap" and advice(tab, "Intake 1") == "No size 2.45–2.49"
+  expect notes(tab).size == 2
+  expect notes(tab)[0].starts_with("No size for Intake 1, which needs 2.45–2.49 mm.")
+  expect notes(tab)[1].starts_with("No gap at Intake 1. A valve that’s held open")
 }

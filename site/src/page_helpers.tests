@@ -52,6 +52,8 @@ pub fn name_of(place: Place) -> Text {
 
 pub fn tile(valve: Str, part: Str) -> Text { css(".valve[aria-label='{valve}'] {part}") }
 
+pub fn verdict(tab: BrowserTab, valve: Str) -> Text { tab.texts(tile(valve, ".verdict")).join("|") }
+
 pub fn advice(tab: BrowserTab, valve: Str) -> Text { tab.texts(tile(valve, ".advice")).join("|") }
 
 pub fn entries(tab: BrowserTab, valve: Str) -> Text {

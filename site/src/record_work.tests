@@ -1,6 +1,6 @@
 import test_tabs { css, open_tab }
-import ./helpers { sheet_of }
-import ./page_helpers { advice, enter, open_sheet, refusal, spares }
+import ./helpers { sheet_of, sound }
+import ./page_helpers { advice, enter, open_sheet, refusal, spares, steps }
 
 with test_tabs
 
@@ -149,4 +149,22 @@ test "a new gap is set aside when its valve is marked empty, and can be forgotte
   expect tab.has_text(css(".stale-gaps"), "since you measured Exhaust 6 again")
   tab.click("Forget those gaps")
   expect tab.count(css(".stale-gaps")) == 0 and tab.is_disabled("Record the work")
+}
+
+test "a tick from an earlier plan is given as the reason before a gap from one" {
+  tab = open_sheet(Sheet { ..sheet_of(["0.17/2.50", "0.22/2.55"]), spares: [sound(2600)] })
+  expect steps(tab).size == 1
+  tab.click("Step 1 is done")
+  enter(tab, "Gap of Intake 1 afterward", "0.18")
+  enter(tab, "Gap of Intake 1", "0.27")
+  expect tab.has_text(css(".stale"), "since you ticked off Exhaust 1.")
+  expect tab.has_text(css(".stale-gaps"), "since you measured Intake 1 again")
+  tab.click("Record the work")
+  expect refusal(tab) == ["Some ticks are from an earlier plan. See the note in the swap order."]
+  tab.click("Forget those ticks")
+  tab.click("Record the work")
+  expect refusal(tab)
+    == ["Some new gaps were measured under an earlier plan. See the note below the table."]
+  tab.click("Forget those gaps")
+  expect tab.is_disabled("Record the work")
 }

@@ -4,7 +4,7 @@ import ./helpers { SmallJob, sheet_of, sound, worn }
 import ./jobs { Shim }
 import ./page_helpers {
   advice, box, clear_gaps, discs, enter, entries, notes, open_elsewhere, open_sheet, recheck_column,
-  record_all, refusal, shopping, spares, steps, tile, totals,
+  record_all, refusal, shopping, spares, steps, tile, totals, verdict,
 }
 
 with test_tabs
@@ -264,6 +264,27 @@ test "a recorded stand-in is the valve's own shim, with its gap worked out" {
   tab.click("Step 1 is done")
   tab.click("Record the work")
   expect entries(tab, "Intake 1") == "0.17/2.50 empty" and spares(tab) == "2.30"
+}
+
+test "a valve that had no gap isn't judged by its stand-in, and keeps its warning" {
+  tab = open_turning(["0/2.50", "0.27/2.80"], drawer: [sound(2000)])
+  tab.click("Intake 1 is empty")
+  expect steps(tab) == [
+    "1. Intake 1 Already empty In stand-in 2.00 from spares",
+    "2. Intake 1 Out stand-in 2.00 to spares In 2.30 new",
+  ]
+  tab.click("Step 1 is done")
+  tab.click("Record the work")
+  expect entries(tab, "Intake 1") == "0.00/2.50 stand-in 2.00"
+    and verdict(tab, "Intake 1") == "No gap"
+  expect notes(tab).size == 1
+  expect notes(tab)[0].starts_with("No gap at Intake 1. A valve that’s held open")
+  expect shopping(tab) == ["1 ×|2.30|Intake 1|2.30–2.35"]
+}
+
+test "a stand-in that leaves no gap is too tight, since nothing was measured as zero" {
+  tab = open_sheet(sheet_of(["0.17/2.50/2.67", "0.27/2.80"]))
+  expect verdict(tab, "Intake 1") == "Too tight" and notes(tab) == []
 }
 
 test "a stand-in that happens to be in range stays, and has no expected gap" {

@@ -85,3 +85,26 @@ test "with the box on, a valve that then gets no size is told that a shim fits b
   expect notes(tab)[1]
     == "No size for Exhaust 1, which needs 2.47–2.52 mm. A shim fits but stays where it is, since its own valve has no size either. The valve keeps its old shim, and is still out of range."
 }
+
+test "the notes come in their order, the gravest first" {
+  tab = open_sheet(sheet_of(["/2.50", "0.31/2.80", "0/2.40", "0.27/", "0.17/2.70", "0.27/2.80"]))
+  for mark in [box, "Intake 1 is empty", "Exhaust 1: leave alone", "Intake 3 is empty"] {
+    tab.click(mark)
+  }
+
+  expect totals(tab) == ["4 to fix", "1 to buy", "1 move", "1 with no size", "1 not planned"]
+  wanted = [
+    ("none", "Empty and not planned: Intake 1."),
+    ("none", "No size for Intake 2, which needs 2.20–2.25 mm."),
+    ("none", "Intake 3 needs a stand-in of 1.87–2.82 mm."),
+    ("shop", "Left alone, though out of range: Exhaust 1."),
+    ("shop", "No gap at Intake 2."),
+    ("shop", "Not planned, because an entry is missing or can’t be read: Intake 1."),
+    ("valve", "Type the shims of Exhaust 2 too"),
+  ]
+  expect notes(tab).size == wanted.size
+  for at, (color, start) in wanted {
+    expect notes(tab)[at].starts_with(start)
+    expect tab.texts(css("#plan .note[data-source={color}]")).has(notes(tab)[at])
+  }
+}

@@ -1,5 +1,8 @@
 import test_tabs { css, open_tab }
-import ./page_helpers { advice, choose_file, clear_gaps, enter, open_elsewhere, pick, spares }
+import ./helpers { sheet_of }
+import ./page_helpers {
+  advice, choose_file, clear_gaps, enter, open_elsewhere, open_sheet, pick, spares,
+}
 
 with test_tabs
 
@@ -121,4 +124,15 @@ test "the gaps aren't cleared while it's in doubt which shim a valve has" {
   clear_gaps(tab)
   expect tab.value("Gap of Intake 1") == "0.17" and tab.is_checked("Step 2 is done")
   expect tab.is_visible("No gaps were cleared. Step 2 is ticked, but a step that it needs isn’t.")
+}
+
+test "a sheet with no name is saved under a plain one, and a blank sheet is replaced unasked" {
+  tab = open_sheet(sheet_of(["0.17/2.50", "0.22/2.55"]))
+  enter(tab, "Name", "")
+  pick(tab, "Save as a file")
+  expect tab.downloads().map(file => file.name) == ["valve-shims.json"]
+  pick(tab, "Start a new sheet")
+  tab.click("Replace")
+  pick(tab, "Show the example")
+  expect tab.count(css("dialog")) == 0 and tab.value("Name") == "2800 DOHC, 1972"
 }
