@@ -8,7 +8,7 @@ import ./stand_ins { borrowed_spares }
 import ./state
 import ./words { Say, mm, say }
 
-live borrowed = borrowed_spares(state.plan, state.instructions)
+live borrowed = borrowed_spares(state.plan, state.steps)
 
 pub view Drawer() {
   <div class="panel stack">

@@ -3,7 +3,7 @@ import json { Json }
 import ./head { Place }
 import ./jobs { Valve }
 import ./lengths { Thickness }
-import ./order { Reason, Step, can_do, next_step, reason_for }
+import ./order { Operation, Reason, can_do, next_operation, reason_for }
 import ./outcomes {
   Destination, Fitting, Source, destination_of, is_planned_destination, is_planned_fitting, outcome,
   planned_shim,
@@ -20,7 +20,7 @@ pub data Removal { thickness: Thickness, destination: Destination, is_stand_in: 
 
 // `removal` and `fitting` are the plan's own work. Where that leaves the valve empty, a step may
 // borrow a stand-in from the spares, and the one that fills the valve returns it.
-pub data Instruction {
+pub data Step {
   number: Int,
   place: Place,
   removal: Removal?,
@@ -29,13 +29,19 @@ pub data Instruction {
   returns: Thickness?,
 }
 
-pub fn Instruction.goes_in(self) -> Thickness? {
+pub fn Step.goes_in(self) -> Thickness? {
   if @fitting is some(fitting) { fitting.thickness } else { @borrows }
 }
 
-pub fn Instruction.only_borrows(self) -> Bool { @removal is none and @fitting is none }
+pub fn Step.only_borrows(self) -> Bool { @removal is none and @fitting is none }
 
-pub data Run { reason: Reason, instructions: List<Instruction> }
+pub data Run { reason: Reason, steps: List<Step> }
+
+pub fn steps_in(runs: [Run]) -> List<Step> {
+  claim result == runs.flat_map(run => run.steps)
+
+  runs.flat_map(run => run.steps)
+}
 
 // What a step does to the engine and the drawer. A tick is kept as this, and not as the step's
 // number, so that it never moves to another step when the plan changes. Only a tick that an earlier
@@ -56,7 +62,7 @@ pub Change is Json
 pub data Route { source: Source?, discards: Bool }
 pub Route is Json
 
-pub fn Instruction.change(self) -> Change {
+pub fn Step.change(self) -> Change {
   claim result.place == @place and result.put_in == @fitting?.thickness
   claim result.borrows == @borrows
 
@@ -71,17 +77,17 @@ pub fn Instruction.change(self) -> Change {
   }
 }
 
-pub spec fn empties(steps: [Instruction], place: Place) -> Bool {
+pub spec fn empties(steps: [Step], place: Place) -> Bool {
   any step in steps { step.place == place and step.removal is not none }
 }
 
-pub spec fn fills(steps: [Instruction], place: Place) -> Bool {
+pub spec fn fills(steps: [Step], place: Place) -> Bool {
   any step in steps { step.place == place and step.fitting is not none }
 }
 
 // Whether the step is about this valve, and names its shim, where the plan wants that, and the shim
 // that the plan gives it instead.
-pub spec fn is_true_of(plan: Plan, index: Size, step: Instruction) -> Bool {
+pub spec fn is_true_of(plan: Plan, index: Size, step: Step) -> Bool {
   valve = plan.job.valves.get(index) else return false
   step.place == valve.place
     and (step.removal is not none or step.fitting is not none or step.borrows is not none)
@@ -103,7 +109,7 @@ spec fn starts_empty(plan: Plan, place: Place) -> Bool {
 // A shim comes out only once. One goes in only once, into an empty valve, and not while it's still
 // in another. A stand-in goes only into a valve that would be empty, and is out before its shim
 // goes in.
-pub spec fn can_follow(plan: Plan, earlier: [Instruction], step: Instruction) -> Bool {
+pub spec fn can_follow(plan: Plan, earlier: [Step], step: Step) -> Bool {
   is_empty = starts_empty(plan, step.place) or empties(earlier, step.place)
   (step.removal is none) == is_empty
     and not fills(earlier, step.place)
@@ -113,7 +119,7 @@ pub spec fn can_follow(plan: Plan, earlier: [Instruction], step: Instruction) ->
 }
 
 // Whether these steps can be followed from the top, and do nothing but what the plan says.
-spec fn keeps_to(plan: Plan, steps: [Instruction]) -> Bool {
+spec fn keeps_to(plan: Plan, steps: [Step]) -> Bool {
   (every at, step in steps {
     step.number == at + 1 and can_follow(plan, steps[..at], step)
   })
@@ -123,7 +129,7 @@ spec fn keeps_to(plan: Plan, steps: [Instruction]) -> Bool {
 }
 
 // Whether a person who follows these steps, from the top, carries out just the plan.
-pub spec fn is_swap_order(plan: Plan, steps: [Instruction]) -> Bool {
+pub spec fn is_swap_order(plan: Plan, steps: [Step]) -> Bool {
   keeps_to(plan, steps)
     and (every index, choice in plan.choices {
       (choice == :reuse(index)
@@ -139,97 +145,97 @@ pub spec fn is_swap_order(plan: Plan, steps: [Instruction]) -> Bool {
 // A shim that has to be bought is never asked for under another heading.
 spec fn buys_only_under_its_heading(runs: [Run]) -> Bool {
   every run in runs {
-    every step in run.instructions {
+    every step in run.steps {
       if step.fitting?.source == :shop { run.reason == :from_shop }
     }
   }
 }
 
+pub fn steps_of(plan: Plan) -> List<Step> { steps_in(runs_of(plan)) }
+
 pub fn runs_of(plan: Plan) -> List<Run> {
-  claim is_swap_order(plan, result.flat_map(run => run.instructions))
-  claim uses_stand_ins_rightly(plan, result.flat_map(run => run.instructions))
+  claim is_swap_order(plan, steps_in(result))
+  claim uses_stand_ins_rightly(plan, steps_in(result))
   claim buys_only_under_its_heading(result)
 
   // A ring that would wait for a stand-in in vain is done in its usual place.
   runs = runs_with(plan, [])
-  in_vain = runs.filter(run => run.reason == :ring_waits).map(run => run.instructions[0].place)
+  in_vain = runs.filter(run => run.reason == :ring_waits).map(run => run.steps[0].place)
   if in_vain.is_empty() { runs } else { runs_with(plan, in_vain) }
 }
 
 // `in_vain` has the valves that open a ring with no stand-in, and don't wait for one.
 fn runs_with(plan: Plan, in_vain: [Place]) -> List<Run> {
-  claim is_swap_order(plan, result.flat_map(run => run.instructions))
-  claim uses_stand_ins_rightly(plan, result.flat_map(run => run.instructions))
+  claim is_swap_order(plan, steps_in(result))
+  claim uses_stand_ins_rightly(plan, steps_in(result))
   claim buys_only_under_its_heading(result)
 
   empty = plan.job.empty_valves()
-  var order = List<Step>(), done = List<Instruction>(), runs = List<Run>()
+  var operations = List<Operation>(), done = List<Step>(), runs = List<Run>()
   var free = FreeShims(plan)
   loop {
-    invariant runs.flat_map(run => run.instructions) == done and buys_only_under_its_heading(runs)
+    invariant steps_in(runs) == done and buys_only_under_its_heading(runs)
 
-    // Each instruction so far was right in its turn, and `order` and `free` have kept up with them.
-    invariant is_right_so_far(plan, done) and is_same_work(plan, order, done)
+    // Each step so far was right in its turn, and `operations` and `free` have kept up with them.
+    invariant is_right_so_far(plan, done) and is_same_work(plan, operations, done)
     invariant counts_the_free(free, plan, done)
 
     var reason = Reason.lends_to_empty
-    instruction = if loan_to_empty(plan, done, free) is some(loan) {
+    step = if loan_to_empty(plan, done, free) is some(loan) {
       loan
     } else {
-      step = next_step(plan.choices, empty, order, it => {
+      operation = next_operation(plan.choices, empty, operations, it => {
         (why, turn) = rank_of(plan, done, free, in_vain, it)
         (Int(why), turn)
       }) else break
 
-      reason = rank_of(plan, done, free, in_vain, step).0
-      next = instruction_for(plan, done, free, step)
-      proof spelled_out_comes_next(plan, order, done, step, next)
-      order.push(step)
+      reason = rank_of(plan, done, free, in_vain, operation).0
+      next = step_for(plan, done, free, operation)
+      proof spelled_out_comes_next(plan, operations, done, operation, next)
+      operations.push(operation)
       next
     }
 
-    proof one_more_step(plan, done, instruction)
-    free.follow(instruction)
-    done.push(instruction)
-    add_to_runs(edit runs, reason, instruction)
+    proof one_more_step(plan, done, step)
+    free.follow(step)
+    done.push(step)
+    add_to_runs(edit runs, reason, step)
   }
 
   runs
 }
 
-fn add_to_runs(edit runs: List<Run>, reason: Reason, instruction: Instruction) {
+fn add_to_runs(edit runs: List<Run>, reason: Reason, step: Step) {
   proved require buys_only_under_its_heading(runs)
-  proved require instruction.fitting?.source != :shop or reason == :from_shop
+  proved require step.fitting?.source != :shop or reason == :from_shop
   claim buys_only_under_its_heading(runs)
-  claim runs.flat_map(run => run.instructions)
-    == (old runs).flat_map(run => run.instructions) + [instruction]
+  claim steps_in(runs) == steps_in(old runs) + [step]
 
   if reason == :passes_on and edit runs.last() is some(run) {
-    run.instructions.push(instruction)
+    run.steps.push(step)
     return
   }
 
   // These would have come earlier, had their stand-in been free before the new shims came.
   has_waited = reason is :lends_to_empty | :lends_to_ring and runs.last()?.reason == :from_shop
-  runs.push(Run {
-    reason: if has_waited { :from_shop } else { reason },
-    instructions: [instruction],
-  })
+  runs.push(Run { reason: if has_waited { :from_shop } else { reason }, steps: [step] })
 }
 
 // Returns why the step would be next, and its turn among those with the same reason.
 fn rank_of(
   plan: Plan,
-  done: [Instruction],
+  done: [Step],
   free: FreeShims,
   in_vain: [Place],
-  step: Step,
+  operation: Operation,
 ) -> (Reason, Int) {
-  claim if step.puts_in() and plan.choices[step.valve] is :buy(_) { result.0 == :from_shop }
+  claim if operation.puts_in() and plan.choices[operation.valve] is :buy(_) {
+    result.0 == :from_shop
+  }
 
-  reason = reason_for(plan.choices, step)
+  reason = reason_for(plan.choices, operation)
   if not plan.job.turns_camshaft { return (reason, 0) }
-  valve = plan.job.valves[step.valve]
+  valve = plan.job.valves[operation.valve]
   match reason {
     :from_spares | :from_shop => {
       is_empty = valve.is_empty and stand_in_for(done, valve.place) is none
@@ -245,7 +251,7 @@ fn rank_of(
 }
 
 // Returns a step that gives a stand-in to a valve that's already empty, if one can have it now.
-fn loan_to_empty(plan: Plan, done: [Instruction], free: FreeShims) -> Instruction? {
+fn loan_to_empty(plan: Plan, done: [Step], free: FreeShims) -> Step? {
   proved require counts_the_free(free, plan, done)
   claim if result is none { leaves_none_waiting(plan, done) }
   claim if result is some(loan) {
@@ -273,7 +279,7 @@ fn loan_to_empty(plan: Plan, done: [Instruction], free: FreeShims) -> Instructio
   }
 
   valve = try waiting.min_by(turn_of)
-  Instruction {
+  Step {
     number: done.size + 1,
     place: valve.place,
     removal: none,
@@ -283,27 +289,27 @@ fn loan_to_empty(plan: Plan, done: [Instruction], free: FreeShims) -> Instructio
   }
 }
 
-fn instruction_for(plan: Plan, done: [Instruction], free: FreeShims, step: Step) -> Instruction {
+fn step_for(plan: Plan, done: [Step], free: FreeShims, operation: Operation) -> Step {
   proved require counts_the_free(free, plan, done)
-  claim spells_out(plan, done, step, result)
+  claim spells_out(plan, done, operation, result)
 
-  valve = plan.job.valves[step.valve]
+  valve = plan.job.valves[operation.valve]
   removal = Removal {
     thickness: valve.shim.thickness,
-    destination: destination_of(plan, step.valve),
+    destination: destination_of(plan, operation.valve),
     is_stand_in: valve.has_stand_in,
   }
 
-  Instruction {
+  Step {
     number: done.size + 1,
     place: valve.place,
-    removal: if step.takes_out() { removal } else { none },
-    fitting: if step.puts_in() and outcome(plan, step.valve) is :gets(fitting) {
+    removal: if operation.takes_out() { removal } else { none },
+    fitting: if operation.puts_in() and outcome(plan, operation.valve) is :gets(fitting) {
       fitting
     } else {
       none
     },
-    borrows: if plan.job.turns_camshaft and not step.puts_in() {
+    borrows: if plan.job.turns_camshaft and not operation.puts_in() {
       free.best_for(valve)
     } else {
       none
@@ -313,13 +319,13 @@ fn instruction_for(plan: Plan, done: [Instruction], free: FreeShims, step: Step)
 }
 
 // A tick belongs to one step alone.
-pub proof fn ticks_tell_steps_apart(plan: Plan, steps: [Instruction], earlier: Size, later: Size) {
+pub proof fn ticks_tell_steps_apart(plan: Plan, steps: [Step], earlier: Size, later: Size) {
   require is_swap_order(plan, steps) and earlier < later < steps.size
   claim steps[earlier].change() != steps[later].change()
 }
 
 // However the plan changes, a tick never passes to a step that does anything else with a shim.
-pub proof fn a_tick_keeps_its_meaning(ticked: Instruction, step: Instruction) {
+pub proof fn a_tick_keeps_its_meaning(ticked: Step, step: Step) {
   require step.change() == ticked.change()
   claim step.place == ticked.place
   claim step.removal?.thickness == ticked.removal?.thickness
@@ -330,7 +336,7 @@ pub proof fn a_tick_keeps_its_meaning(ticked: Instruction, step: Instruction) {
 }
 
 // The steps put in just the shim that the table for measuring again shows as a valve's new one.
-pub proof fn puts_in_the_new_shim(plan: Plan, steps: [Instruction], place: Place) {
+pub proof fn puts_in_the_new_shim(plan: Plan, steps: [Step], place: Place) {
   require is_swap_order(plan, steps)
   claim fills(steps, place) == (planned_shim(plan, place) is not none)
   claim every step in steps {

@@ -7,7 +7,7 @@ test "each run is what its heading says, and leaves no valve empty without warni
   empty = job.valves.filter(valve => valve.is_empty).map(valve => valve.place)
   runs = runs_of(Plan(job))
   for run in runs {
-    first = run.instructions[0]
+    first = run.steps[0]
     expect match run.reason {
       :from_spares => first.fitting?.source == :spares
       :from_shop => first.fitting?.source == :shop
@@ -16,12 +16,12 @@ test "each run is what its heading says, and leaves no valve empty without warni
     }
 
     // Each step takes the shim that the one before it set free.
-    for at in 1..run.instructions.size {
-      expect run.instructions[at].fitting?.source == :valve(run.instructions[at - 1].place)
+    for at in 1..run.steps.size {
+      expect run.steps[at].fitting?.source == :valve(run.steps[at - 1].place)
     }
 
-    emptied = run.instructions.count(step => step.removal is not none or empty.has(step.place))
-    filled = run.instructions.count(step => step.fitting is not none)
+    emptied = run.steps.count(step => step.removal is not none or empty.has(step.place))
+    filled = run.steps.count(step => step.fitting is not none)
     expect emptied - filled == if run.reason == :leaves_empty { 1 } else { 0 }
   }
 

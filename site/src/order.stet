@@ -1,23 +1,25 @@
 // Puts a plan's work in an order that a person can follow at the engine. Throughout, `empty` lists
-// the valves that have no shim before the first step.
+// the valves that have no shim before any work is done.
 import ./costs { is_move }
 import ./jobs { Choice, held_shim, shares_no_shim }
 
 // A swap takes a valve's shim out and puts its new one in at once. The other two are its halves,
 // for a valve that has to stand empty.
 pub type Work = swap | take_out | put_in
-pub data Step { valve: Size, work: Work }
 
-pub fn Step.takes_out(self) -> Bool { @work != :put_in }
+// The plan's own work on one valve. Each becomes a step, once its shims and any stand-in are named.
+pub data Operation { valve: Size, work: Work }
 
-pub fn Step.puts_in(self) -> Bool { @work != :take_out }
+pub fn Operation.takes_out(self) -> Bool { @work != :put_in }
 
-pub fn is_opened(empty: [Int], done: [Step], valve: Int) -> Bool {
-  empty.has(valve) or done.any(step => step.valve == valve and step.takes_out())
+pub fn Operation.puts_in(self) -> Bool { @work != :take_out }
+
+pub fn is_opened(empty: [Int], done: [Operation], valve: Int) -> Bool {
+  empty.has(valve) or done.any(operation => operation.valve == valve and operation.takes_out())
 }
 
-pub fn is_filled(done: [Step], valve: Int) -> Bool {
-  done.any(step => step.valve == valve and step.puts_in())
+pub fn is_filled(done: [Operation], valve: Int) -> Bool {
+  done.any(operation => operation.valve == valve and operation.puts_in())
 }
 
 // Returns the other valve whose shim this one gets, if there is one.
@@ -28,28 +30,28 @@ pub fn donor_of(choices: [Choice], valve: Size) -> Size? {
 
 // A shim comes out only once, and only if the plan wants it out. One goes in only once, into an
 // empty valve, and not while it's still in another.
-pub fn can_do(choices: [Choice], empty: [Int], done: [Step], step: Step) -> Bool {
-  valve = step.valve
+pub fn can_do(choices: [Choice], empty: [Int], done: [Operation], operation: Operation) -> Bool {
+  valve = operation.valve
   choice = choices.get(valve) else return false
   can_take_out = held_shim(valve, choice) != valve and not is_opened(empty, done, valve)
   is_in_hand = donor_of(choices, valve) is not some(donor) or is_opened(empty, done, donor)
   can_put_in = is_move(valve, choice) and is_in_hand and not is_filled(done, valve)
-  match step.work {
+  match operation.work {
     :swap => can_take_out and can_put_in
     :take_out => can_take_out
     :put_in => can_put_in and is_opened(empty, done, valve)
   }
 }
 
-// Returns the step of least rank that can be done now, or none once nothing is left undone.
-pub fn next_step(
+// Returns the operation of least rank that can be done now, or none once nothing is left undone.
+pub fn next_operation(
   choices: [Choice],
   empty: [Int],
-  done: [Step],
-  rank: fn(Step) -> (Int, Int),
-) -> Step? {
+  done: [Operation],
+  rank: fn(Operation) -> (Int, Int),
+) -> Operation? {
   proved require shares_no_shim(choices)
-  claim if result is some(step) { can_do(choices, empty, done, step) }
+  claim if result is some(operation) { can_do(choices, empty, done, operation) }
   claim if result is none {
     every valve in 0..choices.size {
       (held_shim(valve, choices[valve]) == valve or is_opened(empty, done, valve))
@@ -57,35 +59,40 @@ pub fn next_step(
     }
   }
 
-  if possible_steps(choices, empty, done).min_by(rank) is some(step) { return step }
+  if possible_operations(choices, empty, done).min_by(rank) is some(operation) { return operation }
 
-  // No step is possible any more, so every shim that's wanted is out, and so every one is in too.
+  // Nothing can be done any more, so every shim that's wanted is out, and so every one is in too.
   prove every valve in 0..choices.size {
-    not can_do(choices, empty, done, Step { valve, work: :take_out })
+    not can_do(choices, empty, done, Operation { valve, work: :take_out })
   }
 
   prove every valve in 0..choices.size {
-    not can_do(choices, empty, done, Step { valve, work: :put_in })
+    not can_do(choices, empty, done, Operation { valve, work: :put_in })
   }
 
   none
 }
 
-fn possible_steps(choices: [Choice], empty: [Int], done: [Step]) -> List<Step> {
-  claim every step: Step { result.has(step) == can_do(choices, empty, done, step) }
+fn possible_operations(choices: [Choice], empty: [Int], done: [Operation]) -> List<Operation> {
+  claim every operation: Operation {
+    result.has(operation) == can_do(choices, empty, done, operation)
+  }
 
-  var steps = List<Step>()
+  var operations = List<Operation>()
   for valve in 0..choices.size {
-    invariant every step: Step {
-      steps.has(step) == (step.valve < valve and can_do(choices, empty, done, step))
+    invariant every operation: Operation {
+      operations.has(operation)
+        == (operation.valve < valve and can_do(choices, empty, done, operation))
     }
 
     for work in [Work.swap, :take_out, :put_in] {
-      if can_do(choices, empty, done, Step { valve, work }) { steps.push(Step { valve, work }) }
+      if can_do(choices, empty, done, Operation { valve, work }) {
+        operations.push(Operation { valve, work })
+      }
     }
   }
 
-  steps
+  operations
 }
 
 // Why a step would be next, with the best reason first. A shim that has just come out goes straight
@@ -104,15 +111,15 @@ pub type Reason =
   | too_early
 
 // This is the reason if there are no stand-ins.
-pub fn reason_for(choices: [Choice], step: Step) -> Reason {
-  choice = choices[step.valve]
-  if step.puts_in() {
+pub fn reason_for(choices: [Choice], operation: Operation) -> Reason {
+  choice = choices[operation.valve]
+  if operation.puts_in() {
     if choice is :buy(_) { return :from_shop }
-    return if donor_of(choices, step.valve) is none { :from_spares } else { :passes_on }
+    return if donor_of(choices, operation.valve) is none { :from_spares } else { :passes_on }
   }
 
   if choice is :no_size(_) { return :leaves_empty }
-  if is_in_ring(choices, step.valve) { :opens_ring } else { :too_early }
+  if is_in_ring(choices, operation.valve) { :opens_ring } else { :too_early }
 }
 
 // In a ring each valve waits for the next one's shim, so one of them has to be emptied first.

@@ -2,18 +2,22 @@ import ./helpers { SmallJob }
 import ./plans { Plan }
 
 // The order if there are no stand-ins.
-fn swap_order(choices: [Choice], empty: [Int]) -> List<Step> {
-  var steps = List<Step>()
-  while next_step(choices, empty, steps, step => (Int(reason_for(choices, step)), 0))
-      is some(next) {
-    steps.push(next)
+fn swap_order(choices: [Choice], empty: [Int]) -> List<Operation> {
+  var operations = List<Operation>()
+  while next_operation(
+    choices,
+    empty,
+    operations,
+    operation => (Int(reason_for(choices, operation)), 0),
+  ) is some(next) {
+    operations.push(next)
   }
 
-  steps
+  operations
 }
 
 fn described(choices: [Choice], empty: List<Int> = []) -> List<Text> {
-  swap_order(choices, empty).map(step => "{step.work.name} {step.valve}")
+  swap_order(choices, empty).map(operation => "{operation.work.name} {operation.valve}")
 }
 
 test "valves that keep their shims aren't touched" {
@@ -47,14 +51,14 @@ test "following the steps with real shims leaves every valve as planned" (small:
   empty = plan.job.empty_valves()
   for valve in empty { in_valves[valve] = none }
   var on_bench: List<Int> = List.filled_by(plan.job.spares.size, spare => count + spare)
-  for step in swap_order(plan.choices, empty) {
-    if step.takes_out() {
-      on_bench.push(in_valves[step.valve].take() else panic("it's empty"))
+  for operation in swap_order(plan.choices, empty) {
+    if operation.takes_out() {
+      on_bench.push(in_valves[operation.valve].take() else panic("it's empty"))
     }
 
-    if step.puts_in() {
-      expect in_valves[step.valve] is none
-      in_valves[step.valve] = match plan.choices[step.valve] {
+    if operation.puts_in() {
+      expect in_valves[operation.valve] is none
+      in_valves[operation.valve] = match plan.choices[operation.valve] {
         :reuse(shim) => on_bench.remove(on_bench.find(shim) else panic("it's not on the bench"))
         else => bought
       }

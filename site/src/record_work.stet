@@ -11,7 +11,7 @@ pub view RecordWork() {
   var refusal: (Sheet, Obstacle)? = none
   live has_work =
     not state.sheet.ticked.is_empty() or state.sheet.rechecks.any((_, it) => not it.gap.is_blank())
-  live stale = stale_gaps(state.sheet, state.plan, state.instructions)
+  live stale = stale_gaps(state.sheet, state.plan, state.steps)
 
   fn record() {
     next = next_round(state.sheet) catch obstacle {

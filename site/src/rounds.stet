@@ -1,6 +1,6 @@
 // Takes finished work into the sheet, so that the next plan starts from the engine as it is now.
 import ./head { Place }
-import ./instructions { Instruction, empties, fills, is_swap_order, puts_in_the_new_shim, runs_of }
+import ./instructions { Step, empties, fills, is_swap_order, puts_in_the_new_shim, steps_of }
 import ./jobs { Shim }
 import ./lengths { Thickness, is_same_length, read_thickness, thickness_reads_back, write_length }
 import ./plans { Plan }
@@ -40,18 +40,18 @@ spec fn measured_again(sheet: Sheet, place: Place, new_shim: Thickness?) -> Text
 }
 
 // Whether all the ticks are of these steps, and they say which shim is in each valve.
-spec fn is_recordable(sheet: Sheet, steps: [Instruction], done: [Instruction]) -> Bool {
+spec fn is_recordable(sheet: Sheet, steps: [Step], done: [Step]) -> Bool {
   are_ticks_current(sheet, steps) and every step in steps { leaves_no_doubt(sheet, done, step) }
 }
 
 // Whether each stand-in is free after the ticked steps that come before its own.
-spec fn borrows_only_free_shims(plan: Plan, done: [Instruction]) -> Bool {
+spec fn borrows_only_free_shims(plan: Plan, done: [Step]) -> Bool {
   every at, step in done {
     if step.borrows is some(thickness) { free_count(plan, done[..at], thickness) > 0 }
   }
 }
 
-spec fn are_ticks_current(sheet: Sheet, steps: [Instruction]) -> Bool {
+spec fn are_ticks_current(sheet: Sheet, steps: [Step]) -> Bool {
   every tick in sheet.ticked {
     any step in steps { step.change() == tick }
   }
@@ -59,7 +59,7 @@ spec fn are_ticks_current(sheet: Sheet, steps: [Instruction]) -> Bool {
 
 // Whether each gap that was measured again is of a valve of the head, with the last shim that
 // the steps put into it.
-spec fn are_gaps_current(sheet: Sheet, plan: Plan, steps: [Instruction]) -> Bool {
+spec fn are_gaps_current(sheet: Sheet, plan: Plan, steps: [Step]) -> Bool {
   every place, recheck in sheet.rechecks {
     recheck.gap.is_blank()
       or (sheet.layout.has(place)
@@ -69,7 +69,7 @@ spec fn are_gaps_current(sheet: Sheet, plan: Plan, steps: [Instruction]) -> Bool
 
 // A step that's ticked can have happened. One that isn't ticked hasn't had its valve measured with
 // the new shim or the stand-in.
-spec fn leaves_no_doubt(sheet: Sheet, done: [Instruction], step: Instruction) -> Bool {
+spec fn leaves_no_doubt(sheet: Sheet, done: [Step], step: Step) -> Bool {
   if done.has(step) {
     (sheet.reading(step.place).is_empty or empties(done, step.place))
       and (if step.fitting?.source is some(:valve(donor)) { empties(done, donor) })
@@ -133,7 +133,7 @@ spec fn got_a_stand_in(sheet: Sheet, place: Place) -> Bool {
 // Any other valve keeps its thickness. It keeps its gap too, unless no shim is meant for it and it
 // has been measured again. If its shim came out it's empty and not worn, and otherwise it keeps its
 // marks. A stand-in is gone once it came out, and is the valve's shim once it's been measured.
-spec fn keeps_the_other_shims(sheet: Sheet, steps: [Instruction], next: Sheet) -> Bool {
+spec fn keeps_the_other_shims(sheet: Sheet, steps: [Step], next: Sheet) -> Bool {
   every place: Place {
     if not got_its_shim(sheet, place) and not got_a_stand_in(sheet, place) {
       came_out = sheet.ticked.any(tick => tick.place == place)
@@ -142,12 +142,7 @@ spec fn keeps_the_other_shims(sheet: Sheet, steps: [Instruction], next: Sheet) -
   }
 }
 
-spec fn with_no_other_shim(
-  sheet: Sheet,
-  steps: [Instruction],
-  place: Place,
-  came_out: Bool,
-) -> Reading {
+spec fn with_no_other_shim(sheet: Sheet, steps: [Step], place: Place, came_out: Bool) -> Reading {
   before = sheet.reading(place)
   stays = sheet.layout.has(place) and not fills(steps, place)
   gap = if stays { measured_again(sheet, place, none) } else { none }
@@ -163,29 +158,29 @@ spec fn with_no_other_shim(
 }
 
 // Whether the step takes a shim like this one out of the engine, and it's sound.
-spec fn frees(step: Instruction, shim: Shim) -> Bool {
+spec fn frees(step: Step, shim: Shim) -> Bool {
   step.removal is some(removal)
     and removal.destination != :scrap
     and shim == Shim { thickness: removal.thickness }
 }
 
 // Whether the step puts a shim like this one into the engine, and it wasn't bought.
-spec fn uses_up(step: Instruction, shim: Shim) -> Bool {
+spec fn uses_up(step: Step, shim: Shim) -> Bool {
   step.fitting is some(fitting)
     and fitting.source != :shop
     and shim == Shim { thickness: fitting.thickness }
 }
 
 // Whether the step borrows a shim like this one, and the work stops before it's returned.
-spec fn lends(done: [Instruction], step: Instruction, shim: Shim) -> Bool {
+spec fn lends(done: [Step], step: Step, shim: Shim) -> Bool {
   step.borrows is some(thickness) and not fills(done, step.place) and shim == Shim { thickness }
 }
 
-spec fn left_standing(done: [Instruction], shim: Shim) -> Int {
+spec fn left_standing(done: [Step], shim: Shim) -> Int {
   done.count(step => lends(done, step, shim))
 }
 
-spec fn buys(step: Instruction, thickness: Thickness) -> Bool {
+spec fn buys(step: Step, thickness: Thickness) -> Bool {
   step.fitting is some(fitting) and fitting.source == :shop and fitting.thickness == thickness
 }
 
@@ -223,7 +218,7 @@ spec fn respects_the_mark(before: Reading, after: Reading) -> Bool {
 
 // Only the ticked steps count, so a job can be recorded while some shims are still on order.
 pub fn next_round(sheet: Sheet) -> Sheet {
-  spec planned = runs_of(Plan(sheet.job())).flat_map(run => run.instructions)
+  spec planned = steps_of(Plan(sheet.job()))
   spec ticked = planned.filter(step => sheet.ticked.has(step.change()))
   claim succeeds
     == (is_recordable(sheet, planned, ticked)
@@ -286,7 +281,7 @@ pub fn next_round(sheet: Sheet) -> Sheet {
   }
 
   plan = Plan(sheet.job())
-  steps = runs_of(plan).flat_map(run => run.instructions)
+  steps = steps_of(plan)
   done = steps.filter(step => sheet.ticked.has(step.change()))
   check_ticks(sheet, steps, done)
   check_stand_ins(plan, done)
@@ -316,7 +311,7 @@ pub fn next_round(sheet: Sheet) -> Sheet {
 
 // The next service starts from the shims that the last one put in.
 pub fn next_service(sheet: Sheet) -> Sheet {
-  spec planned = runs_of(Plan(sheet.job())).flat_map(run => run.instructions)
+  spec planned = steps_of(Plan(sheet.job()))
   spec ticked = planned.filter(step => sheet.ticked.has(step.change()))
   claim succeeds
     == (is_recordable(sheet, planned, ticked)
@@ -358,7 +353,7 @@ spec fn ends_up_empty(sheet: Sheet, place: Place) -> Bool {
     and not got_a_stand_in(sheet, place)
 }
 
-fn check_ticks(sheet: Sheet, steps: [Instruction], done: [Instruction]) {
+fn check_ticks(sheet: Sheet, steps: [Step], done: [Step]) {
   claim succeeds == is_recordable(sheet, steps, done)
 
   if has_stale_ticks(sheet, steps) { fail Obstacle.stale_ticks }
@@ -372,7 +367,7 @@ fn check_ticks(sheet: Sheet, steps: [Instruction], done: [Instruction]) {
   }
 }
 
-fn check_stand_ins(plan: Plan, done: [Instruction]) {
+fn check_stand_ins(plan: Plan, done: [Step]) {
   claim succeeds == borrows_only_free_shims(plan, done)
 
   var free = FreeShims(plan)
@@ -389,7 +384,7 @@ fn check_stand_ins(plan: Plan, done: [Instruction]) {
   }
 }
 
-fn has_stale_ticks(sheet: Sheet, steps: [Instruction]) -> Bool {
+fn has_stale_ticks(sheet: Sheet, steps: [Step]) -> Bool {
   claim result == not are_ticks_current(sheet, steps)
 
   changes = steps.map(step => step.change())
@@ -398,7 +393,7 @@ fn has_stale_ticks(sheet: Sheet, steps: [Instruction]) -> Bool {
 
 // The valves that were measured again under an earlier plan, or beside other entries in the grid,
 // whose gaps the table no longer shows.
-pub fn stale_gaps(sheet: Sheet, plan: Plan, steps: [Instruction]) -> List<Place> {
+pub fn stale_gaps(sheet: Sheet, plan: Plan, steps: [Step]) -> List<Place> {
   claim result.is_empty() == are_gaps_current(sheet, plan, steps)
 
   var places = List<Place>()
@@ -415,12 +410,7 @@ spec fn reading_in(readings: Map<Place, Reading>, place: Place) -> Reading {
   readings.get(place) else Reading {}
 }
 
-fn take_new_gaps(
-  edit readings: Map<Place, Reading>,
-  sheet: Sheet,
-  plan: Plan,
-  steps: [Instruction],
-) {
+fn take_new_gaps(edit readings: Map<Place, Reading>, sheet: Sheet, plan: Plan, steps: [Step]) {
   claim every place: Place {
     reading_in(readings, place)
       == with_new_gap(sheet, plan, steps, place, reading_in(old readings, place))
@@ -458,7 +448,7 @@ fn measured(reading: Reading, gap: Str, other_shim: Thickness?) -> Reading {
 spec fn with_new_gap(
   sheet: Sheet,
   plan: Plan,
-  steps: [Instruction],
+  steps: [Step],
   place: Place,
   reading: Reading,
 ) -> Reading {
@@ -476,18 +466,18 @@ spec fn measured_with(
   measured(reading, gap, if new_shim is none { sheet.reading(place).stand_in } else { new_shim })
 }
 
-spec fn follows_the_steps(sheet: Sheet, done: [Instruction], swapped: Sheet) -> Bool {
+spec fn follows_the_steps(sheet: Sheet, done: [Step], swapped: Sheet) -> Bool {
   every place: Place {
     is_swapped(done, place, sheet.reading(place), swapped.reading(place))
   }
 }
 
-spec fn is_swapped(done: [Instruction], place: Place, before: Reading, after: Reading) -> Bool {
+spec fn is_swapped(done: [Step], place: Place, before: Reading, after: Reading) -> Bool {
   if fills(done, place) { return has_shim_put_in(done, after, place) }
   after == if empties(done, place) { before.emptied() } else { before }
 }
 
-spec fn has_shim_put_in(done: [Instruction], reading: Reading, place: Place) -> Bool {
+spec fn has_shim_put_in(done: [Step], reading: Reading, place: Place) -> Bool {
   reading.gap == "" and not reading.is_left_alone and any step in done {
     step.place == place
       and step.fitting is some(fitting)
@@ -495,7 +485,7 @@ spec fn has_shim_put_in(done: [Instruction], reading: Reading, place: Place) -> 
   }
 }
 
-fn carry_out_all(edit sheet: Sheet, done: [Instruction]) {
+fn carry_out_all(edit sheet: Sheet, done: [Step]) {
   claim identical(sheet, Sheet { ..old sheet, readings: sheet.readings, spares: sheet.spares })
   claim follows_the_steps(old sheet, done, sheet)
   claim every shim: Shim {
@@ -540,24 +530,19 @@ fn carry_out_all(edit sheet: Sheet, done: [Instruction]) {
   }
 }
 
-spec fn has_stand_in_left(
-  done: [Instruction],
-  place: Place,
-  before: Reading,
-  after: Reading,
-) -> Bool {
+spec fn has_stand_in_left(done: [Step], place: Place, before: Reading, after: Reading) -> Bool {
   is_stand_in_for(done, place, after.stand_in)
     and after.stand_in is not none
     and after == Reading { gap: before.gap, shim: before.shim, stand_in: after.stand_in }
 }
 
-spec fn is_lent(done: [Instruction], place: Place, before: Reading, after: Reading) -> Bool {
+spec fn is_lent(done: [Step], place: Place, before: Reading, after: Reading) -> Bool {
   if fills(done, place) or not has_borrowed(done, place) { return after == before }
   has_stand_in_left(done, place, before, after)
 }
 
 // A stand-in that was borrowed and returned has changed nothing. Any other is still in its valve.
-fn leave_stand_ins(edit sheet: Sheet, done: [Instruction]) {
+fn leave_stand_ins(edit sheet: Sheet, done: [Step]) {
   claim identical(sheet, Sheet { ..old sheet, readings: sheet.readings, spares: sheet.spares })
   claim every place: Place {
     is_lent(done, place, (old sheet).reading(place), sheet.reading(place))
@@ -595,18 +580,18 @@ fn leave_stand_ins(edit sheet: Sheet, done: [Instruction]) {
   }
 }
 
-fn is_opened(done: [Instruction], place: Place) -> Bool {
+fn is_opened(done: [Step], place: Place) -> Bool {
   done.any(step => step.place == place and step.removal is not none)
 }
 
-fn skips_a_step(sheet: Sheet, done: [Instruction], step: Instruction) -> Bool {
+fn skips_a_step(sheet: Sheet, done: [Step], step: Step) -> Bool {
   if step.fitting?.source is some(:valve(donor)) and not is_opened(done, donor) { return true }
   if step.returns is not none and stand_in_for(done, step.place) is none { return true }
   not sheet.reading(step.place).is_empty and not is_opened(done, step.place)
 }
 
 // A sound shim that comes out goes among the spares, even if another step takes it from there.
-fn take_out(edit sheet: Sheet, step: Instruction) {
+fn take_out(edit sheet: Sheet, step: Step) {
   claim every place: Place {
     sheet.reading(place)
       == if place == step.place and step.removal is not none {
@@ -626,7 +611,7 @@ fn take_out(edit sheet: Sheet, step: Instruction) {
 }
 
 // A valve with another shim has no gap until it's measured, since the plan's is only a forecast.
-fn put_in(edit sheet: Sheet, step: Instruction) {
+fn put_in(edit sheet: Sheet, step: Step) {
   claim if step.fitting is some(fitting) {
     has_sound_shim(sheet.reading(step.place), fitting.thickness)
       and sheet.reading(step.place).gap == ""

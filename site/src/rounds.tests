@@ -2,13 +2,10 @@ import ./example { example_sheet }
 import ./helpers { Notch, SmallJob, sheet_of, sound }
 import ./lengths { read_thickness }
 
-fn steps_of(sheet: Sheet) -> List<Instruction> {
-  runs_of(Plan(sheet.job())).flat_map(run => run.instructions)
-}
-
 fn example_after(numbers: [Int]) -> Sheet {
   var sheet = example_sheet()
-  sheet.ticked = steps_of(sheet).filter(step => numbers.has(step.number)).map(step => step.change())
+  sheet.ticked =
+    steps_of(Plan(sheet.job())).filter(step => numbers.has(step.number)).map(step => step.change())
   sheet
 }
 
@@ -63,7 +60,8 @@ test "no sound shim is lost or made up, whichever steps are ticked" (
   skipped: List<u8>,
 ) {
   var sheet = small.sheet(turns_camshaft: each(false, true))
-  done = steps_of(sheet).filter(step => not skipped.any(number => number == step.number))
+  done =
+    steps_of(Plan(sheet.job())).filter(step => not skipped.any(number => number == step.number))
   sheet.ticked = done.map(step => step.change())
   next = next_round(sheet) catch obstacle {
     expect obstacle is :out_of_order(_) and not skipped.is_empty()
@@ -79,10 +77,10 @@ test "no sound shim is lost or made up, whichever steps are ticked" (
 
 test "the work can be recorded after any step, and then be finished" (small: SmallJob) {
   start = small.sheet(turns_camshaft: true)
-  steps = steps_of(start)
+  steps = steps_of(Plan(start.job()))
   for count in 0..=steps.size {
     var next = next_round(Sheet { ..start, ticked: steps[..count].map(step => step.change()) })
-    next.ticked = steps_of(next).map(step => step.change())
+    next.ticked = steps_of(Plan(next.job())).map(step => step.change())
     expect next_round(next) succeeds
   }
 }
@@ -99,7 +97,8 @@ test "two rings share a stand-in in turn, and at once only if there are two" {
   ]
   (count, numbers, is_possible) = cases[each(0..5)]
   sheet.spares = List.filled(count, sound(2300))
-  sheet.ticked = steps_of(sheet).filter(step => numbers.has(step.number)).map(step => step.change())
+  sheet.ticked =
+    steps_of(Plan(sheet.job())).filter(step => numbers.has(step.number)).map(step => step.change())
   if is_possible {
     expect not next_round(sheet).spares.has(sound(2300))
   } else {
@@ -126,7 +125,7 @@ fn take_one(edit shims: List<Shim>, thickness: Thickness) -> Shim? {
 }
 
 // Returns false if the step can't be done.
-fn Workshop.follow(edit self, step: Instruction) -> Bool {
+fn Workshop.follow(edit self, step: Step) -> Bool {
   if step.removal is some(removal) {
     shim = @engine.swap_remove(step.place) else return false
     if removal.destination == :spares { @drawer.push(shim) } else { @bench[step.place] = shim }
@@ -161,7 +160,7 @@ test "the next sheet is what a person would find who did the ticked steps" (
   cells: List<Cell>,
 ) {
   var sheet = small.sheet(turns_camshaft: each(false, true))
-  steps = steps_of(sheet)
+  steps = steps_of(Plan(sheet.job()))
   done = steps.filter(step => not skipped.first_items(2).has(step.number % 7))
   sheet.ticked = done.map(step => step.change()).reversed()
 
@@ -255,6 +254,6 @@ test "the next sheet is what a person would find who did the ticked steps" (
   expect next == Sheet { ..sheet, readings, spares: next.spares, ticked: [], rechecks: Map() }
 }
 
-fn put_in_by(step: Instruction) -> Thickness? { step.fitting?.thickness else return step.borrows }
+fn put_in_by(step: Step) -> Thickness? { step.fitting?.thickness else return step.borrows }
 
 fn in_order(shims: [Shim]) -> List<Shim> { shims.sorted_by(it => (it.thickness, it.is_worn)) }

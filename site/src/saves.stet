@@ -1,6 +1,6 @@
 // Reads a sheet that was saved, in the browser or as a file.
 import json
-import ./instructions { Change, runs_of }
+import ./instructions { Change, steps_of }
 import ./plans { Plan }
 import ./sheets { Reading, Sheet }
 
@@ -15,7 +15,7 @@ pub fn read_sheet(text: Str) -> Sheet? {
   // A tick with no route was shown at the step that it otherwise matches, so it stays there.
   if sheet.ticked.all(tick => tick.route is not none) { return sheet }
 
-  changes = runs_of(Plan(sheet.job())).flat_map(run => run.instructions).map(step => step.change())
+  changes = steps_of(Plan(sheet.job())).map(step => step.change())
   for edit tick in sheet.ticked {
     if changes.first_where(it => tick == Change { ..it, route: none }) is some(change) {
       tick = change

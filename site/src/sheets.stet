@@ -2,7 +2,7 @@
 // mended, and an earlier number is never used in its place.
 import json { Json }
 import ./head { Layout, Place, Side }
-import ./instructions { Change, Instruction, is_swap_order }
+import ./instructions { Change, Step, is_swap_order }
 import ./jobs { Job, Shim, Valve }
 import ./lengths {
   Range, Thickness, blank_is_no_length, is_same_length, read_gap, read_thickness, write_length,
@@ -186,7 +186,7 @@ pub fn Sheet.job(self) -> Job {
 pub proof fn no_step_touches_a_valve_left_alone(
   sheet: Sheet,
   plan: Plan,
-  steps: [Instruction],
+  steps: [Step],
   place: Place,
 ) {
   require plan.job == sheet.job() and is_swap_order(plan, steps)

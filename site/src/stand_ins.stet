@@ -1,6 +1,6 @@
 // A stand-in is a wrong shim that keeps a valve from being empty while the camshaft is turned.
 import ./head { Place }
-import ./instructions { Instruction }
+import ./instructions { Step }
 import ./jobs { Shim, Valve }
 import ./lengths { Thickness, min_thickness }
 import ./outcomes { new_shim_at, planned_shim }
@@ -35,7 +35,7 @@ fn is_given(plan: Plan, spare: Int) -> Bool {
 
 // How many shims of this thickness are free after these steps: the sound spares that the plan gives
 // to no valve, and those that were sent to the spares, less those that are standing in.
-pub spec fn free_count(plan: Plan, done: [Instruction], thickness: Thickness) -> Int {
+pub spec fn free_count(plan: Plan, done: [Step], thickness: Thickness) -> Int {
   spare_count(plan, thickness, plan.job.spares.size) + done.sum(step => gain(step, thickness))
 }
 
@@ -46,7 +46,7 @@ spec fn spare_count(plan: Plan, thickness: Thickness, count: Int) -> Int {
     .count(at => plan.job.spares[at] == Shim { thickness } and not is_given(plan, at))
 }
 
-spec fn gain(step: Instruction, thickness: Thickness) -> Int {
+spec fn gain(step: Step, thickness: Thickness) -> Int {
   is_sent = step.removal is some(it) and it.destination == :spares and it.thickness == thickness
   Int(is_sent) + Int(step.returns == thickness) - Int(step.borrows == thickness)
 }
@@ -54,7 +54,7 @@ spec fn gain(step: Instruction, thickness: Thickness) -> Int {
 // Counts the free shims of each thickness, as the steps are followed.
 pub type FreeShims { counts: Map<Thickness, Int> = Map() }
 
-pub spec fn counts_the_free(free: FreeShims, plan: Plan, done: [Instruction]) -> Bool {
+pub spec fn counts_the_free(free: FreeShims, plan: Plan, done: [Step]) -> Bool {
   every thickness: Thickness { free.count(thickness) == free_count(plan, done, thickness) }
 }
 
@@ -79,7 +79,7 @@ fn FreeShims.add(edit self, thickness: Thickness, count: Int) {
   @counts[thickness] = @count(thickness) + count
 }
 
-pub fn FreeShims.follow(edit self, step: Instruction) {
+pub fn FreeShims.follow(edit self, step: Step) {
   claim every thickness: Thickness {
     @count(thickness) == (old self).count(thickness) + gain(step, thickness)
   }
@@ -101,23 +101,23 @@ pub fn FreeShims.best_for(self, valve: Valve) -> Thickness? {
   @counts.keys().filter(thickness => @count(thickness) > 0 and can_stand_in(valve, thickness)).max()
 }
 
-pub spec fn has_borrowed(steps: [Instruction], place: Place) -> Bool {
+pub spec fn has_borrowed(steps: [Step], place: Place) -> Bool {
   any step in steps { step.place == place and step.borrows is not none }
 }
 
-pub spec fn is_stand_in_for(steps: [Instruction], place: Place, stand_in: Thickness?) -> Bool {
+pub spec fn is_stand_in_for(steps: [Step], place: Place, stand_in: Thickness?) -> Bool {
   if stand_in is none { return not has_borrowed(steps, place) }
   any step in steps { step.place == place and step.borrows == stand_in }
 }
 
 // Returns the stand-in that one of these steps puts into the valve.
-pub fn stand_in_for(steps: [Instruction], place: Place) -> Thickness? {
+pub fn stand_in_for(steps: [Step], place: Place) -> Thickness? {
   claim is_stand_in_for(steps, place, result)
 
   steps.first_where(step => step.place == place and step.borrows is not none)?.borrows
 }
 
-pub spec fn last_shim(plan: Plan, steps: [Instruction], place: Place) -> Thickness? {
+pub spec fn last_shim(plan: Plan, steps: [Step], place: Place) -> Thickness? {
   if planned_shim(plan, place) is none {
     stand_in_for(steps, place)
   } else {
@@ -126,21 +126,21 @@ pub spec fn last_shim(plan: Plan, steps: [Instruction], place: Place) -> Thickne
 }
 
 // Returns the shim that the steps put in for good, which is a stand-in if the valve has no size.
-pub fn last_shim_at(plan: Plan, steps: [Instruction], place: Place) -> Thickness? {
+pub fn last_shim_at(plan: Plan, steps: [Step], place: Place) -> Thickness? {
   claim result == last_shim(plan, steps, place)
 
   new_shim_at(plan, place) else return stand_in_for(steps, place)
 }
 
 // Whether the valve was empty from the start and still is, and isn't simply to get a spare.
-spec fn is_waiting(plan: Plan, done: [Instruction], index: Int) -> Bool {
+spec fn is_waiting(plan: Plan, done: [Step], index: Int) -> Bool {
   valve = plan.job.valves.get(index) else return false
   valve.is_empty
     and not (plan.choices[index] is :reuse(shim) and shim >= plan.job.valves.size)
     and every step in done { step.place != valve.place }
 }
 
-pub fn awaits_stand_in(plan: Plan, done: [Instruction], index: Size) -> Bool {
+pub fn awaits_stand_in(plan: Plan, done: [Step], index: Size) -> Bool {
   claim result == is_waiting(plan, done, index)
 
   valve = plan.job.valves[index]
@@ -154,12 +154,7 @@ pub fn turn_of(valve: Valve) -> Int { -(valve.gap + valve.shim.thickness) }
 
 // Whether the step puts in a stand-in just if it would leave the valve empty and a free shim will
 // do, and then the thickest of those.
-pub spec fn borrows_rightly(
-  plan: Plan,
-  earlier: [Instruction],
-  valve: Valve,
-  step: Instruction,
-) -> Bool {
+pub spec fn borrows_rightly(plan: Plan, earlier: [Step], valve: Valve, step: Step) -> Bool {
   is_needed = plan.job.turns_camshaft and step.fitting is none
   (if step.borrows is some(borrowed) {
     is_needed and free_count(plan, earlier, borrowed) > 0 and can_stand_in(valve, borrowed)
@@ -172,7 +167,7 @@ pub spec fn borrows_rightly(
 }
 
 // Whether no free shim would stand in for any valve that's still empty from the start.
-pub spec fn leaves_none_waiting(plan: Plan, done: [Instruction]) -> Bool {
+pub spec fn leaves_none_waiting(plan: Plan, done: [Step]) -> Bool {
   every index, valve in plan.job.valves {
     if plan.job.turns_camshaft and is_waiting(plan, done, index) {
       every thickness: Thickness {
@@ -184,12 +179,12 @@ pub spec fn leaves_none_waiting(plan: Plan, done: [Instruction]) -> Bool {
 
 // Each step borrows rightly, and none of the plan's own work is done, nor do the steps end, while
 // an empty valve could have a stand-in.
-pub spec fn uses_stand_ins_rightly(plan: Plan, steps: [Instruction]) -> Bool {
+pub spec fn uses_stand_ins_rightly(plan: Plan, steps: [Step]) -> Bool {
   (every at in 0..steps.size { is_right_next(plan, steps[..at], steps[at]) })
     and leaves_none_waiting(plan, steps)
 }
 
-pub spec fn is_right_next(plan: Plan, earlier: [Instruction], step: Instruction) -> Bool {
+pub spec fn is_right_next(plan: Plan, earlier: [Step], step: Step) -> Bool {
   (every valve in plan.job.valves {
     if valve.place == step.place { borrows_rightly(plan, earlier, valve, step) }
   }) and (step.only_borrows() or leaves_none_waiting(plan, earlier))
@@ -197,7 +192,7 @@ pub spec fn is_right_next(plan: Plan, earlier: [Instruction], step: Instruction)
 
 // Names each valve that stands empty while the camshaft is turned, for want of a stand-in. One that
 // was empty is named even if a later step frees one, since the work until then turns the camshaft.
-pub fn lacking_stand_ins(plan: Plan, steps: [Instruction]) -> List<Valve> {
+pub fn lacking_stand_ins(plan: Plan, steps: [Step]) -> List<Valve> {
   claim every valve in result { plan.job.turns_camshaft and plan.job.valves.has(valve) }
   claim every index, valve in plan.job.valves {
     is_left_empty = any step in steps { step.place == valve.place and step.goes_in() is none }
@@ -221,7 +216,7 @@ pub fn lacking_stand_ins(plan: Plan, steps: [Instruction]) -> List<Valve> {
 
 // Returns the positions of the spares that stand in at some step. Of several that are alike, only
 // as many are borrowed as are needed at once.
-pub fn borrowed_spares(plan: Plan, steps: [Instruction]) -> List<Int> {
+pub fn borrowed_spares(plan: Plan, steps: [Step]) -> List<Int> {
   var borrowed = List<Int>(), returned = List<Thickness>()
   for step in steps {
     if step.returns is some(back) { returned.push(back) }

@@ -1,11 +1,9 @@
 import ./helpers { SmallJob, job_of, sound, worn }
-import ./instructions { runs_of }
+import ./instructions { steps_of }
 import ./jobs { Job }
 import ./lengths { Gap }
 
-fn steps_of(job: Job) -> List<Instruction> { runs_of(Plan(job)).flat_map(run => run.instructions) }
-
-fn borrowed(job: Job) -> List<Thickness> { steps_of(job).filter_map(step => step.borrows) }
+fn borrowed(job: Job) -> List<Thickness> { steps_of(Plan(job)).filter_map(step => step.borrows) }
 
 test "a stand-in leaves from 0.05 to 1.00 mm, ends included" {
   (spare, will_do) = each((1669, false), (1670, true), (2620, true), (2621, false))
@@ -39,7 +37,7 @@ test "of spares that are alike, only those that stand in at once are borrowed" {
     turns_camshaft: true,
   )
   plan = Plan(job)
-  found = borrowed_spares(plan, steps_of(job))
+  found = borrowed_spares(plan, steps_of(plan))
   expect found.size == count
   expect found.all(at => not plan.choices.has(:reuse(5 + at)))
 }
@@ -55,7 +53,7 @@ test "the steps keep the rules for stand-ins" (small: SmallJob) {
     turns_camshaft: true,
   )
   plan = Plan(job)
-  steps = steps_of(job)
+  steps = steps_of(plan)
   var free = job.spares.filter(shim => not shim.is_worn).map(shim => shim.thickness)
   for step in steps {
     if step.fitting is some(it) and it.source == :spares {

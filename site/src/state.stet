@@ -4,7 +4,7 @@ import storage
 import extra/undo
 import ./example { example_sheet }
 import ./head { Place }
-import ./instructions { runs_of }
+import ./instructions { runs_of, steps_in }
 import ./lengths { Thickness }
 import ./plans { Plan }
 import ./saves { read_sheet }
@@ -33,8 +33,8 @@ pub live sheet = if @saved.is_unreadable { example_sheet() } else { @saved.value
 live job = @sheet.job()
 pub live plan = Plan(@job)
 pub live runs = runs_of(@plan)
-pub live instructions = @runs.flat_map(run => run.instructions)
-pub live lacking = lacking_stand_ins(@plan, @instructions)
+pub live steps = steps_in(@runs)
+pub live lacking = lacking_stand_ins(@plan, @steps)
 
 pub live is_save_unreadable =
   @saved.is_unreadable or (@saved.found is none and @earlier.is_unreadable)
@@ -67,7 +67,7 @@ pub fn change_reading(place: Place, make_change: pure fn(edit Reading)) {
 }
 
 // A gap that's measured again is of this shim, or if there's none, of the one that's there already.
-pub fn shim_afterward(place: Place) -> Thickness? { last_shim_at(@plan, @instructions, place) }
+pub fn shim_afterward(place: Place) -> Thickness? { last_shim_at(@plan, @steps, place) }
 
 pub fn name_of(place: Place) -> Text { valve_name(@sheet.layout, place) }
 

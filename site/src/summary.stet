@@ -83,7 +83,7 @@ fn cause_of(shortage: Shortage) -> Say {
 }
 
 fn fate_of(shortage: Shortage) -> Say {
-  if stand_in_for(state.instructions, shortage.valve.place) is not none { return :left_stand_in }
+  if stand_in_for(state.steps, shortage.valve.place) is not none { return :left_stand_in }
   if shortage.valve.is_empty { return :stays_empty }
   if shortage.is_left_empty { return :left_empty }
   if shortage.valve.has_stand_in { :left_stand_in } else { :left_wrong }

@@ -1,5 +1,5 @@
 // The steps to follow at the engine, each with a box to tick.
-import ./instructions { Change, Instruction, Run }
+import ./instructions { Change, Run, Step, steps_in }
 import ./lengths { Thickness }
 import ./order { Reason }
 import ./outcomes { Destination }
@@ -7,14 +7,14 @@ import ./state
 import ./valve_tile { source_kind, source_text }
 import ./words { Say, mm, say }
 
-live changes = state.instructions.map(instruction => instruction.change())
+live changes = state.steps.map(step => step.change())
 
 // A press leaves the field that's being typed in, and that entry can change the plan before the
 // release. So the steps stay as they were seen until then, and the click lands on one of those.
 var seen_runs = List<Run>()
 var is_pressed = false
 live shown_runs = if @is_pressed { @seen_runs } else { state.runs }
-live shown = @shown_runs.flat_map(run => run.instructions).map(step => step.change())
+live shown = steps_in(@shown_runs).map(step => step.change())
 
 // These were done by an earlier plan, so the engine may no longer be as the grid says.
 live stale_ticks = state.sheet.ticked.filter(change => not @shown.has(change))
@@ -73,8 +73,8 @@ pub view SwapOrder() {
           <h4>{say(heading_for(run.reason))}</h4>
         }
         <ol>
-          for instruction in run.instructions key instruction.number {
-            <StepRow step={instruction}/>
+          for step in run.steps key step.number {
+            <StepRow step={step}/>
           }
         </ol>
       </div>
@@ -103,7 +103,7 @@ fn heading_for(reason: Reason) -> Say {
   }
 }
 
-view StepRow(step: Instruction) {
+view StepRow(step: Step) {
   <li>
     <label class="step">
       <input

@@ -45,7 +45,7 @@ pub view SwapMap() {
             rx="16"
           />
         }
-        for step in state.instructions key step.number {
+        for step in state.steps key step.number {
           if step.fitting?.source is some(:valve(donor)) {
             <Move donor={donor} receiver={step.place}/>
           }

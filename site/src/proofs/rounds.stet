@@ -4,15 +4,15 @@ part of rounds
 proof fn readings_follow_the_ticks(
   sheet: Sheet,
   plan: Plan,
-  steps: [Instruction],
-  done: [Instruction],
+  steps: [Step],
+  done: [Step],
   swapped: Sheet,
   lent: Sheet,
   next: Sheet,
 ) {
   require is_swap_order(plan, steps) and is_recordable(sheet, steps, done)
   require are_gaps_current(sheet, plan, steps)
-  require every step: Instruction {
+  require every step: Step {
     done.has(step) == (steps.has(step) and sheet.ticked.has(step.change()))
   }
 
@@ -56,7 +56,7 @@ proof fn readings_follow_the_ticks(
 }
 
 // A valve that's left alone has no step, so it has no tick either.
-proof fn marks_are_respected(sheet: Sheet, plan: Plan, steps: [Instruction], next: Sheet) {
+proof fn marks_are_respected(sheet: Sheet, plan: Plan, steps: [Step], next: Sheet) {
   require every valve in plan.job.valves { not sheet.reading(valve.place).is_left_alone }
   require is_swap_order(plan, steps) and are_ticks_current(sheet, steps)
   require shows_the_new_shims(sheet, next) and shows_the_stand_ins(sheet, next)
@@ -64,7 +64,7 @@ proof fn marks_are_respected(sheet: Sheet, plan: Plan, steps: [Instruction], nex
   claim every place: Place { respects_the_mark(sheet.reading(place), next.reading(place)) }
 }
 
-spec fn are_ticks_of(sheet: Sheet, done: [Instruction]) -> Bool {
+spec fn are_ticks_of(sheet: Sheet, done: [Step]) -> Bool {
   (every tick in sheet.ticked {
     any step in done {
       step.place == tick.place
@@ -82,14 +82,9 @@ spec fn are_ticks_of(sheet: Sheet, done: [Instruction]) -> Bool {
     and every step in done { not step.only_borrows() or step.borrows is not none }
 }
 
-proof fn ticks_are_the_steps_done(
-  sheet: Sheet,
-  plan: Plan,
-  steps: [Instruction],
-  done: [Instruction],
-) {
+proof fn ticks_are_the_steps_done(sheet: Sheet, plan: Plan, steps: [Step], done: [Step]) {
   require is_swap_order(plan, steps) and are_ticks_current(sheet, steps)
-  require every step: Instruction {
+  require every step: Step {
     done.has(step) == (steps.has(step) and sheet.ticked.has(step.change()))
   }
 
@@ -99,8 +94,8 @@ proof fn ticks_are_the_steps_done(
 // What `next_round` claims of one valve, in terms of the steps that were done.
 spec fn is_recorded(
   sheet: Sheet,
-  steps: [Instruction],
-  done: [Instruction],
+  steps: [Step],
+  done: [Step],
   place: Place,
   after: Reading,
 ) -> Bool {
@@ -119,7 +114,7 @@ spec fn is_recorded(
       or after == with_no_other_shim(sheet, steps, place, empties(done, place)))
 }
 
-proof fn ticks_tell_the_same(sheet: Sheet, steps: [Instruction], done: [Instruction], next: Sheet) {
+proof fn ticks_tell_the_same(sheet: Sheet, steps: [Step], done: [Step], next: Sheet) {
   require are_ticks_of(sheet, done)
   require every place: Place { is_recorded(sheet, steps, done, place, next.reading(place)) }
   claim shows_the_new_shims(sheet, next) and shows_the_stand_ins(sheet, next)
@@ -133,12 +128,7 @@ spec fn keeps_its_new_gap(sheet: Sheet, place: Place, after: Reading) -> Bool {
     or (after.gap == recheck.gap and read_thickness(after.shim) == shim_under(recheck))
 }
 
-spec fn gains_its_stand_in(
-  done: [Instruction],
-  place: Place,
-  swapped: Reading,
-  after: Reading,
-) -> Bool {
+spec fn gains_its_stand_in(done: [Step], place: Place, swapped: Reading, after: Reading) -> Bool {
   every thickness: Thickness {
     Int(holds(after, thickness))
       == Int(holds(swapped, thickness))
@@ -150,8 +140,8 @@ spec fn gains_its_stand_in(
 // in.
 spec fn is_in_if_measured(
   sheet: Sheet,
-  steps: [Instruction],
-  done: [Instruction],
+  steps: [Step],
+  done: [Step],
   place: Place,
   last: Thickness?,
 ) -> Bool {
@@ -170,7 +160,7 @@ spec fn is_in_if_measured(
     and borrows_one_shim(done, place)
 }
 
-spec fn borrows_one_shim(steps: [Instruction], place: Place) -> Bool {
+spec fn borrows_one_shim(steps: [Step], place: Place) -> Bool {
   every one in steps {
     every other in steps {
       if one.place == place
@@ -183,13 +173,7 @@ spec fn borrows_one_shim(steps: [Instruction], place: Place) -> Bool {
   }
 }
 
-proof fn last_shim_is_in(
-  sheet: Sheet,
-  plan: Plan,
-  steps: [Instruction],
-  done: [Instruction],
-  place: Place,
-) {
+proof fn last_shim_is_in(sheet: Sheet, plan: Plan, steps: [Step], done: [Step], place: Place) {
   require is_swap_order(plan, steps) and is_recordable(sheet, steps, done)
   require are_gaps_current(sheet, plan, steps)
   require every step in done { steps.has(step) }
@@ -198,8 +182,8 @@ proof fn last_shim_is_in(
 
 proof fn valve_follows_the_ticks(
   sheet: Sheet,
-  steps: [Instruction],
-  done: [Instruction],
+  steps: [Step],
+  done: [Step],
   place: Place,
   last: Thickness?,
   swapped: Reading,
@@ -222,8 +206,8 @@ proof fn valve_follows_the_ticks(
 proof fn engine_gains_the_stand_ins(
   sheet: Sheet,
   plan: Plan,
-  steps: [Instruction],
-  done: [Instruction],
+  steps: [Step],
+  done: [Step],
   places: [Place],
   swapped: Sheet,
   next: Sheet,
@@ -260,8 +244,8 @@ proof fn engine_gains_the_stand_ins(
 proof fn engine_follows_the_ticks(
   sheet: Sheet,
   plan: Plan,
-  steps: [Instruction],
-  done: [Instruction],
+  steps: [Step],
+  done: [Step],
   places: [Place],
   swapped: Sheet,
   thickness: Thickness,
@@ -302,7 +286,7 @@ proof fn engine_follows_the_ticks(
 }
 
 // Two steps are about the same valve only if one just takes out and a later one just puts in.
-spec fn does_nothing_twice(steps: [Instruction]) -> Bool {
+spec fn does_nothing_twice(steps: [Step]) -> Bool {
   every j in 0..steps.size {
     every i in 0..j {
       steps[i].place != steps[j].place or (steps[i].fitting is none and steps[j].removal is none)
@@ -310,17 +294,13 @@ spec fn does_nothing_twice(steps: [Instruction]) -> Bool {
   }
 }
 
-proof fn ticks_come_in_order(sheet: Sheet, plan: Plan, steps: [Instruction]) {
+proof fn ticks_come_in_order(sheet: Sheet, plan: Plan, steps: [Step]) {
   require is_swap_order(plan, steps)
   claim does_nothing_twice(steps.filter(step => sheet.ticked.has(step.change())))
 }
 
 // If no valve has two steps of a kind, counting those steps is counting their valves.
-proof fn one_step_to_a_valve(
-  places: [Place],
-  steps: [Instruction],
-  is_counted: fn(Instruction) -> Bool,
-) {
+proof fn one_step_to_a_valve(places: [Place], steps: [Step], is_counted: fn(Step) -> Bool) {
   require every j in 0..places.size {
     every i in 0..j { places[i] != places[j] }
   }
