@@ -1,17 +1,20 @@
 // The swap order as a person reads it: numbered steps, in runs that each start with a free shim.
+// order.stet says why each comes when it does.
 import json { Json }
 import ./head { Place }
-import ./jobs { Valve }
 import ./lengths { Thickness }
-import ./order { Operation, Reason, can_do, next_operation, reason_for }
+import ./operations { Operation, can_do, next_operation }
+import ./order {
+  Heading, Reason, empty_valve_to_lend_to, heading_for, rank_of, rings_that_wait_in_vain,
+}
 import ./outcomes {
   Destination, Fitting, Source, destination_of, is_planned_destination, is_planned_fitting, outcome,
   planned_shim,
 }
 import ./plans { Plan }
 import ./stand_ins {
-  FreeShims, awaits_stand_in, borrows_rightly, counts_the_free, has_borrowed, is_right_next,
-  is_stand_in_for, leaves_none_waiting, stand_in_for, turn_of, uses_stand_ins_rightly,
+  FreeShims, borrows_rightly, counts_the_free, has_borrowed, is_right_next, is_stand_in_for,
+  leaves_none_waiting, stand_in_for, uses_stand_ins_rightly,
 }
 
 part proofs/instructions
@@ -35,7 +38,7 @@ pub fn Step.goes_in(self) -> Thickness? {
 
 pub fn Step.only_borrows(self) -> Bool { @removal is none and @fitting is none }
 
-pub data Run { reason: Reason, steps: List<Step> }
+pub data Run { heading: Heading, steps: List<Step> }
 
 pub fn steps_in(runs: [Run]) -> List<Step> {
   claim result == runs.flat_map(run => run.steps)
@@ -146,7 +149,7 @@ pub spec fn is_swap_order(plan: Plan, steps: [Step]) -> Bool {
 spec fn buys_only_under_its_heading(runs: [Run]) -> Bool {
   every run in runs {
     every step in run.steps {
-      if step.fitting?.source == :shop { run.reason == :from_shop }
+      if step.fitting?.source == :shop { run.heading == :new_shims }
     }
   }
 }
@@ -158,14 +161,12 @@ pub fn runs_of(plan: Plan) -> List<Run> {
   claim uses_stand_ins_rightly(plan, steps_in(result))
   claim buys_only_under_its_heading(result)
 
-  // A ring that would wait for a stand-in in vain is done in its usual place.
-  runs = runs_with(plan, [])
-  in_vain = runs.filter(run => run.reason == :ring_waits).map(run => run.steps[0].place)
-  if in_vain.is_empty() { runs } else { runs_with(plan, in_vain) }
+  trial = runs_with(plan, [])
+  need_not_wait = rings_that_wait_in_vain(plan, trial)
+  if need_not_wait.is_empty() { trial } else { runs_with(plan, need_not_wait) }
 }
 
-// `in_vain` has the valves that open a ring with no stand-in, and don't wait for one.
-fn runs_with(plan: Plan, in_vain: [Place]) -> List<Run> {
+fn runs_with(plan: Plan, need_not_wait: [Place]) -> List<Run> {
   claim is_swap_order(plan, steps_in(result))
   claim uses_stand_ins_rightly(plan, steps_in(result))
   claim buys_only_under_its_heading(result)
@@ -185,11 +186,10 @@ fn runs_with(plan: Plan, in_vain: [Place]) -> List<Run> {
       loan
     } else {
       operation = next_operation(plan.choices, empty, operations, it => {
-        (why, turn) = rank_of(plan, done, free, in_vain, it)
-        (Int(why), turn)
+        rank_of(plan, done, free, need_not_wait, it).sort_key()
       }) else break
 
-      reason = rank_of(plan, done, free, in_vain, operation).0
+      reason = rank_of(plan, done, free, need_not_wait, operation).reason
       next = step_for(plan, done, free, operation)
       proof spelled_out_comes_next(plan, operations, done, operation, next)
       operations.push(operation)
@@ -216,38 +216,7 @@ fn add_to_runs(edit runs: List<Run>, reason: Reason, step: Step) {
     return
   }
 
-  // These would have come earlier, had their stand-in been free before the new shims came.
-  has_waited = reason is :lends_to_empty | :lends_to_ring and runs.last()?.reason == :from_shop
-  runs.push(Run { reason: if has_waited { :from_shop } else { reason }, steps: [step] })
-}
-
-// Returns why the step would be next, and its turn among those with the same reason.
-fn rank_of(
-  plan: Plan,
-  done: [Step],
-  free: FreeShims,
-  in_vain: [Place],
-  operation: Operation,
-) -> (Reason, Int) {
-  claim if operation.puts_in() and plan.choices[operation.valve] is :buy(_) {
-    result.0 == :from_shop
-  }
-
-  reason = reason_for(plan.choices, operation)
-  if not plan.job.turns_camshaft { return (reason, 0) }
-  valve = plan.job.valves[operation.valve]
-  match reason {
-    :from_spares | :from_shop => {
-      is_empty = valve.is_empty and stand_in_for(done, valve.place) is none
-      (reason, if is_empty { 0 } else { 1 })
-    }
-    :opens_ring => match free.best_for(valve) {
-      some(thickness) => (:lends_to_ring, -thickness)
-      none => (if in_vain.has(valve.place) { :opens_ring } else { :ring_waits }, 0)
-    }
-    :leaves_empty if free.best_for(valve) is not none => (:lends_to_worn, turn_of(valve))
-    else => (reason, 0)
-  }
+  runs.push(Run { heading: heading_for(reason, runs.last()?.heading), steps: [step] })
 }
 
 // Returns a step that gives a stand-in to a valve that's already empty, if one can have it now.
@@ -258,27 +227,7 @@ fn loan_to_empty(plan: Plan, done: [Step], free: FreeShims) -> Step? {
     comes_next(plan, done, loan) and loan.only_borrows() and starts_empty(plan, loan.place)
   }
 
-  if not plan.job.turns_camshaft { return none }
-  var waiting = List<Valve>()
-  for index, valve in plan.job.valves {
-    invariant every it in waiting {
-      free.best_for(it) is not none and any seen in 0..index {
-        plan.job.valves[seen] == it and awaits_stand_in(plan, done, seen)
-      }
-    }
-
-    invariant every seen in 0..index {
-      not waiting.is_empty()
-        or not awaits_stand_in(plan, done, seen)
-        or free.best_for(plan.job.valves[seen]) is none
-    }
-
-    if awaits_stand_in(plan, done, index) and free.best_for(valve) is not none {
-      waiting.push(valve)
-    }
-  }
-
-  valve = try waiting.min_by(turn_of)
+  valve = try empty_valve_to_lend_to(plan, done, free)
   Step {
     number: done.size + 1,
     place: valve.place,

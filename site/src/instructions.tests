@@ -8,10 +8,12 @@ test "each run is what its heading says, and leaves no valve empty without warni
   runs = runs_of(Plan(job))
   for run in runs {
     first = run.steps[0]
-    expect match run.reason {
-      :from_spares => first.fitting?.source == :spares
-      :from_shop => first.fitting?.source == :shop
-      :opens_ring | :leaves_empty => first.fitting is none
+    expect match run.heading {
+      :spare => first.fitting?.source == :spares
+      :new_shims => first.fitting?.source == :shop
+      :ring =>
+        first.fitting is none and run.steps.size > 1 and run.steps.last()?.place == first.place
+      :left_empty => first.fitting is none
       else => false
     }
 
@@ -22,8 +24,8 @@ test "each run is what its heading says, and leaves no valve empty without warni
 
     emptied = run.steps.count(step => step.removal is not none or empty.has(step.place))
     filled = run.steps.count(step => step.fitting is not none)
-    expect emptied - filled == if run.reason == :leaves_empty { 1 } else { 0 }
+    expect emptied - filled == if run.heading == :left_empty { 1 } else { 0 }
   }
 
-  expect runs.map(run => Int(run.reason)).is_sorted()
+  expect runs.map(run => Int(run.heading)).is_sorted()
 }

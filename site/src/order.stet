@@ -1,134 +1,140 @@
-// Puts a plan's work in an order that a person can follow at the engine. Throughout, `empty` lists
-// the valves that have no shim before any work is done.
-import ./costs { is_move }
-import ./jobs { Choice, held_shim, shares_no_shim }
-
-// A swap takes a valve's shim out and puts its new one in at once. The other two are its halves,
-// for a valve that has to stand empty.
-pub type Work = swap | take_out | put_in
-
-// The plan's own work on one valve. Each becomes a step, once its shims and any stand-in are named.
-pub data Operation { valve: Size, work: Work }
-
-pub fn Operation.takes_out(self) -> Bool { @work != :put_in }
-
-pub fn Operation.puts_in(self) -> Bool { @work != :take_out }
-
-pub fn is_opened(empty: [Int], done: [Operation], valve: Int) -> Bool {
-  empty.has(valve) or done.any(operation => operation.valve == valve and operation.takes_out())
+// Why a step comes when it does, and which heading it's printed under.
+import ./head { Place }
+import ./instructions { Run, Step }
+import ./jobs { Valve }
+import ./operations { Operation, donor_of, is_in_ring }
+import ./plans { Plan }
+import ./stand_ins {
+  FreeShims, awaits_stand_in, counts_the_free, leaves_none_waiting, stand_in_for,
 }
 
-pub fn is_filled(done: [Operation], valve: Int) -> Bool {
-  done.any(operation => operation.valve == valve and operation.puts_in())
-}
-
-// Returns the other valve whose shim this one gets, if there is one.
-pub fn donor_of(choices: [Choice], valve: Size) -> Size? {
-  :reuse(shim) = choices[valve] else return none
-  if shim < choices.size and shim != valve { shim } else { none }
-}
-
-// A shim comes out only once, and only if the plan wants it out. One goes in only once, into an
-// empty valve, and not while it's still in another.
-pub fn can_do(choices: [Choice], empty: [Int], done: [Operation], operation: Operation) -> Bool {
-  valve = operation.valve
-  choice = choices.get(valve) else return false
-  can_take_out = held_shim(valve, choice) != valve and not is_opened(empty, done, valve)
-  is_in_hand = donor_of(choices, valve) is not some(donor) or is_opened(empty, done, donor)
-  can_put_in = is_move(valve, choice) and is_in_hand and not is_filled(done, valve)
-  match operation.work {
-    :swap => can_take_out and can_put_in
-    :take_out => can_take_out
-    :put_in => can_put_in and is_opened(empty, done, valve)
-  }
-}
-
-// Returns the operation of least rank that can be done now, or none once nothing is left undone.
-pub fn next_operation(
-  choices: [Choice],
-  empty: [Int],
-  done: [Operation],
-  rank: fn(Operation) -> (Int, Int),
-) -> Operation? {
-  proved require shares_no_shim(choices)
-  claim if result is some(operation) { can_do(choices, empty, done, operation) }
-  claim if result is none {
-    every valve in 0..choices.size {
-      (held_shim(valve, choices[valve]) == valve or is_opened(empty, done, valve))
-        and (not is_move(valve, choices[valve]) or is_filled(done, valve))
-    }
-  }
-
-  if possible_operations(choices, empty, done).min_by(rank) is some(operation) { return operation }
-
-  // Nothing can be done any more, so every shim that's wanted is out, and so every one is in too.
-  prove every valve in 0..choices.size {
-    not can_do(choices, empty, done, Operation { valve, work: :take_out })
-  }
-
-  prove every valve in 0..choices.size {
-    not can_do(choices, empty, done, Operation { valve, work: :put_in })
-  }
-
-  none
-}
-
-fn possible_operations(choices: [Choice], empty: [Int], done: [Operation]) -> List<Operation> {
-  claim every operation: Operation {
-    result.has(operation) == can_do(choices, empty, done, operation)
-  }
-
-  var operations = List<Operation>()
-  for valve in 0..choices.size {
-    invariant every operation: Operation {
-      operations.has(operation)
-        == (operation.valve < valve and can_do(choices, empty, done, operation))
-    }
-
-    for work in [Work.swap, :take_out, :put_in] {
-      if can_do(choices, empty, done, Operation { valve, work }) {
-        operations.push(Operation { valve, work })
-      }
-    }
-  }
-
-  operations
-}
-
-// Why a step would be next, with the best reason first. A shim that has just come out goes straight
-// to its new valve, and the work that needs no shopping comes before the work that does. A ring
-// with no stand-in waits to see whether that work frees one.
+// Of the steps that can be done, the next is the one whose reason comes first here. Those that lend
+// a stand-in or wait for one arise only if the camshaft is turned between valves.
 pub type Reason =
-  | passes_on
+  // A valve that was empty from the start gets a stand-in as soon as one is free.
   | lends_to_empty
+  // A shim that has just come out goes straight to its new valve.
+  | passes_on
+  // The work that needs no shopping comes before the work that does.
   | from_spares
   | lends_to_ring
   | opens_ring
   | from_shop
+  // A ring with no stand-in waits for the new shims, since that work may free one.
   | ring_waits
+  // A valve with no size gives up its shim last.
   | lends_to_worn
   | leaves_empty
+  // This would empty a valve whose new shim can be freed first, so something else always goes
+  // first.
   | too_early
 
-// This is the reason if there are no stand-ins.
-pub fn reason_for(choices: [Choice], operation: Operation) -> Reason {
-  choice = choices[operation.valve]
-  if operation.puts_in() {
-    if choice is :buy(_) { return :from_shop }
-    return if donor_of(choices, operation.valve) is none { :from_spares } else { :passes_on }
+// Of those with the same reason, the least `turn` goes first, and then the first valve.
+pub data Rank { reason: Reason, turn: Int = 0 }
+
+pub fn Rank.sort_key(self) -> (Int, Int) { (Int(@reason), @turn) }
+
+// Returns the valve for `:lends_to_empty`, if there's one. Such a loan is no work of the plan's, so
+// it's asked for before the operations are ranked.
+pub fn empty_valve_to_lend_to(plan: Plan, done: [Step], free: FreeShims) -> Valve? {
+  proved require counts_the_free(free, plan, done)
+  claim if result is none { leaves_none_waiting(plan, done) }
+  claim if result is some(valve) {
+    plan.job.turns_camshaft
+      and free.best_for(valve) is not none
+      and any index, it in plan.job.valves { it == valve and awaits_stand_in(plan, done, index) }
   }
 
-  if choice is :no_size(_) { return :leaves_empty }
-  if is_in_ring(choices, operation.valve) { :opens_ring } else { :too_early }
+  if not plan.job.turns_camshaft { return none }
+  var waiting = List<Valve>()
+  for index, valve in plan.job.valves {
+    invariant every it in waiting {
+      free.best_for(it) is not none and any seen in 0..index {
+        plan.job.valves[seen] == it and awaits_stand_in(plan, done, seen)
+      }
+    }
+
+    invariant every seen in 0..index {
+      not waiting.is_empty()
+        or not awaits_stand_in(plan, done, seen)
+        or free.best_for(plan.job.valves[seen]) is none
+    }
+
+    if awaits_stand_in(plan, done, index) and free.best_for(valve) is not none {
+      waiting.push(valve)
+    }
+  }
+
+  waiting.min_by(turn_to_borrow)
 }
 
-// In a ring each valve waits for the next one's shim, so one of them has to be emptied first.
-fn is_in_ring(choices: [Choice], valve: Size) -> Bool {
-  var at = valve
-  for _ in 0..choices.size {
-    at = donor_of(choices, at) else return false
-    if at == valve { return true }
+// `need_not_wait` has the valves that open a ring for which no stand-in will turn up.
+pub fn rank_of(
+  plan: Plan,
+  done: [Step],
+  free: FreeShims,
+  need_not_wait: [Place],
+  operation: Operation,
+) -> Rank {
+  claim if operation.puts_in() and plan.choices[operation.valve] is :buy(_) {
+    result.reason == :from_shop
   }
 
-  false
+  (index, is_turned) = (operation.valve, plan.job.turns_camshaft)
+  (valve, choice) = (plan.job.valves[index], plan.choices[index])
+  if operation.puts_in() {
+    if donor_of(plan.choices, index) is not none { return Rank { reason: :passes_on } }
+
+    // A valve that the camshaft would be turned on while it's empty gets its shim first.
+    is_at_risk = is_turned and valve.is_empty and stand_in_for(done, valve.place) is none
+    reason: Reason = if choice is :buy(_) { :from_shop } else { :from_spares }
+    return Rank { reason, turn: if is_at_risk { 0 } else { 1 } }
+  }
+
+  has_size = choice is not :no_size(_)
+  if has_size and not is_in_ring(plan.choices, index) { return Rank { reason: :too_early } }
+  stand_in = if is_turned { free.best_for(valve) } else { none }
+  if not has_size {
+    if stand_in is none { return Rank { reason: :leaves_empty } }
+    return Rank { reason: :lends_to_worn, turn: turn_to_borrow(valve) }
+  }
+
+  // A ring is opened at the valve that takes the thickest stand-in.
+  if stand_in is some(thickness) { return Rank { reason: :lends_to_ring, turn: -thickness } }
+  waits = is_turned and not need_not_wait.has(valve.place)
+  Rank { reason: if waits { :ring_waits } else { :opens_ring } }
+}
+
+// The valve with the most room chooses its stand-in first. A shim that's too thin for it may still
+// do for the next, so as many as possible get one.
+fn turn_to_borrow(valve: Valve) -> Int { -(valve.gap + valve.shim.thickness) }
+
+// Which shims come free depends on the loans along the way, so only a trial, in which every ring
+// waits, shows which would wait in vain. Returns the valves that open those.
+pub fn rings_that_wait_in_vain(plan: Plan, trial: [Run]) -> List<Place> {
+  if not plan.job.turns_camshaft { return [] }
+  trial.filter(run => run.heading == :ring).map(run => run.steps[0].place)
+}
+
+// What's printed above a run of steps.
+pub type Heading =
+  | stand_in_for_empty
+  | spare
+  | ring_with_stand_in
+  | ring
+  | new_shims
+  | stand_in_for_worn
+  | left_empty
+
+// A loan that follows the new shims had to wait for that work to free its stand-in, so it stays
+// under their heading. A step that passes a shim on never begins a run.
+pub table heading_for(reason: Reason, previous: Heading?) -> Heading {
+  :lends_to_empty or :lends_to_ring | some(:new_shims)       => :new_shims
+  :lends_to_empty                   | _                      => :stand_in_for_empty
+  :from_spares                      | _                      => :spare
+  :lends_to_ring                    | _                      => :ring_with_stand_in
+  :from_shop                        | _                      => :new_shims
+  :lends_to_worn                    | _                      => :stand_in_for_worn
+  :leaves_empty                     | _                      => :left_empty
+  :opens_ring or :ring_waits or :passes_on or :too_early | _ => :ring
 }

@@ -1,23 +1,48 @@
-import ./helpers { SmallJob }
-import ./plans { Plan }
+import ./head { Layout }
+import ./helpers { SmallJob, sound }
+import ./jobs { Choice, Job }
+import ./lengths { Range, Thickness }
+import ./operations { next_operation }
 
-// The order if there are no stand-ins.
-fn swap_order(choices: [Choice], empty: [Int]) -> List<Operation> {
-  var operations = List<Operation>()
-  while next_operation(
-    choices,
-    empty,
-    operations,
-    operation => (Int(reason_for(choices, operation)), 0),
-  ) is some(next) {
-    operations.push(next)
+// The camshaft isn't turned in these plans, so the order doesn't depend on what has been borrowed.
+fn swap_order(plan: Plan) -> List<Operation> {
+  (empty, free) = (plan.job.empty_valves(), FreeShims(plan))
+  var done = List<Operation>()
+  loop {
+    next =
+      next_operation(plan.choices, empty, done, it => rank_of(plan, [], free, [], it).sort_key())
+    done.push(next else return done)
   }
+}
 
-  operations
+fn thickness_of(shim: Int) -> Thickness { 3000 + 100 * shim }
+
+// Returns a job in which only its choice fits each valve.
+fn job_for(choices: [Choice], empty: [Int]) -> Job {
+  places = Layout { cylinders: 12 }.places()
+  valves = List.filled_by(choices.size, index => {
+    fitting = match choices[index] {
+      :reuse(shim) => thickness_of(shim)
+      :buy(size) => size
+      :no_size(_) => 9000
+    }
+
+    Valve {
+      place: places[index],
+      gap: 175 + fitting - thickness_of(index),
+      shim: sound(thickness_of(index)),
+      range: Range { min: 150, max: 200 },
+      is_empty: empty.has(index),
+    }
+  })
+
+  Job(valves, [sound(thickness_of(choices.size))], [2500], false)
 }
 
 fn described(choices: [Choice], empty: List<Int> = []) -> List<Text> {
-  swap_order(choices, empty).map(operation => "{operation.work.name} {operation.valve}")
+  plan = Plan(job_for(choices, empty))
+  expect plan.choices == choices
+  swap_order(plan).map(operation => "{operation.work.name} {operation.valve}")
 }
 
 test "valves that keep their shims aren't touched" {
@@ -51,7 +76,7 @@ test "following the steps with real shims leaves every valve as planned" (small:
   empty = plan.job.empty_valves()
   for valve in empty { in_valves[valve] = none }
   var on_bench: List<Int> = List.filled_by(plan.job.spares.size, spare => count + spare)
-  for operation in swap_order(plan.choices, empty) {
+  for operation in swap_order(plan) {
     if operation.takes_out() {
       on_bench.push(in_valves[operation.valve].take() else panic("it's empty"))
     }

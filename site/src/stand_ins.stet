@@ -148,10 +148,6 @@ pub fn awaits_stand_in(plan: Plan, done: [Step], index: Size) -> Bool {
   valve.is_empty and not gets_spare and not done.any(step => step.place == valve.place)
 }
 
-// Valves choose in this order, the one with the most room first. A shim that's too thin for it may
-// still do for the next, so as many as possible get one.
-pub fn turn_of(valve: Valve) -> Int { -(valve.gap + valve.shim.thickness) }
-
 // Whether the step puts in a stand-in just if it would leave the valve empty and a free shim will
 // do, and then the thickest of those.
 pub spec fn borrows_rightly(plan: Plan, earlier: [Step], valve: Valve, step: Step) -> Bool {

@@ -1,7 +1,7 @@
 // The steps to follow at the engine, each with a box to tick.
 import ./instructions { Change, Run, Step, steps_in }
 import ./lengths { Thickness }
-import ./order { Reason }
+import ./order { Heading }
 import ./outcomes { Destination }
 import ./state
 import ./valve_tile { source_kind, source_text }
@@ -69,8 +69,8 @@ pub view SwapOrder() {
     if @shown.is_empty() { <p class="muted">{say(:nothing_to_swap)}</p> }
     for index, run in @shown_runs key index {
       <div class="run">
-        if index == 0 or @shown_runs[index - 1].reason != run.reason {
-          <h4>{say(heading_for(run.reason))}</h4>
+        if index == 0 or @shown_runs[index - 1].heading != run.heading {
+          <h4>{say(title_of(run.heading))}</h4>
         }
         <ol>
           for step in run.steps key step.number {
@@ -91,16 +91,14 @@ view StaleTicks() {
   </p>
 }
 
-fn heading_for(reason: Reason) -> Say {
-  match reason {
-    :from_spares => :run_from_spares
-    :from_shop => :run_from_shop
-    :leaves_empty => :run_leaves_empty
-    :lends_to_empty => :run_lends_to_empty
-    :lends_to_ring => :run_lends_to_ring
-    :lends_to_worn => :run_lends_to_worn
-    :opens_ring | :ring_waits | :passes_on | :too_early => :run_ring
-  }
+table title_of(heading: Heading) -> Say {
+  :stand_in_for_empty => :run_lends_to_empty
+  :spare              => :run_from_spares
+  :ring_with_stand_in => :run_lends_to_ring
+  :ring               => :run_ring
+  :new_shims          => :run_from_shop
+  :stand_in_for_worn  => :run_lends_to_worn
+  :left_empty         => :run_leaves_empty
 }
 
 view StepRow(step: Step) {
