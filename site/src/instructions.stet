@@ -40,8 +40,10 @@ pub fn Step.only_borrows(self) -> Bool { @removal is none and @fitting is none }
 
 pub data Run { heading: Heading, steps: List<Step> }
 
+spec fn all_steps(runs: [Run]) -> [Step] { runs.flat_map(run => run.steps) }
+
 pub fn steps_in(runs: [Run]) -> List<Step> {
-  claim result == runs.flat_map(run => run.steps)
+  claim result == all_steps(runs)
 
   runs.flat_map(run => run.steps)
 }
@@ -157,8 +159,8 @@ spec fn buys_only_under_its_heading(runs: [Run]) -> Bool {
 pub fn steps_of(plan: Plan) -> List<Step> { steps_in(runs_of(plan)) }
 
 pub fn runs_of(plan: Plan) -> List<Run> {
-  claim is_swap_order(plan, steps_in(result))
-  claim uses_stand_ins_rightly(plan, steps_in(result))
+  claim is_swap_order(plan, all_steps(result))
+  claim uses_stand_ins_rightly(plan, all_steps(result))
   claim buys_only_under_its_heading(result)
 
   trial = runs_with(plan, [])
@@ -167,15 +169,15 @@ pub fn runs_of(plan: Plan) -> List<Run> {
 }
 
 fn runs_with(plan: Plan, need_not_wait: [Place]) -> List<Run> {
-  claim is_swap_order(plan, steps_in(result))
-  claim uses_stand_ins_rightly(plan, steps_in(result))
+  claim is_swap_order(plan, all_steps(result))
+  claim uses_stand_ins_rightly(plan, all_steps(result))
   claim buys_only_under_its_heading(result)
 
   empty = plan.job.empty_valves()
   var operations = List<Operation>(), done = List<Step>(), runs = List<Run>()
   var free = FreeShims(plan)
   loop {
-    invariant steps_in(runs) == done and buys_only_under_its_heading(runs)
+    invariant all_steps(runs) == done and buys_only_under_its_heading(runs)
 
     // Each step so far was right in its turn, and `operations` and `free` have kept up with them.
     invariant is_right_so_far(plan, done) and is_same_work(plan, operations, done)
@@ -209,7 +211,7 @@ fn add_to_runs(edit runs: List<Run>, reason: Reason, step: Step) {
   proved require buys_only_under_its_heading(runs)
   proved require step.fitting?.source != :shop or reason == :from_shop
   claim buys_only_under_its_heading(runs)
-  claim steps_in(runs) == steps_in(old runs) + [step]
+  claim all_steps(runs) == all_steps(old runs) + [step]
 
   if reason == :passes_on and edit runs.last() is some(run) {
     run.steps.push(step)

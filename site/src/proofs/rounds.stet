@@ -1,4 +1,55 @@
+// What each stage of recording does, and the lemmas that lead from there to its claims.
 part of rounds
+
+spec fn follows_the_steps(sheet: Sheet, done: [Step], swapped: Sheet) -> Bool {
+  every place: Place {
+    is_swapped(done, place, sheet.reading(place), swapped.reading(place))
+  }
+}
+
+spec fn is_swapped(done: [Step], place: Place, before: Reading, after: Reading) -> Bool {
+  if fills(done, place) { return has_shim_put_in(done, after, place) }
+  after == if empties(done, place) { before.emptied() } else { before }
+}
+
+spec fn has_shim_put_in(done: [Step], reading: Reading, place: Place) -> Bool {
+  reading.gap == "" and not reading.is_left_alone and any step in done {
+    step.place == place
+      and step.fitting is some(fitting)
+      and has_sound_shim(reading, fitting.thickness)
+  }
+}
+
+spec fn is_lent(done: [Step], place: Place, before: Reading, after: Reading) -> Bool {
+  if fills(done, place) or not has_borrowed(done, place) { return after == before }
+  has_stand_in_left(done, place, before, after)
+}
+
+spec fn has_stand_in_left(done: [Step], place: Place, before: Reading, after: Reading) -> Bool {
+  is_stand_in_for(done, place, after.stand_in)
+    and after.stand_in is not none
+    and after == Reading { gap: before.gap, shim: before.shim, stand_in: after.stand_in }
+}
+
+spec fn reading_in(readings: Map<Place, Reading>, place: Place) -> Reading {
+  readings.get(place) else Reading {}
+}
+
+// What `take_new_gaps` makes of one valve's reading, given the last shim that the steps put in.
+spec fn once_its_gap_is_taken(
+  sheet: Sheet,
+  place: Place,
+  new_shim: Thickness?,
+  reading: Reading,
+) -> Reading {
+  if not sheet.layout.has(place) { return reading }
+  gap = new_gap_for(sheet, place, new_shim) else return reading
+  with_new_gap(
+    reading,
+    gap,
+    if new_shim is none { sheet.reading(place).stand_in } else { new_shim },
+  )
+}
 
 // The ticked steps, their stand-ins and then the new gaps give what `next_round` claims.
 proof fn readings_follow_the_ticks(
@@ -10,7 +61,7 @@ proof fn readings_follow_the_ticks(
   lent: Sheet,
   next: Sheet,
 ) {
-  require is_swap_order(plan, steps) and is_recordable(sheet, steps, done)
+  require is_swap_order(plan, steps) and ticks_tell_each_shim(sheet, steps, done)
   require are_gaps_current(sheet, plan, steps)
   require every step: Step {
     done.has(step) == (steps.has(step) and sheet.ticked.has(step.change()))
@@ -22,7 +73,8 @@ proof fn readings_follow_the_ticks(
   }
 
   require every place: Place {
-    next.reading(place) == with_new_gap(sheet, plan, steps, place, lent.reading(place))
+    next.reading(place)
+      == once_its_gap_is_taken(sheet, place, last_shim(plan, steps, place), lent.reading(place))
   }
 
   claim shows_the_new_shims(sheet, next) and shows_the_stand_ins(sheet, next)
@@ -145,7 +197,7 @@ spec fn is_in_if_measured(
   place: Place,
   last: Thickness?,
 ) -> Bool {
-  is_measured = measured_again(sheet, place, last) is not none
+  is_measured = new_gap_for(sheet, place, last) is not none
   (if sheet.rechecks.get(place) is some(recheck) and not recheck.gap.is_blank() {
     is_measured and sheet.layout.has(place)
   })
@@ -174,7 +226,7 @@ spec fn borrows_one_shim(steps: [Step], place: Place) -> Bool {
 }
 
 proof fn last_shim_is_in(sheet: Sheet, plan: Plan, steps: [Step], done: [Step], place: Place) {
-  require is_swap_order(plan, steps) and is_recordable(sheet, steps, done)
+  require is_swap_order(plan, steps) and ticks_tell_each_shim(sheet, steps, done)
   require are_gaps_current(sheet, plan, steps)
   require every step in done { steps.has(step) }
   claim is_in_if_measured(sheet, steps, done, place, last_shim(plan, steps, place))
@@ -193,7 +245,7 @@ proof fn valve_follows_the_ticks(
   require is_in_if_measured(sheet, steps, done, place, last)
   require is_swapped(done, place, sheet.reading(place), swapped)
     and is_lent(done, place, swapped, lent)
-  require after == measured_with(sheet, place, last, lent)
+  require after == once_its_gap_is_taken(sheet, place, last, lent)
   claim is_recorded(sheet, steps, done, place, after)
   claim keeps_its_new_gap(sheet, place, after)
   claim gains_its_stand_in(done, place, swapped, after)
@@ -255,7 +307,7 @@ proof fn engine_follows_the_ticks(
   }
 
   require every valve in plan.job.valves { places.has(valve.place) and is_as_typed(sheet, valve) }
-  require is_swap_order(plan, steps) and is_recordable(sheet, steps, done)
+  require is_swap_order(plan, steps) and ticks_tell_each_shim(sheet, steps, done)
   require done == steps.filter(step => sheet.ticked.has(step.change()))
   require follows_the_steps(sheet, done, swapped)
 
@@ -270,6 +322,15 @@ proof fn engine_follows_the_ticks(
   prove every step in done {
     places.has(step.place)
       and (step.removal is none or frees(step, shim) == holds(sheet.reading(step.place), thickness))
+  }
+
+  // Each valve balances by itself.
+  prove every place in places {
+    Int(holds(swapped.reading(place), thickness))
+        + Int(done.any(step => step.place == place and frees(step, shim)))
+      == Int(holds(sheet.reading(place), thickness))
+        + Int(done.any(step => step.place == place and uses_up(step, shim)))
+        + Int(done.any(step => step.place == place and buys(step, thickness)))
   }
 
   one_step_to_a_valve(places, done, step => frees(step, shim))
