@@ -61,6 +61,7 @@ pub fn next_round(sheet: Sheet) -> Sheet {
   proof marks_are_respected(sheet, plan, steps, next)
   prove ticked == done
   spec places = sheet.layout.places()
+  prove every valve in plan.job.valves { places.has(valve.place) and is_as_typed(sheet, valve) }
   prove every thickness: Thickness {
     sound_shims(next, places, thickness)
       == sound_shims(sheet, places, thickness) + done.count(step => buys(step, thickness))
@@ -101,8 +102,37 @@ pub fn next_service(sheet: Sheet) -> Sheet {
 
   prove empty.is_empty() or (sheet.layout.has(empty[0]) and ends_up_empty(sheet, empty[0]))
   if not empty.is_empty() { fail Obstacle.still_empty(empty) }
-  next.clear_gaps()
+  clear_gaps(edit next)
   next
+}
+
+// At the next service the shims are still known, and the gaps have to be measured anew. A
+// stand-in is then the valve's ordinary shim, and no valve is left alone.
+fn clear_gaps(edit sheet: Sheet) {
+  // Until the work is recorded, only these say which shims are in the engine.
+  proved require sheet.ticked.is_empty() and sheet.rechecks.size == 0
+
+  // An empty valve's gap couldn't be measured again.
+  proved require every place: Place {
+    not (sheet.layout.has(place) and sheet.reading(place).is_empty)
+  }
+
+  claim identical(sheet, Sheet { ..old sheet, readings: sheet.readings })
+  claim every place: Place {
+    before = (old sheet).reading(place)
+    sheet.reading(place)
+      == if before.stand_in is some(thickness) {
+        Reading { shim: write_length(thickness) }
+      } else {
+        Reading { ..before, gap: "", is_left_alone: false }
+      }
+  }
+
+  for _, edit reading in sheet.readings {
+    reading.gap = ""
+    reading.is_left_alone = false
+    if reading.stand_in is some(thickness) { reading = Reading { shim: write_length(thickness) } }
+  }
 }
 
 // Whether the work can be recorded.

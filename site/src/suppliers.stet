@@ -49,7 +49,6 @@ pub fn Supplier.series(self) -> List<Thickness>? {
 }
 
 pub fn Supplier.in_stock(self) -> List<Thickness> {
-  claim every size in result { not @sold_out.has(size) }
   claim every size: Thickness { result.has(size) == is_for_sale(self, size) }
 
   (@series() else []).filter(size => not @sold_out.has(size))
