@@ -25,17 +25,12 @@ Row is fields.Fields
 
 fn row_for(place: Place) -> Row {
   reading = state.sheet.reading(place)
-  (new_shim, expected) = match outcome_at(state.plan, place) {
-    some(:gets(fitting)) => (mm(fitting.thickness), mm(fitting.gap))
-    some(:no_size(_)) => (say(:no_size) + stand_in_mark(state.shim_afterward(place)), "")
-    none if reading.is_left_alone => {
-      (
-        say(:left_alone),
-        if state.sheet.verdict(place) == :in_range { tidied(reading.gap) } else { "" },
-      )
-    }
-    none if not state.sheet.is_fine_unopened(place) => ("", "")
-    else => (say(:stays), if reading.stand_in is none { tidied(reading.gap) } else { "" })
+  (new_shim, expected) = match state.sheet.standing(place) {
+    :planned => planned_cells(place, reading)
+    :left_alone(verdict) =>
+      (say(:left_alone), if verdict == :in_range { tidied(reading.gap) } else { "" })
+    :fine_unopened => (say(:stays), tidied(reading.gap))
+    :incomplete(_) => ("", "")
   }
 
   window = state.sheet.valve(place)?.window()
@@ -48,6 +43,15 @@ fn row_for(place: Place) -> Row {
     fits: window.map(it => mm_span(it.0, it.1)) else "",
     new_shim,
     expected,
+  }
+}
+
+// Returns the new shim and the expected gap. A stand-in's gap is never given as one to expect.
+fn planned_cells(place: Place, reading: Reading) -> (Text, Text) {
+  match outcome_at(state.plan, place) else panic("the plan has each valve that's planned") {
+    :gets(fitting) => (mm(fitting.thickness), mm(fitting.gap))
+    :no_size(_) => (say(:no_size) + stand_in_mark(state.shim_afterward(place)), "")
+    :keeps => (say(:stays), if reading.stand_in is none { tidied(reading.gap) } else { "" })
   }
 }
 

@@ -7,7 +7,7 @@ import ./jobs { Job, Shim, Valve }
 import ./lengths { Range, Thickness, blank_is_no_length, is_same_length, read_gap, read_thickness }
 import ./plans { Plan }
 import ./suppliers { Supplier, is_for_sale }
-import ./verdicts { Verdict, verdict_on }
+import ./verdicts { Verdict, compare_gap, verdict_on }
 
 part sheets/job, sheets/standing, sheets/progress
 

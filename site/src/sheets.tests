@@ -58,3 +58,27 @@ test "the others are planned as if a valve that's left alone had never been type
   without.readings.retain((_, reading) => not reading.is_left_alone)
   expect sheet.job() == without.job() and sheet.job().valves.size == without.readings.size
 }
+
+test "a valve stands by the first thing that it lacks, unless it's left alone" {
+  cases: List<(Reading, Standing)> = [
+    (Reading { gap: "0,1", shim: "2,5" }, :planned),
+    (Reading { gap: "0,17" }, :fine_unopened),
+    (Reading { gap: "0,17", is_worn: true }, :incomplete(:no_shim)),
+    (Reading { gap: "0,1" }, :incomplete(:no_shim)),
+    (Reading { gap: "17", shim: "25x" }, :incomplete(:unreadable_gap)),
+    (Reading { gap: "0,17", shim: "25x" }, :incomplete(:unreadable_shim)),
+    (Reading { shim: "25x" }, :incomplete(:unreadable_shim)),
+    (Reading { shim: "2,5" }, :incomplete(:no_gap)),
+    (Reading {}, :incomplete(:nothing_typed)),
+    (Reading { gap: "0,1", shim: "2,5", is_left_alone: true }, :left_alone(:too_tight)),
+    (Reading { shim: "25x", is_left_alone: true }, :left_alone(:blank)),
+  ]
+  var sheet = measured()
+  for (reading, standing) in cases {
+    sheet.readings[intake] = reading
+    expect sheet.standing(intake) == standing
+  }
+
+  sheet.exhaust.max = ""
+  expect sheet.standing(exhaust) == :incomplete(:no_range)
+}

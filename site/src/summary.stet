@@ -28,7 +28,7 @@ pub view Warnings() {
   live empty = state.sheet.empty_and_unplanned()
   live closed = @places.filter(place => state.sheet.verdict(place) == :closed)
   live lived_with = state.sheet.left_alone_out_of_range()
-  live unopened = @places.filter(place => state.sheet.is_fine_unopened(place))
+  live unopened = @places.filter(place => state.sheet.standing(place) == :fine_unopened)
   live tally = state.plan.tally()
 
   if not @empty.is_empty() {

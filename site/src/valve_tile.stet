@@ -4,9 +4,8 @@ import ./head { Place }
 import ./length_field { LengthField, field_id, focus_next }
 import ./lengths { Range, Thickness, read_gap, read_thickness }
 import ./outcomes { Outcome, Source, outcome_at }
-import ./sheets { Reading }
+import ./sheets { Standing }
 import ./state
-import ./verdicts { Verdict }
 import ./words { Say, mm, mm_span, say, stand_in_text, verdict_text }
 
 // Every tile then has a line for one, so that they stay level.
@@ -85,12 +84,8 @@ pub view ValveTile(place: Place) {
     if @has_stand_ins { <StandIn place={place} stand_in={@reading.stand_in}/> }
     if @outcome is some(outcome) {
       <Advice outcome={outcome}/>
-    } else if @reading.is_left_alone {
-      <p class="advice">{say(:left_alone)}</p>
     } else {
-      <p class="advice">
-        if whats_missing(@verdict, @reading) is some(hint) { {say(hint)} }
-      </p>
+      <WhyUnplanned place={place}/>
     }
     if @has_stand_in { <p class="locked">{say(:before_stand_in)}</p> }
   </div>
@@ -114,16 +109,21 @@ view StandIn(place: Place, stand_in: Thickness?) {
   </div>
 }
 
-// Says what keeps a valve out of the plan. One that's in range needn't have its shim pulled.
-fn whats_missing(verdict: Verdict, reading: Reading) -> Say? {
-  if verdict == :unreadable { return :gap_example }
-  if not reading.shim.is_blank() and read_thickness(reading.shim) is none { return :shim_example }
-  match verdict {
-    :blank => if reading.shim.is_blank() { none } else { :needs_gap }
-    :no_range => none
-    :in_range if reading.is_as_measured() => :stays
-    else => :needs_shim
-  }
+view WhyUnplanned(place: Place) {
+  <p class="advice">
+    if hint_for(state.sheet.standing(place)) is some(hint) { {say(hint)} }
+  </p>
+}
+
+// A range that's missing is explained beside its fields.
+table hint_for(standing: Standing) -> Say? {
+  :left_alone(_)                                      => :left_alone
+  :fine_unopened                                      => :stays
+  :incomplete(:unreadable_gap)                        => :gap_example
+  :incomplete(:unreadable_shim)                       => :shim_example
+  :incomplete(:no_gap)                                => :needs_gap
+  :incomplete(:no_shim)                               => :needs_shim
+  :incomplete(:nothing_typed | :no_range) or :planned => none
 }
 
 view Advice(outcome: Outcome) {

@@ -16,9 +16,14 @@ pub fn verdict_on(typed: Str, range: Range?) -> Verdict {
   if typed.is_blank() { return :blank }
   gap = read_gap(typed) else return :unreadable
   wanted = range else return :no_range
-  if wanted.has(gap) { return :in_range }
-  if gap > wanted.max { return :too_loose }
-  if gap == 0 { :closed } else { :too_tight }
+  verdict = compare_gap(gap, wanted)
+  if verdict == :too_tight and gap == 0 { :closed } else { verdict }
+}
+
+// The gap may have been worked out, so a zero here doesn't mean that the valve is held open.
+pub fn compare_gap(gap: Int, range: Range) -> Verdict {
+  if range.has(gap) { return :in_range }
+  if gap > range.max { :too_loose } else { :too_tight }
 }
 
 test "a gap is judged against both ends of its range" {

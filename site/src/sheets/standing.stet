@@ -1,6 +1,43 @@
 // Where each valve stands, and the questions that the totals and the notes ask about that.
 part of sheets
 
+// What the plan makes of a valve. Its tile, its row under "Measure again" and the notes go by this.
+pub type Standing =
+  | planned
+  | left_alone(Verdict)
+  // A valve that's in range needn't have its shim pulled to be measured. It stays as it is, though
+  // a plan could use that shim if it were typed.
+  | fine_unopened
+  | incomplete(Lack)
+
+// The first thing that keeps a valve out of the plan.
+pub type Lack = unreadable_gap | unreadable_shim | nothing_typed | no_gap | no_range | no_shim
+
+pub fn Sheet.standing(self, place: Place) -> Standing {
+  claim if @layout.has(place) {
+    (result == :planned) == @job().valves.any(valve => valve.place == place)
+  }
+
+  reading = @reading(place)
+  if reading.is_left_alone { return :left_alone(@verdict(place)) }
+  if @valve(place) is not none { return :planned }
+
+  has_shim = not reading.shim.is_blank()
+  match @verdict(place) {
+    :unreadable => :incomplete(:unreadable_gap)
+    _ if has_shim and read_thickness(reading.shim) is none => :incomplete(:unreadable_shim)
+    :blank => :incomplete(if has_shim { :no_gap } else { :nothing_typed })
+    :no_range => :incomplete(:no_range)
+    :in_range if reading.is_as_measured() => :fine_unopened
+    else => :incomplete(:no_shim)
+  }
+}
+
+// A valve that's left alone needs only its gap and its range.
+fn Standing.lacks_an_entry(self) -> Bool {
+  self is :incomplete(_) | :left_alone(:blank | :unreadable | :no_range)
+}
+
 // A stand-in is judged by the gap that it leaves. That's unknown if the valve was held open.
 pub fn Sheet.verdict(self, place: Place) -> Verdict {
   claim (result is :blank | :unreadable | :no_range) == not has_gap_and_range(self, place)
@@ -10,23 +47,7 @@ pub fn Sheet.verdict(self, place: Place) -> Verdict {
   typed = verdict_on(reading.gap, @limits(place.side).range())
   if reading.stand_in is none or typed == :closed { return typed }
   valve = @valve(place) else return typed
-  if valve.range.has(valve.gap) { return :in_range }
-  if valve.gap > valve.range.max { :too_loose } else { :too_tight }
-}
-
-// A valve that's in range needn't have its shim pulled to be measured. It stays as it is, though a
-// plan could use that shim if it were typed. That's not so of one that's left alone.
-pub fn Sheet.is_fine_unopened(self, place: Place) -> Bool {
-  reading = @reading(place)
-  @verdict(place) == :in_range
-    and reading.shim.is_blank()
-    and reading.is_as_measured()
-    and not reading.is_left_alone
-}
-
-fn Sheet.lacks_an_entry(self, place: Place) -> Bool {
-  if @reading(place).is_left_alone { return @verdict(place) is :blank | :unreadable | :no_range }
-  @valve(place) is none and not @is_fine_unopened(place)
+  compare_gap(valve.gap, valve.range)
 }
 
 // The valves that are out of range, worn or empty, whether or not they're in the plan yet.
@@ -68,7 +89,7 @@ pub fn Sheet.left_out(self) -> List<Place> {
     }
   }
 
-  @layout.places().filter(place => @lacks_an_entry(place))
+  @layout.places().filter(place => @standing(place).lacks_an_entry())
 }
 
 // The empty valves that the camshaft would be turned on, since no step gives them a shim.
