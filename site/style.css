@@ -10,15 +10,30 @@
   --casting: light-dark(#d5d9da, #2f3538);
   --casting-edge: light-dark(#a9b0b3, #495155);
   --steel: linear-gradient(light-dark(#fdfdfd, #737c80), light-dark(#b6bdc0, #3f4649));
+  --blue: light-dark(#175c92, #8cc4f2);
+  --blue-tint: light-dark(#e0eefa, #1b3448);
+  --green: light-dark(#1d6b3e, #86d6a4);
+  --green-tint: light-dark(#dff3e5, #1b3927);
+  --amber: light-dark(#855400, #f2c26b);
+  --amber-tint: light-dark(#fcedc9, #40310f);
+  --violet: light-dark(#6b3fa0, #c9aef0);
+  --violet-tint: light-dark(#eee5fa, #33264a);
 }
 
 /* A shim's source has the same color wherever it's shown. */
 [data-source] { --tone: var(--muted-foreground); --tint: var(--secondary) }
-[data-source="valve"] { --tone: light-dark(#175c92, #8cc4f2); --tint: light-dark(#e0eefa, #1b3448) }
-[data-source="spares"] { --tone: light-dark(#1d6b3e, #86d6a4); --tint: light-dark(#dff3e5, #1b3927) }
-[data-source="shop"] { --tone: light-dark(#855400, #f2c26b); --tint: light-dark(#fcedc9, #40310f) }
-[data-source="stand-in"] { --tone: light-dark(#6b3fa0, #c9aef0); --tint: light-dark(#eee5fa, #33264a) }
+[data-source="valve"] { --tone: var(--blue); --tint: var(--blue-tint) }
+[data-source="spares"] { --tone: var(--green); --tint: var(--green-tint) }
+[data-source="shop"] { --tone: var(--amber); --tint: var(--amber-tint) }
+[data-source="stand-in"] { --tone: var(--violet); --tint: var(--violet-tint) }
 [data-source="none"] { --tone: var(--destructive); --tint: var(--destructive-soft) }
+
+/* A note's color says how grave it is. */
+[data-gravity="danger"] { --tone: var(--destructive); --tint: var(--destructive-soft) }
+[data-gravity="warning"] { --tone: var(--amber); --tint: var(--amber-tint) }
+[data-gravity="hint"] { --tone: var(--blue); --tint: var(--blue-tint) }
+[data-gravity="all_well"] { --tone: var(--green); --tint: var(--green-tint) }
+[data-gravity="plain"] { --tone: var(--muted-foreground); --tint: var(--secondary) }
 
 [data-verdict] { --verdict: var(--destructive) }
 [data-verdict="in_range"] { --verdict: var(--success) }

@@ -1,10 +1,11 @@
 import icons { Icon }
 import widgets/toasts
+import ./colors { Note }
 import ./head { Place }
 import ./rounds { Obstacle, next_round, stale_gaps }
 import ./sheets { Sheet }
 import ./state
-import ./words { say }
+import ./words { obstacle_text, say }
 
 pub view RecordWork() {
   // A refusal is about the sheet as it was, so it's shown only until that changes.
@@ -31,12 +32,14 @@ pub view RecordWork() {
     <span class="muted">{say(:record_hint)}</span>
   </div>
   if @refusal is some((sheet, obstacle)) and sheet == state.sheet {
-    <p class="note obstacle screen-only" data-source="none" role="alert">{explain(obstacle)}</p>
+    <Note gravity={:danger} class="obstacle screen-only" role="alert">
+      {obstacle_text(state.sheet.layout, obstacle)}
+    </Note>
   }
 }
 
 view StaleGaps(places: [Place]) {
-  <p class="note stale-gaps" data-source="none" role="alert">
+  <Note gravity={:danger} class="stale-gaps" role="alert">
     "{say(:stale_gaps(state.names_of(places)))} "
     <button
       class="link screen-only"
@@ -44,15 +47,5 @@ view StaleGaps(places: [Place]) {
     >
       {say(:forget_gaps)}
     </button>
-  </p>
-}
-
-pub fn explain(obstacle: Obstacle) -> Text {
-  match obstacle {
-    :stale_ticks => say(:obstacle_stale)
-    :stale_gaps => say(:obstacle_stale_gaps)
-    :out_of_order(step) => say(:obstacle_order(step))
-    :measured_but_not_ticked(step) => say(:obstacle_not_ticked(step))
-    :still_empty(places) => say(:obstacle_empty(state.names_of(places)))
-  }
+  </Note>
 }

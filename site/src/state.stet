@@ -1,5 +1,4 @@
 // The worksheet that's open, which is saved in the browser at every change, and its plan.
-import locale
 import storage
 import extra/undo
 import ./example { example_sheet }
@@ -10,7 +9,7 @@ import ./plans { Plan }
 import ./saves { read_sheet }
 import ./sheets { Reading, Sheet }
 import ./stand_ins { lacking_stand_ins, last_shim_at }
-import ./words { valve_name }
+import ./words { valve_name, valve_names }
 
 // Only the area `:unsent` outlasts a crash. Earlier versions saved in `:local`, and that sheet
 // stands in until the first change. Copying it as the page opens could overwrite newer work that a
@@ -71,4 +70,4 @@ pub fn shim_afterward(place: Place) -> Thickness? { last_shim_at(@plan, @steps, 
 
 pub fn name_of(place: Place) -> Text { valve_name(@sheet.layout, place) }
 
-pub fn names_of(places: [Place]) -> Text { locale.list(places.map(place => name_of(place))) }
+pub fn names_of(places: [Place]) -> Text { valve_names(@sheet.layout, places) }

@@ -3,8 +3,8 @@
 .totals span {
   padding: 0.15rem 0.6rem;
   border-radius: 1rem;
-  background: var(--tint);
-  color: var(--tone);
+  background: var(--tint, var(--secondary));
+  color: var(--tone, var(--muted-foreground));
   font-weight: 600;
   white-space: nowrap;
 }

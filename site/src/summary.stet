@@ -1,4 +1,5 @@
 // The plan in a few numbers, and what it can't put right.
+import ./colors { Note }
 import ./jobs { Valve }
 import ./outcomes { Shortage, shortages }
 import ./stand_ins { stand_in_for, stand_in_window }
@@ -10,14 +11,14 @@ pub view Totals() {
   live left_out = state.sheet.left_out().size
 
   <a class="totals" href="#plan">
-    <span data-source="">{say(:faulty(state.sheet.count_faulty()))}</span>
+    <span>{say(:faulty(state.sheet.count_faulty()))}</span>
     <span data-source="shop">{say(:purchases(@tally.purchases))}</span>
     <span data-source="valve">{say(:moves(@tally.moves))}</span>
     if @tally.unsolved > 0 {
       <span data-source="none">{say(:unsolved(@tally.unsolved))}</span>
     }
     if @left_out > 0 {
-      <span data-source="">{say(:left_out_count(@left_out))}</span>
+      <span>{say(:left_out_count(@left_out))}</span>
     }
   </a>
 }
@@ -32,48 +33,48 @@ pub view Warnings() {
   live tally = state.plan.tally()
 
   if not @empty.is_empty() {
-    <p class="note" data-source="none">
+    <Note gravity={:danger}>
       <b>{say(:empty_and_unplanned(state.names_of(@empty)))}</b>
       " {say(:fill_before_turning(@empty.size))}"
-    </p>
+    </Note>
   }
   for shortage in shortages(state.plan) key shortage.valve.place { <NoSize shortage={shortage}/> }
   for valve in state.lacking key valve.place { <NoStandIn valve={valve}/> }
   if not @lived_with.is_empty() {
-    <p class="note" data-source="shop">{say(:alone_out_of_range(state.names_of(@lived_with)))}</p>
+    <Note gravity={:warning}>{say(:alone_out_of_range(state.names_of(@lived_with)))}</Note>
   }
   if not @closed.is_empty() {
-    <p class="note" data-source="shop">{say(:closed_warning(state.names_of(@closed)))}</p>
+    <Note gravity={:warning}>{say(:closed_warning(state.names_of(@closed)))}</Note>
   }
   if @left_out.size == @places.size {
-    <p class="note" data-source="">{say(:nothing_measured)}</p>
+    <Note gravity={:plain}>{say(:nothing_measured)}</Note>
   } else if not @left_out.is_empty() {
-    <p class="note" data-source="shop">{say(:left_out(state.names_of(@left_out)))}</p>
+    <Note gravity={:warning}>{say(:left_out(state.names_of(@left_out)))}</Note>
   } else if state.sheet.count_faulty() == 0 {
-    <p class="note" data-source="spares">{say(:all_in_range)}</p>
+    <Note gravity={:all_well}>{say(:all_in_range)}</Note>
   }
   if not @unopened.is_empty() and @tally.purchases + @tally.unsolved > 0 {
-    <p class="note" data-source="valve">{say(:unknown_shims(state.names_of(@unopened)))}</p>
+    <Note gravity={:hint}>{say(:unknown_shims(state.names_of(@unopened)))}</Note>
   }
 }
 
 view NoSize(shortage: Shortage) {
   (thinnest, thickest) = shortage.valve.window()
 
-  <p class="note" data-source="none">
+  <Note gravity={:danger}>
     <b>{say(:shortage(state.name_of(shortage.valve.place), mm_span(thinnest, thickest)))}</b>
     " {say(cause_of(shortage))}"
     " {say(fate_of(shortage))}"
-  </p>
+  </Note>
 }
 
 view NoStandIn(valve: Valve) {
   (thinnest, thickest) = stand_in_window(valve)
 
-  <p class="note" data-source="none">
+  <Note gravity={:danger}>
     <b>{say(:needs_stand_in(state.name_of(valve.place), mm_span(thinnest, thickest)))}</b>
     " {say(:none_free)}"
-  </p>
+  </Note>
 }
 
 fn cause_of(shortage: Shortage) -> Say {

@@ -94,17 +94,17 @@ test "the notes come in their order, the gravest first" {
 
   expect totals(tab) == ["4 to fix", "1 to buy", "1 move", "1 with no size", "1 not planned"]
   wanted = [
-    ("none", "Empty and not planned: Intake 1."),
-    ("none", "No size for Intake 2, which needs 2.20–2.25 mm."),
-    ("none", "Intake 3 needs a stand-in of 1.87–2.82 mm."),
-    ("shop", "Left alone, though out of range: Exhaust 1."),
-    ("shop", "No gap at Intake 2."),
-    ("shop", "Not planned, because an entry is missing or can’t be read: Intake 1."),
-    ("valve", "Type the shims of Exhaust 2 too"),
+    ("danger", "Empty and not planned: Intake 1."),
+    ("danger", "No size for Intake 2, which needs 2.20–2.25 mm."),
+    ("danger", "Intake 3 needs a stand-in of 1.87–2.82 mm."),
+    ("warning", "Left alone, though out of range: Exhaust 1."),
+    ("warning", "No gap at Intake 2."),
+    ("warning", "Not planned, because an entry is missing or can’t be read: Intake 1."),
+    ("hint", "Type the shims of Exhaust 2 too"),
   ]
   expect notes(tab).size == wanted.size
-  for at, (color, start) in wanted {
+  for at, (gravity, start) in wanted {
     expect notes(tab)[at].starts_with(start)
-    expect tab.texts(css("#plan .note[data-source={color}]")).has(notes(tab)[at])
+    expect tab.texts(css("#plan .note[data-gravity={gravity}]")).has(notes(tab)[at])
   }
 }

@@ -1,11 +1,10 @@
 // The steps to follow at the engine, each with a box to tick.
+import ./colors { Note, source_kind }
 import ./instructions { Change, Run, Step, steps_in }
 import ./lengths { Thickness }
 import ./order { Heading }
-import ./outcomes { Destination }
 import ./state
-import ./valve_tile { source_kind, source_text }
-import ./words { Say, mm, say }
+import ./words { Say, destination_text, mm, say, source_text }
 
 live changes = state.steps.map(step => step.change())
 
@@ -85,10 +84,10 @@ pub view SwapOrder() {
 view StaleTicks() {
   live places = Set.of(@stale_ticks.map(change => change.place)).keys()
 
-  <p class="note stale" data-source="none" role="alert">
+  <Note gravity={:danger} class="stale" role="alert">
     "{say(:stale_ticks(state.names_of(@places)))} "
     <button class="link screen-only" on.click={forget_ticks()}>{say(:forget_ticks)}</button>
-  </p>
+  </Note>
 }
 
 table title_of(heading: Heading) -> Say {
@@ -117,7 +116,7 @@ view StepRow(step: Step) {
           <i>{say(:take_out)}</i>" "
           if removal.is_stand_in { "{say(:stand_in)} " }
           <b>{mm(removal.thickness)}</b>
-          " {destination_text(removal.destination)}"
+          " {destination_text(state.sheet.layout, removal.destination)}"
         </span>
       } else if step.returns is some(thickness) {
         <StandInHalf verb={:take_out} thickness={thickness} route={:to_spares}/>
@@ -128,7 +127,11 @@ view StepRow(step: Step) {
       if step.fitting is some(fitting) {
         <span class="half" data-source={source_kind(fitting.source)}>
           <i>{say(:put_in)}</i>" "<b>{mm(fitting.thickness)}</b>" "
-          if fitting.source == :shop { {say(:newly_bought)} } else { {source_text(fitting.source)} }
+          if fitting.source == :shop {
+            {say(:newly_bought)}
+          } else {
+            {source_text(state.sheet.layout, fitting.source)}
+          }
         </span>
       } else if step.borrows is some(thickness) {
         <StandInHalf verb={:put_in} thickness={thickness} route={:from_spares}/>
@@ -143,12 +146,4 @@ view StandInHalf(verb: Say, thickness: Thickness, route: Say) {
   <span class="half" data-source="stand-in">
     <i>{say(verb)}</i>" {say(:stand_in)} "<b>{mm(thickness)}</b>" {say(route)}"
   </span>
-}
-
-fn destination_text(destination: Destination) -> Text {
-  match destination {
-    :valve(place) => say(:to_valve(state.name_of(place)))
-    :spares => say(:to_spares)
-    :scrap => say(:to_scrap)
-  }
 }

@@ -1,5 +1,5 @@
 .map {
-  --arrow: light-dark(#175c92, #8cc4f2);
+  --arrow: var(--blue);
   --floor: color-mix(in srgb, var(--casting) 45%, var(--card));
   break-inside: avoid;
 }

@@ -1,9 +1,9 @@
 // A picture of the head once the work is done, with an arrow for each shim that changes valves.
+import ./colors { source_kind }
 import ./diagram { arrow_between, bank_height, center_of, disc_radius, is_in_upper_row, width_of }
 import ./head { Place }
 import ./outcomes { outcome_at }
 import ./state
-import ./valve_tile { source_kind }
 import ./words { mm, say }
 
 // A wider picture than this would be too small to read beside the swap order.

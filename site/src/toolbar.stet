@@ -8,14 +8,14 @@ import widgets/dialog
 import widgets/menus { Menu, MenuItem }
 import widgets/shortcuts
 import widgets/toasts
+import ./colors { Note }
 import ./engine_form
 import ./example { example_engine, example_sheet }
-import ./record_work { explain }
 import ./rounds { next_service }
 import ./saves { read_sheet }
 import ./sheets { Sheet }
 import ./state
-import ./words { say }
+import ./words { obstacle_text, say }
 
 type Command = undo | redo
 
@@ -85,7 +85,7 @@ pub view ReplaceQuestion() {
 
 fn start_next_service() {
   next = next_service(state.sheet) catch obstacle {
-    toasts.show("{say(:not_cleared)} {explain(obstacle)}", kind: :error)
+    toasts.show("{say(:not_cleared)} {obstacle_text(state.sheet.layout, obstacle)}", kind: :error)
     return
   }
 
@@ -164,7 +164,7 @@ view OtherLanguage() {
 
 pub view Welcome() {
   if state.is_save_unreadable {
-    <p class="note" data-source="none" role="alert">{say(:unreadable_save)}</p>
+    <Note gravity={:danger} role="alert">{say(:unreadable_save)}</Note>
   }
   if engine_form.shown_name.trim() == example_engine {
     <aside class="welcome screen-only">

@@ -1,12 +1,13 @@
 // One valve of the grid: its two entries, what they say, and what the plan does about it.
 import icons { Icon }
+import ./colors { source_kind }
 import ./head { Place }
 import ./length_field { LengthField, field_id, focus_next }
 import ./lengths { Range, Thickness, read_gap, read_thickness }
-import ./outcomes { Outcome, Source, outcome_at }
+import ./outcomes { Outcome, outcome_at }
 import ./sheets { Standing }
 import ./state
-import ./words { Say, mm, mm_span, say, stand_in_text, verdict_text }
+import ./words { Say, mm, mm_span, say, source_text, stand_in_text, verdict_text }
 
 // Every tile then has a line for one, so that they stay level.
 live has_stand_ins =
@@ -131,7 +132,8 @@ view Advice(outcome: Outcome) {
     :keeps => <p class="advice">{say(:stays)}</p>
     :gets(fitting) => {
       <p class="advice" data-source={source_kind(fitting.source)}>
-        <b>{mm(fitting.thickness)}</b> " " <span>{source_text(fitting.source)}</span>
+        <b>{mm(fitting.thickness)}</b> " "
+        <span>{source_text(state.sheet.layout, fitting.source)}</span>
       </p>
     }
     :no_size(shortage) => {
@@ -140,23 +142,6 @@ view Advice(outcome: Outcome) {
         <b>{say(:no_size)}</b> " " <span>{mm_span(thinnest, thickest)}</span>
       </p>
     }
-  }
-}
-
-// The style sheet gives each source its color.
-pub fn source_kind(source: Source) -> Literal {
-  match source {
-    :valve(_) => "valve"
-    :spares => "spares"
-    :shop => "shop"
-  }
-}
-
-pub fn source_text(source: Source) -> Text {
-  match source {
-    :valve(place) => say(:from_valve(state.name_of(place)))
-    :spares => say(:from_spares)
-    :shop => say(:from_shop)
   }
 }
 

@@ -3,6 +3,8 @@ import locale
 import messages
 import ./head { Layout, Place, Side }
 import ./lengths { read_length, write_length }
+import ./outcomes { Destination, Source }
+import ./rounds { Obstacle }
 import ./verdicts { Verdict }
 
 pub table Say                                 | text: Literal? {
@@ -229,6 +231,10 @@ pub fn valve_name(layout: Layout, place: Place) -> Text {
   "{side_name(place.side)} {place.cylinder}{letter}"
 }
 
+pub fn valve_names(layout: Layout, places: [Place]) -> Text {
+  locale.list(places.map(place => valve_name(layout, place)))
+}
+
 pub fn verdict_text(verdict: Verdict) -> Text {
   match verdict {
     :blank => ""
@@ -238,5 +244,31 @@ pub fn verdict_text(verdict: Verdict) -> Text {
     :too_tight => say(:too_tight)
     :in_range => say(:in_range)
     :too_loose => say(:too_loose)
+  }
+}
+
+pub fn source_text(layout: Layout, source: Source) -> Text {
+  match source {
+    :valve(place) => say(:from_valve(valve_name(layout, place)))
+    :spares => say(:from_spares)
+    :shop => say(:from_shop)
+  }
+}
+
+pub fn destination_text(layout: Layout, destination: Destination) -> Text {
+  match destination {
+    :valve(place) => say(:to_valve(valve_name(layout, place)))
+    :spares => say(:to_spares)
+    :scrap => say(:to_scrap)
+  }
+}
+
+pub fn obstacle_text(layout: Layout, obstacle: Obstacle) -> Text {
+  match obstacle {
+    :stale_ticks => say(:obstacle_stale)
+    :stale_gaps => say(:obstacle_stale_gaps)
+    :out_of_order(step) => say(:obstacle_order(step))
+    :measured_but_not_ticked(step) => say(:obstacle_not_ticked(step))
+    :still_empty(places) => say(:obstacle_empty(valve_names(layout, places)))
   }
 }
