@@ -6,6 +6,7 @@ import widgets/tooltips
 import ./drawer { Drawer }
 import ./engine_form { EngineForm }
 import ./head_grid { HeadGrid }
+import ./presses { keep_clicks_on_target }
 import ./recheck_table { RecheckTable }
 import ./record_work { RecordWork }
 import ./shopping { ShoppingList }
@@ -15,7 +16,7 @@ import ./supplier_form { SupplierForm }
 import ./swap_list { SwapOrder }
 import ./swap_map { SwapMap }
 import ./toolbar { ReplaceQuestion, Toolbar, Welcome, run_shortcut }
-import ./typing { finish_typing_in_time, keep_clicks_on_target }
+import ./typing { finish_typing_in_time }
 import ./words { say }
 
 const config = site.Config { base: "./" }

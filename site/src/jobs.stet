@@ -83,7 +83,7 @@ pub fn Job.empty_valves(self) -> List<Int> {
   empty
 }
 
-// What a valve ends up with. One that reuses its own shim is left alone. One that gets no size
+// What a valve ends up with. One that reuses its own shim stays as it is. One that gets no size
 // either keeps its wrong shim for now, or is left empty.
 pub type Choice = reuse(shim: Size) | buy(Thickness) | no_size(keeps_shim: Bool)
 

@@ -12,7 +12,7 @@ import ./stand_ins { lacking_stand_ins, last_shim_at }
 import ./words { valve_name, valve_names }
 
 // Only the area `:unsent` outlasts a crash. Earlier versions saved in `:local`, and that sheet
-// stands in until the first change. Copying it as the page opens could overwrite newer work that a
+// is shown until the first change. Copying it as the page opens could overwrite newer work that a
 // crash took, which is put back only a moment later.
 live earlier = storage.slot("sheet", example_sheet(), from_text: read_sheet)
 

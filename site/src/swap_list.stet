@@ -1,46 +1,30 @@
 // The steps to follow at the engine, each with a box to tick.
 import ./colors { Note, source_kind }
-import ./instructions { Change, Run, Step, steps_in }
+import ./instructions { Change, Step, steps_in }
 import ./lengths { Thickness }
 import ./order { Heading }
+import ./presses
 import ./state
 import ./words { Say, destination_text, mm, say, source_text }
 
-live changes = state.steps.map(step => step.change())
-
-// A press leaves the field that's being typed in, and that entry can change the plan before the
-// release. So the steps stay as they were seen until then, and the click lands on one of those.
-var seen_runs = List<Run>()
-var is_pressed = false
-live shown_runs = if @is_pressed { @seen_runs } else { state.runs }
-live shown = steps_in(@shown_runs).map(step => step.change())
+// These two differ only during a press that has ended an entry (see presses.stet). What's drawn is
+// the plan as it was seen, and a click counts only as far as the plan as it is now agrees.
+live changes_as_seen = steps_in(presses.runs_as_seen).map(step => step.change())
+live changes_now = state.steps.map(step => step.change())
 
 // These were done by an earlier plan, so the engine may no longer be as the grid says.
-live stale_ticks = state.sheet.ticked.filter(change => not @shown.has(change))
-
-action hold_steps(click_count: Int) {
-  restart if running
-
-  // The second press of a double click was aimed at the same steps as the first.
-  if click_count <= 1 { @seen_runs = state.runs }
-  @is_pressed = true
-  await Window.wait_for(["mouseup", "dragstart", "contextmenu"])
-
-  // The click comes after the release.
-  _ = await Window.next_frame()
-  @is_pressed = false
-}
+live stale_ticks = state.sheet.ticked.filter(change => not @changes_as_seen.has(change))
 
 fn tick_step(change: Change, is_ticked: Bool) {
-  if @changes.has(change) { set_ticked([change], is_ticked) }
+  if @changes_now.has(change) { set_ticked([change], is_ticked) }
 }
 
 fn tick_all() {
-  if Set.of(@shown) == Set.of(@changes) { set_ticked(@changes, true) }
+  if Set.of(@changes_as_seen) == Set.of(@changes_now) { set_ticked(@changes_now, true) }
 }
 
 fn forget_ticks() {
-  set_ticked(@stale_ticks.filter(change => not @changes.has(change)), false)
+  set_ticked(@stale_ticks.filter(change => not @changes_now.has(change)), false)
 }
 
 fn set_ticked(changes: [Change], is_ticked: Bool) {
@@ -48,16 +32,18 @@ fn set_ticked(changes: [Change], is_ticked: Bool) {
 }
 
 pub view SwapOrder() {
-  live done = @shown.count(change => state.sheet.ticked.has(change))
+  live done = @changes_as_seen.count(change => state.sheet.ticked.has(change))
 
-  <div class="panel order" on.mousedown={hold_steps(event.click_count)}>
+  <div class="panel order" on.mousedown={presses.hold_steps(event.click_count)}>
     <header>
       <h3>{say(:swap_order)}</h3>
-      if not @shown.is_empty() {
-        <span class="progress muted screen-only">{say(:progress(@done, @shown.size))}</span>
+      if not @changes_as_seen.is_empty() {
+        <span class="progress muted screen-only">
+          {say(:progress(@done, @changes_as_seen.size))}
+        </span>
         <button
           class="ghost small screen-only"
-          disabled={@done == @shown.size}
+          disabled={@done == @changes_as_seen.size}
           on.click={tick_all()}
         >
           {say(:tick_all)}
@@ -65,10 +51,10 @@ pub view SwapOrder() {
       }
     </header>
     if not @stale_ticks.is_empty() { <StaleTicks/> }
-    if @shown.is_empty() { <p class="muted">{say(:nothing_to_swap)}</p> }
-    for index, run in @shown_runs key index {
+    if @changes_as_seen.is_empty() { <p class="muted">{say(:nothing_to_swap)}</p> }
+    for index, run in presses.runs_as_seen key index {
       <div class="run">
-        if index == 0 or @shown_runs[index - 1].heading != run.heading {
+        if index == 0 or presses.runs_as_seen[index - 1].heading != run.heading {
           <h4>{say(title_of(run.heading))}</h4>
         }
         <ol>

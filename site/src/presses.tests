@@ -1,4 +1,3 @@
-// A press on the swap order that also ends an entry, which can change the steps.
 import random
 import test_tabs { BrowserTab, css, open_tab, wait }
 import ./helpers { sheet_of, sound }
@@ -133,4 +132,59 @@ test "a press that the page can't scroll along with ticks no other step" {
 
   expect not tab.is_disabled("Undo")
   expect ticked(tab).all(it => meaning(it) == pressed) and tab.count(css(".stale")) == 0
+}
+
+test "a click that leaves the example's new name isn't lost" {
+  tab = open_tab("/")
+  tab.resize(1280, 900)
+  tab.type("Name", "Giulia")
+  tab.hover("Shim of Exhaust 3 is worn")
+  tab.pointer_down()
+  wait(100ms)
+  tab.pointer_up()
+  expect tab.is_checked("Shim of Exhaust 3 is worn") and tab.count(css(".welcome")) == 0
+}
+
+test "a click on the plan isn't lost when the field that it leaves adds or removes a note" {
+  set_time_limit(120s)
+  tab = open_tab("/")
+  tab.click("Exhaust 3: leave alone")
+
+  // The first entry can't be read, so it takes the exhausts out of the plan. The next two each
+  // remove a note, and the last adds one.
+  (field, text, keeps_the_steps) = each(
+    ("Exhaust: smallest gap", "0.2o", false),
+    ("Gap of Exhaust 3", "0.27", true),
+    ("Gap of Exhaust 6", "0.27", true),
+    ("Gap of Intake 1", "", true),
+  )
+  tab.type(field, text)
+  tab.hover("Tick all")
+  before = tab.bounding_box("Tick all").y
+  tab.click("Tick all")
+  expect tab.is_checked("Step 1 is done") == keeps_the_steps
+  expect (tab.bounding_box("Tick all").y - before).abs() < 1.0
+}
+
+// A field is left as the pointer's button goes down, so whatever moves then dodges the click.
+test "leaving a field doesn't move the entries, at any width and in either language" {
+  set_time_limit(3m)
+  tab = open_tab(each("/?lang=en", "/?lang=de"))
+  tab.resize(each(360, 600, 768, 1024, 1280), 6000)
+  entries = [
+    ("#field-gap-1-intake-1", ""),
+    ("#field-shim-2-exhaust-1", "x"),
+    ("#field-gap-6-exhaust-1", "0.27"),
+    (".side + .side .range input:last-child", "0.1"),
+    (".side + .side .range input:last-child", ""),
+    (".series label:first-child input", ""),
+    ("#engine-name", "Giulia"),
+    ("#engine-name", "2800 DOHC, 1972"),
+  ]
+  for (field, text) in entries {
+    tab.type(css(field), text)
+    before = tab.bounding_boxes(css(".engine, .valve, .spares")).map(it => it.y)
+    tab.press("tab")
+    expect tab.bounding_boxes(css(".engine, .valve, .spares")).map(it => it.y) == before
+  }
 }
