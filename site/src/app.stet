@@ -9,14 +9,16 @@ import ./head_grid { HeadGrid }
 import ./presses { keep_clicks_on_target }
 import ./recheck_table { RecheckTable }
 import ./record_work { RecordWork }
+import ./replacing { ReplaceQuestion }
 import ./shopping { ShoppingList }
 import ./state
 import ./summary { Totals, Warnings }
 import ./supplier_form { SupplierForm }
 import ./swap_list { SwapOrder }
 import ./swap_map { SwapMap }
-import ./toolbar { ReplaceQuestion, Toolbar, Welcome, run_shortcut }
+import ./toolbar { Toolbar, run_shortcut }
 import ./typing { finish_typing_in_time }
+import ./welcome { Welcome }
 import ./words { say }
 
 const config = site.Config { base: "./" }

@@ -1,9 +1,7 @@
-// The question before a sheet is replaced, and what it promises.
 import json
 import test_tabs { BrowserTab, css, open_tab }
 import ./helpers { sheet_of, sound }
 import ./page_helpers { choose_file, enter, entries, open_sheet, pick, spares }
-import ./sheets { Sheet }
 
 with test_tabs
 
@@ -13,6 +11,28 @@ fn open_own_sheet() -> BrowserTab {
   tab = open_sheet(sheet)
   tab.click("Step 1 is done")
   tab
+}
+
+test "a sheet with the person's own work isn't replaced unasked" {
+  tab = open_tab("/")
+  enter(tab, "Name", "Giulia")
+  pick(tab, "Start a new sheet")
+  tab.click("Cancel")
+  expect tab.value("Name") == "Giulia"
+  pick(tab, "Show the example")
+  tab.click("Replace")
+  expect tab.value("Name") == "2800 DOHC, 1972"
+  tab.click("Undo")
+  expect tab.value("Name") == "Giulia"
+}
+
+test "opening a file asks before it replaces the person's own work" {
+  tab = open_tab("/")
+  enter(tab, "Name", "Giulia")
+  choose_file(tab, json.encode(Sheet.blank()))
+  expect tab.is_visible("Replace this sheet?")
+  tab.click("Cancel")
+  expect tab.value("Name") == "Giulia"
 }
 
 test "the question gives Undo's limits, and can save the old sheet as a file" {
