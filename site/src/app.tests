@@ -1,7 +1,44 @@
 import test_tabs { css, open_tab }
-import ./page_helpers { advice, enter, shopping, steps }
+import ./page_helpers { advice, enter, entries, shopping, spares, steps, totals }
 
 with test_tabs
+
+test "the example in README.md runs as it's shown there" {
+  tab = open_tab("/")
+  tab.click("Start with my engine")
+  tab.type("Cylinders", "2")
+  for (side, least, most) in [("Intake", "0.15", "0.20"), ("Exhaust", "0.25", "0.30")] {
+    enter(tab, "{side}: smallest gap", least)
+    enter(tab, "{side}: largest gap", most)
+  }
+
+  for (valve, gap, shim) in [
+    ("Intake 1", "0.27", "2.50"),
+    ("Exhaust 1", "0.22", "2.55"),
+    ("Intake 2", "0.17", "2.70"),
+    ("Exhaust 2", "0.33", "2.80"),
+  ] {
+    enter(tab, "Gap of {valve}", gap)
+    enter(tab, "Shim of {valve}", shim)
+  }
+
+  enter(tab, "Thicknesses to add", "2.60")
+  expect totals(tab) == ["3 to fix", "1 to buy", "3 moves"]
+  expect shopping(tab) == ["1 ×|2.85|Exhaust 2|2.83–2.88"]
+  expect tab.texts(css(".run h4, .step")) == [
+    "Starting with a spare",
+    "1. Intake 1 Out 2.50 for Exhaust 1 In 2.60 from spares",
+    "2. Exhaust 1 Out 2.55 to spares In 2.50 from Intake 1",
+    "Once the new shims have come",
+    "3. Exhaust 2 Out 2.80 to spares In 2.85 new",
+  ]
+  for step in ["Step 1 is done", "Step 2 is done"] { tab.click(step) }
+  enter(tab, "Gap of Intake 1 afterward", "0.17")
+  enter(tab, "Gap of Exhaust 1 afterward", "0.27")
+  tab.click("Record the work")
+  expect (entries(tab, "Intake 1"), entries(tab, "Exhaust 1")) == ("0.17/2.60", "0.27/2.50")
+  expect spares(tab) == "2.55" and steps(tab) == ["1. Exhaust 2 Out 2.80 to spares In 2.85 new"]
+}
 
 test "the printout has the plan and the cells to fill in, and none of the controls" {
   tab = open_tab("/")
