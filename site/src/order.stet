@@ -80,8 +80,10 @@ pub fn rank_of(
     result.reason == :from_shop
   }
 
-  (index, is_turned) = (operation.valve, plan.job.turns_camshaft)
-  (valve, choice) = (plan.job.valves[index], plan.choices[index])
+  index = operation.valve
+  valve = plan.job.valves[index]
+  choice = plan.choices[index]
+  is_turned = plan.job.turns_camshaft
   if operation.puts_in() {
     if donor_of(plan.choices, index) is not none { return Rank { reason: :passes_on } }
 

@@ -20,9 +20,10 @@ pub fn Sheet.standing(self, place: Place) -> Standing {
 
   reading = @reading(place)
   if reading.is_left_alone { return :left_alone(@verdict(place)) }
-  if @valve(place) is not none { return :planned }
-
   has_shim = not reading.shim.is_blank()
+  proof blank_is_no_length(reading.shim)
+  if has_shim and @valve(place) is not none { return :planned }
+
   match @verdict(place) {
     :unreadable => :incomplete(:unreadable_gap)
     _ if has_shim and read_thickness(reading.shim) is none => :incomplete(:unreadable_shim)
