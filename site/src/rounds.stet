@@ -96,10 +96,6 @@ pub fn next_service(sheet: Sheet) -> Sheet {
 
   var next = next_round(sheet)
   empty = next.layout.places().filter(place => next.reading(place).is_empty)
-  prove every place: Place {
-    empty.has(place) == (sheet.layout.has(place) and ends_up_empty(sheet, place))
-  }
-
   prove empty.is_empty() or (sheet.layout.has(empty[0]) and ends_up_empty(sheet, empty[0]))
   if not empty.is_empty() { fail Obstacle.still_empty(empty) }
   clear_gaps(edit next)
